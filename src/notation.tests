@@ -1,3 +1,5 @@
+import ./helpers
+
 fn rewritten(text: Str) -> Text { write(parse(text)).utf8_lossy() }
 
 const everything = """
@@ -61,4 +63,9 @@ test "a mistake is reported with its place" {
   expect_mistake("part  A", 7, :repeated_name)
   expect parse("C4:4") fails Mistake { line: 1, column: 1, problem: :bar_before_part }
   expect parse(['#', 0xff]) fails Mistake { line: 1, column: 1, problem: :not_utf8 }
+}
+
+test "made-up scores come back byte for byte" (seed: u32) {
+  text = helpers.made_up_score(seed, 3, 10)
+  expect rewritten(text) == text
 }
