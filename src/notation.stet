@@ -157,6 +157,12 @@ fn Parser.finish(take self) -> Score {
 
 fn has_control_character(text: [u8]) -> Bool { text.any(byte => byte < ' ' or byte == 0x7f) }
 
+pub fn is_heading_line(line: Str) -> Bool {
+  line.starts_with("#") and line == line.trim() and not line.has('\n')
+}
+
+pub fn is_marks(text: [u8]) -> Bool { split_marks(text).1.is_empty() }
+
 pub fn is_part_name(name: Str) -> Bool {
   not name.is_empty() and name == name.trim() and not has_control_character(name)
 }
