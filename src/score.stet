@@ -34,7 +34,9 @@ pub fn Vocabulary.is_rest(self, shape: Id) -> Bool { @shapes[shape].is_empty() }
 
 // Whether every note of a chord has a name, if it starts on this pitch.
 pub fn Vocabulary.can_spell(self, shape: Id, first: Pitch) -> Bool {
-  @shapes[shape].all(tone => tone.interval == pitch.unison or first.transposed(tone.interval) is not none)
+  @shapes[shape].all(
+    tone => tone.interval == pitch.unison or first.transposed(tone.interval) is not none
+  )
 }
 
 pub fn Bars.new() -> Bars { Bars {} }

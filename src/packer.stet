@@ -1,0 +1,46 @@
+// What each command does, from bytes to bytes.
+import ./archive { Unreadable }
+import ./notation { Mistake }
+import ./part_code
+import ./score { Part, Score }
+
+pub fn pack(text: [u8]) -> List<u8> fails Mistake {
+  // No file is returned unless it unpacks to the score that was given.
+  claim if succeeds { restores(result, text) }
+
+  score = notation.parse(text)
+  file = archive.write(score, score.parts.map(part => part_code.write(part.bars)))
+  if not restores(file, text) { panic("the packed score doesn't unpack to the original") }
+  file
+}
+
+pub fn unpack(file: [u8]) -> List<u8> fails Unreadable {
+  opened = archive.open(file)
+  parts = opened.sections.map(section => {
+    bars = part_code.read(section, opened.vocabulary) catch _ { fail Unreadable.damaged }
+    Part { name: section.name, bars }
+  })
+
+  notation.write(Score { heading: opened.heading, vocabulary: opened.vocabulary, parts })
+}
+
+// Whether the file unpacks to the same words on the same lines. It compares texts, and not parsed
+// scores, so that it would also notice something that the parser dropped.
+fn restores(file: [u8], text: [u8]) -> Bool {
+  restored = unpack(file) catch _ { return false }
+  restored == text or without_layout(restored) == without_layout(text)
+}
+
+fn without_layout(text: [u8]) -> List<u8> {
+  var out = List<u8>()
+  for line in (text.strip_prefix(notation.byte_order_mark) else text).split('\n') {
+    for word in line.words() {
+      out.extend(word)
+      out.push(' ')
+    }
+
+    if not line.trim().is_empty() { out.push('\n') }
+  }
+
+  out
+}
