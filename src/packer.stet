@@ -2,24 +2,31 @@
 import ./archive { Unreadable }
 import ./notation { Mistake }
 import ./part_code
-import ./score { Part, Score }
+import ./passage { Passage }
+import ./score { Bars, Part, Score }
 
 pub fn pack(text: [u8]) -> List<u8> fails Mistake {
   // No file is returned unless it unpacks to the score that was given.
   claim if succeeds { restores(result, text) }
 
   score = notation.parse(text)
-  file = archive.write(score, score.parts.map(part => part_code.write(part.bars)))
+  packed_parts = List.filled_by(score.parts.size, part => {
+    end = score.parts[part].bars.count()
+    plan: List<Passage> = if end == 0 { [] } else { [Passage { start: 0, end, reference: none }] }
+    part_code.write(score.parts, part, plan)
+  })
+
+  file = archive.write(score, packed_parts)
   if not restores(file, text) { panic("the packed score doesn't unpack to the original") }
   file
 }
 
 pub fn unpack(file: [u8]) -> List<u8> fails Unreadable {
   opened = archive.open(file)
-  parts = opened.sections.map(section => {
-    bars = part_code.read(section, opened.vocabulary) catch _ { fail Unreadable.damaged }
-    Part { name: section.name, bars }
-  })
+  var parts = opened.sections.map(section => Part { name: section.name, bars: Bars() })
+  for part, section in opened.sections {
+    _ = part_code.read(section, opened.vocabulary, edit parts, part) catch _ { fail :damaged }
+  }
 
   notation.write(Score { heading: opened.heading, vocabulary: opened.vocabulary, parts })
 }

@@ -1,27 +1,193 @@
-// The bits of one part. FORMAT.md describes them.
+// The bits of one part, which is a series of passages. FORMAT.md describes them.
 import ./archive { Section }
 import ./bar_code { Melody }
-import ./codes { Malformed, Reader, Writer }
-import ./score { Bars, Event, Vocabulary }
+import ./codes { Counter, Malformed, Reader, Sink, Width, Writer, put_flag, put_number, put_signed }
+import ./passage { Borrowing, Passage, Place, Reference }
+import ./score { Event, Part, Vocabulary }
 
-pub fn write(bars: Bars) -> List<u8> {
+const distance_order = 2
+const shift_order = 5
+
+// Packs a part that `plan` divides into passages. A passage that the plan borrows is written out
+// after all, unless borrowing it is smaller.
+pub fn write(parts: [Part], part: Size, plan: [Passage]) -> List<u8> {
   var writer = Writer(), melody = Melody()
-  for bar in 0..bars.count() {
-    bar_code.put_rhythm(edit writer, bars.at(bar))
-    bar_code.put_pitches(edit writer, bars.at(bar), edit melody)
+  for proposed in plan {
+    passage = if saves_space(parts, part, proposed, melody) {
+      proposed
+    } else {
+      proposed.written_out()
+    }
+
+    write_passage(edit writer, parts, part, passage, edit melody)
   }
 
   writer.finish()
 }
 
-pub fn read(section: Section, vocabulary: Vocabulary) -> Bars fails Malformed {
-  var reader = Reader(section.bits), melody = Melody(), bars = Bars(), bar = List<Event>()
-  for _ in 0..section.bar_count {
-    bar_code.read_rhythm(edit reader, vocabulary, edit bar)
-    bar_code.read_pitches(edit reader, vocabulary, edit melody, edit bar)
-    bars.push(bar)
+fn write_passage(
+  edit writer: Writer,
+  parts: [Part],
+  part: Size,
+  passage: Passage,
+  edit melody: Melody,
+) {
+  // A passage is borrowed only when the reference and its corrections are smaller than writing it
+  // out.
+  proved require passage.reference is none
+    or size(parts, part, passage, melody)
+      < size(parts, part, Passage { ..passage, reference: none }, melody)
+
+  put_passage(edit writer, parts, part, passage, edit melody)
+}
+
+fn saves_space(parts: [Part], part: Size, passage: Passage, melody: Melody) -> Bool {
+  passage.reference is not none
+    and size(parts, part, passage, melody) < size(parts, part, passage.written_out(), melody)
+}
+
+// Returns how many bits a passage takes.
+fn size(parts: [Part], part: Size, passage: Passage, before: Melody) -> Int {
+  var counter = Counter(), melody = before
+  put_passage(edit counter, parts, part, passage, edit melody)
+  counter.total
+}
+
+fn put_passage<S: Sink>(
+  edit sink: S,
+  parts: [Part],
+  part: Size,
+  passage: Passage,
+  edit melody: Melody,
+) {
+  put_reference(edit sink, part, passage.reference)
+  for bar in passage.start..passage.end {
+    events = parts[part].bars.at(bar)
+    if passage.reference is some(reference) {
+      model =
+        reference.model(parts, Place { part, bar }) else panic("the plan follows a missing bar")
+      put_borrowed_bar(edit sink, events, model, reference.borrowing)
+    } else {
+      put_original_bar(edit sink, events)
+    }
+
+    if passage.reference?.borrowing is some(:notes(_)) {
+      melody.hear_bar(events)
+    } else {
+      bar_code.put_pitches(edit sink, events, edit melody)
+    }
+  }
+
+  put_marker(edit sink, :end_of_passage)
+}
+
+// What comes next in a passage.
+type Marker = bar | corrected_bar | end_of_passage
+
+inline fn put_marker<S: Sink>(edit sink: S, marker: Marker) {
+  put_flag(edit sink, marker is :bar)
+  if marker is not :bar { put_flag(edit sink, marker is :corrected_bar) }
+}
+
+inline fn read_marker(edit reader: Reader) -> Marker fails Malformed {
+  if reader.flag() { :bar } else if reader.flag() { :corrected_bar } else { :end_of_passage }
+}
+
+fn put_original_bar<S: Sink>(edit sink: S, events: [Event]) {
+  put_marker(edit sink, :bar)
+  bar_code.put_rhythm(edit sink, events)
+}
+
+fn put_borrowed_bar<S: Sink>(edit sink: S, events: [Event], model: [Event], borrowing: Borrowing) {
+  has_corrections = bar_code.needs_corrections(events, model, borrowing)
+  put_marker(edit sink, if has_corrections { :corrected_bar } else { :bar })
+  if has_corrections {
+    bar_code.put_corrections(edit sink, events, model, borrowing)
+  }
+}
+
+// Returns how many bits it takes to name one of the parts above this one.
+fn leader_width(part: Size) -> Width { u64(max(part - 1, 0)).bit_width() }
+
+fn put_reference<S: Sink>(edit sink: S, part: Size, optional: Reference?) {
+  put_flag(edit sink, optional is not none)
+  reference = optional else return
+  put_flag(edit sink, reference.part == part)
+  if reference.part == part {
+    put_number(edit sink, -reference.shift - 1, distance_order)
+  } else {
+    sink.put(reference.part, leader_width(part))
+    put_flag(edit sink, reference.shift != 0)
+    if reference.shift != 0 { put_signed(edit sink, reference.shift, shift_order) }
+  }
+
+  put_flag(edit sink, reference.borrowing is :notes(_))
+  if reference.borrowing is :notes(interval) { codes.put_interval(edit sink, interval) }
+}
+
+fn read_reference(edit reader: Reader, part: Size) -> Reference? fails Malformed {
+  if not reader.flag() { return none }
+  var leader = part, shift = 0
+  if reader.flag() {
+    shift = -reader.number(distance_order) - 1
+  } else {
+    leader = reader.unsigned(leader_width(part))
+    if leader >= part { fail Malformed {} }
+    if reader.flag() { shift = reader.signed(shift_order) }
+  }
+
+  borrowing: Borrowing = if reader.flag() { :notes(reader.interval()) } else { :rhythm }
+  Reference { part: leader, shift, borrowing }
+}
+
+// Unpacks one part into `parts`, and returns its passages. The parts above it must be there
+// already.
+pub fn read(
+  section: Section,
+  vocabulary: Vocabulary,
+  edit parts: [Part],
+  part: Size,
+) -> List<Passage> fails Malformed {
+  var reader = Reader(section.bits), melody = Melody()
+  var passages = List<Passage>(), events = List<Event>()
+  while parts[part].bars.count() < section.bar_count {
+    start = parts[part].bars.count()
+    reference = read_reference(edit reader, part)
+    loop {
+      marker = read_marker(edit reader)
+      if marker is :end_of_passage { break }
+      here = Place { part, bar: parts[part].bars.count() }
+      if here.bar == section.bar_count { fail Malformed {} }
+      has_corrections = marker is :corrected_bar
+      if reference is some(to) {
+        model = to.model(parts, here) else fail Malformed {}
+        bar_code.read_borrowed(
+          edit reader,
+          vocabulary,
+          model,
+          to.borrowing,
+          has_corrections,
+          edit events,
+        )
+      } else {
+        if has_corrections { fail Malformed {} }
+        bar_code.read_rhythm(edit reader, vocabulary, edit events)
+      }
+
+      if reference?.borrowing is some(:notes(_)) {
+        melody.hear_bar(events)
+      } else {
+        bar_code.read_pitches(edit reader, vocabulary, edit melody, edit events)
+      }
+
+      parts[part].bars.push(events)
+    }
+
+    end = parts[part].bars.count()
+    if end == start { fail Malformed {} }
+    passages.push(Passage { start, end, reference })
   }
 
   reader.expect_end()
-  bars
+  passages
 }

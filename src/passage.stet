@@ -14,6 +14,8 @@ pub data Passage { start: Size, end: Size, reference: Reference? }
 
 pub data Place { part: Size, bar: Size }
 
+pub fn Passage.written_out(self) -> Passage { Passage { ..self, reference: none } }
+
 // Returns the bar that a bar would follow. It has to be in a higher part, or earlier in the same
 // part. Packing and unpacking both find every borrowed bar through this.
 pub fn Reference.target(self, here: Place) -> Place? {
