@@ -1,0 +1,37 @@
+import ./helpers
+import ./notation
+
+test "transposing changes no fingerprint, and respelling changes the melody's" {
+  bars = notation.parse("""
+    part A
+    D4:4 r:8 F#4:8
+    Eb6:4[ff] r:8 G6:8
+    D4:4 r:8 Gb4:8
+    D4:4 F#4:8 r:8
+    """).parts[0].bars
+
+  prints = List.filled_by(4, bar => fingerprint(bars.at(bar)))
+  expect prints[1] == prints[0]
+  expect prints[2].rhythm == prints[0].rhythm and prints[2].melody != prints[0].melody
+  expect prints[3].rhythm != prints[0].rhythm
+}
+
+test "only bars that may be followed are proposed" (seed: u32) {
+  parts = notation.parse(helpers.made_up_score(seed, 4, 12)).parts
+  index = Index(parts)
+  for here in index.places {
+    var proposals = List<Reference>()
+    index.propose_alike(parts, here, :rhythm, edit proposals)
+    for reference in proposals {
+      expect reference.model(parts, here)?.size == parts[here.part].bars.at(here.bar).size
+    }
+  }
+}
+
+test "a doubling is proposed from its first bar, though that has another rhythm" {
+  parts = notation.parse("part A\nC4:2 D4:2\nE4:2 G4:2\npart B\nC5:2. D5:4\nE5:2 G5:2").parts
+  var proposals = List<Reference>()
+  Index(parts).propose(parts, Place { part: 1, bar: 0 }, edit proposals)
+  expect proposals
+    == [Reference { part: 0, shift: 0, borrowing: :notes(Interval { steps: 7, semitones: 12 }) }]
+}
