@@ -1,24 +1,38 @@
 // What each command does, from bytes to bytes.
+import parallel
 import ./archive { Unreadable }
+import ./fingerprints { Index }
 import ./notation { Mistake }
-import ./part_code
-import ./passage { Passage }
+import ./part_code { Meter }
+import ./passage { Passage, Place }
+import ./planner
 import ./score { Bars, Part, Score }
+
+// How many references the planner follows at once. More would take longer, for very little gain.
+const max_routes = 12
 
 pub fn pack(text: [u8]) -> List<u8> fails Mistake {
   // No file is returned unless it unpacks to the score that was given.
   claim if succeeds { restores(result, text) }
 
   score = notation.parse(text)
-  packed_parts = List.filled_by(score.parts.size, part => {
-    end = score.parts[part].bars.count()
-    plan: List<Passage> = if end == 0 { [] } else { [Passage { start: 0, end, reference: none }] }
-    part_code.write(score.parts, part, plan)
+  index = Index(score.parts)
+  packed_parts = parallel.filled_by(score.parts.size, part => {
+    part_code.write(score.parts, part, plan(score.parts, part, index))
   })
 
   file = archive.write(score, packed_parts)
   if not restores(file, text) { panic("the packed score doesn't unpack to the original") }
   file
+}
+
+fn plan(parts: [Part], part: Size, index: Index) -> List<Passage> {
+  planner.divide(
+    parts[part].bars.count(),
+    Meter(parts, part),
+    max_routes,
+    (bar, edit proposals) => { index.propose(parts, Place { part, bar }, edit proposals) },
+  )
 }
 
 pub fn unpack(file: [u8]) -> List<u8> fails Unreadable {

@@ -1,4 +1,6 @@
 import ./helpers
+import ./passage { Borrowing, Reference }
+import ./pitch { Interval }
 
 type PartCount = Int where 0 <= it <= 6
 type BarCount = Int where 0 <= it <= 30
@@ -21,4 +23,77 @@ test "pack's own check notices any other change" {
   }
 
   expect not restores(file[1..], "part A\nF#4~:4[f] r:4\n")
+}
+
+fn plan_of(text: Str, part: Size) -> List<Passage> {
+  parts = notation.parse(text).parts
+  plan(parts, part, Index(parts))
+}
+
+fn follow(start: Size, end: Size, part: Size, shift: Int, borrowing: Borrowing) -> Passage {
+  Passage { start, end, reference: Reference { part, shift, borrowing } }
+}
+
+test "a part is divided into a doubling, a shared rhythm, an original passage and a repeat" {
+  text = """
+    part Flute
+    C5:4[f] D5:8 E5:8 F#5:4 G5:4
+    A5:4. G5:8 E5:4 C5:4
+    F5:8 A5:8 C6:8 A5:8 G5:2
+    G5:8 G5:16 G5:16 A5:8[accent] B5:8 C6:4. r:8
+    D6:8. C6:16 B5:8[accent] A5:8 G5:2
+    part Clarinet
+    D5:4[f] E5:8 F#5:8 G#5:4 A5:4
+    B5:4. A5:8 Gb5:4 D5:4
+    G5:8 B5:8 D6:8 B5:8 A5:2
+    C4:8 E4:16 D4:16 C4:8[accent] G4:8 F4:4. r:8
+    A3:8. C4:16 F4:8[accent] B3:8 C4:2
+    E4:2 B4:4 A4:8 D4:8 F4:8 E4:8 A3:8
+    E4:2 B4:4 A4:8 D4:8 F4:8 E4:8 A3:8
+    E4:2 B4:4 A4:8 D4:8 F4:8 E4:8 A3:8
+
+    """
+
+  expect plan_of(text, 1) == [
+    follow(0, 3, 0, 0, :notes(Interval { steps: 1, semitones: 2 })),
+    follow(3, 5, 0, 0, :rhythm),
+    Passage { start: 5, end: 6, reference: none },
+    follow(6, 8, 1, -1, :notes(pitch.unison)),
+  ]
+
+  // The doubling would give an F-sharp where the clarinet has a G-flat.
+  expect unpack(pack(text)).contains("B5:4. A5:8 Gb5:4 D5:4")
+}
+
+test "a bar that's cheaper to write out isn't borrowed" {
+  // Writing it out takes 14 bits, and borrowing the rhythm from another bar number would take 17.
+  expect plan_of("part A\nr:1\nC7:4\npart B\nC4:4", 1)
+    == [Passage { start: 0, end: 1, reference: none }]
+}
+
+test "the planner's sizes add up to the bytes that are written" (seed: u32) {
+  parts = notation.parse(helpers.made_up_score(seed, 4, 20)).parts
+  index = Index(parts)
+  for part in 0..parts.size {
+    passages = plan(parts, part, index)
+    meter = Meter(parts, part)
+    var bits = 0
+    for passage in passages {
+      bits += meter.overhead(passage.reference)
+      for bar in passage.start..passage.end { bits += try meter.bar_size(bar, passage.reference) }
+    }
+
+    expect part_code.write(parts, part, passages).size == bits.ceil_div(8)
+  }
+}
+
+test "writing any borrowed passage out never makes a part smaller" (seed: u32) {
+  parts = notation.parse(helpers.made_up_score(seed, 3, 20)).parts
+  passages = plan(parts, 2, Index(parts))
+  packed_size = part_code.write(parts, 2, passages).size
+  for at, passage in passages {
+    var other = copy passages
+    other[at] = passage.written_out()
+    expect part_code.write(parts, 2, other).size >= packed_size
+  }
 }

@@ -3,6 +3,7 @@ import ./archive { Section }
 import ./bar_code { Melody }
 import ./codes { Counter, Malformed, Reader, Sink, Width, Writer, put_flag, put_number, put_signed }
 import ./passage { Borrowing, Passage, Place, Reference }
+import ./planner { Sizes }
 import ./score { Event, Part, Vocabulary }
 
 const distance_order = 2
@@ -71,7 +72,7 @@ fn put_passage<S: Sink>(
       put_original_bar(edit sink, events)
     }
 
-    if passage.reference?.borrowing is some(:notes(_)) {
+    if borrows_pitches(passage.reference) {
       melody.hear_bar(events)
     } else {
       bar_code.put_pitches(edit sink, events, edit melody)
@@ -80,6 +81,45 @@ fn put_passage<S: Sink>(
 
   put_marker(edit sink, :end_of_passage)
 }
+
+// Tells the planner what `put_passage` would write for one part, a piece at a time.
+pub type Meter { parts: [Part], part: Size, pitch_sizes: List<Int> }
+
+pub fn Meter.new(parts: [Part], part: Size) -> Meter {
+  var melody = Melody()
+  pitch_sizes = List.filled_by(parts[part].bars.count(), bar => {
+    var counter = Counter()
+    bar_code.put_pitches(edit counter, parts[part].bars.at(bar), edit melody)
+    counter.total
+  })
+
+  Meter { parts, part, pitch_sizes }
+}
+
+pub Meter is Sizes {
+  fn overhead(self, reference: Reference?) -> Int {
+    var counter = Counter()
+    put_reference(edit counter, @part, reference)
+    put_marker(edit counter, :end_of_passage)
+    counter.total
+  }
+
+  fn bar_size(self, bar: Size, reference: Reference?) -> Int? {
+    var counter = Counter()
+    events = @parts[@part].bars.at(bar)
+    if reference is some(to) {
+      model = try to.model(@parts, Place { part: @part, bar })
+      if model.size != events.size { return none }
+      put_borrowed_bar(edit counter, events, model, to.borrowing)
+    } else {
+      put_original_bar(edit counter, events)
+    }
+
+    counter.total + if borrows_pitches(reference) { 0 } else { @pitch_sizes[bar] }
+  }
+}
+
+fn borrows_pitches(reference: Reference?) -> Bool { reference?.borrowing is some(:notes(_)) }
 
 // What comes next in a passage.
 type Marker = bar | corrected_bar | end_of_passage
@@ -174,7 +214,7 @@ pub fn read(
         bar_code.read_rhythm(edit reader, vocabulary, edit events)
       }
 
-      if reference?.borrowing is some(:notes(_)) {
+      if borrows_pitches(reference) {
         melody.hear_bar(events)
       } else {
         bar_code.read_pitches(edit reader, vocabulary, edit melody, edit events)
