@@ -12,6 +12,7 @@ data Options { command: Command }
 type Command =
   | pack(score: cli.FileOrDash, packed: cli.File)  // pack a score
   | unpack(packed: cli.File, Output)               // print the whole score
+  | extract(packed: cli.File, part: Text, Output)  // print one part
 
 data Output {
   out: cli.File?,  // write to this file
@@ -40,23 +41,36 @@ fn write(bytes: [u8], output: Path?, input: Path?) fails Failure {
   }
 }
 
+fn pack(score: cli.FileOrDash, packed: cli.File) fails Failure {
+  file = packer.pack(read(score.path())) catch notation.Mistake(e) {
+    fail :bad_input("{score.text()}: {e}")
+  }
+
+  write(file, packed.path(), input: score.path())
+}
+
+// Runs a command that makes some text from a packed file.
+fn convert(
+  packed: cli.File,
+  output: Output,
+  to_text: fn([u8]) -> List<u8> fails archive.Unreadable | packer.NoSuchPart,
+) fails Failure {
+  file = read(packed.path())
+  text = to_text(file) catch failure {
+    match failure {
+      archive.Unreadable(e) => fail :bad_input("{packed.text()}: {e}")
+      packer.NoSuchPart(e) => fail :bad_argument("{packed.text()}: {e}")
+    }
+  }
+
+  write(text, output.out?.path(), input: packed.path())
+}
+
 fn run(command: Command) fails Failure {
   match command {
-    :pack(score, packed) => {
-      file = packer.pack(read(score.path())) catch notation.Mistake(e) {
-        fail :bad_input("{score.text()}: {e}")
-      }
-
-      write(file, packed.path(), input: score.path())
-    }
-
-    :unpack(packed, output) => {
-      text = packer.unpack(read(packed.path())) catch archive.Unreadable(e) {
-        fail :bad_input("{packed.text()}: {e}")
-      }
-
-      write(text, output.out?.path(), input: packed.path())
-    }
+    :pack(score, packed) => pack(score, packed)
+    :unpack(packed, output) => convert(packed, output, file => packer.unpack(file))
+    :extract(packed, part, output) => convert(packed, output, file => packer.extract(file, part))
   }
 }
 

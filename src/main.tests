@@ -37,6 +37,16 @@ test "a score is packed and unpacked" with scenarios {
   })
 }
 
+test "one part is extracted by its name" with scenarios {
+  with_tool(() => {
+    expect run_command("extract duet.odp 'Violin 1'").stdout
+      == "# Duet\n\npart Violin 1\nF#4:4[mf] G4:8 A4:8 B4~:2\nB4:4 r:4 Gb4+Bb4:2[fermata]\n"
+
+    expect run_command("extract duet.odp Violin")
+      == failure(2, "duet.odp: it has no such part, only Flute, Violin 1")
+  })
+}
+
 test "bad input is explained, and the output is left as it was" with scenarios {
   with_tool(() => {
     packed = read_file_bytes("duet.odp") else panic("it wasn't packed")
@@ -64,6 +74,7 @@ test "no command writes over its input" with scenarios {
     refusal = failure(2, "the output would overwrite the input")
     expect run_command("pack duet.score ./duet.score") == refusal
     expect run_command("unpack duet.odp -o duet.odp") == refusal
+    expect run_command("extract duet.odp Flute -o duet.odp") == refusal
     expect read_file("duet.score") == duet and run_command("unpack duet.odp").stdout == duet
   })
 }

@@ -181,16 +181,16 @@ pub fn is_length(text: [u8]) -> Bool {
 
 // Writes a score in the standard layout, which has one space between notes, and a blank line before
 // each part that isn't at the top.
-pub fn write(score: Score) -> List<u8> {
+pub fn write(heading: [Text], vocabulary: Vocabulary, parts: [Part]) -> List<u8> {
   var out = List<u8>()
-  for line in score.heading { out.extend("{line}\n") }
-  for part in score.parts {
+  for line in heading { out.extend("{line}\n") }
+  for part in parts {
     if not out.is_empty() { out.push('\n') }
     out.extend("part {part.name}\n")
     for bar in 0..part.bars.count() {
       for at, event in part.bars.at(bar) {
         if at > 0 { out.push(' ') }
-        write_event(event, score.vocabulary, edit out)
+        write_event(event, vocabulary, edit out)
       }
 
       out.push('\n')

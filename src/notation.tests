@@ -1,6 +1,9 @@
 import ./helpers
 
-fn rewritten(text: Str) -> Text { write(parse(text)).utf8_lossy() }
+fn rewritten(text: Str) -> Text {
+  score = parse(text)
+  write(score.heading, score.vocabulary, score.parts).utf8_lossy()
+}
 
 const everything = """
   # Ouverture – 2nd draft

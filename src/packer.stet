@@ -6,10 +6,24 @@ import ./notation { Mistake }
 import ./part_code { Meter }
 import ./passage { Passage, Place }
 import ./planner
-import ./score { Bars, Part, Score }
+import ./score { Part }
+import ./unpacking
 
 // How many references the planner follows at once. More would take longer, for very little gain.
 const max_routes = 12
+
+// Has the names of the parts that there are.
+pub data NoSuchPart { names: List<Text> }
+
+NoSuchPart is Shown {
+  fn text(self) -> Text {
+    if @names.is_empty() {
+      "it has no parts"
+    } else {
+      "it has no such part, only {@names.join(", ")}"
+    }
+  }
+}
 
 pub fn pack(text: [u8]) -> List<u8> fails Mistake {
   // No file is returned unless it unpacks to the score that was given.
@@ -36,13 +50,18 @@ fn plan(parts: [Part], part: Size, index: Index) -> List<Passage> {
 }
 
 pub fn unpack(file: [u8]) -> List<u8> fails Unreadable {
-  opened = archive.open(file)
-  var parts = opened.sections.map(section => Part { name: section.name, bars: Bars() })
-  for part, section in opened.sections {
-    _ = part_code.read(section, opened.vocabulary, edit parts, part) catch _ { fail :damaged }
-  }
+  score = unpacking.all_parts(archive.open(file)).score
+  notation.write(score.heading, score.vocabulary, score.parts)
+}
 
-  notation.write(Score { heading: opened.heading, vocabulary: opened.vocabulary, parts })
+// Returns a score that has just the named part, under the whole score's heading.
+pub fn extract(file: [u8], name: Str) -> List<u8> fails Unreadable | NoSuchPart {
+  opened = archive.open(file)
+  part = opened.sections.find_where(section => section.name == name)
+    else fail NoSuchPart { names: opened.sections.map(section => section.name) }
+
+  score = unpacking.one_part(opened, part).score
+  notation.write(score.heading, score.vocabulary, score.parts[part..part + 1])
 }
 
 // Whether the file unpacks to the same words on the same lines. It compares texts, and not parsed

@@ -97,3 +97,14 @@ test "writing any borrowed passage out never makes a part smaller" (seed: u32) {
     expect part_code.write(parts, 2, other).size >= packed_size
   }
 }
+
+test "an extracted part is that part of the score" (
+  seed: u32,
+  part_count: PartCount,
+  bars: BarCount,
+) {
+  parts = helpers.made_up_parts(seed, part_count, bars)
+  file = pack(parts.join("\n"))
+  for number, part in parts { expect extract(file, "P{number}") == part.bytes }
+  expect extract(file, "P{part_count}") fails NoSuchPart { .. }
+}

@@ -180,54 +180,81 @@ fn read_reference(edit reader: Reader, part: Size) -> Reference? fails Malformed
   Reference { part: leader, shift, borrowing }
 }
 
-// Unpacks one part into `parts`, and returns its passages. The parts above it must be there
-// already.
-pub fn read(
-  section: Section,
+// Unpacks one part. It can pause while a part that it follows is unpacked.
+pub type PartReader {
+  pub readonly part: Size,
+  pub readonly passages: List<Passage> = [],
+  bar_count: Size,
+  reader: Reader,
+  melody: Melody = Melody(),
+  events: List<Event> = [],  // only kept so that its memory is reused
+}
+
+pub fn PartReader.new(part: Size, section: Section) -> PartReader {
+  PartReader { part, bar_count: section.bar_count, reader: Reader(section.bits) }
+}
+
+// Adds bars to its part in `parts`, and returns none once they're all there. If it meets a leader
+// that isn't ready, it returns that part's number, and can be called again later.
+pub fn PartReader.resume(
+  edit self,
   vocabulary: Vocabulary,
   edit parts: [Part],
-  part: Size,
-) -> List<Passage> fails Malformed {
-  var reader = Reader(section.bits), melody = Melody()
-  var passages = List<Passage>(), events = List<Event>()
-  while parts[part].bars.count() < section.bar_count {
-    start = parts[part].bars.count()
-    reference = read_reference(edit reader, part)
-    loop {
-      marker = read_marker(edit reader)
-      if marker is :end_of_passage { break }
-      here = Place { part, bar: parts[part].bars.count() }
-      if here.bar == section.bar_count { fail Malformed {} }
-      has_corrections = marker is :corrected_bar
-      if reference is some(to) {
-        model = to.model(parts, here) else fail Malformed {}
-        bar_code.read_borrowed(
-          edit reader,
-          vocabulary,
-          model,
-          to.borrowing,
-          has_corrections,
-          edit events,
-        )
-      } else {
-        if has_corrections { fail Malformed {} }
-        bar_code.read_rhythm(edit reader, vocabulary, edit events)
-      }
+  is_ready: fn(Size) -> Bool,
+) -> Size? fails Malformed {
+  // It only waits for a higher part, so two parts can't wait for each other.
+  claim if succeeds and result is some(leader) { leader < old @part }
 
-      if borrows_pitches(reference) {
-        melody.hear_bar(events)
-      } else {
-        bar_code.read_pitches(edit reader, vocabulary, edit melody, edit events)
-      }
-
-      parts[part].bars.push(events)
-    }
-
-    end = parts[part].bars.count()
-    if end == start { fail Malformed {} }
-    passages.push(Passage { start, end, reference })
+  while parts[@part].bars.count() < @bar_count {
+    var ahead = @reader
+    reference = read_reference(edit ahead, @part)
+    if reference is some(to) and to.part < @part and not is_ready(to.part) { return to.part }
+    @reader = ahead
+    @read_passage(reference, vocabulary, edit parts)
   }
 
-  reader.expect_end()
-  passages
+  @reader.expect_end()
+  none
+}
+
+fn PartReader.read_passage(
+  edit self,
+  reference: Reference?,
+  vocabulary: Vocabulary,
+  edit parts: [Part],
+) fails Malformed {
+  start = parts[@part].bars.count()
+  var end = start
+  loop {
+    marker = read_marker(edit @reader)
+    if marker is :end_of_passage { break }
+    if end == @bar_count { fail Malformed {} }
+    has_corrections = marker is :corrected_bar
+    if reference is some(to) {
+      model = to.model(parts, Place { part: @part, bar: end }) else fail Malformed {}
+      bar_code.read_borrowed(
+        edit @reader,
+        vocabulary,
+        model,
+        to.borrowing,
+        has_corrections,
+        edit @events,
+      )
+    } else {
+      if has_corrections { fail Malformed {} }
+      bar_code.read_rhythm(edit @reader, vocabulary, edit @events)
+    }
+
+    if borrows_pitches(reference) {
+      @melody.hear_bar(@events)
+    } else {
+      bar_code.read_pitches(edit @reader, vocabulary, edit @melody, edit @events)
+    }
+
+    parts[@part].bars.push(@events)
+    end += 1
+  }
+
+  if end == start { fail Malformed {} }
+  @passages.push(Passage { start, end, reference })
 }

@@ -32,8 +32,11 @@ fn read_oboe(bits: [u8], bar_count: Size) -> (Bars, List<Passage>) {
   score = duet()
   var parts = copy score.parts
   parts[1].bars = Bars()
-  passages = read(Section { name: "Oboe", bar_count, bits }, score.vocabulary, edit parts, 1)
-  (parts[1].bars, passages)
+  section = Section { name: "Oboe", bar_count, bits }
+  var reader = PartReader(1, section)
+  awaited = reader.resume(score.vocabulary, edit parts, _ => true)
+  expect awaited is none
+  (parts[1].bars, reader.passages)
 }
 
 test "each kind of passage is read back" {
