@@ -10,15 +10,21 @@ import ./packer
 data Options { command: Command }
 
 type Command =
-  | pack(score: cli.FileOrDash, packed: cli.File)  // pack a score
+  | pack(score: cli.FileOrDash, packed: cli.File)  // pack a score, and list who follows whom
   | unpack(packed: cli.File, Output)               // print the whole score
   | extract(packed: cli.File, part: Text, Output)  // print one part
+  | list(packed: cli.File, Listing)                // list who follows whom
+
+data Listing {
+  passages: Bool,  // list each passage, with its bars and its interval
+}
 
 data Output {
   out: cli.File?,  // write to this file
 }
 
 Options is cli.Cli { command as "COMMAND" }
+Listing is cli.Cli
 Output is cli.Cli { out as "-o --out FILE" }
 
 // The ways that a run can fail. Each one holds the message for the user.
@@ -46,13 +52,15 @@ fn pack(score: cli.FileOrDash, packed: cli.File) fails Failure {
     fail :bad_input("{score.text()}: {e}")
   }
 
+  list = packer.list(file, :totals) catch _ { panic("a file that was just packed is unreadable") }
   write(file, packed.path(), input: score.path())
+  write(list, output: none, input: none)
 }
 
 // Runs a command that makes some text from a packed file.
 fn convert(
   packed: cli.File,
-  output: Output,
+  out: cli.File?,
   to_text: fn([u8]) -> List<u8> fails archive.Unreadable | packer.NoSuchPart,
 ) fails Failure {
   file = read(packed.path())
@@ -63,14 +71,22 @@ fn convert(
     }
   }
 
-  write(text, output.out?.path(), input: packed.path())
+  write(text, out?.path(), input: packed.path())
 }
 
 fn run(command: Command) fails Failure {
   match command {
     :pack(score, packed) => pack(score, packed)
-    :unpack(packed, output) => convert(packed, output, file => packer.unpack(file))
-    :extract(packed, part, output) => convert(packed, output, file => packer.extract(file, part))
+    :unpack(packed, output) => convert(packed, output.out, file => packer.unpack(file))
+    :extract(packed, part, output) =>
+      convert(packed, output.out, file => packer.extract(file, part))
+    :list(packed, listing) => {
+      convert(
+        packed,
+        none,
+        file => packer.list(file, if listing.passages { :passages } else { :totals }),
+      )
+    }
   }
 }
 

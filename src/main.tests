@@ -37,6 +37,16 @@ test "a score is packed and unpacked" with scenarios {
   })
 }
 
+test "packing lists who follows whom, and the list can be had again" with scenarios {
+  with_tool(() => {
+    totals = "Flute\n  2 bars  original\nViolin 1\n  2 bars  doubling Flute\n"
+    expect run_command("pack duet.score again.odp") == CommandResult { stdout: totals }
+    expect run_command("list duet.odp") == CommandResult { stdout: totals }
+    expect run_command("list duet.odp --passages").stdout
+      == "Flute\n  1-2  original\nViolin 1\n  1-2  doubling Flute, down an octave\n"
+  })
+}
+
 test "one part is extracted by its name" with scenarios {
   with_tool(() => {
     expect run_command("extract duet.odp 'Violin 1'").stdout

@@ -6,6 +6,7 @@ import ./notation { Mistake }
 import ./part_code { Meter }
 import ./passage { Passage, Place }
 import ./planner
+import ./report { Detail }
 import ./score { Part }
 import ./unpacking
 
@@ -62,6 +63,13 @@ pub fn extract(file: [u8], name: Str) -> List<u8> fails Unreadable | NoSuchPart 
 
   score = unpacking.one_part(opened, part).score
   notation.write(score.heading, score.vocabulary, score.parts[part..part + 1])
+}
+
+// Returns the list of who follows whom.
+pub fn list(file: [u8], detail: Detail) -> List<u8> fails Unreadable {
+  unpacked = unpacking.all_parts(archive.open(file))
+  plans = unpacked.plans.map(passages => passages else panic("a part wasn't unpacked"))
+  report.write(unpacked.score.parts, plans, detail).into_bytes()
 }
 
 // Whether the file unpacks to the same words on the same lines. It compares texts, and not parsed
