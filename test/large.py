@@ -1,0 +1,41 @@
+#!/usr/bin/env python3
+# Runs a whole show, and scores of extreme shapes, through each command of the built program.
+import lzma
+import os
+import subprocess
+
+import show
+
+
+def run(*arguments):
+    command = [os.environ["PROGRAM"], *arguments]
+    return subprocess.run(command, check=True, stdout=subprocess.PIPE, timeout=60).stdout.decode()
+
+
+def check(parts):
+    """Returns the size of the packed file."""
+    text = "\n".join(parts)
+    with open("in.score", "w") as file:
+        file.write(text)
+    listing = run("pack", "in.score", "out.odp")
+    assert run("unpack", "out.odp") == text
+    assert run("list", "out.odp") == listing
+    assert run("list", "out.odp", "--passages").count("\n") >= 2 * len(parts)
+    for part in [parts[0], parts[len(parts) // 2], parts[-1]]:
+        assert run("extract", "out.odp", part[len("part ") : part.index("\n")]) == part
+    return os.path.getsize("out.odp")
+
+
+orchestra = show.make_parts(30, 5000)
+packed_size = check(orchestra)
+xz_size = len(lzma.compress("\n".join(orchestra).encode()))
+assert 2 * packed_size < xz_size, f"{packed_size} bytes, where xz takes {xz_size}"
+
+# Each part shares a bar only with the one above, so the last leads through all the others.
+bar = lambda n: " ".join(f"{'CDEFGAB'[i]}4:{2 ** (n // 5**i % 5)}" for i in range(7))
+check([f"part P{n}\n{bar(n)}\n{bar(n + 1)}\n" for n in range(50_000)])
+
+check([f"part P{n}\n" + "r:1\n" * 50_000 for n in range(10)])  # Every bar matches every other.
+check([f"part P{n}\n" + " ".join(["C4:4", "D4:8"] * 100_000) + "\n" for n in range(5)])  # one bar
+check(["part Voice\n" + "".join(f"C4:4[word {n}]\n" for n in range(200_000))])
+check(["part Organ\n" + "+".join(["C4", "E4"] * 200_000) + ":1\n"])
