@@ -3,14 +3,13 @@ import cli
 import io
 import system
 import ./archive
-import ./notation
 import ./packer
 
 // Packs a score by finding where one instrument copies another, and gets it back exactly.
 data Options { command: Command }
 
 type Command =
-  | pack(score: cli.FileOrDash, packed: cli.File)  // pack a score, and list who follows whom
+  | pack(score: cli.File, packed: cli.File)        // pack a score, and list who follows whom
   | unpack(packed: cli.File, Output)               // print the whole score
   | extract(packed: cli.File, part: Text, Output)  // print one part
   | list(packed: cli.File, Listing)                // list who follows whom
@@ -30,31 +29,35 @@ Output is cli.Cli { out as "-o --out FILE" }
 // The ways that a run can fail. Each one holds the message for the user.
 type Failure = bad_input(Text) | bad_argument(Text) | write_failed(Text)
 
-fn read(input: Path?) -> List<u8> fails Failure {
-  io.reader_or_stdin(input).read_all() catch e { fail :bad_argument("{e}") }
+// Reads a command's input, unless that's also where its output would go.
+fn read(input: Path, output: Path?) -> List<u8> fails Failure {
+  contents = io.reader(input).read_all() catch e { fail :bad_argument("{e}") }
+  if output is some(path) and would_overwrite(path, input) {
+    fail :bad_argument("the output would overwrite the input")
+  }
+
+  contents
+}
+
+fn would_overwrite(output: Path, other: Path) -> Bool fails Failure {
+  io.is_same_file(output, other) catch e { fail :write_failed("{e}") }
 }
 
 // Saves a file whole or not at all, or prints if there's no `output`.
-fn write(bytes: [u8], output: Path?, input: Path?) fails Failure {
-  {
-    if output is some(to) and input is some(from) and io.is_same_file(from, to) {
-      fail Failure.bad_argument("the output would overwrite the input")
-    }
-
-    io.save_or_print(output, add => add(bytes))
-  } catch io.Error(e) {
-    fail :write_failed("{e}")
-  }
+fn write(bytes: [u8], output: Path?) fails Failure {
+  io.save_or_print(output, add => add(bytes)) catch e { fail :write_failed("{e}") }
 }
 
-fn pack(score: cli.FileOrDash, packed: cli.File) fails Failure {
-  file = packer.pack(read(score.path())) catch notation.Mistake(e) {
-    fail :bad_input("{score.text()}: {e}")
+fn pack(score: cli.File, packed: cli.File) fails Failure {
+  text = read(score.path(), packed.path())
+  if would_overwrite(packed.path(), "/dev/stdout") {
+    fail :bad_argument("the packed file can't go to standard output, since the list does")
   }
 
+  file = packer.pack(text) catch e { fail :bad_input("{score.text()}: {e}") }
   list = packer.list(file, :totals) catch _ { panic("a file that was just packed is unreadable") }
-  write(file, packed.path(), input: score.path())
-  write(list, output: none, input: none)
+  write(file, packed.path())
+  write(list, output: none)
 }
 
 // Runs a command that makes some text from a packed file.
@@ -63,7 +66,7 @@ fn convert(
   out: cli.File?,
   to_text: fn([u8]) -> List<u8> fails archive.Unreadable | packer.NoSuchPart,
 ) fails Failure {
-  file = read(packed.path())
+  file = read(packed.path(), out?.path())
   text = to_text(file) catch failure {
     match failure {
       archive.Unreadable(e) => fail :bad_input("{packed.text()}: {e}")
@@ -71,7 +74,7 @@ fn convert(
     }
   }
 
-  write(text, out?.path(), input: packed.path())
+  write(text, out?.path())
 }
 
 fn run(command: Command) fails Failure {

@@ -27,6 +27,14 @@ ln -s duet.score link
 expect_exit 2 "$PROGRAM" pack duet.score link
 expect_text err 'would overwrite the input'
 
+# The list goes to standard output, so the packed file can't.
+expect_exit 2 "$PROGRAM" pack duet.score /dev/stdout
+test ! -s out
+
+cat duet.score | "$PROGRAM" pack /dev/stdin piped.odp > out
+cmp duet.odp piped.odp
+expect_exit 2 "$PROGRAM" pack /dev/stdin duet.score < duet.score
+
 expect_exit 2 "$PROGRAM" unpack missing
 expect_text err 'no such file or folder'
 
