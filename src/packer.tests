@@ -1,3 +1,4 @@
+import crc
 import ./helpers
 import ./passage { Borrowing, Reference }
 import ./pitch { Interval }
@@ -107,4 +108,39 @@ test "an extracted part is that part of the score" (
   file = pack(parts.join("\n"))
   for number, part in parts { expect extract(file, "P{number}") == part.bytes }
   expect extract(file, "P{part_count}") fails NoSuchPart { .. }
+}
+
+type Damage = flip(u16) | set(u16, u8) | remove(u16)
+
+// Damages a packed file and then mends its checksum, so that the damage reaches the decoder.
+fn forged(file: [u8], damages: [Damage]) -> List<u8> {
+  var body = copy file[..file.size - 4]
+  for damage in damages.first_items(3) {
+    match damage {
+      :flip(bit) => body[Int(bit) / 8 % body.size] ^= u8(1) << (bit % 8)
+      :set(at, byte) => body[Int(at) % body.size] = byte
+      :remove(at) => _ = body.remove(Int(at) % body.size)
+    }
+  }
+
+  body.put_le32(crc.crc32(0, body))
+  body
+}
+
+fn expect_refused_or_valid(file: [u8]) {
+  text = unpack(file) catch _ { return }
+  for part in notation.parse(text).parts { _ = notation.parse(extract(file, part.name)) }
+  for detail in Detail.all { _ = list(file, detail) }
+}
+
+test "a forged file is refused, or else unpacks to a valid score" (
+  seed: u32,
+  damages: List<Damage>,
+) {
+  expect_refused_or_valid(forged(pack("# A\n" + helpers.made_up_score(seed, 3, 12)), damages))
+}
+
+test "so is one with any single bit forged" {
+  file = pack("# A\n" + helpers.made_up_score(each(1, 2, 3), 4, 12))
+  for bit in 0..8 * (file.size - 4) { expect_refused_or_valid(forged(file, [:flip(u16(bit))])) }
 }
