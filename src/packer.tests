@@ -129,7 +129,12 @@ fn forged(file: [u8], damages: [Damage]) -> List<u8> {
 
 fn expect_refused_or_valid(file: [u8]) {
   text = unpack(file) catch _ { return }
-  for part in notation.parse(text).parts { _ = notation.parse(extract(file, part.name)) }
+  score = notation.parse(text)
+  expect notation.write(score.heading, score.vocabulary, score.parts) == text
+  for part in score.parts {
+    expect extract(file, part.name) == notation.write(score.heading, score.vocabulary, [part])
+  }
+
   for detail in Detail.all { _ = list(file, detail) }
 }
 
