@@ -14,7 +14,8 @@ pub fn write(parts: [Part], plans: [List<Passage>], detail: Detail) -> Text {
     out.add("{name(parts, part)}\n")
     rows = match detail {
       :totals => total_rows(parts, part, plan)
-      :passages => plan.map(passage => passage_row(parts, part, passage))
+      :passages =>
+        with_rests_joined(parts[part], plan).map(passage => passage_row(parts, part, passage))
     }
 
     width = rows.map(row => row.bars.size).max() else continue
@@ -68,6 +69,23 @@ fn role(parts: [Part], part: Size, reference: Reference?) -> Text {
     (false, :notes(_)) => "doubling {name(parts, to.part)}"
     (false, :rhythm) => "in rhythm with {name(parts, to.part)}"
   }
+}
+
+// A long rest is often stored as one bar and then a repeat of it, but a player counts it as one.
+fn with_rests_joined(part: Part, plan: [Passage]) -> List<Passage> {
+  var joined = List<Passage>(), was_resting = false
+  for passage in plan {
+    is_resting = playing_bars(part, passage) == 0
+    if was_resting and is_resting {
+      joined[joined.size - 1].end = passage.end
+    } else {
+      joined.push(passage)
+    }
+
+    was_resting = is_resting
+  }
+
+  joined
 }
 
 // Bars are numbered from 1 here.

@@ -82,3 +82,14 @@ test "each passage says where it comes from" {
 
     """
 }
+
+test "a long rest has one row" {
+  parts = notation.parse("part Tuba\nr:1\nr:1\nr:1\nC2:1").parts
+  plan: List<Passage> = [
+    Passage { start: 0, end: 1, reference: none },
+    follow(1, 3, 0, -1, :rhythm),
+    Passage { start: 3, end: 4, reference: none },
+  ]
+
+  expect write(parts, [plan], :passages) == "Tuba\n  1-3  resting\n    4  original\n"
+}
