@@ -4,6 +4,7 @@ import io
 import system
 import ./archive
 import ./packer
+import ./report
 
 // Packs a score by finding where one instrument copies another, and gets it back exactly.
 data Options { command: Command }
@@ -84,11 +85,8 @@ fn run(command: Command) fails Failure {
     :extract(packed, part, output) =>
       convert(packed, output.out, file => packer.extract(file, part))
     :list(packed, listing) => {
-      convert(
-        packed,
-        none,
-        file => packer.list(file, if listing.passages { :passages } else { :totals }),
-      )
+      detail: report.Detail = if listing.passages { :passages } else { :totals }
+      convert(packed, out: none, file => packer.list(file, detail))
     }
   }
 }

@@ -1,3 +1,4 @@
+import codec
 import crc
 import ./helpers
 import ./passage { Borrowing, Reference }
@@ -148,4 +149,31 @@ test "a forged file is refused, or else unpacks to a valid score" (
 test "so is one with any single bit forged" {
   file = pack("# A\n" + helpers.made_up_score(each(1, 2, 3), 4, 12))
   for bit in 0..8 * (file.size - 4) { expect_refused_or_valid(forged(file, [:flip(u16(bit))])) }
+}
+
+// Pack's own check would panic if it and the parser disagreed about what counts as spacing.
+test "a score with any byte added anywhere is packed or refused" {
+  text = "# a\npart A\nC4:4[f] r:8\n".bytes
+  for at in 0..=text.size {
+    for byte in 0..=255 {
+      file = pack(concat([text[..at], [u8(byte)], text[at..]])) catch _ { continue }
+      expect unpack(pack(unpack(file))) == unpack(file)
+    }
+  }
+}
+
+const example: [u8] = embed "../examples/curtain.score"
+
+// Don't change these bytes to suit the code. People have saved files like this one.
+const example_in_version_1 = """
+  4f445001010c23204375727461696e205570070134013803382f3302342e013202322e013105000a5b73746163636174
+  6f5d035b665d095b6665726d6174615d045b6d665d08010000000003000000020400060c000100000103000000040600
+  0a100003000000040800080e00030000000408000a120004000000080e001220001c30000405466c757465082a51bad6
+  4d4a111052ca2b5ad485d55551ddd9a56d4a2368537bdfff553d571ffc51eb5fe33310d988bc000e436c6172696e6574
+  20696e204262080694fd22a51e000854726f6d626f6e65081485710510ad59555841442b5515d4311e7190a400055069
+  616e6f08227e52fcb9d1686c70733d9b31b51fb3698c9ce7c6f9cf628fd9ed9e7ff3df295b88001df2c323
+  """
+
+test "a file in version 1 of the format can still be unpacked" {
+  expect unpack(try codec.from_hex(example_in_version_1.replace("\n", ""))) == example
 }
