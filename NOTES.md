@@ -12,4 +12,14 @@
 4. A passage is borrowed only when the reference and its corrections are smaller than writing it out.
 5. A part that I extract is the same as that part in the whole score.
 6. A damaged file is refused. It never crashes the program or gives me wrong notes.
-7. A command that fails leaves my files as they were, and no command writes over its own input.
+7. A file is saved whole or not at all, and no command writes over its own input.
+
+## Other rules
+- The standard layout has LF line endings, no byte-order mark, one space between notes, and a blank line before each part that isn't at the top. Spacing inside a marking, a name or a heading line is kept.
+- Bars aren't checked against a time signature, ties needn't lead anywhere, and parts may have different numbers of bars.
+- Parts have different names, and `extract` needs the exact one. Its output is a score, with the heading and that one part.
+- A marking can't be empty or hold a bracket. Neither it nor a name can hold an ASCII control character.
+- A passage can follow any bars of a higher part, or earlier bars of its own. A borrowed bar has as many notes, chords and rests as the bar that it follows.
+- The list says how the score is stored, so a one-bar passage may be a coincidence that saved a few bits. Bars of rests are counted as resting, wherever they're borrowed from.
+- `pack` saves its file before it prints the list, and refuses to send both to standard output.
+- A score is held in memory whole, and there's no limit on how large a score a small packed file can stand for.
