@@ -31,7 +31,7 @@ A score is UTF-8 text. Any `#` lines at the top are its heading. `part NAME` sta
 | For | Write |
 |-|-|
 | A note | Its pitch, a colon and its length, as in `C4:4` for a quarter on middle C |
-| A pitch | `A` to `G`, then any of `bb`, `b`, `#` or `##`, then an octave from 0 to 9 |
+| A pitch | `A` to `G`, then perhaps `bb`, `b`, `#` or `##`, then an octave from 0 to 9 |
 | A rest, a chord, a tie | `r:4`, `C4+E4+G4:4`, and `~` after each pitch that's tied to the next |
 | A length | `1`, `2`, `4` and so on up to `256`, or `0` for a breve. Then any dots, and for a tuplet its size, as in `4.` or `8/3` |
 | Anything else | Words in brackets after the length, as in `[ff]`, `[3/4]`, `[slur start]` or a lyric |
