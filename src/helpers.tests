@@ -1,4 +1,5 @@
-// Makes up scores whose parts copy each other, in the standard layout.
+// Makes up scores whose parts copy each other, in the standard layout, and forges packed files.
+import crc
 import random
 import ./pitch { Interval, Pitch }
 
@@ -95,4 +96,21 @@ pub fn made_up_parts(seed: u32, part_count: Size, max_bars: Size) -> List<Text> 
 
 pub fn made_up_score(seed: u32, part_count: Size, max_bars: Size) -> Text {
   made_up_parts(seed, part_count, max_bars).join("\n")
+}
+
+pub type Damage = flip(u16) | set(u16, u8) | remove(u16)
+
+// Damages a packed file and then mends its checksum, so that the damage reaches the decoder.
+pub fn forged(file: [u8], damages: [Damage]) -> List<u8> {
+  var body = copy file[..file.size - 4]
+  for damage in damages.first_items(3) {
+    match damage {
+      :flip(bit) => body[Int(bit) / 8 % body.size] ^= u8(1) << (bit % 8)
+      :set(at, byte) => body[Int(at) % body.size] = byte
+      :remove(at) => _ = body.remove(Int(at) % body.size)
+    }
+  }
+
+  body.put_le32(crc.crc32(0, body))
+  body
 }

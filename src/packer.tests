@@ -1,6 +1,5 @@
 import codec
-import crc
-import ./helpers
+import ./helpers { Damage, forged }
 import ./passage { Borrowing, Reference }
 import ./pitch { Interval }
 
@@ -109,23 +108,6 @@ test "an extracted part is that part of the score" (
   file = pack(parts.join("\n"))
   for number, part in parts { expect extract(file, "P{number}") == part.bytes }
   expect extract(file, "P{part_count}") fails NoSuchPart { .. }
-}
-
-type Damage = flip(u16) | set(u16, u8) | remove(u16)
-
-// Damages a packed file and then mends its checksum, so that the damage reaches the decoder.
-fn forged(file: [u8], damages: [Damage]) -> List<u8> {
-  var body = copy file[..file.size - 4]
-  for damage in damages.first_items(3) {
-    match damage {
-      :flip(bit) => body[Int(bit) / 8 % body.size] ^= u8(1) << (bit % 8)
-      :set(at, byte) => body[Int(at) % body.size] = byte
-      :remove(at) => _ = body.remove(Int(at) % body.size)
-    }
-  }
-
-  body.put_le32(crc.crc32(0, body))
-  body
 }
 
 fn expect_refused_or_valid(file: [u8]) {

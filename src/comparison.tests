@@ -1,0 +1,103 @@
+// The tuned program has to give the very bytes, or the very message, that the plain one does.
+import random
+import ./helpers { Damage, forged, made_up_score }
+import ./packer
+import ./plain/packer as plain
+
+type Answer = bytes(List<u8>) | refused(Text)
+
+fn expect_same_unpacking(file: [u8], names: [Text]) {
+  expect (Answer.bytes(packer.unpack(file)) catch e { :refused("{e}") })
+    == (Answer.bytes(plain.unpack(file)) catch e { :refused("{e}") })
+
+  expect (Answer.bytes(packer.list(file, :totals)) catch e { :refused("{e}") })
+    == (Answer.bytes(plain.list(file, :totals)) catch e { :refused("{e}") })
+
+  expect (Answer.bytes(packer.list(file, :passages)) catch e { :refused("{e}") })
+    == (Answer.bytes(plain.list(file, :passages)) catch e { :refused("{e}") })
+
+  for name in names {
+    expect (Answer.bytes(packer.extract(file, name)) catch e { :refused("{e}") })
+      == (Answer.bytes(plain.extract(file, name)) catch e { :refused("{e}") })
+  }
+}
+
+fn expect_same(text: [u8]) {
+  answer = Answer.bytes(packer.pack(text)) catch e { :refused("{e}") }
+  expect answer == (Answer.bytes(plain.pack(text)) catch e { :refused("{e}") })
+  if answer is :bytes(file) { expect_same_unpacking(file, ["P0", "P2", "P17", "Trombone"]) }
+}
+
+const example: [u8] = embed "../examples/curtain.score"
+
+test "the example" {
+  expect_same(example)
+  expect_same("")
+}
+
+test "made-up scores" (seed: u32) { expect_same(made_up_score(seed, 4, 30)) }
+
+test "tall scores, with more references than the planner can follow" (seed: u32) {
+  expect_same(made_up_score(seed, 30, 5))
+}
+
+test "scores of a few short bars, where many references tie" (seed: u32) {
+  bars = ["r:1", "r:1", "C4:1", "D5:1", "C4:1[f]", "C4:2 r:2", "r:2 E4:2", "C4:2 D4:2", "E4:2 F4:2"]
+  var rng = random.new(seed), text = ""
+  for part in 0..18 {
+    text.add("part P{part}\n")
+    for _ in 0..rng.below(12) {
+      text.add("{bars[rng.below(bars.size)]}\n".repeat(1 + rng.below(2)))
+    }
+  }
+
+  expect_same(text)
+}
+
+// Rewrites each bar of a score.
+fn with_bars(text: Str, rewrite: fn(Str) -> Text) -> Text {
+  text.lines().map(line => if line.has(':') { rewrite(line) } else { line }).join("\n")
+}
+
+type Repeats = Int where 2 <= it <= 20
+
+test "long bars" (seed: u32, repeats: Repeats) {
+  expect_same(with_bars(made_up_score(seed, 3, 6), bar => "{bar} ".repeat(repeats)))
+}
+
+test "long passages" (seed: u32, repeats: Repeats) {
+  expect_same(with_bars(made_up_score(seed, 3, 2), bar => "{bar}\n".repeat(4 * repeats)))
+}
+
+test "hundreds of markings, lengths and chords" {
+  var text = "part Everything\n"
+  for n in 0..600 {
+    text.add(
+      "C4+D{n % 10}+E{n / 10 % 10}+F{n / 100 % 3}:4/{2 + n % 300}[{"la".repeat(n % 30)}{n % 300}]\n"
+    )
+  }
+
+  expect_same(text + made_up_score(each(1, 2, 3), 4, 30))
+}
+
+test "a score with a byte changed, added or removed" {
+  text = "# a\npart A\nC#4~:4[f] r:8\nBb3+D4:2.\npart B\nC#4~:4[f] r:8\nBb3+D4:2.\n".bytes
+  for at in 0..text.size {
+    expect_same(concat([text[..at], text[at + 1..]]))
+    for byte in concat([" \t\r\n\u{c}\u{0}#+~:[]Abr4", [0xc3]]) {
+      expect_same(concat([text[..at], [byte], text[at..]]))
+      expect_same(concat([text[..at], [byte], text[at + 1..]]))
+    }
+  }
+}
+
+test "forged files" (seed: u32, damages: List<Damage>) {
+  expect_same_unpacking(forged(plain.pack(made_up_score(seed, 4, 12)), damages), ["P1", "P3"])
+}
+
+test "files with any single bit forged" {
+  file = plain.pack(made_up_score(each(4, 5, 6), 4, 12))
+  for bit in 0..8 * (file.size - 4) {
+    expect_same_unpacking(forged(file, [:flip(u16(bit))]), ["P1", "P3"])
+  }
+}
