@@ -1,0 +1,55 @@
+// Numbers the kinds of event that a score has, so that one number stands for all but an event's
+// pitch.
+import ./score { Id }
+
+pub data Kind { shape: Id, length: Id, marks: Id }
+
+// The number that follows the last event of a bar. No kind has it.
+pub const barline: Id = 0
+
+// `slots` is a hash table of positions in `all`, where `barline` marks a free slot.
+pub type Kinds {
+  pub readonly all: List<Kind> = [Kind { shape: 0, length: 0, marks: 0 }],
+  slots: List<Id> = List.filled(256, barline),
+}
+
+pub fn Kinds.new() -> Kinds { Kinds {} }
+
+// Returns the kind's position in `all`, and adds it if it's new.
+pub fn Kinds.id(edit self, kind: Kind) -> Id {
+  slot = @slot_for(kind)
+  if @slots[slot] != barline { return @slots[slot] }
+
+  id = Id(@all.size)
+  @all.push(kind)
+  @slots[slot] = id
+  if 4 * @all.size > @slots.size {
+    @slots = List.filled(2 * @slots.size, barline)
+    for earlier in 1..@all.size { @slots[@slot_for(@all[earlier])] = Id(earlier) }
+  }
+
+  id
+}
+
+inline fn Kinds.slot_for(self, kind: Kind) -> Size {
+  hash = u64(kind.shape) *% 0x9e37_79b9_7f4a_7c15
+    +% u64(kind.length) *% 0xc2b2_ae3d_27d4_eb4f
+    +% u64(kind.marks) *% 0x6a09_e667_f3bc_c909
+
+  var slot = Size(hash.mul_high(u64(@slots.size)))
+  while @slots[slot] != barline and @all[@slots[slot]] != kind {
+    slot = (slot + 1) & (@slots.size - 1)
+  }
+
+  slot
+}
+
+test "each kind keeps its number as the table grows" {
+  var kinds = Kinds()
+  for _ in 0..2 {
+    for n in 0..1000 {
+      kind = Kind { shape: Id(n % 10), length: Id(n / 10 % 10), marks: Id(n / 100) }
+      expect kinds.id(kind) == n + 1 and kinds.all[n + 1] == kind
+    }
+  }
+}

@@ -1,0 +1,58 @@
+// Pitches as 16-bit numbers, so that transposing one is a single addition.
+//
+// The low byte is the step on the staff. The high byte is the place on the line of fifths, which
+// runs from Fbb to B##, and so keeps F# apart from Gb.
+must not panic
+
+import ./pitch { Interval, Pitch }
+
+// It's only a pitch if it `is_valid`.
+pub type Note = u16
+
+// What an interval adds to a note. The addition wraps, so that it can lead down as well as up.
+pub type Offset = u16
+
+pub const step_count = 70
+pub const fifth_count = 35
+
+// C's place on the line of fifths.
+const c_natural = 15
+
+pub const middle_c = of(pitch.middle_c)
+
+pub fn of(written: Pitch) -> Note {
+  step = written.staff_step()
+  new(u8(step), u8(7 * (written.accidental() + 2) + (2 * step + 1) % 7))
+}
+
+pub inline fn new(step: u8, fifth: u8) -> Note { u16(step) + 256 * u16(fifth) }
+
+pub inline fn step(note: Note) -> u8 { u8(note % 256) }
+
+pub inline fn fifth(note: Note) -> u8 { u8(note / 256) }
+
+pub inline fn is_valid(note: Note) -> Bool {
+  (note % 256 < step_count) & (note < 256 * fifth_count)
+}
+
+// An interval that's too wide for any two pitches gets an offset that takes them all off the staff.
+pub inline fn offset(interval: Interval) -> Offset {
+  fifths = 7 * interval.semitones - 12 * interval.steps
+  if -step_count < interval.steps < step_count and -fifth_count < fifths < fifth_count {
+    u16.wrap(interval.steps + 256 * fifths)
+  } else {
+    step_count
+  }
+}
+
+pub inline fn transposed(note: Note, by_offset: Offset) -> Note { note +% by_offset }
+
+// Adding an interval's offset gives the very pitch that transposing does, and no other pitch has
+// that number. If the pitch can't be spelled, it gives no pitch at all.
+pub fn offset_transposes(leader: Pitch, interval: Interval, other: Pitch) -> Bool {
+  tested claim result
+
+  moved = transposed(of(leader), offset(interval))
+  is_valid(moved) == (leader.transposed(interval) is not none)
+    and (moved == of(other)) == (leader.transposed(interval) == other)
+}
