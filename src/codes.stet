@@ -2,6 +2,7 @@
 //
 // Everything is written to a Sink, which either keeps the bits or only counts them. So the size
 // that the planner compares is worked out by the very code that later writes the file.
+import hint
 import cursor/bits
 import ./pitch { Distance, Interval }
 
@@ -65,28 +66,87 @@ pub fn put_interval<S: Sink>(edit sink: S, interval: Interval) {
   put_signed(edit sink, interval.semitones - pitch.natural_key(interval.steps))
 }
 
-pub type Reader { input: bits.Reader }
+// How many of the bits that `peek` returns are sure to be real.
+pub const window_width = 57
 
-pub fn Reader.new(bytes: [u8]) -> Reader { Reader { input: bits.reader(bytes) } }
+// It reads zeros once the bytes run out. No number can be made of those, so every loop soon fails
+// or ends, and `expect_end` then notices.
+pub type Reader { bytes: [u8], pub readonly position: Size = 0 }
 
-pub inline fn Reader.unsigned(edit self, width: Width) -> Size fails Malformed {
-  @input.unsigned(width) catch _ { fail Malformed {} }
+pub fn Reader.new(bytes: [u8]) -> Reader { Reader { bytes } }
+
+// Returns a window on the next bits, with the first of them highest.
+pub inline fn Reader.peek(self) -> u64 {
+  at = @position / 8
+  word = if at + 8 <= @bytes.size { @bytes.load_be64(at) } else { last_word(@bytes, at) }
+  word <<% (@position % 8)
 }
 
-pub inline fn Reader.flag(edit self) -> Bool fails Malformed { @unsigned(1) == 1 }
+fn last_word(bytes: [u8], at: Size) -> u64 {
+  hint.no_inline()
+  hint.cold_path()
+  if at < bytes.size { bytes[at..].load_le64_padded().swap_bytes() } else { 0 }
+}
+
+pub inline fn Reader.skip(edit self, width: Size) { @position += width }
+
+pub inline fn Reader.unsigned(edit self, width: Width) -> Size {
+  value = Size(@peek() >> 8 >> (56 - width))
+  @skip(width)
+  value
+}
+
+pub inline fn Reader.flag(edit self) -> Bool { @unsigned(1) == 1 }
 
 pub inline fn Reader.number(edit self, order: Order = 0) -> Number fails Malformed {
-  width = order + (@input.unary() catch _ { fail Malformed {} })
-  if width > 54 { fail Malformed {} }
-  Number.of((1 << width) + @unsigned(width) - (1 << order)) else fail Malformed {}
+  window = @peek()
+  zeros = window.leading_zeros()
+  width = zeros + order + 1
+  if zeros + width <= 54 {
+    @skip(zeros + width)
+    return Number(Int(window >> (64 - zeros - width)) - (1 << order))
+  }
+
+  if width > 55 { fail Malformed {} }
+  @skip(zeros)
+  Number.of(@unsigned(width) - (1 << order)) else fail Malformed {}
 }
 
 pub inline fn Reader.signed(edit self, order: Order = 0) -> Int fails Malformed {
   n = @number(order)
-  if n % 2 == 1 { -(n + 1) / 2 } else { n / 2 }
+  (n / 2) ^ -(n % 2)
 }
 
-pub fn Reader.interval(edit self) -> Interval fails Malformed {
+// Makes a table of what `read` gives for each pattern of `width` bits, along with how many of them
+// it read. That's 0, beside `nothing`, if it failed or needed more.
+pub fn short_codes<T: Copy + Owned>(
+  width: Width,
+  nothing: T,
+  read: fn(edit Reader) -> T fails Malformed,
+) -> List<(u8, T)> {
+  List.filled_by(1 << width, pattern => {
+    bytes = (u64(pattern) << (64 - width)).be_bytes()
+    var reader = Reader(bytes)
+    value = read(edit reader) catch _ { return (0, nothing) }
+    if reader.position <= width { (u8(reader.position), value) } else { (0, nothing) }
+  })
+}
+
+const short_interval_width = 11
+
+const short_intervals = short_codes(short_interval_width, (i16(0), i16(0)), (edit reader) => {
+  interval = reader.any_interval()
+  (i16(interval.steps), i16(interval.semitones))
+})
+
+pub inline fn Reader.interval(edit self) -> Interval fails Malformed {
+  (width, (steps, semitones)) = short_intervals[Int(@peek() >> (64 - short_interval_width))]
+  if width == 0 { return @any_interval() }
+  @skip(width)
+  Interval { steps, semitones }
+}
+
+inline fn Reader.any_interval(edit self) -> Interval fails Malformed {
   octaves = @signed()
   steps = Distance.of(7 * octaves + @signed()) else fail Malformed {}
   semitones = Distance.of(pitch.natural_key(steps) + @signed()) else fail Malformed {}
@@ -94,6 +154,6 @@ pub fn Reader.interval(edit self) -> Interval fails Malformed {
 }
 
 // Fails unless all that's left is the padding of the last byte.
-pub fn Reader.expect_end(edit self) fails Malformed {
-  if @input.align() != 0 or @input.remaining() > 0 { fail Malformed {} }
+pub fn Reader.expect_end(self) fails Malformed {
+  if @position.ceil_div(8) != @bytes.size or @peek() != 0 { fail Malformed {} }
 }
