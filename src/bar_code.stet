@@ -1,11 +1,11 @@
 // The bits of one bar. FORMAT.md describes them.
-import ./codes { Malformed, Reader, Sink, put_flag, put_interval, put_number, put_signed }
+import ./codes { Sink, put_flag, put_interval, put_number, put_signed }
 import ./passage { Borrowing }
 import ./pitch { Accidental, Interval, Pitch, Step }
-import ./score { Event, Id, Vocabulary }
+import ./score { Event, Id }
 
-const count_order = 2
-const leap_order = 2
+pub const count_order = 2
+pub const leap_order = 2
 
 // What a part's earlier notes suggest about its next pitch. It hears every note, borrowed or not,
 // so the size of a bar doesn't depend on how the bars before it were stored. The planner needs
@@ -100,72 +100,4 @@ pub fn put_corrections<S: Sink>(edit sink: S, bar: [Event], model: [Event], borr
 inline fn put_correction<S: Sink>(edit sink: S, id: Id, borrowed: Id) {
   put_flag(edit sink, id != borrowed)
   if id != borrowed { put_number(edit sink, id) }
-}
-
-// Replaces `bar` with what put_rhythm wrote. Its pitches are left for read_pitches.
-pub fn read_rhythm(edit reader: Reader, vocabulary: Vocabulary, edit bar: List<Event>)
-    fails Malformed {
-  bar.clear()
-  for _ in 0..=reader.number(count_order) {
-    shape = read_id(edit reader, vocabulary.shapes.size)
-    length = read_id(edit reader, vocabulary.lengths.size)
-    marks = read_id(edit reader, vocabulary.marks.size)
-    bar.push(Event { pitch: none, shape, length, marks })
-  }
-}
-
-pub fn read_pitches(
-  edit reader: Reader,
-  vocabulary: Vocabulary,
-  edit melody: Melody,
-  edit bar: [Event],
-) fails Malformed {
-  for edit event in bar {
-    if vocabulary.is_rest(event.shape) { continue }
-    step = Step.of(melody.step + reader.signed(leap_order)) else fail Malformed {}
-    change = if reader.flag() { 1 + reader.unsigned(2) } else { 0 }
-    note = Pitch(step, (melody.accidentals[step % 7] + 2 + change) % 5 - 2)
-    if not vocabulary.can_spell(event.shape, note) { fail Malformed {} }
-    event.pitch = note
-    melody.hear(note)
-  }
-}
-
-// Replaces `bar` with what it borrows from `model`, after any corrections. If that's only the
-// rhythm, its pitches are left for read_pitches.
-pub fn read_borrowed(
-  edit reader: Reader,
-  vocabulary: Vocabulary,
-  model: [Event],
-  borrowing: Borrowing,
-  has_corrections: Bool,
-  edit bar: List<Event>,
-) fails Malformed {
-  bar.clear()
-  for borrowed in model {
-    var event = Event { ..borrowed, pitch: none }
-    is_corrected = has_corrections and reader.flag()
-    if is_corrected {
-      if reader.flag() { event.shape = read_id(edit reader, vocabulary.shapes.size) }
-      if reader.flag() { event.length = read_id(edit reader, vocabulary.lengths.size) }
-      if reader.flag() { event.marks = read_id(edit reader, vocabulary.marks.size) }
-    }
-
-    if borrowing is :notes(usual) {
-      interval = if is_corrected and reader.flag() { reader.interval() } else { usual }
-      if not vocabulary.is_rest(event.shape) {
-        note = origin(borrowed).transposed(interval) else fail Malformed {}
-        if not vocabulary.can_spell(event.shape, note) { fail Malformed {} }
-        event.pitch = note
-      }
-    }
-
-    bar.push(event)
-  }
-}
-
-inline fn read_id(edit reader: Reader, id_count: Size) -> Id fails Malformed {
-  id = reader.number()
-  if id >= id_count { fail Malformed {} }
-  Id(id)
 }

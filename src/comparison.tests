@@ -1,13 +1,13 @@
 // The tuned program has to give the very bytes, or the very message, that the plain one does.
 import random
-import ./helpers { Damage, forged, made_up_score }
+import ./helpers { Damage, extracted, forged, made_up_score, unpacked }
 import ./packer
 import ./plain/packer as plain
 
 type Answer = bytes(List<u8>) | refused(Text)
 
 fn expect_same_unpacking(file: [u8], names: [Text]) {
-  expect (Answer.bytes(packer.unpack(file)) catch e { :refused("{e}") })
+  expect (Answer.bytes(unpacked(file)) catch e { :refused("{e}") })
     == (Answer.bytes(plain.unpack(file)) catch e { :refused("{e}") })
 
   expect (Answer.bytes(packer.list(file, :totals)) catch e { :refused("{e}") })
@@ -17,13 +17,13 @@ fn expect_same_unpacking(file: [u8], names: [Text]) {
     == (Answer.bytes(plain.list(file, :passages)) catch e { :refused("{e}") })
 
   for name in names {
-    expect (Answer.bytes(packer.extract(file, name)) catch e { :refused("{e}") })
+    expect (Answer.bytes(extracted(file, name)) catch e { :refused("{e}") })
       == (Answer.bytes(plain.extract(file, name)) catch e { :refused("{e}") })
   }
 }
 
 fn expect_same(text: [u8]) {
-  answer = Answer.bytes(packer.pack(text)) catch e { :refused("{e}") }
+  answer = Answer.bytes(packer.pack(text).file) catch e { :refused("{e}") }
   expect answer == (Answer.bytes(plain.pack(text)) catch e { :refused("{e}") })
   if answer is :bytes(file) { expect_same_unpacking(file, ["P0", "P2", "P17", "Trombone"]) }
 }

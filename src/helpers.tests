@@ -1,7 +1,9 @@
 // Makes up scores whose parts copy each other, in the standard layout, and forges packed files.
 import crc
 import random
+import ./packer
 import ./pitch { Interval, Pitch }
+import ./printer { Printout }
 
 // `rest` is whatever follows the pitches, as in ":4[f]".
 data Note { pitches: List<(Pitch, Bool)>, rest: Text }
@@ -97,6 +99,17 @@ pub fn made_up_parts(seed: u32, part_count: Size, max_bars: Size) -> List<Text> 
 pub fn made_up_score(seed: u32, part_count: Size, max_bars: Size) -> Text {
   made_up_parts(seed, part_count, max_bars).join("\n")
 }
+
+// The pages are short, so that a small score has several batches of them.
+pub fn text_of(printout: Printout) -> List<u8> {
+  var text = List<u8>()
+  printout.each_page(page => { text.extend(page) }, page_lines: 5)
+  text
+}
+
+pub fn unpacked(file: [u8]) -> List<u8> { text_of(packer.unpack(file)) }
+
+pub fn extracted(file: [u8], name: Str) -> List<u8> { text_of(packer.extract(file, name)) }
 
 pub type Damage = flip(u16) | set(u16, u8) | remove(u16)
 

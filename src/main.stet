@@ -1,9 +1,11 @@
 // The command line and the files. Everything else takes bytes and returns bytes.
 import cli
+import cores
 import io
 import system
 import ./archive
 import ./packer
+import ./printer { Printout }
 import ./report
 
 // Packs a score by finding where one instrument copies another, and gets it back exactly.
@@ -49,44 +51,48 @@ fn write(bytes: [u8], output: Path?) fails Failure {
   io.save_or_print(output, add => add(bytes)) catch e { fail :write_failed("{e}") }
 }
 
+fn print(printout: Printout, output: cli.File?) fails Failure {
+  io.save_or_print(output?.path(), add => printout.each_page(add)) catch e {
+    fail :write_failed("{e}")
+  }
+}
+
 fn pack(score: cli.File, packed: cli.File) fails Failure {
   text = read(score.path(), packed.path())
   if would_overwrite(packed.path(), "/dev/stdout") {
     fail :bad_argument("the packed file can't go to standard output, since the list does")
   }
 
-  file = packer.pack(text) catch e { fail :bad_input("{score.text()}: {e}") }
-  list = packer.list(file, :totals) catch _ { panic("a file that was just packed is unreadable") }
-  write(file, packed.path())
-  write(list, output: none)
+  result = packer.pack(text) catch e { fail :bad_input("{score.text()}: {e}") }
+  write(result.file, packed.path())
+  write(result.list, output: none)
 }
 
 // Runs a command that makes some text from a packed file.
-fn convert(
+fn convert<T: Owned>(
   packed: cli.File,
   out: cli.File?,
-  to_text: fn([u8]) -> List<u8> fails archive.Unreadable | packer.NoSuchPart,
-) fails Failure {
+  to_text: fn([u8]) -> T fails archive.Unreadable | packer.NoSuchPart,
+) -> T fails Failure {
   file = read(packed.path(), out?.path())
-  text = to_text(file) catch failure {
+  to_text(file) catch failure {
     match failure {
       archive.Unreadable(e) => fail :bad_input("{packed.text()}: {e}")
       packer.NoSuchPart(e) => fail :bad_argument("{packed.text()}: {e}")
     }
   }
-
-  write(text, out?.path())
 }
 
 fn run(command: Command) fails Failure {
   match command {
     :pack(score, packed) => pack(score, packed)
-    :unpack(packed, output) => convert(packed, output.out, file => packer.unpack(file))
+    :unpack(packed, output) =>
+      print(convert(packed, output.out, file => packer.unpack(file)), output.out)
     :extract(packed, part, output) =>
-      convert(packed, output.out, file => packer.extract(file, part))
+      print(convert(packed, output.out, file => packer.extract(file, part)), output.out)
     :list(packed, listing) => {
       detail: report.Detail = if listing.passages { :passages } else { :totals }
-      convert(packed, out: none, file => packer.list(file, detail))
+      write(convert(packed, out: none, file => packer.list(file, detail)), output: none)
     }
   }
 }
@@ -97,6 +103,7 @@ fn report_error(exit_code: u8, message: Str) -> u8 {
 }
 
 fn main() -> u8 {
+  cores.use_huge_pages()
   options = cli.read<Options>("doubling") catch e { return cli.report(e) }
   run(options.command) catch failure {
     return match failure {

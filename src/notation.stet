@@ -1,4 +1,4 @@
-// Reads and writes a score as text, with one bar on each line:
+// Reads a score from text, with one bar on each line:
 //
 //   # A heading
 //
@@ -177,41 +177,4 @@ pub fn is_length(text: [u8]) -> Bool {
   value = dotted[..dotted.find_or_end('.')]
   dotted[value.size..].all(byte => byte == '.')
     and value is "0" | "1" | "2" | "4" | "8" | "16" | "32" | "64" | "128" | "256"
-}
-
-// Writes a score in the standard layout, which has one space between notes, and a blank line before
-// each part that isn't at the top.
-pub fn write(heading: [Text], vocabulary: Vocabulary, parts: [Part]) -> List<u8> {
-  var out = List<u8>()
-  for line in heading { out.extend("{line}\n") }
-  for part in parts {
-    if not out.is_empty() { out.push('\n') }
-    out.extend("part {part.name}\n")
-    for bar in 0..part.bars.count() {
-      for at, event in part.bars.at(bar) {
-        if at > 0 { out.push(' ') }
-        write_event(event, vocabulary, edit out)
-      }
-
-      out.push('\n')
-    }
-  }
-
-  out
-}
-
-fn write_event(event: Event, vocabulary: Vocabulary, edit out: List<u8>) {
-  if event.pitch is some(root) {
-    for at, tone in vocabulary.shapes[event.shape] {
-      if at > 0 { out.push('+') }
-      (root.transposed(tone.interval) else panic("a chord's note has no spelling")).write(edit out)
-      if tone.is_tied { out.push('~') }
-    }
-  } else {
-    out.push('r')
-  }
-
-  out.push(':')
-  out.extend(vocabulary.lengths[event.length])
-  out.extend(vocabulary.marks[event.marks])
 }

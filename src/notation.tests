@@ -1,9 +1,7 @@
 import ./helpers
+import ./packer
 
-fn rewritten(text: Str) -> Text {
-  score = parse(text)
-  write(score.heading, score.vocabulary, score.parts).utf8_lossy()
-}
+fn rewritten(text: Str) -> Text { helpers.unpacked(packer.pack(text).file).utf8_lossy() }
 
 const everything = """
   # Ouverture – 2nd draft

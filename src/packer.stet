@@ -1,12 +1,14 @@
 // What each command does, from bytes to bytes.
 import parallel
-import ./archive { Unreadable }
+import ./archive { Archive, Unreadable }
 import ./fingerprints { Index }
+import ./music { Music }
 import ./notation { Mistake }
 import ./part_code { Meter }
 import ./passage { Passage, Place }
 import ./planner
-import ./report { Detail }
+import ./printer { Printout }
+import ./report { Detail, Report }
 import ./score { Part }
 import ./unpacking
 
@@ -26,19 +28,26 @@ NoSuchPart is Shown {
   }
 }
 
-pub fn pack(text: [u8]) -> List<u8> fails Mistake {
-  // No file is returned unless it unpacks to the score that was given.
-  claim if succeeds { restores(result, text) }
+// `list` says who follows whom.
+pub data Packed { file: List<u8>, list: List<u8> }
 
+pub fn pack(text: [u8]) -> Packed fails Mistake {
+  // No file is returned unless it unpacks to the score that was given.
+  tested claim if succeeds { checked_list(result.file, text) is not none }
+
+  file = unchecked_file(text)
+  list = checked_list(file, text) else panic("the packed score doesn't unpack to the original")
+  Packed { file, list }
+}
+
+fn unchecked_file(text: [u8]) -> List<u8> fails Mistake {
   score = notation.parse(text)
   index = Index(score.parts)
   packed_parts = parallel.filled_by(score.parts.size, part => {
     part_code.write(score.parts, part, plan(score.parts, part, index))
   })
 
-  file = archive.write(score, packed_parts)
-  if not restores(file, text) { panic("the packed score doesn't unpack to the original") }
-  file
+  archive.write(score, packed_parts)
 }
 
 fn plan(parts: [Part], part: Size, index: Index) -> List<Passage> {
@@ -50,45 +59,61 @@ fn plan(parts: [Part], part: Size, index: Index) -> List<Passage> {
   )
 }
 
-pub fn unpack(file: [u8]) -> List<u8> fails Unreadable {
-  score = unpacking.all_parts(archive.open(file)).score
-  notation.write(score.heading, score.vocabulary, score.parts)
+pub fn unpack(file: [u8]) -> Printout fails Unreadable {
+  opened = archive.open(file)
+  Printout(opened, unpacking.all_parts(opened), first_part: 0)
 }
 
 // Returns a score that has just the named part, under the whole score's heading.
-pub fn extract(file: [u8], name: Str) -> List<u8> fails Unreadable | NoSuchPart {
+pub fn extract(file: [u8], name: Str) -> Printout fails Unreadable | NoSuchPart {
   opened = archive.open(file)
   part = opened.sections.find_where(section => section.name == name)
     else fail NoSuchPart { names: opened.sections.map(section => section.name) }
 
-  score = unpacking.one_part(opened, part).score
-  notation.write(score.heading, score.vocabulary, score.parts[part..part + 1])
+  Printout(opened, unpacking.one_part(opened, part), first_part: part)
 }
 
 // Returns the list of who follows whom.
 pub fn list(file: [u8], detail: Detail) -> List<u8> fails Unreadable {
-  unpacked = unpacking.all_parts(archive.open(file))
-  plans = unpacked.plans.map(passages => passages else panic("a part wasn't unpacked"))
-  report.write(unpacked.score.parts, plans, detail).into_bytes()
+  unpack_and_list(archive.open(file), detail).1
 }
 
-// Whether the file unpacks to the same words on the same lines. It compares texts, and not parsed
-// scores, so that it would also notice something that the parser dropped.
-fn restores(file: [u8], text: [u8]) -> Bool {
-  restored = unpack(file) catch _ { return false }
-  restored == text or without_layout(restored) == without_layout(text)
+fn unpack_and_list(opened: Archive, detail: Detail) -> (Music, List<u8>) fails Unreadable {
+  var report = Report(opened.sections.map(section => section.name), detail)
+  music = unpacking.with_passages(opened, (so_far, part, entries) => {
+    report.add(so_far, part, entries)
+  })
+
+  (music, report.finish())
 }
 
-fn without_layout(text: [u8]) -> List<u8> {
-  var out = List<u8>()
-  for line in (text.strip_prefix(notation.byte_order_mark) else text).split('\n') {
-    for word in line.words() {
-      out.extend(word)
-      out.push(' ')
+// Returns the file's list, if it unpacks to the same words on the same lines. It compares texts,
+// and not parsed scores, so that it would also notice something that the parser dropped.
+fn checked_list(file: [u8], text: [u8]) -> List<u8>? {
+  opened = archive.open(file) catch _ { return none }
+  (music, list) = unpack_and_list(opened, :totals) catch _ { return none }
+  body = text.strip_prefix(notation.byte_order_mark) else text
+  var matched: Size? = 0
+  Printout(opened, music, first_part: 0).each_page(page => {
+    if matched is some(at) {
+      matched = matching_size(body[at..], page).map(size => at + size)
     }
+  })
 
-    if not line.trim().is_empty() { out.push('\n') }
+  if body[try matched..].trim().is_empty() { list } else { none }
+}
+
+// Returns how much of `text` it takes to match the page's lines, apart from their spacing.
+fn matching_size(text: [u8], page: [u8]) -> Size? {
+  if text.starts_with(page) { return page.size }
+
+  var rest = text
+  for line in page.split('\n') {
+    if line.is_empty() { continue }
+    (given, after) = rest.trim_start().cut('\n')
+    if given.trim_end() != line and given.words().list() != line.words().list() { return none }
+    rest = after else []
   }
 
-  out
+  text.size - rest.size
 }

@@ -1,28 +1,34 @@
 import codec
-import ./helpers { Damage, forged }
+import ./helpers { Damage, extracted, forged, unpacked }
 import ./passage { Borrowing, Reference }
 import ./pitch { Interval }
+import ./plain/notation as plain_notation
+
+fn packed(text: [u8]) -> List<u8> { pack(text).file }
+
+fn restores(file: [u8], text: [u8]) -> Bool { checked_list(file, text) is not none }
 
 type PartCount = Int where 0 <= it <= 6
 type BarCount = Int where 0 <= it <= 30
 
 test "a packed score comes back byte for byte" (seed: u32, parts: PartCount, bars: BarCount) {
   text = helpers.made_up_score(seed, parts, bars)
-  expect unpack(pack(text)) == text.bytes
+  expect unpacked(packed(text)) == text.bytes
 }
 
 test "only the layout may change" {
-  expect unpack(pack("\u{feff}\r\npart  A\r\n C4:4[a  b]\t r:4"))
+  expect unpacked(packed("\u{feff}\r\npart  A\r\n C4:4[a  b]\t r:4"))
     == "part A\nC4:4[a  b] r:4\n".bytes
 }
 
 test "pack's own check notices any other change" {
-  file = pack("part A\nF#4~:4[f] r:4\n")
+  file = packed("part A\nF#4~:4[f] r:4\n")
   expect restores(file, "part A\n\nF#4~:4[f]   r:4")
   for bar in ["Gb4~:4[f] r:4", "F#4:4[f] r:4", "F#4~:4 r:4", "F#4~:4[f]", "F#4~:4[f]\nr:4"] {
     expect not restores(file, "part A\n{bar}\n")
   }
 
+  expect not restores(file, "part A\n") and not restores(file, "part A\nF#4~:4[f] r:4\nr:1")
   expect not restores(file[1..], "part A\nF#4~:4[f] r:4\n")
 }
 
@@ -63,7 +69,7 @@ test "a part is divided into a doubling, a shared rhythm, an original passage an
   ]
 
   // The doubling would give an F-sharp where the clarinet has a G-flat.
-  expect unpack(pack(text)).contains("B5:4. A5:8 Gb5:4 D5:4")
+  expect unpacked(packed(text)).contains("B5:4. A5:8 Gb5:4 D5:4")
 }
 
 test "a bar that's cheaper to write out isn't borrowed" {
@@ -105,17 +111,18 @@ test "an extracted part is that part of the score" (
   bars: BarCount,
 ) {
   parts = helpers.made_up_parts(seed, part_count, bars)
-  file = pack(parts.join("\n"))
-  for number, part in parts { expect extract(file, "P{number}") == part.bytes }
-  expect extract(file, "P{part_count}") fails NoSuchPart { .. }
+  file = packed(parts.join("\n"))
+  for number, part in parts { expect extracted(file, "P{number}") == part.bytes }
+  expect extracted(file, "P{part_count}") fails NoSuchPart { .. }
 }
 
 fn expect_refused_or_valid(file: [u8]) {
-  text = unpack(file) catch _ { return }
-  score = notation.parse(text)
-  expect notation.write(score.heading, score.vocabulary, score.parts) == text
+  text = unpacked(file) catch _ { return }
+  score = plain_notation.parse(text)
+  expect plain_notation.write(score.heading, score.vocabulary, score.parts) == text
   for part in score.parts {
-    expect extract(file, part.name) == notation.write(score.heading, score.vocabulary, [part])
+    expect extracted(file, part.name)
+      == plain_notation.write(score.heading, score.vocabulary, [part])
   }
 
   for detail in Detail.all { _ = list(file, detail) }
@@ -125,11 +132,11 @@ test "a forged file is refused, or else unpacks to a valid score" (
   seed: u32,
   damages: List<Damage>,
 ) {
-  expect_refused_or_valid(forged(pack("# A\n" + helpers.made_up_score(seed, 3, 12)), damages))
+  expect_refused_or_valid(forged(packed("# A\n" + helpers.made_up_score(seed, 3, 12)), damages))
 }
 
 test "so is one with any single bit forged" {
-  file = pack("# A\n" + helpers.made_up_score(each(1, 2, 3), 4, 12))
+  file = packed("# A\n" + helpers.made_up_score(each(1, 2, 3), 4, 12))
   for bit in 0..8 * (file.size - 4) { expect_refused_or_valid(forged(file, [:flip(u16(bit))])) }
 }
 
@@ -138,8 +145,8 @@ test "a score with any byte added anywhere is packed or refused" {
   text = "# a\npart A\nC4:4[f] r:8\n".bytes
   for at in 0..=text.size {
     for byte in 0..=255 {
-      file = pack(concat([text[..at], [u8(byte)], text[at..]])) catch _ { continue }
-      expect unpack(pack(unpack(file))) == unpack(file)
+      file = packed(concat([text[..at], [u8(byte)], text[at..]])) catch _ { continue }
+      expect unpacked(packed(unpacked(file))) == unpacked(file)
     }
   }
 }
@@ -157,5 +164,5 @@ const example_in_version_1 = """
   """
 
 test "a file in version 1 of the format can still be unpacked" {
-  expect unpack(try codec.from_hex(example_in_version_1.replace("\n", ""))) == example
+  expect unpacked(try codec.from_hex(example_in_version_1.replace("\n", ""))) == example
 }

@@ -1,13 +1,12 @@
 // The bits of one part, which is a series of passages. FORMAT.md describes them.
-import ./archive { Section }
 import ./bar_code { Melody }
-import ./codes { Counter, Malformed, Reader, Sink, Width, Writer, put_flag, put_number, put_signed }
+import ./codes { Counter, Sink, Width, Writer, put_flag, put_number, put_signed }
 import ./passage { Borrowing, Passage, Place, Reference }
 import ./planner { Sizes }
-import ./score { Event, Part, Vocabulary }
+import ./score { Event, Part }
 
-const distance_order = 2
-const shift_order = 5
+pub const distance_order = 2
+pub const shift_order = 5
 
 // Packs a part that `plan` divides into passages. A passage that the plan borrows is written out
 // after all, unless borrowing it is smaller.
@@ -129,10 +128,6 @@ inline fn put_marker<S: Sink>(edit sink: S, marker: Marker) {
   if marker is not :bar { put_flag(edit sink, marker is :corrected_bar) }
 }
 
-inline fn read_marker(edit reader: Reader) -> Marker fails Malformed {
-  if reader.flag() { :bar } else if reader.flag() { :corrected_bar } else { :end_of_passage }
-}
-
 fn put_original_bar<S: Sink>(edit sink: S, events: [Event]) {
   put_marker(edit sink, :bar)
   bar_code.put_rhythm(edit sink, events)
@@ -147,7 +142,7 @@ fn put_borrowed_bar<S: Sink>(edit sink: S, events: [Event], model: [Event], borr
 }
 
 // Returns how many bits it takes to name one of the parts above this one.
-fn leader_width(part: Size) -> Width { u64(max(part - 1, 0)).bit_width() }
+pub fn leader_width(part: Size) -> Width { u64(max(part - 1, 0)).bit_width() }
 
 fn put_reference<S: Sink>(edit sink: S, part: Size, optional: Reference?) {
   put_flag(edit sink, optional is not none)
@@ -163,98 +158,4 @@ fn put_reference<S: Sink>(edit sink: S, part: Size, optional: Reference?) {
 
   put_flag(edit sink, reference.borrowing is :notes(_))
   if reference.borrowing is :notes(interval) { codes.put_interval(edit sink, interval) }
-}
-
-fn read_reference(edit reader: Reader, part: Size) -> Reference? fails Malformed {
-  if not reader.flag() { return none }
-  var leader = part, shift = 0
-  if reader.flag() {
-    shift = -reader.number(distance_order) - 1
-  } else {
-    leader = reader.unsigned(leader_width(part))
-    if leader >= part { fail Malformed {} }
-    if reader.flag() { shift = reader.signed(shift_order) }
-  }
-
-  borrowing: Borrowing = if reader.flag() { :notes(reader.interval()) } else { :rhythm }
-  Reference { part: leader, shift, borrowing }
-}
-
-// Unpacks one part. It can pause while a part that it follows is unpacked.
-pub type PartReader {
-  pub readonly part: Size,
-  pub readonly passages: List<Passage> = [],
-  bar_count: Size,
-  reader: Reader,
-  melody: Melody = Melody(),
-  events: List<Event> = [],  // only kept so that its memory is reused
-}
-
-pub fn PartReader.new(part: Size, section: Section) -> PartReader {
-  PartReader { part, bar_count: section.bar_count, reader: Reader(section.bits) }
-}
-
-// Adds bars to its part in `parts`, and returns none once they're all there. If it meets a leader
-// that isn't ready, it returns that part's number, and can be called again later.
-pub fn PartReader.resume(
-  edit self,
-  vocabulary: Vocabulary,
-  edit parts: [Part],
-  is_ready: fn(Size) -> Bool,
-) -> Size? fails Malformed {
-  // It only waits for a higher part, so two parts can't wait for each other.
-  claim if succeeds and result is some(leader) { leader < old @part }
-
-  while parts[@part].bars.count() < @bar_count {
-    var ahead = @reader
-    reference = read_reference(edit ahead, @part)
-    if reference is some(to) and to.part < @part and not is_ready(to.part) { return to.part }
-    @reader = ahead
-    @read_passage(reference, vocabulary, edit parts)
-  }
-
-  @reader.expect_end()
-  none
-}
-
-fn PartReader.read_passage(
-  edit self,
-  reference: Reference?,
-  vocabulary: Vocabulary,
-  edit parts: [Part],
-) fails Malformed {
-  start = parts[@part].bars.count()
-  var end = start
-  loop {
-    marker = read_marker(edit @reader)
-    if marker is :end_of_passage { break }
-    if end == @bar_count { fail Malformed {} }
-    has_corrections = marker is :corrected_bar
-    if reference is some(to) {
-      model = to.model(parts, Place { part: @part, bar: end }) else fail Malformed {}
-      bar_code.read_borrowed(
-        edit @reader,
-        vocabulary,
-        model,
-        to.borrowing,
-        has_corrections,
-        edit @events,
-      )
-    } else {
-      if has_corrections { fail Malformed {} }
-      bar_code.read_rhythm(edit @reader, vocabulary, edit @events)
-    }
-
-    if borrows_pitches(reference) {
-      @melody.hear_bar(@events)
-    } else {
-      bar_code.read_pitches(edit @reader, vocabulary, edit @melody, edit @events)
-    }
-
-    parts[@part].bars.push(@events)
-    end += 1
-  }
-
-  if end == start { fail Malformed {} }
-  @passages.push(Passage { start, end, reference })
 }

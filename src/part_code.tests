@@ -1,16 +1,20 @@
+import ./archive
+import ./helpers
 import ./notation
 import ./pitch { Interval }
-import ./score { Bars, Score }
+import ./printer
+import ./score { Score }
+import ./unpacking
 
 const octave_down: Borrowing = :notes(Interval { steps: -7, semitones: -12 })
 const same_notes: Borrowing = :notes(pitch.unison)
 
-fn duet() -> Score {
-  notation.parse("""
+const duet_text = """
     part Flute
     C5:4 D5:4 E5:4 F#5:4
     G5:8 A5:8 B5:4 C6:2
     r:1
+
     part Oboe
     C4:4 D4:4 E4:4 Gb4:4
     G4:8 A4:8 B4:4 C5:2
@@ -18,8 +22,10 @@ fn duet() -> Score {
     G4:8 A4:8 B4:4 C5:2
     E4:8 D4:8 G3:4 C4:2
     C4:1
-    """)
-}
+
+    """
+
+fn duet() -> Score { notation.parse(duet_text) }
 
 fn follow(start: Size, end: Size, part: Size, shift: Int, borrowing: Borrowing) -> Passage {
   Passage { start, end, reference: Reference { part, shift, borrowing } }
@@ -27,16 +33,28 @@ fn follow(start: Size, end: Size, part: Size, shift: Int, borrowing: Borrowing) 
 
 fn original(start: Size, end: Size) -> Passage { Passage { start, end, reference: none } }
 
-// Unpacks the oboe of the duet.
-fn read_oboe(bits: [u8], bar_count: Size) -> (Bars, List<Passage>) {
-  score = duet()
-  var parts = copy score.parts
-  parts[1].bars = Bars()
-  section = Section { name: "Oboe", bar_count, bits }
-  var reader = PartReader(1, section)
-  awaited = reader.resume(score.vocabulary, edit parts, _ => true)
-  expect awaited is none
-  (parts[1].bars, reader.passages)
+// Packs a score by plans that needn't save any space.
+fn file_by_plans(score: Score, plans: [List<Passage>]) -> List<u8> {
+  archive.write(score, List.filled_by(plans.size, part => {
+    var writer = Writer(), melody = Melody()
+    for passage in plans[part] {
+      put_passage(edit writer, score.parts, part, passage, edit melody)
+    }
+
+    writer.finish()
+  }))
+}
+
+// Unpacks the duet with other bits for its oboe, and returns its text and the oboe's passages.
+fn read_oboe(bits: [u8], bar_count: Size) -> (Text, List<Passage>) {
+  file = file_by_plans(duet(), [[original(0, 3)], []])
+  var opened = archive.open(file), passages = List<Passage>()
+  opened.sections[1] = archive.Section { name: "Oboe", bar_count, bits }
+  music = unpacking.with_passages(opened, (_, _, entries) => {
+    passages = entries.map(entry => entry.passage)
+  })
+
+  (helpers.text_of(printer.Printout(opened, music, 0)).utf8_lossy(), passages)
 }
 
 test "each kind of passage is read back" {
@@ -47,7 +65,7 @@ test "each kind of passage is read back" {
     original(5, 6),
   ]
 
-  expect read_oboe(write(duet().parts, 1, plan), 6) == (duet().parts[1].bars, plan)
+  expect read_oboe(write(duet().parts, 1, plan), 6) == (duet_text, plan)
 }
 
 test "a passage that's no smaller for being borrowed is written out" {
@@ -72,17 +90,63 @@ test "a doubling, worked by hand" {
 }
 
 test "passages that make no sense are refused" {
-  expect read_oboe(bits_of("1 1 100 1 111  1  00"), 1) fails Malformed {}  // before the first bar
-  expect read_oboe(bits_of("1 0 0 1 111  1111  00"), 4) fails Malformed {}  // after the last
-  expect read_oboe(bits_of("1 0 0 1 111  11  00"), 1) fails Malformed {}  // too many bars
-  expect read_oboe(bits_of("1 0 0 1 111  1  00"), 2) fails Malformed {}  // too few
-  expect read_oboe(bits_of("0 00  1 0 0 1 111  1  00"), 1) fails Malformed {}  // an empty passage
+  expect read_oboe(bits_of("1 1 100 1 111  1  00"), 1) fails :damaged      // before the first bar
+  expect read_oboe(bits_of("1 0 0 1 111  1111  00"), 4) fails :damaged     // after the last
+  expect read_oboe(bits_of("1 0 0 1 111  11  00"), 1) fails :damaged       // too many bars
+  expect read_oboe(bits_of("1 0 0 1 111  1  00"), 2) fails :damaged        // too few
+  expect read_oboe(bits_of("0 00  1 0 0 1 111  1  00"), 1) fails :damaged  // an empty passage
   expect read_oboe(bits_of("0  1 100 111 1000  00"), 1).1 == [original(0, 1)]
-  expect read_oboe(bits_of("0  01 100 111 1000  00"), 1) fails Malformed {}  // nothing to correct
+  expect read_oboe(bits_of("0  01 100 111 1000  00"), 1) fails :damaged  // nothing to correct
 }
 
 test "a part can't name itself or a lower part as its leader" {
-  var top = Reader(bits_of("1 0 0 0")), fourth = Reader(bits_of("1 0 11 0 0"))
-  expect read_reference(edit top, 0) fails Malformed {}
-  expect read_reference(edit fourth, 3) fails Malformed {}
+  rest = bits_of("0  1 100 111  00")
+  expect helpers.unpacked(archive.write(notation.parse("part A\nr:1"), [
+    bits_of("1 0 0 0  1  00"),
+  ])) fails :damaged
+
+  quartet = notation.parse("part A\nr:1\npart B\nr:1\npart C\nr:1\npart D\nr:1")
+  _ = helpers.unpacked(archive.write(quartet, [rest, rest, rest, bits_of("1 0 10 0 0  1  00")]))
+  expect helpers.unpacked(archive.write(quartet, [
+    rest,
+    rest,
+    rest,
+    bits_of("1 0 11 0 0  1  00"),
+  ])) fails :damaged
+}
+
+test "a bar that's written out is read back" (seed: u32) {
+  text = helpers.made_up_score(seed, 1, 10)
+  plan = List.filled_by(text.lines().size - 1, bar => original(bar, bar + 1))
+  expect helpers.unpacked(file_by_plans(notation.parse(text), [plan])) == text.bytes
+}
+
+test "an unknown id, or a chord that runs off the staff, is refused" {
+  high = write(notation.parse("part A\nB9:4 B9:4 C4:2").parts, 0, [original(0, 1)])
+  other = notation.parse(each("part A\nC4:4", "part A\nC4+E4:4 C4+E4:2"))
+  expect helpers.unpacked(archive.write(other, [high])) fails :damaged
+}
+
+test "corrections turn any bar into any other of its size" (seed: u32, borrowing: Borrowing) {
+  score = helpers.made_up_score(seed, 1, 12)
+  lines = score.lines()
+  for model in lines[1..] {
+    for bar in lines[1..] {
+      if bar.count(":") != model.count(":") { continue }
+      text = "part A\n{model}\n{bar}\n"
+      file = file_by_plans(notation.parse(text), [[original(0, 1), follow(1, 2, 0, -1, borrowing)]])
+      expect helpers.unpacked(file) == text.bytes
+    }
+  }
+}
+
+test "a borrowed note or chord that can't be spelled is refused" {
+  bar = each("C9:4", "B8+C9:4")
+  score = notation.parse("part A\n{bar}\npart B\n{bar}")
+  top = write(score.parts, 0, [original(0, 1)])
+  _ = helpers.unpacked(archive.write(score, [top, bits_of("1 0 0 1 010 1 1  1  00")]))
+  expect helpers.unpacked(archive.write(score, [
+    top,
+    bits_of("1 0 0 1 011 1 1  1  00"),
+  ])) fails :damaged
 }

@@ -1,49 +1,63 @@
 // The list of who follows whom, in a musician's words.
 import printf
-import ./bar_code
-import ./passage { Passage, Place, Reference }
+import ./music { Bar, Music }
+import ./part_reader { Entry }
+import ./passage { Passage, Reference }
 import ./pitch { Interval }
-import ./score { Part }
 
 pub type Detail = totals | passages
 
-// `plans` has the passages of each part.
-pub fn write(parts: [Part], plans: [List<Passage>], detail: Detail) -> Text {
-  var out = ""
-  for part, plan in plans {
-    out.add("{name(parts, part)}\n")
-    rows = match detail {
-      :totals => total_rows(parts, part, plan)
-      :passages =>
-        with_rests_joined(parts[part], plan).map(passage => passage_row(parts, part, passage))
-    }
+// `bars_by_role` is all zeros between parts, and is only kept so that its memory is reused.
+pub type Report { names: List<Text>, detail: Detail, text: Text = "", bars_by_role: List<Int> }
 
-    width = rows.map(row => row.bars.size).max() else continue
-    for row in rows {
-      out.add("  {row.bars.pad_start(width)}  {row.description}\n")
-    }
+pub fn Report.new(names: [Text], detail: Detail) -> Report {
+  Report {
+    names: names.map(name => printf.replace_control_chars(name)),
+    detail,
+    bars_by_role: List.filled(1 + 2 * names.size, 0),
+  }
+}
+
+pub fn Report.add(edit self, music: Music, part: Size, entries: [Entry]) {
+  @text.add("{@names[part]}\n")
+  bars = music.bars[music.staves[part].head..]
+  rows = match @detail {
+    :totals => @total_rows(bars, part, entries)
+    :passages => with_rests_joined(bars, entries).map(entry => @passage_row(bars, part, entry))
   }
 
-  out
+  width = rows.map(row => row.bars.size).max() else return
+  for row in rows {
+    @text.add("  {row.bars.pad_start(width)}  {row.description}\n")
+  }
 }
+
+pub fn Report.finish(take self) -> List<u8> { (take @text).into_bytes() }
 
 data Row { bars: Text, description: Text }
 
-fn name(parts: [Part], part: Size) -> Text { printf.replace_control_chars(parts[part].name) }
-
-// Has a row for each role that the part has, with the commonest first.
-fn total_rows(parts: [Part], part: Size, plan: [Passage]) -> List<Row> {
-  var totals = Map<Text, Int>()
-  for passage in plan {
-    playing = playing_bars(parts[part], passage)
-    resting = passage.end - passage.start - playing
-    if playing > 0 {
-      totals.get_or_insert(role(parts, part, passage.reference), 0) += playing
-    }
-
-    if resting > 0 { totals.get_or_insert("resting", 0) += resting }
+// Has a row for each role that the part has, with the commonest first. Roles that tie are in the
+// order that they first came.
+fn Report.total_rows(edit self, bars: [Bar], part: Size, entries: [Entry]) -> List<Row> {
+  var firsts = List<Reference?>(), resting = 0, roles_before_resting: Size = 0
+  for entry in entries {
+    passage = entry.passage
+    playing = playing_bars(bars, passage)
+    edit total = @bars_by_role[role_number(passage.reference)]
+    if total == 0 and playing > 0 { firsts.push(passage.reference) }
+    total += playing
+    if resting == 0 { roles_before_resting = firsts.size }
+    resting += passage.end - passage.start - playing
   }
 
+  var counts =
+    firsts.map(first => (@role(part, first), replace(edit @bars_by_role[role_number(first)], 0)))
+
+  if resting > 0 { counts.insert(roles_before_resting, ("resting", resting)) }
+
+  // Two names may only differ by control characters, which aren't shown.
+  var totals = Map<Text, Int>()
+  for (role, count) in counts { totals.get_or_insert(role, 0) += count }
   totals.entry_list().sorted_by(entry => -entry.value).map(entry => Row {
     bars: "{entry.value} {if entry.value == 1 { "bar " } else { "bars" }}",
     description: entry.key,
@@ -51,35 +65,37 @@ fn total_rows(parts: [Part], part: Size, plan: [Passage]) -> List<Row> {
 }
 
 // Rests are borrowed like any other bars, but players who rest together aren't following each
-// other.
-fn playing_bars(part: Part, passage: Passage) -> Int {
+// other. `bars` starts at the head of the part's stave.
+fn playing_bars(bars: [Bar], passage: Passage) -> Int {
   var count = 0
-  for bar in passage.start..passage.end {
-    if part.bars.at(bar).any(event => event.pitch is not none) { count += 1 }
-  }
-
+  for bar in passage.start..passage.end { count += Int(bars[bar + 1].end > bars[bar].end) }
   count
 }
 
-fn role(parts: [Part], part: Size, reference: Reference?) -> Text {
+fn role_number(reference: Reference?) -> Size {
+  to = reference else return 0
+  1 + 2 * to.part + Int(to.borrowing is :rhythm)
+}
+
+fn Report.role(self, part: Size, reference: Reference?) -> Text {
   to = reference else return "original"
   match (to.part == part, to.borrowing) {
     (true, :notes(_)) => "repeating itself"
     (true, :rhythm) => "repeating its rhythm"
-    (false, :notes(_)) => "doubling {name(parts, to.part)}"
-    (false, :rhythm) => "in rhythm with {name(parts, to.part)}"
+    (false, :notes(_)) => "doubling {@names[to.part]}"
+    (false, :rhythm) => "in rhythm with {@names[to.part]}"
   }
 }
 
 // A long rest is often stored as one bar and then a repeat of it, but a player counts it as one.
-fn with_rests_joined(part: Part, plan: [Passage]) -> List<Passage> {
-  var joined = List<Passage>(), was_resting = false
-  for passage in plan {
-    is_resting = playing_bars(part, passage) == 0
+fn with_rests_joined(bars: [Bar], entries: [Entry]) -> List<Entry> {
+  var joined = List<Entry>(), was_resting = false
+  for entry in entries {
+    is_resting = playing_bars(bars, entry.passage) == 0
     if was_resting and is_resting {
-      joined[joined.size - 1].end = passage.end
+      joined[joined.size - 1].passage.end = entry.passage.end
     } else {
-      joined.push(passage)
+      joined.push(entry)
     }
 
     was_resting = is_resting
@@ -89,35 +105,25 @@ fn with_rests_joined(part: Part, plan: [Passage]) -> List<Passage> {
 }
 
 // Bars are numbered from 1 here.
-fn passage_row(parts: [Part], part: Size, passage: Passage) -> Row {
+fn Report.passage_row(self, bars: [Bar], part: Size, entry: Entry) -> Row {
+  Entry { passage, corrected_bars } = entry
   first = passage.start + 1
-  bars = if first == passage.end { "{first}" } else { "{first}-{passage.end}" }
-  if playing_bars(parts[part], passage) == 0 { return Row { bars, description: "resting" } }
+  span = if first == passage.end { "{first}" } else { "{first}-{passage.end}" }
+  if playing_bars(bars, passage) == 0 { return Row { bars: span, description: "resting" } }
 
-  var description = role(parts, part, passage.reference)
+  var description = @role(part, passage.reference)
   if passage.reference is some(to) {
     if to.shift != 0 { description.add(" from bar {first + to.shift}") }
     if to.borrowing is :notes(interval) and interval != pitch.unison {
       description.add(", {interval_name(interval)}")
     }
 
-    corrected = corrected_bars(parts, part, passage, to)
-    if corrected > 0 {
-      description.add(", with {corrected.with_noun("bar", "bars")} corrected")
+    if corrected_bars > 0 {
+      description.add(", with {corrected_bars.with_noun("bar", "bars")} corrected")
     }
   }
 
-  Row { bars, description }
-}
-
-fn corrected_bars(parts: [Part], part: Size, passage: Passage, to: Reference) -> Int {
-  var count = 0
-  for bar in passage.start..passage.end {
-    model = to.model(parts, Place { part, bar }) else panic("the plan follows a missing bar")
-    if bar_code.needs_corrections(parts[part].bars.at(bar), model, to.borrowing) { count += 1 }
-  }
-
-  count
+  Row { bars: span, description }
 }
 
 // The intervals within an octave, by how many steps they span.

@@ -1,5 +1,7 @@
-import ./notation
+import ./archive
+import ./packer
 import ./passage { Borrowing }
+import ./unpacking
 
 fn name_between(first: Str, second: Str) -> Text? {
   interval_name((try pitch.read(first)).0.interval_to((try pitch.read(second)).0))
@@ -19,12 +21,35 @@ test "intervals have their usual names" {
   expect name_between("C#4", "Ebb4") == "up a 2-times diminished third"
 }
 
-fn follow(start: Size, end: Size, part: Size, shift: Int, borrowing: Borrowing) -> Passage {
-  Passage { start, end, reference: Reference { part, shift, borrowing } }
+fn follow(
+  start: Size,
+  end: Size,
+  part: Size,
+  shift: Int,
+  borrowing: Borrowing,
+  corrected_bars: Size = 0,
+) -> Entry {
+  Entry {
+    passage: Passage { start, end, reference: Reference { part, shift, borrowing } },
+    corrected_bars,
+  }
+}
+
+fn original(start: Size, end: Size) -> Entry {
+  Entry { passage: Passage { start, end, reference: none }, corrected_bars: 0 }
+}
+
+fn write(text: Str, plans: [List<Entry>], detail: Detail) -> Text {
+  file = packer.pack(text).file
+  opened = archive.open(file)
+  music = unpacking.all_parts(opened)
+  var report = Report(opened.sections.map(section => section.name), detail)
+  for part, entries in plans { report.add(music, part, entries) }
+  report.finish().utf8_lossy()
 }
 
 fn trio(detail: Detail) -> Text {
-  parts = notation.parse("""
+  parts = """
     part Flute
     C5:2 D5:2
     E5:2 G5:2
@@ -38,11 +63,11 @@ fn trio(detail: Detail) -> Text {
     A4:2 A4:2
     B4:2 F4:2
     part Tacet
-    """).parts
+    """
 
-  flute: List<Passage> = [Passage { start: 0, end: 3, reference: none }]
-  oboe: List<Passage> = [
-    follow(0, 3, 0, 0, :notes(Interval { steps: -7, semitones: -12 })),
+  flute: List<Entry> = [original(0, 3)]
+  oboe: List<Entry> = [
+    follow(0, 3, 0, 0, :notes(Interval { steps: -7, semitones: -12 }), corrected_bars: 1),
     follow(3, 4, 0, -1, :notes(pitch.unison)),
     follow(4, 5, 0, -4, :rhythm),
     follow(5, 6, 1, -1, :notes(pitch.unison)),
@@ -84,12 +109,8 @@ test "each passage says where it comes from" {
 }
 
 test "a long rest has one row" {
-  parts = notation.parse("part Tuba\nr:1\nr:1\nr:1\nC2:1").parts
-  plan: List<Passage> = [
-    Passage { start: 0, end: 1, reference: none },
-    follow(1, 3, 0, -1, :rhythm),
-    Passage { start: 3, end: 4, reference: none },
-  ]
+  parts = "part Tuba\nr:1\nr:1\nr:1\nC2:1"
+  plan: List<Entry> = [original(0, 1), follow(1, 3, 0, -1, :rhythm), original(3, 4)]
 
   expect write(parts, [plan], :passages) == "Tuba\n  1-3  resting\n    4  original\n"
 }

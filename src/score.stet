@@ -30,15 +30,6 @@ pub data Part { name: Text, bars: Bars }
 
 pub data Score { heading: List<Text> = [], vocabulary: Vocabulary, parts: List<Part> }
 
-pub fn Vocabulary.is_rest(self, shape: Id) -> Bool { @shapes[shape].is_empty() }
-
-// Whether every note of a chord has a name, if it starts on this pitch.
-pub fn Vocabulary.can_spell(self, shape: Id, first: Pitch) -> Bool {
-  @shapes[shape].all(
-    tone => tone.interval == pitch.unison or first.transposed(tone.interval) is not none
-  )
-}
-
 pub fn Bars.new() -> Bars { Bars {} }
 
 pub fn Bars.count(self) -> Size { @edges.size - 1 }

@@ -1,5 +1,10 @@
 import ./packer
 
+// The parts below the one that was asked for have no stave at all.
+fn unpacked_parts(music: Music) -> List<Bool> {
+  music.staves.map(stave => stave.first_note is not none)
+}
+
 test "a part is unpacked with the parts that it follows, and no others" {
   file = packer.pack("""
     part Flute
@@ -14,10 +19,9 @@ test "a part is unpacked with the parts that it follows, and no others" {
     A2:2. B2:32 C3:32 D3:32 E3:32 A2:8 B2:8
     part Bass
     C1:0
-    """)
+    """).file
 
   opened = archive.open(file)
-  expect one_part(opened, 3).plans.map(plan => plan is not none) == [true, false, true, true, false]
-  expect one_part(opened, 1).plans.map(plan => plan is not none)
-    == [false, true, false, false, false]
+  expect unpacked_parts(one_part(opened, 3)) == [true, false, true, true]
+  expect unpacked_parts(one_part(opened, 1)) == [false, true]
 }
