@@ -71,15 +71,15 @@ pub const window_width = 57
 
 // It reads zeros once the bytes run out. No number can be made of those, so every loop soon fails
 // or ends, and `expect_end` then notices.
-pub type Reader { bytes: [u8], pub readonly position: Size = 0 }
+pub type Reader { bytes: [u8], pub readonly position: u64 }
 
-pub fn Reader.new(bytes: [u8]) -> Reader { Reader { bytes } }
+pub fn Reader.new(bytes: [u8], position: u64 = 0) -> Reader { Reader { bytes, position } }
 
 // Returns a window on the next bits, with the first of them highest.
 pub inline fn Reader.peek(self) -> u64 {
-  at = @position / 8
+  at = Int(@position >> 3)
   word = if at + 8 <= @bytes.size { @bytes.load_be64(at) } else { last_word(@bytes, at) }
-  word <<% (@position % 8)
+  word <<% Int(@position & 7)
 }
 
 fn last_word(bytes: [u8], at: Size) -> u64 {
@@ -88,7 +88,7 @@ fn last_word(bytes: [u8], at: Size) -> u64 {
   if at < bytes.size { bytes[at..].load_le64_padded().swap_bytes() } else { 0 }
 }
 
-pub inline fn Reader.skip(edit self, width: Size) { @position += width }
+pub inline fn Reader.skip(edit self, width: Size) { @position += u64(width) }
 
 pub inline fn Reader.unsigned(edit self, width: Width) -> Size {
   value = Size(@peek() >> 8 >> (56 - width))
@@ -128,7 +128,7 @@ pub fn short_codes<T: Copy + Owned>(
     bytes = (u64(pattern) << (64 - width)).be_bytes()
     var reader = Reader(bytes)
     value = read(edit reader) catch _ { return (0, nothing) }
-    if reader.position <= width { (u8(reader.position), value) } else { (0, nothing) }
+    if reader.position <= u64(width) { (u8(reader.position), value) } else { (0, nothing) }
   })
 }
 
@@ -155,5 +155,5 @@ inline fn Reader.any_interval(edit self) -> Interval fails Malformed {
 
 // Fails unless all that's left is the padding of the last byte.
 pub fn Reader.expect_end(self) fails Malformed {
-  if @position.ceil_div(8) != @bytes.size or @peek() != 0 { fail Malformed {} }
+  if @position.ceil_div(8) != u64(@bytes.size) or @peek() != 0 { fail Malformed {} }
 }

@@ -29,7 +29,7 @@ test "what's written is read back, from as many bits as were counted" (
     expect reader.interval() == interval
   }
 
-  expect reader.position == counter.total
+  expect Int(reader.position) == counter.total
   reader.expect_end()
 }
 

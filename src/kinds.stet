@@ -4,13 +4,13 @@ import ./score { Id }
 
 pub data Kind { shape: Id, length: Id, marks: Id }
 
-// The number that follows the last event of a bar. No kind has it.
-pub const barline: Id = 0
+// No kind has this number.
+const free: Id = 0
 
-// `slots` is a hash table of positions in `all`, where `barline` marks a free slot.
+// `slots` is a hash table of positions in `all`, whose first item is unused.
 pub type Kinds {
   pub readonly all: List<Kind> = [Kind { shape: 0, length: 0, marks: 0 }],
-  slots: List<Id> = List.filled(256, barline),
+  slots: List<Id> = List.filled(256, free),
 }
 
 pub fn Kinds.new() -> Kinds { Kinds {} }
@@ -18,13 +18,13 @@ pub fn Kinds.new() -> Kinds { Kinds {} }
 // Returns the kind's position in `all`, and adds it if it's new.
 pub fn Kinds.id(edit self, kind: Kind) -> Id {
   slot = @slot_for(kind)
-  if @slots[slot] != barline { return @slots[slot] }
+  if @slots[slot] != free { return @slots[slot] }
 
   id = Id(@all.size)
   @all.push(kind)
   @slots[slot] = id
   if 4 * @all.size > @slots.size {
-    @slots = List.filled(2 * @slots.size, barline)
+    @slots = List.filled(2 * @slots.size, free)
     for earlier in 1..@all.size { @slots[@slot_for(@all[earlier])] = Id(earlier) }
   }
 
@@ -37,7 +37,7 @@ inline fn Kinds.slot_for(self, kind: Kind) -> Size {
     +% u64(kind.marks) *% 0x6a09_e667_f3bc_c909
 
   var slot = Size(hash.mul_high(u64(@slots.size)))
-  while @slots[slot] != barline and @all[@slots[slot]] != kind {
+  while @slots[slot] != free and @all[@slots[slot]] != kind {
     slot = (slot + 1) & (@slots.size - 1)
   }
 

@@ -34,7 +34,7 @@ type Failure = bad_input(Text) | bad_argument(Text) | write_failed(Text)
 
 // Reads a command's input, unless that's also where its output would go.
 fn read(input: Path, output: Path?) -> List<u8> fails Failure {
-  contents = io.reader(input).read_all() catch e { fail :bad_argument("{e}") }
+  contents = io.read(input) catch e { fail :bad_argument("{e}") }
   if output is some(path) and would_overwrite(path, input) {
     fail :bad_argument("the output would overwrite the input")
   }

@@ -1,95 +1,55 @@
-// A score as it's unpacked. Bars share the rhythms that they borrow, and a part's notes are in a
-// row, so a doubling is unpacked without looking at its events.
-import ./kinds { Kind, Kinds }
+// A score as it's unpacked. Its events are numbers in one list, so a doubling is a block copy.
+import ./kinds { Kind }
 import ./notes { Note, Offset }
-import ./score { Id, Vocabulary }
+import ./score { Id }
 
-// `end` counts the notes in its part up to the end of this bar, where a chord counts as one. Its
-// events start at `rhythm / 2` in `Music.rhythms`, and `rhythm` is odd if any of them is a chord.
-pub data Bar { end: Size = 0, rhythm: Size = 0 }
+// Where a part is. Its bars follow an empty one at `head`.
+pub data Stave { head: Size, bar_count: Size }
 
-// Where a part is. `Music.bars` has an empty bar at `head`, and then the part's own. `first_note`
-// is none until it has been unpacked.
-pub data Stave { head: Size, bar_count: Size, first_note: Size? = none }
+// `ends` has the position after each bar's last event.
+pub data Layout { staves: List<Stave>, ends: List<Int> }
 
-// What the events of one kind sound. A lone note that's moved from its own pitch counts as a chord,
-// though only a forged file has one.
-pub data Sound { is_note: Bool = false, is_chord: Bool = false }
+// The top half is the first note, which means nothing for a rest. Below that are the low bits of
+// the kind's number, and then two flags.
+pub type Word = u32
 
-pub data Music {
-  vocabulary: Vocabulary,
-  staves: List<Stave>,
-  bars: List<Bar>,
-  offsets: List<List<Offset>>,  // for each shape, from an event's first note to each of its notes
-  notes: List<Note> = [],       // the first note of each event that isn't a rest
-  rhythms: List<Id> = [],       // kinds, with a barline after each bar's
-  kinds: Kinds = Kinds(),
-  sounds: List<Sound> = [Sound {}],  // for each kind
-}
+pub const is_note: Word = 1
 
-pub fn Music.new(vocabulary: Vocabulary, bar_counts: [Size]) -> Music {
+// A lone note that's moved from its own pitch counts as a chord, though only a forged file has one.
+pub const is_chord: Word = 2
+
+pub const kinds_in_a_word = 1 << 14
+
+// `kind_groups` has the rest of each kind's number, and is empty unless there are too many for a
+// word.
+pub data Events { words: List<Word>, kind_groups: List<u32> = [] }
+
+pub data Music { layout: Layout, events: Events, kinds: List<Kind> }
+
+pub inline fn Stave.end(self) -> Int { @head + 1 + @bar_count }
+
+pub fn staves_for(bar_counts: [Size]) -> List<Stave> {
   var staves = List<Stave>(), head: Size = 0
   for bar_count in bar_counts {
     staves.push(Stave { head, bar_count })
     head += 1 + bar_count
   }
 
-  offsets = vocabulary.shapes.map(tones => tones.map(tone => notes.offset(tone.interval)))
-  Music { vocabulary, staves, bars: List.filled(head, Bar {}), offsets }
+  staves
 }
 
-pub inline fn Bar.new(end: Size, first_event: Size, has_chords: Bool) -> Bar {
-  Bar { end, rhythm: 2 * first_event + Int(has_chords) }
+// Counts the heads too.
+pub fn total_bars(staves: [Stave]) -> Size { staves.last()?.end() else 0 }
+
+pub inline fn note(word: Word) -> Note { u16(word >> 16) }
+
+pub inline fn with_note(word: Word, new_note: Note) -> Word {
+  (word & 0xffff) | (u32(new_note) << 16)
 }
 
-pub inline fn Bar.first_event(self) -> Size { @rhythm / 2 }
+pub inline fn transposed(word: Word, offset: Offset) -> Word { word +% (u32(offset) << 16) }
 
-pub inline fn Bar.has_chords(self) -> Bool { @rhythm % 2 == 1 }
-
-// Returns the number for a kind of event.
-pub fn Music.kind_id(edit self, kind: Kind) -> Id {
-  id = @kinds.id(kind)
-  if id == @sounds.size {
-    offsets = @offsets[kind.shape]
-    @sounds.push(Sound { is_note: not offsets.is_empty(), is_chord: offsets is not [] | [0] })
-  }
-
-  id
-}
-
-// Whether every note of a part is on the staff and has a name, including those in its chords.
-pub simd fn Music.can_spell(self, stave: Stave, first_notes: [Note]) -> Bool {
-  var highest: u16 = 0, sharpest: u16 = 0
-  for note in first_notes {
-    highest = max(highest, note % 256)
-    sharpest = max(sharpest, note)
-  }
-
-  if not notes.is_valid(notes.new(notes.step(highest), notes.fifth(sharpest))) { return false }
-
-  bars = @bars[stave.head..stave.head + 1 + stave.bar_count]
-  for number in 1..bars.size {
-    if bars[number].has_chords()
-        and not @can_spell_chords(bars[number], first_notes[bars[number - 1].end..]) {
-      return false
-    }
-  }
-
-  true
-}
-
-fn Music.can_spell_chords(self, bar: Bar, first_notes: [Note]) -> Bool {
-  var next: Size = 0
-  for id in @rhythms[bar.first_event()..] {
-    if id == kinds.barline { break }
-    if @sounds[id].is_chord {
-      for offset in @offsets[@kinds.all[id].shape] {
-        if not notes.is_valid(notes.transposed(first_notes[next], offset)) { return false }
-      }
-    }
-
-    next += Int(@sounds[id].is_note)
-  }
-
-  true
+pub inline fn Events.kind(self, at: Int) -> Id {
+  low = (@words[at] >> 2) % kinds_in_a_word
+  if @kind_groups.is_empty() { low } else { low + kinds_in_a_word * @kind_groups[at] }
 }

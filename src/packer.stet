@@ -33,7 +33,7 @@ pub data Packed { file: List<u8>, list: List<u8> }
 
 pub fn pack(text: [u8]) -> Packed fails Mistake {
   // No file is returned unless it unpacks to the score that was given.
-  tested claim if succeeds { checked_list(result.file, text) is not none }
+  tested claim if succeeds { checked_list(result.file, text) returned some(_) }
 
   file = unchecked_file(text)
   list = checked_list(file, text) else panic("the packed score doesn't unpack to the original")
@@ -75,15 +75,19 @@ pub fn extract(file: [u8], name: Str) -> Printout fails Unreadable | NoSuchPart 
 
 // Returns the list of who follows whom.
 pub fn list(file: [u8], detail: Detail) -> List<u8> fails Unreadable {
-  unpack_and_list(archive.open(file), detail).1
+  opened = archive.open(file)
+  if detail is :totals { return unpack_with_totals(opened).1 }
+
+  var report = Report(opened.sections.map(section => section.name))
+  (music, plans) = unpacking.with_passages(opened)
+  for part, entries in plans { report.add_passages(music, part, entries) }
+  report.finish()
 }
 
-fn unpack_and_list(opened: Archive, detail: Detail) -> (Music, List<u8>) fails Unreadable {
-  var report = Report(opened.sections.map(section => section.name), detail)
-  music = unpacking.with_passages(opened, (so_far, part, entries) => {
-    report.add(so_far, part, entries)
-  })
-
+fn unpack_with_totals(opened: Archive) -> (Music, List<u8>) fails Unreadable {
+  var report = Report(opened.sections.map(section => section.name))
+  (music, plans) = unpacking.with_passages(opened)
+  for part, entries in plans { report.add_totals(part, entries) }
   (music, report.finish())
 }
 
@@ -91,7 +95,7 @@ fn unpack_and_list(opened: Archive, detail: Detail) -> (Music, List<u8>) fails U
 // and not parsed scores, so that it would also notice something that the parser dropped.
 fn checked_list(file: [u8], text: [u8]) -> List<u8>? {
   opened = archive.open(file) catch _ { return none }
-  (music, list) = unpack_and_list(opened, :totals) catch _ { return none }
+  (music, list) = unpack_with_totals(opened) catch _ { return none }
   body = text.strip_prefix(notation.byte_order_mark) else text
   var matched: Size? = 0
   Printout(opened, music, first_part: 0).each_page(page => {

@@ -48,12 +48,10 @@ fn file_by_plans(score: Score, plans: [List<Passage>]) -> List<u8> {
 // Unpacks the duet with other bits for its oboe, and returns its text and the oboe's passages.
 fn read_oboe(bits: [u8], bar_count: Size) -> (Text, List<Passage>) {
   file = file_by_plans(duet(), [[original(0, 3)], []])
-  var opened = archive.open(file), passages = List<Passage>()
+  var opened = archive.open(file)
   opened.sections[1] = archive.Section { name: "Oboe", bar_count, bits }
-  music = unpacking.with_passages(opened, (_, _, entries) => {
-    passages = entries.map(entry => entry.passage)
-  })
-
+  (music, plans) = unpacking.with_passages(opened)
+  passages = plans[1].map(entry => entry.passage)
   (helpers.text_of(printer.Printout(opened, music, 0)).utf8_lossy(), passages)
 }
 

@@ -1,109 +1,146 @@
-// Unpacks the bits of one part, which part_code wrote. FORMAT.md describes them.
+// Reads the bits of one part, which part_code wrote, into a script. FORMAT.md describes them.
+//
+// Each bar's bits depend on the bar that it follows, so this can't be spread over cores. It does as
+// little as it can, and only looks back at four bytes for each bar, which mostly stay in the cache.
 import hint
-import ./bar_code { count_order, leap_order }
+import masks
+import ./bar_code { count_order }
+import ./bar_reader { Changes }
 import ./codes { Malformed, Reader, window_width }
-import ./kinds { Kind, barline }
-import ./music { Bar, Music, Sound, Stave }
-import ./notes { Note, Offset }
+import ./music { Stave }
+import ./notes { Offset }
 import ./part_code { distance_order, leader_width, shift_order }
 import ./passage { Borrowing, Passage, Place, Reference }
-import ./score { Id }
+import ./score { Vocabulary }
+import ./script { Entry, Pattern, Script, Step, event_count, has_notes, long, max_pattern_size }
 
-// Notes are copied in whole blocks, so a list of them has this many to spare at its end.
-const block_size = 64
-
-// A passage, and how many of its bars differ from those that they follow.
-pub data Entry { passage: Passage, corrected_bars: Size }
-
-// The kind that each pattern of bits starts with, once that has been met. Until then `width` is 0.
-data ShortKind { id: Id = 0, width: u8 = 0, sound: Sound = Sound {} }
-
-const short_kind_width = 11
+// Patterns are copied in whole blocks, so their list has this many to spare at its end.
+const block_size = 16
 
 // What the readers of a score's parts share.
-pub type Workspace {
-  pub readonly music: Music,
-  short_kinds: [ShortKind; 1 << short_kind_width] = [ShortKind {}; 1 << short_kind_width],
-  spare_notes: List<Note> = [],  // only kept so that its memory is reused
+pub type Outline {
+  pub readonly staves: List<Stave>,
+  is_read: List<Bool>,
+  patterns: List<Pattern>,  // For a long bar, it's `long` plus a position in the next list.
+  long_patterns: List<Pattern> = [],  // There's a 0 after each bar's.
+  changes: Changes,
+  changes_sent: Size = 0,
 }
 
-pub fn Workspace.new(take music: Music) -> Workspace { Workspace { music } }
+pub fn Outline.new(vocabulary: Vocabulary, staves: [Stave]) -> Outline {
+  Outline {
+    staves: copy staves,
+    is_read: List.filled(staves.size, false),
+    patterns: List.filled(music.total_bars(staves) + block_size, u32(0)),
+    changes: Changes(vocabulary),
+  }
+}
 
-pub fn Workspace.finish(take self) -> Music { take @music }
+fn Outline.long_bar(self, pattern: Pattern) -> [Pattern] {
+  rest = @long_patterns[pattern - long..]
+  rest[..rest.find(0) else panic("a long bar has no end")]
+}
 
-// It can pause while a part that it follows is unpacked. So it keeps its notes to itself until it
-// has them all, and only then checks that those which it borrowed can be spelled.
+inline fn Outline.playing_bars(self, start: Int, end: Int) -> Size {
+  @patterns[start..end].count(pattern => if pattern < long {
+    has_notes(pattern)
+  } else {
+    @long_bar(pattern).any(has_notes)
+  })
+}
+
+// It can pause while a part that it follows is read.
 pub type PartReader {
   pub readonly part: Size,
-  entries: List<Entry> = [],
   keeps_entries: Bool,
-  stave: Stave,
-  reader: Reader,
-  bar_count: Size = 0,
-  note_count: Size = 0,
-  notes: List<Note> = [],
-  // The last fifth that each letter had, in the first `heard` notes.
-  fifths: [u8; 8] = [15, 17, 19, 14, 16, 18, 20, 0],
-  heard: Size = 0,
+  first_bar: Size,
+  end: Size,
+  position: u64 = 0,  // in its bits
+  bar: Size,          // the position of the next bar in the layout
+  script: Script = Script {},
+  leap_count: Size = 0,
 }
 
-pub fn PartReader.new(part: Size, stave: Stave, bits: [u8], keeps_entries: Bool) -> PartReader {
-  from bits
-
-  PartReader { part, keeps_entries, stave, reader: Reader(bits) }
+pub fn PartReader.new(part: Size, stave: Stave, keeps_entries: Bool) -> PartReader {
+  PartReader {
+    part,
+    keeps_entries,
+    first_bar: stave.head + 1,
+    end: stave.end(),
+    bar: stave.head + 1,
+  }
 }
 
-pub fn PartReader.into_entries(take self) -> List<Entry> { take @entries }
-
-// Adds bars to the music, and returns none once they're all there. If it meets a leader that hasn't
-// been unpacked, it returns that part's number, and can be called again later.
-pub simd fn PartReader.resume(edit self, edit space: Workspace) -> Size? fails Malformed {
+// Returns none once it has replaced `script` with the whole part's. If it meets a leader that
+// hasn't been read, it returns that part's number, and can be called again later.
+pub simd fn PartReader.resume(
+  edit self,
+  bits: [u8],
+  edit outline: Outline,
+  edit script: Script,
+) -> Size? fails Malformed {
   // It only waits for a higher part, so two parts can't wait for each other.
   tested claim if succeeds and result is some(leader) { leader < old @part }
 
-  if @notes.is_empty() { @notes = space.spare_notes.take() }
-  var reader = copy @reader
-  while @bar_count < @stave.bar_count {
-    before = reader
-    start = @bar_count
+  // This is only so that its memory is reused.
+  script.clear()
+  if @script.steps.is_empty() { swap(edit @script, edit script) }
+
+  while @bar < @end {
+    var reader = Reader(bits, @position)
+    start = @bar
     reference = read_reference(edit reader, @part)
-    var corrected_bars: Size = 0
     if reference is some(to) {
-      if to.part < @part and space.music.staves[to.part].first_note is none {
-        @reader = before
-        if @note_count == 0 { space.spare_notes = @notes.take() }
+      if not outline.is_read[to.part] and to.part < @part {
+        if @script.steps.is_empty() { swap(edit @script, edit script) }
         return to.part
       }
 
-      corrected_bars = @read_borrowed(edit reader, edit space.music, to)
+      // If the first bar may follow its model, so may the rest, until either part runs out.
+      target = to.target(Place { part: @part, bar: start - @first_bar }) else fail Malformed {}
+      leader = outline.staves[target.part]
+      model = leader.head + 1 + target.bar
+      limit = min(leader.end(), model + @end - start)
+      if model >= limit { fail Malformed {} }
+      match to.borrowing {
+        :notes(interval) =>
+          @read_doubling(reader, edit outline, model, limit, notes.offset(interval))
+        :rhythm => @read_shared_rhythm(reader, edit outline, model, limit)
+      }
     } else {
-      @read_written(edit reader, edit space)
+      @read_written(reader, edit outline)
     }
 
-    if @bar_count == start { fail Malformed {} }
+    if @bar == start { fail Malformed {} }
     if @keeps_entries {
-      @entries.push(Entry {
-        passage: Passage { start, end: @bar_count, reference },
-        corrected_bars,
+      @script.entries.push(Entry {
+        passage: Passage { start: start - @first_bar, end: @bar - @first_bar, reference },
+        playing_bars: outline.playing_bars(start, @bar),
       })
     }
   }
 
-  reader.expect_end()
-  @finish(edit space)
+  Reader(bits, @position).expect_end()
+  @finish(edit outline)
+  swap(edit @script, edit script)
   none
 }
 
-fn PartReader.finish(edit self, edit space: Workspace) fails Malformed {
+fn PartReader.finish(edit self, edit outline: Outline) {
   hint.no_inline()
-  if not space.music.can_spell(@stave, @notes[..@note_count]) { fail Malformed {} }
-  edit all = space.music.notes
-  first_note = max(all.size - block_size, 0)
-  all.truncate(first_note)
-  all.extend(@notes[..@note_count])
-  all.grow_by(block_size, 0)
-  space.music.staves[@part].first_note = first_note
-  space.spare_notes = @notes.take()
+  outline.is_read[@part] = true
+  (@script.part, @script.head) = (@part, @first_bar - 1)
+  @script.patterns.extend(outline.patterns[@first_bar..@end])
+  if not outline.long_patterns.is_empty() {
+    for pattern in @script.patterns {
+      if pattern >= long {
+        @script.long_bar_sizes.push(outline.long_bar(pattern).sum(event_count))
+      }
+    }
+  }
+
+  @script.new_changes.extend(outline.changes.numbered.all[outline.changes_sent..])
+  outline.changes_sent = outline.changes.numbered.all.size
 }
 
 inline fn read_reference(edit reader: Reader, part: Size) -> Reference? fails Malformed {
@@ -119,9 +156,9 @@ inline fn read_reference(edit reader: Reader, part: Size) -> Reference? fails Ma
     shift = -reader.number(distance_order) - 1
   } else {
     width = leader_width(part)
-    leader_and_flag = Int((window <<% 2) >> (63 - width))
+    leader_and_flag = (window <<% 2) >> (63 - width)
     reader.skip(width + 1)
-    leader = leader_and_flag / 2
+    leader = Int(leader_and_flag / 2)
     if leader >= part { fail Malformed {} }
     if leader_and_flag % 2 == 1 { shift = reader.signed(shift_order) }
   }
@@ -130,279 +167,241 @@ inline fn read_reference(edit reader: Reader, part: Size) -> Reference? fails Ma
   Reference { part: leader, shift, borrowing }
 }
 
-// Returns the position of the next bar in `Music.bars`.
-inline fn PartReader.next_bar(self) -> Size { @stave.head + 1 + @bar_count }
-
-inline fn PartReader.make_room(edit self, more_notes: Size) {
-  needed = @note_count + more_notes + block_size
-  if needed > @notes.size { grow(edit @notes, needed + needed / 4) }
-}
-
-fn grow(edit list: List<Note>, size: Size) {
-  hint.no_inline()
-  list.grow_to(size, 0)
-}
-
-inline fn PartReader.read_written(edit self, edit reader: Reader, edit space: Workspace)
+// Each kind of passage has a function that isn't inlined, so that its variables fit in registers.
+simd fn PartReader.read_written(edit self, take reader: Reader, edit outline: Outline)
     fails Malformed {
-  @catch_up()
+  hint.no_inline()
   while reader.flag() {
-    if @bar_count == @stave.bar_count { fail Malformed {} }
-    first_event = space.music.rhythms.size
-    event_count = 1 + reader.number(count_order)
-    var note_count: Size = 0, has_chords = false, window = reader.peek(), used: Size = 0
-    for _ in 0..event_count {
-      var kind = space.short_kinds[Int(window >> (64 - short_kind_width))]
-      if kind.width == 0 or used > window_width - short_kind_width {
-        reader.skip(used)
-        (kind, used) = space.read_kind(reader)
-        reader.skip(used)
-        (window, used) = (reader.peek(), 0)
-      } else {
-        window = window <<% (kind.width % 64)
-        used += kind.width
-      }
-
-      space.music.rhythms.push(kind.id)
-      note_count += Int(kind.sound.is_note)
-      has_chords |= kind.sound.is_chord
+    if @bar >= @end { fail Malformed {} }
+    count = 1 + reader.number(count_order)
+    if count <= max_pattern_size {
+      pattern = outline.changes.read_written(edit reader, count, edit @script.written)
+      outline.patterns[@bar] = pattern
+      @read_pitches(edit reader, pattern)
+    } else {
+      reader.skip(@read_long_written(reader, edit outline, count))
     }
 
-    reader.skip(used)
-    space.music.rhythms.push(barline)
-    @read_pitches(edit reader, note_count)
-    space.music.bars[@next_bar()] = Bar(@note_count, first_event, has_chords)
-    @bar_count += 1
+    @bar += 1
   }
 
   if reader.flag() { fail Malformed {} }  // There's nothing to correct.
+  @position = reader.position
+  @script.steps.push(Step {
+    model: @first_bar,
+    end: @bar,
+    offset: 0,
+    is_written: true,
+    has_leaps: true,
+  })
 }
 
-// Returns the kind that comes next, and its width. If that's short, it also goes in the table.
-fn Workspace.read_kind(edit self, take reader: Reader) -> (ShortKind, Size) fails Malformed {
+// It may follow the bars from `first_model` up to `limit`.
+simd fn PartReader.read_doubling(
+  edit self,
+  take reader: Reader,
+  edit outline: Outline,
+  first_model: Size,
+  limit: Size,
+  offset: Offset,
+) fails Malformed {
   hint.no_inline()
-  start = reader.position
-  pattern = Int(reader.peek() >> (64 - short_kind_width))
-  known = @short_kinds[pattern]
-  if known.width > 0 { return (known, known.width) }
+  distance = @bar - first_model
+  var model = first_model
+  loop {
+    window = reader.peek()
+    count = uncorrected_bars(window)
+    if model + count > limit { fail Malformed {} }
+    copy_bars(edit outline.patterns[..@end], model, distance, count)
+    model += count
+    marker = (window <<% count) >> 62
+    reader.skip(count)
+    if marker > 1 { continue }
+    reader.skip(2)
+    if marker == 0 { break }
 
-  shape = read_id(edit reader, @music.vocabulary.shapes.size)
-  length = read_id(edit reader, @music.vocabulary.lengths.size)
-  marks = read_id(edit reader, @music.vocabulary.marks.size)
-  id = @music.kind_id(Kind { shape, length, marks })
-  width = reader.position - start
-  kind = ShortKind { id, width: u8(width), sound: @music.sounds[id] }
-  if width <= short_kind_width {
-    patterns = 1 << (short_kind_width - width)
-    @short_kinds.chunk(pattern / patterns, patterns).fill(kind)
+    if model >= limit { fail Malformed {} }
+    borrowed = outline.patterns[model]
+    bar = model + distance
+    if borrowed < long {
+      outline.patterns[bar] = outline.changes.read_corrections(
+        edit reader,
+        borrowed,
+        offset,
+        bar,
+        0,
+        edit @script.corrections,
+      )
+    } else {
+      reader.skip(
+        @read_long_borrowed(reader, edit outline, borrowed, bar, offset, has_corrections: true)
+      )
+    }
+
+    model += 1
   }
 
-  (kind, width)
+  (@position, @bar) = (reader.position, model + distance)
+  @script.steps.push(Step {
+    model: first_model,
+    end: @bar,
+    offset,
+    is_written: false,
+    has_leaps: false,
+  })
 }
 
-inline fn read_id(edit reader: Reader, id_count: Size) -> Id fails Malformed {
-  id = reader.number()
-  if id >= id_count { fail Malformed {} }
-  Id(id)
-}
-
-// Reads the bars of a passage that has a reference, and returns how many were corrected.
-inline fn PartReader.read_borrowed(
+simd fn PartReader.read_shared_rhythm(
   edit self,
-  edit reader: Reader,
-  edit music: Music,
-  reference: Reference,
-) -> Size fails Malformed {
-  // If the first bar may follow its model, so may the rest, until either part runs out.
-  target = reference.target(Place { part: @part, bar: @bar_count }) else fail Malformed {}
-  leader = music.staves[target.part]
-  last_bar = min(@stave.bar_count, @bar_count + leader.bar_count - target.bar)
-  var model = leader.head + 1 + target.bar, corrected_bars: Size = 0
-  if reference.borrowing is :rhythm { @catch_up() }
+  take reader: Reader,
+  edit outline: Outline,
+  first_model: Size,
+  limit: Size,
+) fails Malformed {
+  hint.no_inline()
+  (distance, first_leap) = (@bar - first_model, @leap_count)
+  var model = first_model
   loop {
     window = reader.peek()
     if window >> 62 == 0 { break }
 
-    var count: Size = 1
-    if window >> 63 == 0 {
-      if @bar_count >= last_bar { fail Malformed {} }
-      reader.skip(2)
-      @reader = reader
-      corrected_bars += Int(@read_corrected(edit music, leader, model, reference.borrowing))
-      reader = @reader
-    } else if reference.borrowing is :notes(interval) {
-      count = min((~window).leading_zeros(), window_width)
-      if @bar_count + count > last_bar { fail Malformed {} }
-      reader.skip(count)
-      @copy_bars(edit music, leader, model, count, notes.offset(interval))
-    } else {
-      if @bar_count >= last_bar { fail Malformed {} }
+    if model >= limit { fail Malformed {} }
+    (bar, has_corrections) = (model + distance, window >> 63 == 0)
+    var pattern = outline.patterns[model], count = 1
+    if pattern >= long {
+      reader.skip(1 + Int(has_corrections))
+      reader.skip(@read_long_borrowed(reader, edit outline, pattern, bar, none, has_corrections))
+    } else if has_corrections or has_notes(pattern) {
       reader.skip(1)
-      @read_pitches(edit reader, music.bars[model].end - music.bars[model - 1].end)
-      music.bars[@next_bar()] = Bar { ..music.bars[model], end: @note_count }
+      if has_corrections {
+        reader.skip(1)
+        pattern = outline.changes.read_corrections(
+          edit reader,
+          pattern,
+          none,
+          bar,
+          0,
+          edit @script.corrections,
+        )
+      }
+
+      outline.patterns[bar] = pattern
+      @read_pitches(edit reader, pattern)
+    } else {
+      count = min(uncorrected_bars(window), resting_bars(outline.patterns, model, distance))
+      if model + count > limit { fail Malformed {} }
+      copy_bars(edit outline.patterns[..@end], model, distance, count)
+      reader.skip(count)
     }
 
-    @bar_count += count
     model += count
   }
 
   reader.skip(2)
-  corrected_bars
+  (@position, @bar) = (reader.position, model + distance)
+  has_leaps = @leap_count > first_leap
+  @script.steps.push(Step {
+    model: first_model,
+    end: @bar,
+    offset: 0,
+    is_written: false,
+    has_leaps,
+  })
 }
 
-// The leader has no `first_note` if it's this very part. The copy may then overlap its model, so it
-// has to be made in order.
-inline fn PartReader.copy_bars(
-  edit self,
-  edit music: Music,
-  leader: Stave,
-  model: Size,
-  count: Size,
-  offset: Offset,
-) {
-  (next, to, from) = (@next_bar(), @note_count, music.bars[model - 1].end)
-  edit bars = music.bars[model..next + count]
-  for k in 0..count {
-    bars[next - model + k] = Bar { ..bars[k], end: bars[k].end + to - from }
-  }
+// Each 1 is a bar with no corrections. This and the next count no further than a block.
+inline fn uncorrected_bars(window: u64) -> Size { min((~window).leading_zeros(), block_size) }
 
-  size = bars[bars.size - 1].end - to
-  @make_room(size)
-  if leader.first_note is some(first) {
-    for done in 0..size by block_size {
-      source = music.notes[first + from + done..][..block_size]
-      edit block = @notes[to + done..][..block_size]
-      for k in 0..block_size { block[k] = notes.transposed(source[k], offset) }
-    }
+// If the bars rest right up to the one that follows them, so will their copies.
+inline fn resting_bars(patterns: [Pattern], model: Size, distance: Int) -> Size {
+  block = patterns[model..model + block_size]
+  count = masks.bitmask_x16(k => has_notes(block[k]) | (block[k] >= long)).trailing_zeros()
+  if count >= distance { block_size } else { count }
+}
+
+// A part that repeats itself may overlap its model, and then the bars are copied in order.
+inline fn copy_bars(edit patterns: [Pattern], model: Size, distance: Int, count: Size) {
+  bar = model + distance
+  if count <= distance and bar + block_size <= patterns.size {
+    var block = [u32(0); block_size]
+    for k in 0..block_size { block[k] = patterns[model + k] }
+    for k in 0..block_size { patterns[bar + k] = block[k] }
   } else {
-    for k in 0..size { @notes[to + k] = notes.transposed(@notes[from + k], offset) }
+    copy_in_order(edit patterns[model..bar + count], distance)
   }
-
-  @note_count += size
 }
 
-// Reads a bar that has corrections, and returns whether they changed anything.
-simd fn PartReader.read_corrected(
+fn copy_in_order(edit patterns: [Pattern], distance: Size) {
+  hint.no_inline()
+  for bar in distance..patterns.size { patterns[bar] = patterns[bar - distance] }
+}
+
+inline fn PartReader.read_pitches(edit self, edit reader: Reader, pattern: Pattern)
+    fails Malformed {
+  count = (pattern & (pattern -% 1)).count_ones()
+  bar_reader.read_pitches(edit reader, count, edit @script.leap_sums, @leap_count)
+  @leap_count += count
+}
+
+// This and the next read a long bar a pattern at a time, and return how many bits it took.
+simd fn PartReader.read_long_written(
   edit self,
-  edit music: Music,
-  leader: Stave,
-  model: Size,
-  borrowing: Borrowing,
-) -> Bool fails Malformed {
+  take reader: Reader,
+  edit outline: Outline,
+  count: Int,
+) -> Size fails Malformed {
   hint.no_inline()
-  first_event = music.rhythms.size
-  usual_offset = if borrowing is :notes(usual) { notes.offset(usual) } else { 0 }
-  var reader = @reader, event = music.bars[model].first_event(), from = music.bars[model - 1].end
-  var pitch_count: Size = 0, has_chords = false, is_changed = false
-  while music.rhythms[event] != barline {
-    borrowed = music.rhythms[event]
-    var id = borrowed, offset = usual_offset
-    if reader.flag() {
-      var kind = copy music.kinds.all[id]
-      if reader.flag() {
-        kind.shape = read_id(edit reader, music.vocabulary.shapes.size)
-      }
-
-      if reader.flag() {
-        kind.length = read_id(edit reader, music.vocabulary.lengths.size)
-      }
-
-      if reader.flag() {
-        kind.marks = read_id(edit reader, music.vocabulary.marks.size)
-      }
-
-      id = music.kind_id(kind)
-      is_changed |= id != borrowed
-      if borrowing is :notes(usual) and reader.flag() {
-        interval = reader.interval()
-        offset = notes.offset(interval)
-        is_changed |= music.sounds[id].is_note and interval != usual
-      }
-    }
-
-    sound = music.sounds[id]
-    if borrowing is :rhythm {
-      pitch_count += Int(sound.is_note)
-    } else {
-      // A note that's borrowed from a rest is measured from middle C.
-      var origin = notes.middle_c
-      if music.sounds[borrowed].is_note {
-        origin = if leader.first_note is some(first) {
-          music.notes[first + from]
-        } else {
-          @notes[from]
-        }
-
-        from += 1
-      }
-
-      @make_room(1)
-      @notes[@note_count] = notes.transposed(origin, offset)
-      @note_count += Int(sound.is_note)
-    }
-
-    music.rhythms.push(id)
-    has_chords |= sound.is_chord
-    event += 1
+  (start, first) = (reader.position, long + u32(outline.long_patterns.size))
+  for done in 0..count by max_pattern_size {
+    size = min(count - done, max_pattern_size)
+    outline.long_patterns.push(
+      outline.changes.read_written(edit reader, size, edit @script.written)
+    )
   }
 
-  music.rhythms.push(barline)
-  if borrowing is :rhythm { @read_pitches(edit reader, pitch_count) }
-  music.bars[@next_bar()] = Bar(@note_count, first_event, has_chords)
-  @reader = reader
-  is_changed
+  outline.long_patterns.push(0)
+  outline.patterns[@bar] = first
+  for pattern in outline.long_bar(first) { @read_pitches(edit reader, pattern) }
+  Size(reader.position - start)
 }
 
-const letters: List<u8> = List.filled_by(256, step => u8(step % 7))
-
-// Hears the notes that were borrowed since the last pitch was read.
-inline fn PartReader.catch_up(edit self) {
-  for note in @notes[@heard..@note_count] {
-    @fifths[letters[notes.step(note)] % 8] = notes.fifth(note)
-  }
-
-  @heard = @note_count
-}
-
-// The steps from the previous pitch, and how many fifths a change of accidental adds.
-data Leap { steps: i8 = 0, fifths: u8 = 0 }
-
-const short_leap_width = 10
-const short_leaps = codes.short_codes(short_leap_width, Leap {}, read_leap)
-
-fn read_leap(edit reader: Reader) -> Leap fails Malformed {
+simd fn PartReader.read_long_borrowed(
+  edit self,
+  take reader: Reader,
+  edit outline: Outline,
+  model: Pattern,
+  bar: Int,
+  offset: Offset?,
+  has_corrections: Bool,
+) -> Size fails Malformed {
   hint.no_inline()
-  steps = i8.of(reader.signed(leap_order)) else fail Malformed {}
-  Leap { steps, fifths: if reader.flag() { u8(7 + 7 * reader.unsigned(2)) } else { 0 } }
-}
-
-inline fn PartReader.read_pitches(edit self, edit reader: Reader, count: Size) fails Malformed {
-  @make_room(count)
-  var step = Int(notes.step(if @note_count > 0 { @notes[@note_count - 1] } else { notes.middle_c }))
-  var window = reader.peek(), used: Size = 0
-  for edit note in @notes[@note_count..@note_count + count] {
-    var (width, leap) = short_leaps[Int(window >> (64 - short_leap_width))]
-    if width == 0 or used > window_width - short_leap_width {
-      hint.cold_path()
-      var ahead = reader
-      ahead.skip(used)
-      leap = read_leap(edit ahead)
-      reader = ahead
-      (window, used) = (reader.peek(), 0)
-    } else {
-      window = window <<% (width % 64)
-      used += width
-    }
-
-    step += leap.steps
-    if not (0 <= step < notes.step_count) { fail Malformed {} }
-    edit fifth = @fifths[letters[step] % 8]
-    sum = Int(fifth) + leap.fifths
-    fifth = u8(if sum < notes.fifth_count { sum } else { sum - notes.fifth_count })
-    note = notes.new(u8(step), fifth)
+  start = reader.position
+  outline.patterns[bar] = if has_corrections {
+    long + u32(outline.long_patterns.size)
+  } else {
+    model
   }
 
-  reader.skip(used)
-  @note_count += count
-  @heard = @note_count
+  if has_corrections {
+    for number, borrowed in copy outline.long_bar(model) {
+      first_event = number * max_pattern_size
+      pattern = outline.changes.read_corrections(
+        edit reader,
+        borrowed,
+        offset,
+        bar,
+        first_event,
+        edit @script.corrections,
+      )
+      outline.long_patterns.push(pattern)
+    }
+
+    outline.long_patterns.push(0)
+  }
+
+  if offset is none {
+    for pattern in outline.long_bar(outline.patterns[bar]) { @read_pitches(edit reader, pattern) }
+  }
+
+  Size(reader.position - start)
 }

@@ -18,7 +18,7 @@ pub fn Passage.written_out(self) -> Passage { Passage { ..self, reference: none 
 
 // Returns the bar that a bar would follow. It has to be in a higher part, or earlier in the same
 // part. Packing and unpacking both find every borrowed bar through this.
-pub fn Reference.target(self, here: Place) -> Place? {
+pub inline fn Reference.target(self, here: Place) -> Place? {
   claim if result is some(to) { to.part == @part and to.bar == here.bar + @shift }
   claim (result is not none)
     == (0 <= here.bar + @shift <= 1 << 56

@@ -2,24 +2,24 @@
 // blank line before each part that isn't at the top.
 import hint
 import ./archive { Archive }
-import ./kinds { barline }
-import ./music { Bar, Music }
+import ./music { Music, Word }
 import ./notes { Note }
 import ./pitch { Pitch }
-import ./score { Id }
+import ./score { Vocabulary }
 
 // All of a kind's text after its first pitch, with a space at the end, as in "~:4[f] ". A rest's
 // has the r too. `size` is 0 for a chord, or if the text doesn't fit.
-data Ending { text: [u8; 32] = [0; 32], size: u8 = 0, is_note: Bool = false }
+data Ending { text: [u8; 32] = [0; 32], size: u8 = 0, note_mask: u16 = 0 }
 
 // A name and an Ending are each stored whole, and then partly written over.
 const event_room = 64
 
 // The text of some parts, which is made a page at a time. `start` and `end` are positions in
-// `Music.bars`, where the bar at a stave's head stands for the line with the part's name.
+// the layout, where the bar at a stave's head stands for the line with the part's name.
 pub type Printout {
   heading: Text,
   names: List<Text>,
+  vocabulary: Vocabulary,
   music: Music,
   start: Size,
   end: Size,
@@ -31,48 +31,57 @@ pub fn Printout.new(opened: Archive, take music: Music, first_part: Size) -> Pri
   Printout {
     heading: opened.heading.map(line => "{line}\n").join(""),
     names: opened.sections.map(section => section.name),
-    start: music.staves[..first_part].sum(stave => 1 + stave.bar_count),
-    end: music.bars.size,
-    endings: all_endings(music),
+    start: music.layout.staves[..first_part].sum(stave => 1 + stave.bar_count),
+    end: music.layout.ends.size,
+    endings: all_endings(opened.vocabulary, music),
+    vocabulary: opened.vocabulary,
     music,
   }
 }
 
-// Passes the text to `add` in pieces, each of which ends with a line. The pages of a batch are made
-// on all cores.
-pub fn Printout.each_page<E>(self, add: fn([u8]) fails E, page_lines: Size = 2048) fails E {
+// A page is small enough to stay in the cache. With fewer than a batch of them, it's quicker to
+// make them one at a time than to find memory for them all.
+const batch_pages = 32
+
+// Passes the text to `add` in pieces, each of which ends with a line.
+pub fn Printout.each_page<E>(self, add: fn([u8]) fails E, page_lines: Size = 1024) fails E {
   require page_lines > 0
 
   add(@heading)
-  var pages = List.filled(8, Page {})
-  for first in @start..@end by 8 * page_lines {
-    pages.truncate((@end - first).ceil_div(page_lines))
+  page_count = (@end - @start).ceil_div(page_lines)
+  var pages = List.filled(if page_count < batch_pages { 1 } else { batch_pages }, Page {})
+  var done = 0
+  while done < page_count {
+    pages.truncate(page_count - done)
     pages.parallel_each((number, edit page) => {
-      start = first + number * page_lines
+      start = @start + (done + number) * page_lines
       @print(start, min(start + page_lines, @end), edit page)
     })
 
     for page in pages { add(page.bytes[..page.size]) }
+    done += pages.size
   }
 }
 
-fn all_endings(music: Music) -> List<Ending> {
-  var endings = List.filled(music.sounds.size, Ending {}), text = List<u8>()
+fn all_endings(vocabulary: Vocabulary, music: Music) -> List<Ending> {
+  var endings = List.filled(music.kinds.size, Ending {}), text = List<u8>()
   for id in 1..endings.size {
-    kind = music.kinds.all[id]
+    kind = music.kinds[id]
     text.clear()
-    match music.vocabulary.shapes[kind.shape] {
+    tones = vocabulary.shapes[kind.shape]
+    match tones {
       [] => text.push('r')
-      [tone, ..] => if tone.is_tied { text.push('~') }
+      [tone] if tone.interval == pitch.unison => if tone.is_tied { text.push('~') }
+      else => continue
     }
 
     text.push(':')
-    text.extend(music.vocabulary.lengths[kind.length])
-    text.extend(music.vocabulary.marks[kind.marks].first_items(32))
+    text.extend(vocabulary.lengths[kind.length])
+    text.extend(vocabulary.marks[kind.marks].first_items(32))
     text.push(' ')
     edit ending = endings[id]
-    ending.is_note = music.sounds[id].is_note
-    if text.size <= 32 and not music.sounds[id].is_chord {
+    ending.note_mask = if tones.is_empty() { 0 } else { 0xffff }
+    if text.size <= 32 {
       ending.text[..text.size].copy_from(text)
       ending.size = u8(text.size)
     }
@@ -109,7 +118,7 @@ inline fn put_name(edit out: [u8], at: Size, note: Note) -> Size {
 }
 
 // A buffer that's reused. Only the first `size` of its bytes are text.
-data Page { bytes: List<u8> = [], size: Size = 0 }
+data Page { bytes: List<u8> = [], size: Size = 0, event_ends: List<Int> = [] }
 
 fn Page.make_room(edit self, more: Size) {
   if @size + more > @bytes.size { @bytes.grow_to(@size + more + 4096, 0) }
@@ -123,9 +132,9 @@ fn Page.add(edit self, text: [u8]) {
 
 fn Printout.print(self, start: Size, end: Size, edit page: Page) {
   page.size = 0
-  var at = start, part = @music.staves.partition_point(stave => stave.head <= start) - 1
+  var at = start, part = @music.layout.staves.partition_point(stave => stave.head <= start) - 1
   while at < end {
-    stave = @music.staves[part]
+    stave = @music.layout.staves[part]
     if at == stave.head {
       page.add(if at == @start and @heading.is_empty() { "part " } else { "\npart " })
       page.add(@names[part])
@@ -133,61 +142,93 @@ fn Printout.print(self, start: Size, end: Size, edit page: Page) {
       at += 1
     }
 
-    stop = min(end, stave.head + 1 + stave.bar_count)
-    first_note = stave.first_note else panic("the part wasn't unpacked")
-    @print_bars(
-      @music.bars[at..stop],
-      @music.notes[first_note + @music.bars[at - 1].end..],
-      edit page,
-    )
+    stop = min(min(end, stave.end()), at + 64)
+    @print_bars(@music.layout.ends[at - 1..stop], edit page)
     at = stop
-    part += 1
+    if at == stave.end() { part += 1 }
   }
 }
 
-// A rest prints the next note's name too, and then writes over it. That's quicker than choosing.
-simd fn Printout.print_bars(self, bars: [Bar], first_notes: [Note], edit page: Page) {
-  (rhythms, endings) = (@music.rhythms[..], @endings[..])
-  var at = page.size, next: Size = 0
-  for bar in bars {
-    for id in rhythms[bar.first_event()..] {
-      if id == barline { break }
-      ending = endings[id]
-      if ending.size == 0 or at + event_room > page.bytes.size {
-        page.size = at
-        @print_any_event(id, first_notes[next], edit page)
-        at = page.size
-      } else {
-        edit room = page.bytes[at..at + event_room]
-        name_size = put_name(edit room, 0, first_notes[next]) * Int(ending.is_note)
-        room[name_size..name_size + 32].copy_from(ending.text)
-        at += name_size + ending.size
-      }
-
-      next += Int(ending.is_note)
+// `edges` has the start of each bar, and then the end of the last. Bars are too short and uneven
+// for a loop of their own, so their line endings are put in afterward.
+simd fn Printout.print_bars(self, edges: [Int], edit page: Page) {
+  first = edges[0]
+  words = @music.events.words[first..edges[edges.size - 1]]
+  page.event_ends.grow_to(words.size, 0)
+  var done: Size = 0
+  while done < words.size {
+    page.make_room(event_room)
+    if @music.events.kind_groups.is_empty() {
+      done += print_notes(
+        words[done..],
+        @endings,
+        edit page.bytes,
+        edit page.size,
+        edit page.event_ends[done..words.size],
+      )
+      if done == words.size { break }
     }
 
-    page.bytes[at - 1] = '\n'
+    @print_any_event(first + done, edit page)
+    page.event_ends[done] = page.size
+    done += 1
   }
 
-  page.size = at
+  for edge in edges[1..] { page.bytes[page.event_ends[edge - first - 1] - 1] = '\n' }
 }
 
-fn Printout.print_any_event(self, id: Id, first_note: Note, edit page: Page) {
+// Prints events until one has no Ending or there's no room, and returns how many that was. A rest
+// prints a name too, and then writes over it, which is quicker than choosing.
+inline fn print_notes(
+  words: [Word],
+  endings: [Ending],
+  edit out: [u8],
+  edit size: Size,
+  edit ends: [Int],
+) -> Size {
+  require ends.size == words.size
+
+  var at = size
+  for number, word in words {
+    ending = endings[(word >> 2) % music.kinds_in_a_word]
+    if ending.size == 0 or at + event_room > out.size {
+      size = at
+      return number
+    }
+
+    edit room = out[at..at + event_room]
+    name = note_names[name_position(music.note(word) & ending.note_mask)]
+    room.store_le32(0, name)
+    name_size = Int(u16(4 - name.leading_zeros() / 8) & ending.note_mask)
+    room[name_size..name_size + 32].copy_from(ending.text)
+    at += name_size + ending.size
+    ends[number] = at
+  }
+
+  size = at
+  words.size
+}
+
+fn Printout.print_any_event(self, at: Int, edit page: Page) {
   hint.no_inline()
-  kind = @music.kinds.all[id]
-  tones = @music.vocabulary.shapes[kind.shape]
+  first_note = music.note(@music.events.words[at])
+  kind = @music.kinds[@music.events.kind(at)]
+  tones = @vocabulary.shapes[kind.shape]
   page.make_room(6 * tones.size + event_room)
-  for index, offset in @music.offsets[kind.shape] {
-    page.size += put_name(edit page.bytes, page.size, notes.transposed(first_note, offset))
+  for index, tone in tones {
+    page.size += put_name(
+      edit page.bytes,
+      page.size,
+      notes.transposed(first_note, notes.offset(tone.interval)),
+    )
     page.bytes[page.size] = '~'
-    page.size += Int(tones[index].is_tied)
+    page.size += Int(tone.is_tied)
     page.bytes[page.size] = if index + 1 < tones.size { '+' } else { ':' }
     page.size += 1
   }
 
   if tones.is_empty() { page.add("r:") }
-  page.add(@music.vocabulary.lengths[kind.length])
-  page.add(@music.vocabulary.marks[kind.marks])
+  page.add(@vocabulary.lengths[kind.length])
+  page.add(@vocabulary.marks[kind.marks])
   page.add(" ")
 }

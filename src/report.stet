@@ -1,31 +1,33 @@
 // The list of who follows whom, in a musician's words.
 import printf
-import ./music { Bar, Music }
-import ./part_reader { Entry }
-import ./passage { Passage, Reference }
+import ./music { Events, Music }
+import ./notes
+import ./passage { Borrowing, Passage, Reference }
 import ./pitch { Interval }
+import ./script { Entry }
 
 pub type Detail = totals | passages
 
 // `bars_by_role` is all zeros between parts, and is only kept so that its memory is reused.
-pub type Report { names: List<Text>, detail: Detail, text: Text = "", bars_by_role: List<Int> }
+pub type Report { names: List<Text>, text: Text = "", bars_by_role: List<Int> }
 
-pub fn Report.new(names: [Text], detail: Detail) -> Report {
+pub fn Report.new(names: [Text]) -> Report {
   Report {
     names: names.map(name => printf.replace_control_chars(name)),
-    detail,
     bars_by_role: List.filled(1 + 2 * names.size, 0),
   }
 }
 
-pub fn Report.add(edit self, music: Music, part: Size, entries: [Entry]) {
-  @text.add("{@names[part]}\n")
-  bars = music.bars[music.staves[part].head..]
-  rows = match @detail {
-    :totals => @total_rows(bars, part, entries)
-    :passages => with_rests_joined(bars, entries).map(entry => @passage_row(bars, part, entry))
-  }
+pub fn Report.add_totals(edit self, part: Size, entries: [Entry]) {
+  @add_rows(part, @total_rows(part, entries))
+}
 
+pub fn Report.add_passages(edit self, music: Music, part: Size, entries: [Entry]) {
+  @add_rows(part, with_rests_joined(entries).map(entry => @passage_row(music, part, entry)))
+}
+
+fn Report.add_rows(edit self, part: Size, rows: [Row]) {
+  @text.add("{@names[part]}\n")
   width = rows.map(row => row.bars.size).max() else return
   for row in rows {
     @text.add("  {row.bars.pad_start(width)}  {row.description}\n")
@@ -37,12 +39,13 @@ pub fn Report.finish(take self) -> List<u8> { (take @text).into_bytes() }
 data Row { bars: Text, description: Text }
 
 // Has a row for each role that the part has, with the commonest first. Roles that tie are in the
-// order that they first came.
-fn Report.total_rows(edit self, bars: [Bar], part: Size, entries: [Entry]) -> List<Row> {
+// order that they first came. Rests are borrowed like any other bars, but players who rest together
+// aren't following each other.
+fn Report.total_rows(edit self, part: Size, entries: [Entry]) -> List<Row> {
   var firsts = List<Reference?>(), resting = 0, roles_before_resting: Size = 0
   for entry in entries {
     passage = entry.passage
-    playing = playing_bars(bars, passage)
+    playing = entry.playing_bars
     edit total = @bars_by_role[role_number(passage.reference)]
     if total == 0 and playing > 0 { firsts.push(passage.reference) }
     total += playing
@@ -64,14 +67,6 @@ fn Report.total_rows(edit self, bars: [Bar], part: Size, entries: [Entry]) -> Li
   })
 }
 
-// Rests are borrowed like any other bars, but players who rest together aren't following each
-// other. `bars` starts at the head of the part's stave.
-fn playing_bars(bars: [Bar], passage: Passage) -> Int {
-  var count = 0
-  for bar in passage.start..passage.end { count += Int(bars[bar + 1].end > bars[bar].end) }
-  count
-}
-
 fn role_number(reference: Reference?) -> Size {
   to = reference else return 0
   1 + 2 * to.part + Int(to.borrowing is :rhythm)
@@ -88,10 +83,10 @@ fn Report.role(self, part: Size, reference: Reference?) -> Text {
 }
 
 // A long rest is often stored as one bar and then a repeat of it, but a player counts it as one.
-fn with_rests_joined(bars: [Bar], entries: [Entry]) -> List<Entry> {
+fn with_rests_joined(entries: [Entry]) -> List<Entry> {
   var joined = List<Entry>(), was_resting = false
   for entry in entries {
-    is_resting = playing_bars(bars, entry.passage) == 0
+    is_resting = entry.playing_bars == 0
     if was_resting and is_resting {
       joined[joined.size - 1].passage.end = entry.passage.end
     } else {
@@ -105,11 +100,11 @@ fn with_rests_joined(bars: [Bar], entries: [Entry]) -> List<Entry> {
 }
 
 // Bars are numbered from 1 here.
-fn Report.passage_row(self, bars: [Bar], part: Size, entry: Entry) -> Row {
-  Entry { passage, corrected_bars } = entry
+fn Report.passage_row(self, music: Music, part: Size, entry: Entry) -> Row {
+  Entry { passage, playing_bars } = entry
   first = passage.start + 1
-  span = if first == passage.end { "{first}" } else { "{first}-{passage.end}" }
-  if playing_bars(bars, passage) == 0 { return Row { bars: span, description: "resting" } }
+  bars = if first == passage.end { "{first}" } else { "{first}-{passage.end}" }
+  if playing_bars == 0 { return Row { bars, description: "resting" } }
 
   var description = @role(part, passage.reference)
   if passage.reference is some(to) {
@@ -118,12 +113,38 @@ fn Report.passage_row(self, bars: [Bar], part: Size, entry: Entry) -> Row {
       description.add(", {interval_name(interval)}")
     }
 
-    if corrected_bars > 0 {
-      description.add(", with {corrected_bars.with_noun("bar", "bars")} corrected")
+    corrected = corrected_bars(music, part, passage, to)
+    if corrected > 0 {
+      description.add(", with {corrected.with_noun("bar", "bars")} corrected")
     }
   }
 
-  Row { bars: span, description }
+  Row { bars, description }
+}
+
+fn corrected_bars(score: Music, part: Size, passage: Passage, to: Reference) -> Int {
+  edges = score.layout.ends[score.layout.staves[part].head..]
+  model_edges = score.layout.ends[score.layout.staves[to.part].head..]
+  distance = edges[passage.start] - model_edges[passage.start + to.shift]
+  var count = 0
+  for bar in passage.start..passage.end {
+    var is_corrected = false
+    for at in edges[bar]..edges[bar + 1] {
+      is_corrected |= differs(score.events, at, at - distance, to.borrowing)
+    }
+
+    count += Int(is_corrected)
+  }
+
+  count
+}
+
+inline fn differs(events: Events, at: Int, model_at: Int, borrowing: Borrowing) -> Bool {
+  if events.kind(at) != events.kind(model_at) { return true }
+  :notes(interval) = borrowing else return false
+  word = events.words[at]
+  word & music.is_note != 0
+    and word != music.transposed(events.words[model_at], notes.offset(interval))
 }
 
 // The intervals within an octave, by how many steps they span.

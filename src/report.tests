@@ -1,6 +1,5 @@
 import ./archive
 import ./packer
-import ./passage { Borrowing }
 import ./unpacking
 
 fn name_between(first: Str, second: Str) -> Text? {
@@ -21,30 +20,29 @@ test "intervals have their usual names" {
   expect name_between("C#4", "Ebb4") == "up a 2-times diminished third"
 }
 
-fn follow(
-  start: Size,
-  end: Size,
-  part: Size,
-  shift: Int,
-  borrowing: Borrowing,
-  corrected_bars: Size = 0,
-) -> Entry {
-  Entry {
-    passage: Passage { start, end, reference: Reference { part, shift, borrowing } },
-    corrected_bars,
-  }
+fn follow(start: Size, end: Size, part: Size, shift: Int, borrowing: Borrowing) -> Passage {
+  Passage { start, end, reference: Reference { part, shift, borrowing } }
 }
 
-fn original(start: Size, end: Size) -> Entry {
-  Entry { passage: Passage { start, end, reference: none }, corrected_bars: 0 }
-}
-
-fn write(text: Str, plans: [List<Entry>], detail: Detail) -> Text {
+fn write(text: Str, plans: [List<Passage>], detail: Detail) -> Text {
   file = packer.pack(text).file
   opened = archive.open(file)
-  music = unpacking.all_parts(opened)
-  var report = Report(opened.sections.map(section => section.name), detail)
-  for part, entries in plans { report.add(music, part, entries) }
+  score = unpacking.all_parts(opened)
+  var report = Report(opened.sections.map(section => section.name))
+  lines = text.lines()
+  for part, plan in plans {
+    bars = lines[score.layout.staves[part].head + 1..]
+    entries = plan.map(passage => Entry {
+      passage,
+      playing_bars: bars[passage.start..passage.end].count(bar => bar != "r:1"),
+    })
+
+    match detail {
+      :totals => report.add_totals(part, entries)
+      :passages => report.add_passages(score, part, entries)
+    }
+  }
+
   report.finish().utf8_lossy()
 }
 
@@ -65,9 +63,9 @@ fn trio(detail: Detail) -> Text {
     part Tacet
     """
 
-  flute: List<Entry> = [original(0, 3)]
-  oboe: List<Entry> = [
-    follow(0, 3, 0, 0, :notes(Interval { steps: -7, semitones: -12 }), corrected_bars: 1),
+  flute: List<Passage> = [Passage { start: 0, end: 3, reference: none }]
+  oboe: List<Passage> = [
+    follow(0, 3, 0, 0, :notes(Interval { steps: -7, semitones: -12 })),
     follow(3, 4, 0, -1, :notes(pitch.unison)),
     follow(4, 5, 0, -4, :rhythm),
     follow(5, 6, 1, -1, :notes(pitch.unison)),
@@ -110,7 +108,11 @@ test "each passage says where it comes from" {
 
 test "a long rest has one row" {
   parts = "part Tuba\nr:1\nr:1\nr:1\nC2:1"
-  plan: List<Entry> = [original(0, 1), follow(1, 3, 0, -1, :rhythm), original(3, 4)]
+  plan: List<Passage> = [
+    Passage { start: 0, end: 1, reference: none },
+    follow(1, 3, 0, -1, :rhythm),
+    Passage { start: 3, end: 4, reference: none },
+  ]
 
   expect write(parts, [plan], :passages) == "Tuba\n  1-3  resting\n    4  original\n"
 }

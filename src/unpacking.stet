@@ -1,60 +1,150 @@
 // Unpacks parts on demand, so that extracting one leaves alone those that it doesn't follow.
+//
+// One core reads each part's bits into a script, while another plays the scripts that are ready.
+import parallel
 import ./archive { Archive, Section, Unreadable }
+import ./codes { Malformed }
 import ./music { Music }
-import ./part_reader { Entry, PartReader, Workspace }
+import ./part_reader { Outline, PartReader }
+import ./player { Player }
+import ./script { Entry, Script }
+
+// With fewer packed bytes than this, starting a thread takes longer than it saves.
+const threshold_bytes = 20_000
 
 pub fn all_parts(opened: Archive) -> Music fails Unreadable {
-  var space = workspace(opened, opened.sections.size)
-  for part in 0..opened.sections.size { _ = add(edit space, opened, part, keeps_entries: false) }
-  space.finish()
+  unpack(opened, 0, opened.sections.size, keeps_entries: false).0
 }
 
-// The same, but it also passes on each part's passages, as soon as that part is in the music.
-pub fn with_passages(opened: Archive, visit: fn(Music, Size, [Entry])) -> Music fails Unreadable {
-  var space = workspace(opened, opened.sections.size)
-  for part in 0..opened.sections.size {
-    entries = add(edit space, opened, part, keeps_entries: true)
-    visit(space.music, part, entries)
-  }
-
-  space.finish()
+// The same, with each part's passages.
+pub fn with_passages(opened: Archive) -> (Music, List<List<Entry>>) fails Unreadable {
+  unpack(opened, 0, opened.sections.size, keeps_entries: true)
 }
 
 pub fn one_part(opened: Archive, part: Size) -> Music fails Unreadable {
   require part < opened.sections.size
 
-  var space = workspace(opened, part + 1)
-  _ = add(edit space, opened, part, keeps_entries: false)
-  space.finish()
+  unpack(opened, part, part + 1, keeps_entries: false).0
+}
+
+// Unpacks the parts from `start` up to `end`, and those that they follow.
+fn unpack(
+  opened: Archive,
+  start: Size,
+  end: Size,
+  keeps_entries: Bool,
+) -> (Music, List<List<Entry>>) fails Unreadable {
+  sections = opened.sections[..end]
+  staves = music.staves_for(sections.map(section => if has_false_count(section) {
+    0
+  } else {
+    section.bar_count
+  }))
+
+  agenda = parallel.work_through(
+    Agenda {
+      reader: ScoreReader {
+        keeps_entries,
+        next: start,
+        outline: Outline(opened.vocabulary, staves),
+      },
+      player: Player(opened.vocabulary, staves),
+    },
+    at_once: if sections.sum(section => section.bits.size) < threshold_bytes { 1 } else { 2 },
+    next: (edit waiting) => waiting.next_job(),
+    run: (take job) => run(job, sections) catch _ { none },
+    finish: (edit waiting, take job) => waiting.finish(job),
+  )
+
+  Agenda { reader: some(_), player: some(player), plans, .. } = take agenda else fail :damaged
+  (player.into_music(), plans)
+}
+
+// A job takes the reader or the player, and gives it back unless it finds damage.
+type Job = read(ScoreReader, Script) | play(Player, Script)
+
+// How many scripts may wait to be played.
+const max_ready = 4
+
+data Agenda {
+  reader: ScoreReader?,
+  player: Player?,
+  was_playing: Bool = false,
+  ready: Deque<Script> = Deque(),
+  spare: List<Script> = [],  // only kept so that their memory is reused
+  plans: List<List<Entry>> = [],
+}
+
+// A core goes on with the same kind of job if it can, since that's what it has in its cache.
+fn Agenda.next_job(edit self) -> Job? {
+  if @was_playing { @next_play() else @next_read() } else { @next_read() else @next_play() }
+}
+
+fn Agenda.next_play(edit self) -> Job? {
+  if @ready.is_empty() { return none }
+  :play(try @player.take(), try @ready.pop_front())
+}
+
+fn Agenda.next_read(edit self) -> Job? {
+  if @ready.size >= max_ready or (@reader?.is_done() else true) { return none }
+  :read(try @reader.take(), @spare.pop() else Script {})
+}
+
+fn run(take job: Job, sections: [Section]) -> Job? fails Malformed {
+  match edit job {
+    :read(reader, script) => reader.read_part(sections, edit script)
+    :play(player, script) => player.play(script)
+  }
+
+  job
+}
+
+fn Agenda.finish(edit self, take job: Job?) {
+  @was_playing = job is some(:play(_, _))
+  match take job {
+    some(:read(reader, script)) => {
+      @reader = reader
+      @ready.push_back(script)
+    }
+    some(:play(player, script)) => {
+      @player = player
+      @plans.push(copy script.entries)
+      @spare.push(script)
+    }
+    none => {}
+  }
 }
 
 // Each bar takes at least a bit. A part that claims more bars gets no memory for them.
 fn has_false_count(section: Section) -> Bool { section.bar_count > 8 * section.bits.size }
 
-fn workspace(opened: Archive, part_count: Size) -> Workspace {
-  bar_counts = opened.sections[..part_count].map(section => if has_false_count(section) {
-    0
-  } else {
-    section.bar_count
-  })
-
-  Workspace(Music(opened.vocabulary, bar_counts))
+// A chain of leaders can be as long as the score is tall, so this keeps a list and doesn't recurse.
+data ScoreReader {
+  keeps_entries: Bool,
+  next: Size,
+  paused: List<PartReader> = [],
+  outline: Outline,
 }
 
-// A chain of leaders can be as long as the score is tall, so this keeps a list and doesn't recurse.
-fn add(edit space: Workspace, opened: Archive, part: Size, keeps_entries: Bool) -> List<Entry>
-    fails Unreadable {
-  var readers = List<PartReader>(), awaited: Size? = part
-  loop {
-    if awaited is some(next) {
-      section = opened.sections[next]
-      if has_false_count(section) { fail :damaged }
-      readers.push(PartReader(next, space.music.staves[next], section.bits, keeps_entries))
-    } else {
-      finished = readers.remove(readers.size - 1)
-      if readers.is_empty() { return finished.into_entries() }
-    }
+fn ScoreReader.is_done(self) -> Bool { @paused.is_empty() and @next == @outline.staves.size }
 
-    awaited = readers[readers.size - 1].resume(edit space) catch _ { fail :damaged }
+// Reads a part whose leaders have all been read.
+fn ScoreReader.read_part(edit self, sections: [Section], edit script: Script) fails Malformed {
+  if @paused.is_empty() {
+    @begin(@next, sections)
+    @next += 1
   }
+
+  loop {
+    edit reader = @paused[@paused.size - 1]
+    leader = reader.resume(sections[reader.part].bits, edit @outline, edit script) else break
+    @begin(leader, sections)
+  }
+
+  @paused.pop()
+}
+
+fn ScoreReader.begin(edit self, part: Size, sections: [Section]) fails Malformed {
+  if has_false_count(sections[part]) { fail Malformed {} }
+  @paused.push(PartReader(part, @outline.staves[part], @keeps_entries))
 }

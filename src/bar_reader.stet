@@ -1,0 +1,180 @@
+// Reads the bits of one bar, which bar_code wrote, into a script. FORMAT.md describes them.
+import hint
+import ./bar_code { leap_order }
+import ./codes { Malformed, Reader, window_width }
+import ./kinds { Kind, Kinds }
+import ./notes { Offset }
+import ./score { Id, Vocabulary }
+import ./script { Correction, Leap, Pattern, event_count, max_pattern_size }
+
+// A change, and the width of its code. It leaves its event's bit in a pattern as
+// `bit & ~sets_shape | is_note`.
+data Change { id: Id = 0, width: u8 = 0, sets_shape: u8 = 0, is_note: u8 = 0 }
+
+const short_width = 11
+
+// The change that each pattern of bits starts with, once that has been met. Until then its width
+// is 0.
+type ShortChanges = Box<[Change; 1 << short_width]>
+
+pub type Changes {
+  is_rest: List<Bool>,  // for each shape
+  length_count: Size,
+  marks_count: Size,
+  pub readonly numbered: Kinds = Kinds(),
+  written: ShortChanges = Box.of([Change {}; 1 << short_width]),
+  corrections: ShortChanges = Box.of([Change {}; 1 << short_width]),
+}
+
+pub fn Changes.new(vocabulary: Vocabulary) -> Changes {
+  Changes {
+    is_rest: vocabulary.shapes.map(tones => tones.is_empty()),
+    length_count: vocabulary.lengths.size,
+    marks_count: vocabulary.marks.size,
+  }
+}
+
+// Returns the change that comes next. If its code is short, it also goes in the table.
+fn Changes.read(edit self, take reader: Reader, is_written: Bool) -> Change fails Malformed {
+  hint.no_inline()
+  (start, bits) = (reader.position, Int(reader.peek() >> (64 - short_width)))
+  shape = read_id(edit reader, @is_rest.size, is_written)
+  length = read_id(edit reader, @length_count, is_written)
+  marks = read_id(edit reader, @marks_count, is_written)
+  change = Change {
+    id: @numbered.id(Kind { shape, length, marks }),
+    width: u8(reader.position - start),
+    sets_shape: u8(shape > 0),
+    is_note: u8(shape > 0 and not @is_rest[shape - 1]),
+  }
+
+  if change.width <= short_width {
+    spare = short_width - Int(change.width)
+    edit table = if is_written { @written } else { @corrections }
+    table.chunk(bits >> spare, 1 << spare).fill(change)
+  }
+
+  change
+}
+
+// Returns 1 more than the id, or 0 if a correction leaves it out.
+inline fn read_id(edit reader: Reader, id_count: Size, is_written: Bool) -> Id fails Malformed {
+  if not (is_written or reader.flag()) { return 0 }
+  id = reader.number()
+  if id >= id_count { fail Malformed {} }
+  Id(id + 1)
+}
+
+// Reads all but the pitches of events that are written out.
+pub inline fn Changes.read_written(
+  edit self,
+  edit reader: Reader,
+  count: Int,
+  edit written: List<Id>,
+) -> Pattern fails Malformed {
+  require 1 <= count <= max_pattern_size
+
+  var pattern = u32(1) << count, event = 0
+  loop {
+    var change = @written[Int(reader.peek() >> (64 - short_width))]
+    if change.width == 0 { change = @read(reader, is_written: true) }
+    reader.skip(change.width)
+    written.push(change.id)
+    pattern |= u32(change.is_note) <<% event
+    event += 1
+    if event >= count { return pattern }
+  }
+}
+
+// Reads the corrections to events of `bar`, from `first_event` on. `usual` is the
+// passage's offset, or none if it only borrows the rhythm.
+pub inline fn Changes.read_corrections(
+  edit self,
+  edit reader: Reader,
+  model: Pattern,
+  usual: Offset?,
+  bar: Int,
+  first_event: Int,
+  edit corrections: List<Correction>,
+) -> Pattern fails Malformed {
+  count = event_count(model)
+  var pattern = model, next = 0
+  loop {
+    window = reader.peek()
+    unchanged = window.leading_zeros()
+    event = next + unchanged
+    if event >= count { break }
+
+    reader.skip(unchanged + 1)
+    var change = @corrections[Int((window <<% (unchanged + 1)) >> (64 - short_width))]
+    if change.width == 0 { change = @read(reader, is_written: false) }
+    reader.skip(change.width)
+    var offset: Offset = 0
+    if usual is some(added) and reader.flag() { offset = notes.offset(reader.interval()) -% added }
+    corrections.push(Correction { bar, event: first_event + event, change: change.id, offset })
+    pattern = (pattern & ~(u32(change.sets_shape) <<% event)) | (u32(change.is_note) <<% event)
+    next = event + 1
+  }
+
+  reader.skip(count - next)
+  pattern
+}
+
+const short_leap_width = 10
+
+// A code that's too long for the table has a width that's too long for any window.
+const short_leaps = codes.short_codes(short_leap_width, u32(0), read_leap)
+  .map(((width, leap)) => if width == 0 { u32(window_width + 1) } else { leap + width })
+
+// Leaves the width as 0.
+fn read_leap(edit reader: Reader) -> Leap fails Malformed {
+  steps = reader.signed(leap_order)
+  if steps.abs() >= notes.step_count { fail Malformed {} }
+  fifths = if reader.flag() { 7 + 7 * reader.unsigned(2) } else { 0 }
+  u32.wrap((256 * steps + fifths) * 65536)
+}
+
+const group_size = 8
+
+// Adds sums for `count` pitches after the one `at` a position. It reads a whole group from one
+// window, however many are wanted, which is quicker than a loop whose end can't be predicted. It
+// only finds out afterward if they didn't fit.
+pub inline fn read_pitches(edit reader: Reader, count: Size, edit sums: List<Leap>, at: Size)
+    fails Malformed {
+  if count <= group_size and at + group_size < sums.size {
+    edit group = sums[at..at + group_size + 1]
+    first = group[0]
+    var window = reader.peek(), sum = first
+    for k in 0..group_size {
+      leap = short_leaps[Int(window >> (64 - short_leap_width))]
+      window = window <<% (leap % 64)
+      sum = sum +% leap
+      group[k + 1] = sum
+    }
+
+    width = u16.wrap(group[count] -% first)
+    if width <= window_width { return reader.skip(width) }
+  }
+
+  reader.skip(read_any_pitches(reader, count, edit sums, at))
+}
+
+// Returns how many bits they took.
+simd fn read_any_pitches(take reader: Reader, count: Size, edit sums: List<Leap>, at: Size) -> Size
+    fails Malformed {
+  hint.no_inline()
+  if at + count + group_size >= sums.size { sums.grow_by(count + 512, 0) }
+  start = reader.position
+  for previous in at..at + count {
+    var leap = short_leaps[Int(reader.peek() >> (64 - short_leap_width))]
+    if leap % 64 <= short_leap_width {
+      reader.skip(leap % 64)
+    } else {
+      leap = read_leap(edit reader)
+    }
+
+    sums[previous + 1] = sums[previous] +% leap
+  }
+
+  Size(reader.position - start)
+}
