@@ -48,9 +48,9 @@ fn Changes.read(edit self, take reader: Reader, is_written: Bool) -> Change fail
     is_note: u8(shape > 0 and not @is_rest[shape - 1]),
   }
 
-  if change.width <= short_width {
+  edit table = if is_written { @written } else { @corrections }
+  if change.width <= short_width and table[bits].width == 0 {
     spare = short_width - Int(change.width)
-    edit table = if is_written { @written } else { @corrections }
     table.chunk(bits >> spare, 1 << spare).fill(change)
   }
 
@@ -74,11 +74,19 @@ pub inline fn Changes.read_written(
 ) -> Pattern fails Malformed {
   require 1 <= count <= max_pattern_size
 
-  var pattern = u32(1) << count, event = 0
+  var pattern = u32(1) << count, event = 0, window = reader.peek()
+  var window_end = reader.position + (window_width - short_width)
   loop {
-    var change = @written[Int(reader.peek() >> (64 - short_width))]
-    if change.width == 0 { change = @read(reader, is_written: true) }
-    reader.skip(change.width)
+    var change = @written[Int(window >> (64 - short_width))]
+    if change.width == 0 or reader.position > window_end {
+      change = @read(reader, is_written: true)
+      reader.skip(change.width)
+      (window, window_end) = (reader.peek(), reader.position + (window_width - short_width))
+    } else {
+      reader.skip(change.width)
+      window = window <<% (change.width % 64)
+    }
+
     written.push(change.id)
     pattern |= u32(change.is_note) <<% event
     event += 1
@@ -131,41 +139,40 @@ fn read_leap(edit reader: Reader) -> Leap fails Malformed {
   steps = reader.signed(leap_order)
   if steps.abs() >= notes.step_count { fail Malformed {} }
   fifths = if reader.flag() { 7 + 7 * reader.unsigned(2) } else { 0 }
-  u32.wrap((256 * steps + fifths) * 65536)
+  (u32(fifths) << 24) | (u32(u8.wrap(steps)) << 16)
 }
 
 const group_size = 8
 
-// Adds sums for `count` pitches after the one `at` a position. It reads a whole group from one
+// Puts leaps for `count` pitches `at` a position. It reads a whole group from one
 // window, however many are wanted, which is quicker than a loop whose end can't be predicted. It
 // only finds out afterward if they didn't fit.
-pub inline fn read_pitches(edit reader: Reader, count: Size, edit sums: List<Leap>, at: Size)
+pub inline fn read_pitches(edit reader: Reader, count: Size, edit leaps: List<Leap>, at: Size)
     fails Malformed {
-  if count <= group_size and at + group_size < sums.size {
-    edit group = sums[at..at + group_size + 1]
-    first = group[0]
-    var window = reader.peek(), sum = first
+  if 1 <= count <= group_size and at + group_size < leaps.size {
+    edit group = leaps[at..at + group_size]
+    var window = reader.peek(), last: Leap = 0
     for k in 0..group_size {
       leap = short_leaps[Int(window >> (64 - short_leap_width))]
       window = window <<% (leap % 64)
-      sum = sum +% leap
-      group[k + 1] = sum
+      last = leap +% last % 65536
+      group[k] = last
     }
 
-    width = u16.wrap(group[count] -% first)
+    width = group[count - 1] % 65536
     if width <= window_width { return reader.skip(width) }
   }
 
-  reader.skip(read_any_pitches(reader, count, edit sums, at))
+  reader.skip(read_any_pitches(reader, count, edit leaps, at))
 }
 
 // Returns how many bits they took.
-simd fn read_any_pitches(take reader: Reader, count: Size, edit sums: List<Leap>, at: Size) -> Size
+simd fn read_any_pitches(take reader: Reader, count: Size, edit leaps: List<Leap>, at: Size) -> Size
     fails Malformed {
   hint.no_inline()
-  if at + count + group_size >= sums.size { sums.grow_by(count + 512, 0) }
+  if at + count + group_size >= leaps.size { leaps.grow_by(count + 512, 0) }
   start = reader.position
-  for previous in at..at + count {
+  for position in at..at + count {
     var leap = short_leaps[Int(reader.peek() >> (64 - short_leap_width))]
     if leap % 64 <= short_leap_width {
       reader.skip(leap % 64)
@@ -173,7 +180,7 @@ simd fn read_any_pitches(take reader: Reader, count: Size, edit sums: List<Leap>
       leap = read_leap(edit reader)
     }
 
-    sums[previous + 1] = sums[previous] +% leap
+    leaps[position] = leap
   }
 
   Size(reader.position - start)

@@ -38,6 +38,15 @@ pub fn staves_for(bar_counts: [Size]) -> List<Stave> {
   staves
 }
 
+// Makes a list with an item for each bar. Only a list of a megabyte gets huge pages, and even a
+// third of one is quicker to fill that way.
+pub fn for_each_bar<T: Copy + Owned>(bar_count: Size, item: T, item_size: Size) -> List<T> {
+  var list = List<T>()
+  if item_size * bar_count > 300_000 { list.reserve_exact(max(bar_count, 1_000_000 / item_size)) }
+  list.grow_to(bar_count, item)
+  list
+}
+
 // Counts the heads too.
 pub fn total_bars(staves: [Stave]) -> Size { staves.last()?.end() else 0 }
 

@@ -31,15 +31,16 @@ pub inline fn step(note: Note) -> u8 { u8(note % 256) }
 
 pub inline fn fifth(note: Note) -> u8 { u8(note / 256) }
 
-pub inline fn is_valid(note: Note) -> Bool {
-  (note % 256 < step_count) & (note < 256 * fifth_count)
-}
+pub inline fn is_valid(note: Note) -> Bool { note % 256 < step_count and note < 256 * fifth_count }
 
-// An interval that's too wide for any two pitches gets an offset that takes them all off the staff.
-pub inline fn offset(interval: Interval) -> Offset {
-  fifths = 7 * interval.semitones - 12 * interval.steps
-  if -step_count < interval.steps < step_count and -fifth_count < fifths < fifth_count {
-    u16.wrap(interval.steps + 256 * fifths)
+pub inline fn fifths(interval: Interval) -> Int { 7 * interval.semitones - 12 * interval.steps }
+
+pub inline fn offset(interval: Interval) -> Offset { offset_by(interval.steps, fifths(interval)) }
+
+// A move that's too far for any two pitches gets an offset that takes them all off the staff.
+pub inline fn offset_by(more_steps: Int, more_fifths: Int) -> Offset {
+  if -step_count < more_steps < step_count and -fifth_count < more_fifths < fifth_count {
+    u16.wrap(more_steps + 256 * more_fifths)
   } else {
     step_count
   }

@@ -31,7 +31,7 @@ pub fn Outline.new(vocabulary: Vocabulary, staves: [Stave]) -> Outline {
   Outline {
     staves: copy staves,
     is_read: List.filled(staves.size, false),
-    patterns: List.filled(music.total_bars(staves) + block_size, u32(0)),
+    patterns: music.for_each_bar(music.total_bars(staves) + block_size, u32(0), item_size: 4),
     changes: Changes(vocabulary),
   }
 }
@@ -83,8 +83,10 @@ pub simd fn PartReader.resume(
   tested claim if succeeds and result is some(leader) { leader < old @part }
 
   // This is only so that its memory is reused.
-  script.clear()
-  if @script.steps.is_empty() { swap(edit @script, edit script) }
+  if @script.steps.is_empty() {
+    swap(edit @script, edit script)
+    @script.prepare(bits.size)
+  }
 
   while @bar < @end {
     var reader = Reader(bits, @position)
@@ -339,7 +341,7 @@ fn copy_in_order(edit patterns: [Pattern], distance: Size) {
 inline fn PartReader.read_pitches(edit self, edit reader: Reader, pattern: Pattern)
     fails Malformed {
   count = (pattern & (pattern -% 1)).count_ones()
-  bar_reader.read_pitches(edit reader, count, edit @script.leap_sums, @leap_count)
+  bar_reader.read_pitches(edit reader, count, edit @script.leaps, @leap_count)
   @leap_count += count
 }
 

@@ -5,7 +5,8 @@ import ./codes { Malformed }
 import ./kinds { Kind, Kinds }
 import ./music { Events, Layout, Music, Stave, Word, is_chord, is_note, kinds_in_a_word }
 import ./notes { Offset }
-import ./score { Id, Vocabulary }
+import ./pitch
+import ./score { Id, Tone, Vocabulary }
 import ./script { Correction, Leap, Script }
 
 // Events are handled in whole blocks, so the list has this many to spare at its end.
@@ -16,11 +17,36 @@ data Outcome { cause: u64 = 0, word: Word = 0, kind_group: u32 = 0 }
 
 const outcome_bits = 11
 
+// The offsets from a chord's first note to two corners, which have the least and the most of its
+// steps and fifths. The chord can be spelled if they can.
+data Range { low: Offset = 0, high: Offset = 0 }
+
+inline fn Range.fits(self, first: notes.Note) -> Bool {
+  notes.is_valid(notes.transposed(first, @low)) and notes.is_valid(notes.transposed(first, @high))
+}
+
+data Shape { flags: Word, range: Range }
+
+fn Shape.new(tones: [Tone]) -> Shape {
+  flags = match tones {
+    [] => 0
+    [tone] if tone.interval == pitch.unison => is_note
+    else => is_note | is_chord
+  }
+
+  steps = tones.map(tone => Int(tone.interval.steps))
+  fifths = tones.map(tone => notes.fifths(tone.interval))
+  low = notes.offset_by(steps.min() else 0, fifths.min() else 0)
+  high = notes.offset_by(steps.max() else 0, fifths.max() else 0)
+  Shape { flags, range: Range { low, high } }
+}
+
 pub type Player {
   layout: Layout,
   events: Events,
   event_count: Size = 0,
-  offsets: List<List<Offset>>,  // for each shape, from an event's first note to each of its notes
+  shapes: List<Shape>,
+  ranges: List<Range> = [Range {}],  // for each kind
   kinds: Kinds = Kinds(),
   changes: List<Kind> = [],
   sources: List<Int> = [],  // the first event that each step copies
@@ -29,12 +55,13 @@ pub type Player {
 
 pub fn Player.new(vocabulary: Vocabulary, staves: [Stave]) -> Player {
   bar_count = music.total_bars(staves)
+  ends = music.for_each_bar(bar_count, 0, item_size: 8)
   var words = List<Word>()
-  words.reserve(6 * bar_count)  // This is only a guess.
+  words.reserve(8 * bar_count)  // This is only a guess.
   Player {
-    layout: Layout { staves: copy staves, ends: List.filled(bar_count, 0) },
+    layout: Layout { staves: copy staves, ends },
     events: Events { words },
-    offsets: vocabulary.shapes.map(tones => tones.map(tone => notes.offset(tone.interval))),
+    shapes: vocabulary.shapes.map(tones => Shape(tones)),
   }
 }
 
@@ -48,7 +75,7 @@ pub simd fn Player.play(edit self, script: Script) fails Malformed {
   first = @event_count
   @lay_out(script)
   var corrections = script.corrections[..], written = script.written[..]
-  var melody = Melody { leap_sums: script.leap_sums }, start = first, heard = first
+  var melody = Melody { leaps: script.leaps }, start = first, heard = first
   for number, step in script.steps {
     later: Size = @sources[number + prefetch_distance]
     for line in 0..3 { @events.words.prefetch(later + 16 * line) }
@@ -84,7 +111,7 @@ const prefetch_distance = 8
 // Finds where a part's bars end, and makes room for them.
 simd fn Player.lay_out(edit self, part: Script) {
   hint.no_inline()
-  var end = @event_count, long_bar_sizes = part.long_bar_sizes[..]
+  var end: Int = @event_count, long_bar_sizes = part.long_bar_sizes[..]
   @layout.ends[part.head] = @event_count
   edit ends = @layout.ends[part.head + 1..][..part.patterns.size]
   for bar, pattern in part.patterns {
@@ -205,12 +232,8 @@ fn Player.outcome(edit self, cause: u64, before: Id, change: Id) -> Outcome {
   kind = script.changed(@kinds.all[before], @changes[change])
   id = @kinds.id(kind)
   if id >= kinds_in_a_word { @events.kind_groups.grow_to(@event_count, 0) }
-  flags = match @offsets[kind.shape] {
-    [] => 0
-    [0] => is_note
-    else => is_note | is_chord
-  }
-
+  Shape { flags, range } = @shapes[kind.shape]
+  if id == @ranges.size { @ranges.push(range) }
   Outcome { cause, word: 4 * (id % kinds_in_a_word) + flags, kind_group: id / kinds_in_a_word }
 }
 
@@ -233,9 +256,7 @@ simd fn Player.can_spell(self, start: Int, end: Int) -> Bool {
     var chords = masks.bitmask_x32(k => block[k] & is_chord != 0)
     while chords != 0 {
       at = first + chords.trailing_zeros()
-      root = music.note(@events.words[at])
-      offsets = @offsets[@kinds.all[@events.kind(at)].shape]
-      if not offsets.all(offset => notes.is_valid(notes.transposed(root, offset))) { return false }
+      if not @ranges[@events.kind(at)].fits(music.note(@events.words[at])) { return false }
       chords &= chords - 1
     }
   }
@@ -245,14 +266,15 @@ simd fn Player.can_spell(self, start: Int, end: Int) -> Bool {
 
 // A part's previous step, and the last fifth that each letter had. They start as naturals.
 data Melody {
-  leap_sums: [Leap],  // from that of the last leap that was played
+  leaps: [Leap],  // those still to be played
   step: u8 = notes.step(notes.middle_c),
-  fifths: [u8; 7] = [15, 17, 19, 14, 16, 18, 20],
+  fifths: [u8; 7] = [14, 15, 16, 17, 18, 19, 20],
 }
 
+// F, C, G, D, A, E or B, as on the line of fifths.
 type Letter = u8 where it < 7
 
-const letters: List<Letter> = List.filled_by(256, step => Letter(u8(step % 7)))
+const letters: List<Letter> = List.filled_by(256, step => Letter(u8((2 * step + 1) % 7)))
 
 // Accidentals go around in a cycle, from a double sharp to a double flat.
 const cycled: List<u8> = List.filled_by(512, fifth => u8(fifth % notes.fifth_count))
@@ -262,27 +284,25 @@ simd fn Melody.resume(edit self, edit words: [Word], heard: Size, start: Size, e
   hint.no_inline()
   @hear(words, heard, start)
 
-  var step = @step, sum = @leap_sums[0], played: Size = 0, first = start
+  var step = u32(@step), played: Size = 0, first = start
   while first < end {
-    edit block = words[first..first + block_size]
-    var left = notes_in(block, end - first)
-    sums = @leap_sums[played + 1..][..left.count_ones()]
-    for next in sums {
-      leap = next -% sum
-      sum = next
-      step = step +% u8(leap >> 24)
+    edit block = words[first..first + block_size + 1]
+    var left = notes_in(block[..block_size], end - first)
+    leaps = @leaps[played..][..left.count_ones()]
+    for leap in leaps {
+      step = (step + (leap >> 16)) % 256
       edit fifth = @fifths[letters[step]]
-      fifth = cycled[Int(fifth) + u8.wrap(leap >> 16)]
+      fifth = cycled[u32(fifth) + (leap >> 24)]
       edit word = block[left.trailing_zeros()]
-      word = (word & 0xffff) | (u32(step) << 16) | (u32(fifth) << 24)
+      word = (word & 0xffff) | ((step | (u32(fifth) << 8)) << 16)
       left &= left -% 1
     }
 
-    played += sums.size
+    played += leaps.size
     first += block_size
   }
 
-  (@step, @leap_sums) = (step, @leap_sums[played..])
+  (@step, @leaps) = (u8(step), @leaps[played..])
 }
 
 // Finds the last note with each letter, a block at a time.
@@ -295,24 +315,27 @@ inline fn Melody.hear(edit self, words: [Word], start: Size, end: Size) {
     if all_notes == 0 { continue }
 
     @step = notes.step(music.note(block[31 - all_notes.leading_zeros()]))
-    var steps = [u16(0); block_size], row = [u8(0); block_size]
-    for k in 0..block_size { steps[k] = u16((block[k] >> 16) % 256) }
-    for k in 0..block_size { row[k] = u8(steps[k] % 7) }
-
-    // The first of these stands for a letter that isn't there.
-    var fifths = [u8(0); 1 + block_size]
-    for k in 0..block_size { fifths[1 + k] = u8(block[k] >> 24) }
+    var fifths = [u8(0); block_size], row = [u8(0); block_size]
+    for k in 0..block_size { fifths[k] = u8(block[k] >> 24) }
+    for k in 0..block_size { row[k] = letter_of(fifths[k]) }
     for letter in 0..7 {
-      fifths[0] = @fifths[letter]
       places = masks.bitmask_x32(k => row[k] == u8(letter)) & all_notes
-      @fifths[letter] = fifths[32 - places.leading_zeros()]
+      latest = fifths[31 - (places | 1).leading_zeros()]
+      @fifths[letter] ^= (@fifths[letter] ^ latest) & (0 -% u8(places != 0))
     }
   }
+}
+
+// It's `fifth % 7` for a real note, but bytes have no vector division.
+inline fn letter_of(fifth: u8) -> u8 {
+  below_21 = min(fifth, fifth -% 21)
+  min(below_21, min(below_21 -% 7, below_21 -% 14))
 }
 
 // Has a bit for each note among the block's first `count` events.
 inline fn notes_in(block: [Word], count: Size) -> u32 {
   require block.size == block_size, count > 0
 
-  masks.bitmask_x32(k => block[k] & is_note != 0) & (u32.max_value() >> max(block_size - count, 0))
+  masks.bitmask_x32(k => i32.wrap(block[k] <<% 31) < 0)
+    & (u32.max_value() >> max(block_size - count, 0))
 }

@@ -25,9 +25,8 @@ pub data Step { model: Int, end: Int, offset: Offset, is_written: Bool, has_leap
 // `offset` is on top of the passage's.
 pub data Correction { bar: Int, event: Int, change: Id, offset: Offset }
 
-// A pitch's code. The top byte has the steps from the previous pitch, and the next has the fifths
-// that a change of accidental adds. The low half is the code's width. A script only has their
-// running sums, which wrap, since one addition then serves both the reader and the player.
+// The top byte has the fifths that a change of accidental adds, and the next has the steps from the
+// previous pitch, which wrap. The low half is the reader's, for counting bits.
 pub type Leap = u32
 
 // A passage, and how many of its bars have a note.
@@ -42,13 +41,14 @@ pub data Script {
   long_bar_sizes: List<Int> = [],
   steps: List<Step> = [],
   corrections: List<Correction> = [],
-  written: List<Id> = [],      // a change for each event that's written out
-  leap_sums: List<Leap> = [],  // from 0, and followed by any number that aren't used
+  written: List<Id> = [],  // a change for each event that's written out
+  leaps: List<Leap> = [],  // followed by any number that aren't used
   new_changes: List<Kind> = [],
   entries: List<Entry> = [],  // only if they were asked for
 }
 
-pub fn Script.clear(edit self) {
+// Empties the script, and guesses how much room a part of this many packed bytes will need.
+pub fn Script.prepare(edit self, bytes: Size) {
   @patterns.clear()
   @long_bar_sizes.clear()
   @steps.clear()
@@ -56,6 +56,12 @@ pub fn Script.clear(edit self) {
   @written.clear()
   @new_changes.clear()
   @entries.clear()
+  if @leaps.is_empty() {
+    @steps.reserve(bytes / 6)
+    @corrections.reserve(bytes / 4)
+    @written.reserve(bytes)
+    @leaps.reserve(bytes + 1024)
+  }
 }
 
 pub fn changed(kind: Kind, change: Kind) -> Kind {

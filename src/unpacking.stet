@@ -64,7 +64,7 @@ fn unpack(
 type Job = read(ScoreReader, Script) | play(Player, Script)
 
 // How many scripts may wait to be played.
-const max_ready = 4
+const max_ready = 3
 
 data Agenda {
   reader: ScoreReader?,
