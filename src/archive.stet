@@ -29,7 +29,7 @@ pub data Archive { heading: List<Text>, vocabulary: Vocabulary, sections: List<S
 
 // `packed_parts` has the bits of each of the score's parts.
 pub fn write(score: Score, packed_parts: [List<u8>]) -> List<u8> {
-  require packed_parts.size == score.parts.size
+  require packed_parts.size == score.names.size
 
   var out = concat([signature, [version]])
   leb128.put(edit out, u64(score.heading.size))
@@ -38,10 +38,10 @@ pub fn write(score: Score, packed_parts: [List<u8>]) -> List<u8> {
   put_words(edit out, score.vocabulary.marks)
   leb128.put(edit out, u64(score.vocabulary.shapes.size))
   for tones in score.vocabulary.shapes { put_shape(edit out, tones) }
-  leb128.put(edit out, u64(score.parts.size))
-  for index, part in score.parts {
-    cursor.put_length_prefixed(edit out, part.name)
-    leb128.put(edit out, u64(part.bars.count()))
+  leb128.put(edit out, u64(score.names.size))
+  for index, name in score.names {
+    cursor.put_length_prefixed(edit out, name)
+    leb128.put(edit out, u64(score.music.layout.staves[index].bar_count))
     cursor.put_length_prefixed(edit out, packed_parts[index])
   }
 

@@ -52,8 +52,8 @@ test "words that no score could have are refused, even with a good checksum" {
     0 => score.heading[0] = "# a\npart C"
     1 => score.vocabulary.lengths[0] = copy "3".bytes
     2 => score.vocabulary.marks[0] = copy "[f] r:4".bytes
-    3 => score.parts[0].name = "\u{1b}[2J"
-    else => score.parts[0].name = "B"
+    3 => score.names[0] = "\u{1b}[2J"
+    else => score.names[0] = "B"
   }
 
   expect open(write(score, [[], []])) fails :damaged

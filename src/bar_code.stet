@@ -1,8 +1,8 @@
-// The bits of one bar. FORMAT.md describes them.
+// Writes the bits of one bar. FORMAT.md describes them.
 import ./codes { Sink, put_flag, put_interval, put_number, put_signed }
-import ./passage { Borrowing }
-import ./pitch { Accidental, Interval, Pitch, Step }
-import ./score { Event, Id }
+import ./music { Music, Span, Word, is_note }
+import ./notes { Note, Offset }
+import ./score { Id }
 
 pub const count_order = 2
 pub const leap_order = 2
@@ -11,88 +11,95 @@ pub const leap_order = 2
 // so the size of a bar doesn't depend on how the bars before it were stored. The planner needs
 // that.
 pub type Melody {
-  step: Step = pitch.middle_c.staff_step(),
-  accidentals: [Accidental; 7] = [0; 7],  // the last one that each letter had
+  step: u8 = notes.step(notes.middle_c),
+  fifths: [u8; 7] = notes.naturals,  // the last one that each letter had
 }
 
 pub fn Melody.new() -> Melody { Melody {} }
 
-fn Melody.hear(edit self, note: Pitch) {
-  @step = note.staff_step()
-  @accidentals[@step % 7] = note.accidental()
+inline fn Melody.hear(edit self, note: Note) {
+  @step = notes.step(note)
+  @fifths[notes.letters[@step]] = notes.fifth(note)
 }
 
-pub fn Melody.hear_bar(edit self, bar: [Event]) {
-  for event in bar {
-    if event.pitch is some(note) { @hear(note) }
+pub fn Melody.hear_bar(edit self, bar: [Word]) {
+  for word in bar {
+    if word & is_note != 0 { @hear(music.note(word)) }
   }
 }
 
 // Writes all of a bar but its pitches.
-pub fn put_rhythm<S: Sink>(edit sink: S, bar: [Event]) {
+pub fn put_rhythm<S: Sink>(edit sink: S, score: Music, bar: Span) {
   put_number(edit sink, bar.size - 1, count_order)
-  for event in bar {
-    put_number(edit sink, event.shape)
-    put_number(edit sink, event.length)
-    put_number(edit sink, event.marks)
+  for at in bar.start..bar.start + bar.size {
+    kind = score.kind(at)
+    put_number(edit sink, kind.shape)
+    put_number(edit sink, kind.length)
+    put_number(edit sink, kind.marks)
   }
 }
 
-pub fn put_pitches<S: Sink>(edit sink: S, bar: [Event], edit melody: Melody) {
-  for event in bar {
-    note = event.pitch else continue
-    put_signed(edit sink, note.staff_step() - melody.step, leap_order)
-
-    // An accidental that has changed is one of the other four.
-    change = (note.accidental() - melody.accidentals[note.staff_step() % 7]).floor_mod(5)
-    put_flag(edit sink, change != 0)
-    if change != 0 { sink.put(change - 1, 2) }
+pub fn put_pitches<S: Sink>(edit sink: S, bar: [Word], edit melody: Melody) {
+  for word in bar {
+    if word & is_note == 0 { continue }
+    note = music.note(word)
+    step = notes.step(note)
+    put_signed(edit sink, Int(step) - melody.step, leap_order)
+    put_accidental(edit sink, Int(notes.fifth(note)) - melody.fifths[notes.letters[step]])
     melody.hear(note)
   }
 }
 
-// A note that's borrowed from a rest is measured from middle C.
-fn origin(model: Event) -> Pitch { model.pitch else pitch.middle_c }
-
-// Returns the interval that an event needs, if the passage's own would give it the wrong pitch.
-inline fn other_interval(event: Event, model: Event, borrowing: Borrowing) -> Interval? {
-  :notes(usual) = borrowing else return none
-  needed = origin(model).interval_to(try event.pitch)
-  if needed == usual { none } else { needed }
+// An accidental that has changed is one of the other four. Each sharp adds seven fifths.
+inline fn put_accidental<S: Sink>(edit sink: S, more_fifths: Int) {
+  if more_fifths == 0 { sink.put(0, 1) } else { sink.put(3 + (more_fifths / 7).floor_mod(5), 3) }
 }
 
-inline fn differs(event: Event, model: Event, borrowing: Borrowing) -> Bool {
-  event.shape != model.shape
-    or event.length != model.length
-    or event.marks != model.marks
-    or other_interval(event, model, borrowing) is not none
+// `usual` is the passage's offset, or none if it only borrows the rhythm.
+inline fn has_other_interval(word: Word, model: Word, usual: Offset?) -> Bool {
+  usual is some(offset)
+    and word & is_note != 0
+    and music.note(word) != notes.transposed(music.note(model), offset)
 }
 
-pub fn needs_corrections(bar: [Event], model: [Event], borrowing: Borrowing) -> Bool {
-  require bar.size == model.size
+inline fn differs(score: Music, at: Int, model_at: Int, usual: Offset?) -> Bool {
+  score.events.kind(at) != score.events.kind(model_at)
+    or has_other_interval(score.events.words[at], score.events.words[model_at], usual)
+}
 
-  for at, event in bar {
-    if differs(event, model[at], borrowing) { return true }
+// `model` is the first event of the bar that's followed.
+pub fn needs_corrections(score: Music, bar: Span, model: Size, usual: Offset?) -> Bool {
+  for event in 0..bar.size {
+    if differs(score, bar.start + event, model + event, usual) { return true }
   }
 
   false
 }
 
 // Writes how each event differs from the one that it's borrowed from.
-pub fn put_corrections<S: Sink>(edit sink: S, bar: [Event], model: [Event], borrowing: Borrowing) {
-  require bar.size == model.size
-
-  for at, event in bar {
-    is_corrected = differs(event, model[at], borrowing)
+pub fn put_corrections<S: Sink>(
+  edit sink: S,
+  score: Music,
+  bar: Span,
+  model: Size,
+  usual: Offset?,
+) {
+  for event in 0..bar.size {
+    (at, model_at) = (bar.start + event, model + event)
+    is_corrected = differs(score, at, model_at, usual)
     put_flag(edit sink, is_corrected)
     if not is_corrected { continue }
-    put_correction(edit sink, event.shape, model[at].shape)
-    put_correction(edit sink, event.length, model[at].length)
-    put_correction(edit sink, event.marks, model[at].marks)
-    if borrowing is :notes(_) {
-      interval = other_interval(event, model[at], borrowing)
-      put_flag(edit sink, interval is not none)
-      if interval is some(other) { put_interval(edit sink, other) }
+    (kind, borrowed) = (score.kind(at), score.kind(model_at))
+    put_correction(edit sink, kind.shape, borrowed.shape)
+    put_correction(edit sink, kind.length, borrowed.length)
+    put_correction(edit sink, kind.marks, borrowed.marks)
+    if usual is not none {
+      (word, origin) = (score.events.words[at], score.events.words[model_at])
+      is_other = has_other_interval(word, origin, usual)
+      put_flag(edit sink, is_other)
+      if is_other {
+        put_interval(edit sink, notes.interval(music.note(word) -% music.note(origin)))
+      }
     }
   }
 }

@@ -1,21 +1,22 @@
 import ./codes { Writer }
 import ./notation
+import ./pitch { Interval }
 
-fn written_out(bar: [Event]) -> List<u8> {
+fn written_out(bars: Music) -> List<u8> {
   var writer = Writer(), melody = Melody()
-  put_rhythm(edit writer, bar)
-  put_pitches(edit writer, bar, edit melody)
+  put_rhythm(edit writer, bars, bars.span(1))
+  put_pitches(edit writer, bars.events.words, edit melody)
   writer.finish()
 }
 
 test "a bar, worked by hand" {
   // Two events, whose ids are all 0. D is a step above middle C and has a new sharp, which the
   // second D keeps.
-  bar = notation.parse("part A\nD#4:4 D#4:4").parts[0].bars.at(0)
+  bar = notation.parse("part A\nD#4:4 D#4:4").music
   expect written_out(bar) == [0b101_111_11, 0b1_110_1_00_1, 0b00_0_00000]
 }
 
-const octave: Borrowing = :notes(Interval { steps: 7, semitones: 12 })
+const octave: Offset = notes.offset(Interval { steps: 7, semitones: 12 })
 
 test "another spelling, tie, length or marking is a difference" {
   bars = notation.parse("""
@@ -27,18 +28,21 @@ test "another spelling, tie, length or marking is a difference" {
     F#5:4[f] r:4
     F#5:4 r:8
     F#5:4 C5:4
-    """).parts[0].bars
+    """).music
 
-  expect not needs_corrections(bars.at(1), bars.at(0), octave)
-  expect not needs_corrections(bars.at(2), bars.at(0), :rhythm)
-  for bar in 2..7 { expect needs_corrections(bars.at(bar), bars.at(0), octave) }
-  for bar in 3..7 { expect needs_corrections(bars.at(bar), bars.at(0), :rhythm) }
+  expect not needs_corrections(bars, bars.span(2), 0, octave)
+  expect not needs_corrections(bars, bars.span(3), 0, none)
+  for bar in 2..7 {
+    expect needs_corrections(bars, bars.span(1 + bar), 0, octave)
+  }
+
+  for bar in 3..7 { expect needs_corrections(bars, bars.span(1 + bar), 0, none) }
 }
 
 test "a correction, worked by hand" {
   // The first event is as borrowed. The second has marks number 1, and is at the unison.
-  bars = notation.parse("part A\nC4:4 D4:4\nC5:4 D4:4[f]").parts[0].bars
+  bars = notation.parse("part A\nC4:4 D4:4\nC5:4 D4:4[f]").music
   var writer = Writer()
-  put_corrections(edit writer, bars.at(1), bars.at(0), octave)
+  put_corrections(edit writer, bars, bars.span(2), 0, octave)
   expect writer.finish() == [0b0_1_0_0_1_010, 0b1_111_0000]
 }

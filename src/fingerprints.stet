@@ -3,9 +3,10 @@
 // These are only suggestions. The planner measures each one against the real notes, so two bars
 // that share a fingerprint by chance cost a little time and nothing else.
 import parallel
+import ./music { Music, Word, is_note }
+import ./notes { Note }
 import ./passage { Place, Reference }
-import ./pitch { Interval, Pitch }
-import ./score { Event, Part }
+import ./pitch { Interval }
 
 // The ways that two bars can be alike. Of the bars that are like one, the nearest `depth` are
 // tried.
@@ -25,14 +26,14 @@ data Fingerprint { rhythm: u64, melody: u64 }
 // follow.
 pub type Index { places: List<Place>, first_numbers: List<Size>, links: List<List<u32?>> }
 
-pub fn Index.new(parts: [Part]) -> Index {
+pub fn Index.new(score: Music) -> Index {
   var places = List<Place>(), first_numbers = List<Size>()
-  for part, each in parts {
+  for part, each in score.layout.staves {
     first_numbers.push(places.size)
-    for bar in 0..each.bars.count() { places.push(Place { part, bar }) }
+    for bar in 0..each.bar_count { places.push(Place { part, bar }) }
   }
 
-  prints = parallel.map(places, place => fingerprint(parts[place.part].bars.at(place.bar)))
+  prints = parallel.map(places, place => fingerprint(score, score.position(place.part, place.bar)))
   links = parallel.map(Likeness.all, likeness => {
     var latest = Map<u64, u32>()
     List.filled_by(places.size, number => {
@@ -46,14 +47,20 @@ pub fn Index.new(parts: [Part]) -> Index {
   Index { places, first_numbers, links }
 }
 
+fn words(score: Music, place: Place) -> [Word] {
+  score.words(score.span(score.position(place.part, place.bar)))
+}
+
 inline fn mix(hash: u64, n: u64) -> u64 { (hash.rotate_left(23) ^ n) *% 0x9e37_79b9_7f4a_7c15 }
 
-fn fingerprint(bar: [Event]) -> Fingerprint {
-  var rhythm: u64 = 1, intervals: u64 = 1, previous: Pitch? = none
-  for event in bar {
-    rhythm = mix(rhythm, 2 * u64(event.length) + u64(event.pitch is none))
-    note = event.pitch else continue
-    leap = (previous else note).interval_to(note)
+fn fingerprint(score: Music, bar: Int) -> Fingerprint {
+  var rhythm: u64 = 1, intervals: u64 = 1, previous: Note? = none
+  for at in score.layout.ends[bar - 1]..score.layout.ends[bar] {
+    is_rest = score.events.words[at] & is_note == 0
+    rhythm = mix(rhythm, 2 * u64(score.kind(at).length) + u64(is_rest))
+    if is_rest { continue }
+    note = music.note(score.events.words[at])
+    leap = notes.interval(note -% (previous else note))
     intervals = mix(intervals, u64.wrap(leap.steps * 1024 + leap.semitones))
     previous = note
   }
@@ -77,30 +84,30 @@ fn Likeness.key(self, prints: [Fingerprint], bar: Size) -> u64 {
 }
 
 // Adds references that might supply a bar. Some may be added twice.
-pub fn Index.propose(self, parts: [Part], here: Place, edit proposals: List<Reference>) {
-  for likeness in Likeness.all { @propose_alike(parts, here, likeness, edit proposals) }
+pub fn Index.propose(self, score: Music, here: Place, edit proposals: List<Reference>) {
+  for likeness in Likeness.all { @propose_alike(score, here, likeness, edit proposals) }
 
   // A passage whose first bar needs corrections is only recognized by its second.
   next = Place { ..here, bar: here.bar + 1 }
-  if next.bar < parts[here.part].bars.count() {
-    @propose_alike(parts, next, :melody_at_same_time, edit proposals)
-    @propose_alike(parts, next, :two_bar_melody, edit proposals)
+  if next.bar < score.layout.staves[here.part].bar_count {
+    @propose_alike(score, next, :melody_at_same_time, edit proposals)
+    @propose_alike(score, next, :two_bar_melody, edit proposals)
   }
 }
 
 fn Index.propose_alike(
   self,
-  parts: [Part],
+  score: Music,
   here: Place,
   likeness: Likeness,
   edit proposals: List<Reference>,
 ) {
-  events = parts[here.part].bars.at(here.bar)
+  events = words(score, here)
   var number = @first_numbers[here.part] + here.bar
   for _ in 0..likeness.depth {
     number = @links[Int(likeness)][number] else return
     there = @places[number]
-    interval = first_interval(parts[there.part].bars.at(there.bar), events)
+    interval = first_interval(words(score, there), events)
     reference = Reference {
       part: there.part,
       shift: there.bar - here.bar,
@@ -115,17 +122,17 @@ fn Index.propose_alike(
 }
 
 // Returns the interval between the first notes of two bars, or a unison if either has only rests.
-fn first_interval(model: [Event], bar: [Event]) -> Interval {
+fn first_interval(model: [Word], bar: [Word]) -> Interval {
   if first_note(model) is some(low) and first_note(bar) is some(high) {
-    low.interval_to(high)
+    notes.interval(high -% low)
   } else {
     pitch.unison
   }
 }
 
-fn first_note(bar: [Event]) -> Pitch? {
+fn first_note(bar: [Word]) -> Note? {
   for event in bar {
-    if event.pitch is some(note) { return note }
+    if event & is_note != 0 { return music.note(event) }
   }
 
   none

@@ -8,28 +8,28 @@ test "transposing changes no fingerprint, and respelling changes the melody's" {
     Eb6:4[ff] r:8 G6:8
     D4:4 r:8 Gb4:8
     D4:4 F#4:8 r:8
-    """).parts[0].bars
+    """).music
 
-  prints = List.filled_by(4, bar => fingerprint(bars.at(bar)))
+  prints = List.filled_by(4, bar => fingerprint(bars, 1 + bar))
   expect prints[1] == prints[0]
   expect prints[2].rhythm == prints[0].rhythm and prints[2].melody != prints[0].melody
   expect prints[3].rhythm != prints[0].rhythm
 }
 
 test "only bars that may be followed are proposed" (seed: u32) {
-  parts = notation.parse(helpers.made_up_score(seed, 4, 12)).parts
+  parts = notation.parse(helpers.made_up_score(seed, 4, 12)).music
   index = Index(parts)
   for here in index.places {
     var proposals = List<Reference>()
     index.propose_alike(parts, here, :rhythm, edit proposals)
     for reference in proposals {
-      expect reference.model(parts, here)?.size == parts[here.part].bars.at(here.bar).size
+      expect reference.model(parts, here)?.size == words(parts, here).size
     }
   }
 }
 
 test "a doubling is proposed from its first bar, though that has another rhythm" {
-  parts = notation.parse("part A\nC4:2 D4:2\nE4:2 G4:2\npart B\nC5:2. D5:4\nE5:2 G5:2").parts
+  parts = notation.parse("part A\nC4:2 D4:2\nE4:2 G4:2\npart B\nC5:2. D5:4\nE5:2 G5:2").music
   var proposals = List<Reference>()
   Index(parts).propose(parts, Place { part: 1, bar: 0 }, edit proposals)
   expect proposals

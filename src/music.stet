@@ -1,7 +1,8 @@
-// A score as it's unpacked. Its events are numbers in one list, so a doubling is a block copy.
+// The bars of a score. Its events are numbers in one list, so a doubling is a block copy.
 import ./kinds { Kind }
 import ./notes { Note, Offset }
-import ./score { Id }
+import ./pitch
+import ./score { Id, Tone }
 
 // Where a part is. Its bars follow an empty one at `head`.
 pub data Stave { head: Size, bar_count: Size }
@@ -57,6 +58,37 @@ pub inline fn with_note(word: Word, new_note: Note) -> Word {
 }
 
 pub inline fn transposed(word: Word, offset: Offset) -> Word { word +% (u32(offset) << 16) }
+
+pub inline fn Music.kind(self, at: Int) -> Kind { @kinds[@events.kind(at)] }
+
+// The events of one bar.
+pub data Span { start: Size, size: Size }
+
+// `bar` is a position in the layout.
+pub inline fn Music.span(self, bar: Int) -> Span {
+  start = @layout.ends[bar - 1]
+  Span { start, size: @layout.ends[bar] - start }
+}
+
+pub inline fn Music.words(self, span: Span) -> [Word] {
+  @events.words[span.start..span.start + span.size]
+}
+
+// Returns the position in the layout of one of a part's bars.
+pub inline fn Music.position(self, part: Size, bar: Int) -> Int {
+  @layout.staves[part].head + 1 + bar
+}
+
+// A word with no note.
+pub inline fn word_for(kind: Id, flags: Word) -> Word { (4 * (kind % kinds_in_a_word)) | flags }
+
+pub fn flags_for(tones: [Tone]) -> Word {
+  match tones {
+    [] => 0
+    [tone] if tone.interval == pitch.unison => is_note
+    else => is_note | is_chord
+  }
+}
 
 pub inline fn Events.kind(self, at: Int) -> Id {
   low = (@words[at] >> 2) % kinds_in_a_word

@@ -5,8 +5,11 @@
 //   part Flute
 //   r:4 F#5:8[mf][staccato] G5:8 A5~:2
 //   A5:2. D5+F#5:4
+import ./kinds { Kind, Kinds }
+import ./music { Events, Layout, Music, Stave, kinds_in_a_word }
+import ./notes
 import ./pitch { Pitch }
-import ./score { Bars, Event, Part, Score, Tone, Vocabulary }
+import ./score { Score, Tone, Vocabulary }
 import ./tally { Tally }
 
 pub table Problem | message: Str {
@@ -38,14 +41,15 @@ const length_characters = ascii_set("0123456789./")
 
 type Parser {
   heading: List<Text> = [],
-  parts: List<Part> = [],
+  heads: List<Size> = [],
+  ends: List<Int> = [],
+  events: Events = Events { words: [] },
+  kinds: Kinds = Kinds(),
   names: Set<Text> = Set(),
   shapes: Tally<Tone> = Tally(),
   lengths: Tally<u8> = Tally(),
   marks: Tally<u8> = Tally(),
-  // These two are only kept so that their memory is reused.
-  bar: List<Event> = [],
-  tones: List<Tone> = [],
+  tones: List<Tone> = [],  // only kept so that its memory is reused
 }
 
 pub fn parse(text: [u8]) -> Score fails Mistake {
@@ -68,25 +72,25 @@ fn Parser.read_line(edit self, line: [u8]) fails Slip {
   text = line.utf8() else fail slip(:not_utf8, line)
   if text.is_empty() { return }
   if text.starts_with("#") {
-    if not @parts.is_empty() { fail slip(:late_heading, line) }
+    if not @heads.is_empty() { fail slip(:late_heading, line) }
     @heading.push(text)
   } else if text.starts_with("part") and (line.size == 4 or spaces.has(line[4])) {
     name = text[4..].trim_start()
     if not is_part_name(name) { fail slip(:bad_name, name) }
     if @names.has(name) { fail slip(:repeated_name, name) }
     @names.add(name)
-    @parts.push(Part { name, bars: Bars() })
+    @heads.push(@ends.size)
+    @ends.push(@events.words.size)
   } else {
-    if @parts.is_empty() { fail slip(:bar_before_part, line) }
+    if @heads.is_empty() { fail slip(:bar_before_part, line) }
     @read_bar(line)
   }
 }
 
 fn Parser.read_bar(edit self, line: [u8]) fails Slip {
-  @bar.clear()
   var rest = line
   while not rest.is_empty() {
-    (pitch, after_notes) = read_notes(rest, edit @tones)
+    (first, after_notes) = read_notes(rest, edit @tones)
     [':', ..] = after_notes else fail slip(:missing_length, after_notes)
     length_end = after_notes.skip(1, length_characters)
     length = after_notes[1..length_end]
@@ -95,17 +99,24 @@ fn Parser.read_bar(edit self, line: [u8]) fails Slip {
     if after_marks is ['[', ..] { fail slip(:bad_marking, after_marks) }
     if after_marks is [next, ..] and not spaces.has(next) { fail slip(:missing_space, after_marks) }
 
-    @bar.push(Event {
-      pitch,
+    kind = @kinds.id(Kind {
       shape: @shapes.add(@tones),
       length: @lengths.add(length),
       marks: @marks.add(marks),
     })
 
+    if kind >= kinds_in_a_word or not @events.kind_groups.is_empty() {
+      @events.kind_groups.grow_to(@events.words.size, 0)
+      @events.kind_groups.push(kind / kinds_in_a_word)
+    }
+
+    // A note that's borrowed from a rest is measured from middle C.
+    note = notes.of(first else pitch.middle_c)
+    @events.words.push(music.with_note(music.word_for(kind, music.flags_for(@tones)), note))
     rest = after_marks[after_marks.skip(0, spaces)..]
   }
 
-  @parts[@parts.size - 1].bars.push(@bar)
+  @ends.push(@events.words.size)
 }
 
 // Reads a rest, a note or a chord into `tones`. Returns its first pitch and the text after it.
@@ -142,17 +153,23 @@ fn Parser.finish(take self) -> Score {
   shapes = @shapes.ranked()
   lengths = @lengths.ranked()
   marks = @marks.ranked()
-  var parts = take @parts
-  for edit part in parts {
-    part.bars.edit_events((edit event) => {
-      event.shape = shapes.new_ids[event.shape]
-      event.length = lengths.new_ids[event.length]
-      event.marks = marks.new_ids[event.marks]
-    })
+  var kinds = copy @kinds.all
+  for edit kind in kinds[1..] {
+    kind = Kind {
+      shape: shapes.new_ids[kind.shape],
+      length: lengths.new_ids[kind.length],
+      marks: marks.new_ids[kind.marks],
+    }
   }
 
+  staves = List.filled_by(@heads.size, part => Stave {
+    head: @heads[part],
+    bar_count: (@heads.get(part + 1) else @ends.size) - @heads[part] - 1,
+  })
+
+  bars = Music { layout: Layout { staves, ends: take @ends }, events: take @events, kinds }
   vocabulary = Vocabulary { shapes: shapes.items, lengths: lengths.items, marks: marks.items }
-  Score { heading: @heading, vocabulary, parts }
+  Score { heading: @heading, names: @names.keys(), vocabulary, music: bars }
 }
 
 fn has_control_character(text: [u8]) -> Bool { text.any(byte => byte < ' ' or byte == 0x7f) }

@@ -29,7 +29,7 @@ test "other layouts become the standard one" {
 
 test "chords that differ only by transposition share a shape" {
   score = parse("part A\nC4:4 C4+E4:8 F#2+A#2:8 F#2+Bb2:8")
-  expect score.parts[0].bars.at(0).map(event => event.shape) == [1, 0, 0, 2]
+  expect List.filled_by(4, at => score.music.kind(at).shape) == [1, 0, 0, 2]
   expect score.vocabulary.lengths == ["8".bytes, "4".bytes]
 }
 

@@ -15,8 +15,12 @@ pub type Offset = u16
 pub const step_count = 70
 pub const fifth_count = 35
 
-// C's place on the line of fifths.
-const c_natural = 15
+// F, C, G, D, A, E or B, as on the line of fifths.
+pub type Letter = u8 where it < 7
+
+// The letter of each step, and the fifth of each letter's white key.
+pub const letters: List<Letter> = List.filled_by(256, n => Letter(u8((2 * n + 1) % 7)))
+pub const naturals: [u8; 7] = [14, 15, 16, 17, 18, 19, 20]
 
 pub const middle_c = of(pitch.middle_c)
 
@@ -46,14 +50,22 @@ pub inline fn offset_by(more_steps: Int, more_fifths: Int) -> Offset {
   }
 }
 
+// Undoes `offset`, for the difference between two notes.
+pub inline fn interval(difference: Offset) -> Interval {
+  steps = Int(i8.wrap(difference))
+  more_fifths = (Int(i16.wrap(difference)) - steps) / 256
+  Interval { steps, semitones: (more_fifths + 12 * steps) / 7 }
+}
+
 pub inline fn transposed(note: Note, by_offset: Offset) -> Note { note +% by_offset }
 
 // Adding an interval's offset gives the very pitch that transposing does, and no other pitch has
 // that number. If the pitch can't be spelled, it gives no pitch at all.
-pub fn offset_transposes(leader: Pitch, interval: Interval, other: Pitch) -> Bool {
+pub fn offset_transposes(leader: Pitch, by_interval: Interval, other: Pitch) -> Bool {
   tested claim result
 
-  moved = transposed(of(leader), offset(interval))
-  is_valid(moved) == (leader.transposed(interval) is not none)
-    and (moved == of(other)) == (leader.transposed(interval) == other)
+  moved = transposed(of(leader), offset(by_interval))
+  interval(of(other) -% of(leader)) == leader.interval_to(other)
+    and is_valid(moved) == (leader.transposed(by_interval) is not none)
+    and (moved == of(other)) == (leader.transposed(by_interval) == other)
 }

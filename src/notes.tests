@@ -1,5 +1,5 @@
 test "the line of fifths" {
-  expect fifth(middle_c) == c_natural and step(middle_c) == 28
+  expect fifth(middle_c) == 15 and step(middle_c) == 28
   for (name, place) in [("Fbb0", 0), ("Gb4", 9), ("G4", 16), ("F#4", 21), ("B##9", 34)] {
     expect fifth(of((try pitch.read(name)).0)) == place
   }

@@ -9,7 +9,6 @@ import ./passage { Passage, Place }
 import ./planner
 import ./printer { Printout }
 import ./report { Detail, Report }
-import ./score { Part }
 import ./unpacking
 
 // How many references the planner follows at once. More would take longer, for very little gain.
@@ -42,20 +41,20 @@ pub fn pack(text: [u8]) -> Packed fails Mistake {
 
 fn unchecked_file(text: [u8]) -> List<u8> fails Mistake {
   score = notation.parse(text)
-  index = Index(score.parts)
-  packed_parts = parallel.filled_by(score.parts.size, part => {
-    part_code.write(score.parts, part, plan(score.parts, part, index))
+  index = Index(score.music)
+  packed_parts = parallel.filled_by(score.names.size, part => {
+    part_code.write(score.music, part, plan(score.music, part, index))
   })
 
   archive.write(score, packed_parts)
 }
 
-fn plan(parts: [Part], part: Size, index: Index) -> List<Passage> {
+fn plan(music: Music, part: Size, index: Index) -> List<Passage> {
   planner.divide(
-    parts[part].bars.count(),
-    Meter(parts, part),
+    music.layout.staves[part].bar_count,
+    Meter(music, part),
     max_routes,
-    (bar, edit proposals) => { index.propose(parts, Place { part, bar }, edit proposals) },
+    (bar, edit proposals) => { index.propose(music, Place { part, bar }, edit proposals) },
   )
 }
 

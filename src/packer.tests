@@ -33,7 +33,7 @@ test "pack's own check notices any other change" {
 }
 
 fn plan_of(text: Str, part: Size) -> List<Passage> {
-  parts = notation.parse(text).parts
+  parts = notation.parse(text).music
   plan(parts, part, Index(parts))
 }
 
@@ -79,9 +79,9 @@ test "a bar that's cheaper to write out isn't borrowed" {
 }
 
 test "the planner's sizes add up to the bytes that are written" (seed: u32) {
-  parts = notation.parse(helpers.made_up_score(seed, 4, 20)).parts
+  parts = notation.parse(helpers.made_up_score(seed, 4, 20)).music
   index = Index(parts)
-  for part in 0..parts.size {
+  for part in 0..parts.layout.staves.size {
     passages = plan(parts, part, index)
     meter = Meter(parts, part)
     var bits = 0
@@ -95,7 +95,7 @@ test "the planner's sizes add up to the bytes that are written" (seed: u32) {
 }
 
 test "writing any borrowed passage out never makes a part smaller" (seed: u32) {
-  parts = notation.parse(helpers.made_up_score(seed, 3, 20)).parts
+  parts = notation.parse(helpers.made_up_score(seed, 3, 20)).music
   passages = plan(parts, 2, Index(parts))
   packed_size = part_code.write(parts, 2, passages).size
   for at, passage in passages {

@@ -1,25 +1,25 @@
 // The bits of one part, which is a series of passages. FORMAT.md describes them.
 import ./bar_code { Melody }
 import ./codes { Counter, Sink, Width, Writer, put_flag, put_number, put_signed }
+import ./music { Music, Span }
 import ./passage { Borrowing, Passage, Place, Reference }
 import ./planner { Sizes }
-import ./score { Event, Part }
 
 pub const distance_order = 2
 pub const shift_order = 5
 
 // Packs a part that `plan` divides into passages. A passage that the plan borrows is written out
 // after all, unless borrowing it is smaller.
-pub fn write(parts: [Part], part: Size, plan: [Passage]) -> List<u8> {
+pub fn write(score: Music, part: Size, plan: [Passage]) -> List<u8> {
   var writer = Writer(), melody = Melody()
   for proposed in plan {
-    passage = if saves_space(parts, part, proposed, melody) {
+    passage = if saves_space(score, part, proposed, melody) {
       proposed
     } else {
       proposed.written_out()
     }
 
-    write_passage(edit writer, parts, part, passage, edit melody)
+    write_passage(edit writer, score, part, passage, edit melody)
   }
 
   writer.finish()
@@ -27,7 +27,7 @@ pub fn write(parts: [Part], part: Size, plan: [Passage]) -> List<u8> {
 
 fn write_passage(
   edit writer: Writer,
-  parts: [Part],
+  score: Music,
   part: Size,
   passage: Passage,
   edit melody: Melody,
@@ -35,46 +35,46 @@ fn write_passage(
   // A passage is borrowed only when the reference and its corrections are smaller than writing it
   // out.
   proved require passage.reference is none
-    or size(parts, part, passage, melody)
-      < size(parts, part, Passage { ..passage, reference: none }, melody)
+    or size(score, part, passage, melody)
+      < size(score, part, Passage { ..passage, reference: none }, melody)
 
-  put_passage(edit writer, parts, part, passage, edit melody)
+  put_passage(edit writer, score, part, passage, edit melody)
 }
 
-fn saves_space(parts: [Part], part: Size, passage: Passage, melody: Melody) -> Bool {
+fn saves_space(score: Music, part: Size, passage: Passage, melody: Melody) -> Bool {
   passage.reference is not none
-    and size(parts, part, passage, melody) < size(parts, part, passage.written_out(), melody)
+    and size(score, part, passage, melody) < size(score, part, passage.written_out(), melody)
 }
 
 // Returns how many bits a passage takes.
-fn size(parts: [Part], part: Size, passage: Passage, before: Melody) -> Int {
+fn size(score: Music, part: Size, passage: Passage, before: Melody) -> Int {
   var counter = Counter(), melody = before
-  put_passage(edit counter, parts, part, passage, edit melody)
+  put_passage(edit counter, score, part, passage, edit melody)
   counter.total
 }
 
 fn put_passage<S: Sink>(
   edit sink: S,
-  parts: [Part],
+  score: Music,
   part: Size,
   passage: Passage,
   edit melody: Melody,
 ) {
   put_reference(edit sink, part, passage.reference)
   for bar in passage.start..passage.end {
-    events = parts[part].bars.at(bar)
+    events = score.span(score.position(part, bar))
     if passage.reference is some(reference) {
       model =
-        reference.model(parts, Place { part, bar }) else panic("the plan follows a missing bar")
-      put_borrowed_bar(edit sink, events, model, reference.borrowing)
+        reference.model(score, Place { part, bar }) else panic("the plan follows a missing bar")
+      put_borrowed_bar(edit sink, score, events, model, reference.borrowing)
     } else {
-      put_original_bar(edit sink, events)
+      put_original_bar(edit sink, score, events)
     }
 
     if borrows_pitches(passage.reference) {
-      melody.hear_bar(events)
+      melody.hear_bar(score.words(events))
     } else {
-      bar_code.put_pitches(edit sink, events, edit melody)
+      bar_code.put_pitches(edit sink, score.words(events), edit melody)
     }
   }
 
@@ -82,17 +82,21 @@ fn put_passage<S: Sink>(
 }
 
 // Tells the planner what `put_passage` would write for one part, a piece at a time.
-pub type Meter { parts: [Part], part: Size, pitch_sizes: List<Int> }
+pub type Meter { score: read Music, part: Size, pitch_sizes: List<Int> }
 
-pub fn Meter.new(parts: [Part], part: Size) -> Meter {
+pub fn Meter.new(score: Music, part: Size) -> Meter {
   var melody = Melody()
-  pitch_sizes = List.filled_by(parts[part].bars.count(), bar => {
+  pitch_sizes = List.filled_by(score.layout.staves[part].bar_count, bar => {
     var counter = Counter()
-    bar_code.put_pitches(edit counter, parts[part].bars.at(bar), edit melody)
+    bar_code.put_pitches(
+      edit counter,
+      score.words(score.span(score.position(part, bar))),
+      edit melody,
+    )
     counter.total
   })
 
-  Meter { parts, part, pitch_sizes }
+  Meter { score, part, pitch_sizes }
 }
 
 pub Meter is Sizes {
@@ -105,13 +109,13 @@ pub Meter is Sizes {
 
   fn bar_size(self, bar: Size, reference: Reference?) -> Int? {
     var counter = Counter()
-    events = @parts[@part].bars.at(bar)
+    events = @score.span(@score.position(@part, bar))
     if reference is some(to) {
-      model = try to.model(@parts, Place { part: @part, bar })
+      model = try to.model(@score, Place { part: @part, bar })
       if model.size != events.size { return none }
-      put_borrowed_bar(edit counter, events, model, to.borrowing)
+      put_borrowed_bar(edit counter, @score, events, model, to.borrowing)
     } else {
-      put_original_bar(edit counter, events)
+      put_original_bar(edit counter, @score, events)
     }
 
     counter.total + if borrows_pitches(reference) { 0 } else { @pitch_sizes[bar] }
@@ -128,16 +132,22 @@ inline fn put_marker<S: Sink>(edit sink: S, marker: Marker) {
   if marker is not :bar { put_flag(edit sink, marker is :corrected_bar) }
 }
 
-fn put_original_bar<S: Sink>(edit sink: S, events: [Event]) {
+fn put_original_bar<S: Sink>(edit sink: S, score: Music, events: Span) {
   put_marker(edit sink, :bar)
-  bar_code.put_rhythm(edit sink, events)
+  bar_code.put_rhythm(edit sink, score, events)
 }
 
-fn put_borrowed_bar<S: Sink>(edit sink: S, events: [Event], model: [Event], borrowing: Borrowing) {
-  has_corrections = bar_code.needs_corrections(events, model, borrowing)
+fn put_borrowed_bar<S: Sink>(
+  edit sink: S,
+  score: Music,
+  events: Span,
+  model: Span,
+  borrowing: Borrowing,
+) {
+  has_corrections = bar_code.needs_corrections(score, events, model.start, borrowing.offset())
   put_marker(edit sink, if has_corrections { :corrected_bar } else { :bar })
   if has_corrections {
-    bar_code.put_corrections(edit sink, events, model, borrowing)
+    bar_code.put_corrections(edit sink, score, events, model.start, borrowing.offset())
   }
 }
 

@@ -1,10 +1,15 @@
 // Passages, and the references that let one borrow its bars from somewhere else in the score.
+import ./music { Music, Span }
+import ./notes { Offset }
 import ./pitch { Interval }
-import ./score { Event, Part }
 
 // What a passage takes from the bars that it follows. Either way it gets their lengths, rests,
 // ties, chord shapes and markings.
 pub type Borrowing = notes(Interval) | rhythm
+
+pub inline fn Borrowing.offset(self) -> Offset? {
+  if self is :notes(interval) { notes.offset(interval) } else { none }
+}
 
 // Each bar follows the bar of `part` that's `shift` bars later, or earlier if that's negative.
 pub data Reference { part: Size, shift: Int, borrowing: Borrowing }
@@ -29,12 +34,10 @@ pub inline fn Reference.target(self, here: Place) -> Place? {
 }
 
 // Returns the events that a bar would borrow, or none if there's no such bar for it to follow.
-pub fn Reference.model(self, parts: [Part], here: Place) -> [Event]? {
-  from parts
-
+pub fn Reference.model(self, score: Music, here: Place) -> Span? {
   to = try @target(here)
-  bars = parts[to.part].bars
-  if to.bar < bars.count() { bars.at(to.bar) } else { none }
+  if to.bar >= score.layout.staves[to.part].bar_count { return none }
+  score.span(score.position(to.part, to.bar))
 }
 
 // Follows any references at all, one after another, and returns whether they lead back to `start`.

@@ -28,17 +28,11 @@ inline fn Range.fits(self, first: notes.Note) -> Bool {
 data Shape { flags: Word, range: Range }
 
 fn Shape.new(tones: [Tone]) -> Shape {
-  flags = match tones {
-    [] => 0
-    [tone] if tone.interval == pitch.unison => is_note
-    else => is_note | is_chord
-  }
-
   steps = tones.map(tone => Int(tone.interval.steps))
   fifths = tones.map(tone => notes.fifths(tone.interval))
   low = notes.offset_by(steps.min() else 0, fifths.min() else 0)
   high = notes.offset_by(steps.max() else 0, fifths.max() else 0)
-  Shape { flags, range: Range { low, high } }
+  Shape { flags: music.flags_for(tones), range: Range { low, high } }
 }
 
 pub type Player {
@@ -234,7 +228,7 @@ fn Player.outcome(edit self, cause: u64, before: Id, change: Id) -> Outcome {
   if id >= kinds_in_a_word { @events.kind_groups.grow_to(@event_count, 0) }
   Shape { flags, range } = @shapes[kind.shape]
   if id == @ranges.size { @ranges.push(range) }
-  Outcome { cause, word: 4 * (id % kinds_in_a_word) + flags, kind_group: id / kinds_in_a_word }
+  Outcome { cause, word: music.word_for(id, flags), kind_group: id / kinds_in_a_word }
 }
 
 // Whether every note is on the staff and has a name, including those in chords.
@@ -268,13 +262,8 @@ simd fn Player.can_spell(self, start: Int, end: Int) -> Bool {
 data Melody {
   leaps: [Leap],  // those still to be played
   step: u8 = notes.step(notes.middle_c),
-  fifths: [u8; 7] = [14, 15, 16, 17, 18, 19, 20],
+  fifths: [u8; 7] = notes.naturals,
 }
-
-// F, C, G, D, A, E or B, as on the line of fifths.
-type Letter = u8 where it < 7
-
-const letters: List<Letter> = List.filled_by(256, step => Letter(u8((2 * step + 1) % 7)))
 
 // Accidentals go around in a cycle, from a double sharp to a double flat.
 const cycled: List<u8> = List.filled_by(512, fifth => u8(fifth % notes.fifth_count))
@@ -291,7 +280,7 @@ simd fn Melody.resume(edit self, edit words: [Word], heard: Size, start: Size, e
     leaps = @leaps[played..][..left.count_ones()]
     for leap in leaps {
       step = (step + (leap >> 16)) % 256
-      edit fifth = @fifths[letters[step]]
+      edit fifth = @fifths[notes.letters[step]]
       fifth = cycled[u32(fifth) + (leap >> 24)]
       edit word = block[left.trailing_zeros()]
       word = (word & 0xffff) | ((step | (u32(fifth) << 8)) << 16)

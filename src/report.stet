@@ -1,8 +1,8 @@
 // The list of who follows whom, in a musician's words.
 import printf
-import ./music { Events, Music }
-import ./notes
-import ./passage { Borrowing, Passage, Reference }
+import ./bar_code
+import ./music { Music }
+import ./passage { Passage, Place, Reference }
 import ./pitch { Interval }
 import ./script { Entry }
 
@@ -123,28 +123,14 @@ fn Report.passage_row(self, music: Music, part: Size, entry: Entry) -> Row {
 }
 
 fn corrected_bars(score: Music, part: Size, passage: Passage, to: Reference) -> Int {
-  edges = score.layout.ends[score.layout.staves[part].head..]
-  model_edges = score.layout.ends[score.layout.staves[to.part].head..]
-  distance = edges[passage.start] - model_edges[passage.start + to.shift]
   var count = 0
   for bar in passage.start..passage.end {
-    var is_corrected = false
-    for at in edges[bar]..edges[bar + 1] {
-      is_corrected |= differs(score.events, at, at - distance, to.borrowing)
-    }
-
-    count += Int(is_corrected)
+    model = to.model(score, Place { part, bar }) else panic("the plan follows a missing bar")
+    span = score.span(score.position(part, bar))
+    count += Int(bar_code.needs_corrections(score, span, model.start, to.borrowing.offset()))
   }
 
   count
-}
-
-inline fn differs(events: Events, at: Int, model_at: Int, borrowing: Borrowing) -> Bool {
-  if events.kind(at) != events.kind(model_at) { return true }
-  :notes(interval) = borrowing else return false
-  word = events.words[at]
-  word & music.is_note != 0
-    and word != music.transposed(events.words[model_at], notes.offset(interval))
 }
 
 // The intervals within an octave, by how many steps they span.

@@ -1,5 +1,6 @@
 import ./archive
 import ./packer
+import ./passage { Borrowing }
 import ./unpacking
 
 fn name_between(first: Str, second: Str) -> Text? {

@@ -8,15 +8,15 @@ pub data Ranking<T> { items: List<List<T>>, new_ids: List<Id> }
 
 pub fn Tally.new<T: Key + Copy>() -> Tally<T> { Tally { ids: Map(), counts: [] } }
 
-pub fn Tally.add<T: Key + Copy + Owned>(edit self, item: [T]) -> Id {
+pub fn Tally.add<T: Key + Copy + Owned>(edit self, item: [T], count: Int = 1) -> Id {
   if @ids.get(item) is some(id) {
-    @counts[id] += 1
+    @counts[id] += count
     return id
   }
 
   id = Id(@counts.size)
   @ids[copy item] = id
-  @counts.push(1)
+  @counts.push(count)
   id
 }
 
