@@ -1,5 +1,5 @@
 // Writes the bits of one bar. FORMAT.md describes them.
-import ./codes { Sink, put_flag, put_interval, put_number, put_signed }
+import ./codes { Counter, Sink, put_flag, put_interval, put_number, put_signed }
 import ./music { Music, Span, Word, is_note }
 import ./notes { Note, Offset }
 import ./score { Id }
@@ -27,6 +27,26 @@ pub fn Melody.hear_bar(edit self, bar: [Word]) {
     if word & is_note != 0 { @hear(music.note(word)) }
   }
 }
+
+// Returns how many bits `put_pitches` would write, and hears the bar.
+pub inline fn Melody.measure(edit self, bar: [Word]) -> Size {
+  var size: Size = 0
+  for word in bar {
+    if word & is_note == 0 { continue }
+    note = music.note(word)
+    is_changed = notes.fifth(note) != @fifths[notes.letters[notes.step(note)]]
+    size += Int(leap_sizes[notes.step(note) -% @step]) + 1 + 2 * Int(is_changed)
+    @hear(note)
+  }
+
+  size
+}
+
+const leap_sizes: List<u8> = List.filled_by(256, steps => {
+  var counter = Counter()
+  put_signed(edit counter, i8.wrap(steps), leap_order)
+  u8(counter.total)
+})
 
 // Writes all of a bar but its pitches.
 pub fn put_rhythm<S: Sink>(edit sink: S, score: Music, bar: Span) {

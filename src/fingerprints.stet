@@ -2,11 +2,11 @@
 //
 // These are only suggestions. The planner measures each one against the real notes, so two bars
 // that share a fingerprint by chance cost a little time and nothing else.
+import hint
 import parallel
-import ./music { Music, Word, is_note }
+import ./leads { Shortlist }
+import ./music { Music, Stave, is_note }
 import ./notes { Note }
-import ./passage { Place, Reference }
-import ./pitch { Interval }
 
 // The ways that two bars can be alike. Of the bars that are like one, the nearest `depth` are
 // tried.
@@ -18,122 +18,163 @@ table Likeness        | depth: Int | has_same_melody: Bool {
   rhythm              | 2          | false
 }
 
-// Transposing a bar changes neither of these.
-data Fingerprint { rhythm: u64, melody: u64 }
+// Stands in for the first note of a bar that has only rests.
+const no_note: Note = 0xffff
 
-// Bars are numbered through the whole score, a part at a time. For each likeness, `links` leads
-// from a bar to the last one before it that's alike, so a chain only has bars that it's allowed to
-// follow.
-pub type Index { places: List<Place>, first_numbers: List<Size>, links: List<List<u32?>> }
+// Transposing a bar changes neither of these.
+data Fingerprint { rhythm: u64 = 0, melody: u64 = 0 }
+
+// Bars are positions in the layout. For each likeness, `links` leads from a bar to the last one
+// before it that's alike, or to 0, so a chain only has bars that it's allowed to follow.
+pub type Index { bar_count: Size, first_notes: List<Note>, links: List<u32> }
+
+// How many bars are fingerprinted in one job.
+const batch_size = 4096
 
 pub fn Index.new(score: Music) -> Index {
-  var places = List<Place>(), first_numbers = List<Size>()
-  for part, each in score.layout.staves {
-    first_numbers.push(places.size)
-    for bar in 0..each.bar_count { places.push(Place { part, bar }) }
-  }
-
-  prints = parallel.map(places, place => fingerprint(score, score.position(place.part, place.bar)))
-  links = parallel.map(Likeness.all, likeness => {
-    var latest = Map<u64, u32>()
-    List.filled_by(places.size, number => {
-      key = likeness.key(prints[number..], places[number].bar)
-      previous = latest.get(key)
-      latest[key] = u32(number)
-      previous
-    })
+  bar_count = score.layout.ends.size
+  var prints = List.filled(bar_count, Fingerprint {}), first_notes = List.filled(bar_count, u16(0))
+  parallel.each_index(bar_count.ceil_div(batch_size), batch => {
+    fingerprint_all(
+      score,
+      batch * batch_size,
+      edit prints.chunk_up_to(batch, batch_size),
+      edit first_notes.chunk_up_to(batch, batch_size),
+    )
   })
 
-  Index { places, first_numbers, links }
-}
+  var links = List.filled(Likeness.all.size * bar_count, u32(0))
+  links.parallel_chunks(max(bar_count, 1), (start, edit chain) => {
+    link(Likeness.all[start / bar_count], score.layout.staves, prints, edit chain)
+  })
 
-fn words(score: Music, place: Place) -> [Word] {
-  score.words(score.span(score.position(place.part, place.bar)))
+  Index { bar_count, first_notes, links }
 }
 
 inline fn mix(hash: u64, n: u64) -> u64 { (hash.rotate_left(23) ^ n) *% 0x9e37_79b9_7f4a_7c15 }
 
-fn fingerprint(score: Music, bar: Int) -> Fingerprint {
-  var rhythm: u64 = 1, intervals: u64 = 1, previous: Note? = none
-  for at in score.layout.ends[bar - 1]..score.layout.ends[bar] {
-    is_rest = score.events.words[at] & is_note == 0
-    rhythm = mix(rhythm, 2 * u64(score.kind(at).length) + u64(is_rest))
-    if is_rest { continue }
-    note = music.note(score.events.words[at])
-    leap = notes.interval(note -% (previous else note))
-    intervals = mix(intervals, u64.wrap(leap.steps * 1024 + leap.semitones))
-    previous = note
+simd fn fingerprint_all(
+  score: Music,
+  first_bar: Size,
+  edit prints: [Fingerprint],
+  edit first_notes: [Note],
+) {
+  for number in Int(first_bar == 0)..prints.size {
+    (prints[number], first_notes[number]) = fingerprint(score, first_bar + number)
   }
-
-  Fingerprint { rhythm, melody: mix(rhythm, intervals) }
 }
 
-// `prints` starts with the bar's own fingerprint, and `bar` is its position in its part.
-fn Likeness.key(self, prints: [Fingerprint], bar: Size) -> u64 {
-  match self {
-    :melody_at_same_time => mix(prints[0].melody, u64(bar))
-    :rhythm_at_same_time => mix(prints[0].rhythm, u64(bar))
-    :two_bar_melody => if prints is [first, second, ..] {
-      mix(first.melody, second.melody)
-    } else {
-      prints[0].melody
+// Has a note's step and its piano key in one number.
+inline fn height(note: Note) -> Int {
+  1024 * Int(notes.step(note)) + Int((12 * u32(notes.step(note)) + notes.fifth(note)) / 7)
+}
+
+// Also returns the bar's first note.
+inline fn fingerprint(score: Music, bar: Int) -> (Fingerprint, Note) {
+  span = score.span(bar)
+  words = score.words(span)
+  first = if words.first_where(word => word & is_note != 0) is some(word) {
+    music.note(word)
+  } else {
+    no_note
+  }
+
+  var rhythm: u64 = 1, intervals: u64 = 1, previous = height(first)
+  for event, word in words {
+    rhythm = mix(rhythm, 2 * u64(score.kind(span.start + event).length) + u64(~word & is_note))
+    if word & is_note == 0 { continue }
+    intervals = mix(intervals, u64.wrap(height(music.note(word)) - previous))
+    previous = height(music.note(word))
+  }
+
+  (Fingerprint { rhythm, melody: mix(rhythm, intervals) }, first)
+}
+
+// How many keys are worked out ahead, so that their cache misses overlap.
+const lookahead = 32
+
+// Links each bar to the last one that has the same key. The table has the latest bar for each key,
+// and its spare bits have some of the key's, so that other keys seldom have to be worked out again.
+simd fn link(likeness: Likeness, staves: [Stave], prints: [Fingerprint], edit links: [u32]) {
+  var keys = List<u64>()
+  keys.reserve_exact(links.size)
+  for part, stave in staves {
+    keys.push(0)
+    for bar in stave.head + 1..stave.end() { keys.push(likeness.key(prints, staves[part..], bar)) }
+  }
+
+  bar_bits = u32((1 << u64(links.size).bit_width()) - 1)
+  var table = List.filled(links.size + links.size / 4, u32(0))
+  slot_count = u64(table.size)
+  for stave in staves {
+    for bar in stave.head + 1..stave.end() {
+      if keys.get(bar + lookahead) is some(later) {
+        table.prefetch(Int(later.mul_high(slot_count)))
+      }
+
+      key = keys[bar]
+      tag = u32.wrap(key >> 8) & ~bar_bits
+      var slot = Int(key.mul_high(slot_count))
+      while table[slot] != 0
+          and (table[slot] & ~bar_bits != tag or keys[table[slot] & bar_bits] != key) {
+        slot = if slot + 1 < table.size { slot + 1 } else { 0 }
+      }
+
+      links[bar] = table[slot] & bar_bits
+      table[slot] = tag | u32(bar)
     }
-    :melody => prints[0].melody
-    :rhythm => prints[0].rhythm
   }
 }
 
-// Adds references that might supply a bar. Some may be added twice.
-pub fn Index.propose(self, score: Music, here: Place, edit proposals: List<Reference>) {
-  for likeness in Likeness.all { @propose_alike(score, here, likeness, edit proposals) }
+// `staves` starts with the bar's own. The last bar of a part is paired with the first of the next.
+inline fn Likeness.key(self, prints: [Fingerprint], staves: [Stave], bar: Int) -> u64 {
+  match self {
+    :melody_at_same_time => mix(prints[bar].melody, u64(bar - staves[0].head - 1))
+    :rhythm_at_same_time => mix(prints[bar].rhythm, u64(bar - staves[0].head - 1))
+    :two_bar_melody => if next_bar(staves, bar) is some(next) {
+      mix(prints[bar].melody, prints[next].melody)
+    } else {
+      prints[bar].melody
+    }
+    :melody => prints[bar].melody
+    :rhythm => prints[bar].rhythm
+  }
+}
+
+inline fn next_bar(staves: [Stave], bar: Int) -> Int? {
+  if bar + 1 < staves[0].end() { return bar + 1 }
+  (try staves[1..].first_where(stave => stave.bar_count > 0)).head + 1
+}
+
+// Adds leads that might supply a bar of the stave.
+pub simd fn Index.propose(self, stave: Stave, bar: Size, edit shortlist: Shortlist) {
+  hint.no_inline()
+  here = u32(stave.head + 1 + bar)
+  @propose_alike(here, :melody_at_same_time, edit shortlist)
+  @propose_alike(here, :rhythm_at_same_time, edit shortlist)
+  @propose_alike(here, :two_bar_melody, edit shortlist)
+  @propose_alike(here, :melody, edit shortlist)
+  @propose_alike(here, :rhythm, edit shortlist)
 
   // A passage whose first bar needs corrections is only recognized by its second.
-  next = Place { ..here, bar: here.bar + 1 }
-  if next.bar < score.layout.staves[here.part].bar_count {
-    @propose_alike(score, next, :melody_at_same_time, edit proposals)
-    @propose_alike(score, next, :two_bar_melody, edit proposals)
+  if bar + 1 < stave.bar_count {
+    @propose_alike(here + 1, :melody_at_same_time, edit shortlist)
+    @propose_alike(here + 1, :two_bar_melody, edit shortlist)
   }
 }
 
-fn Index.propose_alike(
-  self,
-  score: Music,
-  here: Place,
-  likeness: Likeness,
-  edit proposals: List<Reference>,
-) {
-  events = words(score, here)
-  var number = @first_numbers[here.part] + here.bar
-  for _ in 0..likeness.depth {
-    number = @links[Int(likeness)][number] else return
-    there = @places[number]
-    interval = first_interval(words(score, there), events)
-    reference = Reference {
-      part: there.part,
-      shift: there.bar - here.bar,
-      borrowing: :notes(interval),
-    }
-
-    proposals.push(reference)
-    if not likeness.has_same_melody {
-      proposals.push(Reference { ..reference, borrowing: :rhythm })
-    }
+inline fn Index.propose_alike(self, here: u32, likeness: Likeness, edit shortlist: Shortlist) {
+  links = @links.chunk(Int(likeness), @bar_count)
+  first_notes = @first_notes[..@bar_count]
+  own = first_notes[here]
+  var there = links[here], left = likeness.depth
+  while there != 0 {
+    // The interval is the one between their first notes, or a unison if either has only rests.
+    other = first_notes[there]
+    shortlist.add(leads.new(here - there, if own | other == no_note { 0 } else { own -% other }))
+    if not likeness.has_same_melody { shortlist.add(leads.new(here - there, leads.rhythm_only)) }
+    left -= 1
+    if left == 0 { return }
+    there = links[there]
   }
-}
-
-// Returns the interval between the first notes of two bars, or a unison if either has only rests.
-fn first_interval(model: [Word], bar: [Word]) -> Interval {
-  if first_note(model) is some(low) and first_note(bar) is some(high) {
-    notes.interval(high -% low)
-  } else {
-    pitch.unison
-  }
-}
-
-fn first_note(bar: [Word]) -> Note? {
-  for event in bar {
-    if event & is_note != 0 { return music.note(event) }
-  }
-
-  none
 }

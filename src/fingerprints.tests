@@ -1,5 +1,6 @@
 import ./helpers
 import ./notation
+import ./pitch { Interval }
 
 test "transposing changes no fingerprint, and respelling changes the melody's" {
   bars = notation.parse("""
@@ -10,7 +11,7 @@ test "transposing changes no fingerprint, and respelling changes the melody's" {
     D4:4 F#4:8 r:8
     """).music
 
-  prints = List.filled_by(4, bar => fingerprint(bars, 1 + bar))
+  prints = List.filled_by(4, bar => fingerprint(bars, 1 + bar).0)
   expect prints[1] == prints[0]
   expect prints[2].rhythm == prints[0].rhythm and prints[2].melody != prints[0].melody
   expect prints[3].rhythm != prints[0].rhythm
@@ -19,19 +20,24 @@ test "transposing changes no fingerprint, and respelling changes the melody's" {
 test "only bars that may be followed are proposed" (seed: u32) {
   parts = notation.parse(helpers.made_up_score(seed, 4, 12)).music
   index = Index(parts)
-  for here in index.places {
-    var proposals = List<Reference>()
-    index.propose_alike(parts, here, :rhythm, edit proposals)
-    for reference in proposals {
-      expect reference.model(parts, here)?.size == words(parts, here).size
+  for part, stave in parts.layout.staves {
+    for bar in 0..stave.bar_count {
+      here = parts.position(part, bar)
+      var proposals = Shortlist()
+      index.propose_alike(u32(here), :rhythm, edit proposals)
+      for lead in proposals.all() {
+        expect leads.distance(lead) > 0
+        expect parts.span(here - leads.distance(lead)).size == parts.span(here).size
+      }
     }
   }
 }
 
 test "a doubling is proposed from its first bar, though that has another rhythm" {
   parts = notation.parse("part A\nC4:2 D4:2\nE4:2 G4:2\npart B\nC5:2. D5:4\nE5:2 G5:2").music
-  var proposals = List<Reference>()
-  Index(parts).propose(parts, Place { part: 1, bar: 0 }, edit proposals)
-  expect proposals
-    == [Reference { part: 0, shift: 0, borrowing: :notes(Interval { steps: 7, semitones: 12 }) }]
+  var proposals = Shortlist()
+  Index(parts).propose(parts.layout.staves[1], 0, edit proposals)
+  distance = u32(parts.position(1, 0) - parts.position(0, 0))
+  expect proposals.all()
+    == [leads.new(distance, notes.offset(Interval { steps: 7, semitones: 12 }))]
 }

@@ -8,7 +8,7 @@ import ./score { Id, Tone }
 pub data Stave { head: Size, bar_count: Size }
 
 // `ends` has the position after each bar's last event.
-pub data Layout { staves: List<Stave>, ends: List<Int> }
+pub data Layout { staves: List<Stave>, ends: List<Size> }
 
 // The top half is the first note, which means nothing for a rest. Below that are the low bits of
 // the kind's number, and then two flags.
@@ -20,6 +20,9 @@ pub const is_note: Word = 1
 pub const is_chord: Word = 2
 
 pub const kinds_in_a_word = 1 << 14
+
+// Events are handled in whole blocks, so `words` has this many zeros to spare at its end.
+pub const block_size = 32
 
 // `kind_groups` has the rest of each kind's number, and is empty unless there are too many for a
 // word.
@@ -90,7 +93,9 @@ pub fn flags_for(tones: [Tone]) -> Word {
   }
 }
 
+pub inline fn low_kind(word: Word) -> Id { (word >> 2) % kinds_in_a_word }
+
 pub inline fn Events.kind(self, at: Int) -> Id {
-  low = (@words[at] >> 2) % kinds_in_a_word
+  low = low_kind(@words[at])
   if @kind_groups.is_empty() { low } else { low + kinds_in_a_word * @kind_groups[at] }
 }

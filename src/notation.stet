@@ -42,7 +42,7 @@ const length_characters = ascii_set("0123456789./")
 type Parser {
   heading: List<Text> = [],
   heads: List<Size> = [],
-  ends: List<Int> = [],
+  ends: List<Size> = [],
   events: Events = Events { words: [] },
   kinds: Kinds = Kinds(),
   names: Set<Text> = Set(),
@@ -167,6 +167,7 @@ fn Parser.finish(take self) -> Score {
     bar_count: (@heads.get(part + 1) else @ends.size) - @heads[part] - 1,
   })
 
+  @events.words.grow_by(music.block_size, 0)
   bars = Music { layout: Layout { staves, ends: take @ends }, events: take @events, kinds }
   vocabulary = Vocabulary { shapes: shapes.items, lengths: lengths.items, marks: marks.items }
   Score { heading: @heading, names: @names.keys(), vocabulary, music: bars }

@@ -2,17 +2,15 @@
 import parallel
 import ./archive { Archive, Unreadable }
 import ./fingerprints { Index }
-import ./music { Music }
+import ./meter { Meter, Prices }
+import ./music { Music, Stave }
 import ./notation { Mistake }
-import ./part_code { Meter }
-import ./passage { Passage, Place }
+import ./part_code
+import ./passage { Passage }
 import ./planner
 import ./printer { Printout }
 import ./report { Detail, Report }
 import ./unpacking
-
-// How many references the planner follows at once. More would take longer, for very little gain.
-const max_routes = 12
 
 // Has the names of the parts that there are.
 pub data NoSuchPart { names: List<Text> }
@@ -42,20 +40,24 @@ pub fn pack(text: [u8]) -> Packed fails Mistake {
 fn unchecked_file(text: [u8]) -> List<u8> fails Mistake {
   score = notation.parse(text)
   index = Index(score.music)
+  prices = Prices(score.music)
   packed_parts = parallel.filled_by(score.names.size, part => {
-    part_code.write(score.music, part, plan(score.music, part, index))
+    meter = Meter(score.music, prices, part)
+    part_code.write(score.music, part, meter, plan(score.music.layout.staves[part], meter, index))
   })
 
   archive.write(score, packed_parts)
 }
 
-fn plan(music: Music, part: Size, index: Index) -> List<Passage> {
-  planner.divide(
-    music.layout.staves[part].bar_count,
-    Meter(music, part),
-    max_routes,
-    (bar, edit proposals) => { index.propose(music, Place { part, bar }, edit proposals) },
+simd fn plan(stave: Stave, meter: Meter, index: Index) -> List<Passage> {
+  stretches = planner.divide(
+    u32(stave.bar_count),
+    meter,
+    planner.most_routes,
+    (bar, edit shortlist) => { index.propose(stave, bar, edit shortlist) },
   )
+
+  stretches.map(stretch => meter.passage(stretch))
 }
 
 pub fn unpack(file: [u8]) -> Printout fails Unreadable {

@@ -32,10 +32,12 @@ test "pack's own check notices any other change" {
   expect not restores(file[1..], "part A\nF#4~:4[f] r:4\n")
 }
 
-fn plan_of(text: Str, part: Size) -> List<Passage> {
-  parts = notation.parse(text).music
-  plan(parts, part, Index(parts))
+fn planned(score: Music, part: Size) -> List<Passage> {
+  prices = Prices(score)
+  plan(score.layout.staves[part], Meter(score, prices, part), Index(score))
 }
+
+fn plan_of(text: Str, part: Size) -> List<Passage> { planned(notation.parse(text).music, part) }
 
 fn follow(start: Size, end: Size, part: Size, shift: Int, borrowing: Borrowing) -> Passage {
   Passage { start, end, reference: Reference { part, shift, borrowing } }
@@ -80,28 +82,25 @@ test "a bar that's cheaper to write out isn't borrowed" {
 
 test "the planner's sizes add up to the bytes that are written" (seed: u32) {
   parts = notation.parse(helpers.made_up_score(seed, 4, 20)).music
-  index = Index(parts)
+  prices = Prices(parts)
   for part in 0..parts.layout.staves.size {
-    passages = plan(parts, part, index)
-    meter = Meter(parts, part)
-    var bits = 0
-    for passage in passages {
-      bits += meter.overhead(passage.reference)
-      for bar in passage.start..passage.end { bits += try meter.bar_size(bar, passage.reference) }
-    }
-
-    expect part_code.write(parts, part, passages).size == bits.ceil_div(8)
+    passages = planned(parts, part)
+    meter = Meter(parts, prices, part)
+    bits = passages.sum(passage => meter.size(passage))
+    expect part_code.write(parts, part, meter, passages).size == bits.ceil_div(8)
   }
 }
 
 test "writing any borrowed passage out never makes a part smaller" (seed: u32) {
   parts = notation.parse(helpers.made_up_score(seed, 3, 20)).music
-  passages = plan(parts, 2, Index(parts))
-  packed_size = part_code.write(parts, 2, passages).size
+  passages = planned(parts, 2)
+  prices = Prices(parts)
+  meter = Meter(parts, prices, 2)
+  packed_size = part_code.write(parts, 2, meter, passages).size
   for at, passage in passages {
     var other = copy passages
     other[at] = passage.written_out()
-    expect part_code.write(parts, 2, other).size >= packed_size
+    expect part_code.write(parts, 2, meter, other).size >= packed_size
   }
 }
 

@@ -33,6 +33,11 @@ fn follow(start: Size, end: Size, part: Size, shift: Int, borrowing: Borrowing) 
 
 fn original(start: Size, end: Size) -> Passage { Passage { start, end, reference: none } }
 
+fn written(score: Music, part: Size, plan: [Passage]) -> List<u8> {
+  prices = meter.Prices(score)
+  write(score, part, Meter(score, prices, part), plan)
+}
+
 // Packs a score by plans that needn't save any space.
 fn file_by_plans(score: Score, plans: [List<Passage>]) -> List<u8> {
   archive.write(score, List.filled_by(plans.size, part => {
@@ -63,11 +68,11 @@ test "each kind of passage is read back" {
     original(5, 6),
   ]
 
-  expect read_oboe(write(duet().music, 1, plan), 6) == (duet_text, plan)
+  expect read_oboe(written(duet().music, 1, plan), 6) == (duet_text, plan)
 }
 
 test "a passage that's no smaller for being borrowed is written out" {
-  bits = write(duet().music, 1, [original(0, 5), follow(5, 6, 0, -3, octave_down)])
+  bits = written(duet().music, 1, [original(0, 5), follow(5, 6, 0, -3, octave_down)])
   expect read_oboe(bits, 6).1 == [original(0, 5), original(5, 6)]
 }
 
@@ -120,7 +125,7 @@ test "a bar that's written out is read back" (seed: u32) {
 }
 
 test "an unknown id, or a chord that runs off the staff, is refused" {
-  high = write(notation.parse("part A\nB9:4 B9:4 C4:2").music, 0, [original(0, 1)])
+  high = written(notation.parse("part A\nB9:4 B9:4 C4:2").music, 0, [original(0, 1)])
   other = notation.parse(each("part A\nC4:4", "part A\nC4+E4:4 C4+E4:2"))
   expect helpers.unpacked(archive.write(other, [high])) fails :damaged
 }
@@ -141,7 +146,7 @@ test "corrections turn any bar into any other of its size" (seed: u32, borrowing
 test "a borrowed note or chord that can't be spelled is refused" {
   bar = each("C9:4", "B8+C9:4")
   score = notation.parse("part A\n{bar}\npart B\n{bar}")
-  top = write(score.music, 0, [original(0, 1)])
+  top = written(score.music, 0, [original(0, 1)])
   _ = helpers.unpacked(archive.write(score, [top, bits_of("1 0 0 1 010 1 1  1  00")]))
   expect helpers.unpacked(archive.write(score, [
     top,

@@ -3,90 +3,125 @@
 // A passage's size is its overhead plus the sizes of its bars. So the best plan for the first n
 // bars that ends with a given reference either extends the best such plan for n - 1 bars, or starts
 // a new passage after the best plan of all for them.
-import ./passage { Passage, Reference }
+import ./leads { Lead, Shortlist }
 
-// Sizes in bits, where a reference of none means writing the bars out.
+// Sizes in bits.
 pub trait Sizes {
-  overhead(self, reference: Reference?) -> Int
+  // Whatever is worth working out once about a bar, before each lead is tried on it.
+  type Bar: Plain
+  focus(self, bar: Size) -> Self.Bar
 
-  // Returns none if the reference can't supply this bar. Any bar can be written out.
-  bar_size(self, bar: Size, reference: Reference?) -> Int?
+  written_overhead(self) -> Int
+  written_size(self, bar: Size) -> Int
+
+  // The part that a lead follows.
+  leader(self, bar: Self.Bar, lead: Lead) -> u32
+  overhead(self, leader: u32, lead: Lead) -> Int
+
+  // It's at least 1, or none if the lead can't supply this bar.
+  borrowed_size(self, bar: Self.Bar, lead: Lead) -> Int?
 }
 
-// The best plan so far whose last passage has this reference. That passage begins at `start`.
-data Route { reference: Reference?, overhead: Int, start: Size, total: Int }
+// The bars from `start` up to `end`. With no lead, they're written out.
+pub data Stretch { start: Size, end: Size, lead: Lead? }
 
-// `propose` adds references that are worth trying from a bar onward. Each is followed until it runs
-// out, or until `max_routes` others are doing better. If there are never that many, no other plan
-// that's made from the proposals is smaller than the result.
-pub fn divide<S: Sizes>(
-  bar_count: Size,
+// The best plan so far whose last passage has this lead. That passage begins at `start`.
+data Route { total: Int = 0, lead: Lead = 0, overhead: Int = 0, start: u32 = 0, leader: u32 = 0 }
+
+// The last passage of a plan. No real lead is 0, so that stands for writing it out.
+data Ending { start: u32, lead: Lead }
+
+// More routes would take longer, for very little gain.
+pub const most_routes = 12
+
+pub type RouteCount = Int where 0 <= it <= most_routes
+
+// `propose` adds leads that are worth trying from a bar onward. Each is followed until it runs out,
+// or until `max_routes` others are doing better. If there are never that many, no other plan that's
+// made from the proposals is smaller than the result.
+pub inline fn divide<S: Sizes>(
+  bar_count: u32,
   sizes: S,
-  max_routes: Size,
-  propose: fn(Size, edit List<Reference>),
-) -> List<Passage> {
-  var original = Route.new(sizes, none, 0, 0), borrowing = List<Route>()
-  var proposals = List<Reference>(), best_total = 0
+  max_routes: RouteCount,
+  propose: fn(Size, edit Shortlist),
+) -> List<Stretch> {
+  var routes = [Route {}; most_routes + 1], count: RouteCount = 0, shortlist = Shortlist()
+  var best_total = 0, written_total = sizes.written_overhead(), written_start: u32 = 0
 
-  // Item n is the last passage in the best plan for the bars up to and including bar n.
-  var endings = List<Passage>()
+  // Item n ends the best plan for the bars up to and including bar n.
+  var endings = List<Ending>()
+  endings.reserve_exact(bar_count)
   for bar in 0..bar_count {
-    proposals.clear()
-    propose(bar, edit proposals)
-    for reference in proposals {
-      if not borrowing.any(route => route.reference == reference) {
-        borrowing.push(Route.new(sizes, reference, bar, best_total))
+    focus = sizes.focus(bar)
+    shortlist.clear()
+    for at in 0..replace(edit count, 0) {
+      route = routes[at]
+      shortlist.add(route.lead)
+      size = sizes.borrowed_size(focus, route.lead) else continue
+      afresh = best_total + route.overhead
+      start = if afresh < route.total { bar } else { route.start }
+      insert(edit routes, count, Route { ..route, start, total: min(afresh, route.total) + size })
+      count += 1
+    }
+
+    followed = shortlist.all().size
+    propose(bar, edit shortlist)
+    for lead in shortlist.all()[followed..] {
+      leader = sizes.leader(focus, lead)
+      overhead = sizes.overhead(leader, lead)
+      if count == max_routes and (count == 0 or best_total + overhead >= routes[count - 1].total) {
+        continue
       }
+
+      size = sizes.borrowed_size(focus, lead) else continue
+      insert(edit routes, count, Route {
+        total: best_total + overhead + size,
+        lead,
+        overhead,
+        start: bar,
+        leader,
+      })
+
+      count = min(count + 1, max_routes)
     }
 
-    original = original.extended(sizes, bar, best_total) else panic("a bar can't be written out")
-    var kept: Size = 0
-    for at in 0..borrowing.size {
-      borrowing[kept] = borrowing[at].extended(sizes, bar, best_total) else continue
-      kept += 1
+    if best_total + sizes.written_overhead() < written_total {
+      (written_total, written_start) = (best_total + sizes.written_overhead(), bar)
     }
 
-    borrowing.truncate(kept)
-    borrowing.sort_by(route => route.rank())
-    borrowing.truncate(max_routes)
+    written_total += sizes.written_size(bar)
 
-    best = if borrowing is [first, ..] and first.rank() < original.rank() {
-      first
+    // Writing out wins a tie, so every borrowed passage saves something.
+    if count > 0 and routes[0].total < written_total {
+      best_total = routes[0].total
+      endings.push(Ending { start: routes[0].start, lead: routes[0].lead })
     } else {
-      original
+      best_total = written_total
+      endings.push(Ending { start: written_start, lead: 0 })
     }
-
-    best_total = best.total
-    endings.push(Passage { start: best.start, end: bar + 1, reference: best.reference })
   }
 
   trace_back(endings)
 }
 
-// `best_total` is the size of the best plan for the bars before `bar`.
-fn Route.new<S: Sizes>(sizes: S, reference: Reference?, bar: Size, best_total: Int) -> Route {
-  overhead = sizes.overhead(reference)
-  Route { reference, overhead, start: bar, total: best_total + overhead }
-}
-
-fn Route.extended<S: Sizes>(self, sizes: S, bar: Size, best_total: Int) -> Route? {
-  size = try sizes.bar_size(bar, @reference)
-  if best_total + @overhead < @total {
-    Route { ..self, start: bar, total: best_total + @overhead + size }
-  } else {
-    Route { ..self, total: @total + size }
+// Keeps the first `count` routes and this one in order, with the smallest first. In a tie the
+// highest part wins, so that the players of one line all follow the same leader.
+inline fn insert(edit routes: [Route; most_routes + 1], count: RouteCount, route: Route) {
+  var at = count
+  while at > 0 and routes[at - 1].total + Int(routes[at - 1].leader > route.leader) > route.total {
+    routes[at] = routes[at - 1]
+    at -= 1
   }
+
+  routes[at] = route
 }
 
-// Lower is better. Writing out wins a tie, so every borrowed passage saves something. After that
-// the highest part wins, so that the players of one line all follow the same leader.
-fn Route.rank(self) -> (Int, Int) { (@total, @reference?.part else -1) }
-
-fn trace_back(endings: [Passage]) -> List<Passage> {
-  var plan = List<Passage>(), end = endings.size
+fn trace_back(endings: [Ending]) -> List<Stretch> {
+  var plan = List<Stretch>(), end = endings.size
   while end > 0 {
-    plan.push(endings[end - 1])
-    end = endings[end - 1].start
+    Ending { start, lead } = endings[end - 1]
+    plan.push(Stretch { start, end, lead: if lead == 0 { none } else { lead } })
+    end = start
   }
 
   plan.reverse()

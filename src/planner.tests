@@ -5,38 +5,43 @@ data BarSizes { written: Bits, borrowed: [Bits?; 3] }
 data MadeUpSizes { overheads: [Bits; 3], bars: List<BarSizes> }
 
 MadeUpSizes is Sizes {
-  fn overhead(self, reference: Reference?) -> Int {
-    if reference is some(to) { @overheads[to.part] } else { 3 }
-  }
+  Bar = Size
 
-  fn bar_size(self, bar: Size, reference: Reference?) -> Int? {
-    if reference is some(to) { try @bars[bar].borrowed[to.part] } else { @bars[bar].written }
-  }
+  fn focus(self, bar: Size) -> Size { bar }
+  fn written_overhead(self) -> Int { 3 }
+  fn written_size(self, bar: Size) -> Int { @bars[bar].written }
+  fn leader(self, _bar: Size, lead: Lead) -> u32 { part_of(lead) }
+  fn overhead(self, leader: u32, _lead: Lead) -> Int { @overheads[leader] }
+  fn borrowed_size(self, bar: Size, lead: Lead) -> Int? { try @bars[bar].borrowed[part_of(lead)] }
 }
 
-fn follow(part: Size) -> Reference { Reference { part, shift: 0, borrowing: :rhythm } }
+fn follow(part: Size) -> Lead { u64(part + 1) }
 
-fn plan_for(sizes: MadeUpSizes, max_routes: Size) -> List<Passage> {
-  divide(sizes.bars.size, sizes, max_routes, (_, edit proposals) => {
-    for part in [2, 1, 0] { proposals.push(follow(part)) }
+fn part_of(lead: Lead) -> u32 { u32(lead - 1) }
+
+fn plan_for(sizes: MadeUpSizes, max_routes: RouteCount) -> List<Stretch> {
+  divide(u32(sizes.bars.size), sizes, max_routes, (_, edit proposals) => {
+    for part in [2, 1, 0] { proposals.add(follow(part)) }
   })
 }
 
-fn size_of(sizes: MadeUpSizes, passage: Passage) -> Int? {
-  var total = sizes.overhead(passage.reference)
-  for bar in passage.start..passage.end { total += try sizes.bar_size(bar, passage.reference) }
+fn size_of(sizes: MadeUpSizes, passage: Stretch) -> Int? {
+  bars = sizes.bars[passage.start..passage.end]
+  lead = passage.lead else return 3 + bars.sum(bar => Int(bar.written))
+  var total: Int = sizes.overheads[part_of(lead)]
+  for bar in bars { total += try bar.borrowed[part_of(lead)] }
   total
 }
 
 // Tries every possible last passage, for each number of bars.
 fn smallest_possible(sizes: MadeUpSizes) -> Int {
-  references: List<Reference?> = [none, follow(0), follow(1), follow(2)]
+  leads: List<Lead?> = [none, follow(0), follow(1), follow(2)]
   var smallest: List<Int> = [0]
   for end in 1..=sizes.bars.size {
     var totals = List<Int>()
     for start in 0..end {
-      for reference in references {
-        size = size_of(sizes, Passage { start, end, reference }) else continue
+      for lead in leads {
+        size = size_of(sizes, Stretch { start, end, lead }) else continue
         totals.push(smallest[start] + size)
       }
     }
@@ -60,8 +65,8 @@ test "however few routes are kept, each bar is in one passage, and borrowing alw
   for passage in plan_for(sizes, each(0..=3)) {
     expect passage.start == next and passage.end > next
     next = passage.end
-    if passage.reference is not none {
-      expect (try size_of(sizes, passage)) < (try size_of(sizes, passage.written_out()))
+    if passage.lead is not none {
+      expect (try size_of(sizes, passage)) < (try size_of(sizes, Stretch { ..passage, lead: none }))
     }
   }
 
@@ -71,8 +76,8 @@ test "however few routes are kept, each bar is in one passage, and borrowing alw
 test "in a tie, the highest part leads, and writing out beats them all" {
   bar = BarSizes { written: 5, borrowed: [1, 1, 1] }
   expect plan_for(MadeUpSizes { overheads: [6, 6, 6], bars: [bar] }, 3)
-    == [Passage { start: 0, end: 1, reference: follow(0) }]
+    == [Stretch { start: 0, end: 1, lead: follow(0) }]
 
   expect plan_for(MadeUpSizes { overheads: [7, 7, 7], bars: [bar] }, 3)
-    == [Passage { start: 0, end: 1, reference: none }]
+    == [Stretch { start: 0, end: 1, lead: none }]
 }

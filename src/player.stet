@@ -3,14 +3,13 @@ import hint
 import masks
 import ./codes { Malformed }
 import ./kinds { Kind, Kinds }
-import ./music { Events, Layout, Music, Stave, Word, is_chord, is_note, kinds_in_a_word }
+import ./music {
+  Events, Layout, Music, Stave, Word, block_size, is_chord, is_note, kinds_in_a_word,
+}
 import ./notes { Offset }
 import ./pitch
 import ./score { Id, Tone, Vocabulary }
 import ./script { Correction, Leap, Script }
-
-// Events are handled in whole blocks, so the list has this many to spare at its end.
-const block_size = 32
 
 // What a change made of a kind. `cause` has the numbers of both, and `word` has no note.
 data Outcome { cause: u64 = 0, word: Word = 0, kind_group: u32 = 0 }
@@ -49,7 +48,7 @@ pub type Player {
 
 pub fn Player.new(vocabulary: Vocabulary, staves: [Stave]) -> Player {
   bar_count = music.total_bars(staves)
-  ends = music.for_each_bar(bar_count, 0, item_size: 8)
+  ends = music.for_each_bar(bar_count, Size(0), item_size: 8)
   var words = List<Word>()
   words.reserve(8 * bar_count)  // This is only a guess.
   Player {

@@ -151,7 +151,7 @@ fn Printout.print(self, start: Size, end: Size, edit page: Page) {
 
 // `edges` has the start of each bar, and then the end of the last. Bars are too short and uneven
 // for a loop of their own, so their line endings are put in afterward.
-simd fn Printout.print_bars(self, edges: [Int], edit page: Page) {
+simd fn Printout.print_bars(self, edges: [Size], edit page: Page) {
   first = edges[0]
   words = @music.events.words[first..edges[edges.size - 1]]
   page.event_ends.grow_to(words.size, 0)
@@ -190,7 +190,7 @@ inline fn print_notes(
 
   var at = size
   for number, word in words {
-    ending = endings[(word >> 2) % music.kinds_in_a_word]
+    ending = endings[music.low_kind(word)]
     if ending.size == 0 or at + event_room > out.size {
       size = at
       return number
