@@ -1,4 +1,6 @@
-fn sample() -> Score { notation.parse("# Hi\npart A\nC4+E4~:4[f]\npart B") }
+import ./parsing
+
+fn sample() -> Score { parsing.parse("# Hi\npart A\nC4+E4~:4[f]\npart B") }
 
 fn sample_file() -> List<u8> { write(sample(), [[7, 8], []]) }
 

@@ -82,11 +82,14 @@ test "hundreds of markings, lengths and chords" {
 
 test "a score with a byte changed, added or removed" {
   text = "# a\npart A\nC#4~:4[f] r:8\nBb3+D4:2.\npart B\nC#4~:4[f] r:8\nBb3+D4:2.\n".bytes
+
+  // The parser only takes its shortcuts well before the end.
+  ending = "r:1\n".repeat(each(0, 10))
   for at in 0..text.size {
-    expect_same(concat([text[..at], text[at + 1..]]))
+    expect_same(concat([text[..at], text[at + 1..], ending]))
     for byte in concat([" \t\r\n\u{c}\u{0}#+~:[]Abr4", [0xc3]]) {
-      expect_same(concat([text[..at], [byte], text[at..]]))
-      expect_same(concat([text[..at], [byte], text[at + 1..]]))
+      expect_same(concat([text[..at], [byte], text[at..], ending]))
+      expect_same(concat([text[..at], [byte], text[at + 1..], ending]))
     }
   }
 }

@@ -1,9 +1,9 @@
 import ./helpers
-import ./notation
+import ./parsing
 import ./pitch { Interval }
 
 test "transposing changes no fingerprint, and respelling changes the melody's" {
-  bars = notation.parse("""
+  bars = parsing.parse("""
     part A
     D4:4 r:8 F#4:8
     Eb6:4[ff] r:8 G6:8
@@ -18,7 +18,7 @@ test "transposing changes no fingerprint, and respelling changes the melody's" {
 }
 
 test "only bars that may be followed are proposed" (seed: u32) {
-  parts = notation.parse(helpers.made_up_score(seed, 4, 12)).music
+  parts = parsing.parse(helpers.made_up_score(seed, 4, 12)).music
   index = Index(parts)
   for part, stave in parts.layout.staves {
     for bar in 0..stave.bar_count {
@@ -34,7 +34,7 @@ test "only bars that may be followed are proposed" (seed: u32) {
 }
 
 test "a doubling is proposed from its first bar, though that has another rhythm" {
-  parts = notation.parse("part A\nC4:2 D4:2\nE4:2 G4:2\npart B\nC5:2. D5:4\nE5:2 G5:2").music
+  parts = parsing.parse("part A\nC4:2 D4:2\nE4:2 G4:2\npart B\nC5:2. D5:4\nE5:2 G5:2").music
   var proposals = Shortlist()
   Index(parts).propose(parts.layout.staves[1], 0, edit proposals)
   distance = u32(parts.position(1, 0) - parts.position(0, 0))

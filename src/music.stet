@@ -85,6 +85,8 @@ pub inline fn Music.position(self, part: Size, bar: Int) -> Int {
 // A word with no note.
 pub inline fn word_for(kind: Id, flags: Word) -> Word { (4 * (kind % kinds_in_a_word)) | flags }
 
+pub inline fn with_kind(word: Word, kind: Id) -> Word { word_for(kind, word & 0xffff_0003) }
+
 pub fn flags_for(tones: [Tone]) -> Word {
   match tones {
     [] => 0
@@ -94,6 +96,15 @@ pub fn flags_for(tones: [Tone]) -> Word {
 }
 
 pub inline fn low_kind(word: Word) -> Id { (word >> 2) % kinds_in_a_word }
+
+pub fn Events.push(edit self, kind: Id, flags: Word, first_note: Note) {
+  if kind >= kinds_in_a_word or not @kind_groups.is_empty() {
+    @kind_groups.grow_to(@words.size, 0)
+    @kind_groups.push(kind / kinds_in_a_word)
+  }
+
+  @words.push(with_note(word_for(kind, flags), first_note))
+}
 
 pub inline fn Events.kind(self, at: Int) -> Id {
   low = low_kind(@words[at])

@@ -5,11 +5,13 @@
 //   part Flute
 //   r:4 F#5:8[mf][staccato] G5:8 A5~:2
 //   A5:2. D5+F#5:4
+import hint
+import ./glossary { Glossary, reach }
 import ./kinds { Kind, Kinds }
-import ./music { Events, Layout, Music, Stave, kinds_in_a_word }
+import ./music { Events, Word, kinds_in_a_word }
 import ./notes
 import ./pitch { Pitch }
-import ./score { Score, Tone, Vocabulary }
+import ./score { Tone }
 import ./tally { Tally }
 
 pub table Problem | message: Str {
@@ -39,31 +41,126 @@ pub const byte_order_mark = "\u{feff}"
 const spaces = ascii_set(" \t")
 const length_characters = ascii_set("0123456789./")
 
-type Parser {
+// Some whole lines of a score, with its own numbering of bars, events and kinds. `ends` is as in a
+// Layout, and `heads` has the position in it of each part that starts here.
+pub data Piece {
   heading: List<Text> = [],
+  names: Set<Text> = Set(),
   heads: List<Size> = [],
   ends: List<Size> = [],
   events: Events = Events { words: [] },
   kinds: Kinds = Kinds(),
-  names: Set<Text> = Set(),
   shapes: Tally<Tone> = Tally(),
   lengths: Tally<u8> = Tally(),
   marks: Tally<u8> = Tally(),
+}
+
+type Parser {
+  is_in_part: Bool,
+  piece: Piece = Piece {},
+  glossary: Glossary = Glossary(),
   tones: List<Tone> = [],  // only kept so that its memory is reused
 }
 
-pub fn parse(text: [u8]) -> Score fails Mistake {
-  var parser = Parser {}, number = 0
-  for whole_line in (text.strip_prefix(byte_order_mark) else text).split('\n') {
-    number += 1
+// `is_in_part` says whether a part has begun before this text.
+pub fn read(text: [u8], is_in_part: Bool) -> Piece fails Mistake {
+  var parser = Parser { is_in_part }, at: Size = 0
+
+  // An event takes at least four bytes, with the space after it.
+  parser.piece.events.words.reserve(text.size / 4 + 1)
+  parser.piece.ends.reserve(text.size / 16)
+  while at < text.size {
+    if parser.is_in_part { at += parser.read_known_bars(text[at..]) }
+    whole_line = text[at..].cut('\n').0
     line = whole_line.trim_end()
     parser.read_line(line.trim_start()) catch slip {
       column = 1 + line[..line.size - slip.unread].utf8_lossy().char_count()
-      fail Mistake { line: number, column, problem: slip.problem }
+      fail Mistake {
+        line: 1 + text[..at].count(byte => byte == '\n'),
+        column,
+        problem: slip.problem,
+      }
     }
+
+    at += whole_line.size + 1
   }
 
-  parser.finish()
+  parser.piece.count_kinds()
+  take parser.piece
+}
+
+// Reads bars for as long as they're in the standard layout, apart from a CR before the LF, and
+// returns how many bytes those take. It leaves any other line to `read_line`, and those near the
+// end.
+simd fn Parser.read_known_bars(edit self, text: [u8]) -> Size {
+  first_event = @piece.events.words.size
+  var at: Size = 0
+  while at + reach <= text.size and @piece.events.kind_groups.is_empty() {
+    at += read_known_events(@glossary, text[at..], edit @piece.events.words, edit @piece.ends)
+    at += @learn_event(text[at..]) else break
+  }
+
+  // This takes back the events of a line that wasn't finished.
+  line_start = if text[..at].find_last('\n') is some(end) { end + 1 } else { 0 }
+  event_count = if line_start == 0 { first_event } else { @piece.ends[@piece.ends.size - 1] }
+  @piece.events.words.truncate(event_count)
+  @piece.events.kind_groups.truncate(event_count)
+  line_start
+}
+
+// Events are gathered in batches of this many, since a bar's end can be stored without a branch
+// there.
+const batch_size = 128
+
+// Reads events up to the first that isn't in the glossary, and returns how many bytes they take.
+inline fn read_known_events(
+  known: Glossary,
+  text: [u8],
+  edit words: List<Word>,
+  edit ends: List<Size>,
+) -> Size {
+  var rest = text, batch = [u32(0); batch_size], batch_ends = [u8(0); 256]
+  loop {
+    var count: u8 = 0, bar_count: u8 = 0
+    while count < batch_size and rest.size >= reach {
+      (word, size) = known.find(rest[..reach]) else break
+      var gap = 1
+      if (u32(rest[size]) ^ ' ') * (u32(rest[size]) ^ '\n') != 0 {
+        if rest[size..] is not ['\r', '\n', ..] { break }
+        gap = 2
+      }
+
+      batch[count] = word
+      count += 1
+      batch_ends[bar_count] = count
+      bar_count += u8(rest[size] != ' ')
+      rest = rest[size + gap..]
+    }
+
+    for end in batch_ends[..bar_count] { ends.push(words.size + end) }
+    words.extend(batch[..count])
+    if count < batch_size { return text.size - rest.size }
+  }
+}
+
+// Reads one event and the space or the line ending after it, and returns how many bytes they take.
+// It may have added the event even if it returns none.
+fn Parser.learn_event(edit self, text: [u8]) -> Size? {
+  hint.no_inline()
+  if text.size < reach { return none }
+  rest = @read_event(text) catch _ { return none }
+  size = text.size - rest.size
+  gap = match rest {
+    [' ' | '\n', ..] => 1
+    ['\r', '\n', ..] => 2
+    else => return none
+  }
+
+  _ = try text[..size].utf8()
+  words = @piece.events.words
+  @glossary.add(text[..reach], size, words[words.size - 1])
+  if rest[0] != ' ' { @piece.ends.push(words.size) }
+  size + gap
 }
 
 fn slip(problem: Problem, unread: [u8]) -> Slip { Slip { problem, unread: unread.size } }
@@ -72,17 +169,18 @@ fn Parser.read_line(edit self, line: [u8]) fails Slip {
   text = line.utf8() else fail slip(:not_utf8, line)
   if text.is_empty() { return }
   if text.starts_with("#") {
-    if not @heads.is_empty() { fail slip(:late_heading, line) }
-    @heading.push(text)
+    if @is_in_part { fail slip(:late_heading, line) }
+    @piece.heading.push(text)
   } else if text.starts_with("part") and (line.size == 4 or spaces.has(line[4])) {
     name = text[4..].trim_start()
     if not is_part_name(name) { fail slip(:bad_name, name) }
-    if @names.has(name) { fail slip(:repeated_name, name) }
-    @names.add(name)
-    @heads.push(@ends.size)
-    @ends.push(@events.words.size)
+    if @piece.names.has(name) { fail slip(:repeated_name, name) }
+    @piece.names.add(name)
+    @is_in_part = true
+    @piece.heads.push(@piece.ends.size)
+    @piece.ends.push(@piece.events.words.size)
   } else {
-    if @heads.is_empty() { fail slip(:bar_before_part, line) }
+    if not @is_in_part { fail slip(:bar_before_part, line) }
     @read_bar(line)
   }
 }
@@ -90,33 +188,35 @@ fn Parser.read_line(edit self, line: [u8]) fails Slip {
 fn Parser.read_bar(edit self, line: [u8]) fails Slip {
   var rest = line
   while not rest.is_empty() {
-    (first, after_notes) = read_notes(rest, edit @tones)
-    [':', ..] = after_notes else fail slip(:missing_length, after_notes)
-    length_end = after_notes.skip(1, length_characters)
-    length = after_notes[1..length_end]
-    if not is_length(length) { fail slip(:bad_length, after_notes[1..]) }
-    (marks, after_marks) = split_marks(after_notes[length_end..])
-    if after_marks is ['[', ..] { fail slip(:bad_marking, after_marks) }
-    if after_marks is [next, ..] and not spaces.has(next) { fail slip(:missing_space, after_marks) }
-
-    kind = @kinds.id(Kind {
-      shape: @shapes.add(@tones),
-      length: @lengths.add(length),
-      marks: @marks.add(marks),
-    })
-
-    if kind >= kinds_in_a_word or not @events.kind_groups.is_empty() {
-      @events.kind_groups.grow_to(@events.words.size, 0)
-      @events.kind_groups.push(kind / kinds_in_a_word)
-    }
-
-    // A note that's borrowed from a rest is measured from middle C.
-    note = notes.of(first else pitch.middle_c)
-    @events.words.push(music.with_note(music.word_for(kind, music.flags_for(@tones)), note))
-    rest = after_marks[after_marks.skip(0, spaces)..]
+    after = @read_event(rest)
+    if after is [next, ..] and not spaces.has(next) { fail slip(:missing_space, after) }
+    rest = after[after.skip(0, spaces)..]
   }
 
-  @ends.push(@events.words.size)
+  @piece.ends.push(@piece.events.words.size)
+}
+
+// Adds the event that the text starts with, and returns the rest of the text.
+fn Parser.read_event(edit self, text: [u8]) -> [u8] fails Slip {
+  from text
+
+  (first, after_notes) = read_notes(text, edit @tones)
+  [':', ..] = after_notes else fail slip(:missing_length, after_notes)
+  length_end = after_notes.skip(1, length_characters)
+  length = after_notes[1..length_end]
+  if not is_length(length) { fail slip(:bad_length, after_notes[1..]) }
+  (marks, after_marks) = split_marks(after_notes[length_end..])
+  if after_marks is ['[', ..] { fail slip(:bad_marking, after_marks) }
+
+  kind = @piece.kinds.id(Kind {
+    shape: @piece.shapes.add(@tones, count: 0),
+    length: @piece.lengths.add(length, count: 0),
+    marks: @piece.marks.add(marks, count: 0),
+  })
+
+  // A note that's borrowed from a rest is measured from middle C.
+  @piece.events.push(kind, music.flags_for(@tones), notes.of(first else pitch.middle_c))
+  after_marks
 }
 
 // Reads a rest, a note or a chord into `tones`. Returns its first pitch and the text after it.
@@ -149,28 +249,15 @@ fn split_marks(text: [u8]) -> ([u8], [u8]) {
   (text[..end], text[end..])
 }
 
-fn Parser.finish(take self) -> Score {
-  shapes = @shapes.ranked()
-  lengths = @lengths.ranked()
-  marks = @marks.ranked()
-  var kinds = copy @kinds.all
-  for edit kind in kinds[1..] {
-    kind = Kind {
-      shape: shapes.new_ids[kind.shape],
-      length: lengths.new_ids[kind.length],
-      marks: marks.new_ids[kind.marks],
-    }
+fn Piece.count_kinds(edit self) {
+  var counts = List.filled(@kinds.all.size, 0)
+  for at in 0..@events.words.size { counts[@events.kind(at)] += 1 }
+  for id in 1..counts.size {
+    kind = @kinds.all[id]
+    @shapes.count(kind.shape, counts[id])
+    @lengths.count(kind.length, counts[id])
+    @marks.count(kind.marks, counts[id])
   }
-
-  staves = List.filled_by(@heads.size, part => Stave {
-    head: @heads[part],
-    bar_count: (@heads.get(part + 1) else @ends.size) - @heads[part] - 1,
-  })
-
-  @events.words.grow_by(music.block_size, 0)
-  bars = Music { layout: Layout { staves, ends: take @ends }, events: take @events, kinds }
-  vocabulary = Vocabulary { shapes: shapes.items, lengths: lengths.items, marks: marks.items }
-  Score { heading: @heading, names: @names.keys(), vocabulary, music: bars }
 }
 
 fn has_control_character(text: [u8]) -> Bool { text.any(byte => byte < ' ' or byte == 0x7f) }

@@ -1,5 +1,6 @@
 import ./helpers
 import ./packer
+import ./parsing { parse }
 
 fn rewritten(text: Str) -> Text { helpers.unpacked(packer.pack(text).file).utf8_lossy() }
 
@@ -69,4 +70,14 @@ test "a mistake is reported with its place" {
 test "made-up scores come back byte for byte" (seed: u32) {
   text = helpers.made_up_score(seed, 3, 10)
   expect rewritten(text) == text
+}
+
+test "events that only look like one that was read before" {
+  long = "a".repeat(each(23..28))
+  bars = "A4~+C5:4 G4~+C5:4 Gbb4~+C5:4\nC4:4[{long}] Dbb4:4[{long}] C4:4[{long}][f]\nC4:4[+] D4:4[+] r:4 C4:4\n"
+  text = "part A\n" + bars.repeat(3)
+  expect rewritten(text) == text and rewritten(text.replace("\n", "\r\n")) == text
+  for bar in [":4", "C4r:4", "C4C4:4[+]", "C4"] {
+    expect parse("{text}{bar}\n{bars}") fails Mistake { line: 11, .. }
+  }
 }

@@ -11,6 +11,7 @@ import ./planner
 import ./printer { Printout }
 import ./report { Detail, Report }
 import ./unpacking
+import ./parsing
 
 // Has the names of the parts that there are.
 pub data NoSuchPart { names: List<Text> }
@@ -38,7 +39,7 @@ pub fn pack(text: [u8]) -> Packed fails Mistake {
 }
 
 fn unchecked_file(text: [u8]) -> List<u8> fails Mistake {
-  score = notation.parse(text)
+  score = parsing.parse(text)
   index = Index(score.music)
   prices = Prices(score.music)
   packed_parts = parallel.filled_by(score.names.size, part => {

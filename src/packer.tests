@@ -3,6 +3,7 @@ import ./helpers { Damage, extracted, forged, unpacked }
 import ./passage { Borrowing, Reference }
 import ./pitch { Interval }
 import ./plain/notation as plain_notation
+import ./parsing
 
 fn packed(text: [u8]) -> List<u8> { pack(text).file }
 
@@ -37,7 +38,7 @@ fn planned(score: Music, part: Size) -> List<Passage> {
   plan(score.layout.staves[part], Meter(score, prices, part), Index(score))
 }
 
-fn plan_of(text: Str, part: Size) -> List<Passage> { planned(notation.parse(text).music, part) }
+fn plan_of(text: Str, part: Size) -> List<Passage> { planned(parsing.parse(text).music, part) }
 
 fn follow(start: Size, end: Size, part: Size, shift: Int, borrowing: Borrowing) -> Passage {
   Passage { start, end, reference: Reference { part, shift, borrowing } }
@@ -81,7 +82,7 @@ test "a bar that's cheaper to write out isn't borrowed" {
 }
 
 test "the planner's sizes add up to the bytes that are written" (seed: u32) {
-  parts = notation.parse(helpers.made_up_score(seed, 4, 20)).music
+  parts = parsing.parse(helpers.made_up_score(seed, 4, 20)).music
   prices = Prices(parts)
   for part in 0..parts.layout.staves.size {
     passages = planned(parts, part)
@@ -92,7 +93,7 @@ test "the planner's sizes add up to the bytes that are written" (seed: u32) {
 }
 
 test "writing any borrowed passage out never makes a part smaller" (seed: u32) {
-  parts = notation.parse(helpers.made_up_score(seed, 3, 20)).music
+  parts = parsing.parse(helpers.made_up_score(seed, 3, 20)).music
   passages = planned(parts, 2)
   prices = Prices(parts)
   meter = Meter(parts, prices, 2)

@@ -1,6 +1,6 @@
 import ./archive
 import ./helpers
-import ./notation
+import ./parsing
 import ./pitch { Interval }
 import ./printer
 import ./score { Score }
@@ -25,7 +25,7 @@ const duet_text = """
 
     """
 
-fn duet() -> Score { notation.parse(duet_text) }
+fn duet() -> Score { parsing.parse(duet_text) }
 
 fn follow(start: Size, end: Size, part: Size, shift: Int, borrowing: Borrowing) -> Passage {
   Passage { start, end, reference: Reference { part, shift, borrowing } }
@@ -104,11 +104,11 @@ test "passages that make no sense are refused" {
 
 test "a part can't name itself or a lower part as its leader" {
   rest = bits_of("0  1 100 111  00")
-  expect helpers.unpacked(archive.write(notation.parse("part A\nr:1"), [
+  expect helpers.unpacked(archive.write(parsing.parse("part A\nr:1"), [
     bits_of("1 0 0 0  1  00"),
   ])) fails :damaged
 
-  quartet = notation.parse("part A\nr:1\npart B\nr:1\npart C\nr:1\npart D\nr:1")
+  quartet = parsing.parse("part A\nr:1\npart B\nr:1\npart C\nr:1\npart D\nr:1")
   _ = helpers.unpacked(archive.write(quartet, [rest, rest, rest, bits_of("1 0 10 0 0  1  00")]))
   expect helpers.unpacked(archive.write(quartet, [
     rest,
@@ -121,12 +121,12 @@ test "a part can't name itself or a lower part as its leader" {
 test "a bar that's written out is read back" (seed: u32) {
   text = helpers.made_up_score(seed, 1, 10)
   plan = List.filled_by(text.lines().size - 1, bar => original(bar, bar + 1))
-  expect helpers.unpacked(file_by_plans(notation.parse(text), [plan])) == text.bytes
+  expect helpers.unpacked(file_by_plans(parsing.parse(text), [plan])) == text.bytes
 }
 
 test "an unknown id, or a chord that runs off the staff, is refused" {
-  high = written(notation.parse("part A\nB9:4 B9:4 C4:2").music, 0, [original(0, 1)])
-  other = notation.parse(each("part A\nC4:4", "part A\nC4+E4:4 C4+E4:2"))
+  high = written(parsing.parse("part A\nB9:4 B9:4 C4:2").music, 0, [original(0, 1)])
+  other = parsing.parse(each("part A\nC4:4", "part A\nC4+E4:4 C4+E4:2"))
   expect helpers.unpacked(archive.write(other, [high])) fails :damaged
 }
 
@@ -137,7 +137,7 @@ test "corrections turn any bar into any other of its size" (seed: u32, borrowing
     for bar in lines[1..] {
       if bar.count(":") != model.count(":") { continue }
       text = "part A\n{model}\n{bar}\n"
-      file = file_by_plans(notation.parse(text), [[original(0, 1), follow(1, 2, 0, -1, borrowing)]])
+      file = file_by_plans(parsing.parse(text), [[original(0, 1), follow(1, 2, 0, -1, borrowing)]])
       expect helpers.unpacked(file) == text.bytes
     }
   }
@@ -145,7 +145,7 @@ test "corrections turn any bar into any other of its size" (seed: u32, borrowing
 
 test "a borrowed note or chord that can't be spelled is refused" {
   bar = each("C9:4", "B8+C9:4")
-  score = notation.parse("part A\n{bar}\npart B\n{bar}")
+  score = parsing.parse("part A\n{bar}\npart B\n{bar}")
   top = written(score.music, 0, [original(0, 1)])
   _ = helpers.unpacked(archive.write(score, [top, bits_of("1 0 0 1 010 1 1  1  00")]))
   expect helpers.unpacked(archive.write(score, [

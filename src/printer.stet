@@ -3,8 +3,9 @@
 import hint
 import ./archive { Archive }
 import ./music { Music, Word }
+import ./note_names
 import ./notes { Note }
-import ./pitch { Pitch }
+import ./pitch
 import ./score { Vocabulary }
 
 // All of a kind's text after its first pitch, with a space at the end, as in "~:4[f] ". A rest's
@@ -90,29 +91,9 @@ fn all_endings(vocabulary: Vocabulary, music: Music) -> List<Ending> {
   endings
 }
 
-// The name of each note, such as F#4, with its first byte lowest.
-const note_names = all_note_names()
-
-fn all_note_names() -> List<u32> {
-  var all = List.filled(notes.step_count * notes.fifth_count, u32(0))
-  for step in 0..notes.step_count {
-    for accidental in -2..=2 {
-      var name = List<u8>()
-      Pitch(step, accidental).write(edit name)
-      all[name_position(notes.of(Pitch(step, accidental)))] = u32(name.load_le64_padded())
-    }
-  }
-
-  all
-}
-
-inline fn name_position(note: Note) -> Size {
-  Int(notes.step(note)) + notes.step_count * Int(notes.fifth(note))
-}
-
 // Returns the size of the name.
 inline fn put_name(edit out: [u8], at: Size, note: Note) -> Size {
-  name = note_names[name_position(note)]
+  name = note_names.of(note)
   out.store_le32(at, name)
   4 - name.leading_zeros() / 8
 }
@@ -197,7 +178,7 @@ inline fn print_notes(
     }
 
     edit room = out[at..at + event_room]
-    name = note_names[name_position(music.note(word) & ending.note_mask)]
+    name = note_names.of(music.note(word) & ending.note_mask)
     room.store_le32(0, name)
     name_size = Int(u16(4 - name.leading_zeros() / 8) & ending.note_mask)
     room[name_size..name_size + 32].copy_from(ending.text)

@@ -20,6 +20,15 @@ pub fn Tally.add<T: Key + Copy + Owned>(edit self, item: [T], count: Int = 1) ->
   id
 }
 
+pub fn Tally.count<T: Key>(edit self, id: Id, more: Int) { @counts[id] += more }
+
+// Adds another tally's items and counts, and returns the id here for each of its own.
+pub fn Tally.add_all<T: Key + Copy + Owned>(edit self, other: Tally<T>) -> List<Id> {
+  var new_ids = List<Id>()
+  for item, id in other.ids { new_ids.push(@add(item, other.counts[id])) }
+  new_ids
+}
+
 // Puts the commonest item first. Items that tie stay in the order that they first came.
 pub fn Tally.ranked<T: Key + Copy>(self) -> Ranking<T> {
   var items = List<List<T>>(), new_ids = List.filled(@counts.size, Id(0))
