@@ -3,7 +3,6 @@
 // Everything is written to a Sink, which either keeps the bits or only counts them. So the size
 // that the planner compares is worked out by the very code that later writes the file.
 import hint
-import cursor/bits
 import ./pitch { Distance, Interval }
 
 // The bits don't describe a score.
@@ -27,19 +26,38 @@ pub Counter is Sink {
   fn put(edit self, _value: Size, width: Width) { @total += width }
 }
 
-pub type Writer { out: bits.Writer = bits.Writer() }
+// `pending` has the bits that aren't in `out` yet, at its bottom.
+pub type Writer { out: List<u8> = [], pending: u64 = 0, pending_width: Int where 0 <= it < 32 = 0 }
 
 pub fn Writer.new() -> Writer { Writer {} }
 
 pub Writer is Sink {
-  fn put(edit self, value: Size, width: Width) {
-    if width > 32 { @out.put(value >> 32, width - 32) }
-    @out.put(value, min(width, 32))
+  inline fn put(edit self, value: Size, width: Width) {
+    if width <= 32 { @put_short(value, width) } else { @put_long(value, width) }
   }
 }
 
+inline fn Writer.put_short(edit self, value: Size, width: Width) {
+  require width <= 32
+
+  @pending = (@pending <<% width) | u64(value)
+  total = @pending_width + width
+  if total >= 32 { @out.put_be32(u32.wrap(@pending >> (total - 32))) }
+  @pending_width = total % 32
+}
+
+fn Writer.put_long(edit self, value: Size, width: Width) {
+  hint.no_inline()
+  @put_short(value >> 32, width - 32)
+  @put_short(value % (1 << 32), 32)
+}
+
 // Pads the last byte with zeros.
-pub fn Writer.finish(take self) -> List<u8> { (take @out).finish() }
+pub fn Writer.finish(take self) -> List<u8> {
+  var out = take @out
+  out.extend(u32.wrap(@pending <<% (32 - @pending_width)).be_bytes()[..@pending_width.ceil_div(8)])
+  out
+}
 
 pub inline fn put_flag<S: Sink>(edit sink: S, flag: Bool) { sink.put(Int(flag), 1) }
 
@@ -48,6 +66,7 @@ pub inline fn put_flag<S: Sink>(edit sink: S, flag: Bool) { sink.put(Int(flag), 
 pub inline fn put_number<S: Sink>(edit sink: S, n: Number, order: Order = 0) {
   value = n + (1 << order)
   width = u64(value).bit_width()
+  if width <= 16 { return sink.put(value, 2 * width - order - 1) }
   sink.put(0, width - order - 1)
   sink.put(value, width)
 }

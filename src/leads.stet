@@ -19,7 +19,7 @@ pub inline fn offset(lead: Lead) -> Offset? {
 
 // It has room for the routes that the planner keeps, and all that one bar's fingerprints suggest.
 const capacity = 64
-const slot_bits = 9
+const slot_bits = 10
 
 // A list with no repeats. `slots` is a hash table of its leads, each with `stamp` in its top bits,
 // so that it seldom has to be wiped.

@@ -1,9 +1,10 @@
 // Tells the planner how many bits part_code would write, a piece at a time.
 import hint
+import cpu/simd
 import ./bar_code { Melody }
 import ./codes { Counter }
 import ./leads { Lead }
-import ./music { Music, Span, is_note }
+import ./music { Music, Span, is_note, kinds_in_a_word }
 import ./notes { Offset }
 import ./part_code
 import ./passage { Passage, Reference }
@@ -16,22 +17,44 @@ const written_overhead = 1 + end_size
 // This many events are compared at once.
 const lanes = 8
 
-// A kind's ids, and the size of the code for each.
-data Priced { ids: [u32; 4], sizes: [u32; 4] }
+type Row = [u32; lanes]
 
-// What the meters for a score's parts share.
-pub type Prices { kinds: List<Priced>, parts: List<u32> }
+// For each kind, `ids` has its three ids side by side, at the bits that are in `fields`. `sizes`
+// has a byte for the size of each one's code.
+data KindTable { ids: List<u32>, sizes: List<u32>, fields: [u32; 3] }
+  where ids.size == kinds_in_a_word, sizes.size >= kinds_in_a_word
+
+// What the meters for a score's parts share. If the score has too many kinds or ids for the table,
+// its bars are compared an event at a time.
+pub type Prices { table: KindTable, fits_table: Bool, parts: List<u32> }
 
 pub fn Prices.new(score: Music) -> Prices {
   var parts = List<u32>()
   parts.reserve_exact(score.layout.ends.size)
   for part, stave in score.layout.staves { parts.grow_to(stave.end(), u32(part)) }
-  kinds = score.kinds.map(kind => Priced {
-    ids: [kind.shape, kind.length, kind.marks, 0],
-    sizes: [id_size(kind.shape), id_size(kind.length), id_size(kind.marks), 0],
-  })
 
-  Prices { kinds, parts }
+  length_at = u64(score.kinds.map(kind => kind.shape).max() else 0).bit_width()
+  marks_at = length_at + u64(score.kinds.map(kind => kind.length).max() else 0).bit_width()
+  width = marks_at + u64(score.kinds.map(kind => kind.marks).max() else 0).bit_width()
+  fits_table = width < 32 and score.kinds.size <= kinds_in_a_word
+  var ids = List.filled(kinds_in_a_word, u32(0)), fields = [u32(0); 3]
+  if fits_table {
+    for id, kind in score.kinds {
+      ids[id] = kind.shape | (kind.length << length_at) | (kind.marks << marks_at)
+    }
+
+    fields = [
+      (u32(1) << length_at) - 1,
+      (u32(1) << marks_at) - (u32(1) << length_at),
+      u32.max_value() <<% marks_at,
+    ]
+  }
+
+  var sizes = score.kinds.map(
+    kind => id_size(kind.shape) | (id_size(kind.length) << 8) | (id_size(kind.marks) << 16)
+  )
+  sizes.grow_to(kinds_in_a_word, 0)
+  Prices { table: KindTable { ids, sizes, fields }, fits_table, parts }
 }
 
 inline fn counted(put: fn(edit Counter)) -> Int {
@@ -42,14 +65,14 @@ inline fn counted(put: fn(edit Counter)) -> Int {
 
 fn id_size(id: u32) -> u32 { u32(counted((edit sink) => codes.put_number(edit sink, id))) }
 
-// The size of the interval for each offset between two notes, from the lowest up.
-const widest_offset = notes.offset_by(notes.step_count - 1, notes.fifth_count - 1)
-
-const interval_sizes: List<u8> = List.filled_by(2 * Int(widest_offset) + 1, n => {
-  u8(counted((edit sink) => codes.put_interval(edit sink, notes.interval(u16(n) -% widest_offset))))
+// The size of the interval for each offset between two notes. Those fit in 15 bits, with their
+// sign.
+const interval_sizes: List<u32> = List.filled_by(1 << 15, bits => {
+  offset = u16.wrap(if bits < 1 << 14 { bits } else { bits - (1 << 15) })
+  u32(counted((edit sink) => codes.put_interval(edit sink, notes.interval(offset))))
 })
 
-inline fn interval_size(offset: Offset) -> u8 { interval_sizes[offset +% widest_offset] }
+inline fn interval_size(offset: u32) -> u32 { interval_sizes[offset % (1 << 15)] }
 
 // The sizes of a bar if it's written out, and of its pitches alone.
 data BarSizes { written: Size, pitches: Size }
@@ -71,8 +94,8 @@ pub simd fn Meter.new(score: Music, prices: Prices, part: Size) -> Meter {
     var rhythm =
       counted((edit sink) => codes.put_number(edit sink, bar.size - 1, bar_code.count_order))
     for at in bar.start..bar.start + bar.size {
-      [shape, length, marks, _] = prices.kinds[score.events.kind(at)].sizes
-      rhythm += Int(shape) + length + marks
+      sizes = prices.table.sizes[score.events.kind(at)]
+      rhythm += (sizes *% 0x0101_0101) >> 24  // This adds up its bytes.
     }
 
     BarSizes { written: 1 + rhythm + pitches, pitches }
@@ -81,16 +104,12 @@ pub simd fn Meter.new(score: Music, prices: Prices, part: Size) -> Meter {
   Meter { score, prices, part, first_bar, bars }
 }
 
-// A bar that's about to be compared with many others. For each of its first events, `sounding` has
-// the bits that matter if notes are borrowed.
-pub type Focus {
-  position: Size,
-  span: Span,
-  pitch_size: Size,
-  is_simple: Bool,  // whether the rows have all that there is to compare
-  words: [u32; lanes],
-  sounding: [u32; lanes],
-}
+// Some of a bar's events, ready to be compared with many others. `wanted` has the bits of each word
+// that have to match if notes are borrowed, and none after the bar's end.
+data Probe { words: Row, wanted: Row, ids: Row, sizes: Row }
+
+// `probe` has the bar's first events, and `is_probed_whole` says if there's no more to compare.
+pub type Focus { position: Size, span: Span, pitch_size: Size, probe: Probe, is_probed_whole: Bool }
 
 pub Meter is Sizes {
   Bar = Focus
@@ -101,23 +120,12 @@ pub Meter is Sizes {
 
   inline fn focus(self, bar: Size) -> Focus {
     span = @score.span(@first_bar + bar)
-    row = @score.events.words[span.start..span.start + lanes]
-    count = i32(min(span.size, lanes))
-    var words = [u32(0); lanes], sounding = [u32(0); lanes]
-    for k in 0..lanes { words[k] = row[k] }
-    for k in 0..lanes {
-      bits: u32 = if words[k] & is_note != 0 { 0xffff_ffff } else { 0xffff }
-      sounding[k] = if i32(k) < count { bits } else { 0 }
-    }
-
-    is_simple = span.size <= lanes and @score.events.kind_groups.is_empty()
     Focus {
       position: @first_bar + bar,
       span,
       pitch_size: @bars[bar].pitches,
-      is_simple,
-      words,
-      sounding,
+      probe: @probe(span.start, span.size),
+      is_probed_whole: span.size <= lanes and @prices.fits_table,
     }
   }
 
@@ -127,6 +135,7 @@ pub Meter is Sizes {
 
   inline fn overhead(self, leader: u32, lead: Lead) -> Int {
     interval = if leads.offset(lead) is some(offset) { interval_size(offset) } else { 0 }
+
     place =
       counted((edit sink) => part_code.put_leader(edit sink, @part, leader, @shift(leader, lead)))
     2 + place + interval + end_size
@@ -139,88 +148,87 @@ pub Meter is Sizes {
     model = @score.layout.ends[position - 1]
     if @score.layout.ends[position] - model != bar.span.size { return none }
 
-    offset = leads.offset(lead)
-    (compared, pitch_size): (u32, Int) = if offset is none {
-      (0xffff, bar.pitch_size)
+    corrections = if bar.is_probed_whole {
+      @corrections_size(bar.probe, model, lead)
     } else {
-      (0xffff_ffff, 0)
+      @all_corrections_size(bar.span, model, lead)
     }
 
-    row = @score.events.words[model..model + lanes]
-    var differences = [u32(0); lanes], changed: u32 = 0
-    for k in 0..lanes {
-      differences[k] =
-        (music.transposed(row[k], u16.wrap(lead)) ^ bar.words[k]) & bar.sounding[k] & compared
-    }
-
-    for k in 0..lanes {
-      changed |= if differences[k] != 0 { u32(1) << k } else { 0 }
-    }
-
-    if changed == 0 and bar.is_simple { return 1 + pitch_size }
-    @corrected_size(bar.span, model, offset, changed) + pitch_size
+    (if corrections == 0 { 1 } else { 2 + bar.span.size + corrections })
+      + if leads.offset(lead) is none { bar.pitch_size } else { 0 }
   }
 }
 
-// Returns the size of a bar's marker and corrections. `first_changes` has a bit for each of its
-// first events whose word differs.
-simd fn Meter.corrected_size(
-  self,
-  bar: Span,
-  model: Size,
-  offset: Offset?,
-  first_changes: u32,
-) -> Int {
+inline fn Meter.probe(self, start: Size, count: Size) -> Probe {
+  simd.enable_gathers()
+  row = @score.events.words[start..start + lanes]
+  table = @prices.table
+  used = i32(min(count, lanes))
+  var words = [u32(0); lanes]
+  var wanted = [u32(0); lanes]
+  var ids = [u32(0); lanes]
+  var sizes = [u32(0); lanes]
+  for k in 0..lanes { words[k] = row[k] }
+  for k in 0..lanes {
+    bits: u32 = if words[k] & is_note != 0 { 0xffff_ffff } else { 0xffff }
+    wanted[k] = if i32(k) < used { bits } else { 0 }
+  }
+
+  for k in 0..lanes { ids[k] = table.ids[music.low_kind(words[k])] }
+  for k in 0..lanes { sizes[k] = table.sizes[music.low_kind(words[k])] }
+  Probe { words, wanted, ids, sizes }
+}
+
+// Returns the size of the corrections to the events from `model` on, apart from their first flags.
+inline fn Meter.corrections_size(self, probe: Probe, model: Size, lead: Lead) -> Size {
+  simd.enable_gathers()
+  row = @score.events.words[model..model + lanes]
+  compared: u32 = if leads.offset(lead) is none { 0xffff } else { 0xffff_ffff }
+  var differences = [u32(0); lanes], alike: u32 = 0
+  for k in 0..lanes {
+    differences[k] =
+      (music.transposed(row[k], u16.wrap(lead)) ^ probe.words[k]) & probe.wanted[k] & compared
+  }
+
+  for k in 0..lanes {
+    alike |= if differences[k] == 0 { u32(1) << k } else { 0 }
+  }
+
+  if alike == 255 { return 0 }
+
+  table = @prices.table
+  var ids = [u32(0); lanes], intervals = [u32(0); lanes], total: u32 = 0
+  for k in 0..lanes { ids[k] = table.ids[music.low_kind(row[k])] ^ probe.ids[k] }
+  for k in 0..lanes {
+    intervals[k] = interval_size((probe.words[k] >> 16) -% (row[k] >> 16))
+  }
+
+  flags = 3 + (compared >> 31)
+  for k in 0..lanes {
+    shape = if ids[k] & table.fields[0] == 0 { 0 } else { probe.sizes[k] % 256 }
+    length = if ids[k] & table.fields[1] == 0 { 0 } else { (probe.sizes[k] >> 8) % 256 }
+    marks = if ids[k] & table.fields[2] == 0 { 0 } else { probe.sizes[k] >> 16 }
+    interval = if differences[k] >> 16 == 0 { 0 } else { intervals[k] % 256 }
+    total += if differences[k] == 0 { 0 } else { flags + shape + length + marks + interval }
+  }
+
+  total
+}
+
+simd fn Meter.all_corrections_size(self, bar: Span, model: Size, lead: Lead) -> Size {
   hint.no_inline()
-  events = @score.events
-  if not events.kind_groups.is_empty() {
-    if not bar_code.needs_corrections(@score, bar, model, offset) { return 1 }
-    return 2
-      + counted((edit sink) => bar_code.put_corrections(edit sink, @score, bar, model, offset))
+  if not @prices.fits_table {
+    return counted(
+      (edit sink) => bar_code.put_corrections(edit sink, @score, bar, model, leads.offset(lead))
+    ) - bar.size
   }
 
-  (added, flags, pitched): (Offset, u32, u32) = if offset is some(usual) {
-    (usual, 4, is_note)
-  } else {
-    (0, 3, 0)
+  var size: Size = 0
+  for done in 0..bar.size by lanes {
+    size += @corrections_size(@probe(bar.start + done, bar.size - done), model + done, lead)
   }
 
-  var size: u64 = 0, changed = first_changes, done: Size = 0
-  loop {
-    while changed != 0 {
-      event = done + changed.trailing_zeros()
-      (word, origin) = (events.words[bar.start + event], events.words[model + event])
-      (kind, borrowed) =
-        (@prices.kinds[music.low_kind(word)], @prices.kinds[music.low_kind(origin)])
-      var bits = u64(flags)
-      for k in 0..3 {
-        bits += u64(kind.sizes[k] & (0 -% u32(kind.ids[k] != borrowed.ids[k])))
-      }
-
-      needed = music.note(word) -% music.note(origin)
-      size += bits
-        + u64(u32(interval_size(needed)) & (0 -% (u32(needed != added) & word & pitched)))
-      changed &= changed - 1
-    }
-
-    done += lanes
-    if done >= bar.size {
-      return if size == 0 { 1 } else { 2 + bar.size + Int(size) }
-    }
-
-    (own, other) =
-      (events.words[bar.start + done..][..lanes], events.words[model + done..][..lanes])
-    for k in 0..lanes {
-      compared: u32 = if own[k] & pitched != 0 { 0xffff_ffff } else { 0xffff }
-      changed |= if (music.transposed(other[k], added) ^ own[k]) & compared != 0 {
-        u32(1) << k
-      } else {
-        0
-      }
-    }
-
-    changed &= (u32(1) << min(bar.size - done, lanes)) - 1
-  }
+  size
 }
 
 inline fn Meter.shift(self, leader: Size, lead: Lead) -> Int {
