@@ -42,12 +42,17 @@ pub fn staves_for(bar_counts: [Size]) -> List<Stave> {
   staves
 }
 
-// Makes a list with an item for each bar. Only a list of a megabyte gets huge pages, and even a
-// third of one is quicker to fill that way.
-pub fn for_each_bar<T: Copy + Owned>(bar_count: Size, item: T, item_size: Size) -> List<T> {
+// Returns a list that `grow_to` can cheaply fill with up to `count` zeros. Touching new memory is a
+// large share of the time, so this suits the allocator: a list of many megabytes comes as zeros
+// that take no memory until they're used, and one of a megabyte gets huge pages, which pay from a
+// third of that.
+pub fn room_for<T: Copy + Owned>(count: Size, zero: T, item_size: Size) -> List<T> {
+  if count * item_size > 4_000_000 { return List.filled(count, zero) }
+
   var list = List<T>()
-  if item_size * bar_count > 300_000 { list.reserve_exact(max(bar_count, 1_000_000 / item_size)) }
-  list.grow_to(bar_count, item)
+  list.reserve_exact(
+    if count * item_size > 300_000 { max(count, 1_000_000 / item_size) } else { count }
+  )
   list
 }
 

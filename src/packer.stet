@@ -80,17 +80,18 @@ pub fn list(file: [u8], detail: Detail) -> List<u8> fails Unreadable {
   opened = archive.open(file)
   if detail is :totals { return unpack_with_totals(opened).1 }
 
-  var report = Report(opened.sections.map(section => section.name))
-  (music, plans) = unpacking.with_passages(opened)
-  for part, entries in plans { report.add_passages(music, part, entries) }
-  report.finish()
+  report = Report(opened.sections.map(section => section.name))
+  (music, plans) = unpacking.with_passages(opened, (_, entries) => copy entries)
+  parallel
+    .filled_by(plans.size, part => report.passages(music, part, plans[part]))
+    .join("")
+    .into_bytes()
 }
 
 fn unpack_with_totals(opened: Archive) -> (Music, List<u8>) fails Unreadable {
-  var report = Report(opened.sections.map(section => section.name))
-  (music, plans) = unpacking.with_passages(opened)
-  for part, entries in plans { report.add_totals(part, entries) }
-  (music, report.finish())
+  report = Report(opened.sections.map(section => section.name))
+  (music, totals) = unpacking.with_passages(opened, (part, entries) => report.totals(part, entries))
+  (music, totals.join("").into_bytes())
 }
 
 // Returns the file's list, if it unpacks to the same words on the same lines. It compares texts,

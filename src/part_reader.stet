@@ -31,7 +31,7 @@ pub fn Outline.new(vocabulary: Vocabulary, staves: [Stave]) -> Outline {
   Outline {
     staves: copy staves,
     is_read: List.filled(staves.size, false),
-    patterns: music.for_each_bar(music.total_bars(staves) + block_size, u32(0), item_size: 4),
+    patterns: music.room_for(music.total_bars(staves) + block_size, u32(0), item_size: 4),
     changes: Changes(vocabulary),
   }
 }
@@ -92,12 +92,13 @@ pub simd fn PartReader.resume(
     var reader = Reader(bits, @position)
     start = @bar
     reference = read_reference(edit reader, @part)
-    if reference is some(to) {
-      if not outline.is_read[to.part] and to.part < @part {
-        if @script.steps.is_empty() { swap(edit @script, edit script) }
-        return to.part
-      }
+    if reference is some(to) and not outline.is_read[to.part] and to.part < @part {
+      if @script.steps.is_empty() { swap(edit @script, edit script) }
+      return to.part
+    }
 
+    if start == @first_bar { outline.patterns.grow_to(@end + block_size, 0) }
+    if reference is some(to) {
       // If the first bar may follow its model, so may the rest, until either part runs out.
       target = to.target(Place { part: @part, bar: start - @first_bar }) else fail Malformed {}
       leader = outline.staves[target.part]
@@ -132,7 +133,7 @@ fn PartReader.finish(edit self, edit outline: Outline) {
   hint.no_inline()
   outline.is_read[@part] = true
   (@script.part, @script.head) = (@part, @first_bar - 1)
-  @script.patterns.extend(outline.patterns[@first_bar..@end])
+  if @end > @first_bar { @script.patterns.extend(outline.patterns[@first_bar..@end]) }
   if not outline.long_patterns.is_empty() {
     for pattern in @script.patterns {
       if pattern >= long {

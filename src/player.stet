@@ -42,15 +42,14 @@ pub type Player {
   ranges: List<Range> = [Range {}],  // for each kind
   kinds: Kinds = Kinds(),
   changes: List<Kind> = [],
-  sources: List<Int> = [],  // the first event that each step copies
+  sources: List<Size> = [],  // the first event that each step copies
   outcomes: Box<[Outcome; 1 << outcome_bits]> = Box.of([Outcome {}; 1 << outcome_bits]),  // a cache
 }
 
 pub fn Player.new(vocabulary: Vocabulary, staves: [Stave]) -> Player {
   bar_count = music.total_bars(staves)
-  ends = music.for_each_bar(bar_count, Size(0), item_size: 8)
-  var words = List<Word>()
-  words.reserve(8 * bar_count)  // This is only a guess.
+  ends = music.room_for(bar_count, Size(0), item_size: 8)
+  words = music.room_for(5 * bar_count, u32(0), item_size: 4)  // This is only a guess.
   Player {
     layout: Layout { staves: copy staves, ends },
     events: Events { words },
@@ -70,11 +69,11 @@ pub simd fn Player.play(edit self, script: Script) fails Malformed {
   var corrections = script.corrections[..], written = script.written[..]
   var melody = Melody { leaps: script.leaps }, start = first, heard = first
   for number, step in script.steps {
-    later: Size = @sources[number + prefetch_distance]
+    later = @sources[number + prefetch_distance]
     for line in 0..3 { @events.words.prefetch(later + 16 * line) }
 
-    end: Size = @layout.ends[step.end - 1]
-    from: Size = @sources[number]
+    end = @layout.ends[step.end - 1]
+    from = @sources[number]
     if step.is_written {
       @write_out(start, written[..end - start])
       written = written[end - start..]
@@ -105,6 +104,7 @@ const prefetch_distance = 8
 simd fn Player.lay_out(edit self, part: Script) {
   hint.no_inline()
   var end: Int = @event_count, long_bar_sizes = part.long_bar_sizes[..]
+  @layout.ends.grow_to(part.head + 1 + part.patterns.size, 0)
   @layout.ends[part.head] = @event_count
   edit ends = @layout.ends[part.head + 1..][..part.patterns.size]
   for bar, pattern in part.patterns {
@@ -303,13 +303,16 @@ inline fn Melody.hear(edit self, words: [Word], start: Size, end: Size) {
     if all_notes == 0 { continue }
 
     @step = notes.step(music.note(block[31 - all_notes.leading_zeros()]))
-    var fifths = [u8(0); block_size], row = [u8(0); block_size]
-    for k in 0..block_size { fifths[k] = u8(block[k] >> 24) }
-    for k in 0..block_size { row[k] = letter_of(fifths[k]) }
+
+    // The first of these stands for a letter that isn't in the block.
+    var fifths = [u8(0); 1 + block_size], row = [u8(0); block_size]
+    for k in 0..block_size { row[k] = u8(block[k] >> 24) }
+    for k in 0..block_size { fifths[1 + k] = row[k] }
+    for k in 0..block_size { row[k] = letter_of(row[k]) }
     for letter in 0..7 {
+      fifths[0] = @fifths[letter]
       places = masks.bitmask_x32(k => row[k] == u8(letter)) & all_notes
-      latest = fifths[31 - (places | 1).leading_zeros()]
-      @fifths[letter] ^= (@fifths[letter] ^ latest) & (0 -% u8(places != 0))
+      @fifths[letter] = fifths[32 - places.leading_zeros()]
     }
   }
 }

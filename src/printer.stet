@@ -2,14 +2,15 @@
 // blank line before each part that isn't at the top.
 import hint
 import ./archive { Archive }
+import ./kinds { Kind }
 import ./music { Music, Word }
 import ./note_names
 import ./notes { Note }
 import ./pitch
 import ./score { Vocabulary }
 
-// All of a kind's text after its first pitch, with a space at the end, as in "~:4[f] ". A rest's
-// has the r too. `size` is 0 for a chord, or if the text doesn't fit.
+// All of a kind's text after its last pitch, with a space at the end, as in "~:4[f] ". A rest's has
+// the r too. `size` is 0 if the text doesn't fit.
 data Ending { text: [u8; 32] = [0; 32], size: u8 = 0, note_mask: u16 = 0 }
 
 // A name and an Ending are each stored whole, and then partly written over.
@@ -64,28 +65,24 @@ pub fn Printout.each_page<E>(self, add: fn([u8]) fails E, page_lines: Size = 102
   }
 }
 
-fn all_endings(vocabulary: Vocabulary, music: Music) -> List<Ending> {
-  var endings = List.filled(music.kinds.size, Ending {}), text = List<u8>()
-  for id in 1..endings.size {
-    kind = music.kinds[id]
-    text.clear()
-    tones = vocabulary.shapes[kind.shape]
-    match tones {
-      [] => text.push('r')
-      [tone] if tone.interval == pitch.unison => if tone.is_tied { text.push('~') }
-      else => continue
-    }
+fn ending_text(vocabulary: Vocabulary, kind: Kind) -> List<u8> {
+  start: Str = match vocabulary.shapes[kind.shape].last() {
+    none => "r:"
+    some(tone) => if tone.is_tied { "~:" } else { ":" }
+  }
 
-    text.push(':')
-    text.extend(vocabulary.lengths[kind.length])
-    text.extend(vocabulary.marks[kind.marks].first_items(32))
-    text.push(' ')
+  concat([start, vocabulary.lengths[kind.length], vocabulary.marks[kind.marks], " "])
+}
+
+fn all_endings(vocabulary: Vocabulary, music: Music) -> List<Ending> {
+  var endings = List.filled(music.kinds.size, Ending {})
+  for id in 1..endings.size {
+    text = ending_text(vocabulary, music.kinds[id])
+    if text.size > 32 { continue }
     edit ending = endings[id]
-    ending.note_mask = if tones.is_empty() { 0 } else { 0xffff }
-    if text.size <= 32 {
-      ending.text[..text.size].copy_from(text)
-      ending.size = u8(text.size)
-    }
+    ending.text[..text.size].copy_from(text)
+    ending.size = u8(text.size)
+    ending.note_mask = if text[0] == 'r' { 0 } else { 0xffff }
   }
 
   endings
@@ -101,7 +98,7 @@ inline fn put_name(edit out: [u8], at: Size, note: Note) -> Size {
 // A buffer that's reused. Only the first `size` of its bytes are text.
 data Page { bytes: List<u8> = [], size: Size = 0, event_ends: List<Int> = [] }
 
-fn Page.make_room(edit self, more: Size) {
+inline fn Page.make_room(edit self, more: Size) {
   if @size + more > @bytes.size { @bytes.grow_to(@size + more + 4096, 0) }
 }
 
@@ -158,8 +155,8 @@ simd fn Printout.print_bars(self, edges: [Size], edit page: Page) {
   for edge in edges[1..] { page.bytes[page.event_ends[edge - first - 1] - 1] = '\n' }
 }
 
-// Prints events until one has no Ending or there's no room, and returns how many that was. A rest
-// prints a name too, and then writes over it, which is quicker than choosing.
+// Prints events until one is a chord, has no Ending or has no room, and returns how many that was.
+// A rest prints a name too, and then writes over it, which is quicker than choosing.
 inline fn print_notes(
   words: [Word],
   endings: [Ending],
@@ -172,7 +169,7 @@ inline fn print_notes(
   var at = size
   for number, word in words {
     ending = endings[music.low_kind(word)]
-    if ending.size == 0 or at + event_room > out.size {
+    if word & music.is_chord != 0 or ending.size == 0 or at + event_room > out.size {
       size = at
       return number
     }
@@ -190,26 +187,25 @@ inline fn print_notes(
   words.size
 }
 
-fn Printout.print_any_event(self, at: Int, edit page: Page) {
+simd fn Printout.print_any_event(self, at: Int, edit page: Page) {
   hint.no_inline()
   first_note = music.note(@music.events.words[at])
-  kind = @music.kinds[@music.events.kind(at)]
+  id = @music.events.kind(at)
+  kind = @music.kinds[id]
   tones = @vocabulary.shapes[kind.shape]
   page.make_room(6 * tones.size + event_room)
-  for index, tone in tones {
-    page.size += put_name(
-      edit page.bytes,
-      page.size,
-      notes.transposed(first_note, notes.offset(tone.interval)),
-    )
-    page.bytes[page.size] = '~'
-    page.size += Int(tone.is_tied)
-    page.bytes[page.size] = if index + 1 < tones.size { '+' } else { ':' }
-    page.size += 1
+  edit room = page.bytes[page.size..]
+  var size: Size = 0, next: Size = 0
+  for tone in tones {
+    size =
+      next + put_name(edit room, next, notes.transposed(first_note, notes.offset(tone.interval)))
+    room[size] = '~'
+    next = size + Int(tone.is_tied) + 1
+    room[next - 1] = '+'
   }
 
-  if tones.is_empty() { page.add("r:") }
-  page.add(@vocabulary.lengths[kind.length])
-  page.add(@vocabulary.marks[kind.marks])
-  page.add(" ")
+  ending = @endings[id]
+  room[size..size + 32].copy_from(ending.text)
+  page.size += size + ending.size
+  if ending.size == 0 { page.add(ending_text(@vocabulary, kind)) }
 }

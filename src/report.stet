@@ -8,54 +8,49 @@ import ./script { Entry }
 
 pub type Detail = totals | passages
 
-// `bars_by_role` is all zeros between parts, and is only kept so that its memory is reused.
-pub type Report { names: List<Text>, text: Text = "", bars_by_role: List<Int> }
+pub type Report { names: List<Text> }
 
 pub fn Report.new(names: [Text]) -> Report {
-  Report {
-    names: names.map(name => printf.replace_control_chars(name)),
-    bars_by_role: List.filled(1 + 2 * names.size, 0),
-  }
+  Report { names: names.map(name => printf.replace_control_chars(name)) }
 }
 
-pub fn Report.add_totals(edit self, part: Size, entries: [Entry]) {
-  @add_rows(part, @total_rows(part, entries))
+// Returns a part's lines in the list of totals.
+pub fn Report.totals(self, part: Size, entries: [Entry]) -> Text {
+  @lines(part, @total_rows(part, entries))
 }
 
-pub fn Report.add_passages(edit self, music: Music, part: Size, entries: [Entry]) {
-  @add_rows(part, with_rests_joined(entries).map(entry => @passage_row(music, part, entry)))
+pub fn Report.passages(self, music: Music, part: Size, entries: [Entry]) -> Text {
+  @lines(part, with_rests_joined(entries).map(entry => @passage_row(music, part, entry)))
 }
 
-fn Report.add_rows(edit self, part: Size, rows: [Row]) {
-  @text.add("{@names[part]}\n")
-  width = rows.map(row => row.bars.size).max() else return
+fn Report.lines(self, part: Size, rows: [Row]) -> Text {
+  var out = "{@names[part]}\n"
+  width = rows.map(row => row.bars.size).max() else 0
   for row in rows {
-    @text.add("  {row.bars.pad_start(width)}  {row.description}\n")
+    out.add("  {row.bars.pad_start(width)}  {row.description}\n")
   }
-}
 
-pub fn Report.finish(take self) -> List<u8> { (take @text).into_bytes() }
+  out
+}
 
 data Row { bars: Text, description: Text }
 
 // Has a row for each role that the part has, with the commonest first. Roles that tie are in the
 // order that they first came. Rests are borrowed like any other bars, but players who rest together
 // aren't following each other.
-fn Report.total_rows(edit self, part: Size, entries: [Entry]) -> List<Row> {
-  var firsts = List<Reference?>(), resting = 0, roles_before_resting: Size = 0
+fn Report.total_rows(self, part: Size, entries: [Entry]) -> List<Row> {
+  var roles = Map<Size, (Reference?, Int)>(), resting = 0, roles_before_resting: Size = 0
   for entry in entries {
-    passage = entry.passage
-    playing = entry.playing_bars
-    edit total = @bars_by_role[role_number(passage.reference)]
-    if total == 0 and playing > 0 { firsts.push(passage.reference) }
-    total += playing
-    if resting == 0 { roles_before_resting = firsts.size }
-    resting += passage.end - passage.start - playing
+    Entry { passage, playing_bars } = entry
+    if playing_bars > 0 {
+      roles.get_or_insert(role_number(passage.reference), (passage.reference, 0)).1 += playing_bars
+    }
+
+    if resting == 0 { roles_before_resting = roles.size }
+    resting += passage.end - passage.start - playing_bars
   }
 
-  var counts =
-    firsts.map(first => (@role(part, first), replace(edit @bars_by_role[role_number(first)], 0)))
-
+  var counts = roles.map((_, (first, count)) => (@role(part, first), count))
   if resting > 0 { counts.insert(roles_before_resting, ("resting", resting)) }
 
   // Two names may only differ by control characters, which aren't shown.

@@ -29,7 +29,8 @@ fn write(text: Str, plans: [List<Passage>], detail: Detail) -> Text {
   file = packer.pack(text).file
   opened = archive.open(file)
   score = unpacking.all_parts(opened)
-  var report = Report(opened.sections.map(section => section.name))
+  report = Report(opened.sections.map(section => section.name))
+  var out = ""
   lines = text.lines()
   for part, plan in plans {
     bars = lines[score.layout.staves[part].head + 1..]
@@ -39,12 +40,12 @@ fn write(text: Str, plans: [List<Passage>], detail: Detail) -> Text {
     })
 
     match detail {
-      :totals => report.add_totals(part, entries)
-      :passages => report.add_passages(score, part, entries)
+      :totals => out.add(report.totals(part, entries))
+      :passages => out.add(report.passages(score, part, entries))
     }
   }
 
-  report.finish().utf8_lossy()
+  out
 }
 
 fn trio(detail: Detail) -> Text {

@@ -13,27 +13,31 @@ import ./script { Entry, Script }
 const threshold_bytes = 20_000
 
 pub fn all_parts(opened: Archive) -> Music fails Unreadable {
-  unpack(opened, 0, opened.sections.size, keeps_entries: false).0
+  unpack(opened, 0, opened.sections.size, keeps_entries: false, (_, _) => {}).0
 }
 
-// The same, with each part's passages.
-pub fn with_passages(opened: Archive) -> (Music, List<List<Entry>>) fails Unreadable {
-  unpack(opened, 0, opened.sections.size, keeps_entries: true)
+// The same, with what `summarize` makes of each part's passages.
+pub fn with_passages<T: Owned>(
+  opened: Archive,
+  summarize: pure fn(Size, [Entry]) -> T,
+) -> (Music, List<T>) fails Unreadable {
+  unpack(opened, 0, opened.sections.size, keeps_entries: true, summarize)
 }
 
 pub fn one_part(opened: Archive, part: Size) -> Music fails Unreadable {
   require part < opened.sections.size
 
-  unpack(opened, part, part + 1, keeps_entries: false).0
+  unpack(opened, part, part + 1, keeps_entries: false, (_, _) => {}).0
 }
 
 // Unpacks the parts from `start` up to `end`, and those that they follow.
-fn unpack(
+fn unpack<T: Owned>(
   opened: Archive,
   start: Size,
   end: Size,
   keeps_entries: Bool,
-) -> (Music, List<List<Entry>>) fails Unreadable {
+  summarize: pure fn(Size, [Entry]) -> T,
+) -> (Music, List<T>) fails Unreadable {
   sections = opened.sections[..end]
   staves = music.staves_for(sections.map(section => if has_false_count(section) {
     0
@@ -42,7 +46,7 @@ fn unpack(
   }))
 
   agenda = parallel.work_through(
-    Agenda {
+    Agenda<T> {
       reader: ScoreReader {
         keeps_entries,
         next: start,
@@ -52,27 +56,29 @@ fn unpack(
     },
     at_once: if sections.sum(section => section.bits.size) < threshold_bytes { 1 } else { 2 },
     next: (edit waiting) => waiting.next_job(),
-    run: (take job) => run(job, sections) catch _ { none },
+    run: (take job) => run(job, sections, summarize) catch _ { none },
     finish: (edit waiting, take job) => waiting.finish(job),
   )
 
-  Agenda { reader: some(_), player: some(player), plans, .. } = take agenda else fail :damaged
-  (player.into_music(), plans)
+  Agenda { reader: some(_), player: some(player), summaries, .. } = take agenda else fail :damaged
+  (player.into_music(), summaries)
 }
 
 // A job takes the reader or the player, and gives it back unless it finds damage.
 type Job = read(ScoreReader, Script) | play(Player, Script)
 
+type Done<T> = read(ScoreReader, Script) | played(Player, Script, T)
+
 // How many scripts may wait to be played.
 const max_ready = 3
 
-data Agenda {
+data Agenda<T> {
   reader: ScoreReader?,
   player: Player?,
   was_playing: Bool = false,
   ready: Deque<Script> = Deque(),
   spare: List<Script> = [],  // only kept so that their memory is reused
-  plans: List<List<Entry>> = [],
+  summaries: List<T> = [],
 }
 
 // A core goes on with the same kind of job if it can, since that's what it has in its cache.
@@ -90,25 +96,33 @@ fn Agenda.next_read(edit self) -> Job? {
   :read(try @reader.take(), @spare.pop() else Script {})
 }
 
-fn run(take job: Job, sections: [Section]) -> Job? fails Malformed {
-  match edit job {
-    :read(reader, script) => reader.read_part(sections, edit script)
-    :play(player, script) => player.play(script)
+fn run<T: Owned>(take job: Job, sections: [Section], summarize: fn(Size, [Entry]) -> T) -> Done<T>?
+    fails Malformed {
+  match take job {
+    :read(waiting, spare) => {
+      var reader = waiting, script = spare
+      reader.read_part(sections, edit script)
+      :read(reader, script)
+    }
+    :play(waiting, script) => {
+      var player = waiting
+      player.play(script)
+      summary = summarize(script.part, script.entries)
+      :played(player, script, summary)
+    }
   }
-
-  job
 }
 
-fn Agenda.finish(edit self, take job: Job?) {
-  @was_playing = job is some(:play(_, _))
+fn Agenda.finish(edit self, take job: Done<T>?) {
+  @was_playing = job is some(:played(_, _, _))
   match take job {
     some(:read(reader, script)) => {
       @reader = reader
       @ready.push_back(script)
     }
-    some(:play(player, script)) => {
+    some(:played(player, script, summary)) => {
       @player = player
-      @plans.push(copy script.entries)
+      @summaries.push(summary)
       @spare.push(script)
     }
     none => {}
