@@ -31,7 +31,7 @@ pub type Index { bar_count: Size, first_notes: List<Note>, links: List<u32> }
 // How many bars are fingerprinted in one job.
 const batch_size = 4096
 
-pub fn Index.new(score: Music) -> Index {
+pub fn Index.new(score: Music, parts: [u32]) -> Index {
   bar_count = score.layout.ends.size
   var prints = List.filled(bar_count, Fingerprint {}), first_notes = List.filled(bar_count, u16(0))
   parallel.each_index(bar_count.ceil_div(batch_size), batch => {
@@ -45,7 +45,11 @@ pub fn Index.new(score: Music) -> Index {
 
   var links = List.filled(Likeness.all.size * bar_count, u32(0))
   links.parallel_chunks(max(bar_count, 1), (start, edit chain) => {
-    link(Likeness.all[start / bar_count], score.layout.staves, prints, edit chain)
+    link(
+      Likeness.all[start / bar_count],
+      Bars { staves: score.layout.staves, parts, prints },
+      edit chain,
+    )
   })
 
   Index { bar_count, first_notes, links }
@@ -91,37 +95,40 @@ inline fn fingerprint(score: Music, bar: Int) -> (Fingerprint, Note) {
 }
 
 // How many keys are worked out ahead, so that their cache misses overlap.
-const lookahead = 32
+const lookahead = 64
+
+data Bars { staves: [Stave], parts: [u32], prints: [Fingerprint] }
 
 // Links each bar to the last one that has the same key. The table has the latest bar for each key,
 // and its spare bits have some of the key's, so that other keys seldom have to be worked out again.
-simd fn link(likeness: Likeness, staves: [Stave], prints: [Fingerprint], edit links: [u32]) {
-  var keys = List<u64>()
-  keys.reserve_exact(links.size)
-  for part, stave in staves {
-    keys.push(0)
-    for bar in stave.head + 1..stave.end() { keys.push(likeness.key(prints, staves[part..], bar)) }
-  }
-
+simd fn link(likeness: Likeness, bars: Bars, edit links: [u32]) {
   bar_bits = u32((1 << u64(links.size).bit_width()) - 1)
-  var table = List.filled(links.size + links.size / 4, u32(0))
+  var table = List.filled(links.size + links.size / 4, u32(0)), keys = [u64(0); lookahead]
   slot_count = u64(table.size)
-  for stave in staves {
-    for bar in stave.head + 1..stave.end() {
-      if keys.get(bar + lookahead) is some(later) {
-        table.prefetch(Int(later.mul_high(slot_count)))
+  for part, stave in bars.staves {
+    for first in stave.head + 1..stave.end() by lookahead {
+      count = min(stave.end() - first, lookahead)
+      for k in 0..count {
+        keys[k] = likeness.key(bars.prints, bars.staves[part..], first + k)
+        table.prefetch(Int(keys[k].mul_high(slot_count)))
       }
 
-      key = keys[bar]
-      tag = u32.wrap(key >> 8) & ~bar_bits
-      var slot = Int(key.mul_high(slot_count))
-      while table[slot] != 0
-          and (table[slot] & ~bar_bits != tag or keys[table[slot] & bar_bits] != key) {
-        slot = if slot + 1 < table.size { slot + 1 } else { 0 }
-      }
+      for k, key in keys[..count] {
+        tag = u32.wrap(key >> 8) & ~bar_bits
+        var slot = Int(key.mul_high(slot_count))
+        while table[slot] != 0 {
+          other = table[slot] ^ tag
+          if other <= bar_bits
+              and likeness.key(bars.prints, bars.staves[bars.parts[other]..], other) == key {
+            break
+          }
 
-      links[bar] = table[slot] & bar_bits
-      table[slot] = tag | u32(bar)
+          slot = if slot + 1 < table.size { slot + 1 } else { 0 }
+        }
+
+        links[first + k] = table[slot] & bar_bits
+        table[slot] = tag | u32(first + k)
+      }
     }
   }
 }
@@ -144,6 +151,27 @@ inline fn Likeness.key(self, prints: [Fingerprint], staves: [Stave], bar: Int) -
 inline fn next_bar(staves: [Stave], bar: Int) -> Int? {
   if bar + 1 < staves[0].end() { return bar + 1 }
   (try staves[1..].first_where(stave => stave.bar_count > 0)).head + 1
+}
+
+// Goes down some chains ahead of the planner, a link for each bar, so that they're in the cache by
+// the time that it gets there.
+pub type Scouts { places: [u32; 3] = [0; 3] }
+
+const scouted = [Likeness.rhythm_at_same_time, Likeness.two_bar_melody, Likeness.melody]
+
+pub fn Scouts.new() -> Scouts { Scouts {} }
+
+pub inline fn Scouts.advance(edit self, index: Index, here: Size, prefetch: fn(u32, u32)) {
+  for k in 0..3 {
+    links = index.links.chunk(Int(scouted[k]), index.bar_count)
+    place = if here % 4 == 0 and here + 12 < links.size { u32(here + 12) } else { @places[k] }
+    next = links[place]
+    links.prefetch(next)
+    if k == 0 { index.links.prefetch(next) }
+    index.first_notes.prefetch(next)
+    prefetch(place, next)
+    @places[k] = next
+  }
 }
 
 // Adds leads that might supply a bar of the stave.

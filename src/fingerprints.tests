@@ -19,7 +19,7 @@ test "transposing changes no fingerprint, and respelling changes the melody's" {
 
 test "only bars that may be followed are proposed" (seed: u32) {
   parts = parsing.parse(helpers.made_up_score(seed, 4, 12)).music
-  index = Index(parts)
+  index = Index(parts, parts.layout.parts())
   for part, stave in parts.layout.staves {
     for bar in 0..stave.bar_count {
       here = parts.position(part, bar)
@@ -36,7 +36,7 @@ test "only bars that may be followed are proposed" (seed: u32) {
 test "a doubling is proposed from its first bar, though that has another rhythm" {
   parts = parsing.parse("part A\nC4:2 D4:2\nE4:2 G4:2\npart B\nC5:2. D5:4\nE5:2 G5:2").music
   var proposals = Shortlist()
-  Index(parts).propose(parts.layout.staves[1], 0, edit proposals)
+  Index(parts, parts.layout.parts()).propose(parts.layout.staves[1], 0, edit proposals)
   distance = u32(parts.position(1, 0) - parts.position(0, 0))
   expect proposals.all()
     == [leads.new(distance, notes.offset(Interval { steps: 7, semitones: 12 }))]

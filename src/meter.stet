@@ -26,13 +26,9 @@ data KindTable { ids: List<u32>, sizes: List<u32>, fields: [u32; 3] }
 
 // What the meters for a score's parts share. If the score has too many kinds or ids for the table,
 // its bars are compared an event at a time.
-pub type Prices { table: KindTable, fits_table: Bool, parts: List<u32> }
+pub type Prices { table: KindTable, fits_table: Bool, parts: [u32] }
 
-pub fn Prices.new(score: Music) -> Prices {
-  var parts = List<u32>()
-  parts.reserve_exact(score.layout.ends.size)
-  for part, stave in score.layout.staves { parts.grow_to(stave.end(), u32(part)) }
-
+pub fn Prices.new(score: Music, parts: [u32]) -> Prices {
   length_at = u64(score.kinds.map(kind => kind.shape).max() else 0).bit_width()
   marks_at = length_at + u64(score.kinds.map(kind => kind.length).max() else 0).bit_width()
   width = marks_at + u64(score.kinds.map(kind => kind.marks).max() else 0).bit_width()
@@ -157,6 +153,14 @@ pub Meter is Sizes {
     (if corrections == 0 { 1 } else { 2 + bar.span.size + corrections })
       + if leads.offset(lead) is none { bar.pitch_size } else { 0 }
   }
+}
+
+// Starts to fetch what's needed to try a lead to the bar `soon`, and then one to `later`.
+pub inline fn Meter.prefetch(self, soon: u32, later: u32) {
+  events = @score.layout.ends[soon]
+  for line in 0..3 { @score.events.words.prefetch(events - 8 + 16 * line) }
+  @score.layout.ends.prefetch(later)
+  @prices.parts.prefetch(later)
 }
 
 inline fn Meter.probe(self, start: Size, count: Size) -> Probe {

@@ -56,6 +56,14 @@ pub fn room_for<T: Copy + Owned>(count: Size, zero: T, item_size: Size) -> List<
   list
 }
 
+// Returns the part that each position in the layout belongs to.
+pub fn Layout.parts(self) -> List<u32> {
+  var all = List<u32>()
+  all.reserve_exact(@ends.size)
+  for part, stave in @staves { all.grow_to(stave.end(), u32(part)) }
+  all
+}
+
 // Counts the heads too.
 pub fn total_bars(staves: [Stave]) -> Size { staves.last()?.end() else 0 }
 

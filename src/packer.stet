@@ -1,7 +1,7 @@
 // What each command does, from bytes to bytes.
 import parallel
 import ./archive { Archive, Unreadable }
-import ./fingerprints { Index }
+import ./fingerprints { Index, Scouts }
 import ./meter { Meter, Prices }
 import ./music { Music, Stave }
 import ./notation { Mistake }
@@ -40,22 +40,33 @@ pub fn pack(text: [u8]) -> Packed fails Mistake {
 
 fn unchecked_file(text: [u8]) -> List<u8> fails Mistake {
   score = parsing.parse(text)
-  index = Index(score.music)
-  prices = Prices(score.music)
-  packed_parts = parallel.filled_by(score.names.size, part => {
+  parts = score.music.layout.parts()
+  index = Index(score.music, parts)
+  prices = Prices(score.music, parts)
+
+  // Lower parts take longer, so they're started first.
+  var packed_parts = List.filled(score.names.size, List<u8>())
+  packed_parts.threaded_each((number, edit bits) => {
+    part = score.names.size - 1 - number
     meter = Meter(score.music, prices, part)
-    part_code.write(score.music, part, meter, plan(score.music.layout.staves[part], meter, index))
+    bits =
+      part_code.write(score.music, part, meter, plan(score.music.layout.staves[part], meter, index))
   })
 
+  packed_parts.reverse()
   archive.write(score, packed_parts)
 }
 
 simd fn plan(stave: Stave, meter: Meter, index: Index) -> List<Passage> {
+  var scouts = Scouts()
   stretches = planner.divide(
     u32(stave.bar_count),
     meter,
     planner.most_routes,
-    (bar, edit shortlist) => { index.propose(stave, bar, edit shortlist) },
+    (bar, edit shortlist) => {
+      scouts.advance(index, stave.head + bar, (soon, later) => meter.prefetch(soon, later))
+      index.propose(stave, bar, edit shortlist)
+    },
   )
 
   stretches.map(stretch => meter.passage(stretch))

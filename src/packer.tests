@@ -34,8 +34,9 @@ test "pack's own check notices any other change" {
 }
 
 fn planned(score: Music, part: Size) -> List<Passage> {
-  prices = Prices(score)
-  plan(score.layout.staves[part], Meter(score, prices, part), Index(score))
+  owners = score.layout.parts()
+  prices = Prices(score, owners)
+  plan(score.layout.staves[part], Meter(score, prices, part), Index(score, owners))
 }
 
 fn plan_of(text: Str, part: Size) -> List<Passage> { planned(parsing.parse(text).music, part) }
@@ -83,7 +84,8 @@ test "a bar that's cheaper to write out isn't borrowed" {
 
 test "the planner's sizes add up to the bytes that are written" (seed: u32) {
   parts = parsing.parse(helpers.made_up_score(seed, 4, 20)).music
-  prices = Prices(parts)
+  owners = parts.layout.parts()
+  prices = Prices(parts, owners)
   for part in 0..parts.layout.staves.size {
     passages = planned(parts, part)
     meter = Meter(parts, prices, part)
@@ -95,7 +97,8 @@ test "the planner's sizes add up to the bytes that are written" (seed: u32) {
 test "writing any borrowed passage out never makes a part smaller" (seed: u32) {
   parts = parsing.parse(helpers.made_up_score(seed, 3, 20)).music
   passages = planned(parts, 2)
-  prices = Prices(parts)
+  owners = parts.layout.parts()
+  prices = Prices(parts, owners)
   meter = Meter(parts, prices, 2)
   packed_size = part_code.write(parts, 2, meter, passages).size
   for at, passage in passages {

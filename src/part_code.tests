@@ -34,7 +34,8 @@ fn follow(start: Size, end: Size, part: Size, shift: Int, borrowing: Borrowing) 
 fn original(start: Size, end: Size) -> Passage { Passage { start, end, reference: none } }
 
 fn written(score: Music, part: Size, plan: [Passage]) -> List<u8> {
-  prices = meter.Prices(score)
+  parts = score.layout.parts()
+  prices = meter.Prices(score, parts)
   write(score, part, Meter(score, prices, part), plan)
 }
 
