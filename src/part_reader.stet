@@ -17,6 +17,8 @@ import ./script { Entry, Pattern, Script, Step, event_count, has_notes, long, ma
 // Patterns are copied in whole blocks, so their list has this many to spare at its end.
 const block_size = 16
 
+const restart_bits = 4096
+
 // What the readers of a score's parts share.
 pub type Outline {
   pub readonly staves: List<Stave>,
@@ -82,10 +84,9 @@ pub simd fn PartReader.resume(
   // It only waits for a higher part, so two parts can't wait for each other.
   tested claim if succeeds and result is some(leader) { leader < old @part }
 
-  // This is only so that its memory is reused.
-  if @script.steps.is_empty() {
-    swap(edit @script, edit script)
-    @script.prepare(bits.size)
+  if @position == 0 {
+    swap(edit @script, edit script)  // This is only so that its memory is reused.
+    @script.clear()
   }
 
   while @bar < @end {
@@ -93,7 +94,12 @@ pub simd fn PartReader.resume(
     start = @bar
     reference = read_reference(edit reader, @part)
     if reference is some(to) and not outline.is_read[to.part] and to.part < @part {
-      if @script.steps.is_empty() { swap(edit @script, edit script) }
+      // Near the start, it's quicker to begin again than to hold on to a script's memory.
+      if @position < restart_bits {
+        swap(edit @script, edit script)
+        (@position, @bar, @leap_count) = (0, @first_bar, 0)
+      }
+
       return to.part
     }
 

@@ -48,8 +48,12 @@ pub type Player {
 
 pub fn Player.new(vocabulary: Vocabulary, staves: [Stave]) -> Player {
   bar_count = music.total_bars(staves)
-  ends = music.room_for(bar_count, Size(0), item_size: 8)
-  words = music.room_for(5 * bar_count, u32(0), item_size: 4)  // This is only a guess.
+  var ends = music.room_for(bar_count, Size(0), item_size: 8)
+  ends.grow_to(bar_count, 0)
+
+  // These are only guesses. There's time to touch the memory now, while the first part is read.
+  var words = music.room_for(6 * bar_count, u32(0), item_size: 4)
+  words.grow_to(2 * bar_count, 0)
   Player {
     layout: Layout { staves: copy staves, ends },
     events: Events { words },

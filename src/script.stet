@@ -47,8 +47,17 @@ pub data Script {
   entries: List<Entry> = [],  // only if they were asked for
 }
 
-// Empties the script, and guesses how much room a part of this many packed bytes will need.
-pub fn Script.prepare(edit self, bytes: Size) {
+// Guesses how much room a part of this many packed bytes will need.
+pub fn Script.new(bytes: Size) -> Script {
+  var empty = Script {}
+  empty.steps.reserve(bytes / 6)
+  empty.corrections.reserve(bytes / 4)
+  empty.written.reserve(bytes)
+  empty.leaps.reserve(bytes + 1024)
+  empty
+}
+
+pub fn Script.clear(edit self) {
   @patterns.clear()
   @long_bar_sizes.clear()
   @steps.clear()
@@ -56,12 +65,6 @@ pub fn Script.prepare(edit self, bytes: Size) {
   @written.clear()
   @new_changes.clear()
   @entries.clear()
-  if @leaps.is_empty() {
-    @steps.reserve(bytes / 6)
-    @corrections.reserve(bytes / 4)
-    @written.reserve(bytes)
-    @leaps.reserve(bytes + 1024)
-  }
 }
 
 pub fn changed(kind: Kind, change: Kind) -> Kind {

@@ -4,7 +4,7 @@
 import parallel
 import ./archive { Archive, Section, Unreadable }
 import ./codes { Malformed }
-import ./music { Music }
+import ./music { Music, Stave }
 import ./part_reader { Outline, PartReader }
 import ./player { Player }
 import ./script { Entry, Script }
@@ -52,11 +52,11 @@ fn unpack<T: Owned>(
         next: start,
         outline: Outline(opened.vocabulary, staves),
       },
-      player: Player(opened.vocabulary, staves),
+      script_size: sections.map(section => section.bits.size).max() else 0,
     },
     at_once: if sections.sum(section => section.bits.size) < threshold_bytes { 1 } else { 2 },
     next: (edit waiting) => waiting.next_job(),
-    run: (take job) => run(job, sections, summarize) catch _ { none },
+    run: (take job) => run(job, opened, staves, summarize) catch _ { none },
     finish: (edit waiting, take job) => waiting.finish(job),
   )
 
@@ -65,16 +65,18 @@ fn unpack<T: Owned>(
 }
 
 // A job takes the reader or the player, and gives it back unless it finds damage.
-type Job = read(ScoreReader, Script) | play(Player, Script)
+type Job = prepare | read(ScoreReader, Script) | play(Player, Script)
 
-type Done<T> = read(ScoreReader, Script) | played(Player, Script, T)
+type Done<T> = prepared(Player) | read(ScoreReader, Script) | played(Player, Script, T)
 
 // How many scripts may wait to be played.
 const max_ready = 3
 
 data Agenda<T> {
   reader: ScoreReader?,
-  player: Player?,
+  script_size: Size,
+  player: Player? = none,
+  has_begun: Bool = false,
   was_playing: Bool = false,
   ready: Deque<Script> = Deque(),
   spare: List<Script> = [],  // only kept so that their memory is reused
@@ -87,21 +89,27 @@ fn Agenda.next_job(edit self) -> Job? {
 }
 
 fn Agenda.next_play(edit self) -> Job? {
+  if not replace(edit @has_begun, true) { return :prepare }
   if @ready.is_empty() { return none }
   :play(try @player.take(), try @ready.pop_front())
 }
 
 fn Agenda.next_read(edit self) -> Job? {
   if @ready.size >= max_ready or (@reader?.is_done() else true) { return none }
-  :read(try @reader.take(), @spare.pop() else Script {})
+  :read(try @reader.take(), @spare.pop() else Script(@script_size))
 }
 
-fn run<T: Owned>(take job: Job, sections: [Section], summarize: fn(Size, [Entry]) -> T) -> Done<T>?
-    fails Malformed {
+fn run<T: Owned>(
+  take job: Job,
+  opened: Archive,
+  staves: [Stave],
+  summarize: fn(Size, [Entry]) -> T,
+) -> Done<T>? fails Malformed {
   match take job {
+    :prepare => :prepared(Player(opened.vocabulary, staves))
     :read(waiting, spare) => {
       var reader = waiting, script = spare
-      reader.read_part(sections, edit script)
+      reader.read_part(opened.sections, edit script)
       :read(reader, script)
     }
     :play(waiting, script) => {
@@ -114,8 +122,9 @@ fn run<T: Owned>(take job: Job, sections: [Section], summarize: fn(Size, [Entry]
 }
 
 fn Agenda.finish(edit self, take job: Done<T>?) {
-  @was_playing = job is some(:played(_, _, _))
+  @was_playing = job is not some(:read(_, _))
   match take job {
+    some(:prepared(player)) => @player = player
     some(:read(reader, script)) => {
       @reader = reader
       @ready.push_back(script)
