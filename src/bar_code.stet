@@ -75,25 +75,22 @@ inline fn put_accidental<S: Sink>(edit sink: S, more_fifths: Int) {
   if more_fifths == 0 { sink.put(0, 1) } else { sink.put(3 + (more_fifths / 7).floor_mod(5), 3) }
 }
 
-// `usual` is the passage's offset, or none if it only borrows the rhythm.
-inline fn has_other_interval(word: Word, model: Word, usual: Offset?) -> Bool {
-  usual is some(offset)
-    and word & is_note != 0
-    and music.note(word) != notes.transposed(music.note(model), offset)
-}
-
-inline fn differs(score: Music, at: Int, model_at: Int, usual: Offset?) -> Bool {
-  score.events.kind(at) != score.events.kind(model_at)
-    or has_other_interval(score.events.words[at], score.events.words[model_at], usual)
+// Returns the bits of an event that its model gets wrong. `usual` is the passage's offset, or none
+// if it only borrows the rhythm.
+inline fn difference(word: Word, model: Word, usual: Offset?) -> Word {
+  wanted = 0xffff | (0 -% (word & is_note & u32(usual is not none)))
+  (word ^ music.transposed(model, usual else 0)) & wanted
 }
 
 // `model` is the first event of the bar that's followed.
 pub fn needs_corrections(score: Music, bar: Span, model: Size, usual: Offset?) -> Bool {
-  for event in 0..bar.size {
-    if differs(score, bar.start + event, model + event, usual) { return true }
-  }
+  models = score.words(Span { ..bar, start: model })
+  var differences: Word = 0
+  for event, word in score.words(bar) { differences |= difference(word, models[event], usual) }
 
-  false
+  groups = score.events.kind_groups
+  differences != 0
+    or (not groups.is_empty() and groups[bar.start..][..bar.size] != groups[model..][..bar.size])
 }
 
 // Writes how each event differs from the one that it's borrowed from.
@@ -106,7 +103,9 @@ pub fn put_corrections<S: Sink>(
 ) {
   for event in 0..bar.size {
     (at, model_at) = (bar.start + event, model + event)
-    is_corrected = differs(score, at, model_at, usual)
+    (word, origin) = (score.events.words[at], score.events.words[model_at])
+    has_other_interval = music.note(difference(word, origin, usual)) != 0
+    is_corrected = has_other_interval or score.events.kind(at) != score.events.kind(model_at)
     put_flag(edit sink, is_corrected)
     if not is_corrected { continue }
     (kind, borrowed) = (score.kind(at), score.kind(model_at))
@@ -114,10 +113,8 @@ pub fn put_corrections<S: Sink>(
     put_correction(edit sink, kind.length, borrowed.length)
     put_correction(edit sink, kind.marks, borrowed.marks)
     if usual is not none {
-      (word, origin) = (score.events.words[at], score.events.words[model_at])
-      is_other = has_other_interval(word, origin, usual)
-      put_flag(edit sink, is_other)
-      if is_other {
+      put_flag(edit sink, has_other_interval)
+      if has_other_interval {
         put_interval(edit sink, notes.interval(music.note(word) -% music.note(origin)))
       }
     }

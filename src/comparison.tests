@@ -80,6 +80,18 @@ test "hundreds of markings, lengths and chords" {
   expect_same(text + made_up_score(each(1, 2, 3), 4, 30))
 }
 
+test "more kinds of event than a word can number" {
+  set_time_limit(120s)
+  var text = "part Everything\n"
+  for marks in 0..128 {
+    text.add(List.filled_by(128, length => "r:4/{2 + length}[{marks}]").join(" ") + "\n")
+  }
+
+  // The first new kind differs from the very first only in the bits that a word leaves out.
+  text.add("part Alike\nr:4/2[0] r:4/3[0] r:4/4[0]\nr:0 r:4/3[0] r:4/4[0]\n")
+  expect_same(text + made_up_score(each(1, 2), 4, 30))
+}
+
 test "a score with a byte changed, added or removed" {
   text = "# a\npart A\nC#4~:4[f] r:8\nBb3+D4:2.\npart B\nC#4~:4[f] r:8\nBb3+D4:2.\n".bytes
 
@@ -96,6 +108,11 @@ test "a score with a byte changed, added or removed" {
 
 test "forged files" (seed: u32, damages: List<Damage>) {
   expect_same_unpacking(forged(plain.pack(made_up_score(seed, 4, 12)), damages), ["P1", "P3"])
+}
+
+test "forged files with long bars and long passages" (seed: u32, damages: List<Damage>) {
+  text = with_bars(made_up_score(seed, 3, 2), bar => "{bar}\n".repeat(20) + "{bar} ".repeat(12))
+  expect_same_unpacking(forged(plain.pack(text), damages), ["P2"])
 }
 
 test "files with any single bit forged" {

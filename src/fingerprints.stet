@@ -22,7 +22,7 @@ table Likeness        | depth: Int | has_same_melody: Bool {
 const no_note: Note = 0xffff
 
 // Transposing a bar changes neither of these.
-data Fingerprint { rhythm: u64 = 0, melody: u64 = 0 }
+data Fingerprint { rhythm: u64, melody: u64 }
 
 // Bars are positions in the layout. For each likeness, `links` leads from a bar to the last one
 // before it that's alike, or to 0, so a chain only has bars that it's allowed to follow.
@@ -33,26 +33,30 @@ const batch_size = 4096
 
 pub fn Index.new(score: Music, parts: [u32]) -> Index {
   bar_count = score.layout.ends.size
-  var prints = List.filled(bar_count, Fingerprint {}), first_notes = List.filled(bar_count, u16(0))
+  var rhythms = List.filled(bar_count, u64(0)), melodies = List.filled(bar_count, u64(0))
+  var first_notes = List.filled(bar_count, u16(0))
   parallel.each_index(bar_count.ceil_div(batch_size), batch => {
     fingerprint_all(
       score,
       batch * batch_size,
-      edit prints.chunk_up_to(batch, batch_size),
+      edit rhythms.chunk_up_to(batch, batch_size),
+      edit melodies.chunk_up_to(batch, batch_size),
       edit first_notes.chunk_up_to(batch, batch_size),
     )
   })
 
+  // Each list of fingerprints is dropped as soon as it's been used, since memory peaks here.
   var links = List.filled(Likeness.all.size * bar_count, u32(0))
-  links.parallel_chunks(max(bar_count, 1), (start, edit chain) => {
-    link(
-      Likeness.all[start / bar_count],
-      Bars { staves: score.layout.staves, parts, prints },
-      edit chain,
-    )
-  })
-
+  link_all(Bars { staves: score.layout.staves, parts, prints: take rhythms }, false, edit links)
+  link_all(Bars { staves: score.layout.staves, parts, prints: take melodies }, true, edit links)
   Index { bar_count, first_notes, links }
+}
+
+fn link_all(take bars: Bars, by_melody: Bool, edit links: [u32]) {
+  links.parallel_chunks(max(bars.prints.size, 1), (start, edit chain) => {
+    likeness = Likeness.all[start / chain.size]
+    if likeness.has_same_melody == by_melody { link(likeness, bars, edit chain) }
+  })
 }
 
 inline fn mix(hash: u64, n: u64) -> u64 { (hash.rotate_left(23) ^ n) *% 0x9e37_79b9_7f4a_7c15 }
@@ -60,11 +64,13 @@ inline fn mix(hash: u64, n: u64) -> u64 { (hash.rotate_left(23) ^ n) *% 0x9e37_7
 simd fn fingerprint_all(
   score: Music,
   first_bar: Size,
-  edit prints: [Fingerprint],
+  edit rhythms: [u64],
+  edit melodies: [u64],
   edit first_notes: [Note],
 ) {
-  for number in Int(first_bar == 0)..prints.size {
-    (prints[number], first_notes[number]) = fingerprint(score, first_bar + number)
+  for number in Int(first_bar == 0)..rhythms.size {
+    (print, first) = fingerprint(score, first_bar + number)
+    (rhythms[number], melodies[number], first_notes[number]) = (print.rhythm, print.melody, first)
   }
 }
 
@@ -97,7 +103,7 @@ inline fn fingerprint(score: Music, bar: Int) -> (Fingerprint, Note) {
 // How many keys are worked out ahead, so that their cache misses overlap.
 const lookahead = 64
 
-data Bars { staves: [Stave], parts: [u32], prints: [Fingerprint] }
+data Bars { staves: [Stave], parts: [u32], prints: List<u64> }
 
 // Links each bar to the last one that has the same key. The table has the latest bar for each key,
 // and its spare bits have some of the key's, so that other keys seldom have to be worked out again.
@@ -134,17 +140,15 @@ simd fn link(likeness: Likeness, bars: Bars, edit links: [u32]) {
 }
 
 // `staves` starts with the bar's own. The last bar of a part is paired with the first of the next.
-inline fn Likeness.key(self, prints: [Fingerprint], staves: [Stave], bar: Int) -> u64 {
+inline fn Likeness.key(self, prints: [u64], staves: [Stave], bar: Int) -> u64 {
   match self {
-    :melody_at_same_time => mix(prints[bar].melody, u64(bar - staves[0].head - 1))
-    :rhythm_at_same_time => mix(prints[bar].rhythm, u64(bar - staves[0].head - 1))
+    :melody_at_same_time | :rhythm_at_same_time => mix(prints[bar], u64(bar - staves[0].head - 1))
     :two_bar_melody => if next_bar(staves, bar) is some(next) {
-      mix(prints[bar].melody, prints[next].melody)
+      mix(prints[bar], prints[next])
     } else {
-      prints[bar].melody
+      prints[bar]
     }
-    :melody => prints[bar].melody
-    :rhythm => prints[bar].rhythm
+    :melody | :rhythm => prints[bar]
   }
 }
 
@@ -167,7 +171,7 @@ pub inline fn Scouts.advance(edit self, index: Index, here: Size, prefetch: fn(u
     place = if here % 4 == 0 and here + 12 < links.size { u32(here + 12) } else { @places[k] }
     next = links[place]
     links.prefetch(next)
-    if k == 0 { index.links.prefetch(next) }
+    if k == 0 { index.links.prefetch(next) }  // The first chain passes through these bars too.
     index.first_notes.prefetch(next)
     prefetch(place, next)
     @places[k] = next

@@ -23,8 +23,8 @@ pub fn Kinds.id(edit self, kind: Kind) -> Id {
   id = Id(@all.size)
   @all.push(kind)
   @slots[slot] = id
-  if 4 * @all.size > @slots.size {
-    @slots = List.filled(2 * @slots.size, free)
+  if 2 * @all.size > @slots.size {
+    @slots = List.filled(4 * @slots.size, free)
     for earlier in 1..@all.size { @slots[@slot_for(@all[earlier])] = Id(earlier) }
   }
 

@@ -10,8 +10,8 @@ pub data Stave { head: Size, bar_count: Size }
 // `ends` has the position after each bar's last event.
 pub data Layout { staves: List<Stave>, ends: List<Size> }
 
-// The top half is the first note, which means nothing for a rest. Below that are the low bits of
-// the kind's number, and then two flags.
+// The top half is the first note. The parser gives a rest middle C, and the player gives it
+// anything. Below that are the low bits of the kind's number, and then two flags.
 pub type Word = u32
 
 pub const is_note: Word = 1

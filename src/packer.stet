@@ -5,13 +5,13 @@ import ./fingerprints { Index, Scouts }
 import ./meter { Meter, Prices }
 import ./music { Music, Stave }
 import ./notation { Mistake }
+import ./parsing
 import ./part_code
 import ./passage { Passage }
 import ./planner
 import ./printer { Printout }
 import ./report { Detail, Report }
 import ./unpacking
-import ./parsing
 
 // Has the names of the parts that there are.
 pub data NoSuchPart { names: List<Text> }

@@ -65,19 +65,23 @@ pub fn Printout.each_page<E>(self, add: fn([u8]) fails E, page_lines: Size = 102
   }
 }
 
-fn ending_text(vocabulary: Vocabulary, kind: Kind) -> List<u8> {
+fn put_ending(vocabulary: Vocabulary, kind: Kind, add: fn([u8])) {
   start: Str = match vocabulary.shapes[kind.shape].last() {
     none => "r:"
     some(tone) => if tone.is_tied { "~:" } else { ":" }
   }
 
-  concat([start, vocabulary.lengths[kind.length], vocabulary.marks[kind.marks], " "])
+  add(start)
+  add(vocabulary.lengths[kind.length])
+  add(vocabulary.marks[kind.marks])
+  add(" ")
 }
 
 fn all_endings(vocabulary: Vocabulary, music: Music) -> List<Ending> {
-  var endings = List.filled(music.kinds.size, Ending {})
+  var endings = List.filled(music.kinds.size, Ending {}), text = List<u8>()
   for id in 1..endings.size {
-    text = ending_text(vocabulary, music.kinds[id])
+    text.clear()
+    put_ending(vocabulary, music.kinds[id], piece => { text.extend(piece) })
     if text.size > 32 { continue }
     edit ending = endings[id]
     ending.text[..text.size].copy_from(text)
@@ -207,5 +211,7 @@ simd fn Printout.print_any_event(self, at: Int, edit page: Page) {
   ending = @endings[id]
   room[size..size + 32].copy_from(ending.text)
   page.size += size + ending.size
-  if ending.size == 0 { page.add(ending_text(@vocabulary, kind)) }
+  if ending.size == 0 {
+    put_ending(@vocabulary, kind, piece => { page.add(piece) })
+  }
 }

@@ -9,9 +9,6 @@ import ./part_reader { Outline, PartReader }
 import ./player { Player }
 import ./script { Entry, Script }
 
-// With fewer packed bytes than this, starting a thread takes longer than it saves.
-const threshold_bytes = 20_000
-
 pub fn all_parts(opened: Archive) -> Music fails Unreadable {
   unpack(opened, 0, opened.sections.size, keeps_entries: false, (_, _) => {}).0
 }
@@ -39,12 +36,11 @@ fn unpack<T: Owned>(
   summarize: pure fn(Size, [Entry]) -> T,
 ) -> (Music, List<T>) fails Unreadable {
   sections = opened.sections[..end]
-  staves = music.staves_for(sections.map(section => if has_false_count(section) {
-    0
-  } else {
-    section.bar_count
-  }))
+  staves = music.staves_for(sections.map(bars_to_allow))
+  sizes = sections.map(section => section.bits.size)
 
+  // It takes time to start a thread, and to hand it each part.
+  is_worth_sharing = sizes.sum() > 20_000 + 200 * sections.size
   agenda = parallel.work_through(
     Agenda<T> {
       reader: ScoreReader {
@@ -52,9 +48,9 @@ fn unpack<T: Owned>(
         next: start,
         outline: Outline(opened.vocabulary, staves),
       },
-      script_size: sections.map(section => section.bits.size).max() else 0,
+      script_size: sizes.max() else 0,
     },
-    at_once: if sections.sum(section => section.bits.size) < threshold_bytes { 1 } else { 2 },
+    at_once: if is_worth_sharing { 2 } else { 1 },
     next: (edit waiting) => waiting.next_job(),
     run: (take job) => run(job, opened, staves, summarize) catch _ { none },
     finish: (edit waiting, take job) => waiting.finish(job),
@@ -140,6 +136,10 @@ fn Agenda.finish(edit self, take job: Done<T>?) {
 
 // Each bar takes at least a bit. A part that claims more bars gets no memory for them.
 fn has_false_count(section: Section) -> Bool { section.bar_count > 8 * section.bits.size }
+
+fn bars_to_allow(section: Section) -> Size {
+  if has_false_count(section) { 0 } else { section.bar_count }
+}
 
 // A chain of leaders can be as long as the score is tall, so this keeps a list and doesn't recurse.
 data ScoreReader {

@@ -3,6 +3,7 @@
 import lzma
 import os
 import subprocess
+import zlib
 
 import show
 
@@ -30,6 +31,20 @@ orchestra = show.make_parts(30, 5000)
 packed_size = check(orchestra)
 xz_size = len(lzma.compress("\n".join(orchestra).encode()))
 assert 2 * packed_size < xz_size, f"{packed_size} bytes, where xz takes {xz_size}"
+
+# Only the built program has threads. These are the bytes that src/plain gives for this show.
+with open("out.odp", "rb") as file:
+    body = file.read()[:-4]
+assert (len(body), zlib.crc32(body)) == (274_520, 0xD60C112A)
+
+# If there's damage behind a good checksum, both cores stop, and no notes are printed.
+for at in range(5000, len(body), 20_000):
+    forged = body[:at] + bytes(20) + body[at + 20 :]
+    with open("forged.odp", "wb") as file:
+        file.write(forged + zlib.crc32(forged).to_bytes(4, "little"))
+    command = [os.environ["PROGRAM"], "unpack", "forged.odp"]
+    result = subprocess.run(command, capture_output=True, timeout=60)
+    assert (result.returncode, result.stdout) == (1, b"")
 
 # Each part shares a bar only with the one above, so the last leads through all the others.
 bar = lambda n: " ".join(f"{'CDEFGAB'[i]}4:{2 ** (n // 5**i % 5)}" for i in range(7))
