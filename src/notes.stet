@@ -62,7 +62,7 @@ pub inline fn transposed(note: Note, by_offset: Offset) -> Note { note +% by_off
 // Adding an interval's offset gives the very pitch that transposing does, and no other pitch has
 // that number. If the pitch can't be spelled, it gives no pitch at all.
 pub fn offset_transposes(leader: Pitch, by_interval: Interval, other: Pitch) -> Bool {
-  tested claim result
+  claim result
 
   moved = transposed(of(leader), offset(by_interval))
   interval(of(other) -% of(leader)) == leader.interval_to(other)

@@ -31,7 +31,7 @@ pub data Packed { file: List<u8>, list: List<u8> }
 
 pub fn pack(text: [u8]) -> Packed fails Mistake {
   // No file is returned unless it unpacks to the score that was given.
-  tested claim if succeeds { checked_list(result.file, text) returned some(_) }
+  claim if succeeds { checked_list(result.file, text) returned some(_) }
 
   file = unchecked_file(text)
   list = checked_list(file, text) else panic("the packed score doesn't unpack to the original")

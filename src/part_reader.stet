@@ -82,7 +82,7 @@ pub simd fn PartReader.resume(
   edit script: Script,
 ) -> Size? fails Malformed {
   // It only waits for a higher part, so two parts can't wait for each other.
-  tested claim if succeeds and result is some(leader) { leader < old @part }
+  claim if succeeds and result is some(leader) { leader < old @part }
 
   if @position == 0 {
     swap(edit @script, edit script)  // This is only so that its memory is reused.
