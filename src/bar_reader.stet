@@ -1,5 +1,4 @@
 // Reads the bits of one bar, which bar_code wrote, into a script. FORMAT.md describes them.
-import hint
 import ./bar_code { leap_order }
 import ./codes { Malformed, Reader, window_width }
 import ./kinds { Kind, Kinds }
@@ -36,7 +35,6 @@ pub fn Changes.new(vocabulary: Vocabulary) -> Changes {
 
 // Returns the change that comes next. If its code is short, it also goes in the table.
 fn Changes.read(edit self, take reader: Reader, is_written: Bool) -> Change fails Malformed {
-  hint.no_inline()
   (start, bits) = (reader.position, Int(reader.peek() >> (64 - short_width)))
   shape = read_id(edit reader, @is_rest.size, is_written)
   length = read_id(edit reader, @length_count, is_written)
@@ -169,7 +167,6 @@ pub inline fn read_pitches(edit reader: Reader, count: Size, edit leaps: List<Le
 // Returns how many bits they took.
 simd fn read_any_pitches(take reader: Reader, count: Size, edit leaps: List<Leap>, at: Size) -> Size
     fails Malformed {
-  hint.no_inline()
   if at + count + group_size >= leaps.size { leaps.grow_by(count + 512, 0) }
   start = reader.position
   for position in at..at + count {

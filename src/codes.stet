@@ -2,7 +2,6 @@
 //
 // Everything is written to a Sink, which either keeps the bits or only counts them. So the size
 // that the planner compares is worked out by the very code that later writes the file.
-import hint
 import ./pitch { Distance, Interval }
 
 // The bits don't describe a score.
@@ -47,7 +46,6 @@ inline fn Writer.put_short(edit self, value: Size, width: Width) {
 }
 
 fn Writer.put_long(edit self, value: Size, width: Width) {
-  hint.no_inline()
   @put_short(value >> 32, width - 32)
   @put_short(value % (1 << 32), 32)
 }
@@ -102,8 +100,6 @@ pub inline fn Reader.peek(self) -> u64 {
 }
 
 fn last_word(bytes: [u8], at: Size) -> u64 {
-  hint.no_inline()
-  hint.cold_path()
   if at < bytes.size { bytes[at..].load_le64_padded().swap_bytes() } else { 0 }
 }
 

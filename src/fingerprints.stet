@@ -2,7 +2,6 @@
 //
 // These are only suggestions. The planner measures each one against the real notes, so two bars
 // that share a fingerprint by chance cost a little time and nothing else.
-import hint
 import parallel
 import ./leads { Shortlist }
 import ./music { Music, Stave, is_note }
@@ -180,7 +179,6 @@ pub inline fn Scouts.advance(edit self, index: Index, here: Size, prefetch: fn(u
 
 // Adds leads that might supply a bar of the stave.
 pub simd fn Index.propose(self, stave: Stave, bar: Size, edit shortlist: Shortlist) {
-  hint.no_inline()
   here = u32(stave.head + 1 + bar)
   @propose_alike(here, :melody_at_same_time, edit shortlist)
   @propose_alike(here, :rhythm_at_same_time, edit shortlist)

@@ -16,9 +16,9 @@ pub const reach = 4 + max_size
 
 const slot_bits = 10
 
-// `word` has no note if the text comes after a pitch. `size` is 1 more than the text's in that
-// case, after both have been doubled, and it's 0 in an empty entry.
-data Entry { text: [u8; max_size] = [0; max_size], word: Word = 0, size: u32 = 0 }
+// If the text comes after a pitch, `word` has no note, and `tag` is 1 more than twice the text's
+// size. Otherwise `tag` is just twice the size, which is 0 in an empty entry.
+data Entry { text: [u8; max_size] = [0; max_size], word: Word = 0, tag: u32 = 0 }
 
 pub type Glossary { entries: List<Entry> } where entries.size == 1 << slot_bits
 
@@ -48,7 +48,7 @@ fn all_names() -> List<Name> {
 
 // How the event at the start of some text is looked up. It ends at `end`, and its entry has the
 // text from `start` on.
-data Key { start: Int, end: Int, note: Word, size: u32, slot: Int }
+data Key { start: Int, end: Int, note: Word, tag: u32, slot: Int }
 
 inline fn Key.new(text: [u8]) -> Key {
   require text.size == reach
@@ -72,13 +72,13 @@ inline fn Key.new(text: [u8]) -> Key {
     start,
     end,
     note: name.word * is_lone,
-    size: u32.wrap(2 * size) | is_lone,
+    tag: u32.wrap(2 * size) | is_lone,
     slot: Int(hash >> (64 - slot_bits)),
   }
 }
 
-// Returns the event that the text starts with, and its size, if it's followed by a space or a
-// control character.
+// Returns the event that the text starts with, and its size, if it's been remembered. The
+// caller still has to check what follows it.
 pub inline fn Glossary.find(self, text: [u8]) -> (Word, Int)? {
   require text.size == reach
 
@@ -86,7 +86,7 @@ pub inline fn Glossary.find(self, text: [u8]) -> (Word, Int)? {
   entry = @entries[key.slot]
   row = text[key.start..key.start + max_size]
   alike = masks.bitmask_x32(k => row[k] != entry.text[k]).trailing_zeros()
-  if entry.size == key.size and alike >= key.end - key.start and key.size > 0 {
+  if entry.tag == key.tag and alike >= key.end - key.start and key.tag > 0 {
     (entry.word | key.note, key.end)
   } else {
     none
@@ -101,5 +101,5 @@ pub simd fn Glossary.add(edit self, text: [u8], size: Size, word: Word) {
   if key.end != size or size == max_size { return }
   edit entry = @entries[key.slot]
   entry.text.copy_from(text[key.start..key.start + max_size])
-  (entry.word, entry.size) = (word ^ key.note, key.size)
+  (entry.word, entry.tag) = (word ^ key.note, key.tag)
 }

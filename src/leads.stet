@@ -1,5 +1,4 @@
 // References as the planner handles them, and the list of those that it tries at one bar.
-import hint
 import ./notes { Offset }
 
 // How many bars back in the layout the model is, above an offset.
@@ -49,7 +48,7 @@ pub inline fn Shortlist.add(edit self, lead: Lead) {
   edit slot = @slots[Int((lead *% 0x9e37_79b9_7f4a_7c15) >> (64 - slot_bits))]
   difference = slot ^ lead ^ @stamp
   if difference -% 1 < (1 << 48) - 1 {
-    hint.cold_path()  // Another lead has this slot.
+    // Another lead has this slot.
     if @all().has(lead) { return }
   } else {
     slot = lead ^ @stamp

@@ -1,5 +1,4 @@
 // Tells the planner how many bits part_code would write, a piece at a time.
-import hint
 import cpu/simd
 import ./bar_code { Melody }
 import ./codes { Counter }
@@ -220,7 +219,6 @@ inline fn Meter.corrections_size(self, probe: Probe, model: Size, lead: Lead) ->
 }
 
 simd fn Meter.all_corrections_size(self, bar: Span, model: Size, lead: Lead) -> Size {
-  hint.no_inline()
   if not @prices.fits_table {
     return counted(
       (edit sink) => bar_code.put_corrections(edit sink, @score, bar, model, leads.offset(lead))

@@ -5,7 +5,6 @@
 //   part Flute
 //   r:4 F#5:8[mf][staccato] G5:8 A5~:2
 //   A5:2. D5+F#5:4
-import hint
 import ./glossary { Glossary, reach }
 import ./kinds { Kind, Kinds }
 import ./music { Events, Word, kinds_in_a_word }
@@ -146,7 +145,6 @@ inline fn read_known_events(
 // Reads one event and the space or the line ending after it, and returns how many bytes they take.
 // It may have added the event even if it returns none.
 fn Parser.learn_event(edit self, text: [u8]) -> Size? {
-  hint.no_inline()
   if text.size < reach { return none }
   rest = @read_event(text) catch _ { return none }
   size = text.size - rest.size

@@ -2,7 +2,6 @@
 //
 // Each bar's bits depend on the bar that it follows, so this can't be spread over cores. It does as
 // little as it can, and only looks back at four bytes for each bar, which mostly stay in the cache.
-import hint
 import masks
 import ./bar_code { count_order }
 import ./bar_reader { Changes }
@@ -136,7 +135,6 @@ pub simd fn PartReader.resume(
 }
 
 fn PartReader.finish(edit self, edit outline: Outline) {
-  hint.no_inline()
   outline.is_read[@part] = true
   (@script.part, @script.head) = (@part, @first_bar - 1)
   if @end > @first_bar { @script.patterns.extend(outline.patterns[@first_bar..@end]) }
@@ -176,10 +174,9 @@ inline fn read_reference(edit reader: Reader, part: Size) -> Reference? fails Ma
   Reference { part: leader, shift, borrowing }
 }
 
-// Each kind of passage has a function that isn't inlined, so that its variables fit in registers.
+// This and the next two each read the rest of a passage, after its reference.
 simd fn PartReader.read_written(edit self, take reader: Reader, edit outline: Outline)
     fails Malformed {
-  hint.no_inline()
   while reader.flag() {
     if @bar >= @end { fail Malformed {} }
     count = 1 + reader.number(count_order)
@@ -214,7 +211,6 @@ simd fn PartReader.read_doubling(
   limit: Size,
   offset: Offset,
 ) fails Malformed {
-  hint.no_inline()
   distance = @bar - first_model
   var model = first_model
   loop {
@@ -267,7 +263,6 @@ simd fn PartReader.read_shared_rhythm(
   first_model: Size,
   limit: Size,
 ) fails Malformed {
-  hint.no_inline()
   (distance, first_leap) = (@bar - first_model, @leap_count)
   var model = first_model
   loop {
@@ -341,7 +336,6 @@ inline fn copy_bars(edit patterns: [Pattern], model: Size, distance: Int, count:
 }
 
 fn copy_in_order(edit patterns: [Pattern], distance: Size) {
-  hint.no_inline()
   for bar in distance..patterns.size { patterns[bar] = patterns[bar - distance] }
 }
 
@@ -359,7 +353,6 @@ simd fn PartReader.read_long_written(
   edit outline: Outline,
   count: Int,
 ) -> Size fails Malformed {
-  hint.no_inline()
   (start, first) = (reader.position, long + u32(outline.long_patterns.size))
   for done in 0..count by max_pattern_size {
     size = min(count - done, max_pattern_size)
@@ -383,7 +376,6 @@ simd fn PartReader.read_long_borrowed(
   offset: Offset?,
   has_corrections: Bool,
 ) -> Size fails Malformed {
-  hint.no_inline()
   start = reader.position
   outline.patterns[bar] = if has_corrections {
     long + u32(outline.long_patterns.size)

@@ -1,5 +1,4 @@
 // Carries out each part's script, to make its events.
-import hint
 import masks
 import ./codes { Malformed }
 import ./kinds { Kind, Kinds }
@@ -106,7 +105,6 @@ const prefetch_distance = 8
 
 // Finds where a part's bars end, and makes room for them.
 simd fn Player.lay_out(edit self, part: Script) {
-  hint.no_inline()
   var end: Int = @event_count, long_bar_sizes = part.long_bar_sizes[..]
   @layout.ends.grow_to(part.head + 1 + part.patterns.size, 0)
   @layout.ends[part.head] = @event_count
@@ -133,7 +131,6 @@ simd fn Player.lay_out(edit self, part: Script) {
 }
 
 simd fn Player.write_out(edit self, start: Size, changes: [Id]) {
-  hint.no_inline()
   for at, change in changes { @set_kind(start + at, 0, change, 0) }
 }
 
@@ -159,7 +156,6 @@ simd fn Player.correct_passage(
   end: Int,
   usual: Offset,
 ) -> Size {
-  hint.no_inline()
   for count, correction in corrections {
     if correction.bar >= end { return count }
     @correct(@position(correction), correction, usual)
@@ -177,7 +173,6 @@ fn Player.repeat(
   from: Size,
   start: Size,
 ) -> Size {
-  hint.no_inline()
   var copied = start, count: Size = 0
   while corrections.get(count) is some(correction) and correction.bar < step.end {
     at = @position(correction)
@@ -195,7 +190,6 @@ inline fn Player.position(self, correction: Correction) -> Int {
 }
 
 fn Player.copy_in_order(edit self, distance: Size, start: Size, end: Size, offset: Offset) {
-  hint.no_inline()
   edit words = @events.words[start - distance..end]
   for at in distance..words.size { words[at] = music.transposed(words[at - distance], offset) }
   if not @events.kind_groups.is_empty() {
@@ -225,7 +219,6 @@ inline fn Player.set_kind(edit self, at: Int, kind: Id, change: Id, note: notes.
 }
 
 fn Player.outcome(edit self, cause: u64, before: Id, change: Id) -> Outcome {
-  hint.no_inline()
   kind = script.changed(@kinds.all[before], @changes[change])
   id = @kinds.id(kind)
   if id >= kinds_in_a_word { @events.kind_groups.grow_to(@event_count, 0) }
@@ -236,7 +229,6 @@ fn Player.outcome(edit self, cause: u64, before: Id, change: Id) -> Outcome {
 
 // Whether every note is on the staff and has a name, including those in chords.
 simd fn Player.can_spell(self, start: Int, end: Int) -> Bool {
-  hint.no_inline()
   var highest: u32 = 0, sharpest: u32 = 0, flags: u32 = 0
   for word in @events.words[start..end] {
     sounding = word & (0 -% (word & is_note))
@@ -273,7 +265,6 @@ const cycled: List<u8> = List.filled_by(512, fifth => u8(fifth % notes.fifth_cou
 
 // Gives pitches to the events from `start` up to `end`, after those from `heard` on were borrowed.
 simd fn Melody.resume(edit self, edit words: [Word], heard: Size, start: Size, end: Size) {
-  hint.no_inline()
   @hear(words, heard, start)
 
   var step = u32(@step), played: Size = 0, first = start

@@ -1,6 +1,5 @@
 // Writes unpacked music as text in the standard layout, which has one space between notes, and a
 // blank line before each part that isn't at the top.
-import hint
 import ./archive { Archive }
 import ./kinds { Kind }
 import ./music { Music, Word }
@@ -192,7 +191,6 @@ inline fn print_notes(
 }
 
 simd fn Printout.print_any_event(self, at: Int, edit page: Page) {
-  hint.no_inline()
   first_note = music.note(@music.events.words[at])
   id = @music.events.kind(at)
   kind = @music.kinds[id]
