@@ -9,7 +9,6 @@
 import hashlib
 import os
 import statistics
-import subprocess
 import sys
 import tempfile
 import time
@@ -19,7 +18,9 @@ def run(command, output):
     """Returns the seconds and the megabytes that a command took. Python's own size is a floor."""
     with open(output, "wb") as file:
         start = time.perf_counter()
-        _, status, usage = os.wait4(subprocess.Popen(command, stdout=file).pid, 0)
+        redirect = [(os.POSIX_SPAWN_DUP2, file.fileno(), 1)]
+        child = os.posix_spawn(command[0], command, os.environ, file_actions=redirect)
+        _, status, usage = os.wait4(child, 0)
         seconds = time.perf_counter() - start
     assert status == 0, f"{command} failed"
     return seconds, usage.ru_maxrss / 1024
