@@ -39,12 +39,21 @@ A score is UTF-8 text. Any `#` lines at the top are its heading. `part NAME` sta
 ## How it works
 Each bar gets a fingerprint of its rhythm and another of its intervals, which suggest bars that it might copy. Dynamic programming then picks the passages that take the fewest bits, among the dozen most promising references at each bar. [FORMAT.md](FORMAT.md) describes the file. `extract` unpacks just the part and those that it follows, directly or not.
 
-A made-up show of 30 parts and 5,000 bars (`python3 test/show.py 30 5000`) is 4.1 MB of text, and packs to 255 KB, where `xz -9` gives 599 KB. On four cores, packing it takes 0.2 s, and extracting a part takes from 4 ms for the top one to 30 ms for the bottom one.
+Packing parses, plans and writes on all cores. Unpacking uses two, since each part's bits depend on the parts above it: one core reads the bits into a script, and the other plays that to make the notes.
+
+A made-up show of 30 parts and 5,000 bars (`python3 test/show.py 30 5000`) is 4.3 MB of text, and packs to 275 KB, where `xz -9` gives 632 KB. These are its times on four cores, from `slow/timing.py`, beside those of one that's 16 times as long.
+
+| | 5,000 bars | 80,000 bars (69 MB) |
+|-|-|-|
+| `pack` | 85 ms, in 26 MB | 1.3 s, in 256 MB |
+| `list` | 11 ms | 0.11 s, in 112 MB |
+| `extract`, for an average part | 8 ms | 0.07 s, in at most 108 MB |
+| `unpack` | 17 ms | 0.19 s, in 104 MB |
 
 ## How far it's checked
 **Proved**
-- Transposing a note by the interval to another gives exactly that note's letter, accidental and octave, and no other spelling is at that interval. So a doubling can't take an F-sharp for a G-flat. Turning pitches into bits and text is only tested.
-- No chain of references can lead back to the bar where it began, whatever a file holds.
+- Transposing a note by the interval to another gives exactly that note's letter, accidental and octave, and no other spelling is at that interval. So a doubling can't take an F-sharp for a G-flat. The program transposes by adding two 16-bit numbers, and that gives the same pitch, or no pitch where it can't be spelled. Copying passages with that sum, and turning pitches into bits and text, are only tested.
+- No chain of references can lead back to the bar where it began, whatever a file holds. That the unpacker copies just the bars that a reference names is only tested.
 - A passage is written as a reference only if it counts fewer bits, with its corrections, than writing it out. That the counts match the bits in the file is only tested.
 
 **Checked on every run**
@@ -52,6 +61,7 @@ A made-up show of 30 parts and 5,000 bars (`python3 test/show.py 30 5000`) is 4.
 - A packed file has a CRC-32, and is refused if that's wrong.
 
 **Only tested**
+- Each command gives the same bytes, or the same message, as the plain version of the program in src/plain.
 - Packing succeeds, and scores in the standard layout come back byte for byte.
 - An extracted part is the same as in the whole score.
 - A forged file with a good checksum is refused or gives a valid score, and doesn't crash the program.
