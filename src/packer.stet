@@ -10,6 +10,7 @@ import ./part_code
 import ./passage { Passage }
 import ./planner
 import ./printer { Printout }
+import ./proofreader { Proofreader }
 import ./report { Detail, Report }
 import ./unpacking
 
@@ -31,7 +32,7 @@ pub data Packed { file: List<u8>, list: List<u8> }
 
 pub fn pack(text: [u8]) -> Packed fails Mistake {
   // No file is returned unless it unpacks to the score that was given.
-  claim if succeeds { checked_list(result.file, text) returned some(_) }
+  claim if succeeds { was_printed_back(result.file, text) }
 
   file = unchecked_file(text)
   list = checked_list(file, text) else panic("the packed score doesn't unpack to the original")
@@ -105,33 +106,43 @@ fn unpack_with_totals(opened: Archive) -> (Music, List<u8>) fails Unreadable {
   (music, totals.join("").into_bytes())
 }
 
-// Returns the file's list, if it unpacks to the same words on the same lines. It compares texts,
-// and not parsed scores, so that it would also notice something that the parser dropped.
+// Returns the file's list, if it unpacks to the text.
 fn checked_list(file: [u8], text: [u8]) -> List<u8>? {
+  claim if result is not none { was_printed_back(file, text) }
+
   opened = archive.open(file) catch _ { return none }
   (music, list) = unpack_with_totals(opened) catch _ { return none }
-  body = text.strip_prefix(notation.byte_order_mark) else text
-  var matched: Size? = 0
-  Printout(opened, music, first_part: 0).each_page(page => {
-    if matched is some(at) {
-      matched = matching_size(body[at..], page).map(size => at + size)
-    }
-  })
-
-  if body[try matched..].trim().is_empty() { list } else { none }
+  if proofread(Printout(opened, music, first_part: 0), text).approves() { list } else { none }
 }
 
-// Returns how much of `text` it takes to match the page's lines, apart from their spacing.
-fn matching_size(text: [u8], page: [u8]) -> Size? {
-  if text.starts_with(page) { return page.size }
-
-  var rest = text
-  for line in page.split('\n') {
-    if line.is_empty() { continue }
-    (given, after) = rest.trim_start().cut('\n')
-    if given.trim_end() != line and given.words().list() != line.words().list() { return none }
-    rest = after else []
+// The file has been opened, unpacked and printed, and what was printed is the same score as `text`.
+spec fn was_printed_back(file: [u8], text: [u8]) -> Bool {
+  any archive.open(bytes) returned opened {
+    bytes == file and any unpack_with_totals(unpacked) returned both {
+      unpacked == opened
+        and any Printout.new(frame, music, first_part) returned printout {
+          (frame, music, first_part) == (opened, both.0, 0) and was_proofread(printout, text)
+        }
+    }
   }
+}
 
-  text.size - rest.size
+spec fn was_proofread(printout: Printout, text: [u8]) -> Bool {
+  any proofread(pages, _) returned reader {
+    identical(pages, printout) and proofreader.is_same_score(reader.printed, text)
+  }
+}
+
+fn proofread(printout: Printout, text: [u8]) -> Proofreader {
+  from text
+  claim result.original == text
+
+  var reader = Proofreader(text)
+  printout.each_page(page => {
+    invariant reader.original == text
+
+    reader.compare(page)
+  })
+
+  reader
 }

@@ -33,6 +33,14 @@ test "pack's own check notices any other change" {
   expect not restores(file[1..], "part A\nF#4~:4[f] r:4\n")
 }
 
+test "pack's own check notices a change of spacing in a heading, a name or a marking" {
+  text = "# a b\npart c d\nr:4[e f] r:4\n"
+  file = packed(text)
+  for words in ["a b", "c d", "e f"] {
+    expect not restores(file, text.replace(words, words.replace(" ", "  ")))
+  }
+}
+
 fn planned(score: Music, part: Size) -> List<Passage> {
   owners = score.layout.parts()
   prices = Prices(score, owners)
