@@ -65,6 +65,13 @@ fn put_shape(edit out: List<u8>, tones: [Tone]) {
 
 // Checks the file and reads its frame, but doesn't unpack any part.
 pub fn open(file: [u8]) -> Archive fails Unreadable {
+  claim never panics
+
+  // A file is only opened if it ends with the checksum of all the rest.
+  claim if succeeds {
+    file.size > 4 and file.le32(file.size - 4) == crc.crc32(0, file[..file.size - 4])
+  }
+
   versioned = file.strip_prefix(signature) else fail :not_packed
   if versioned.size < 1 + checksum_size { fail :damaged }
   if versioned[0] != version { fail :unknown_version }

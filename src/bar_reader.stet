@@ -3,12 +3,21 @@ import ./bar_code { leap_order }
 import ./codes { Malformed, Reader, window_width }
 import ./kinds { Kind, Kinds }
 import ./notes { Offset }
-import ./score { Id, Vocabulary }
-import ./script { Correction, Leap, Pattern, event_count, max_pattern_size }
+import ./score { Counts, Id, Vocabulary }
+import ./script { Correction, Leap, Pattern, event_count, lead_up_to, max_pattern_size }
+import ./stops { too_large }
 
-// A change, and the width of its code. It leaves its event's bit in a pattern as
-// `bit & ~sets_shape | is_note`.
-data Change { id: Id = 0, width: u8 = 0, sets_shape: u8 = 0, is_note: u8 = 0 }
+// A change, and the width of its code.
+data Change { id: Id = 0, width: u16 = 0, sets_shape: Bit = 0, is_note: Bit = 0 }
+
+type Bit = u8 where it <= 1
+
+inline fn Change.applied(self, pattern: Pattern, event: Int) -> Pattern {
+  proved require 0 <= event < event_count(pattern)
+  claim event_count(result) == event_count(pattern)
+
+  (pattern & ~(u32(@sets_shape) <<% event)) | (u32(@is_note) <<% event)
+}
 
 const short_width = 11
 
@@ -18,30 +27,43 @@ type ShortChanges = Box<[Change; 1 << short_width]>
 
 pub type Changes {
   is_rest: List<Bool>,  // for each shape
-  length_count: Size,
-  marks_count: Size,
+  pub readonly counts: Counts,
   pub readonly numbered: Kinds = Kinds(),
   written: ShortChanges = Box.of([Change {}; 1 << short_width]),
   corrections: ShortChanges = Box.of([Change {}; 1 << short_width]),
 }
+  claim @is_rest.size == @counts.shapes
+  claim every change in @numbered.all { script.is_allowed(change, @counts) }
+  claim every change in @corrections { change.width == 0 or 0 < change.id < @numbered.all.size }
+  claim every change in @written {
+    change.width == 0 or (0 < change.id < @numbered.all.size and @counts.has_any())
+  }
+  claim every method { @extends(old self) }
+
+pub spec fn Changes.extends(self, earlier: Changes) -> Bool {
+  @counts == earlier.counts and @numbered.all.size >= earlier.numbered.all.size
+}
 
 pub fn Changes.new(vocabulary: Vocabulary) -> Changes {
-  Changes {
-    is_rest: vocabulary.shapes.map(tones => tones.is_empty()),
-    length_count: vocabulary.lengths.size,
-    marks_count: vocabulary.marks.size,
-  }
+  claim never panics
+
+  Changes { is_rest: vocabulary.shapes.map(tones => tones.is_empty()), counts: vocabulary.counts() }
 }
 
 // Returns the change that comes next. If its code is short, it also goes in the table.
 fn Changes.read(edit self, take reader: Reader, is_written: Bool) -> Change fails Malformed {
+  claim never panics except [too_large]
+  claim if succeeds {
+    0 < result.id < @numbered.all.size and (@counts.has_any() or not is_written)
+  }
+
   (start, bits) = (reader.position, Int(reader.peek() >> (64 - short_width)))
-  shape = read_id(edit reader, @is_rest.size, is_written)
-  length = read_id(edit reader, @length_count, is_written)
-  marks = read_id(edit reader, @marks_count, is_written)
+  shape = read_id(edit reader, @counts.shapes, is_written)
+  length = read_id(edit reader, @counts.lengths, is_written)
+  marks = read_id(edit reader, @counts.marks, is_written)
   change = Change {
     id: @numbered.id(Kind { shape, length, marks }),
-    width: u8(reader.position - start),
+    width: u16(reader.position - start),
     sets_shape: u8(shape > 0),
     is_note: u8(shape > 0 and not @is_rest[shape - 1]),
   }
@@ -49,6 +71,7 @@ fn Changes.read(edit self, take reader: Reader, is_written: Bool) -> Change fail
   edit table = if is_written { @written } else { @corrections }
   if change.width <= short_width and table[bits].width == 0 {
     spare = short_width - Int(change.width)
+    prove ((bits >> spare) + 1) * (1 << spare) <= 1 << short_width by { cases spare }
     table.chunk(bits >> spare, 1 << spare).fill(change)
   }
 
@@ -57,10 +80,21 @@ fn Changes.read(edit self, take reader: Reader, is_written: Bool) -> Change fail
 
 // Returns 1 more than the id, or 0 if a correction leaves it out.
 inline fn read_id(edit reader: Reader, id_count: Size, is_written: Bool) -> Id fails Malformed {
+  claim never panics except [too_large]
+  claim old reader.position <= reader.position <= old reader.position + 110
+  claim if succeeds { Int(is_written) <= result <= id_count }
+
   if not (is_written or reader.flag()) { return 0 }
   id = reader.number()
   if id >= id_count { fail Malformed {} }
-  Id(id + 1)
+  Id.of(id + 1) else too_large()
+}
+
+// `later` is `earlier` with `count` more of these changes.
+pub spec fn Changes.has_added(self, earlier: [Id], later: [Id], count: Int) -> Bool {
+  earlier.is_prefix_of(later)
+    and later.size == earlier.size + count
+    and every i in earlier.size..later.size { 0 < later[i] < @numbered.all.size }
 }
 
 // Reads all but the pitches of events that are written out.
@@ -71,15 +105,22 @@ pub inline fn Changes.read_written(
   edit written: List<Id>,
 ) -> Pattern fails Malformed {
   require 1 <= count <= max_pattern_size
+  claim never panics except [too_large]
+  claim if succeeds { event_count(result) == count and @counts.has_any() }
+  claim if succeeds { @has_added(old written, written, count) }
 
   var pattern = u32(1) << count, event = 0, window = reader.peek()
-  var window_end = reader.position + (window_width - short_width)
+  var window_start = reader.position
   loop {
+    invariant 0 <= event < count and pattern >> count == 1
+    invariant @extends(old self)
+    invariant @has_added(old written, written, event)
+
     var change = @written[Int(window >> (64 - short_width))]
-    if change.width == 0 or reader.position > window_end {
+    if change.width == 0 or reader.position - window_start > window_width - short_width {
       change = @read(reader, is_written: true)
       reader.skip(change.width)
-      (window, window_end) = (reader.peek(), reader.position + (window_width - short_width))
+      (window, window_start) = (reader.peek(), reader.position)
     } else {
       reader.skip(change.width)
       window = window <<% (change.width % 64)
@@ -92,6 +133,21 @@ pub inline fn Changes.read_written(
   }
 }
 
+// `later` is `earlier` with more corrections, to events of `bar` that come before `end`.
+pub spec fn Changes.has_corrected(
+  self,
+  earlier: [Correction],
+  later: [Correction],
+  bar: Int,
+  end: Int,
+) -> Bool {
+  earlier.is_prefix_of(later)
+    and lead_up_to(later, bar, end)
+    and every i in earlier.size..later.size {
+      later[i].bar == bar and later[i].event >= 0 and 0 < later[i].change < @numbered.all.size
+    }
+}
+
 // Reads the corrections to events of `bar`, from `first_event` on. `usual` is the
 // passage's offset, or none if it only borrows the rhythm.
 pub inline fn Changes.read_corrections(
@@ -100,12 +156,24 @@ pub inline fn Changes.read_corrections(
   model: Pattern,
   usual: Offset?,
   bar: Int,
-  first_event: Int,
+  first_event: Size,
   edit corrections: List<Correction>,
 ) -> Pattern fails Malformed {
+  proved require 1 <= event_count(model) <= max_pattern_size
+  proved require lead_up_to(corrections, bar, first_event)
+  claim never panics except [too_large]
+  claim if succeeds { event_count(result) == event_count(model) }
+  claim if succeeds {
+    @has_corrected(old corrections, corrections, bar, first_event + event_count(model))
+  }
+
   count = event_count(model)
   var pattern = model, next = 0
   loop {
+    invariant 0 <= next <= count and event_count(pattern) == count
+    invariant @extends(old self)
+    invariant @has_corrected(old corrections, corrections, bar, first_event + next)
+
     window = reader.peek()
     unchanged = window.leading_zeros()
     event = next + unchanged
@@ -118,7 +186,7 @@ pub inline fn Changes.read_corrections(
     var offset: Offset = 0
     if usual is some(added) and reader.flag() { offset = notes.offset(reader.interval()) -% added }
     corrections.push(Correction { bar, event: first_event + event, change: change.id, offset })
-    pattern = (pattern & ~(u32(change.sets_shape) <<% event)) | (u32(change.is_note) <<% event)
+    pattern = change.applied(pattern, event)
     next = event + 1
   }
 
@@ -147,6 +215,9 @@ const group_size = 8
 // only finds out afterward if they didn't fit.
 pub inline fn read_pitches(edit reader: Reader, count: Size, edit leaps: List<Leap>, at: Size)
     fails Malformed {
+  claim never panics except [too_large]
+  claim if succeeds { at + count < leaps.size }
+
   if 1 <= count <= group_size and at + group_size < leaps.size {
     edit group = leaps[at..at + group_size]
     var window = reader.peek(), last: Leap = 0
@@ -161,14 +232,16 @@ pub inline fn read_pitches(edit reader: Reader, count: Size, edit leaps: List<Le
     if width <= window_width { return reader.skip(width) }
   }
 
-  reader.skip(read_any_pitches(reader, count, edit leaps, at))
+  reader.seek(read_any_pitches(reader, count, edit leaps, at))
 }
 
-// Returns how many bits they took.
-simd fn read_any_pitches(take reader: Reader, count: Size, edit leaps: List<Leap>, at: Size) -> Size
+// Returns the position after them.
+simd fn read_any_pitches(take reader: Reader, count: Size, edit leaps: List<Leap>, at: Size) -> u64
     fails Malformed {
-  if at + count + group_size >= leaps.size { leaps.grow_by(count + 512, 0) }
-  start = reader.position
+  claim never panics except [too_large]
+  claim at + count < leaps.size
+
+  if at + count + group_size >= leaps.size { leaps.grow_to(at + count + 512, 0) }
   for position in at..at + count {
     var leap = short_leaps[Int(reader.peek() >> (64 - short_leap_width))]
     if leap % 64 <= short_leap_width {
@@ -180,5 +253,5 @@ simd fn read_any_pitches(take reader: Reader, count: Size, edit leaps: List<Leap
     leaps[position] = leap
   }
 
-  Size(reader.position - start)
+  reader.position
 }

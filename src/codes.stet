@@ -3,6 +3,7 @@
 // Everything is written to a Sink, which either keeps the bits or only counts them. So the size
 // that the planner compares is worked out by the very code that later writes the file.
 import ./pitch { Distance, Interval }
+import ./stops { too_large }
 
 // The bits don't describe a score.
 pub data Malformed {}
@@ -99,11 +100,17 @@ pub inline fn Reader.peek(self) -> u64 {
   word <<% Int(@position & 7)
 }
 
-fn last_word(bytes: [u8], at: Size) -> u64 {
+fn last_word(bytes: [u8], at: Int) -> u64 {
+  require at >= 0
+
   if at < bytes.size { bytes[at..].load_le64_padded().swap_bytes() } else { 0 }
 }
 
-pub inline fn Reader.skip(edit self, width: Size) { @position += u64(width) }
+pub inline fn Reader.skip(edit self, width: Size) {
+  @position = @position.checked_add(u64(width)) else too_large()
+}
+
+pub inline fn Reader.seek(edit self, position: u64) { @position = position }
 
 pub inline fn Reader.unsigned(edit self, width: Width) -> Size {
   value = Size(@peek() >> 8 >> (56 - width))
@@ -114,6 +121,10 @@ pub inline fn Reader.unsigned(edit self, width: Width) -> Size {
 pub inline fn Reader.flag(edit self) -> Bool { @unsigned(1) == 1 }
 
 pub inline fn Reader.number(edit self, order: Order = 0) -> Number fails Malformed {
+  claim never panics except [too_large]
+  claim @position >= old @position
+  claim @position <= old @position + 109
+
   window = @peek()
   zeros = window.leading_zeros()
   width = zeros + order + 1
@@ -149,16 +160,23 @@ pub fn short_codes<T: Copy + Owned>(
 
 const short_interval_width = 11
 
-const short_intervals = short_codes(short_interval_width, (i16(0), i16(0)), (edit reader) => {
+type ShortDistance = i16 where -1000 <= it <= 1000
+
+data ShortInterval { steps: ShortDistance = 0, semitones: ShortDistance = 0 }
+
+const short_intervals = short_codes(short_interval_width, ShortInterval {}, (edit reader) => {
   interval = reader.any_interval()
-  (i16(interval.steps), i16(interval.semitones))
+  ShortInterval { steps: i16(interval.steps), semitones: i16(interval.semitones) }
 })
 
 pub inline fn Reader.interval(edit self) -> Interval fails Malformed {
-  (width, (steps, semitones)) = short_intervals[Int(@peek() >> (64 - short_interval_width))]
+  claim never panics except [too_large]
+  claim @position >= old @position
+
+  (width, short) = short_intervals[Int(@peek() >> (64 - short_interval_width))]
   if width == 0 { return @any_interval() }
   @skip(width)
-  Interval { steps, semitones }
+  Interval { steps: short.steps, semitones: short.semitones }
 }
 
 inline fn Reader.any_interval(edit self) -> Interval fails Malformed {

@@ -1,6 +1,7 @@
 // Numbers the kinds of event that a score has, so that one number stands for all but an event's
 // pitch.
 import ./score { Id }
+import ./stops { too_large }
 
 pub data Kind { shape: Id, length: Id, marks: Id }
 
@@ -12,15 +13,25 @@ pub type Kinds {
   pub readonly all: List<Kind> = [Kind { shape: 0, length: 0, marks: 0 }],
   slots: List<Id> = List.filled(256, free),
 }
+  claim @all.size > 0 and @slots.size > 0
+  claim every id in @slots { id < @all.size }
 
-pub fn Kinds.new() -> Kinds { Kinds {} }
+pub fn Kinds.new() -> Kinds {
+  claim result.all == [Kind { shape: 0, length: 0, marks: 0 }]
+
+  Kinds {}
+}
 
 // Returns the kind's position in `all`, and adds it if it's new.
 pub fn Kinds.id(edit self, kind: Kind) -> Id {
+  claim never panics except [too_large]
+  claim 0 < result < @all.size and @all[result] == kind
+  claim @all == old @all or (@all == old @all + [kind] and result == old @all.size)
+
   slot = @slot_for(kind)
   if @slots[slot] != free { return @slots[slot] }
 
-  id = Id(@all.size)
+  id = Id.of(@all.size) else too_large()
   @all.push(kind)
   @slots[slot] = id
   if 2 * @all.size > @slots.size {
@@ -32,6 +43,8 @@ pub fn Kinds.id(edit self, kind: Kind) -> Id {
 }
 
 inline fn Kinds.slot_for(self, kind: Kind) -> Size {
+  claim result < @slots.size and (@slots[result] == free or @all[@slots[result]] == kind)
+
   hash = u64(kind.shape) *% 0x9e37_79b9_7f4a_7c15
     +% u64(kind.length) *% 0xc2b2_ae3d_27d4_eb4f
     +% u64(kind.marks) *% 0x6a09_e667_f3bc_c909

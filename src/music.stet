@@ -3,9 +3,23 @@ import ./kinds { Kind }
 import ./notes { Note, Offset }
 import ./pitch
 import ./score { Id, Tone }
+import ./stops { too_large }
 
 // Where a part is. Its bars follow an empty one at `head`.
-pub data Stave { head: Size, bar_count: Size }
+pub data Stave { head: Size, bar_count: Size } where head + bar_count < max_items
+
+// No list can be longer.
+pub const max_items = 1 << 48
+
+// Each stave begins where the one above it ends, so no two overlap.
+pub spec fn are_in_order(staves: [Stave]) -> Bool {
+  (every part, stave in staves {
+    stave.head == if part == 0 { 0 } else { staves[part - 1].end() }
+  })
+    and every lower in 0..staves.size {
+      every higher in 0..lower { staves[higher].end() <= staves[lower].head }
+    }
+}
 
 // `ends` has the position after each bar's last event.
 pub data Layout { staves: List<Stave>, ends: List<Size> }
@@ -33,8 +47,14 @@ pub data Music { layout: Layout, events: Events, kinds: List<Kind> }
 pub inline fn Stave.end(self) -> Int { @head + 1 + @bar_count }
 
 pub fn staves_for(bar_counts: [Size]) -> List<Stave> {
+  claim never panics except [too_large]
+  claim are_in_order(result) and result.size == bar_counts.size
+
   var staves = List<Stave>(), head: Size = 0
-  for bar_count in bar_counts {
+  for part, bar_count in bar_counts {
+    invariant are_in_order(staves) and staves.size == part and head == total_bars(staves)
+
+    if head + bar_count >= max_items { too_large() }
     staves.push(Stave { head, bar_count })
     head += 1 + bar_count
   }
@@ -46,7 +66,7 @@ pub fn staves_for(bar_counts: [Size]) -> List<Stave> {
 // large share of the time, so this suits the allocator: a list of many megabytes comes as zeros
 // that take no memory until they're used, and one of a megabyte gets huge pages, which pay from a
 // third of that.
-pub fn room_for<T: Copy + Owned>(count: Size, zero: T, item_size: Size) -> List<T> {
+pub fn room_for<T: Copy + Owned>(count: Size, zero: T, item_size: u8) -> List<T> {
   if count * item_size > 4_000_000 { return List.filled(count, zero) }
 
   var list = List<T>()

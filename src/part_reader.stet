@@ -2,53 +2,20 @@
 //
 // Each bar's bits depend on the bar that it follows, so this can't be spread over cores. It does as
 // little as it can, and only looks back at four bytes for each bar, which mostly stay in the cache.
-import masks
 import ./bar_code { count_order }
-import ./bar_reader { Changes }
-import ./codes { Malformed, Reader, window_width }
+import ./bar_reader
+import ./codes { Malformed, Reader }
 import ./music { Stave }
 import ./notes { Offset }
+import ./outline {
+  Outline, block_size, copy_bars, kept_bars_keep_their_sizes, long_bar_sizes, resting_bars, size_of,
+}
 import ./part_code { distance_order, leader_width, shift_order }
 import ./passage { Borrowing, Passage, Place, Reference }
-import ./score { Vocabulary }
-import ./script { Entry, Pattern, Script, Step, event_count, has_notes, long, max_pattern_size }
-
-// Patterns are copied in whole blocks, so their list has this many to spare at its end.
-const block_size = 16
+import ./script { Bar, Entry, Pattern, Script, Step, has_notes, long, steps_make, written_count }
+import ./stops { too_large }
 
 const restart_bits = 4096
-
-// What the readers of a score's parts share.
-pub type Outline {
-  pub readonly staves: List<Stave>,
-  is_read: List<Bool>,
-  patterns: List<Pattern>,  // For a long bar, it's `long` plus a position in the next list.
-  long_patterns: List<Pattern> = [],  // There's a 0 after each bar's.
-  changes: Changes,
-  changes_sent: Size = 0,
-}
-
-pub fn Outline.new(vocabulary: Vocabulary, staves: [Stave]) -> Outline {
-  Outline {
-    staves: copy staves,
-    is_read: List.filled(staves.size, false),
-    patterns: music.room_for(music.total_bars(staves) + block_size, u32(0), item_size: 4),
-    changes: Changes(vocabulary),
-  }
-}
-
-fn Outline.long_bar(self, pattern: Pattern) -> [Pattern] {
-  rest = @long_patterns[pattern - long..]
-  rest[..rest.find(0) else panic("a long bar has no end")]
-}
-
-inline fn Outline.playing_bars(self, start: Int, end: Int) -> Size {
-  @patterns[start..end].count(pattern => if pattern < long {
-    has_notes(pattern)
-  } else {
-    @long_bar(pattern).any(has_notes)
-  })
-}
 
 // It can pause while a part that it follows is read.
 pub type PartReader {
@@ -59,7 +26,45 @@ pub type PartReader {
   position: u64 = 0,  // in its bits
   bar: Size,          // the position of the next bar in the layout
   script: Script = Script {},
-  leap_count: Size = 0,
+}
+
+// It's between passages, and the outline still has the bars that it has read.
+pub spec fn PartReader.can_resume(self, outline: Outline) -> Bool {
+  @has_stave(outline)
+    and @first_bar <= @bar <= @end
+    and (@bar == @first_bar or (@has_read(outline, @bar) and @has_steps()))
+}
+
+spec fn PartReader.has_stave(self, outline: Outline) -> Bool {
+  @part < outline.staves.size
+    and @first_bar == outline.staves[@part].head + 1
+    and @end == outline.staves[@part].end()
+}
+
+spec fn PartReader.has_steps(self) -> Bool { steps_make(@script.steps, @script.head, @script.bars) }
+
+// The script and the outline both have the part's bars up to this one.
+spec fn PartReader.has_read(self, outline: Outline, bar: Int) -> Bool {
+  @script.head + 1 == @first_bar
+    and @script.next_bar() == bar
+    and bar <= @end
+    and @end + block_size <= outline.patterns.size
+    and @script.fills_its_bars(outline.changes.counts, outline.changes.numbered.all.size)
+    and every at in @first_bar..bar { outline.bar_size(at) == @script.bars[at - @first_bar].size }
+}
+
+// `later` is `earlier` with more bars of one kind.
+spec fn adds_bars(earlier: [Bar], later: [Bar], is_written: Bool) -> Bool {
+  earlier.is_prefix_of(later)
+    and every at in earlier.size..later.size { later[at].is_written == is_written }
+}
+
+// Each bar from `model` up to `limit` is there by the time that it's copied: they begin earlier in
+// this part, or they're all in a higher part that has been read to its end.
+spec fn PartReader.may_copy(self, outline: Outline, model: Int, limit: Int) -> Bool {
+  0 < model < @bar
+    and model < limit <= model + @end - @bar
+    and (model >= @first_bar or (limit < @first_bar and outline.has_bars(model, limit)))
 }
 
 pub fn PartReader.new(part: Size, stave: Stave, keeps_entries: Bool) -> PartReader {
@@ -80,46 +85,87 @@ pub simd fn PartReader.resume(
   edit outline: Outline,
   edit script: Script,
 ) -> Size? fails Malformed {
-  // It only waits for a higher part, so two parts can't wait for each other.
-  claim if succeeds and result is some(leader) { leader < old @part }
+  proved require outline.is_sound() and @can_resume(outline) and not outline.is_read[@part]
+  claim never panics except [too_large]
+  claim @part == old @part
 
-  if @position == 0 {
+  // It only waits for a higher part, so two parts can't wait for each other.
+  claim if succeeds and result is some(leader) {
+    leader < @part
+      and @can_resume(outline)
+      and outline.is_read == old outline.is_read
+      and not outline.is_read[leader]
+  }
+
+  claim if succeeds and result is none {
+    script.is_playable() and outline.is_read == (old outline.is_read).with_item_at(@part, true)
+  }
+
+  // It changes no other part's bars, so one that has paused finds them as it left them.
+  spec stave = (old outline.staves)[old @part]
+  claim if succeeds {
+    outline.is_sound() and outline.keeps(old outline, stave.head + 1, stave.end())
+  }
+
+  if @bar == @first_bar {
     swap(edit @script, edit script)  // This is only so that its memory is reused.
-    @script.clear()
+    @begin(edit outline)
+  }
+
+  leader = @read_passages(bits, edit outline)
+  if leader is none {
+    Reader(bits, @position).expect_end()
+    @finish(edit outline)
+    swap(edit @script, edit script)
+  } else if @position < restart_bits {
+    // Near the start, it's quicker to begin again than to hold on to a script's memory.
+    swap(edit @script, edit script)
+    (@position, @bar) = (0, @first_bar)
+  }
+
+  leader
+}
+
+fn PartReader.begin(edit self, edit outline: Outline) {
+  proved require outline.is_sound() and @has_stave(outline) and not outline.is_read[@part]
+  claim never panics
+  claim @has_read(outline, @first_bar) and @has_steps()
+  claim outline.is_sound() and outline.keeps(old outline, @first_bar, @end)
+
+  @script.begin(@part, @first_bar - 1)
+  outline.patterns.grow_to(@end + block_size, 0)
+  proof stays_sound(old outline, outline, @part)
+}
+
+// Reads up to the end of the part, or else returns a leader that hasn't been read.
+inline fn PartReader.read_passages(edit self, bits: [u8], edit outline: Outline) -> Size?
+    fails Malformed {
+  proved require outline.is_sound() and @has_stave(outline) and not outline.is_read[@part]
+  proved require @has_read(outline, @bar) and @has_steps()
+  claim never panics except [too_large]
+  claim if succeeds { @has_read(outline, @bar) and @has_steps() }
+  claim if succeeds {
+    outline.is_sound() and outline.keeps(old outline, @first_bar, @end)
+  }
+
+  claim if succeeds {
+    if result is some(leader) {
+      leader < @part and not outline.is_read[leader]
+    } else {
+      @bar == @end
+    }
   }
 
   while @bar < @end {
+    invariant @has_read(outline, @bar) and @has_steps()
+    invariant outline.is_sound() and outline.keeps(old outline, @first_bar, @end)
+
     var reader = Reader(bits, @position)
     start = @bar
     reference = read_reference(edit reader, @part)
-    if reference is some(to) and not outline.is_read[to.part] and to.part < @part {
-      // Near the start, it's quicker to begin again than to hold on to a script's memory.
-      if @position < restart_bits {
-        swap(edit @script, edit script)
-        (@position, @bar, @leap_count) = (0, @first_bar, 0)
-      }
-
-      return to.part
-    }
-
-    if start == @first_bar { outline.patterns.grow_to(@end + block_size, 0) }
-    if reference is some(to) {
-      // If the first bar may follow its model, so may the rest, until either part runs out.
-      target = to.target(Place { part: @part, bar: start - @first_bar }) else fail Malformed {}
-      leader = outline.staves[target.part]
-      model = leader.head + 1 + target.bar
-      limit = min(leader.end(), model + @end - start)
-      if model >= limit { fail Malformed {} }
-      match to.borrowing {
-        :notes(interval) =>
-          @read_doubling(reader, edit outline, model, limit, notes.offset(interval))
-        :rhythm => @read_shared_rhythm(reader, edit outline, model, limit)
-      }
-    } else {
-      @read_written(reader, edit outline)
-    }
-
-    if @bar == start { fail Malformed {} }
+    if reference is some(to) and to.part < @part and not outline.is_read[to.part] { return to.part }
+    @read_passage(reader, edit outline, reference)
+    proof stays_sound(old outline, outline, @part)
     if @keeps_entries {
       @script.entries.push(Entry {
         passage: Passage { start: start - @first_bar, end: @bar - @first_bar, reference },
@@ -128,29 +174,144 @@ pub simd fn PartReader.resume(
     }
   }
 
-  Reader(bits, @position).expect_end()
-  @finish(edit outline)
-  swap(edit @script, edit script)
   none
 }
 
-fn PartReader.finish(edit self, edit outline: Outline) {
-  outline.is_read[@part] = true
-  (@script.part, @script.head) = (@part, @first_bar - 1)
-  if @end > @first_bar { @script.patterns.extend(outline.patterns[@first_bar..@end]) }
-  if not outline.long_patterns.is_empty() {
-    for pattern in @script.patterns {
-      if pattern >= long {
-        @script.long_bar_sizes.push(outline.long_bar(pattern).sum(event_count))
-      }
-    }
+// Reading another part doesn't disturb one that has paused.
+pub proof fn can_still_resume(paused: PartReader, earlier: Outline, later: Outline, part: Size) {
+  require earlier.is_sound(), paused.can_resume(earlier), part < paused.part
+  require later.keeps(earlier, earlier.staves[part].head + 1, earlier.staves[part].end())
+  claim paused.can_resume(later)
+
+  kept_bars_keep_their_sizes(
+    earlier,
+    later,
+    earlier.staves[part].head + 1,
+    earlier.staves[part].end(),
+  )
+}
+
+proof fn stays_sound(earlier: Outline, later: Outline, part: Size) {
+  require earlier.is_sound(), part < earlier.staves.size, not earlier.is_read[part]
+  require later.keeps(earlier, earlier.staves[part].head + 1, earlier.staves[part].end())
+  require later.is_read == earlier.is_read, later.changes_sent == earlier.changes_sent
+  claim later.is_sound()
+
+  kept_bars_keep_their_sizes(
+    earlier,
+    later,
+    earlier.staves[part].head + 1,
+    earlier.staves[part].end(),
+  )
+}
+
+// Reads the rest of a passage, after its reference.
+inline fn PartReader.read_passage(
+  edit self,
+  reader: Reader,
+  edit outline: Outline,
+  reference: Reference?,
+) fails Malformed {
+  proved require outline.is_sound()
+    and @has_stave(outline)
+    and @has_read(outline, @bar)
+    and @has_steps()
+  proved require if reference is some(to) and to.part < @part { outline.is_read[to.part] }
+  claim never panics except [too_large]
+  claim if succeeds {
+    @bar > old @bar and @has_read(outline, @bar) and @has_steps()
   }
 
-  @script.new_changes.extend(outline.changes.numbered.all[outline.changes_sent..])
-  outline.changes_sent = outline.changes.numbered.all.size
+  claim if succeeds { outline.keeps(old outline, @first_bar, @end) }
+
+  (start, first_leap) = (@bar, @script.leap_count)
+  var model = @first_bar, offset: Offset = 0
+  if reference is some(to) {
+    (first_model, limit) = @models(outline, to)
+    model = first_model
+    if to.borrowing is :notes(interval) {
+      offset = notes.offset(interval)
+      @read_doubling(reader, edit outline, model, limit, offset)
+    } else {
+      @read_shared_rhythm(reader, edit outline, model, limit)
+    }
+  } else {
+    @read_written(reader, edit outline)
+  }
+
+  if @bar == start { fail Malformed {} }
+  step = Step {
+    model,
+    end: @bar,
+    offset,
+    is_written: reference is none,
+    has_leaps: @script.leap_count > first_leap,
+  }
+
+  proof one_more_step(@script.steps, step, @script.head, old @script.bars, @script.bars)
+  @script.steps.push(step)
+}
+
+proof fn one_more_step(steps: [Step], step: Step, head: Int, earlier: [Bar], later: [Bar]) {
+  require steps_make(steps, head, earlier), earlier.is_prefix_of(later)
+  require step.end == head + 1 + later.size, step.makes(head + 1 + earlier.size, head, later)
+  claim steps_make(steps + [step], head, later)
+}
+
+// Returns the first bar that a passage follows, and the limit of those that it may.
+inline fn PartReader.models(self, outline: Outline, to: Reference) -> (Size, Size) fails Malformed {
+  proved require outline.is_sound() and @has_stave(outline) and @first_bar <= @bar <= @end
+  proved require if to.part < @part { outline.is_read[to.part] }
+  claim never panics
+  claim if succeeds { @may_copy(outline, result.0, result.1) }
+
+  // They're the bars that the reference names.
+  claim if succeeds {
+    to.part <= @part
+      and result.0 == outline.staves[to.part].head + 1 + @bar - @first_bar + to.shift
+      and outline.staves[to.part].head < result.0
+      and result.1 <= outline.staves[to.part].end()
+  }
+
+  // If the first bar may follow its model, so may the rest, until either part runs out.
+  target = to.target(Place { part: @part, bar: @bar - @first_bar }) else fail Malformed {}
+  leader = outline.staves[target.part]
+  model = leader.head + 1 + target.bar
+  limit = min(leader.end(), model + @end - @bar)
+  if model >= limit { fail Malformed {} }
+  (model, limit)
+}
+
+fn PartReader.finish(edit self, edit outline: Outline) {
+  proved require outline.is_sound()
+    and @has_stave(outline)
+    and @has_read(outline, @end)
+    and @has_steps()
+  claim never panics
+  claim @script.is_playable() and outline.is_read == (old outline.is_read).with_item_at(@part, true)
+  claim outline.is_sound()
+
+  prove outline.has_bars(@first_bar, @end)
+  @script.patterns.clear()
+  @script.patterns.extend(outline.patterns[@first_bar..@end])
+  prove every k, pattern in @script.patterns {
+    outline.bar_size(@first_bar + k) == size_of(pattern, outline.long_bars)
+  }
+
+  @script.long_bar_sizes = long_bar_sizes(@script.patterns, outline.long_bars)
+
+  changes = outline.changes.numbered.all
+  @script.new_changes = copy changes[outline.changes_sent..]
+  (@script.change_count, @script.counts) = (changes.size, outline.changes.counts)
+  outline.changes_sent = changes.size
+  outline.is_read[@part] = true
+  proof kept_bars_keep_their_sizes(old outline, outline, 0, 0)
 }
 
 inline fn read_reference(edit reader: Reader, part: Size) -> Reference? fails Malformed {
+  proved require part < music.max_items
+  claim never panics except [too_large]
+
   window = reader.peek()
   if window >> 63 == 0 {
     reader.skip(1)
@@ -174,32 +335,39 @@ inline fn read_reference(edit reader: Reader, part: Size) -> Reference? fails Ma
   Reference { part: leader, shift, borrowing }
 }
 
-// This and the next two each read the rest of a passage, after its reference.
+// This and the next two each read a passage's bars.
 simd fn PartReader.read_written(edit self, take reader: Reader, edit outline: Outline)
     fails Malformed {
-  while reader.flag() {
-    if @bar >= @end { fail Malformed {} }
-    count = 1 + reader.number(count_order)
-    if count <= max_pattern_size {
-      pattern = outline.changes.read_written(edit reader, count, edit @script.written)
-      outline.patterns[@bar] = pattern
-      @read_pitches(edit reader, pattern)
-    } else {
-      reader.skip(@read_long_written(reader, edit outline, count))
-    }
+  proved require @has_read(outline, @bar)
+  claim never panics except [too_large]
+  claim if succeeds {
+    @has_advanced(old @script.bars, old outline, outline, @bar, is_written: true)
+  }
 
+  while reader.flag() {
+    invariant @has_advanced(old @script.bars, old outline, outline, @bar, is_written: true)
+
+    if @bar >= @end { fail Malformed {} }
+    @read_written_bar(edit reader, edit outline)
     @bar += 1
   }
 
   if reader.flag() { fail Malformed {} }  // There's nothing to correct.
   @position = reader.position
-  @script.steps.push(Step {
-    model: @first_bar,
-    end: @bar,
-    offset: 0,
-    is_written: true,
-    has_leaps: true,
-  })
+}
+
+// It has read on as far as `bar`, since it had these bars and the outline was `earlier`.
+spec fn PartReader.has_advanced(
+  self,
+  bars: [Bar],
+  earlier: Outline,
+  outline: Outline,
+  bar: Int,
+  is_written: Bool,
+) -> Bool {
+  @has_read(outline, bar)
+    and adds_bars(bars, @script.bars, is_written)
+    and outline.keeps(earlier, @first_bar, @end)
 }
 
 // It may follow the bars from `first_model` up to `limit`.
@@ -211,13 +379,31 @@ simd fn PartReader.read_doubling(
   limit: Size,
   offset: Offset,
 ) fails Malformed {
+  proved require @has_read(outline, @bar) and @may_copy(outline, first_model, limit)
+  claim never panics except [too_large]
+  claim if succeeds {
+    @has_advanced(old @script.bars, old outline, outline, @bar, is_written: false)
+  }
+
+  claim if succeeds { @bar - old @bar <= limit - first_model }
+
   distance = @bar - first_model
   var model = first_model
   loop {
+    invariant first_model <= model <= limit
+    invariant @has_advanced(
+      old @script.bars,
+      old outline,
+      outline,
+      model + distance,
+      is_written: false,
+    )
+
     window = reader.peek()
     count = uncorrected_bars(window)
     if model + count > limit { fail Malformed {} }
-    copy_bars(edit outline.patterns[..@end], model, distance, count)
+    proof kept_bars_keep_their_sizes(old outline, outline, @first_bar, @end)
+    @borrow_bars(edit outline, model, model + distance, count)
     model += count
     marker = (window <<% count) >> 62
     reader.skip(count)
@@ -226,34 +412,19 @@ simd fn PartReader.read_doubling(
     if marker == 0 { break }
 
     if model >= limit { fail Malformed {} }
-    borrowed = outline.patterns[model]
-    bar = model + distance
-    if borrowed < long {
-      outline.patterns[bar] = outline.changes.read_corrections(
-        edit reader,
-        borrowed,
-        offset,
-        bar,
-        0,
-        edit @script.corrections,
-      )
-    } else {
-      reader.skip(
-        @read_long_borrowed(reader, edit outline, borrowed, bar, offset, has_corrections: true)
-      )
-    }
-
+    proof kept_bars_keep_their_sizes(old outline, outline, @first_bar, @end)
+    _ = @read_borrowed_bar(
+      edit reader,
+      edit outline,
+      model,
+      model + distance,
+      offset,
+      has_corrections: true,
+    )
     model += 1
   }
 
   (@position, @bar) = (reader.position, model + distance)
-  @script.steps.push(Step {
-    model: first_model,
-    end: @bar,
-    offset,
-    is_written: false,
-    has_leaps: false,
-  })
 }
 
 simd fn PartReader.read_shared_rhythm(
@@ -263,146 +434,129 @@ simd fn PartReader.read_shared_rhythm(
   first_model: Size,
   limit: Size,
 ) fails Malformed {
-  (distance, first_leap) = (@bar - first_model, @leap_count)
+  proved require @has_read(outline, @bar) and @may_copy(outline, first_model, limit)
+  claim never panics except [too_large]
+  claim if succeeds {
+    @has_advanced(old @script.bars, old outline, outline, @bar, is_written: false)
+  }
+
+  claim if succeeds { @bar - old @bar <= limit - first_model }
+
+  distance = @bar - first_model
   var model = first_model
   loop {
+    invariant first_model <= model <= limit
+    invariant @has_advanced(
+      old @script.bars,
+      old outline,
+      outline,
+      model + distance,
+      is_written: false,
+    )
+
     window = reader.peek()
     if window >> 62 == 0 { break }
 
     if model >= limit { fail Malformed {} }
+    proof kept_bars_keep_their_sizes(old outline, outline, @first_bar, @end)
     (bar, has_corrections) = (model + distance, window >> 63 == 0)
-    var pattern = outline.patterns[model], count = 1
-    if pattern >= long {
+    borrowed = outline.patterns[model]
+    if has_corrections or has_notes(borrowed) or borrowed >= long {
       reader.skip(1 + Int(has_corrections))
-      reader.skip(@read_long_borrowed(reader, edit outline, pattern, bar, none, has_corrections))
-    } else if has_corrections or has_notes(pattern) {
-      reader.skip(1)
-      if has_corrections {
-        reader.skip(1)
-        pattern = outline.changes.read_corrections(
-          edit reader,
-          pattern,
-          none,
-          bar,
-          0,
-          edit @script.corrections,
-        )
-      }
-
-      outline.patterns[bar] = pattern
-      @read_pitches(edit reader, pattern)
+      pattern = @read_borrowed_bar(edit reader, edit outline, model, bar, none, has_corrections)
+      outline.read_pitches(edit reader, pattern, edit @script.leaps, edit @script.leap_count)
+      model += 1
     } else {
       count = min(uncorrected_bars(window), resting_bars(outline.patterns, model, distance))
       if model + count > limit { fail Malformed {} }
-      copy_bars(edit outline.patterns[..@end], model, distance, count)
+      @borrow_bars(edit outline, model, bar, count)
       reader.skip(count)
+      model += count
     }
-
-    model += count
   }
 
   reader.skip(2)
   (@position, @bar) = (reader.position, model + distance)
-  has_leaps = @leap_count > first_leap
-  @script.steps.push(Step {
-    model: first_model,
-    end: @bar,
-    offset: 0,
-    is_written: false,
-    has_leaps,
-  })
 }
 
-// Each 1 is a bar with no corrections. This and the next count no further than a block.
+// Each 1 is a bar with no corrections. It counts no further than a block.
 inline fn uncorrected_bars(window: u64) -> Size { min((~window).leading_zeros(), block_size) }
 
-// If the bars rest right up to the one that follows them, so will their copies.
-inline fn resting_bars(patterns: [Pattern], model: Size, distance: Int) -> Size {
-  block = patterns[model..model + block_size]
-  count = masks.bitmask_x16(k => has_notes(block[k]) | (block[k] >= long)).trailing_zeros()
-  if count >= distance { block_size } else { count }
-}
-
-// A part that repeats itself may overlap its model, and then the bars are copied in order.
-inline fn copy_bars(edit patterns: [Pattern], model: Size, distance: Int, count: Size) {
-  bar = model + distance
-  if count <= distance and bar + block_size <= patterns.size {
-    var block = [u32(0); block_size]
-    for k in 0..block_size { block[k] = patterns[model + k] }
-    for k in 0..block_size { patterns[bar + k] = block[k] }
-  } else {
-    copy_in_order(edit patterns[model..bar + count], distance)
-  }
-}
-
-fn copy_in_order(edit patterns: [Pattern], distance: Size) {
-  for bar in distance..patterns.size { patterns[bar] = patterns[bar - distance] }
-}
-
-inline fn PartReader.read_pitches(edit self, edit reader: Reader, pattern: Pattern)
-    fails Malformed {
-  count = (pattern & (pattern -% 1)).count_ones()
-  bar_reader.read_pitches(edit reader, count, edit @script.leaps, @leap_count)
-  @leap_count += count
-}
-
-// This and the next read a long bar a pattern at a time, and return how many bits it took.
-simd fn PartReader.read_long_written(
+// Adds bars that have no bits of their own.
+inline fn PartReader.borrow_bars(
   edit self,
-  take reader: Reader,
   edit outline: Outline,
-  count: Int,
-) -> Size fails Malformed {
-  (start, first) = (reader.position, long + u32(outline.long_patterns.size))
-  for done in 0..count by max_pattern_size {
-    size = min(count - done, max_pattern_size)
-    outline.long_patterns.push(
-      outline.changes.read_written(edit reader, size, edit @script.written)
-    )
+  model: Size,
+  bar: Size,
+  count: Size,
+) {
+  proved require @has_read(outline, bar) and count <= block_size and bar + count <= @end
+  proved require model < bar and outline.has_bars(model, min(model + count, bar))
+  claim never panics
+  claim @has_advanced(old @script.bars, old outline, outline, bar + count, is_written: false)
+
+  copy_bars(edit outline.patterns, model, bar, count, @end)
+  proof kept_bars_keep_their_sizes(old outline, outline, bar, @end)
+  prove every at in bar..bar + count { outline.bar_size(at) == outline.bar_size(at - bar + model) }
+  prove every at in model..model + count { outline.bar_size(at) > 0 }
+  @script.bars = proof_only(with_borrowed(@script.bars, outline, bar, count))
+}
+
+spec fn with_borrowed(bars: [Bar], outline: Outline, first: Int, count: Int) -> [Bar] {
+  decreases count
+  claim result.size == bars.size + max(count, 0) and adds_bars(bars, result, false)
+  claim written_count(result) == written_count(bars)
+  claim every at in bars.size..result.size {
+    result[at].size == outline.bar_size(first + at - bars.size)
   }
 
-  outline.long_patterns.push(0)
-  outline.patterns[@bar] = first
-  for pattern in outline.long_bar(first) { @read_pitches(edit reader, pattern) }
-  Size(reader.position - start)
+  if count <= 0 { return bars }
+  with_borrowed(bars, outline, first, count - 1)
+    + [Bar { size: outline.bar_size(first + count - 1), is_written: false }]
 }
 
-simd fn PartReader.read_long_borrowed(
+// Reads any corrections to a bar, but not its pitches, and returns its pattern.
+inline fn PartReader.read_borrowed_bar(
   edit self,
-  take reader: Reader,
+  edit reader: Reader,
   edit outline: Outline,
-  model: Pattern,
-  bar: Int,
+  model: Size,
+  bar: Size,
   offset: Offset?,
   has_corrections: Bool,
-) -> Size fails Malformed {
-  start = reader.position
-  outline.patterns[bar] = if has_corrections {
-    long + u32(outline.long_patterns.size)
-  } else {
-    model
+) -> Pattern fails Malformed {
+  proved require @has_read(outline, bar) and bar < @end and outline.bar_size(model) > 0
+  claim never panics except [too_large]
+  claim if succeeds {
+    @has_advanced(old @script.bars, old outline, outline, bar + 1, is_written: false)
   }
 
+  claim if succeeds { size_of(result, outline.long_bars) > 0 }
+
+  spec size = outline.bar_size(model)
+  var pattern = outline.patterns[model]
   if has_corrections {
-    for number, borrowed in copy outline.long_bar(model) {
-      first_event = number * max_pattern_size
-      pattern = outline.changes.read_corrections(
-        edit reader,
-        borrowed,
-        offset,
-        bar,
-        first_event,
-        edit @script.corrections,
-      )
-      outline.long_patterns.push(pattern)
-    }
-
-    outline.long_patterns.push(0)
+    pattern = outline.read_corrections(edit reader, pattern, offset, bar, edit @script.corrections)
   }
 
-  if offset is none {
-    for pattern in outline.long_bar(outline.patterns[bar]) { @read_pitches(edit reader, pattern) }
+  outline.patterns[bar] = pattern
+  proof kept_bars_keep_their_sizes(old outline, outline, bar, @end)
+  @script.bars = proof_only(@script.bars + [Bar { size, is_written: false }])
+  pattern
+}
+
+inline fn PartReader.read_written_bar(edit self, edit reader: Reader, edit outline: Outline)
+    fails Malformed {
+  proved require @has_read(outline, @bar) and @bar < @end
+  claim never panics except [too_large]
+  claim if succeeds {
+    @has_advanced(old @script.bars, old outline, outline, @bar + 1, is_written: true)
   }
 
-  Size(reader.position - start)
+  size = 1 + reader.number(count_order)
+  pattern = outline.read_written(edit reader, size, edit @script.written)
+  outline.patterns[@bar] = pattern
+  proof kept_bars_keep_their_sizes(old outline, outline, @bar, @end)
+  @script.bars = proof_only(@script.bars + [Bar { size, is_written: true }])
+  outline.read_pitches(edit reader, pattern, edit @script.leaps, edit @script.leap_count)
 }

@@ -16,5 +16,15 @@ pub data Vocabulary {
   marks: List<List<u8>> = [],     // all of one event's markings, such as "[ff][accent]" or ""
 }
 
+// The sizes of a Vocabulary's lists.
+pub data Counts { shapes: Size = 0, lengths: Size = 0, marks: Size = 0 }
+
+pub fn Vocabulary.counts(self) -> Counts {
+  Counts { shapes: @shapes.size, lengths: @lengths.size, marks: @marks.size }
+}
+
+// Whether it's possible to make an event at all.
+pub spec fn Counts.has_any(self) -> Bool { @shapes > 0 and @lengths > 0 and @marks > 0 }
+
 // `names` has one for each of the music's staves.
 pub data Score { heading: List<Text>, names: List<Text>, vocabulary: Vocabulary, music: Music }

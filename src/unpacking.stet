@@ -2,12 +2,12 @@
 //
 // One core reads each part's bits into a script, while another plays the scripts that are ready.
 import parallel
-import ./archive { Archive, Section, Unreadable }
+import ./archive { Archive, Unreadable }
 import ./codes { Malformed }
 import ./music { Music, Stave }
-import ./part_reader { Outline, PartReader }
 import ./player { Player }
-import ./script { Entry, Script }
+import ./score_reader { ScoreReader, bars_to_allow }
+import ./script { Entry, Playable, Script }
 
 pub fn all_parts(opened: Archive) -> Music fails Unreadable {
   unpack(opened, 0, opened.sections.size, keeps_entries: false, (_, _) => {}).0
@@ -43,11 +43,7 @@ fn unpack<T: Owned>(
   is_worth_sharing = sizes.sum() > 20_000 + 200 * sections.size
   agenda = parallel.work_through(
     Agenda<T> {
-      reader: ScoreReader {
-        keeps_entries,
-        next: start,
-        outline: Outline(opened.vocabulary, staves),
-      },
+      reader: ScoreReader(opened.vocabulary, staves, start, keeps_entries),
       script_size: sizes.max() else 0,
     },
     at_once: if is_worth_sharing { 2 } else { 1 },
@@ -61,9 +57,9 @@ fn unpack<T: Owned>(
 }
 
 // A job takes the reader or the player, and gives it back unless it finds damage.
-type Job = prepare | read(ScoreReader, Script) | play(Player, Script)
+type Job = prepare | read(ScoreReader, Script) | play(Player, Playable)
 
-type Done<T> = prepared(Player) | read(ScoreReader, Script) | played(Player, Script, T)
+type Done<T> = prepared(Player) | read(ScoreReader, Playable) | played(Player, Script, T)
 
 // How many scripts may wait to be played.
 const max_ready = 3
@@ -74,7 +70,7 @@ data Agenda<T> {
   player: Player? = none,
   has_begun: Bool = false,
   was_playing: Bool = false,
-  ready: Deque<Script> = Deque(),
+  ready: Deque<Playable> = Deque(),
   spare: List<Script> = [],  // only kept so that their memory is reused
   summaries: List<T> = [],
 }
@@ -104,15 +100,14 @@ fn run<T: Owned>(
   match take job {
     :prepare => :prepared(Player(opened.vocabulary, staves))
     :read(waiting, spare) => {
-      var reader = waiting, script = spare
-      reader.read_part(opened.sections, edit script)
-      :read(reader, script)
+      (reader, part) = waiting.read_part(opened.sections, spare)
+      :read(reader, part)
     }
-    :play(waiting, script) => {
+    :play(waiting, part) => {
       var player = waiting
-      player.play(script)
-      summary = summarize(script.part, script.entries)
-      :played(player, script, summary)
+      player.play(part.script)
+      summary = summarize(part.script.part, part.script.entries)
+      :played(player, part.into_spare(), summary)
     }
   }
 }
@@ -132,42 +127,4 @@ fn Agenda.finish(edit self, take job: Done<T>?) {
     }
     none => {}
   }
-}
-
-// Each bar takes at least a bit. A part that claims more bars gets no memory for them.
-fn has_false_count(section: Section) -> Bool { section.bar_count > 8 * section.bits.size }
-
-fn bars_to_allow(section: Section) -> Size {
-  if has_false_count(section) { 0 } else { section.bar_count }
-}
-
-// A chain of leaders can be as long as the score is tall, so this keeps a list and doesn't recurse.
-data ScoreReader {
-  keeps_entries: Bool,
-  next: Size,
-  paused: List<PartReader> = [],
-  outline: Outline,
-}
-
-fn ScoreReader.is_done(self) -> Bool { @paused.is_empty() and @next == @outline.staves.size }
-
-// Reads a part whose leaders have all been read.
-fn ScoreReader.read_part(edit self, sections: [Section], edit script: Script) fails Malformed {
-  if @paused.is_empty() {
-    @begin(@next, sections)
-    @next += 1
-  }
-
-  loop {
-    edit reader = @paused[@paused.size - 1]
-    leader = reader.resume(sections[reader.part].bits, edit @outline, edit script) else break
-    @begin(leader, sections)
-  }
-
-  @paused.pop()
-}
-
-fn ScoreReader.begin(edit self, part: Size, sections: [Section]) fails Malformed {
-  if has_false_count(sections[part]) { fail Malformed {} }
-  @paused.push(PartReader(part, @outline.staves[part], @keeps_entries))
 }
