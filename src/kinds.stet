@@ -13,7 +13,7 @@ pub type Kinds {
   pub readonly all: List<Kind> = [Kind { shape: 0, length: 0, marks: 0 }],
   slots: List<Id> = List.filled(256, free),
 }
-  claim @all.size > 0 and @slots.size > 0
+  claim 0 < @all.size <= 1 << 32 and @slots.size > 0
   claim every id in @slots { id < @all.size }
 
 pub fn Kinds.new() -> Kinds {

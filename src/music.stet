@@ -24,6 +24,32 @@ pub spec fn are_in_order(staves: [Stave]) -> Bool {
 // `ends` has the position after each bar's last event.
 pub data Layout { staves: List<Stave>, ends: List<Size> }
 
+// The staves share out all the bars, and those have only the first `event_count` events. A part
+// that hasn't been unpacked has no events at all.
+pub spec fn Layout.fits(self, event_count: Int) -> Bool {
+  are_in_order(@staves)
+    and @ends.size == total_bars(@staves)
+    and (every end in @ends { end <= event_count })
+    and every stave in @staves {
+      @has_part(stave)
+        or (stave.end() <= @ends.size and every bar in stave.head..stave.end() { @ends[bar] == 0 })
+    }
+}
+
+// The part's bars are in order, and none is empty.
+pub spec fn Layout.has_part(self, stave: Stave) -> Bool { rises(@ends, stave.head, stave.end()) }
+
+pub spec fn rises(ends: [Size], start: Int, end: Int) -> Bool {
+  0 <= start and end <= ends.size and every later in start..end {
+    every earlier in start..later { ends[earlier] < ends[later] }
+  }
+}
+
+pub proof fn rises_throughout(ends: [Size], start: Size, end: Int) {
+  require end <= ends.size, every bar in start + 1..end { ends[bar - 1] < ends[bar] }
+  claim rises(ends, start, end)
+}
+
 // The top half is the first note. The parser gives a rest middle C, and the player gives it
 // anything. Below that are the low bits of the kind's number, and then two flags.
 pub type Word = u32
@@ -42,7 +68,39 @@ pub const block_size = 32
 // word.
 pub data Events { words: List<Word>, kind_groups: List<u32> = [] }
 
-pub data Music { layout: Layout, events: Events, kinds: List<Kind> }
+pub spec fn Events.has_room_for(self, count: Int) -> Bool {
+  count + block_size <= @words.size and (@kind_groups.size == 0 or @kind_groups.size == count)
+}
+
+pub spec fn Events.group(self, at: Int) -> u32 {
+  if 0 <= at < @kind_groups.size { @kind_groups[at] } else { 0 }
+}
+
+pub spec fn kind_number(word: Word, group: Int) -> Int { low_kind(word) + kinds_in_a_word * group }
+
+pub spec fn Events.starts_like(self, other: Events, count: Int) -> Bool {
+  count <= @words.size and count <= other.words.size and every at in 0..count {
+    @words[at] == other.words[at] and @group(at) == other.group(at)
+  }
+}
+
+// Each event from `start` up to `end` is the one that's `distance` before it, transposed.
+pub spec fn Events.repeats(self, start: Int, end: Int, distance: Int, offset: Offset) -> Bool {
+  0 < distance <= start and end <= @words.size and every at in start..end {
+    @words[at] == transposed(@words[at - distance], offset) and @group(at) == @group(at - distance)
+  }
+}
+
+pub data Music { layout: Layout, events: Events, kinds: List<Kind>, event_count: Size }
+
+pub spec fn Music.fits_together(self) -> Bool {
+  @layout.fits(@event_count)
+    and @events.has_room_for(@event_count)
+    and @kinds.size <= 1 << 32
+    and every at in 0..@event_count {
+      0 < kind_number(@events.words[at], @events.group(at)) < @kinds.size
+    }
+}
 
 pub inline fn Stave.end(self) -> Int { @head + 1 + @bar_count }
 
@@ -89,11 +147,21 @@ pub fn total_bars(staves: [Stave]) -> Size { staves.last()?.end() else 0 }
 
 pub inline fn note(word: Word) -> Note { u16(word >> 16) }
 
+pub spec fn is_same_kind(word: Word, other: Word) -> Bool {
+  low_kind(word) == low_kind(other) and word & 3 == other & 3
+}
+
 pub inline fn with_note(word: Word, new_note: Note) -> Word {
+  claim note(result) == new_note and is_same_kind(result, word)
+
   (word & 0xffff) | (u32(new_note) << 16)
 }
 
-pub inline fn transposed(word: Word, offset: Offset) -> Word { word +% (u32(offset) << 16) }
+pub inline fn transposed(word: Word, offset: Offset) -> Word {
+  claim note(result) == notes.transposed(note(word), offset) and is_same_kind(result, word)
+
+  word +% (u32(offset) << 16)
+}
 
 pub inline fn Music.kind(self, at: Int) -> Kind { @kinds[@events.kind(at)] }
 

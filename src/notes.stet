@@ -59,6 +59,14 @@ pub inline fn interval(difference: Offset) -> Interval {
 
 pub inline fn transposed(note: Note, by_offset: Offset) -> Note { note +% by_offset }
 
+pub proof fn stays_on_the_staff(note: Note, more_steps: Int, more_fifths: Int) {
+  claim if is_valid(note) {
+    is_valid(transposed(note, offset_by(more_steps, more_fifths)))
+      == (0 <= step(note) + more_steps < step_count
+        and 0 <= fifth(note) + more_fifths < fifth_count)
+  }
+}
+
 // Adding an interval's offset gives the very pitch that transposing does, and no other pitch has
 // that number. If the pitch can't be spelled, it gives no pitch at all.
 pub fn offset_transposes(leader: Pitch, by_interval: Interval, other: Pitch) -> Bool {

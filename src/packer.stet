@@ -3,7 +3,7 @@ import parallel
 import ./archive { Archive, Unreadable }
 import ./fingerprints { Index, Scouts }
 import ./meter { Meter, Prices }
-import ./music { Music, Stave }
+import ./music { Stave }
 import ./notation { Mistake }
 import ./parsing
 import ./part_code
@@ -12,6 +12,7 @@ import ./planner
 import ./printer { Printout }
 import ./proofreader { Proofreader }
 import ./report { Detail, Report }
+import ./score { Unpacked }
 import ./unpacking
 
 // Has the names of the parts that there are.
@@ -93,17 +94,18 @@ pub fn list(file: [u8], detail: Detail) -> List<u8> fails Unreadable {
   if detail is :totals { return unpack_with_totals(opened).1 }
 
   report = Report(opened.sections.map(section => section.name))
-  (music, plans) = unpacking.with_passages(opened, (_, entries) => copy entries)
+  (unpacked, plans) = unpacking.with_passages(opened, (_, entries) => copy entries)
   parallel
-    .filled_by(plans.size, part => report.passages(music, part, plans[part]))
+    .filled_by(plans.size, part => report.passages(unpacked.music, part, plans[part]))
     .join("")
     .into_bytes()
 }
 
-fn unpack_with_totals(opened: Archive) -> (Music, List<u8>) fails Unreadable {
+fn unpack_with_totals(opened: Archive) -> (Unpacked, List<u8>) fails Unreadable {
   report = Report(opened.sections.map(section => section.name))
-  (music, totals) = unpacking.with_passages(opened, (part, entries) => report.totals(part, entries))
-  (music, totals.join("").into_bytes())
+  (unpacked, totals) =
+    unpacking.with_passages(opened, (part, entries) => report.totals(part, entries))
+  (unpacked, totals.join("").into_bytes())
 }
 
 // Returns the file's list, if it unpacks to the text.
@@ -111,8 +113,8 @@ fn checked_list(file: [u8], text: [u8]) -> List<u8>? {
   claim if result is not none { was_printed_back(file, text) }
 
   opened = archive.open(file) catch _ { return none }
-  (music, list) = unpack_with_totals(opened) catch _ { return none }
-  if proofread(Printout(opened, music, first_part: 0), text).approves() { list } else { none }
+  (unpacked, list) = unpack_with_totals(opened) catch _ { return none }
+  if proofread(Printout(opened, unpacked, first_part: 0), text).approves() { list } else { none }
 }
 
 // The file has been opened, unpacked and printed, and what was printed is the same score as `text`.

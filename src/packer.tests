@@ -1,5 +1,6 @@
 import codec
 import ./helpers { Damage, extracted, forged, unpacked }
+import ./music { Music }
 import ./passage { Borrowing, Reference }
 import ./pitch { Interval }
 import ./plain/notation as plain_notation

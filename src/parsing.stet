@@ -60,6 +60,7 @@ fn joined(pieces: [Piece]) -> Score {
     },
     music: Music {
       layout: joined_layout(pieces),
+      event_count: pieces.sum(piece => piece.events.words.size),
       events: joined_events(pieces, new_ids, all_kinds.all.size),
       kinds: [all_kinds.all[0]]
         + renumbered(all_kinds.all, shape_ranks.new_ids, length_ranks.new_ids, marks_ranks.new_ids),

@@ -1,327 +1,308 @@
 // Carries out each part's script, to make its events.
-import masks
 import ./codes { Malformed }
-import ./kinds { Kind, Kinds }
-import ./music {
-  Events, Layout, Music, Stave, Word, block_size, is_chord, is_note, kinds_in_a_word,
-}
+import ./melody { Melody }
+import ./music { Layout, Stave }
 import ./notes { Offset }
-import ./pitch
-import ./score { Id, Tone, Vocabulary }
-import ./script { Correction, Leap, Script }
-
-// What a change made of a kind. `cause` has the numbers of both, and `word` has no note.
-data Outcome { cause: u64 = 0, word: Word = 0, kind_group: u32 = 0 }
-
-const outcome_bits = 11
-
-// The offsets from a chord's first note to two corners, which have the least and the most of its
-// steps and fifths. The chord can be spelled if they can.
-data Range { low: Offset = 0, high: Offset = 0 }
-
-inline fn Range.fits(self, first: notes.Note) -> Bool {
-  notes.is_valid(notes.transposed(first, @low)) and notes.is_valid(notes.transposed(first, @high))
+import ./score { Unpacked, Vocabulary }
+import ./script {
+  Bar, Correction, Playable, Script, Step, event_count, long, long_count, start_of, written_count,
 }
+import ./stops { out_of_step, too_large }
+import ./tape { Tape }
 
-data Shape { flags: Word, range: Range }
-
-fn Shape.new(tones: [Tone]) -> Shape {
-  steps = tones.map(tone => Int(tone.interval.steps))
-  fifths = tones.map(tone => notes.fifths(tone.interval))
-  low = notes.offset_by(steps.min() else 0, fifths.min() else 0)
-  high = notes.offset_by(steps.max() else 0, fifths.max() else 0)
-  Shape { flags: music.flags_for(tones), range: Range { low, high } }
-}
-
-pub type Player {
-  layout: Layout,
-  events: Events,
-  event_count: Size = 0,
-  shapes: List<Shape>,
-  ranges: List<Range> = [Range {}],  // for each kind
-  kinds: Kinds = Kinds(),
-  changes: List<Kind> = [],
-  sources: List<Size> = [],  // the first event that each step copies
-  outcomes: Box<[Outcome; 1 << outcome_bits]> = Box.of([Outcome {}; 1 << outcome_bits]),  // a cache
-}
+// Between parts, all its events have been checked. `sources` is only kept so that its memory is
+// reused.
+pub type Player { layout: Layout, tape: Tape, sources: List<Size> = [] }
+  claim @tape.checked == @tape.size and @layout.fits(@tape.size)
 
 pub fn Player.new(vocabulary: Vocabulary, staves: [Stave]) -> Player {
+  proved require music.are_in_order(staves)
+  claim never panics
+
   bar_count = music.total_bars(staves)
   var ends = music.room_for(bar_count, Size(0), item_size: 8)
   ends.grow_to(bar_count, 0)
-
-  // These are only guesses. There's time to touch the memory now, while the first part is read.
-  var words = music.room_for(6 * bar_count, u32(0), item_size: 4)
-  words.grow_to(2 * bar_count, 0)
-  Player {
-    layout: Layout { staves: copy staves, ends },
-    events: Events { words },
-    shapes: vocabulary.shapes.map(tones => Shape(tones)),
-  }
+  Player { layout: Layout { staves: copy staves, ends }, tape: Tape(vocabulary, bar_count) }
 }
 
-pub fn Player.into_music(take self) -> Music {
-  Music { layout: take @layout, kinds: @kinds.all, events: take @events }
+pub fn Player.into_unpacked(take self) -> Unpacked {
+  claim never panics
+
+  Player { layout, tape, .. } = take self
+  tape.into_unpacked(layout)
 }
 
 // Adds a part's events. Its notes may stray off the staff meanwhile, since they're all checked at
 // the end.
-pub simd fn Player.play(edit self, script: Script) fails Malformed {
-  first = @event_count
-  @lay_out(script)
-  var corrections = script.corrections[..], written = script.written[..]
-  var melody = Melody { leaps: script.leaps }, start = first, heard = first
-  for number, step in script.steps {
-    later = @sources[number + prefetch_distance]
-    for line in 0..3 { @events.words.prefetch(later + 16 * line) }
+pub fn Player.play(take self, part: Playable) -> Player fails Malformed {
+  // No script that the reader makes can crash the player, if they're in step.
+  claim never panics except [too_large, out_of_step]
 
-    end = @layout.ends[step.end - 1]
-    from = @sources[number]
+  script = part.script
+  if not @is_ready_for(script) { out_of_step() }
+  Player { layout: laid_out, tape: so_far, sources: spare } = take self
+  var layout = laid_out, tape = so_far, sources = spare
+  first = tape.size
+  spec earlier = layout
+  tape.lengthen(lay_out(edit layout.ends, script, first), script.new_changes)
+  proof still_fits(earlier, layout, script.part, first, tape.size)
+  find_sources(layout.ends, script, edit sources)
+  make_passages(edit tape, layout.ends, script, sources)
+  tape.finish_part(first)
+  Player { layout, tape, sources }
+}
+
+// Whether the script is for this score, and comes next.
+fn Player.is_ready_for(self, script: Script) -> Bool {
+  stave = @layout.staves.get(script.part) else return false
+  (stave.head, stave.bar_count) == (script.head, script.patterns.size)
+    and script.counts == @tape.palette.vocabulary.counts()
+    and script.change_count == @tape.palette.changes.size + script.new_changes.size
+}
+
+// The script's bars come one after another, and after every other bar.
+spec fn is_laid_out(ends: [Size], script: Script) -> Bool {
+  script.next_bar() <= ends.size
+    and (every k, bar in script.bars {
+      ends[script.head + 1 + k] == ends[script.head + k] + bar.size
+    })
+    and (every bar in 0..script.head { ends[bar] <= ends[script.head] })
+    and music.rises(ends, script.head, script.next_bar())
+}
+
+// Finds where a part's bars end, and returns the last of those.
+simd fn lay_out(edit all_ends: [Size], script: Script, first: Size) -> Size {
+  proved require script.is_playable() and script.next_bar() <= all_ends.size
+  proved require first <= music.max_items and every end in all_ends { end <= first }
+  claim never panics except [too_large]
+  claim is_laid_out(all_ends, script)
+    and all_ends[script.head] == first
+    and all_ends[script.next_bar() - 1] == result
+  claim every bar, end in all_ends {
+    script.head <= bar < script.next_bar() or end == (old all_ends)[bar]
+  }
+
+  all_ends[script.head] = first
+  last = add_up_sizes(edit all_ends[script.head + 1..][..script.patterns.size], script, first)
+  proof music.rises_throughout(all_ends, script.head, script.next_bar())
+  last
+}
+
+inline fn add_up_sizes(edit ends: [Size], script: Script, first: Size) -> Size {
+  proved require script.has_sizes() and ends.size == script.bars.size and first <= music.max_items
+  proved require every bar in script.bars { bar.size > 0 }
+  claim never panics except [too_large]
+  claim every k, bar in script.bars {
+    ends[k] == (if k == 0 { first } else { ends[k - 1] }) + bar.size
+  }
+
+  claim result == if ends.size == 0 { first } else { ends[ends.size - 1] }
+
+  var end = first, long_bars: Size = 0
+  for bar, pattern in script.patterns {
+    invariant long_bars == long_count(script.patterns, bar) and end <= music.max_items + 32 * bar
+    invariant end == if bar == 0 { first } else { ends[bar - 1] }
+    invariant every k in 0..bar {
+      ends[k] == (if k == 0 { first } else { ends[k - 1] }) + script.bars[k].size
+    }
+
+    if pattern < long {
+      end += event_count(pattern)
+    } else {
+      size = script.long_bar_sizes[long_bars]
+      if end + size > music.max_items { too_large() }
+      (end, long_bars) = (end + size, long_bars + 1)
+    }
+
+    ends[bar] = end
+  }
+
+  end
+}
+
+proof fn still_fits(earlier: Layout, later: Layout, part: Size, first: Size, last: Size) {
+  require earlier.fits(first), part < earlier.staves.size, first <= last
+  require later.staves == earlier.staves, later.ends.size == earlier.ends.size
+
+  spec stave = earlier.staves[part]
+
+  require later.has_part(stave), later.ends[stave.end() - 1] == last
+  require every bar, end in later.ends {
+    stave.head <= bar < stave.end() or end == earlier.ends[bar]
+  }
+
+  claim later.fits(last)
+}
+
+const prefetch_distance = 8
+
+// Finds the first event that each step copies. These are looked up together, so that their cache
+// misses overlap.
+fn find_sources(ends: [Size], script: Script, edit sources: List<Size>) {
+  proved require script.is_playable() and is_laid_out(ends, script)
+  claim never panics except [out_of_step]
+  claim has_sources(ends, script, sources, script.steps.size)
+
+  sources.grow_to(script.steps.size + prefetch_distance, 0)
+  for number, step in script.steps {
+    invariant has_sources(ends, script, sources, number)
+
+    spec start = start_of(script.steps, script.head, number)
+    prove step.makes(start, script.head, script.bars)
+
+    // The bars of a part that hasn't been played are empty.
+    if ends[step.model - 1] >= ends[step.model] { out_of_step() }
+    sources[number] = ends[step.model - 1]
+  }
+}
+
+spec fn has_sources(ends: [Size], script: Script, sources: [Size], count: Int) -> Bool {
+  count <= script.steps.size
+    and sources.size >= script.steps.size + prefetch_distance
+    and every number in 0..count {
+      script.steps[number].is_written
+        or (ends.get(start_of(script.steps, script.head, number) - 1) is some(start)
+          and sources[number] < start)
+    }
+}
+
+// The tape has room for the script's part, and has all the changes that it uses.
+spec fn can_play(tape: Tape, ends: [Size], script: Script) -> Bool {
+  script.is_playable()
+    and is_laid_out(ends, script)
+    and tape.checked == ends[script.head]
+    and tape.size == ends[script.next_bar() - 1]
+    and tape.palette.vocabulary.counts() == script.counts
+    and tape.palette.changes.size >= script.change_count
+}
+
+// The first `count` corrections include all those that come before this bar.
+spec fn has_corrected(corrections: [Correction], count: Int, bar: Int) -> Bool {
+  count == corrections.size or (0 <= count < corrections.size and corrections[count].bar >= bar)
+}
+
+simd fn make_passages(edit tape: Tape, ends: [Size], script: Script, sources: [Size]) {
+  proved require can_play(tape, ends, script) and tape.made == tape.checked
+  proved require has_sources(ends, script, sources, script.steps.size)
+  claim never panics except [too_large, out_of_step]
+  claim tape.made == tape.size
+
+  var melody = Melody { leaps: script.leaps.first_items(script.leap_count) }
+  var start = ends[script.head], heard = start, corrected: Size = 0, written: Size = 0
+  for number, step in script.steps {
+    spec bar = start_of(script.steps, script.head, number)
+
+    invariant can_play(tape, ends, script) and script.head < bar <= script.next_bar()
+    invariant start == tape.made and start == ends[bar - 1]
+    invariant written == written_count(script.bars[..bar - script.head - 1])
+    invariant has_corrected(script.corrections, corrected, bar)
+
+    prove step.makes(bar, script.head, script.bars)
+    proof written_by_a_step(ends, script, step, bar)
+    later = sources[number + prefetch_distance]
+    for line in 0..3 { tape.events.words.prefetch(later + 16 * line) }
+
+    (from, end) = (sources[number], ends[step.end - 1])
     if step.is_written {
-      @write_out(start, written[..end - start])
-      written = written[end - start..]
+      tape.write_out(start, script.written[written..written + end - start])
+      written += end - start
     } else if from + (end - start) <= start {
-      @copy_blocks(from, start, end, step.offset)
-      if corrections is [next, ..] and next.bar < step.end {
-        corrections = corrections[@correct_passage(corrections, step.end, step.offset)..]
+      tape.copy_blocks(from, start, end, step.offset)
+      if script.corrections.get(corrected) is some(next) and next.bar < step.end {
+        corrected = correct_passage(edit tape, ends, script, corrected, step)
       }
     } else {
-      corrections = corrections[@repeat(corrections, step, from, start)..]
+      corrected = repeat(edit tape, ends, script, corrected, step, start - from, start)
     }
 
     if step.has_leaps {
-      melody.resume(edit @events.words, heard, start, end)
+      tape.give_pitches(edit melody, heard, start, end)
       heard = end
     }
 
     start = end
   }
 
-  @events.words[start..start + block_size].fill(0)
-  if not @can_spell(first, start) { fail Malformed {} }
+  if not melody.leaps.is_empty() { out_of_step() }
 }
 
-const prefetch_distance = 8
+proof fn written_by_a_step(ends: [Size], script: Script, step: Step, start: Int) {
+  require script.is_playable(),
+    is_laid_out(ends, script),
+    step.makes(start, script.head, script.bars)
 
-// Finds where a part's bars end, and makes room for them.
-simd fn Player.lay_out(edit self, part: Script) {
-  var end: Int = @event_count, long_bar_sizes = part.long_bar_sizes[..]
-  @layout.ends.grow_to(part.head + 1 + part.patterns.size, 0)
-  @layout.ends[part.head] = @event_count
-  edit ends = @layout.ends[part.head + 1..][..part.patterns.size]
-  for bar, pattern in part.patterns {
-    if pattern < script.long {
-      end += script.event_count(pattern)
-    } else {
-      end += long_bar_sizes[0]
-      long_bar_sizes = long_bar_sizes[1..]
-    }
+  spec first = script.head + 1
+  claim written_count(script.bars[..step.end - first]) <= script.written.size
+  claim written_count(script.bars[..step.end - first])
+    == written_count(script.bars[..start - first])
+      + if step.is_written { ends[step.end - 1] - ends[start - 1] } else { 0 }
 
-    ends[bar] = end
+  prove every end in start..step.end + 1 {
+    written_count(script.bars[..end - first])
+      == written_count(script.bars[..start - first])
+        + if step.is_written { ends[end - 1] - ends[start - 1] } else { 0 }
   }
-
-  @event_count = Size(end)
-  @events.words.grow_to(@event_count + block_size, 0)
-  if not @events.kind_groups.is_empty() { @events.kind_groups.grow_to(@event_count, 0) }
-  @changes.extend(part.new_changes)
-
-  // These are looked up together, so that their cache misses overlap.
-  @sources.grow_to(part.steps.size + prefetch_distance, 0)
-  for number, step in part.steps { @sources[number] = @layout.ends[step.model - 1] }
 }
 
-simd fn Player.write_out(edit self, start: Size, changes: [Id]) {
-  for at, change in changes { @set_kind(start + at, 0, change, 0) }
+inline fn position(ends: [Size], correction: Correction) -> Int {
+  ends[correction.bar - 1] + correction.event
 }
 
-inline fn Player.copy_blocks(edit self, from: Size, start: Size, end: Size, offset: Offset) {
-  var source = from, target = start
-  loop {
-    model = @events.words[source..source + block_size]
-    var block = [u32(0); block_size]
-    for k in 0..block_size { block[k] = music.transposed(model[k], offset) }
-    edit copied = @events.words[target..target + block_size]
-    for k in 0..block_size { copied[k] = block[k] }
-    (source, target) = (source + block_size, target + block_size)
-    if target >= end { break }
-  }
-
-  if not @events.kind_groups.is_empty() { @events.kind_groups.copy_items(from, start, end - start) }
-}
-
-// Makes the corrections that come before the bar `end`, and returns how many there were.
-simd fn Player.correct_passage(
-  edit self,
-  corrections: [Correction],
-  end: Int,
-  usual: Offset,
+// Makes the passage's corrections, from number `first` on. Returns the number of the next one.
+simd fn correct_passage(
+  edit tape: Tape,
+  ends: [Size],
+  script: Script,
+  first: Size,
+  step: Step,
 ) -> Size {
-  for count, correction in corrections {
-    if correction.bar >= end { return count }
-    @correct(@position(correction), correction, usual)
+  proved require can_play(tape, ends, script) and first <= script.corrections.size
+  proved require script.head < step.end <= script.next_bar() and tape.made == ends[step.end - 1]
+  claim never panics except [too_large]
+  claim can_play(tape, ends, script) and tape.made == old tape.made
+  claim has_corrected(script.corrections, result, step.end)
+
+  for count, correction in script.corrections[first..] {
+    invariant can_play(tape, ends, script) and tape.made == old tape.made
+
+    if correction.bar >= step.end { return first + count }
+    tape.correct(position(ends, correction), correction.change, correction.offset, step.offset)
   }
 
-  corrections.size
+  script.corrections.size
 }
 
-// Makes a passage that overlaps its model, and so repeats its own corrections. Returns how many it
-// has.
-fn Player.repeat(
-  edit self,
-  corrections: [Correction],
-  step: script.Step,
-  from: Size,
+// The same, for a passage that overlaps its model, and so repeats its own corrections. It makes the
+// passage too.
+fn repeat(
+  edit tape: Tape,
+  ends: [Size],
+  script: Script,
+  first: Size,
+  step: Step,
+  distance: Size,
   start: Size,
 ) -> Size {
-  var copied = start, count: Size = 0
-  while corrections.get(count) is some(correction) and correction.bar < step.end {
-    at = @position(correction)
-    @copy_in_order(start - from, copied, at + 1, step.offset)
-    @correct(at, correction, step.offset)
+  proved require can_play(tape, ends, script) and first <= script.corrections.size
+  proved require script.head < step.end <= script.next_bar()
+  proved require 0 < distance <= start <= ends[step.end - 1] and start == tape.made
+  proved require if script.corrections.get(first) is some(next) { start <= position(ends, next) }
+  claim never panics except [too_large]
+  claim can_play(tape, ends, script) and tape.made == ends[step.end - 1]
+  claim has_corrected(script.corrections, result, step.end)
+
+  var copied = start, count = first
+  while script.corrections.get(count) is some(correction) and correction.bar < step.end {
+    invariant can_play(tape, ends, script) and count <= script.corrections.size
+    invariant start <= copied <= ends[step.end - 1] and copied == tape.made
+    invariant if script.corrections.get(count) is some(next) { copied <= position(ends, next) }
+
+    at = position(ends, correction)
+    tape.copy_in_order(distance, copied, at + 1, step.offset)
+    tape.correct(at, correction.change, correction.offset, step.offset)
     (copied, count) = (at + 1, count + 1)
   }
 
-  @copy_in_order(start - from, copied, @layout.ends[step.end - 1], step.offset)
+  tape.copy_in_order(distance, copied, ends[step.end - 1], step.offset)
   count
-}
-
-inline fn Player.position(self, correction: Correction) -> Int {
-  @layout.ends[correction.bar - 1] + correction.event
-}
-
-fn Player.copy_in_order(edit self, distance: Size, start: Size, end: Size, offset: Offset) {
-  edit words = @events.words[start - distance..end]
-  for at in distance..words.size { words[at] = music.transposed(words[at - distance], offset) }
-  if not @events.kind_groups.is_empty() {
-    for at in start..end { @events.kind_groups[at] = @events.kind_groups[at - distance] }
-  }
-}
-
-inline fn Player.correct(edit self, at: Int, correction: Correction, usual: Offset) {
-  word = @events.words[at]
-
-  // A note that's borrowed from a rest is measured from middle C.
-  note = if word & is_note != 0 {
-    music.note(word)
-  } else {
-    notes.transposed(notes.middle_c, usual)
-  }
-
-  @set_kind(at, @events.kind(at), correction.change, notes.transposed(note, correction.offset))
-}
-
-inline fn Player.set_kind(edit self, at: Int, kind: Id, change: Id, note: notes.Note) {
-  cause = (u64(kind) << 32) | u64(change)
-  slot = Int((cause *% 0x9e37_79b9_7f4a_7c15) >> (64 - outcome_bits))
-  if @outcomes[slot].cause != cause { @outcomes[slot] = @outcome(cause, kind, change) }
-  @events.words[at] = @outcomes[slot].word | music.with_note(0, note)
-  if not @events.kind_groups.is_empty() { @events.kind_groups[at] = @outcomes[slot].kind_group }
-}
-
-fn Player.outcome(edit self, cause: u64, before: Id, change: Id) -> Outcome {
-  kind = script.changed(@kinds.all[before], @changes[change])
-  id = @kinds.id(kind)
-  if id >= kinds_in_a_word { @events.kind_groups.grow_to(@event_count, 0) }
-  Shape { flags, range } = @shapes[kind.shape]
-  if id == @ranges.size { @ranges.push(range) }
-  Outcome { cause, word: music.word_for(id, flags), kind_group: id / kinds_in_a_word }
-}
-
-// Whether every note is on the staff and has a name, including those in chords.
-simd fn Player.can_spell(self, start: Int, end: Int) -> Bool {
-  var highest: u32 = 0, sharpest: u32 = 0, flags: u32 = 0
-  for word in @events.words[start..end] {
-    sounding = word & (0 -% (word & is_note))
-    highest = max(highest, sounding & 0xff_0000)
-    sharpest = max(sharpest, sounding)
-    flags |= word
-  }
-
-  if not notes.is_valid(music.note(highest | (sharpest & 0xff00_0000))) { return false }
-  if flags & is_chord == 0 { return true }
-
-  for first in start..end by block_size {
-    block = @events.words[first..][..block_size]
-    var chords = masks.bitmask_x32(k => block[k] & is_chord != 0)
-    while chords != 0 {
-      at = first + chords.trailing_zeros()
-      if not @ranges[@events.kind(at)].fits(music.note(@events.words[at])) { return false }
-      chords &= chords - 1
-    }
-  }
-
-  true
-}
-
-// A part's previous step, and the last fifth that each letter had. They start as naturals.
-data Melody {
-  leaps: [Leap],  // those still to be played
-  step: u8 = notes.step(notes.middle_c),
-  fifths: [u8; 7] = notes.naturals,
-}
-
-// Accidentals go around in a cycle, from a double sharp to a double flat.
-const cycled: List<u8> = List.filled_by(512, fifth => u8(fifth % notes.fifth_count))
-
-// Gives pitches to the events from `start` up to `end`, after those from `heard` on were borrowed.
-simd fn Melody.resume(edit self, edit words: [Word], heard: Size, start: Size, end: Size) {
-  @hear(words, heard, start)
-
-  var step = u32(@step), played: Size = 0, first = start
-  while first < end {
-    edit block = words[first..first + block_size + 1]
-    var left = notes_in(block[..block_size], end - first)
-    leaps = @leaps[played..][..left.count_ones()]
-    for leap in leaps {
-      step = (step + (leap >> 16)) % 256
-      edit fifth = @fifths[notes.letters[step]]
-      fifth = cycled[u32(fifth) + (leap >> 24)]
-      edit word = block[left.trailing_zeros()]
-      word = (word & 0xffff) | ((step | (u32(fifth) << 8)) << 16)
-      left &= left -% 1
-    }
-
-    played += leaps.size
-    first += block_size
-  }
-
-  (@step, @leaps) = (u8(step), @leaps[played..])
-}
-
-// Finds the last note with each letter, a block at a time.
-inline fn Melody.hear(edit self, words: [Word], start: Size, end: Size) {
-  var first = start
-  while first < end {
-    block = words[first..first + block_size]
-    all_notes = notes_in(block, end - first)
-    first += block_size
-    if all_notes == 0 { continue }
-
-    @step = notes.step(music.note(block[31 - all_notes.leading_zeros()]))
-
-    // The first of these stands for a letter that isn't in the block.
-    var fifths = [u8(0); 1 + block_size], row = [u8(0); block_size]
-    for k in 0..block_size { row[k] = u8(block[k] >> 24) }
-    for k in 0..block_size { fifths[1 + k] = row[k] }
-    for k in 0..block_size { row[k] = letter_of(row[k]) }
-    for letter in 0..7 {
-      fifths[0] = @fifths[letter]
-      places = masks.bitmask_x32(k => row[k] == u8(letter)) & all_notes
-      @fifths[letter] = fifths[32 - places.leading_zeros()]
-    }
-  }
-}
-
-// It's `fifth % 7` for a real note, but bytes have no vector division.
-inline fn letter_of(fifth: u8) -> u8 {
-  below_21 = min(fifth, fifth -% 21)
-  min(below_21, min(below_21 -% 7, below_21 -% 14))
-}
-
-// Has a bit for each note among the block's first `count` events.
-inline fn notes_in(block: [Word], count: Size) -> u32 {
-  require block.size == block_size, count > 0
-
-  masks.bitmask_x32(k => i32.wrap(block[k] <<% 31) < 0)
-    & (u32.max_value() >> max(block_size - count, 0))
 }

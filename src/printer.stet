@@ -6,7 +6,7 @@ import ./music { Music, Word }
 import ./note_names
 import ./notes { Note }
 import ./pitch
-import ./score { Vocabulary }
+import ./score { Unpacked, Vocabulary }
 
 // All of a kind's text after its last pitch, with a space at the end, as in "~:4[f] ". A rest's has
 // the r too. `size` is 0 if the text doesn't fit.
@@ -20,23 +20,21 @@ const event_room = 64
 pub type Printout {
   heading: Text,
   names: List<Text>,
-  vocabulary: Vocabulary,
-  music: Music,
+  score: Unpacked,
   start: Size,
   end: Size,
   endings: List<Ending>,
 }
 
 // It has the parts from `first_part` to the last that the music has a stave for.
-pub fn Printout.new(opened: Archive, take music: Music, first_part: Size) -> Printout {
+pub fn Printout.new(opened: Archive, take score: Unpacked, first_part: Size) -> Printout {
   Printout {
     heading: opened.heading.map(line => "{line}\n").join(""),
     names: opened.sections.map(section => section.name),
-    start: music.layout.staves[..first_part].sum(stave => 1 + stave.bar_count),
-    end: music.layout.ends.size,
-    endings: all_endings(opened.vocabulary, music),
-    vocabulary: opened.vocabulary,
-    music,
+    start: score.music.layout.staves[..first_part].sum(stave => 1 + stave.bar_count),
+    end: score.music.layout.ends.size,
+    endings: all_endings(score.vocabulary, score.music),
+    score,
   }
 }
 
@@ -113,9 +111,10 @@ fn Page.add(edit self, text: [u8]) {
 
 fn Printout.print(self, start: Size, end: Size, edit page: Page) {
   page.size = 0
-  var at = start, part = @music.layout.staves.partition_point(stave => stave.head <= start) - 1
+  var at = start
+  var part = @score.music.layout.staves.partition_point(stave => stave.head <= start) - 1
   while at < end {
-    stave = @music.layout.staves[part]
+    stave = @score.music.layout.staves[part]
     if at == stave.head {
       page.add(if at == @start and @heading.is_empty() { "part " } else { "\npart " })
       page.add(@names[part])
@@ -124,7 +123,7 @@ fn Printout.print(self, start: Size, end: Size, edit page: Page) {
     }
 
     stop = min(min(end, stave.end()), at + 64)
-    @print_bars(@music.layout.ends[at - 1..stop], edit page)
+    @print_bars(@score.music.layout.ends[at - 1..stop], edit page)
     at = stop
     if at == stave.end() { part += 1 }
   }
@@ -134,12 +133,12 @@ fn Printout.print(self, start: Size, end: Size, edit page: Page) {
 // for a loop of their own, so their line endings are put in afterward.
 simd fn Printout.print_bars(self, edges: [Size], edit page: Page) {
   first = edges[0]
-  words = @music.events.words[first..edges[edges.size - 1]]
+  words = @score.music.events.words[first..edges[edges.size - 1]]
   page.event_ends.grow_to(words.size, 0)
   var done: Size = 0
   while done < words.size {
     page.make_room(event_room)
-    if @music.events.kind_groups.is_empty() {
+    if @score.music.events.kind_groups.is_empty() {
       done += print_notes(
         words[done..],
         @endings,
@@ -191,10 +190,10 @@ inline fn print_notes(
 }
 
 simd fn Printout.print_any_event(self, at: Int, edit page: Page) {
-  first_note = music.note(@music.events.words[at])
-  id = @music.events.kind(at)
-  kind = @music.kinds[id]
-  tones = @vocabulary.shapes[kind.shape]
+  first_note = music.note(@score.music.events.words[at])
+  id = @score.music.events.kind(at)
+  kind = @score.music.kinds[id]
+  tones = @score.vocabulary.shapes[kind.shape]
   page.make_room(6 * tones.size + event_room)
   edit room = page.bytes[page.size..]
   var size: Size = 0, next: Size = 0
@@ -210,6 +209,6 @@ simd fn Printout.print_any_event(self, at: Int, edit page: Page) {
   room[size..size + 32].copy_from(ending.text)
   page.size += size + ending.size
   if ending.size == 0 {
-    put_ending(@vocabulary, kind, piece => { page.add(piece) })
+    put_ending(@score.vocabulary, kind, piece => { page.add(piece) })
   }
 }

@@ -28,7 +28,7 @@ fn follow(start: Size, end: Size, part: Size, shift: Int, borrowing: Borrowing) 
 fn write(text: Str, plans: [List<Passage>], detail: Detail) -> Text {
   file = packer.pack(text).file
   opened = archive.open(file)
-  score = unpacking.all_parts(opened)
+  score = unpacking.all_parts(opened).music
   report = Report(opened.sections.map(section => section.name))
   var out = ""
   lines = text.lines()

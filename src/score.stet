@@ -1,5 +1,7 @@
 // A score in memory.
-import ./music { Music }
+import ./kinds { Kind }
+import ./music { Music, Word }
+import ./notes { Note }
 import ./pitch { Interval }
 
 // A position in one of a Vocabulary's lists.
@@ -28,3 +30,37 @@ pub spec fn Counts.has_any(self) -> Bool { @shapes > 0 and @lengths > 0 and @mar
 
 // `names` has one for each of the music's staves.
 pub data Score { heading: List<Text>, names: List<Text>, vocabulary: Vocabulary, music: Music }
+
+pub spec fn Vocabulary.has(self, kind: Kind) -> Bool {
+  kind.shape < @shapes.size and kind.length < @lengths.size and kind.marks < @marks.size
+}
+
+// Each note of the chord is on the staff and has a name.
+pub spec fn is_spelled(first: Note, tones: [Tone]) -> Bool {
+  every tone in tones {
+    notes.is_valid(first) and notes.is_valid(notes.transposed(first, notes.offset(tone.interval)))
+  }
+}
+
+pub spec fn Vocabulary.spells(self, kinds: [Kind], word: Word, group: Int) -> Bool {
+  id = music.kind_number(word, group)
+  0 < id < kinds.size and @has(kinds[id]) and is_spelled(music.note(word), @shapes[kinds[id].shape])
+}
+
+// What comes out of a packed file. Whatever was in the file, each event can be written as text.
+pub type Unpacked { pub readonly vocabulary: Vocabulary, pub readonly music: Music }
+  claim can_be_written(@vocabulary, @music)
+
+spec fn can_be_written(vocabulary: Vocabulary, bars: Music) -> Bool {
+  bars.fits_together()
+    and (every id in 1..bars.kinds.size { vocabulary.has(bars.kinds[id]) })
+    and every at in 0..bars.event_count {
+      vocabulary.spells(bars.kinds, bars.events.words[at], bars.events.group(at))
+    }
+}
+
+pub fn Unpacked.new(take vocabulary: Vocabulary, take bars: Music) -> Unpacked {
+  proved require can_be_written(vocabulary, bars)
+
+  Unpacked { vocabulary, music: bars }
+}

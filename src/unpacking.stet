@@ -4,12 +4,13 @@
 import parallel
 import ./archive { Archive, Unreadable }
 import ./codes { Malformed }
-import ./music { Music, Stave }
+import ./music { Stave }
 import ./player { Player }
+import ./score { Unpacked }
 import ./score_reader { ScoreReader, bars_to_allow }
 import ./script { Entry, Playable, Script }
 
-pub fn all_parts(opened: Archive) -> Music fails Unreadable {
+pub fn all_parts(opened: Archive) -> Unpacked fails Unreadable {
   unpack(opened, 0, opened.sections.size, keeps_entries: false, (_, _) => {}).0
 }
 
@@ -17,11 +18,11 @@ pub fn all_parts(opened: Archive) -> Music fails Unreadable {
 pub fn with_passages<T: Owned>(
   opened: Archive,
   summarize: pure fn(Size, [Entry]) -> T,
-) -> (Music, List<T>) fails Unreadable {
+) -> (Unpacked, List<T>) fails Unreadable {
   unpack(opened, 0, opened.sections.size, keeps_entries: true, summarize)
 }
 
-pub fn one_part(opened: Archive, part: Size) -> Music fails Unreadable {
+pub fn one_part(opened: Archive, part: Size) -> Unpacked fails Unreadable {
   require part < opened.sections.size
 
   unpack(opened, part, part + 1, keeps_entries: false, (_, _) => {}).0
@@ -34,7 +35,7 @@ fn unpack<T: Owned>(
   end: Size,
   keeps_entries: Bool,
   summarize: pure fn(Size, [Entry]) -> T,
-) -> (Music, List<T>) fails Unreadable {
+) -> (Unpacked, List<T>) fails Unreadable {
   sections = opened.sections[..end]
   staves = music.staves_for(sections.map(bars_to_allow))
   sizes = sections.map(section => section.bits.size)
@@ -53,7 +54,7 @@ fn unpack<T: Owned>(
   )
 
   Agenda { reader: some(_), player: some(player), summaries, .. } = take agenda else fail :damaged
-  (player.into_music(), summaries)
+  (player.into_unpacked(), summaries)
 }
 
 // A job takes the reader or the player, and gives it back unless it finds damage.
@@ -97,6 +98,8 @@ fn run<T: Owned>(
   staves: [Stave],
   summarize: fn(Size, [Entry]) -> T,
 ) -> Done<T>? fails Malformed {
+  proved require music.are_in_order(staves)
+
   match take job {
     :prepare => :prepared(Player(opened.vocabulary, staves))
     :read(waiting, spare) => {
@@ -104,8 +107,7 @@ fn run<T: Owned>(
       :read(reader, part)
     }
     :play(waiting, part) => {
-      var player = waiting
-      player.play(part.script)
+      player = waiting.play(part)
       summary = summarize(part.script.part, part.script.entries)
       :played(player, part.into_spare(), summary)
     }

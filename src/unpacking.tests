@@ -1,8 +1,8 @@
 import ./packer
 
 // The parts below the one that was asked for have no stave at all.
-fn unpacked_parts(score: Music) -> List<Bool> {
-  score.layout.staves.map(stave => score.layout.ends[stave.end() - 1] > 0)
+fn unpacked_parts(score: Unpacked) -> List<Bool> {
+  score.music.layout.staves.map(stave => score.music.layout.ends[stave.end() - 1] > 0)
 }
 
 test "a part is unpacked with the parts that it follows, and no others" {
