@@ -9,8 +9,8 @@ import ./parsing
 import ./part_code
 import ./passage { Passage }
 import ./planner
-import ./printer { Printout }
-import ./proofreader { Proofreader }
+import ./printer { Pages, Printout }
+import ./proofreader { Proofreader, is_same_score }
 import ./report { Detail, Report }
 import ./score { Unpacked }
 import ./unpacking
@@ -114,37 +114,32 @@ fn checked_list(file: [u8], text: [u8]) -> List<u8>? {
 
   opened = archive.open(file) catch _ { return none }
   (unpacked, list) = unpack_with_totals(opened) catch _ { return none }
-  if proofread(Printout(opened, unpacked, first_part: 0), text).approves() { list } else { none }
+  if matches(Printout(opened, unpacked, first_part: 0), text) { list } else { none }
 }
 
-// The file has been opened, unpacked and printed, and what was printed is the same score as `text`.
+// The file has been opened and unpacked, and the text of what came out is the same score as `text`.
 spec fn was_printed_back(file: [u8], text: [u8]) -> Bool {
   any archive.open(bytes) returned opened {
     bytes == file and any unpack_with_totals(unpacked) returned both {
       unpacked == opened
         and any Printout.new(frame, music, first_part) returned printout {
-          (frame, music, first_part) == (opened, both.0, 0) and was_proofread(printout, text)
+          (frame, music, first_part) == (opened, both.0, 0) and is_same_score(printout.text(), text)
         }
     }
   }
 }
 
-spec fn was_proofread(printout: Printout, text: [u8]) -> Bool {
-  any proofread(pages, _) returned reader {
-    identical(pages, printout) and proofreader.is_same_score(reader.printed, text)
-  }
-}
+fn matches(printout: Printout, text: [u8]) -> Bool {
+  claim if result { is_same_score(printout.text(), text) }
 
-fn proofread(printout: Printout, text: [u8]) -> Proofreader {
-  from text
-  claim result.original == text
-
-  var reader = Proofreader(text)
-  printout.each_page(page => {
+  var reader = Proofreader(text), pages = Pages(printout)
+  while pages.advance() {
     invariant reader.original == text
+      and reader.printed == pages.given()
+      and identical(pages.printout, printout)
 
-    reader.compare(page)
-  })
+    reader.compare(pages.piece())
+  }
 
-  reader
+  reader.approves()
 }

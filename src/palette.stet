@@ -17,7 +17,7 @@ inline fn Range.fits(self, first: Note) -> Bool {
 data Shape { flags: Word = 0, range: Range = Range {} }
 
 spec fn Shape.describes(self, tones: [Tone]) -> Bool {
-  @flags < 4 and (@flags & is_note == 0) == (tones.size == 0) and every first: Note {
+  @flags == music.flags_for(tones) and every first: Note {
     if notes.is_valid(first) and (@flags & is_chord == 0 or @range.fits(first)) {
       is_spelled(first, tones)
     }

@@ -74,8 +74,25 @@ table accidental_text(accidental: Accidental) -> Str {
   else => "##"
 }
 
-// Appends a pitch's name, such as F#4.
+// A pitch's name, such as F#4.
+pub spec fn name(step: Int, accidental: Int) -> [u8] {
+  claim 2 <= result.size <= 4
+
+  sign: u8 = if accidental < 0 { 'b' } else { '#' }
+  signs: [u8] = if accidental == 0 {
+    []
+  } else if accidental is 1 | -1 {
+    [sign]
+  } else {
+    [sign, sign]
+  }
+
+  ["CDEFGAB"[step.floor_mod(7)]] + signs + ['0' + u8((step / 7).floor_mod(10))]
+}
+
 pub fn Pitch.write(self, edit out: List<u8>) {
+  claim out == old out + name(@staff_step(), @accidental())
+
   out.push(letters[@staff_step() % 7])
   out.extend(accidental_text(@accidental()))
   out.push('0' + @step / 7)
@@ -83,6 +100,18 @@ pub fn Pitch.write(self, edit out: List<u8>) {
 
 // Reads the name that `text` starts with, and returns its pitch and the rest of the text.
 pub fn read(text: [u8]) -> (Pitch, [u8])? {
+  claim if result is some((found, rest)) {
+    text == name(found.staff_step(), found.accidental()) + rest
+  }
+
+  claim every step: Step {
+    every accidental: Accidental {
+      if name(step, accidental).is_prefix_of(text) {
+        result is some((found, _)) and found == Pitch.new(step, accidental)
+      }
+    }
+  }
+
   [letter, ..] = text else return none
   if letter is not 'A'..='G' { return none }
   (accidental, octave_at): (Accidental, Int) = match text {

@@ -1,214 +1,217 @@
 // Writes unpacked music as text in the standard layout, which has one space between notes, and a
 // blank line before each part that isn't at the top.
 import ./archive { Archive }
-import ./kinds { Kind }
-import ./music { Music, Word }
-import ./note_names
-import ./notes { Note }
-import ./pitch
-import ./score { Unpacked, Vocabulary }
+import ./page { Ending, Page, all_endings, are_for }
+import ./score { Unpacked }
+import ./score_text { bar_text, bars_text }
+import ./stops { out_of_step }
 
-// All of a kind's text after its last pitch, with a space at the end, as in "~:4[f] ". A rest's has
-// the r too. `size` is 0 if the text doesn't fit.
-data Ending { text: [u8; 32] = [0; 32], size: u8 = 0, note_mask: u16 = 0 }
-
-// A name and an Ending are each stored whole, and then partly written over.
-const event_room = 64
-
-// The text of some parts, which is made a page at a time. `start` and `end` are positions in
-// the layout, where the bar at a stave's head stands for the line with the part's name.
+// The text of the parts from `first_part` to the last that the music has a stave for.
 pub type Printout {
   heading: Text,
   names: List<Text>,
-  score: Unpacked,
-  start: Size,
-  end: Size,
+  pub readonly score: Unpacked,
+  pub readonly first_part: Size,
   endings: List<Ending>,
 }
+  claim are_for(@endings, @score) and @score.music.layout.staves.size <= @names.size
+  claim every part, stave in @score.music.layout.staves {
+    part < @first_part or @score.music.layout.has_part(stave)
+  }
 
-// It has the parts from `first_part` to the last that the music has a stave for.
+pub spec fn Printout.text(self) -> [u8] { @heading.bytes + @lines(@start(), @end()) }
+
+// `start` and `end` are positions in the layout, where the bar at a stave's head stands for the
+// line with the part's name.
+spec fn Printout.lines(self, start: Int, end: Int) -> [u8] {
+  decreases end - start
+
+  if end <= start { [] } else { @lines(start, end - 1) + @line(end - 1) }
+}
+
+spec fn Printout.line(self, at: Int) -> [u8] {
+  part = @score.music.layout.staves.find_where(stave => stave.head == at)
+    else return bar_text(@score, at)
+  gap: [u8] = if part == @first_part and @heading.is_empty() { [] } else { ['\n'] }
+  gap + "part ".bytes + @names[part].bytes + ['\n']
+}
+
+fn Printout.start(self) -> Size {
+  @score.music.layout.staves.get(@first_part)?.head else @end()
+}
+
+fn Printout.end(self) -> Size { @score.music.layout.ends.size }
+
 pub fn Printout.new(opened: Archive, take score: Unpacked, first_part: Size) -> Printout {
+  claim never panics except [out_of_step]
+
+  layout = score.music.layout
+  if layout.staves.size > opened.sections.size { out_of_step() }
+  for part in first_part..layout.staves.size {
+    invariant every done in first_part..part { layout.has_part(layout.staves[done]) }
+
+    stave = layout.staves[part]
+    if stave.bar_count > 0 and layout.ends[stave.head + 1] == 0 { out_of_step() }
+  }
+
   Printout {
     heading: opened.heading.map(line => "{line}\n").join(""),
     names: opened.sections.map(section => section.name),
-    start: score.music.layout.staves[..first_part].sum(stave => 1 + stave.bar_count),
-    end: score.music.layout.ends.size,
-    endings: all_endings(score.vocabulary, score.music),
+    first_part,
+    endings: all_endings(score),
     score,
   }
+}
+
+fn Printout.print(self, start: Size, end: Size, edit page: Page) {
+  proved require @start() <= start < end <= @end()
+  claim never panics
+  claim page.text() == @lines(start, end)
+
+  page.clear()
+  staves = @score.music.layout.staves
+  var at = start, part = staves.partition_point(stave => stave.head <= start) - 1
+  while at < end {
+    invariant start <= at <= end and page.text() == @lines(start, at)
+    invariant at == end
+      or (@first_part <= part < staves.size and staves[part].head <= at < staves[part].end())
+
+    stave = staves[part]
+    if at == stave.head {
+      @print_name(part, edit page)
+      at += 1
+    }
+
+    stop = min(min(end, stave.end()), at + 64)
+    prove page.text() == @lines(start, at)
+    page.add_bars(@score, @endings, at, stop)
+    proof lines_of_bars(self, part, start, at, stop)
+    at = stop
+    if at == stave.end() { part += 1 }
+  }
+}
+
+fn Printout.print_name(self, part: Size, edit page: Page) {
+  proved require part < @score.music.layout.staves.size
+  claim never panics
+  claim page.text() == (old page).text() + @line(@score.music.layout.staves[part].head)
+
+  page.add(if part == @first_part and @heading.is_empty() { "part " } else { "\npart " })
+  page.add(@names[part])
+  page.add("\n")
+}
+
+proof fn lines_of_bars(printout: Printout, part: Size, start: Int, at: Int, end: Int) {
+  spec staves = printout.score.music.layout.staves
+
+  require part < staves.size, start <= at, staves[part].head < at <= end <= staves[part].end()
+
+  claim printout.lines(start, end) == printout.lines(start, at) + bars_text(printout.score, at, end)
+}
+
+proof fn lines_in_two(printout: Printout, start: Int, middle: Int, end: Int) {
+  require start <= middle <= end
+  claim printout.lines(start, end) == printout.lines(start, middle) + printout.lines(middle, end)
 }
 
 // A page is small enough to stay in the cache. With fewer than a batch of them, it's quicker to
 // make them one at a time than to find memory for them all.
 const batch_pages = 32
 
-// Passes the text to `add` in pieces, each of which ends with a line.
-pub fn Printout.each_page<E>(self, add: fn([u8]) fails E, page_lines: Size = 1024) fails E {
-  require page_lines > 0
+pub type LineCount = Int where 0 < it <= 1024
 
-  add(@heading)
-  page_count = (@end - @start).ceil_div(page_lines)
-  var pages = List.filled(if page_count < batch_pages { 1 } else { batch_pages }, Page {})
-  var done = 0
-  while done < page_count {
-    pages.truncate(page_count - done)
-    pages.parallel_each((number, edit page) => {
-      start = @start + (done + number) * page_lines
-      @print(start, min(start + page_lines, @end), edit page)
-    })
+// A page, and the lines that it's for.
+data Sheet { start: Size = 0, end: Size = 0, page: Page = Page() }
 
-    for page in pages { add(page.bytes[..page.size]) }
-    done += pages.size
+// Gives out a printout's text in pieces, each of which ends with a line. The pages from
+// `next_sheet` on are ready, and begin with the line `at`.
+pub type Pages {
+  pub readonly printout: read Printout,
+  page_lines: LineCount,
+  has_begun: Bool = false,
+  at: Size,
+  sheets: List<Sheet> = [],
+  next_sheet: Size = 0,
+}
+  claim @printout.start() <= @at <= @printout.end()
+    and (@has_begun or (@at == @printout.start() and @next_sheet == 0))
+  claim @next_sheet <= @sheets.size and follow_on(@sheets, @next_sheet, @at, @printout.end())
+  claim every sheet in @sheets { sheet.page.text() == @printout.lines(sheet.start, sheet.end) }
+
+spec fn follow_on(sheets: [Sheet], first: Size, start: Int, limit: Int) -> Bool {
+  every k in first..sheets.size {
+    sheets[k].start < sheets[k].end <= limit
+      and sheets[k].start == if k == first { start } else { sheets[k - 1].end }
   }
 }
 
-fn put_ending(vocabulary: Vocabulary, kind: Kind, add: fn([u8])) {
-  start: Str = match vocabulary.shapes[kind.shape].last() {
-    none => "r:"
-    some(tone) => if tone.is_tied { "~:" } else { ":" }
-  }
-
-  add(start)
-  add(vocabulary.lengths[kind.length])
-  add(vocabulary.marks[kind.marks])
-  add(" ")
-}
-
-fn all_endings(vocabulary: Vocabulary, music: Music) -> List<Ending> {
-  var endings = List.filled(music.kinds.size, Ending {}), text = List<u8>()
-  for id in 1..endings.size {
-    text.clear()
-    put_ending(vocabulary, music.kinds[id], piece => { text.extend(piece) })
-    if text.size > 32 { continue }
-    edit ending = endings[id]
-    ending.text[..text.size].copy_from(text)
-    ending.size = u8(text.size)
-    ending.note_mask = if text[0] == 'r' { 0 } else { 0xffff }
-  }
-
-  endings
-}
-
-// Returns the size of the name.
-inline fn put_name(edit out: [u8], at: Size, note: Note) -> Size {
-  name = note_names.of(note)
-  out.store_le32(at, name)
-  4 - name.leading_zeros() / 8
-}
-
-// A buffer that's reused. Only the first `size` of its bytes are text.
-data Page { bytes: List<u8> = [], size: Size = 0, event_ends: List<Int> = [] }
-
-inline fn Page.make_room(edit self, more: Size) {
-  if @size + more > @bytes.size { @bytes.grow_to(@size + more + 4096, 0) }
-}
-
-fn Page.add(edit self, text: [u8]) {
-  @make_room(text.size)
-  @bytes[@size..@size + text.size].copy_from(text)
-  @size += text.size
-}
-
-fn Printout.print(self, start: Size, end: Size, edit page: Page) {
-  page.size = 0
-  var at = start
-  var part = @score.music.layout.staves.partition_point(stave => stave.head <= start) - 1
-  while at < end {
-    stave = @score.music.layout.staves[part]
-    if at == stave.head {
-      page.add(if at == @start and @heading.is_empty() { "part " } else { "\npart " })
-      page.add(@names[part])
-      page.add("\n")
-      at += 1
-    }
-
-    stop = min(min(end, stave.end()), at + 64)
-    @print_bars(@score.music.layout.ends[at - 1..stop], edit page)
-    at = stop
-    if at == stave.end() { part += 1 }
+// All the pieces so far.
+pub spec fn Pages.given(self) -> [u8] {
+  if @has_begun {
+    @printout.heading.bytes + @printout.lines(@printout.start(), @at)
+  } else {
+    []
   }
 }
 
-// `edges` has the start of each bar, and then the end of the last. Bars are too short and uneven
-// for a loop of their own, so their line endings are put in afterward.
-simd fn Printout.print_bars(self, edges: [Size], edit page: Page) {
-  first = edges[0]
-  words = @score.music.events.words[first..edges[edges.size - 1]]
-  page.event_ends.grow_to(words.size, 0)
-  var done: Size = 0
-  while done < words.size {
-    page.make_room(event_room)
-    if @score.music.events.kind_groups.is_empty() {
-      done += print_notes(
-        words[done..],
-        @endings,
-        edit page.bytes,
-        edit page.size,
-        edit page.event_ends[done..words.size],
-      )
-      if done == words.size { break }
-    }
+pub fn Pages.new(printout: Printout, page_lines: LineCount = 1024) -> Pages {
+  claim result.given().size == 0 and identical(result.printout, printout)
 
-    @print_any_event(first + done, edit page)
-    page.event_ends[done] = page.size
-    done += 1
-  }
-
-  for edge in edges[1..] { page.bytes[page.event_ends[edge - first - 1] - 1] = '\n' }
+  Pages { printout, page_lines, at: printout.start() }
 }
 
-// Prints events until one is a chord, has no Ending or has no room, and returns how many that was.
-// A rest prints a name too, and then writes over it, which is quicker than choosing.
-inline fn print_notes(
-  words: [Word],
-  endings: [Ending],
-  edit out: [u8],
-  edit size: Size,
-  edit ends: [Int],
-) -> Size {
-  require ends.size == words.size
-
-  var at = size
-  for number, word in words {
-    ending = endings[music.low_kind(word)]
-    if word & music.is_chord != 0 or ending.size == 0 or at + event_room > out.size {
-      size = at
-      return number
-    }
-
-    edit room = out[at..at + event_room]
-    name = note_names.of(music.note(word) & ending.note_mask)
-    room.store_le32(0, name)
-    name_size = Int(u16(4 - name.leading_zeros() / 8) & ending.note_mask)
-    room[name_size..name_size + 32].copy_from(ending.text)
-    at += name_size + ending.size
-    ends[number] = at
-  }
-
-  size = at
-  words.size
+pub fn Pages.piece(self) -> [u8] {
+  if @next_sheet == 0 { @printout.heading.bytes } else { @sheets[@next_sheet - 1].page.text() }
 }
 
-simd fn Printout.print_any_event(self, at: Int, edit page: Page) {
-  first_note = music.note(@score.music.events.words[at])
-  id = @score.music.events.kind(at)
-  kind = @score.music.kinds[id]
-  tones = @score.vocabulary.shapes[kind.shape]
-  page.make_room(6 * tones.size + event_room)
-  edit room = page.bytes[page.size..]
-  var size: Size = 0, next: Size = 0
-  for tone in tones {
-    size =
-      next + put_name(edit room, next, notes.transposed(first_note, notes.offset(tone.interval)))
-    room[size] = '~'
-    next = size + Int(tone.is_tied) + 1
-    room[next - 1] = '+'
+// Moves on to the next piece, or returns false if there's none.
+pub fn Pages.advance(edit self) -> Bool {
+  // Nothing that has been unpacked can crash the printer, and its pieces make up the whole text.
+  claim never panics
+  claim if result {
+    @given() == (old self).given() + @piece()
+  } else {
+    @given() == @printout.text() and @given() == (old self).given()
   }
 
-  ending = @endings[id]
-  room[size..size + 32].copy_from(ending.text)
-  page.size += size + ending.size
-  if ending.size == 0 {
-    put_ending(@score.vocabulary, kind, piece => { page.add(piece) })
+  if not replace(edit @has_begun, true) { return true }
+  if @at == @printout.end() { return false }
+  if @next_sheet == @sheets.size {
+    @printout.print_batch(@at, @page_lines, edit @sheets)
+    @next_sheet = 0
   }
+
+  proof lines_in_two(@printout, @printout.start(), @at, @sheets[@next_sheet].end)
+  (@at, @next_sheet) = (@sheets[@next_sheet].end, @next_sheet + 1)
+  true
+}
+
+fn Printout.print_batch(self, start: Size, page_lines: LineCount, edit sheets: List<Sheet>) {
+  proved require @start() <= start < @end()
+  claim never panics
+  claim sheets.size > 0 and follow_on(sheets, 0, start, @end())
+  claim every sheet in sheets { sheet.page.text() == @lines(sheet.start, sheet.end) }
+
+  most = if @end() - @start() < batch_pages * page_lines { 1 } else { batch_pages }
+  sheets.grow_to(most, Sheet {})
+  var at = start, count: Size = 0
+  while count < most and at < @end() {
+    invariant count <= most <= sheets.size and follow_on(sheets[..count], 0, start, @end())
+    invariant at >= start and at == if count == 0 { start } else { sheets[count - 1].end }
+    invariant every k in 0..count { sheets[k].start >= start }
+
+    sheets[count].start = at
+    at = min(at + page_lines, @end())
+    sheets[count].end = at
+    count += 1
+  }
+
+  sheets.truncate(count)
+  sheets.parallel_each((_, edit sheet) => @print(sheet.start, sheet.end, edit sheet.page))
+}
+
+// Passes the text to `add` in pieces.
+pub fn Printout.each_page<E>(self, add: fn([u8]) fails E, page_lines: LineCount = 1024) fails E {
+  var pages = Pages(self, page_lines)
+  while pages.advance() { add(pages.piece()) }
 }

@@ -44,7 +44,10 @@ pub spec fn is_spelled(first: Note, tones: [Tone]) -> Bool {
 
 pub spec fn Vocabulary.spells(self, kinds: [Kind], word: Word, group: Int) -> Bool {
   id = music.kind_number(word, group)
-  0 < id < kinds.size and @has(kinds[id]) and is_spelled(music.note(word), @shapes[kinds[id].shape])
+  0 < id < kinds.size
+    and @has(kinds[id])
+    and is_spelled(music.note(word), @shapes[kinds[id].shape])
+    and word & 3 == music.flags_for(@shapes[kinds[id].shape])
 }
 
 // What comes out of a packed file. Whatever was in the file, each event can be written as text.
