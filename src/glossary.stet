@@ -22,10 +22,19 @@ data Entry { text: [u8; max_size] = [0; max_size], word: Word = 0, tag: u32 = 0 
 
 pub type Glossary { entries: List<Entry> } where entries.size == 1 << slot_bits
 
+pub spec fn Glossary.is_all_of(self, kind_count: Int) -> Bool {
+  every entry in @entries {
+    entry.tag == 0 or 0 < music.low_kind(entry.word) < kind_count
+  }
+}
+
 pub fn Glossary.new() -> Glossary { Glossary { entries: List.filled(1 << slot_bits, Entry {}) } }
 
-// A pitch's name, with its first byte lowest, and the word that has just its note.
-data Name { bytes: u32 = 0, word: Word = 0 }
+// A word that has just a note.
+type NoteWord = Word where it & 0xffff == 0
+
+// A pitch's name, with its first byte lowest.
+data Name { bytes: u32 = 0, word: NoteWord = 0 }
 
 // No two names have the same slot.
 inline fn name_slot(bytes: u32) -> Int { Int((bytes *% 0x0aff_01fd) >> 22) }
@@ -52,6 +61,7 @@ data Key { start: Int, end: Int, note: Word, tag: u32, slot: Int }
 
 inline fn Key.new(text: [u8]) -> Key {
   require text.size == reach
+  claim result.note & 0xffff == 0
 
   end = masks.bitmask_x32(k => text[k] <= ' ').trailing_zeros()
 
@@ -81,6 +91,9 @@ inline fn Key.new(text: [u8]) -> Key {
 // caller still has to check what follows it.
 pub inline fn Glossary.find(self, text: [u8]) -> (Word, Int)? {
   require text.size == reach
+  claim if result is some((word, _)) {
+    any entry in @entries { entry.tag != 0 and music.is_same_kind(word, entry.word) }
+  }
 
   key = Key(text)
   entry = @entries[key.slot]
@@ -96,6 +109,9 @@ pub inline fn Glossary.find(self, text: [u8]) -> (Word, Int)? {
 // Remembers that the text starts with this event, which takes `size` bytes.
 pub simd fn Glossary.add(edit self, text: [u8], size: Size, word: Word) {
   require text.size == reach
+  claim every slot, entry in @entries {
+    entry == (old @entries)[slot] or music.is_same_kind(entry.word, word)
+  }
 
   key = Key(text)
   if key.end != size or size == max_size { return }

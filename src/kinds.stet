@@ -42,6 +42,13 @@ pub fn Kinds.id(edit self, kind: Kind) -> Id {
   id
 }
 
+pub fn Kinds.ids(edit self, more: [Kind]) -> List<Id> {
+  claim result.size == more.size and @all.size >= old @all.size
+  claim every id in result { 0 < id < @all.size }
+
+  more.map(kind => @id(kind))
+}
+
 inline fn Kinds.slot_for(self, kind: Kind) -> Size {
   claim result < @slots.size and (@slots[result] == free or @all[@slots[result]] == kind)
 

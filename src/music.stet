@@ -78,6 +78,18 @@ pub spec fn Events.group(self, at: Int) -> u32 {
 
 pub spec fn kind_number(word: Word, group: Int) -> Int { low_kind(word) + kinds_in_a_word * group }
 
+pub spec fn Events.have_kinds(self, count: Int, kind_count: Int) -> Bool {
+  count <= @words.size
+    and kind_count <= 1 << 32
+    and every at in 0..count { 0 < kind_number(@words[at], @group(at)) < kind_count }
+}
+
+// They have no room to spare.
+pub spec fn Events.are_all_of(self, kind_count: Int) -> Bool {
+  @have_kinds(@words.size, kind_count)
+    and (@kind_groups.size == 0 or @kind_groups.size == @words.size)
+}
+
 pub spec fn Events.starts_like(self, other: Events, count: Int) -> Bool {
   count <= @words.size and count <= other.words.size and every at in 0..count {
     @words[at] == other.words[at] and @group(at) == other.group(at)
@@ -91,15 +103,26 @@ pub spec fn Events.repeats(self, start: Int, end: Int, distance: Int, offset: Of
   }
 }
 
-pub data Music { layout: Layout, events: Events, kinds: List<Kind>, event_count: Size }
+pub type Music {
+  pub readonly layout: Layout,
+  pub readonly events: Events,
+  pub readonly kinds: List<Kind>,
+  pub readonly event_count: Size,
+}
+  // However it was made, each bar is a run of its events, and each event is of one of its kinds.
+  claim @layout.fits(@event_count) and @events.has_room_for(@event_count)
+  claim @events.have_kinds(@event_count, @kinds.size)
 
-pub spec fn Music.fits_together(self) -> Bool {
-  @layout.fits(@event_count)
-    and @events.has_room_for(@event_count)
-    and @kinds.size <= 1 << 32
-    and every at in 0..@event_count {
-      0 < kind_number(@events.words[at], @events.group(at)) < @kinds.size
-    }
+pub fn Music.new(
+  take layout: Layout,
+  take events: Events,
+  take kinds: List<Kind>,
+  event_count: Size,
+) -> Music {
+  proved require layout.fits(event_count) and events.has_room_for(event_count)
+  proved require events.have_kinds(event_count, kinds.size)
+
+  Music { layout, events, kinds, event_count }
 }
 
 pub inline fn Stave.end(self) -> Int { @head + 1 + @bar_count }
@@ -186,7 +209,11 @@ pub inline fn Music.position(self, part: Size, bar: Int) -> Int {
 // A word with no note.
 pub inline fn word_for(kind: Id, flags: Word) -> Word { (4 * (kind % kinds_in_a_word)) | flags }
 
-pub inline fn with_kind(word: Word, kind: Id) -> Word { word_for(kind, word & 0xffff_0003) }
+pub inline fn with_kind(word: Word, kind: Id) -> Word {
+  claim low_kind(result) == kind % kinds_in_a_word and note(result) == note(word)
+
+  word_for(kind, word & 0xffff_0003)
+}
 
 pub fn flags_for(tones: [Tone]) -> Word {
   match tones {
@@ -199,6 +226,12 @@ pub fn flags_for(tones: [Tone]) -> Word {
 pub inline fn low_kind(word: Word) -> Id { (word >> 2) % kinds_in_a_word }
 
 pub fn Events.push(edit self, kind: Id, flags: Word, first_note: Note) {
+  proved require flags < 4 and (@kind_groups.size == 0 or @kind_groups.size == @words.size)
+  spec at = old @words.size
+  claim @starts_like(old self, at) and @words.size == at + 1
+  claim @kind_groups.size == 0 or @kind_groups.size == @words.size
+  claim kind_number(@words[at], @group(at)) == kind and note(@words[at]) == first_note
+
   if kind >= kinds_in_a_word or not @kind_groups.is_empty() {
     @kind_groups.grow_to(@words.size, 0)
     @kind_groups.push(kind / kinds_in_a_word)

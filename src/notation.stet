@@ -54,6 +54,21 @@ pub data Piece {
   marks: Tally<u8> = Tally(),
 }
 
+// Each bar but a head has some of the events, in order.
+pub spec fn Piece.is_sound(self) -> Bool {
+  @events.are_all_of(@kinds.all.size) and are_bars(@ends, @heads, @events.words.size)
+}
+
+pub spec fn are_bars(ends: [Size], heads: [Size], event_count: Int) -> Bool {
+  music.rises(heads, 0, heads.size)
+    and (every head in heads { head < ends.size })
+    and every bar, end in ends {
+      end <= event_count and (heads.has(bar) or end > if bar == 0 { 0 } else { ends[bar - 1] })
+    }
+}
+
+pub spec fn Piece.starts_with_a_part(self) -> Bool { @heads.size > 0 and @heads[0] == 0 }
+
 type Parser {
   is_in_part: Bool,
   piece: Piece = Piece {},
@@ -61,14 +76,45 @@ type Parser {
   tones: List<Tone> = [],  // only kept so that its memory is reused
 }
 
+spec fn Parser.is_sound(self) -> Bool {
+  @piece.is_sound() and @glossary.is_all_of(@piece.kinds.all.size)
+}
+
+// It has only added events and bars to `earlier`.
+spec fn Parser.extends(self, earlier: Piece) -> Bool {
+  @is_sound()
+    and adds_bars(earlier.ends, earlier.events.words.size, @piece.ends, @piece.events.words.size)
+}
+
+// The new bars end in order, among the new events.
+spec fn adds_bars(earlier: [Size], first_event: Int, later: [Size], event_count: Int) -> Bool {
+  first_event <= event_count
+    and earlier.is_prefix_of(later)
+    and music.rises(later, earlier.size, later.size)
+    and every bar in earlier.size..later.size { first_event < later[bar] <= event_count }
+}
+
 // `is_in_part` says whether a part has begun before this text.
 pub fn read(text: [u8], is_in_part: Bool) -> Piece fails Mistake {
+  claim if succeeds { result.is_sound() }
+  claim if succeeds {
+    is_in_part or result.ends.is_empty() or result.starts_with_a_part()
+  }
+
   var parser = Parser { is_in_part }, at: Size = 0
 
   // An event takes at least four bytes, with the space after it.
   parser.piece.events.words.reserve(text.size / 4 + 1)
   parser.piece.ends.reserve(text.size / 16)
   while at < text.size {
+    invariant parser.is_sound()
+    invariant is_in_part
+      or if parser.is_in_part {
+        parser.piece.starts_with_a_part()
+      } else {
+        parser.piece.ends.is_empty()
+      }
+
     if parser.is_in_part { at += parser.read_known_bars(text[at..]) }
     whole_line = text[at..].cut('\n').0
     line = whole_line.trim_end()
@@ -92,16 +138,28 @@ pub fn read(text: [u8], is_in_part: Bool) -> Piece fails Mistake {
 // returns how many bytes those take. It leaves any other line to `read_line`, and those near the
 // end.
 simd fn Parser.read_known_bars(edit self, text: [u8]) -> Size {
-  first_event = @piece.events.words.size
+  proved require @is_sound()
+  claim @is_sound()
+
+  (first_bar, first_event) = (@piece.ends.size, @piece.events.words.size)
   var at: Size = 0
   while at + reach <= text.size and @piece.events.kind_groups.is_empty() {
-    at += read_known_events(@glossary, text[at..], edit @piece.events.words, edit @piece.ends)
+    invariant @extends(old @piece)
+
+    at += read_known_events(
+      @glossary,
+      text[at..],
+      edit @piece.events.words,
+      edit @piece.ends,
+      proof_only(@piece.kinds.all.size),
+    )
+    prove @extends(old @piece)
     at += @learn_event(text[at..]) else break
   }
 
   // This takes back the events of a line that wasn't finished.
   line_start = if text[..at].find_last('\n') is some(end) { end + 1 } else { 0 }
-  event_count = if line_start == 0 { first_event } else { @piece.ends[@piece.ends.size - 1] }
+  event_count = @piece.ends[first_bar..].last() else first_event
   @piece.events.words.truncate(event_count)
   @piece.events.kind_groups.truncate(event_count)
   line_start
@@ -111,17 +169,35 @@ simd fn Parser.read_known_bars(edit self, text: [u8]) -> Size {
 // there.
 const batch_size = 128
 
+spec fn are_known(words: [Word], count: Int, kind_count: Int) -> Bool {
+  count <= words.size and every at in 0..count { 0 < music.low_kind(words[at]) < kind_count }
+}
+
 // Reads events up to the first that isn't in the glossary, and returns how many bytes they take.
 inline fn read_known_events(
   known: Glossary,
   text: [u8],
   edit words: List<Word>,
   edit ends: List<Size>,
+  kind_count: ProofOnly<Size>,
 ) -> Size {
+  proved require known.is_all_of(kind_count) and are_known(words, words.size, kind_count)
+  claim are_known(words, words.size, kind_count)
+    and adds_bars(old ends, old words.size, ends, words.size)
+
   var rest = text, batch = [u32(0); batch_size], batch_ends = [u8(0); 256]
   loop {
+    invariant are_known(words, words.size, kind_count)
+      and adds_bars(old ends, old words.size, ends, words.size)
+
     var count: u8 = 0, bar_count: u8 = 0
     while count < batch_size and rest.size >= reach {
+      invariant bar_count <= count <= batch_size and are_known(batch, count, kind_count)
+      invariant every bar in 0..bar_count {
+        0 < batch_ends[bar] <= count
+          and every earlier in 0..bar { batch_ends[earlier] < batch_ends[bar] }
+      }
+
       (word, size) = known.find(rest[..reach]) else break
       var gap = 1
       if (u32(rest[size]) ^ ' ') * (u32(rest[size]) ^ '\n') != 0 {
@@ -136,7 +212,17 @@ inline fn read_known_events(
       rest = rest[size + gap..]
     }
 
-    for end in batch_ends[..bar_count] { ends.push(words.size + end) }
+    for bar, end in batch_ends[..bar_count] {
+      invariant adds_bars(
+        old ends,
+        old words.size,
+        ends,
+        words.size + if bar == 0 { 0 } else { Int(batch_ends[bar - 1]) },
+      )
+
+      ends.push(words.size + end)
+    }
+
     words.extend(batch[..count])
     if count < batch_size { return text.size - rest.size }
   }
@@ -145,6 +231,9 @@ inline fn read_known_events(
 // Reads one event and the space or the line ending after it, and returns how many bytes they take.
 // It may have added the event even if it returns none.
 fn Parser.learn_event(edit self, text: [u8]) -> Size? {
+  proved require @is_sound()
+  claim @extends(old @piece)
+
   if text.size < reach { return none }
   rest = @read_event(text) catch _ { return none }
   size = text.size - rest.size
@@ -156,7 +245,12 @@ fn Parser.learn_event(edit self, text: [u8]) -> Size? {
 
   _ = try text[..size].utf8()
   words = @piece.events.words
-  @glossary.add(text[..reach], size, words[words.size - 1])
+
+  // The glossary only has room for a word, which may no longer say what kind an event is.
+  if @piece.events.kind_groups.is_empty() {
+    @glossary.add(text[..reach], size, words[words.size - 1])
+  }
+
   if rest[0] != ' ' { @piece.ends.push(words.size) }
   size + gap
 }
@@ -164,6 +258,16 @@ fn Parser.learn_event(edit self, text: [u8]) -> Size? {
 fn slip(problem: Problem, unread: [u8]) -> Slip { Slip { problem, unread: unread.size } }
 
 fn Parser.read_line(edit self, line: [u8]) fails Slip {
+  proved require @is_sound()
+  claim if succeeds {
+    @is_sound() and (old @piece.heads).is_prefix_of(@piece.heads)
+  }
+
+  claim if succeeds and old @is_in_part { @is_in_part }
+  claim if succeeds and not old @is_in_part and (old @piece.ends).is_empty() {
+    if @is_in_part { @piece.starts_with_a_part() } else { @piece.ends.is_empty() }
+  }
+
   text = line.utf8() else fail slip(:not_utf8, line)
   if text.is_empty() { return }
   if text.starts_with("#") {
@@ -184,8 +288,14 @@ fn Parser.read_line(edit self, line: [u8]) fails Slip {
 }
 
 fn Parser.read_bar(edit self, line: [u8]) fails Slip {
+  proved require @is_sound() and not line.is_empty()
+  claim if succeeds { @is_sound() }
+
   var rest = line
   while not rest.is_empty() {
+    invariant @is_sound()
+      and @piece.events.words.size >= old @piece.events.words.size + Int(rest.is_empty())
+
     after = @read_event(rest)
     if after is [next, ..] and not spaces.has(next) { fail slip(:missing_space, after) }
     rest = after[after.skip(0, spaces)..]
@@ -197,6 +307,8 @@ fn Parser.read_bar(edit self, line: [u8]) fails Slip {
 // Adds the event that the text starts with, and returns the rest of the text.
 fn Parser.read_event(edit self, text: [u8]) -> [u8] fails Slip {
   from text
+  proved require @is_sound()
+  claim @is_sound() and @piece.events.words.size == old @piece.events.words.size + Int(succeeds)
 
   (first, after_notes) = read_notes(text, edit @tones)
   [':', ..] = after_notes else fail slip(:missing_length, after_notes)

@@ -1,8 +1,8 @@
 // Parses a score on all cores, a piece of its text at a time, and then joins the pieces.
 import parallel
 import ./kinds { Kind, Kinds }
-import ./music { Events, Layout, Music, Stave, kinds_in_a_word }
-import ./notation { Mistake, Piece }
+import ./music { Events, Layout, Music, Stave, Word, kinds_in_a_word }
+import ./notation { Mistake, Piece, are_bars }
 import ./score { Id, Score, Tone, Vocabulary }
 import ./tally { Tally }
 
@@ -38,18 +38,37 @@ fn can_join(pieces: [Piece]) -> Bool {
   for piece in pieces { names.add_all(piece.names) }
   names.size == pieces.sum(piece => piece.names.size)
     and pieces is [first, ..]
-    and not first.names.is_empty()
+    and first.heads.first() == 0
+}
+
+spec fn are_a_score(pieces: [Piece]) -> Bool {
+  (every piece in pieces { piece.is_sound() })
+    and pieces.size > 0
+    and (pieces[0].starts_with_a_part() or (pieces.size == 1 and pieces[0].ends.is_empty()))
+}
+
+// `new_ids` has the number in the whole score for each kind of each piece, from its kind 1 on.
+spec fn renumbers(new_ids: [List<Id>], pieces: [Piece], kind_count: Int) -> Bool {
+  new_ids.size == pieces.size and every number, ids in new_ids {
+    ids.size == pieces[number].kinds.all.size - 1 and every id in ids { 0 < id < kind_count }
+  }
 }
 
 fn joined(pieces: [Piece]) -> Score {
+  proved require are_a_score(pieces)
+
   var shapes = Tally<Tone>(), lengths = Tally<u8>(), marks = Tally<u8>(), all_kinds = Kinds()
-  new_ids = pieces.map(piece => {
+  var new_ids = List<List<Id>>()
+  for number, piece in pieces {
+    invariant renumbers(new_ids, pieces[..number], all_kinds.all.size)
+
     (shape_ids, length_ids, marks_ids) =
       (shapes.add_all(piece.shapes), lengths.add_all(piece.lengths), marks.add_all(piece.marks))
-    renumbered(piece.kinds.all, shape_ids, length_ids, marks_ids).map(kind => all_kinds.id(kind))
-  })
+    new_ids.push(all_kinds.ids(renumbered(piece.kinds.all, shape_ids, length_ids, marks_ids)))
+  }
 
   (shape_ranks, length_ranks, marks_ranks) = (shapes.ranked(), lengths.ranked(), marks.ranked())
+  starts = first_events(pieces)
   Score {
     heading: pieces[0].heading,
     names: pieces.flat_map(piece => piece.names.keys()),
@@ -58,13 +77,13 @@ fn joined(pieces: [Piece]) -> Score {
       lengths: length_ranks.items,
       marks: marks_ranks.items,
     },
-    music: Music {
-      layout: joined_layout(pieces),
-      event_count: pieces.sum(piece => piece.events.words.size),
-      events: joined_events(pieces, new_ids, all_kinds.all.size),
-      kinds: [all_kinds.all[0]]
+    music: Music(
+      joined_layout(pieces, starts),
+      joined_events(pieces, starts, new_ids, all_kinds.all.size),
+      [all_kinds.all[0]]
         + renumbered(all_kinds.all, shape_ranks.new_ids, length_ranks.new_ids, marks_ranks.new_ids),
-    },
+      event_count: starts[pieces.size],
+    ),
   }
 }
 
@@ -77,41 +96,134 @@ fn renumbered(all: [Kind], shapes: [Id], lengths: [Id], marks: [Id]) -> List<Kin
   })
 }
 
-fn joined_layout(pieces: [Piece]) -> Layout {
-  var heads = List<Size>(), ends = List<Size>(), first_event: Size = 0
-  ends.reserve_exact(pieces.sum(piece => piece.ends.size))
-  for piece in pieces {
-    for head in piece.heads { heads.push(ends.size + head) }
-    for end in piece.ends { ends.push(first_event + end) }
-    first_event += piece.events.words.size
+// Returns where each piece's events start in the whole score, and then where the last one's end.
+fn first_events(pieces: [Piece]) -> List<Int> {
+  claim are_starts(result, pieces)
+
+  var starts: List<Int> = [0]
+  for number, piece in pieces {
+    invariant are_starts(starts, pieces[..number])
+
+    starts.push(starts[number] + piece.events.words.size)
   }
 
-  heads.push(ends.size)
-  staves = List.filled_by(heads.size - 1, part => Stave {
+  starts
+}
+
+spec fn are_starts(starts: [Int], pieces: [Piece]) -> Bool {
+  starts.size == pieces.size + 1
+    and starts[0] == 0
+    and (every start in starts { 0 <= start <= starts[pieces.size] })
+    and every number, piece in pieces {
+      starts[number + 1] == starts[number] + piece.events.words.size
+    }
+}
+
+fn joined_layout(pieces: [Piece], starts: [Int]) -> Layout {
+  proved require are_a_score(pieces) and are_starts(starts, pieces)
+  claim result.fits(starts[pieces.size])
+
+  var heads = List<Size>(), ends = List<Size>()
+  ends.reserve_exact(pieces.sum(piece => piece.ends.size))
+  for number, piece in pieces {
+    invariant are_bars(ends, heads, starts[number])
+    invariant if number > 0 and pieces[0].starts_with_a_part() {
+      heads.first() == 0
+    } else {
+      ends.is_empty()
+    }
+
+    add_bars(edit ends, edit heads, piece, starts[number])
+  }
+
+  layout_of(ends, heads, proof_only(starts[pieces.size]))
+}
+
+inline fn add_bars(edit ends: List<Size>, edit heads: List<Size>, piece: Piece, first_event: Size) {
+  proved require are_bars(ends, heads, first_event) and piece.is_sound()
+  claim are_bars(ends, heads, first_event + piece.events.words.size)
+
+  add_shifted(edit heads, piece.heads, ends.size)
+  add_shifted(edit ends, piece.ends, first_event)
+  prove every head in piece.heads { heads.has(old ends.size + head) }
+}
+
+inline fn add_shifted(edit all: List<Size>, more: [Size], shift: Size) {
+  claim (old all).is_prefix_of(all) and all.size == old all.size + more.size
+  claim every at, position in more { all[old all.size + at] == shift + position }
+
+  for position in more { all.push(shift + position) }
+}
+
+fn layout_of(take ends: List<Size>, heads: [Size], event_count: ProofOnly<Int>) -> Layout {
+  proved require are_bars(ends, heads, event_count) and (ends.is_empty() or heads.first() == 0)
+  claim result.fits(event_count)
+
+  staves = List.filled_by(heads.size, part => Stave {
     head: heads[part],
-    bar_count: heads[part + 1] - heads[part] - 1,
+    bar_count: (heads.get(part + 1) else ends.size) - heads[part] - 1,
   })
+
+  prove every stave in staves { music.rises(ends, stave.head, stave.end()) } by {
+    music.rises_throughout(ends, stave.head, stave.end())
+  }
 
   Layout { staves, ends }
 }
 
-// `new_ids` has the number in the whole score for each kind of each piece, from its kind 1 on.
-fn joined_events(pieces: [Piece], new_ids: [List<Id>], kind_count: Size) -> Events {
-  var starts: List<Int> = [0]
-  for number, piece in pieces { starts.push(starts[number] + piece.events.words.size) }
-  var events = Events { words: List.filled(starts[pieces.size] + music.block_size, u32(0)) }
-  parallel.parts(edit events.words, starts, (number, edit words) => {
-    (own, ids) = (pieces[number].events, new_ids[number])
-    for at, word in own.words { words[at] = music.with_kind(word, ids[own.kind(at) - 1]) }
-  })
+fn joined_events(pieces: [Piece], starts: [Int], new_ids: [List<Id>], kind_count: Size) -> Events {
+  proved require are_a_score(pieces) and are_starts(starts, pieces)
+  proved require renumbers(new_ids, pieces, kind_count) and kind_count <= 1 << 32
+  claim result.has_room_for(starts[pieces.size])
+    and result.have_kinds(starts[pieces.size], kind_count)
 
-  if kind_count > kinds_in_a_word {
-    for number, piece in pieces {
-      for at in 0..piece.events.words.size {
-        events.kind_groups.push(new_ids[number][piece.events.kind(at) - 1] / kinds_in_a_word)
-      }
+  if kind_count <= kinds_in_a_word {
+    return Events { words: joined_words(pieces, starts, new_ids, proof_only(kind_count)) }
+  }
+
+  var events = Events { words: [] }
+  for number, piece in pieces {
+    invariant events.are_all_of(kind_count) and events.words.size == starts[number]
+
+    for at, word in piece.events.words {
+      invariant events.are_all_of(kind_count) and events.words.size == starts[number] + at
+
+      events.push(new_ids[number][piece.events.kind(at) - 1], word & 3, music.note(word))
     }
   }
 
+  events.words.grow_by(music.block_size, 0)
   events
+}
+
+fn joined_words(
+  pieces: [Piece],
+  starts: [Int],
+  new_ids: [List<Id>],
+  kind_count: ProofOnly<Size>,
+) -> List<Word> {
+  proved require are_starts(starts, pieces)
+    and renumbers(new_ids, pieces, kind_count)
+    and kind_count <= kinds_in_a_word
+  claim result.size == starts[pieces.size] + music.block_size
+  claim every at in 0..starts[pieces.size] { 0 < music.low_kind(result[at]) < kind_count }
+
+  var all = List.filled(starts[pieces.size] + music.block_size, u32(0))
+  parallel.parts(edit all, starts, (number, edit words) => {
+    invariant every at in 0..starts[number] { 0 < music.low_kind(all[at]) < kind_count }
+
+    copy_renumbered(pieces[number].events, new_ids[number], edit words, kind_count)
+  })
+
+  all
+}
+
+inline fn copy_renumbered(own: Events, ids: [Id], edit words: [Word], kind_count: ProofOnly<Size>) {
+  claim if kind_count <= kinds_in_a_word and every id in ids { 0 < id < kind_count } {
+    every at in 0..own.words.size {
+      at < words.size and 0 < music.low_kind(words[at]) < kind_count
+    }
+  }
+
+  for at, word in own.words { words[at] = music.with_kind(word, ids[own.kind(at) - 1]) }
 }

@@ -55,8 +55,7 @@ pub type Unpacked { pub readonly vocabulary: Vocabulary, pub readonly music: Mus
   claim can_be_written(@vocabulary, @music)
 
 spec fn can_be_written(vocabulary: Vocabulary, bars: Music) -> Bool {
-  bars.fits_together()
-    and (every id in 1..bars.kinds.size { vocabulary.has(bars.kinds[id]) })
+  (every id in 1..bars.kinds.size { vocabulary.has(bars.kinds[id]) })
     and every at in 0..bars.event_count {
       vocabulary.spells(bars.kinds, bars.events.words[at], bars.events.group(at))
     }

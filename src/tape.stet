@@ -50,7 +50,7 @@ pub fn Tape.into_unpacked(take self, take layout: Layout) -> Unpacked {
 
   Tape { events, palette: used, size, .. } = take self
   (vocabulary, kinds) = used.into_parts()
-  Unpacked(vocabulary, Music { layout, events, kinds, event_count: size })
+  Unpacked(vocabulary, Music(layout, events, kinds, size))
 }
 
 // Makes room for a part, and learns the changes that are new in it.
