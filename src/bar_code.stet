@@ -1,4 +1,5 @@
 // Writes the bits of one bar. FORMAT.md describes them.
+import ./bit_lists { binary, number_code, signed_code }
 import ./codes { Counter, Sink, put_flag, put_interval, put_number, put_signed }
 import ./music { Music, Span, Word, is_note }
 import ./notes { Note, Offset }
@@ -10,20 +11,70 @@ pub const leap_order = 2
 // What a part's earlier notes suggest about its next pitch. It hears every note, borrowed or not,
 // so the size of a bar doesn't depend on how the bars before it were stored. The planner needs
 // that.
-pub type Melody {
+pub data Melody {
   step: u8 = notes.step(notes.middle_c),
   fifths: [u8; 7] = notes.naturals,  // the last one that each letter had
 }
 
 pub fn Melody.new() -> Melody { Melody {} }
 
+pub spec fn Melody.hearing(self, note: Note) -> Melody {
+  var fifths = @fifths
+  fifths[notes.letters[notes.step(note)]] = notes.fifth(note)
+  Melody { step: notes.step(note), fifths }
+}
+
+pub spec fn Melody.after(self, words: [Word]) -> Melody {
+  last = words.last() else return self
+  so_far = @after(words[..words.size - 1])
+  if last & is_note == 0 { so_far } else { so_far.hearing(music.note(last)) }
+}
+
+pub spec fn Melody.pitch_code(self, note: Note) -> [Bool] {
+  more_fifths = Int(notes.fifth(note)) - @fifths[notes.letters[notes.step(note)]]
+  signed_code(Int(notes.step(note)) - @step, leap_order)
+    + if more_fifths == 0 {
+      binary(0, 1)
+    } else {
+      binary(u64(3 + (more_fifths / 7).floor_mod(5)), 3)
+    }
+}
+
+pub spec fn Melody.pitches_code(self, words: [Word]) -> [Bool] {
+  last = words.last() else return []
+  earlier = words[..words.size - 1]
+  @pitches_code(earlier)
+    + if last & is_note == 0 { [] } else { @after(earlier).pitch_code(music.note(last)) }
+}
+
+pub spec fn rhythm_code(score: Music, bar: Span) -> [Bool] {
+  number_code(bar.size - 1, count_order) + kinds_code(score, bar.start, bar.start + bar.size)
+}
+
+spec fn kinds_code(score: Music, start: Int, end: Int) -> [Bool] {
+  decreases end - start
+
+  if not (0 <= start < end <= score.event_count) { return [] }
+  kind = score.kinds[music.kind_number(score.events.words[end - 1], score.events.group(end - 1))]
+  kinds_code(score, start, end - 1)
+    + number_code(kind.shape, 0)
+    + number_code(kind.length, 0)
+    + number_code(kind.marks, 0)
+}
+
 inline fn Melody.hear(edit self, note: Note) {
+  claim self == (old self).hearing(note)
+
   @step = notes.step(note)
   @fifths[notes.letters[@step]] = notes.fifth(note)
 }
 
 pub fn Melody.hear_bar(edit self, bar: [Word]) {
-  for word in bar {
+  claim self == (old self).after(bar)
+
+  for at, word in bar {
+    invariant self == (old self).after(bar[..at])
+
     if word & is_note != 0 { @hear(music.note(word)) }
   }
 }
@@ -50,8 +101,14 @@ const leap_sizes: List<u8> = List.filled_by(256, steps => {
 
 // Writes all of a bar but its pitches.
 pub fn put_rhythm<S: Sink>(edit sink: S, score: Music, bar: Span) {
+  proved require bar.start + bar.size <= score.event_count
+  claim sink.bits() == (old sink).bits() + rhythm_code(score, bar)
+
   put_number(edit sink, bar.size - 1, count_order)
+  spec counted = sink.bits()
   for at in bar.start..bar.start + bar.size {
+    invariant sink.bits() == counted + kinds_code(score, bar.start, at)
+
     kind = score.kind(at)
     put_number(edit sink, kind.shape)
     put_number(edit sink, kind.length)
@@ -60,7 +117,13 @@ pub fn put_rhythm<S: Sink>(edit sink: S, score: Music, bar: Span) {
 }
 
 pub fn put_pitches<S: Sink>(edit sink: S, bar: [Word], edit melody: Melody) {
-  for word in bar {
+  claim sink.bits() == (old sink).bits() + (old melody).pitches_code(bar)
+  claim melody == (old melody).after(bar)
+
+  for at, word in bar {
+    invariant sink.bits() == (old sink).bits() + (old melody).pitches_code(bar[..at])
+    invariant melody == (old melody).after(bar[..at])
+
     if word & is_note == 0 { continue }
     note = music.note(word)
     step = notes.step(note)
@@ -101,7 +164,11 @@ pub fn put_corrections<S: Sink>(
   model: Size,
   usual: Offset?,
 ) {
+  claim (old sink).bits().is_prefix_of(sink.bits())
+
   for event in 0..bar.size {
+    invariant (old sink).bits().is_prefix_of(sink.bits())
+
     (at, model_at) = (bar.start + event, model + event)
     (word, origin) = (score.events.words[at], score.events.words[model_at])
     has_other_interval = music.note(difference(word, origin, usual)) != 0

@@ -253,18 +253,3 @@ pub fn Meter.passage(self, stretch: Stretch) -> Passage {
 
   Passage { start: stretch.start, end: stretch.end, reference }
 }
-
-// Returns how many bits a passage takes.
-pub simd fn Meter.size(self, passage: Passage) -> Int {
-  to = passage.reference
-    else return written_overhead + @bars[passage.start..passage.end].sum(bar => Int(bar.written))
-
-  distance = @first_bar - @score.position(to.part, to.shift)
-  lead = leads.new(u32(distance), to.borrowing.offset() else leads.rhythm_only)
-  var size = @overhead(u32(to.part), lead)
-  for bar in passage.start..passage.end {
-    size += @borrowed_size(@focus(bar), lead) else panic("the plan follows a missing bar")
-  }
-
-  size
-}

@@ -51,8 +51,7 @@ fn unchecked_file(text: [u8]) -> List<u8> fails Mistake {
   packed_parts.threaded_each((number, edit bits) => {
     part = score.names.size - 1 - number
     meter = Meter(score.music, prices, part)
-    bits =
-      part_code.write(score.music, part, meter, plan(score.music.layout.staves[part], meter, index))
+    bits = part_code.write(score.music, part, plan(score.music.layout.staves[part], meter, index))
   })
 
   packed_parts.reverse()

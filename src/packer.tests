@@ -1,5 +1,6 @@
 import codec
 import ./helpers { Damage, extracted, forged, unpacked }
+import ./leads
 import ./music { Music }
 import ./passage { Borrowing, Reference }
 import ./pitch { Interval }
@@ -91,6 +92,18 @@ test "a bar that's cheaper to write out isn't borrowed" {
     == [Passage { start: 0, end: 1, reference: none }]
 }
 
+// What the planner takes a passage's size to be.
+fn metered_size(score: Music, part: Size, meter: Meter, passage: Passage) -> Int {
+  bars = List.filled_by(passage.end - passage.start, number => passage.start + number)
+  to = passage.reference
+    else return meter.written_overhead() + bars.sum(bar => meter.written_size(bar))
+  distance = score.position(part, 0) - score.position(to.part, to.shift)
+  lead = leads.new(u32(distance), to.borrowing.offset() else leads.rhythm_only)
+  meter.overhead(u32(to.part), lead) + bars.sum(
+    bar => meter.borrowed_size(meter.focus(bar), lead) else panic("it can't be followed")
+  )
+}
+
 test "the planner's sizes add up to the bytes that are written" (seed: u32) {
   parts = parsing.parse(helpers.made_up_score(seed, 4, 20)).music
   owners = parts.layout.parts()
@@ -98,22 +111,21 @@ test "the planner's sizes add up to the bytes that are written" (seed: u32) {
   for part in 0..parts.layout.staves.size {
     passages = planned(parts, part)
     meter = Meter(parts, prices, part)
-    bits = passages.sum(passage => meter.size(passage))
-    expect part_code.write(parts, part, meter, passages).size == bits.ceil_div(8)
+    for count in 0..=passages.size {
+      bits = passages[..count].sum(passage => metered_size(parts, part, meter, passage))
+      expect part_code.write(parts, part, passages[..count]).size == bits.ceil_div(8)
+    }
   }
 }
 
 test "writing any borrowed passage out never makes a part smaller" (seed: u32) {
   parts = parsing.parse(helpers.made_up_score(seed, 3, 20)).music
   passages = planned(parts, 2)
-  owners = parts.layout.parts()
-  prices = Prices(parts, owners)
-  meter = Meter(parts, prices, 2)
-  packed_size = part_code.write(parts, 2, meter, passages).size
+  packed_size = part_code.write(parts, 2, passages).size
   for at, passage in passages {
     var other = copy passages
     other[at] = passage.written_out()
-    expect part_code.write(parts, 2, meter, other).size >= packed_size
+    expect part_code.write(parts, 2, other).size >= packed_size
   }
 }
 

@@ -33,12 +33,6 @@ fn follow(start: Size, end: Size, part: Size, shift: Int, borrowing: Borrowing) 
 
 fn original(start: Size, end: Size) -> Passage { Passage { start, end, reference: none } }
 
-fn written(score: Music, part: Size, plan: [Passage]) -> List<u8> {
-  parts = score.layout.parts()
-  prices = meter.Prices(score, parts)
-  write(score, part, Meter(score, prices, part), plan)
-}
-
 // Packs a score by plans that needn't save any space.
 fn file_by_plans(score: Score, plans: [List<Passage>]) -> List<u8> {
   archive.write(score, List.filled_by(plans.size, part => {
@@ -69,12 +63,32 @@ test "each kind of passage is read back" {
     original(5, 6),
   ]
 
-  expect read_oboe(written(duet().music, 1, plan), 6) == (duet_text, plan)
+  expect read_oboe(write(duet().music, 1, plan), 6) == (duet_text, plan)
 }
 
 test "a passage that's no smaller for being borrowed is written out" {
-  bits = written(duet().music, 1, [original(0, 5), follow(5, 6, 0, -3, octave_down)])
+  bits = write(duet().music, 1, [original(0, 5), follow(5, 6, 0, -3, octave_down)])
   expect read_oboe(bits, 6).1 == [original(0, 5), original(5, 6)]
+}
+
+test "a passage is borrowed if it saves one bit, and not if it only ties" {
+  var savings = Set<Int>()
+  for model in ["C4:4", "C4:8", "r:4", "D5:4", "C#5:8", "C#6:8", "C#9:8"] {
+    for bar in ["C4:4", "D4:4", "G4:4", "C5:4", "C#5:4", "C6:4", "C#6:4", "C#9:4", "C4:8", "r:4"] {
+      score = parsing.parse("part A\n{model}\npart B\n{bar}").music
+      for borrowing in [same_notes, octave_down, :rhythm] {
+        var plain = Writer(), borrowed = Writer(), heard = Melody(), also_heard = Melody()
+        put_passage(edit plain, score, 1, original(0, 1), edit heard)
+        put_passage(edit borrowed, score, 1, follow(0, 1, 0, 0, borrowing), edit also_heard)
+        saving = plain.size() - borrowed.size()
+        savings.add(saving)
+        expect write(score, 1, [follow(0, 1, 0, 0, borrowing)])
+          == if saving > 0 { borrowed.finish() } else { plain.finish() }
+      }
+    }
+  }
+
+  expect [-1, 0, 1].all(saving => savings.has(saving))
 }
 
 // Packs bits that are given as text, in which spaces are ignored.
@@ -126,7 +140,7 @@ test "a bar that's written out is read back" (seed: u32) {
 }
 
 test "an unknown id, or a chord that runs off the staff, is refused" {
-  high = written(parsing.parse("part A\nB9:4 B9:4 C4:2").music, 0, [original(0, 1)])
+  high = write(parsing.parse("part A\nB9:4 B9:4 C4:2").music, 0, [original(0, 1)])
   other = parsing.parse(each("part A\nC4:4", "part A\nC4+E4:4 C4+E4:2"))
   expect helpers.unpacked(archive.write(other, [high])) fails :damaged
 }
@@ -147,7 +161,7 @@ test "corrections turn any bar into any other of its size" (seed: u32, borrowing
 test "a borrowed note or chord that can't be spelled is refused" {
   bar = each("C9:4", "B8+C9:4")
   score = parsing.parse("part A\n{bar}\npart B\n{bar}")
-  top = written(score.music, 0, [original(0, 1)])
+  top = write(score.music, 0, [original(0, 1)])
   _ = helpers.unpacked(archive.write(score, [top, bits_of("1 0 0 1 010 1 1  1  00")]))
   expect helpers.unpacked(archive.write(score, [
     top,
