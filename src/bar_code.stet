@@ -4,6 +4,7 @@ import ./codes { Counter, Sink, put_flag, put_interval, put_number, put_signed }
 import ./music { Music, Span, Word, is_note }
 import ./notes { Note, Offset }
 import ./score { Id }
+import ./script { Leap }
 
 pub const count_order = 2
 pub const leap_order = 2
@@ -17,6 +18,17 @@ pub data Melody {
 }
 
 pub fn Melody.new() -> Melody { Melody {} }
+
+pub spec fn Melody.is_real(self) -> Bool {
+  @step < notes.step_count
+    and every letter, fifth in @fifths { fifth < notes.fifth_count and Int(fifth) % 7 == letter }
+}
+
+// The note that a leap leads to.
+pub spec fn Melody.moved_by(self, leap: Leap) -> Note {
+  step = @step +% u8.wrap(leap >> 16)
+  notes.new(step, u8((u32(@fifths[notes.letters[step]]) + (leap >> 24)) % notes.fifth_count))
+}
 
 pub spec fn Melody.hearing(self, note: Note) -> Melody {
   var fifths = @fifths

@@ -1,10 +1,9 @@
-// Reads the bits of one bar, which bar_code wrote, into a script. FORMAT.md describes them.
-import ./bar_code { leap_order }
+// Reads all but the pitches of one bar, which bar_code wrote. FORMAT.md describes its bits.
 import ./codes { Malformed, Reader, window_width }
 import ./kinds { Kind, Kinds }
 import ./notes { Offset }
 import ./score { Counts, Id, Vocabulary }
-import ./script { Correction, Leap, Pattern, event_count, lead_up_to, max_pattern_size }
+import ./script { Correction, Pattern, event_count, lead_up_to, max_pattern_size }
 import ./stops { too_large }
 
 // A change, and the width of its code.
@@ -192,66 +191,4 @@ pub inline fn Changes.read_corrections(
 
   reader.skip(count - next)
   pattern
-}
-
-const short_leap_width = 10
-
-// A code that's too long for the table has a width that's too long for any window.
-const short_leaps = codes.short_codes(short_leap_width, u32(0), read_leap)
-  .map(((width, leap)) => if width == 0 { u32(window_width + 1) } else { leap + width })
-
-// Leaves the width as 0.
-fn read_leap(edit reader: Reader) -> Leap fails Malformed {
-  steps = reader.signed(leap_order)
-  if steps.abs() >= notes.step_count { fail Malformed {} }
-  fifths = if reader.flag() { 7 + 7 * reader.unsigned(2) } else { 0 }
-  (u32(fifths) << 24) | (u32(u8.wrap(steps)) << 16)
-}
-
-const group_size = 8
-
-// Puts leaps for `count` pitches `at` a position. It reads a whole group from one
-// window, however many are wanted, which is quicker than a loop whose end can't be predicted. It
-// only finds out afterward if they didn't fit.
-pub inline fn read_pitches(edit reader: Reader, count: Size, edit leaps: List<Leap>, at: Size)
-    fails Malformed {
-  claim never panics except [too_large]
-  claim if succeeds { at + count < leaps.size }
-
-  if 1 <= count <= group_size and at + group_size < leaps.size {
-    edit group = leaps[at..at + group_size]
-    var window = reader.peek(), last: Leap = 0
-    for k in 0..group_size {
-      leap = short_leaps[Int(window >> (64 - short_leap_width))]
-      window = window <<% (leap % 64)
-      last = leap +% last % 65536
-      group[k] = last
-    }
-
-    width = group[count - 1] % 65536
-    if width <= window_width { return reader.skip(width) }
-  }
-
-  reader.seek(read_any_pitches(reader, count, edit leaps, at))
-}
-
-// Returns the position after them.
-simd fn read_any_pitches(take reader: Reader, count: Size, edit leaps: List<Leap>, at: Size) -> u64
-    fails Malformed {
-  claim never panics except [too_large]
-  claim at + count < leaps.size
-
-  if at + count + group_size >= leaps.size { leaps.grow_to(at + count + 512, 0) }
-  for position in at..at + count {
-    var leap = short_leaps[Int(reader.peek() >> (64 - short_leap_width))]
-    if leap % 64 <= short_leap_width {
-      reader.skip(leap % 64)
-    } else {
-      leap = read_leap(edit reader)
-    }
-
-    leaps[position] = leap
-  }
-
-  reader.position
 }

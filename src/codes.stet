@@ -2,7 +2,9 @@
 //
 // Everything is written to a Sink, which either keeps the bits or only counts them. So a size is
 // worked out by the very code that would write the file.
-import ./bit_lists { Order, binary, bit_at, holds, interval_code, number_code, signed_code }
+import ./bit_lists {
+  Order, binary, bit_at, holds, holds_both, holds_interval, interval_code, number_code, signed_code,
+}
 import ./pitch { Distance, Interval }
 import ./stops { too_large }
 
@@ -169,21 +171,70 @@ pub const window_width = 57
 
 // It reads zeros once the bytes run out. No number can be made of those, so every loop soon fails
 // or ends, and `expect_end` then notices.
-pub type Reader { bytes: [u8], pub readonly position: u64 }
+pub type Reader { pub readonly bytes: [u8], pub readonly position: u64 }
 
 pub fn Reader.new(bytes: [u8], position: u64 = 0) -> Reader { Reader { bytes, position } }
 
+// The top `count` bits of the window are those at the position.
+pub spec fn shows(window: u64, bytes: [u8], position: Int, count: Int) -> Bool {
+  every k in 0..min(count, 64) { has_bit(window, 63 - k) == bit_at(bytes, position + k) }
+}
+
+pub proof fn top_of_window(window: u64, bytes: [u8], position: Int, value: u64, width: Width) {
+  require width > 0, value >> width == 0, shows(window, bytes, position, width)
+  claim holds(bytes, position, binary(value, width)) == (window >> (64 - width) == value)
+
+  prove every k in 0..64 {
+    has_bit(window >> (64 - width), k) == (k < width and bit_at(bytes, position + width - 1 - k))
+  }
+
+  if holds(bytes, position, binary(value, width)) {
+    prove every k in 0..width { has_bit(value, k) == binary(value, width)[width - 1 - k] }
+    prove every k in 0..64 { has_bit(window >> (64 - width), k) == has_bit(value, k) }
+  }
+}
+
+pub proof fn shifted_window(window: u64, bytes: [u8], position: Int, count: Int, width: Width) {
+  require count <= 64, shows(window, bytes, position, count)
+  claim shows(window <<% width, bytes, position + width, count - width)
+
+  prove every k in 0..count - width {
+    has_bit(window <<% width, 63 - k) == has_bit(window, 63 - (width + k))
+      and has_bit(window, 63 - (width + k)) == bit_at(bytes, position + (width + k))
+  }
+}
+
+// The code comes next.
+spec fn Reader.is_at(self, code: [Bool]) -> Bool { holds(@bytes, Int(@position), code) }
+
+spec fn Reader.has_read(self, earlier: Reader, code: [Bool]) -> Bool {
+  earlier.is_at(code) and Int(@position) == Int(earlier.position) + code.size
+}
+
 // Returns a window on the next bits, with the first of them highest.
 pub inline fn Reader.peek(self) -> u64 {
+  claim shows(result, @bytes, Int(@position), window_width)
+
   at = Int(@position >> 3)
-  word = if at + 8 <= @bytes.size { @bytes.load_be64(at) } else { last_word(@bytes, at) }
+  word = if at + 8 <= @bytes.size { word_at(@bytes, at) } else { last_word(@bytes, at) }
+  prove shows(word, @bytes, 8 * at, 64)
   word <<% Int(@position & 7)
 }
 
 fn last_word(bytes: [u8], at: Int) -> u64 {
   require at >= 0
+  claim shows(result, bytes, 8 * at, 64)
 
-  if at < bytes.size { bytes[at..].load_le64_padded().swap_bytes() } else { 0 }
+  var padded = [u8(0); 8]
+  for k in 0..min(bytes.size - at, 8) { padded[k] = bytes[at + k] }
+  prove every k in 0..64 { bit_at(padded, k) == bit_at(bytes, 8 * at + k) }
+  word_at(padded, 0)
+}
+
+inline fn word_at(bytes: [u8], at: Int) -> u64 {
+  claim shows(result, bytes, 8 * at, 64)
+
+  bytes.load_be64(at)
 }
 
 pub inline fn Reader.skip(edit self, width: Size) {
@@ -204,66 +255,187 @@ pub inline fn Reader.number(edit self, order: Order = 0) -> Number fails Malform
   claim never panics except [too_large]
   claim @position >= old @position
   claim @position <= old @position + 109
+  claim if succeeds { @has_read(old self, number_code(result, order)) }
+  claim every n: Number {
+    if (old self).is_at(number_code(n, order)) { succeeds and result == n }
+  }
 
   window = @peek()
   zeros = window.leading_zeros()
   width = zeros + order + 1
-  if zeros + width <= 54 {
-    @skip(zeros + width)
-    return Number(Int(window >> (64 - zeros - width)) - (1 << order))
+  prove every n: Number {
+    if @is_at(number_code(n, order)) { u64(n + (1 << order)).bit_width() == width }
+  } by {
+    zeros_of_a_code(window, @bytes, Int(@position), n, order)
   }
 
   if width > 55 { fail Malformed {} }
+  value = @after_zeros(window, zeros, width)
+  Number.of(Int(value) - (1 << order)) else fail Malformed {}
+}
+
+proof fn zeros_of_a_code(window: u64, bytes: [u8], position: Int, n: Number, order: Order) {
+  require shows(window, bytes, position, window_width),
+    holds(bytes, position, number_code(n, order))
+
+  spec zeros = u64(n + (1 << order)).bit_width() - order - 1
+  claim window.leading_zeros() == zeros
+
+  prove every k in 0..=zeros { number_code(n, order)[k] == (k == zeros) }
+  prove every k in 0..=zeros { has_bit(window, 63 - k) == (k == zeros) }
+  prove every k in 64 - zeros..64 { not has_bit(window, k) } by {
+    prove has_bit(window, 63 - (63 - k)) == bit_at(bytes, position + 63 - k)
+      and not number_code(n, order)[63 - k]
+  }
+
+  bit_lists.highest_bit(window, zeros)
+}
+
+// Reads the window's leading zeros, and then a number of this width.
+inline fn Reader.after_zeros(edit self, window: u64, zeros: Size, width: Width) -> u64 {
+  proved require shows(window, @bytes, Int(@position), window_width)
+    and zeros == window.leading_zeros()
+    and zeros < width
+  claim never panics except [too_large]
+  claim result.bit_width() == width and @has_read(old self, binary(result, zeros + width))
+  claim every value: u64 {
+    if value >> width == 0 and (old self).is_at(binary(value, zeros + width)) { result == value }
+  }
+
   @skip(zeros)
-  Number.of(@unsigned(width) - (1 << order)) else fail Malformed {}
+  rest = if zeros + width <= window_width { window <<% zeros } else { @peek() }
+  prove shows(rest, @bytes, Int(@position), width) and has_bit(rest, 63)
+  prove every value: u64 {
+    if value >> width == 0 {
+      (old self).is_at(binary(value, zeros + width)) == (rest >> (64 - width) == value)
+    }
+  } by {
+    prove binary(value, zeros + width) == binary(0, zeros) + binary(value, width)
+    holds_both(@bytes, Int(old @position), binary(0, zeros), binary(value, width))
+    top_of_window(rest, @bytes, Int(@position), value, width)
+  }
+
+  @skip(width)
+  rest >> (64 - width)
 }
 
 pub inline fn Reader.signed(edit self, order: Order = 0) -> Int fails Malformed {
+  claim never panics except [too_large]
+  claim @position >= old @position
+  claim if succeeds {
+    -(1 << 53) <= result < 1 << 53 and @has_read(old self, signed_code(result, order))
+  }
+
+  claim every n: i32 {
+    if (old self).is_at(signed_code(n, order)) { succeeds and result == n }
+  }
+
   n = @number(order)
-  (n / 2) ^ -(n % 2)
+  if n % 2 == 0 { n / 2 } else { -(n / 2) - 1 }
 }
 
-// Makes a table of what `read` gives for each pattern of `width` bits, along with how many of them
-// it read. That's 0, beside `nothing`, if it failed or needed more.
-pub fn short_codes<T: Copy + Owned>(
-  width: Width,
-  nothing: T,
-  read: fn(edit Reader) -> T fails Malformed,
-) -> List<(u8, T)> {
-  List.filled_by(1 << width, pattern => {
-    bytes = (u64(pattern) << (64 - width)).be_bytes()
-    var reader = Reader(bytes)
-    value = read(edit reader) catch _ { return (0, nothing) }
-    if reader.position <= u64(width) { (u8(reader.position), value) } else { (0, nothing) }
-  })
-}
-
-const short_interval_width = 11
+const short_width = 11
 
 type ShortDistance = i16 where -1000 <= it <= 1000
 
-data ShortInterval { steps: ShortDistance = 0, semitones: ShortDistance = 0 }
+// An interval, and the width of its code. That's 0 if there's no such code.
+data ShortInterval { width: u8 = 0, steps: ShortDistance = 0, semitones: ShortDistance = 0 }
 
-const short_intervals = short_codes(short_interval_width, ShortInterval {}, (edit reader) => {
-  interval = reader.any_interval()
-  ShortInterval { steps: i16(interval.steps), semitones: i16(interval.semitones) }
-})
+inline fn ShortInterval.interval(self) -> Interval {
+  Interval { steps: @steps, semitones: @semitones }
+}
+
+spec fn ShortInterval.starts(self, pattern: Size) -> Bool {
+  opaque
+
+  code = interval_code(@interval())
+  @width == 0 or (@width == code.size and code.is_prefix_of(binary(u64(pattern), short_width)))
+}
+
+fn ShortInterval.new(pattern: Size) -> ShortInterval {
+  require pattern < 1 << short_width
+  claim result.starts(pattern)
+
+  bytes = (u16(pattern) << (16 - short_width)).be_bytes()
+  prove every k in 0..short_width {
+    bit_at(bytes, k) == has_bit(u64(pattern), short_width - 1 - k)
+  }
+
+  var reader = Reader(bytes)
+  (interval, is_usual) = reader.any_interval() catch _ { return ShortInterval {} }
+  if reader.position > short_width or not is_usual { return ShortInterval {} }
+  ShortInterval {
+    width: u8(reader.position),
+    steps: i16(interval.steps),
+    semitones: i16(interval.semitones),
+  }
+}
+
+// What each pattern of bits starts with.
+type ShortIntervals { all: List<ShortInterval> } where all.size == 1 << short_width
+  claim every pattern, short in @all { short.starts(pattern) }
+
+fn ShortIntervals.new() -> ShortIntervals {
+  var all = List<ShortInterval>()
+  for next in 0..1 << short_width {
+    invariant all.size == next and every pattern, short in all { short.starts(pattern) }
+
+    all.push(ShortInterval(next))
+  }
+
+  ShortIntervals { all }
+}
+
+const short_intervals = ShortIntervals()
 
 pub inline fn Reader.interval(edit self) -> Interval fails Malformed {
   claim never panics except [too_large]
   claim @position >= old @position
 
-  (width, short) = short_intervals[Int(@peek() >> (64 - short_interval_width))]
-  if width == 0 { return @any_interval() }
-  @skip(width)
-  Interval { steps: short.steps, semitones: short.semitones }
+  // An interval's code reads back as that very interval, so an augmented fourth never becomes a
+  // diminished fifth.
+  claim every written: Interval {
+    if (old self).is_at(interval_code(written)) {
+      succeeds and result == written and @has_read(old self, interval_code(written))
+    }
+  }
+
+  window = @peek()
+  pattern = window >> (64 - short_width)
+  short = short_intervals.all[Int(pattern)]
+  if short.width == 0 { return @any_interval().0 }
+  proof top_of_window(window, @bytes, Int(@position), pattern, short_width)
+  prove @is_at(interval_code(short.interval()))
+  prove every written: Interval {
+    if @is_at(interval_code(written)) { written == short.interval() }
+  } by {
+    bit_lists.one_interval(@bytes, Int(@position), written, short.interval())
+  }
+
+  @skip(short.width)
+  short.interval()
 }
 
-inline fn Reader.any_interval(edit self) -> Interval fails Malformed {
+// Also returns whether it's written as `put_interval` would write it.
+inline fn Reader.any_interval(edit self) -> (Interval, Bool) fails Malformed {
+  claim never panics except [too_large]
+  claim @position >= old @position
+  claim if succeeds and result.1 { @has_read(old self, interval_code(result.0)) }
+  claim every written: Interval {
+    if (old self).is_at(interval_code(written)) { succeeds and result == (written, true) }
+  }
+
+  prove every written: Interval {
+    @is_at(interval_code(written)) == holds_interval(@bytes, Int(@position), written)
+  } by {
+    bit_lists.in_three_parts(@bytes, Int(@position), written)
+  }
+
   octaves = @signed()
-  steps = Distance.of(7 * octaves + @signed()) else fail Malformed {}
+  more_steps = @signed()
+  steps = Distance.of(7 * octaves + more_steps) else fail Malformed {}
   semitones = Distance.of(pitch.natural_key(steps) + @signed()) else fail Malformed {}
-  Interval { steps, semitones }
+  (Interval { steps, semitones }, -3 <= more_steps <= 3)
 }
 
 // Fails unless all that's left is the padding of the last byte.

@@ -24,7 +24,14 @@ pub const naturals: [u8; 7] = [14, 15, 16, 17, 18, 19, 20]
 
 pub const middle_c = of(pitch.middle_c)
 
+// Its step and its fifth are of the same letter.
+pub spec fn is_real(note: Note) -> Bool {
+  is_valid(note) and fifth(note) % 7 == letters[step(note)]
+}
+
 pub fn of(written: Pitch) -> Note {
+  claim is_real(result)
+
   step = written.staff_step()
   new(u8(step), u8(7 * (written.accidental() + 2) + (2 * step + 1) % 7))
 }

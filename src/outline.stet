@@ -2,6 +2,7 @@
 import masks
 import ./bar_reader { Changes }
 import ./codes { Malformed, Reader }
+import ./leap_reader
 import ./music { Stave }
 import ./notes { Offset }
 import ./score { Id, Vocabulary }
@@ -180,7 +181,7 @@ inline fn read_short_pitches(
   claim never panics except [too_large]
 
   note_count = (pattern & (pattern -% 1)).count_ones()
-  bar_reader.read_pitches(edit reader, note_count, edit leaps, count)
+  leap_reader.read(edit reader, note_count, edit leaps, count)
   count += note_count
 }
 
@@ -328,6 +329,9 @@ pub inline fn Outline.playing_bars(self, start: Size, end: Size) -> Size {
 // If the bars rest right up to the one that follows them, so will their copies. It counts no
 // further than a block.
 pub inline fn resting_bars(patterns: [Pattern], model: Size, distance: Int) -> Size {
+  proved require model + block_size <= patterns.size
+  claim never panics
+
   block = patterns[model..model + block_size]
   count = masks.bitmask_x16(k => has_notes(block[k]) | (block[k] >= long)).trailing_zeros()
   if count >= distance { block_size } else { count }

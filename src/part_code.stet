@@ -101,7 +101,12 @@ spec fn written_bars(score: Music, part: Size, start: Int, end: Int, melody: Mel
 }
 
 spec fn written_bar(score: Music, events: Span, melody: Melody) -> Code {
-  words = if events.start + events.size <= score.event_count { score.words(events) } else { [] }
+  words = if events.start + events.size <= score.event_count {
+    score.events.words[events.start..events.start + events.size]
+  } else {
+    []
+  }
+
   Code {
     bits: [true] + bar_code.rhythm_code(score, events) + melody.pitches_code(words),
     melody: melody.after(words),
