@@ -2,8 +2,10 @@
 import ./bar_code { Melody, leap_order }
 import ./bit_lists { binary, holds }
 import ./codes { Malformed, Reader, shows, window_width }
+import ./music { Word, is_note }
 import ./notes { Note }
 import ./script { Leap }
+import ./singer { Singer, are_real }
 import ./stops { too_large }
 
 // Returns the leap whose code the bits start with, plus the width of that code, or 0 if there's
@@ -80,6 +82,56 @@ pub proof fn pitch_survives(bytes: [u8], position: u64, melody: Melody, note: No
   fields_of_a_leap(steps, sharps, width + more)
   cycle_of_accidentals(melody.fifths[notes.letters[notes.step(note)]], notes.fifth(note))
   prove melody.step +% u8.wrap(leap_at(bytes, position) >> 16) == notes.step(note)
+}
+
+// Suppose that the pitches of some events were written at `start`, and read back as leaps. Singing
+// those gives each note its own pitch again.
+pub proof fn pitches_survive(
+  bytes: [u8],
+  start: u64,
+  written: [Word],
+  singer: Singer,
+  unsung: [Word],
+) {
+  decreases written.size
+
+  spec code = singer.melody.pitches_code(written)
+
+  require singer.melody.is_real(),
+    are_real(written),
+    holds(bytes, Int(start), code),
+    Int(start) + code.size < 1 << 63
+  require are_at(singer.leaps, bytes, start),
+    singer.leaps.size >= singer.progress(unsung, written.size).leap_count
+  require written.size <= unsung.size,
+    every at, word in written { unsung[at] & is_note == word & is_note }
+
+  claim every at, word in written {
+    word & is_note == 0 or singer.next_note(singer.progress(unsung, at)) == music.note(word)
+  }
+
+  spec last = singer.progress(unsung, written.size)
+  claim last.melody == singer.melody.after(written) and last.melody.is_real()
+  claim Int(after_leaps(bytes, start, last.leap_count)) == Int(start) + code.size
+
+  if written.last() is some(word) {
+    earlier = written[..written.size - 1]
+    so_far = singer.progress(unsung, earlier.size)
+    more = if word & is_note == 0 {
+      []
+    } else {
+      singer.melody.after(earlier).pitch_code(music.note(word))
+    }
+
+    bit_lists.holds_both(bytes, Int(start), singer.melody.pitches_code(earlier), more)
+    pitches_survive(bytes, start, earlier, singer, unsung)
+    if word & is_note != 0 {
+      position = after_leaps(bytes, start, so_far.leap_count)
+      pitch_survives(bytes, position, so_far.melody, music.note(word))
+      prove singer.leaps[so_far.leap_count] >> 16 == leap_at(bytes, position) >> 16
+      prove singer.next_note(so_far) == music.note(word)
+    }
+  }
 }
 
 proof fn fields_of_a_leap(steps: Int, sharps: Int, width: Int) {

@@ -1,12 +1,12 @@
 // Carries out each part's script, to make its events.
 import ./codes { Malformed }
-import ./melody { Melody }
 import ./music { Layout, Stave }
 import ./notes { Offset }
 import ./score { Unpacked, Vocabulary }
 import ./script {
   Bar, Correction, Playable, Script, Step, event_count, long, long_count, start_of, written_count,
 }
+import ./singer { Singer }
 import ./stops { out_of_step, too_large }
 import ./tape { Tape }
 
@@ -187,13 +187,13 @@ simd fn make_passages(edit tape: Tape, ends: [Size], script: Script, sources: [S
   claim never panics except [too_large, out_of_step]
   claim tape.made == tape.size
 
-  var melody = Melody { leaps: script.leaps.first_items(script.leap_count) }
+  var singer = Singer { leaps: script.leaps.first_items(script.leap_count) }
   var start = ends[script.head], heard = start, corrected: Size = 0, written: Size = 0
   for number, step in script.steps {
     spec bar = start_of(script.steps, script.head, number)
 
     invariant can_play(tape, ends, script) and script.head < bar <= script.next_bar()
-    invariant start == tape.made and start == ends[bar - 1]
+    invariant heard <= start and start == tape.made and start == ends[bar - 1]
     invariant written == written_count(script.bars[..bar - script.head - 1])
     invariant has_corrected(script.corrections, corrected, bar)
 
@@ -216,14 +216,14 @@ simd fn make_passages(edit tape: Tape, ends: [Size], script: Script, sources: [S
     }
 
     if step.has_leaps {
-      tape.give_pitches(edit melody, heard, start, end)
+      tape.give_pitches(edit singer, heard, start, end)
       heard = end
     }
 
     start = end
   }
 
-  if not melody.leaps.is_empty() { out_of_step() }
+  if not singer.leaps.is_empty() { out_of_step() }
 }
 
 proof fn written_by_a_step(ends: [Size], script: Script, step: Step, start: Int) {

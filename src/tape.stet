@@ -2,12 +2,12 @@
 import masks
 import ./codes { Malformed }
 import ./kinds { Kind }
-import ./melody { Melody }
 import ./music { Events, Layout, Music, Word, block_size, is_chord, is_note }
 import ./notes { Note, Offset }
 import ./palette { Palette }
 import ./score { Id, Unpacked, Vocabulary }
 import ./script
+import ./singer { Singer }
 import ./stops { out_of_step, too_large }
 
 // It has room for `size` events. The first `made` of them are there, and the first `checked` belong
@@ -214,15 +214,16 @@ fn set_group(edit groups: List<u32>, size: Size, at: Int, group: u32) {
 // Gives pitches to the events from `start` up to `end`, after those from `heard` on were borrowed.
 pub inline fn Tape.give_pitches(
   edit self,
-  edit melody: Melody,
+  edit singer: Singer,
   heard: Size,
   start: Size,
   end: Size,
 ) {
-  proved require @checked <= start <= end <= @made
+  proved require @checked <= start <= end <= @made and heard <= start
   claim never panics except [out_of_step]
 
-  melody.resume(edit @events.words, heard, start, end)
+  if heard < start { singer.hear(@events.words[heard..], start - heard) }
+  singer.sing(edit @events.words[start..], end - start)
 }
 
 // Fails unless every note from `start` on is on the staff and has a name, including those in
