@@ -3,6 +3,7 @@ import random
 import ./helpers { Damage, extracted, forged, made_up_score, unpacked }
 import ./packer
 import ./plain/packer as plain
+import ./tangles { Tangle }
 
 type Answer = bytes(List<u8>) | refused(Text)
 
@@ -113,6 +114,12 @@ test "forged files" (seed: u32, damages: List<Damage>) {
 test "forged files with long bars and long passages" (seed: u32, damages: List<Damage>) {
   text = with_bars(made_up_score(seed, 3, 2), bar => "{bar}\n".repeat(20) + "{bar} ".repeat(12))
   expect_same_unpacking(forged(plain.pack(text), damages), ["P2"])
+}
+
+test "files that no planner would write, forged or not" (seed: u32, damages: List<Damage>) {
+  file = Tangle(seed).file
+  expect_same_unpacking(file, ["P4"])
+  expect_same_unpacking(forged(file, damages), ["P4"])
 }
 
 test "files with any single bit forged" {

@@ -15,12 +15,14 @@ import ./passage { Borrowing, Passage, Place, Reference }
 import ./script { Bar, Entry, Pattern, Script, Step, has_notes, long, steps_make, written_count }
 import ./stops { too_large }
 
-const restart_bits = 4096
+// A part that meets an unread leader within its first `restart_bits` begins again afterward, which
+// is quicker than holding on to a script's memory.
+pub data Settings { keeps_entries: Bool, restart_bits: u64 = 4096 }
 
 // It can pause while a part that it follows is read.
 pub type PartReader {
   pub readonly part: Size,
-  keeps_entries: Bool,
+  settings: Settings,
   first_bar: Size,
   end: Size,
   position: u64 = 0,  // in its bits
@@ -67,14 +69,8 @@ spec fn PartReader.may_copy(self, outline: Outline, model: Int, limit: Int) -> B
     and (model >= @first_bar or (limit < @first_bar and outline.has_bars(model, limit)))
 }
 
-pub fn PartReader.new(part: Size, stave: Stave, keeps_entries: Bool) -> PartReader {
-  PartReader {
-    part,
-    keeps_entries,
-    first_bar: stave.head + 1,
-    end: stave.end(),
-    bar: stave.head + 1,
-  }
+pub fn PartReader.new(part: Size, stave: Stave, settings: Settings) -> PartReader {
+  PartReader { part, settings, first_bar: stave.head + 1, end: stave.end(), bar: stave.head + 1 }
 }
 
 // Returns none once it has replaced `script` with the whole part's. If it meets a leader that
@@ -117,8 +113,7 @@ pub simd fn PartReader.resume(
     Reader(bits, @position).expect_end()
     @finish(edit outline)
     swap(edit @script, edit script)
-  } else if @position < restart_bits {
-    // Near the start, it's quicker to begin again than to hold on to a script's memory.
+  } else if @position < @settings.restart_bits {
     swap(edit @script, edit script)
     (@position, @bar) = (0, @first_bar)
   }
@@ -166,7 +161,7 @@ inline fn PartReader.read_passages(edit self, bits: [u8], edit outline: Outline)
     if reference is some(to) and to.part < @part and not outline.is_read[to.part] { return to.part }
     @read_passage(reader, edit outline, reference)
     proof stays_sound(old outline, outline, @part)
-    if @keeps_entries {
+    if @settings.keeps_entries {
       @script.entries.push(Entry {
         passage: Passage { start: start - @first_bar, end: @bar - @first_bar, reference },
         playing_bars: outline.playing_bars(start, @bar),

@@ -3,7 +3,7 @@ import ./archive { Section }
 import ./codes { Malformed }
 import ./music { Stave }
 import ./outline { Outline }
-import ./part_reader { PartReader }
+import ./part_reader { PartReader, Settings }
 import ./score { Vocabulary }
 import ./script { Playable, Script }
 import ./stops { out_of_step, too_large }
@@ -17,7 +17,7 @@ pub fn bars_to_allow(section: Section) -> Size {
 
 // A chain of leaders can be as long as the score is tall, so this keeps a list and doesn't recurse.
 pub type ScoreReader {
-  keeps_entries: Bool,
+  settings: Settings,
   next: Size,
   paused: List<PartReader> = [],
   outline: Outline,
@@ -41,12 +41,12 @@ pub fn ScoreReader.new(
   vocabulary: Vocabulary,
   staves: [Stave],
   start: Size,
-  keeps_entries: Bool,
+  settings: Settings,
 ) -> ScoreReader {
   proved require music.are_in_order(staves)
   claim never panics
 
-  ScoreReader { keeps_entries, next: start, outline: Outline(vocabulary, staves) }
+  ScoreReader { settings, next: start, outline: Outline(vocabulary, staves) }
 }
 
 pub fn ScoreReader.is_done(self) -> Bool { @paused.is_empty() and @next >= @outline.staves.size }
@@ -61,11 +61,11 @@ pub fn ScoreReader.read_part(
   claim never panics except [too_large, out_of_step]
 
   if @is_done() or sections.size < @outline.staves.size { out_of_step() }
-  ScoreReader { keeps_entries, next: first_unread, paused: waiting, outline: so_far } = take self
+  ScoreReader { settings, next: first_unread, paused: waiting, outline: so_far } = take self
   var next = first_unread, paused = waiting, outline = so_far
   var reader = paused.pop() else {
     next += 1
-    PartReader(first_unread, outline.staves[first_unread], keeps_entries)
+    PartReader(first_unread, outline.staves[first_unread], settings)
   }
 
   loop {
@@ -81,8 +81,7 @@ pub fn ScoreReader.read_part(
       part_reader.can_still_resume(other, earlier, outline, reader.part)
     }
 
-    part =
-      leader else return (ScoreReader { keeps_entries, next, paused, outline }, Playable(spare))
-    paused.push(replace(edit reader, PartReader(part, outline.staves[part], keeps_entries)))
+    part = leader else return (ScoreReader { settings, next, paused, outline }, Playable(spare))
+    paused.push(replace(edit reader, PartReader(part, outline.staves[part], settings)))
   }
 }

@@ -1,10 +1,13 @@
 // Unpacks parts on demand, so that extracting one leaves alone those that it doesn't follow.
 //
 // One core reads each part's bits into a script, while another plays the scripts that are ready.
+must only panic explicitly
+
 import parallel
 import ./archive { Archive, Unreadable }
 import ./codes { Malformed }
 import ./music { Stave }
+import ./part_reader { Settings }
 import ./player { Player }
 import ./score { Unpacked }
 import ./score_reader { ScoreReader, bars_to_allow }
@@ -36,15 +39,17 @@ fn unpack<T: Owned>(
   keeps_entries: Bool,
   summarize: pure fn(Size, [Entry]) -> T,
 ) -> (Unpacked, List<T>) fails Unreadable {
+  require end <= opened.sections.size
+
   sections = opened.sections[..end]
   staves = music.staves_for(sections.map(bars_to_allow))
   sizes = sections.map(section => section.bits.size)
 
   // It takes time to start a thread, and to hand it each part.
-  is_worth_sharing = sizes.sum() > 20_000 + 200 * sections.size
+  is_worth_sharing = sizes.sum(size => i128(size)) > 20_000 + 200 * i128(sections.size)
   agenda = parallel.work_through(
     Agenda<T> {
-      reader: ScoreReader(opened.vocabulary, staves, start, keeps_entries),
+      reader: ScoreReader(opened.vocabulary, staves, start, Settings { keeps_entries }),
       script_size: sizes.max() else 0,
     },
     at_once: if is_worth_sharing { 2 } else { 1 },
@@ -53,8 +58,7 @@ fn unpack<T: Owned>(
     finish: (edit waiting, take job) => waiting.finish(job),
   )
 
-  Agenda { reader: some(_), player: some(player), summaries, .. } = take agenda else fail :damaged
-  (player.into_unpacked(), summaries)
+  agenda.into_results()
 }
 
 // A job takes the reader or the player, and gives it back unless it finds damage.
@@ -74,6 +78,11 @@ data Agenda<T> {
   ready: Deque<Playable> = Deque(),
   spare: List<Script> = [],  // only kept so that their memory is reused
   summaries: List<T> = [],
+}
+
+fn Agenda.into_results(take self) -> (Unpacked, List<T>) fails Unreadable {
+  Agenda { reader: some(_), player: some(player), summaries, .. } = take self else fail :damaged
+  (player.into_unpacked(), summaries)
 }
 
 // A core goes on with the same kind of job if it can, since that's what it has in its cache.

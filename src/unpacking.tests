@@ -1,4 +1,9 @@
+import random
+import ./helpers { Damage, extracted, forged, text_of }
 import ./packer
+import ./plain/packer as plain
+import ./printer { Printout }
+import ./tangles { Tangle }
 
 // The parts below the one that was asked for have no stave at all.
 fn unpacked_parts(score: Unpacked) -> List<Bool> {
@@ -24,4 +29,85 @@ test "a part is unpacked with the parts that it follows, and no others" {
   opened = archive.open(file)
   expect unpacked_parts(one_part(opened, 3)) == [true, false, true, true]
   expect unpacked_parts(one_part(opened, 1)) == [false, true]
+}
+
+// Returns the text of one part or of them all, as two cores would make it. A test has no threads,
+// so `seed` chooses when each job is taken and finished.
+fn on_two_cores(file: [u8], name: Str?, restart_bits: u64, seed: u32) -> List<u8>? {
+  opened = archive.open(file) catch _ { return none }
+  start = if name is none {
+    0
+  } else {
+    try opened.sections.find_where(section => section.name == name)
+  }
+
+  end = if name is none { opened.sections.size } else { start + 1 }
+  staves = music.staves_for(opened.sections[..end].map(bars_to_allow))
+  reader =
+    ScoreReader(opened.vocabulary, staves, start, Settings { keeps_entries: true, restart_bits })
+  var agenda = Agenda<Size> { reader, script_size: 0 }
+  var running = List<Job>()
+  var rng = random.new(seed)
+  loop {
+    if (running.is_empty() or (running.size == 1 and rng.below(4) > 0))
+        and take agenda.next_job() is some(job) {
+      running.push(job)
+    } else if running.is_empty() {
+      break
+    } else {
+      finished = running.remove(rng.below(running.size))
+      agenda.finish(run(finished, opened, staves, (part, _) => part) catch _ { none })
+    }
+  }
+
+  (unpacked, played) = agenda.into_results() catch _ { return none }
+  expect Set.of(played).size == played.size and (name is not none or played.is_sorted())
+  text_of(Printout(opened, unpacked, start))
+}
+
+// With these, a part that meets an unread leader always pauses, may do either, or always begins
+// again.
+const restart_choices: [u64; 3] = [0, 200, u64.max_value()]
+
+test "each part is the same, however its reading is paused and its jobs overlap" (seed: u32) {
+  Tangle { parts, file } = Tangle(seed)
+  for restart_bits in restart_choices {
+    expect on_two_cores(file, none, restart_bits, seed) == parts.join("\n").bytes
+    for number, part in parts {
+      expect on_two_cores(file, "P{number}", restart_bits, seed) == part.bytes
+    }
+  }
+}
+
+test "so is the answer for a forged file" (seed: u32, damages: List<Damage>) {
+  file = forged(Tangle(seed).file, damages)
+  restart_bits = restart_choices[seed % 3]
+  expect on_two_cores(file, none, restart_bits, seed) == (some(plain.unpack(file)) catch _ { none })
+  for name in ["P2", "P4"] {
+    expect on_two_cores(file, name, restart_bits, seed)
+      == (some(plain.extract(file, name)) catch _ { none })
+  }
+}
+
+test "a long part pauses for a leader that has to pause too" {
+  solos = [1, 3, 4].map(
+    seed => helpers.made_up_score(u32(seed), 1, 400)
+      .trim_prefix("part P0\n")
+      .replace("[f]", "[{seed}]")
+  )
+  parts = [
+    "part A\n{solos[0]}",
+    "part B\n{solos[1]}{solos[0]}",
+    "part C\n{solos[2]}{solos[1]}{solos[2]}",
+  ]
+  file = packer.pack(parts.join("\n")).file
+
+  // Each solo is too long for its part to begin again.
+  for solo in solos {
+    alone = packer.pack("part A\n{solo}").file
+    expect 8 * archive.open(alone).sections[0].bits.size
+      > Int(Settings { keeps_entries: false }.restart_bits)
+  }
+
+  for number, name in ["A", "B", "C"] { expect extracted(file, name) == parts[number].bytes }
 }

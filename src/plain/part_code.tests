@@ -48,7 +48,7 @@ fn size(parts: [Part], part: Size, passage: Passage, before: Melody) -> Int {
   counter.total
 }
 
-fn put_passage<S: Sink>(
+pub fn put_passage<S: Sink>(
   edit sink: S,
   parts: [Part],
   part: Size,
