@@ -8,6 +8,16 @@ import ./packer
 import ./printer { Printout }
 import ./report
 
+// Every file is saved by the one call that does it whole or not at all.
+claim never uses files except [files.read, io.save_or_print]
+
+// No command saves to a file until the system has said that it isn't one that was read.
+claim before io.save_or_print(output, _) {
+  if output is some(path) {
+    every io.read(input, _) returned _ { io.is_same_file(path, input) returned false }
+  }
+}
+
 // Packs a score by finding where one instrument copies another, and gets it back exactly.
 data Options { command: Command }
 
@@ -58,6 +68,13 @@ fn print(printout: Printout, output: cli.File?) fails Failure {
 }
 
 fn pack(score: cli.File, packed: cli.File) fails Failure {
+  // What it saves is the file that was checked against the score that it read.
+  claim before write(bytes, output) {
+    output is none or any packer.pack(given) returned checked {
+      bytes == checked.file and any io.read(_, _) returned contents { contents == given }
+    }
+  }
+
   text = read(score.path(), packed.path())
   if would_overwrite(packed.path(), "/dev/stdout") {
     fail :bad_argument("the packed file can't go to standard output, since the list does")

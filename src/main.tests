@@ -94,3 +94,10 @@ test "whatever fails, the packed file is the old one or the new one" with scenar
     check_all_or_nothing("pack solo.score duet.odp", reads: ["unpack duet.odp"])
   })
 }
+
+test "so is the output of unpack or extract" with scenarios {
+  with_tool(() => {
+    write_file("out.score", "part Tuba\nC2:1\n")
+    check_all_or_nothing("{each("unpack duet.odp", "extract duet.odp Flute")} -o out.score")
+  })
+}
