@@ -45,7 +45,7 @@ type Failure = bad_input(Text) | bad_argument(Text) | write_failed(Text)
 // Reads a command's input, unless that's also where its output would go.
 fn read(input: Path, output: Path?) -> List<u8> fails Failure {
   contents = io.read(input) catch e { fail :bad_argument("{e}") }
-  if output is some(path) and would_overwrite(path, input) {
+  if (output is some(path) and would_overwrite(path, input)) or is_printed_to(input) {
     fail :bad_argument("the output would overwrite the input")
   }
 
@@ -54,6 +54,13 @@ fn read(input: Path, output: Path?) -> List<u8> fails Failure {
 
 fn would_overwrite(output: Path, other: Path) -> Bool fails Failure {
   io.is_same_file(output, other) catch e { fail :write_failed("{e}") }
+}
+
+// Whether standard output has been sent to this file, as by `>> FILE`. A terminal doesn't count.
+fn is_printed_to(file: Path) -> Bool fails Failure {
+  if not would_overwrite("/dev/stdout", file) { return false }
+  details = io.stat(file) catch e { fail :bad_argument("{e}") }
+  details?.kind is some(:file)
 }
 
 // Saves a file whole or not at all, or prints if there's no `output`.

@@ -27,6 +27,17 @@ ln -s duet.score link
 expect_exit 2 "$PROGRAM" pack duet.score link
 expect_text err 'would overwrite the input'
 
+# Nor does a command print into its input.
+cp duet.odp kept.odp
+expect_exit 2 sh -c '"$0" list duet.odp >> duet.odp' "$PROGRAM"
+expect_exit 2 sh -c '"$0" unpack duet.odp 1<> duet.odp' "$PROGRAM"
+expect_exit 2 sh -c '"$0" pack emptied.score duet.odp > emptied.score' "$PROGRAM"
+expect_text err 'would overwrite the input'
+cmp duet.odp kept.odp
+
+# A device can be both, as a terminal is.
+"$PROGRAM" pack /dev/stdin empty.odp < /dev/null > /dev/null
+
 # The list goes to standard output, so the packed file can't.
 expect_exit 2 "$PROGRAM" pack duet.score /dev/stdout
 test ! -s out
