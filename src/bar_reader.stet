@@ -1,5 +1,6 @@
 // Reads all but the pitches of one bar, which bar_code wrote. FORMAT.md describes its bits.
-import ./codes { Malformed, Reader, window_width }
+import ./bit_lists { binary, holds_both, number_code }
+import ./codes { Malformed, Reader, shows, window_width }
 import ./kinds { Kind, Kinds }
 import ./notes { Offset }
 import ./score { Counts, Id, Vocabulary }
@@ -37,7 +38,104 @@ pub type Changes {
   claim every change in @written {
     change.width == 0 or (0 < change.id < @numbered.all.size and @counts.has_any())
   }
+
+  // The tables are never wrong, whichever parts have filled them.
+  claim is_table(@written, @numbered.all, @is_rest, is_written: true)
+  claim is_table(@corrections, @numbered.all, @is_rest, is_written: false)
   claim every method { @extends(old self) }
+
+spec fn is_table(table: ShortChanges, all: [Kind], is_rest: [Bool], is_written: Bool) -> Bool {
+  every pattern, change in table {
+    change.width == 0
+      or (change.is_among(all, is_rest, is_written)
+        and starts(all[change.id], is_written, u64(pattern)))
+  }
+}
+
+// It has the width and the effect of the change that has its number.
+spec fn Change.is_among(self, all: [Kind], is_rest: [Bool], is_written: Bool) -> Bool {
+  @id < all.size
+    and @width == change_code(all[@id], is_written).size
+    and @sets_shape == u8(all[@id].shape > 0)
+    and @is_note == u8(is_rest.get(Int(all[@id].shape) - 1) == false)
+}
+
+spec fn starts(change: Kind, is_written: Bool, pattern: u64) -> Bool {
+  opaque
+
+  change_code(change, is_written).is_prefix_of(binary(pattern, short_width))
+}
+
+spec fn change_code(change: Kind, is_written: Bool) -> [Bool] {
+  opaque
+
+  id_code(change.shape, is_written)
+    + id_code(change.length, is_written)
+    + id_code(change.marks, is_written)
+}
+
+spec fn id_code(id: Id, is_written: Bool) -> [Bool] {
+  if is_written { return number_code(Int(id) - 1, 0) }
+  if id == 0 { [false] } else { [true] + number_code(Int(id) - 1, 0) }
+}
+
+// The reader is at this change's code.
+spec fn Changes.is_next(self, change: Change, reader: Reader, is_written: Bool) -> Bool {
+  change.is_among(@numbered.all, @is_rest, is_written)
+    and reader.is_at(change_code(@numbered.all[change.id], is_written))
+}
+
+proof fn starts_the_window(change: Kind, is_written: Bool, reader: Reader, window: u64) {
+  spec code = change_code(change, is_written)
+  claim if shows(window, reader.bytes, Int(reader.position), short_width) {
+    starts(change, is_written, window >> (64 - short_width))
+      == (code.size <= short_width and reader.is_at(code))
+  }
+
+  if shows(window, reader.bytes, Int(reader.position), short_width) {
+    codes.top_of_window(
+      window,
+      reader.bytes,
+      Int(reader.position),
+      window >> (64 - short_width),
+      short_width,
+    )
+  }
+}
+
+proof fn starts_both(change: Kind, is_written: Bool, pattern: u64, other: u64) {
+  spec spare = short_width - change_code(change, is_written).size
+
+  require spare >= 0, starts(change, is_written, pattern), pattern >> spare == other >> spare
+
+  claim starts(change, is_written, other)
+
+  prove every k in spare..short_width { has_bit(pattern, k) == has_bit(other, k) }
+}
+
+// Returns the change that the window starts with. Its width is 0 if it isn't in the table.
+inline fn Changes.look_up(self, window: u64, _reader: Reader, is_written: Bool) -> Change {
+  claim result.width == 0
+    or (0 < result.id < @numbered.all.size and (@counts.has_any() or not is_written))
+  claim if result.width > 0 and shows(window, _reader.bytes, Int(_reader.position), short_width) {
+    result.width <= short_width and @is_next(result, _reader, is_written)
+  }
+
+  pattern = Int(window >> (64 - short_width))
+  change = if is_written { @written[pattern] } else { @corrections[pattern] }
+  proof if change.width > 0 {
+    starts_the_window(@numbered.all[change.id], is_written, _reader, window)
+  }
+
+  change
+}
+
+inline fn Changes.skip(self, edit reader: Reader, change: Change, _is_written: Bool) {
+  // Each change that's used is the one that the bits have next.
+  proved require @is_next(change, reader, _is_written)
+
+  reader.skip(change.width)
+}
 
 pub spec fn Changes.extends(self, earlier: Changes) -> Bool {
   @counts == earlier.counts and @numbered.all.size >= earlier.numbered.all.size
@@ -56,12 +154,26 @@ fn Changes.read(edit self, take reader: Reader, is_written: Bool) -> Change fail
     0 < result.id < @numbered.all.size and (@counts.has_any() or not is_written)
   }
 
-  (start, bits) = (reader.position, Int(reader.peek() >> (64 - short_width)))
+  claim if succeeds { @is_next(result, old reader, is_written) }
+
+  (start, window) = (reader.position, reader.peek())
+  bits = Int(window >> (64 - short_width))
   shape = read_id(edit reader, @counts.shapes, is_written)
   length = read_id(edit reader, @counts.lengths, is_written)
   marks = read_id(edit reader, @counts.marks, is_written)
+  kind = Kind { shape, length, marks }
+  prove reader.has_read(old reader, change_code(kind, is_written)) by {
+    holds_both(reader.bytes, Int(start), id_code(shape, is_written), id_code(length, is_written))
+    holds_both(
+      reader.bytes,
+      Int(start),
+      id_code(shape, is_written) + id_code(length, is_written),
+      id_code(marks, is_written),
+    )
+  }
+
   change = Change {
-    id: @numbered.id(Kind { shape, length, marks }),
+    id: @numbered.id(kind),
     width: u16(reader.position - start),
     sets_shape: u8(shape > 0),
     is_note: u8(shape > 0 and not @is_rest[shape - 1]),
@@ -70,11 +182,28 @@ fn Changes.read(edit self, take reader: Reader, is_written: Bool) -> Change fail
   edit table = if is_written { @written } else { @corrections }
   if change.width <= short_width and table[bits].width == 0 {
     spare = short_width - Int(change.width)
-    prove ((bits >> spare) + 1) * (1 << spare) <= 1 << short_width by { cases spare }
-    table.chunk(bits >> spare, 1 << spare).fill(change)
+    proof starts_the_window(kind, is_written, old reader, window)
+    prove every other in 0..1 << short_width {
+      if u64(other) >> spare == u64(bits) >> spare { starts(kind, is_written, u64(other)) }
+    } by {
+      starts_both(kind, is_written, u64(bits), u64(other))
+    }
+
+    fill(edit table, u64(bits), spare, change)
   }
 
   change
+}
+
+// Sets each entry whose pattern only differs from this one in its `spare` lowest bits.
+fn fill(edit table: ShortChanges, pattern: u64, spare: Int, change: Change) {
+  proved require pattern < 1 << short_width and 0 <= spare <= short_width
+  claim never panics
+  claim every other, entry in table {
+    entry == (old table)[other] or (entry == change and u64(other) >> spare == pattern >> spare)
+  }
+
+  for low_bits in 0..u64(1) << spare { table[Int(pattern ^ low_bits)] = change }
 }
 
 // Returns 1 more than the id, or 0 if a correction leaves it out.
@@ -82,10 +211,12 @@ inline fn read_id(edit reader: Reader, id_count: Size, is_written: Bool) -> Id f
   claim never panics except [too_large]
   claim old reader.position <= reader.position <= old reader.position + 110
   claim if succeeds { Int(is_written) <= result <= id_count }
+  claim if succeeds { reader.has_read(old reader, id_code(result, is_written)) }
 
   if not (is_written or reader.flag()) { return 0 }
   id = reader.number()
   if id >= id_count { fail Malformed {} }
+  proof holds_both(reader.bytes, Int(old reader.position), [true], number_code(id, 0))
   Id.of(id + 1) else too_large()
 }
 
@@ -115,13 +246,18 @@ pub inline fn Changes.read_written(
     invariant @extends(old self)
     invariant @has_added(old written, written, event)
 
-    var change = @written[Int(window >> (64 - short_width))]
+    spec real = window_width - (Int(reader.position) - Int(window_start))
+
+    invariant real <= window_width and shows(window, reader.bytes, Int(reader.position), real)
+
+    var change = @look_up(window, reader, is_written: true)
     if change.width == 0 or reader.position - window_start > window_width - short_width {
       change = @read(reader, is_written: true)
-      reader.skip(change.width)
+      @skip(edit reader, change, true)
       (window, window_start) = (reader.peek(), reader.position)
     } else {
-      reader.skip(change.width)
+      proof codes.shifted_window(window, reader.bytes, Int(reader.position), real, change.width)
+      @skip(edit reader, change, true)
       window = window <<% (change.width % 64)
     }
 
@@ -178,10 +314,17 @@ pub inline fn Changes.read_corrections(
     event = next + unchanged
     if event >= count { break }
 
+    proof codes.shifted_window(
+      window,
+      reader.bytes,
+      Int(reader.position),
+      window_width,
+      unchanged + 1,
+    )
     reader.skip(unchanged + 1)
-    var change = @corrections[Int((window <<% (unchanged + 1)) >> (64 - short_width))]
+    var change = @look_up(window <<% (unchanged + 1), reader, is_written: false)
     if change.width == 0 { change = @read(reader, is_written: false) }
-    reader.skip(change.width)
+    @skip(edit reader, change, false)
     var offset: Offset = 0
     if usual is some(added) and reader.flag() { offset = notes.offset(reader.interval()) -% added }
     corrections.push(Correction { bar, event: first_event + event, change: change.id, offset })

@@ -205,9 +205,9 @@ pub proof fn shifted_window(window: u64, bytes: [u8], position: Int, count: Int,
 }
 
 // The code comes next.
-spec fn Reader.is_at(self, code: [Bool]) -> Bool { holds(@bytes, Int(@position), code) }
+pub spec fn Reader.is_at(self, code: [Bool]) -> Bool { holds(@bytes, Int(@position), code) }
 
-spec fn Reader.has_read(self, earlier: Reader, code: [Bool]) -> Bool {
+pub spec fn Reader.has_read(self, earlier: Reader, code: [Bool]) -> Bool {
   earlier.is_at(code) and Int(@position) == Int(earlier.position) + code.size
 }
 
@@ -243,13 +243,13 @@ pub inline fn Reader.skip(edit self, width: Size) {
 
 pub inline fn Reader.seek(edit self, position: u64) { @position = position }
 
-pub inline fn Reader.unsigned(edit self, width: Width) -> Size {
-  value = Size(@peek() >> 8 >> (56 - width))
-  @skip(width)
-  value
-}
+pub inline fn Reader.flag(edit self) -> Bool {
+  claim @has_read(old self, [result])
 
-pub inline fn Reader.flag(edit self) -> Bool { @unsigned(1) == 1 }
+  is_set = @peek() >> 63 == 1
+  @skip(1)
+  is_set
+}
 
 pub inline fn Reader.number(edit self, order: Order = 0) -> Number fails Malformed {
   claim never panics except [too_large]

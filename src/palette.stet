@@ -73,6 +73,19 @@ pub type Palette {
     outcome.cause == 0 or is_among(@kind_shapes, outcome.word, outcome.kind_group)
   }
 
+  // The cache is never wrong, whichever parts have filled it.
+  claim every outcome in @outcomes { outcome.cause == 0 or outcome.is_right(@kinds.all, @changes) }
+
+// It's what its change makes of its kind.
+spec fn Outcome.is_right(self, all: [Kind], changes: [Kind]) -> Bool {
+  (kind, change, id) =
+    (Int(@cause >> 32), Int(u32.wrap(@cause)), music.kind_number(@word, @kind_group))
+  kind < all.size
+    and change < changes.size
+    and id < all.size
+    and all[id] == script.changed(all[kind], changes[change])
+}
+
 spec fn is_among(kind_shapes: [Shape], word: Word, group: Int) -> Bool {
   id = music.kind_number(word, group)
   0 < id < kind_shapes.size and word & 3 == kind_shapes[id].flags
@@ -87,7 +100,7 @@ pub spec fn Palette.extends(self, earlier: Palette) -> Bool {
   @vocabulary == earlier.vocabulary
     and earlier.kinds.all.is_prefix_of(@kinds.all)
     and earlier.kind_shapes.is_prefix_of(@kind_shapes)
-    and earlier.changes.size <= @changes.size
+    and earlier.changes.is_prefix_of(@changes)
 }
 
 pub fn Palette.new(vocabulary: Vocabulary) -> Palette {
@@ -119,6 +132,8 @@ pub inline fn Palette.changed(edit self, kind: Id, change: Id) -> (Word, u32) {
     and @vocabulary.counts().has_any()
   claim never panics except [too_large]
   claim @extends(old self) and @has(result.0, result.1)
+  claim @kinds.all[music.kind_number(result.0, result.1)]
+    == script.changed(@kinds.all[kind], @changes[change])
 
   cause = (u64(kind) << 32) | u64(change)
   slot = Int((cause *% 0x9e37_79b9_7f4a_7c15) >> (64 - outcome_bits))
@@ -127,11 +142,13 @@ pub inline fn Palette.changed(edit self, kind: Id, change: Id) -> (Word, u32) {
 }
 
 fn Palette.outcome(edit self, cause: u64, before: Id, change: Id) -> Outcome {
+  proved require cause >> 32 == before and u32.wrap(cause) == change
   proved require before < @kinds.all.size
     and change < @changes.size
     and @vocabulary.counts().has_any()
   claim never panics except [too_large]
   claim @extends(old self) and @has(result.word, result.kind_group)
+  claim result.cause == cause and result.is_right(@kinds.all, @changes)
 
   kind = script.changed(@kinds.all[before], @changes[change])
   id = @kinds.id(kind)

@@ -38,6 +38,14 @@ pub fn Player.play(take self, part: Playable) -> Player fails Malformed {
   // No script that the reader makes can crash the player, if they're in step.
   claim never panics except [too_large, out_of_step]
 
+  // The parts that it already has stay as they are.
+  claim if succeeds {
+    result.tape.events.starts_like(old @tape.events, old @tape.size)
+      and every bar, end in old @layout.ends {
+        part.script.head <= bar < part.script.next_bar() or result.layout.ends.get(bar) == end
+      }
+  }
+
   script = part.script
   if not @is_ready_for(script) { out_of_step() }
   Player { layout: laid_out, tape: so_far, sources: spare } = take self
@@ -162,7 +170,8 @@ spec fn has_sources(ends: [Size], script: Script, sources: [Size], count: Int) -
     and every number in 0..count {
       script.steps[number].is_written
         or (ends.get(start_of(script.steps, script.head, number) - 1) is some(start)
-          and sources[number] < start)
+          and sources[number] < start
+          and ends.get(script.steps[number].model - 1) == sources[number])
     }
 }
 
@@ -185,14 +194,14 @@ simd fn make_passages(edit tape: Tape, ends: [Size], script: Script, sources: [S
   proved require can_play(tape, ends, script) and tape.made == tape.checked
   proved require has_sources(ends, script, sources, script.steps.size)
   claim never panics except [too_large, out_of_step]
-  claim tape.made == tape.size
+  claim tape.made == tape.size and tape.follows(old tape)
 
   var singer = Singer { leaps: script.leaps.first_items(script.leap_count) }
   var start = ends[script.head], heard = start, corrected: Size = 0, written: Size = 0
   for number, step in script.steps {
     spec bar = start_of(script.steps, script.head, number)
 
-    invariant can_play(tape, ends, script) and script.head < bar <= script.next_bar()
+    invariant tape.follows(old tape) and script.head < bar <= script.next_bar()
     invariant heard <= start and start == tape.made and start == ends[bar - 1]
     invariant written == written_count(script.bars[..bar - script.head - 1])
     invariant has_corrected(script.corrections, corrected, bar)
@@ -259,11 +268,11 @@ simd fn correct_passage(
   proved require can_play(tape, ends, script) and first <= script.corrections.size
   proved require script.head < step.end <= script.next_bar() and tape.made == ends[step.end - 1]
   claim never panics except [too_large]
-  claim can_play(tape, ends, script) and tape.made == old tape.made
+  claim tape.follows(old tape) and tape.made == old tape.made
   claim has_corrected(script.corrections, result, step.end)
 
   for count, correction in script.corrections[first..] {
-    invariant can_play(tape, ends, script) and tape.made == old tape.made
+    invariant tape.follows(old tape) and tape.made == old tape.made
 
     if correction.bar >= step.end { return first + count }
     tape.correct(position(ends, correction), correction.change, correction.offset, step.offset)
@@ -288,12 +297,12 @@ fn repeat(
   proved require 0 < distance <= start <= ends[step.end - 1] and start == tape.made
   proved require if script.corrections.get(first) is some(next) { start <= position(ends, next) }
   claim never panics except [too_large]
-  claim can_play(tape, ends, script) and tape.made == ends[step.end - 1]
+  claim tape.follows(old tape) and tape.made == ends[step.end - 1]
   claim has_corrected(script.corrections, result, step.end)
 
   var copied = start, count = first
   while script.corrections.get(count) is some(correction) and correction.bar < step.end {
-    invariant can_play(tape, ends, script) and count <= script.corrections.size
+    invariant tape.follows(old tape) and count <= script.corrections.size
     invariant start <= copied <= ends[step.end - 1] and copied == tape.made
     invariant if script.corrections.get(count) is some(next) { copied <= position(ends, next) }
 

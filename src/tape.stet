@@ -24,8 +24,18 @@ pub type Tape {
   claim every at in 0..@checked { @palette.passes(@events.words[at], @events.group(at)) }
 
   // Once a part is finished, nothing changes it.
-  claim every method { @events.starts_like(old @events, old @checked) }
+  claim every method {
+    @checked >= old @checked and @events.starts_like(old @events, old @checked)
+  }
   claim every method { @palette.extends(old @palette) }
+
+// It's `earlier`, further on in the same part.
+pub spec fn Tape.follows(self, earlier: Tape) -> Bool {
+  @size == earlier.size
+    and @checked == earlier.checked
+    and @events.starts_like(earlier.events, @checked)
+    and @palette.extends(earlier.palette)
+}
 
 pub fn Tape.new(vocabulary: Vocabulary, bar_count: Size) -> Tape {
   proved require bar_count <= music.max_items
@@ -176,6 +186,9 @@ pub inline fn Tape.correct(edit self, at: Int, change: Id, offset: Offset, usual
   proved require @checked <= at < @made and 0 < change < @palette.changes.size
   claim never panics except [too_large]
   claim @made == old @made
+  spec borrowed = (old @events.words)[at]
+  claim borrowed & is_note == 0
+    or music.note(@events.words[at]) == notes.transposed(music.note(borrowed), offset)
 
   word = @events.words[at]
 
@@ -195,7 +208,7 @@ inline fn Tape.set_kind(edit self, at: Int, kind: Id, change: Id, note: Note) {
     and 0 < change < @palette.changes.size
     and @palette.vocabulary.counts().has_any()
   claim never panics except [too_large]
-  claim @made == max(old @made, at + 1)
+  claim @made == max(old @made, at + 1) and music.note(@events.words[at]) == note
 
   (word, group) = @palette.changed(kind, change)
   @events.words[at] = music.with_note(word, note)
