@@ -300,7 +300,9 @@ simd fn read_slowly(start: Reader, count: Size, edit leaps: List<Leap>, at: Size
   for done in 0..count {
     invariant has_read(start, reader, leaps, at, done)
 
-    found = leap_in(u16(reader.peek() >> 48))
+    window = reader.peek()
+    var found = look_up(window)
+    if found == too_long { found = leap_in(u16(window >> 48)) }
     if found == 0 { fail Malformed {} }
     reader.skip(found % 65536)
     leaps[at + done] = found

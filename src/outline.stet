@@ -245,6 +245,7 @@ simd fn read_long_corrections(
   }
 
   var patterns = List<Pattern>()
+  patterns.reserve_exact(model.patterns.size)
   for number, borrowed in model.patterns {
     invariant changes.extends(old changes) and patterns.size == number
     invariant changes.has_corrected(

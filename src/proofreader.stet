@@ -171,6 +171,7 @@ fn tidied_bar(bar: [u8]) -> List<u8> {
   claim result == standard_bar(bar)
 
   var out = List<u8>(), is_in_marking = false, was_gap = false
+  out.reserve(bar.size + 1)
   for at, byte in bar {
     invariant out == standard_bar(bar[..at])
     invariant is_in_marking == ends_in_marking(bar[..at]) and was_gap == ends_in_gap(bar[..at])
