@@ -84,9 +84,7 @@ inline fn Melody.hear(edit self, note: Note) {
 pub fn Melody.hear_bar(edit self, bar: [Word]) {
   claim self == (old self).after(bar)
 
-  for at, word in bar {
-    invariant self == (old self).after(bar[..at])
-
+  for word in bar {
     if word & is_note != 0 { @hear(music.note(word)) }
   }
 }

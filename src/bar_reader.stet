@@ -1,5 +1,5 @@
 // Reads all but the pitches of one bar, which bar_code wrote. FORMAT.md describes its bits.
-import ./bit_lists { binary, holds_both, number_code }
+import ./bit_lists { binary, number_code }
 import ./codes { Malformed, Reader, shows, window_width }
 import ./kinds { Kind, Kinds }
 import ./notes { Offset }
@@ -162,15 +162,7 @@ fn Changes.read(edit self, take reader: Reader, is_written: Bool) -> Change fail
   length = read_id(edit reader, @counts.lengths, is_written)
   marks = read_id(edit reader, @counts.marks, is_written)
   kind = Kind { shape, length, marks }
-  prove reader.has_read(old reader, change_code(kind, is_written)) by {
-    holds_both(reader.bytes, Int(start), id_code(shape, is_written), id_code(length, is_written))
-    holds_both(
-      reader.bytes,
-      Int(start),
-      id_code(shape, is_written) + id_code(length, is_written),
-      id_code(marks, is_written),
-    )
-  }
+  prove reader.has_read(old reader, change_code(kind, is_written))
 
   change = Change {
     id: @numbered.id(kind),
@@ -216,7 +208,6 @@ inline fn read_id(edit reader: Reader, id_count: Size, is_written: Bool) -> Id f
   if not (is_written or reader.flag()) { return 0 }
   id = reader.number()
   if id >= id_count { fail Malformed {} }
-  proof holds_both(reader.bytes, Int(old reader.position), [true], number_code(id, 0))
   Id.of(id + 1) else too_large()
 }
 
@@ -243,8 +234,6 @@ pub inline fn Changes.read_written(
   var window_start = reader.position
   loop {
     invariant 0 <= event < count and pattern >> count == 1
-    invariant @extends(old self)
-    invariant @has_added(old written, written, event)
 
     spec real = window_width - (Int(reader.position) - Int(window_start))
 
@@ -306,7 +295,6 @@ pub inline fn Changes.read_corrections(
   var pattern = model, next = 0
   loop {
     invariant 0 <= next <= count and event_count(pattern) == count
-    invariant @extends(old self)
     invariant @has_corrected(old corrections, corrections, bar, first_event + next)
 
     window = reader.peek()

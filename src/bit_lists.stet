@@ -39,14 +39,6 @@ pub spec fn holds(bytes: [u8], position: Int, code: [Bool]) -> Bool {
   every k, bit in code { bit_at(bytes, position + k) == bit }
 }
 
-pub proof fn holds_both(bytes: [u8], position: Int, first: [Bool], second: [Bool]) {
-  claim holds(bytes, position, first + second)
-    == (holds(bytes, position, first) and holds(bytes, position + first.size, second))
-
-  prove every k, bit in first { (first + second)[k] == bit }
-  prove every k, bit in second { (first + second)[first.size + k] == bit }
-}
-
 // The three numbers in an interval's code.
 spec fn parts_of(interval: Interval) -> (Int, Int, Int) {
   octaves = (interval.steps + 3).floor_div(7)
@@ -61,27 +53,12 @@ pub spec fn holds_interval(bytes: [u8], position: Int, interval: Interval) -> Bo
     and holds(bytes, second + signed_code(steps, 0).size, signed_code(excess, 0))
 }
 
-pub proof fn in_three_parts(bytes: [u8], position: Int, interval: Interval) {
-  claim holds(bytes, position, interval_code(interval)) == holds_interval(bytes, position, interval)
-
-  (octaves, steps, excess) = parts_of(interval)
-  holds_both(bytes, position, signed_code(octaves, 0), signed_code(steps, 0))
-  holds_both(
-    bytes,
-    position,
-    signed_code(octaves, 0) + signed_code(steps, 0),
-    signed_code(excess, 0),
-  )
-}
-
 // No interval's code starts with another's.
 pub proof fn one_interval(bytes: [u8], position: Int, first: Interval, second: Interval) {
   require holds(bytes, position, interval_code(first)),
     holds(bytes, position, interval_code(second))
   claim first == second
 
-  in_three_parts(bytes, position, first)
-  in_three_parts(bytes, position, second)
   (octaves, steps, excess) = parts_of(first)
   other = parts_of(second)
   middle = position + signed_code(octaves, 0).size

@@ -3,7 +3,7 @@
 // Everything is written to a Sink, which either keeps the bits or only counts them. So a size is
 // worked out by the very code that would write the file.
 import ./bit_lists {
-  Order, binary, bit_at, holds, holds_both, holds_interval, interval_code, number_code, signed_code,
+  Order, binary, bit_at, holds, holds_interval, interval_code, number_code, signed_code,
 }
 import ./pitch { Distance, Interval }
 import ./stops { too_large }
@@ -143,7 +143,6 @@ pub inline fn put_number<S: Sink>(edit sink: S, n: Number, order: Order = 0) {
   value = n + (1 << order)
   width = u64(value).bit_width()
   if width <= 16 { return sink.put(value, 2 * width - order - 1) }
-  prove number_code(n, order) == binary(0, width - order - 1) + binary(u64(value), width)
   sink.put(0, width - order - 1)
   sink.put(value, width)
 }
@@ -187,21 +186,11 @@ pub proof fn top_of_window(window: u64, bytes: [u8], position: Int, value: u64, 
   prove every k in 0..64 {
     has_bit(window >> (64 - width), k) == (k < width and bit_at(bytes, position + width - 1 - k))
   }
-
-  if holds(bytes, position, binary(value, width)) {
-    prove every k in 0..width { has_bit(value, k) == binary(value, width)[width - 1 - k] }
-    prove every k in 0..64 { has_bit(window >> (64 - width), k) == has_bit(value, k) }
-  }
 }
 
 pub proof fn shifted_window(window: u64, bytes: [u8], position: Int, count: Int, width: Width) {
   require count <= 64, shows(window, bytes, position, count)
   claim shows(window <<% width, bytes, position + width, count - width)
-
-  prove every k in 0..count - width {
-    has_bit(window <<% width, 63 - k) == has_bit(window, 63 - (width + k))
-      and has_bit(window, 63 - (width + k)) == bit_at(bytes, position + (width + k))
-  }
 }
 
 // The code comes next.
@@ -217,7 +206,6 @@ pub inline fn Reader.peek(self) -> u64 {
 
   at = Int(@position >> 3)
   word = if at + 8 <= @bytes.size { word_at(@bytes, at) } else { last_word(@bytes, at) }
-  prove shows(word, @bytes, 8 * at, 64)
   word <<% Int(@position & 7)
 }
 
@@ -227,7 +215,6 @@ fn last_word(bytes: [u8], at: Int) -> u64 {
 
   var padded = [u8(0); 8]
   for k in 0..min(bytes.size - at, 8) { padded[k] = bytes[at + k] }
-  prove every k in 0..64 { bit_at(padded, k) == bit_at(bytes, 8 * at + k) }
   word_at(padded, 0)
 }
 
@@ -282,11 +269,6 @@ proof fn zeros_of_a_code(window: u64, bytes: [u8], position: Int, n: Number, ord
   claim window.leading_zeros() == zeros
 
   prove every k in 0..=zeros { number_code(n, order)[k] == (k == zeros) }
-  prove every k in 0..=zeros { has_bit(window, 63 - k) == (k == zeros) }
-  prove every k in 64 - zeros..64 { not has_bit(window, k) } by {
-    prove has_bit(window, 63 - (63 - k)) == bit_at(bytes, position + 63 - k)
-      and not number_code(n, order)[63 - k]
-  }
 
   bit_lists.highest_bit(window, zeros)
 }
@@ -310,8 +292,6 @@ inline fn Reader.after_zeros(edit self, window: u64, zeros: Size, width: Width) 
       (old self).is_at(binary(value, zeros + width)) == (rest >> (64 - width) == value)
     }
   } by {
-    prove binary(value, zeros + width) == binary(0, zeros) + binary(value, width)
-    holds_both(@bytes, Int(old @position), binary(0, zeros), binary(value, width))
     top_of_window(rest, @bytes, Int(@position), value, width)
   }
 
@@ -377,11 +357,7 @@ type ShortIntervals { all: List<ShortInterval> } where all.size == 1 << short_wi
 
 fn ShortIntervals.new() -> ShortIntervals {
   var all = List<ShortInterval>()
-  for next in 0..1 << short_width {
-    invariant all.size == next and every pattern, short in all { short.starts(pattern) }
-
-    all.push(ShortInterval(next))
-  }
+  for next in 0..1 << short_width { all.push(ShortInterval(next)) }
 
   ShortIntervals { all }
 }
@@ -427,8 +403,6 @@ inline fn Reader.any_interval(edit self) -> (Interval, Bool) fails Malformed {
 
   prove every written: Interval {
     @is_at(interval_code(written)) == holds_interval(@bytes, Int(@position), written)
-  } by {
-    bit_lists.in_three_parts(@bytes, Int(@position), written)
   }
 
   octaves = @signed()

@@ -80,8 +80,6 @@ pub proof fn pitch_survives(bytes: [u8], position: u64, melody: Melody, note: No
   codes.top_of_window(window, bytes, Int(position), (number << more) | accidental, width + more)
   reads_its_code(u16(window >> 48), steps, sharps)
   fields_of_a_leap(steps, sharps, width + more)
-  cycle_of_accidentals(melody.fifths[notes.letters[notes.step(note)]], notes.fifth(note))
-  prove melody.step +% u8.wrap(leap_at(bytes, position) >> 16) == notes.step(note)
 }
 
 // Suppose that the pitches of some events were written at `start`, and read back as leaps. Singing
@@ -117,19 +115,11 @@ pub proof fn pitches_survive(
   if written.last() is some(word) {
     earlier = written[..written.size - 1]
     so_far = singer.progress(unsung, earlier.size)
-    more = if word & is_note == 0 {
-      []
-    } else {
-      singer.melody.after(earlier).pitch_code(music.note(word))
-    }
 
-    bit_lists.holds_both(bytes, Int(start), singer.melody.pitches_code(earlier), more)
     pitches_survive(bytes, start, earlier, singer, unsung)
     if word & is_note != 0 {
       position = after_leaps(bytes, start, so_far.leap_count)
       pitch_survives(bytes, position, so_far.melody, music.note(word))
-      prove singer.leaps[so_far.leap_count] >> 16 == leap_at(bytes, position) >> 16
-      prove singer.next_note(so_far) == music.note(word)
     }
   }
 }
@@ -141,11 +131,6 @@ proof fn fields_of_a_leap(steps: Int, sharps: Int, width: Int) {
   claim found >> 24 == 7 * sharps
     and u8.wrap(found >> 16) == u8.wrap(steps)
     and found % 65536 == width
-}
-
-proof fn cycle_of_accidentals(last: Int, next: Int) {
-  require 0 <= last < notes.fifth_count, 0 <= next < notes.fifth_count, last % 7 == next % 7
-  claim (last + 7 * ((next - last) / 7).floor_mod(5)) % notes.fifth_count == next
 }
 
 proof fn reads_its_code(bits: u16, steps: Int, sharps: Int) {
@@ -208,7 +193,6 @@ proof fn found_in_the_window(window: u64, real: Int, bytes: [u8], position: u64)
     codes.top_of_window(whole, bytes, Int(position), window >> (64 - width), width)
     same_top(window, whole, width)
     ignores_what_follows(u16(window >> 48), u16(whole >> 48))
-    prove found % 64 == width
     codes.shifted_window(window, bytes, Int(position), real, width)
   }
 }
@@ -268,7 +252,6 @@ inline fn read_group(reader: Reader, count: Size, edit group: [Leap]) -> Size {
     found = look_up(window)
     window = window <<% (found % 64)
     last = found +% last % 65536
-    prove last >> 16 == found >> 16 and last % 65536 == width + found % 65536
     group[k] = last
   }
 
@@ -298,8 +281,6 @@ simd fn read_slowly(start: Reader, count: Size, edit leaps: List<Leap>, at: Size
   if at + count + group_size >= leaps.size { leaps.grow_to(at + count + 512, 0) }
   var reader = start
   for done in 0..count {
-    invariant has_read(start, reader, leaps, at, done)
-
     window = reader.peek()
     var found = look_up(window)
     if found == too_long { found = leap_in(u16(window >> 48)) }

@@ -45,11 +45,6 @@ pub spec fn rises(ends: [Size], start: Int, end: Int) -> Bool {
   }
 }
 
-pub proof fn rises_throughout(ends: [Size], start: Size, end: Int) {
-  require end <= ends.size, every bar in start + 1..end { ends[bar - 1] < ends[bar] }
-  claim rises(ends, start, end)
-}
-
 // The top half is the first note. The parser gives a rest middle C, and the player gives it
 // anything. Below that are the low bits of the kind's number, and then two flags.
 pub type Word = u32
@@ -132,9 +127,7 @@ pub fn staves_for(bar_counts: [Size]) -> List<Stave> {
   claim are_in_order(result) and result.size == bar_counts.size
 
   var staves = List<Stave>(), head: Size = 0
-  for part, bar_count in bar_counts {
-    invariant are_in_order(staves) and staves.size == part and head == total_bars(staves)
-
+  for bar_count in bar_counts {
     if head + bar_count >= max_items { too_large() }
     staves.push(Stave { head, bar_count })
     head += 1 + bar_count

@@ -107,7 +107,6 @@ pub fn read(text: [u8], is_in_part: Bool) -> Piece fails Mistake {
   parser.piece.events.words.reserve(text.size / 4 + 1)
   parser.piece.ends.reserve(text.size / 16)
   while at < text.size {
-    invariant parser.is_sound()
     invariant is_in_part
       or if parser.is_in_part {
         parser.piece.starts_with_a_part()
@@ -153,7 +152,6 @@ simd fn Parser.read_known_bars(edit self, text: [u8]) -> Size {
       edit @piece.ends,
       proof_only(@piece.kinds.all.size),
     )
-    prove @extends(old @piece)
     at += @learn_event(text[at..]) else break
   }
 
@@ -187,12 +185,8 @@ inline fn read_known_events(
 
   var rest = text, batch = [u32(0); batch_size], batch_ends = [u8(0); 256]
   loop {
-    invariant are_known(words, words.size, kind_count)
-      and adds_bars(old ends, old words.size, ends, words.size)
-
     var count: u8 = 0, bar_count: u8 = 0
     while count < batch_size and rest.size >= reach {
-      invariant bar_count <= count <= batch_size and are_known(batch, count, kind_count)
       invariant every bar in 0..bar_count {
         0 < batch_ends[bar] <= count
           and every earlier in 0..bar { batch_ends[earlier] < batch_ends[bar] }
@@ -293,9 +287,6 @@ fn Parser.read_bar(edit self, line: [u8]) fails Slip {
 
   var rest = line
   while not rest.is_empty() {
-    invariant @is_sound()
-      and @piece.events.words.size >= old @piece.events.words.size + Int(rest.is_empty())
-
     after = @read_event(rest)
     if after is [next, ..] and not spaces.has(next) { fail slip(:missing_space, after) }
     rest = after[after.skip(0, spaces)..]

@@ -215,7 +215,6 @@ simd fn read_long_written(
 
   var patterns = List<Pattern>()
   while max_pattern_size * patterns.size < size {
-    invariant changes.extends(old changes)
     invariant changes.has_added(old written, written, min(max_pattern_size * patterns.size, size))
     invariant patterns.is_empty()
       or (covers(patterns, min(max_pattern_size * patterns.size, size))
@@ -247,15 +246,6 @@ simd fn read_long_corrections(
   var patterns = List<Pattern>()
   patterns.reserve_exact(model.patterns.size)
   for number, borrowed in model.patterns {
-    invariant changes.extends(old changes) and patterns.size == number
-    invariant changes.has_corrected(
-      old corrections,
-      corrections,
-      bar,
-      min(max_pattern_size * number, model.size),
-    )
-    invariant every k in 0..number { event_count(patterns[k]) == event_count(model.patterns[k]) }
-
     first_event = max_pattern_size * number
     patterns.push(
       changes.read_corrections(edit reader, borrowed, usual, bar, first_event, edit corrections)
@@ -295,12 +285,6 @@ pub fn long_bar_sizes(patterns: [Pattern], long_bars: [LongBar]) -> List<Size> {
   if long_bars.is_empty() { return sizes }
   for at, pattern in patterns {
     invariant sizes.size == long_count(patterns, at)
-    invariant every bar in 0..at {
-      if patterns[bar] >= long {
-        sizes.get(long_count(patterns, bar)) is some(size)
-          and size == size_of(patterns[bar], long_bars)
-      }
-    }
 
     if pattern >= long { sizes.push(long_bars[pattern - long].size) }
   }
@@ -313,8 +297,7 @@ pub inline fn Outline.playing_bars(self, start: Size, end: Size) -> Size {
   claim never panics
 
   var count: Size = 0
-  for at, pattern in @patterns[start..end] {
-    prove @bar_size(start + at) > 0
+  for pattern in @patterns[start..end] {
     count += Int(
       if pattern < long {
         has_notes(pattern)

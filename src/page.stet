@@ -113,7 +113,6 @@ pub simd fn Page.add_bars(edit self, score: Unpacked, endings: [Ending], start: 
       == (old self).text() + bars_text(score, start, bar) + spaced(score, ends[bar - 1], last)
     invariant bars_text(score, start, bar).size == spaced(score, first, ends[bar - 1]).size
 
-    prove first <= ends[bar - 1] < ends[bar] <= last
     proof spaced_in_two(score, ends[bar - 1], ends[bar], last)
     proof spaced_in_two(score, first, ends[bar - 1], ends[bar])
     spec line = spaced(score, ends[bar - 1], ends[bar] - 1) + event_text(score, ends[bar] - 1)
@@ -165,7 +164,6 @@ inline fn Page.add_events(edit self, score: Unpacked, endings: [Ending], first: 
   @event_ends.grow_to(count, 0)
   var done: Size = 0
   while done < count {
-    invariant done <= count <= @event_ends.size
     invariant has_events(@text(), @event_ends, (old self).text(), score, first, done)
 
     @make_room(event_room)
@@ -210,8 +208,6 @@ inline fn put_notes(
   words = score.music.events.words[first..first + ends.size]
   var at = size
   for number in done..ends.size {
-    invariant at <= out.size and has_events(out[..at], ends, earlier, score, first, number)
-
     word = words[number]
     ending = endings[music.low_kind(word)]
     if word & music.is_chord != 0 or ending.size == 0 or at + event_room > out.size {
@@ -220,9 +216,7 @@ inline fn put_notes(
     }
 
     proof text_of_a_lone_note(score, first + number, ending)
-    spec so_far = out[..at]
     at += put_note(edit out[at..at + event_room], music.note(word), ending)
-    prove out[..at] == so_far + event_text(score, first + number) + [' ']
     ends[number] = at
   }
 
@@ -282,7 +276,6 @@ simd fn Page.add_any_event(edit self, score: Unpacked, endings: [Ending], at: Si
   @make_room(6 * tones.size + event_room)
   first_note = music.note(score.music.events.words[at])
   @size += put_pitches(edit @bytes[@size..], first_note, tones)
-  prove @text() == (old self).text() + pitches(first_note, tones)
   ending = endings[id]
   if ending.size == 0 { return @add_ending(score.vocabulary, kind) }
   @bytes[@size..@size + 32].copy_from(ending.text)
@@ -302,7 +295,6 @@ inline fn put_pitches(edit room: [u8], first: Note, tones: [Tone]) -> Size {
       or room[..next] == pitches(first, tones[..done]) + tie(tones[done - 1]) + ['+']
 
     size = put_name(edit room, next, notes.transposed(first, notes.offset(tone.interval)))
-    prove room[..size] == pitches(first, tones[..=done])
     room[size] = '~'
     next = size + Int(tone.is_tied) + 1
     room[next - 1] = '+'

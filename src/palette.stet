@@ -40,9 +40,6 @@ fn Shape.new(tones: [Tone]) -> Shape {
       }
     }
   } by {
-    prove low.0 <= steps[k] <= high.0 and low.1 <= fifths[k] <= high.1
-    notes.stays_on_the_staff(first, low.0, low.1)
-    notes.stays_on_the_staff(first, high.0, high.1)
     notes.stays_on_the_staff(first, steps[k], fifths[k])
   }
 
@@ -167,9 +164,4 @@ pub spec fn Palette.passes(self, word: Word, group: Int) -> Bool {
     and (word & is_note == 0 or notes.is_valid(music.note(word)))
     and (word & is_chord == 0
       or @kind_shapes[music.kind_number(word, group)].range.fits(music.note(word)))
-}
-
-pub proof fn what_passes_is_spelled(palette: Palette, word: Word, group: Int) {
-  require palette.passes(word, group)
-  claim palette.vocabulary.spells(palette.kinds.all, word, group)
 }

@@ -101,11 +101,7 @@ fn first_events(pieces: [Piece]) -> List<Int> {
   claim are_starts(result, pieces)
 
   var starts: List<Int> = [0]
-  for number, piece in pieces {
-    invariant are_starts(starts, pieces[..number])
-
-    starts.push(starts[number] + piece.events.words.size)
-  }
+  for number, piece in pieces { starts.push(starts[number] + piece.events.words.size) }
 
   starts
 }
@@ -126,7 +122,6 @@ fn joined_layout(pieces: [Piece], starts: [Int]) -> Layout {
   var heads = List<Size>(), ends = List<Size>()
   ends.reserve_exact(pieces.sum(piece => piece.ends.size))
   for number, piece in pieces {
-    invariant are_bars(ends, heads, starts[number])
     invariant if number > 0 and pieces[0].starts_with_a_part() {
       heads.first() == 0
     } else {
@@ -145,7 +140,6 @@ inline fn add_bars(edit ends: List<Size>, edit heads: List<Size>, piece: Piece, 
 
   add_shifted(edit heads, piece.heads, ends.size)
   add_shifted(edit ends, piece.ends, first_event)
-  prove every head in piece.heads { heads.has(old ends.size + head) }
 }
 
 inline fn add_shifted(edit all: List<Size>, more: [Size], shift: Size) {
@@ -164,9 +158,7 @@ fn layout_of(take ends: List<Size>, heads: [Size], event_count: ProofOnly<Int>) 
     bar_count: (heads.get(part + 1) else ends.size) - heads[part] - 1,
   })
 
-  prove every stave in staves { music.rises(ends, stave.head, stave.end()) } by {
-    music.rises_throughout(ends, stave.head, stave.end())
-  }
+  prove every stave in staves { music.rises(ends, stave.head, stave.end()) }
 
   Layout { staves, ends }
 }
@@ -210,8 +202,6 @@ fn joined_words(
 
   var all = List.filled(starts[pieces.size] + music.block_size, u32(0))
   parallel.parts(edit all, starts, (number, edit words) => {
-    invariant every at in 0..starts[number] { 0 < music.low_kind(all[at]) < kind_count }
-
     copy_renumbered(pieces[number].events, new_ids[number], edit words, kind_count)
   })
 

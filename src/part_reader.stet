@@ -129,7 +129,6 @@ fn PartReader.begin(edit self, edit outline: Outline) {
 
   @script.begin(@part, @first_bar - 1)
   outline.patterns.grow_to(@end + block_size, 0)
-  proof stays_sound(old outline, outline, @part)
 }
 
 // Reads up to the end of the part, or else returns a leader that hasn't been read.
@@ -152,7 +151,6 @@ inline fn PartReader.read_passages(edit self, bits: [u8], edit outline: Outline)
   }
 
   while @bar < @end {
-    invariant @has_read(outline, @bar) and @has_steps()
     invariant outline.is_sound() and outline.keeps(old outline, @first_bar, @end)
 
     var reader = Reader(bits, @position)
@@ -160,7 +158,6 @@ inline fn PartReader.read_passages(edit self, bits: [u8], edit outline: Outline)
     reference = read_reference(edit reader, @part)
     if reference is some(to) and to.part < @part and not outline.is_read[to.part] { return to.part }
     @read_passage(reader, edit outline, reference)
-    proof stays_sound(old outline, outline, @part)
     if @settings.keeps_entries {
       @script.entries.push(Entry {
         passage: Passage { start: start - @first_bar, end: @bar - @first_bar, reference },
@@ -177,27 +174,6 @@ pub proof fn can_still_resume(paused: PartReader, earlier: Outline, later: Outli
   require earlier.is_sound(), paused.can_resume(earlier), part < paused.part
   require later.keeps(earlier, earlier.staves[part].head + 1, earlier.staves[part].end())
   claim paused.can_resume(later)
-
-  kept_bars_keep_their_sizes(
-    earlier,
-    later,
-    earlier.staves[part].head + 1,
-    earlier.staves[part].end(),
-  )
-}
-
-proof fn stays_sound(earlier: Outline, later: Outline, part: Size) {
-  require earlier.is_sound(), part < earlier.staves.size, not earlier.is_read[part]
-  require later.keeps(earlier, earlier.staves[part].head + 1, earlier.staves[part].end())
-  require later.is_read == earlier.is_read, later.changes_sent == earlier.changes_sent
-  claim later.is_sound()
-
-  kept_bars_keep_their_sizes(
-    earlier,
-    later,
-    earlier.staves[part].head + 1,
-    earlier.staves[part].end(),
-  )
 }
 
 // Reads the rest of a passage, after its reference.
@@ -243,14 +219,7 @@ inline fn PartReader.read_passage(
     has_leaps: @script.leap_count > first_leap,
   }
 
-  proof one_more_step(@script.steps, step, @script.head, old @script.bars, @script.bars)
   @script.steps.push(step)
-}
-
-proof fn one_more_step(steps: [Step], step: Step, head: Int, earlier: [Bar], later: [Bar]) {
-  require steps_make(steps, head, earlier), earlier.is_prefix_of(later)
-  require step.end == head + 1 + later.size, step.makes(head + 1 + earlier.size, head, later)
-  claim steps_make(steps + [step], head, later)
 }
 
 // Returns the first bar that a passage follows, and the limit of those that it may.
@@ -286,12 +255,8 @@ fn PartReader.finish(edit self, edit outline: Outline) {
   claim @script.is_playable() and outline.is_read == (old outline.is_read).with_item_at(@part, true)
   claim outline.is_sound()
 
-  prove outline.has_bars(@first_bar, @end)
   @script.patterns.clear()
   @script.patterns.extend(outline.patterns[@first_bar..@end])
-  prove every k, pattern in @script.patterns {
-    outline.bar_size(@first_bar + k) == size_of(pattern, outline.long_bars)
-  }
 
   @script.long_bar_sizes = long_bar_sizes(@script.patterns, outline.long_bars)
 
@@ -300,7 +265,6 @@ fn PartReader.finish(edit self, edit outline: Outline) {
   (@script.change_count, @script.counts) = (changes.size, outline.changes.counts)
   outline.changes_sent = changes.size
   outline.is_read[@part] = true
-  proof kept_bars_keep_their_sizes(old outline, outline, 0, 0)
 }
 
 inline fn read_reference(edit reader: Reader, part: Size) -> Reference? fails Malformed {
@@ -340,8 +304,6 @@ simd fn PartReader.read_written(edit self, take reader: Reader, edit outline: Ou
   }
 
   while reader.flag() {
-    invariant @has_advanced(old @script.bars, old outline, outline, @bar, is_written: true)
-
     if @bar >= @end { fail Malformed {} }
     @read_written_bar(edit reader, edit outline)
     @bar += 1
@@ -397,7 +359,6 @@ simd fn PartReader.read_doubling(
     window = reader.peek()
     count = uncorrected_bars(window)
     if model + count > limit { fail Malformed {} }
-    proof kept_bars_keep_their_sizes(old outline, outline, @first_bar, @end)
     @borrow_bars(edit outline, model, model + distance, count)
     model += count
     marker = (window <<% count) >> 62
@@ -535,7 +496,6 @@ inline fn PartReader.read_borrowed_bar(
   }
 
   outline.patterns[bar] = pattern
-  proof kept_bars_keep_their_sizes(old outline, outline, bar, @end)
   @script.bars = proof_only(@script.bars + [Bar { size, is_written: false }])
   pattern
 }

@@ -22,7 +22,7 @@ pub data Place { part: Size, bar: Size }
 pub fn Passage.written_out(self) -> Passage { Passage { ..self, reference: none } }
 
 // Returns the bar that a bar would follow. It has to be in a higher part, or earlier in the same
-// part. Packing and unpacking both find every borrowed bar through this.
+// part. The writer asks this about every borrowed bar, and the reader about a passage's first.
 pub inline fn Reference.target(self, here: Place) -> Place? {
   claim if result is some(to) { to.part == @part and to.bar == here.bar + @shift }
   claim (result is not none)

@@ -51,9 +51,7 @@ pub fn Player.play(take self, part: Playable) -> Player fails Malformed {
   Player { layout: laid_out, tape: so_far, sources: spare } = take self
   var layout = laid_out, tape = so_far, sources = spare
   first = tape.size
-  spec earlier = layout
   tape.lengthen(lay_out(edit layout.ends, script, first), script.new_changes)
-  proof still_fits(earlier, layout, script.part, first, tape.size)
   find_sources(layout.ends, script, edit sources)
   make_passages(edit tape, layout.ends, script, sources)
   tape.finish_part(first)
@@ -92,7 +90,6 @@ simd fn lay_out(edit all_ends: [Size], script: Script, first: Size) -> Size {
 
   all_ends[script.head] = first
   last = add_up_sizes(edit all_ends[script.head + 1..][..script.patterns.size], script, first)
-  proof music.rises_throughout(all_ends, script.head, script.next_bar())
   last
 }
 
@@ -110,9 +107,6 @@ inline fn add_up_sizes(edit ends: [Size], script: Script, first: Size) -> Size {
   for bar, pattern in script.patterns {
     invariant long_bars == long_count(script.patterns, bar) and end <= music.max_items + 32 * bar
     invariant end == if bar == 0 { first } else { ends[bar - 1] }
-    invariant every k in 0..bar {
-      ends[k] == (if k == 0 { first } else { ends[k - 1] }) + script.bars[k].size
-    }
 
     if pattern < long {
       end += event_count(pattern)
@@ -128,20 +122,6 @@ inline fn add_up_sizes(edit ends: [Size], script: Script, first: Size) -> Size {
   end
 }
 
-proof fn still_fits(earlier: Layout, later: Layout, part: Size, first: Size, last: Size) {
-  require earlier.fits(first), part < earlier.staves.size, first <= last
-  require later.staves == earlier.staves, later.ends.size == earlier.ends.size
-
-  spec stave = earlier.staves[part]
-
-  require later.has_part(stave), later.ends[stave.end() - 1] == last
-  require every bar, end in later.ends {
-    stave.head <= bar < stave.end() or end == earlier.ends[bar]
-  }
-
-  claim later.fits(last)
-}
-
 const prefetch_distance = 8
 
 // Finds the first event that each step copies. These are looked up together, so that their cache
@@ -153,11 +133,6 @@ fn find_sources(ends: [Size], script: Script, edit sources: List<Size>) {
 
   sources.grow_to(script.steps.size + prefetch_distance, 0)
   for number, step in script.steps {
-    invariant has_sources(ends, script, sources, number)
-
-    spec start = start_of(script.steps, script.head, number)
-    prove step.makes(start, script.head, script.bars)
-
     // The bars of a part that hasn't been played are empty.
     if ends[step.model - 1] >= ends[step.model] { out_of_step() }
     sources[number] = ends[step.model - 1]
@@ -201,12 +176,12 @@ simd fn make_passages(edit tape: Tape, ends: [Size], script: Script, sources: [S
   for number, step in script.steps {
     spec bar = start_of(script.steps, script.head, number)
 
-    invariant tape.follows(old tape) and script.head < bar <= script.next_bar()
     invariant heard <= start and start == tape.made and start == ends[bar - 1]
     invariant written == written_count(script.bars[..bar - script.head - 1])
+
+    // No correction is passed over, even at a passage that's written out.
     invariant has_corrected(script.corrections, corrected, bar)
 
-    prove step.makes(bar, script.head, script.bars)
     proof written_by_a_step(ends, script, step, bar)
     later = sources[number + prefetch_distance]
     for line in 0..3 { tape.events.words.prefetch(later + 16 * line) }
@@ -272,8 +247,6 @@ simd fn correct_passage(
   claim has_corrected(script.corrections, result, step.end)
 
   for count, correction in script.corrections[first..] {
-    invariant tape.follows(old tape) and tape.made == old tape.made
-
     if correction.bar >= step.end { return first + count }
     tape.correct(position(ends, correction), correction.change, correction.offset, step.offset)
   }
@@ -302,8 +275,6 @@ fn repeat(
 
   var copied = start, count = first
   while script.corrections.get(count) is some(correction) and correction.bar < step.end {
-    invariant tape.follows(old tape) and count <= script.corrections.size
-    invariant start <= copied <= ends[step.end - 1] and copied == tape.made
     invariant if script.corrections.get(count) is some(next) { copied <= position(ends, next) }
 
     at = position(ends, correction)

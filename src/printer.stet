@@ -48,8 +48,6 @@ pub fn Printout.new(opened: Archive, take score: Unpacked, first_part: Size) -> 
   layout = score.music.layout
   if layout.staves.size > opened.sections.size { out_of_step() }
   for part in first_part..layout.staves.size {
-    invariant every done in first_part..part { layout.has_part(layout.staves[done]) }
-
     stave = layout.staves[part]
     if stave.bar_count > 0 and layout.ends[stave.head + 1] == 0 { out_of_step() }
   }
@@ -83,7 +81,6 @@ fn Printout.print(self, start: Size, end: Size, edit page: Page) {
     }
 
     stop = min(min(end, stave.end()), at + 64)
-    prove page.text() == @lines(start, at)
     page.add_bars(@score, @endings, at, stop)
     proof lines_of_bars(self, part, start, at, stop)
     at = stop

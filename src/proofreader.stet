@@ -141,9 +141,6 @@ inline fn without_blank_lines(text: [u8]) -> [u8] {
 
   var rest = text
   while rest is [first, ..] and first.is_space() {
-    invariant content(rest) == content(text)
-    invariant rest.size <= text.size and rest == text[text.size - rest.size..]
-
     (line, later) = cut_line(rest)
     if not line.is_empty() { break }
     rest = later
@@ -173,7 +170,6 @@ fn tidied_bar(bar: [u8]) -> List<u8> {
   var out = List<u8>(), is_in_marking = false, was_gap = false
   out.reserve(bar.size + 1)
   for at, byte in bar {
-    invariant out == standard_bar(bar[..at])
     invariant is_in_marking == ends_in_marking(bar[..at]) and was_gap == ends_in_gap(bar[..at])
 
     is_in_marking = byte == '[' or (is_in_marking and byte != ']')
@@ -190,9 +186,6 @@ proof fn content_of_joined(first: [u8], second: [u8]) {
   claim if is_whole_lines(first) { content(first + second) == content(first) + content(second) }
 
   if first.find_where(byte => byte == '\n') is some(end) {
-    prove (first + second).find_where(byte => byte == '\n') == end
-    prove (first + second)[..end] == first[..end]
-    prove (first + second)[end + 1..] == first[end + 1..] + second
     content_of_joined(first[end + 1..], second)
   }
 }

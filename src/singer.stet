@@ -62,7 +62,6 @@ pub simd fn Singer.sing(edit self, edit words: [Word], count: Size) {
     if left.count_ones() > @leaps.size - sung { out_of_step() }
     leaps = @leaps[sung..][..left.count_ones()]
     spec end = min(first + block_size, count)
-    prove every k in 0..32 { k >= left.trailing_zeros() or not has_bit32(left, k) }
     proof rests_change_nothing(old self, old words, first, min(first + left.trailing_zeros(), end))
     for number, leap in leaps {
       spec next = min(first + left.trailing_zeros(), end)
@@ -153,7 +152,6 @@ pub simd fn Singer.hear(edit self, words: [Word], count: Size) {
 
     spec end = min(first + block_size, count)
     proof heard_in_two(old @melody, words[..first], words[first..end])
-    prove words[..first] + words[first..end] == words[..end]
     hear_block(edit @melody, words[first..first + block_size], count - first)
     first += block_size
   }

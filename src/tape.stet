@@ -52,12 +52,6 @@ pub fn Tape.into_unpacked(take self, take layout: Layout) -> Unpacked {
   proved require @checked == @size and layout.fits(@size)
   claim never panics
 
-  prove every at in 0..@size {
-    @palette.vocabulary.spells(@palette.kinds.all, @events.words[at], @events.group(at))
-  } by {
-    palette.what_passes_is_spelled(@palette, @events.words[at], @events.group(at))
-  }
-
   Tape { events, palette: used, size, .. } = take self
   (vocabulary, kinds) = used.into_parts()
   Unpacked(vocabulary, Music(layout, events, kinds, size))
@@ -89,12 +83,7 @@ pub simd fn Tape.write_out(edit self, start: Size, changes: [Id]) {
   claim never panics except [too_large]
   claim @made == start + changes.size
 
-  for at, change in changes {
-    invariant @made == start + at and @palette.extends(old @palette)
-    invariant @events.starts_like(old @events, @checked)
-
-    @set_kind(start + at, 0, change, 0)
-  }
+  for at, change in changes { @set_kind(start + at, 0, change, 0) }
 }
 
 // Makes the events up to `end` from as many at `from`.
@@ -264,9 +253,10 @@ inline fn check_first_notes(words: [Word]) -> Word fails Malformed {
   var highest: u32 = 0, sharpest: u32 = 0, flags: u32 = 0
   for done, word in words {
     invariant highest & 0xff_0000 == highest
+
+    // No note so far has a higher step or fifth than these, so one test will do for them all.
     invariant every at in 0..done {
-      (words[at] & is_note == 0 or (words[at] & 0xff_0000 <= highest and words[at] <= sharpest))
-        and (words[at] & is_chord == 0 or flags & is_chord != 0)
+      words[at] & is_note == 0 or (words[at] & 0xff_0000 <= highest and words[at] <= sharpest)
     }
 
     sounding = word & (0 -% (word & is_note))
