@@ -51,20 +51,42 @@ A made-up show of 30 parts and 5,000 bars (`python3 test/show.py 30 5000`) is 4.
 | `unpack` | 17 ms | 0.19 s, in 104 MB |
 
 ## How far it's checked
-**Proved**
-- Transposing a note by the interval to another gives exactly that note's letter, accidental and octave, and no other spelling is at that interval. So a doubling can't take an F-sharp for a G-flat. The program transposes by adding two 16-bit numbers, and that gives the same pitch, or no pitch where it can't be spelled. Copying passages with that sum, and turning pitches into bits and text, are only tested.
-- No chain of references can lead back to the bar where it began, whatever a file holds. That the unpacker copies just the bars that a reference names is only tested.
-- A passage is written as a reference only if it counts fewer bits, with its corrections, than writing it out. That the counts match the bits in the file is only tested.
+The numbers are those of the rules in [NOTES.md](NOTES.md). No proof says that a command succeeds, or that it ends. That's only tested.
 
-**Checked on every run**
-- `pack` unpacks its own result, and saves nothing unless that gives the same text, apart from spacing.
-- A packed file has a CRC-32, and is refused if that's wrong.
+**1. Everything comes back exactly**
+- *Checked on every run:* `pack` unpacks its own result and compares the text with yours.
+- *Proved:* it saves no file that hasn't passed, and passing means that the texts differ only in a byte-order mark, blank lines, and the spacing around a line, after `part` or between notes. The text that the printer makes is exactly that of the unpacked music.
+- *Only tested:* a later `unpack` gets the same music as that check did, and a score in the standard layout comes back byte for byte.
 
-**Only tested**
-- Each command gives the same bytes, or the same message, as the plain version of the program in src/plain.
-- Packing succeeds, and scores in the standard layout come back byte for byte.
-- An extracted part is the same as in the whole score.
-- A forged file with a good checksum is refused or gives a valid score, and doesn't crash the program.
-- The planner agrees with an exhaustive search, when there are few enough references to follow them all.
-- The list of who follows whom is right.
-- A kill or a power cut leaves the old file or the new one, and no command writes over its input.
+**2. An F-sharp stays an F-sharp**
+- *Proved,* a step at a time, along with the tables that these steps use:
+  - A pitch's name is read as that pitch, and printed as that name.
+  - The bits of an interval, and of a bar's pitches, read back as what was written. After borrowed notes, the unpacker expects the same accidentals as the packer did.
+  - Transposing a note by the interval to another gives exactly that note, and no other spelling is at that interval.
+  - Each event that a doubling copies is its model, moved by the one interval.
+- *Only tested,* and covered by `pack`'s check: that these steps are joined up rightly, that the right corrections are written and applied, and the parser's shortcut for events that it has seen before.
+
+**3. References never form a loop**
+- *Proved,* whatever a file holds: no chain of references leads back to where it began. The reader only accepts a bar whose model is earlier in its part, or in a higher part that it has read to the end. The player only copies events that it has already made.
+- *Only tested:* those events are just the ones in the bars that the reference names.
+
+**4. Borrowing always saves space**
+- *Proved,* of the bits that the writer makes: a passage is either written out, or takes fewer bits than if it were, and that choice changes no other passage.
+- *Only tested:* a passage that would save bits does get borrowed, and the planner agrees with an exhaustive search when there are few enough references to follow them all.
+
+**5. An extracted part is the same as in the whole score**
+- *Only tested,* including with pauses and restarts at any passage, and with the two cores' jobs overlapping in many orders.
+- *Proved,* toward that: reading or playing one part changes no other, and the reader's tables and the player's cache are right whichever parts filled them.
+
+**6. A damaged file is refused, and never crashes the program**
+- *Checked on every run:* the file's CRC-32. It's proved that no file is opened without that.
+- *Proved,* even of a forged file with a good checksum: every note that's unpacked has a name, and opening, reading, playing and printing can't crash, except by running out of memory or at one of the two stops in src/stops.stet. One is for a count that's in the billions. The other is for the reader and the player being out of step, about which parts are done or how many pitches a part has. That's checked on every run, and it's only tested that it never happens.
+- *Only tested:* making the list of who follows whom doesn't crash, and nor does handing jobs between cores.
+
+**7. A file is saved whole, and never over the input**
+- *Proved:* every file is saved by the library's all-or-nothing call, and only after the system has said that it isn't the file that was read.
+- *Only tested:* a kill or a power cut leaves the old file or the new one, and a command refuses to print into its input.
+
+**Besides those**
+- *Proved:* whether a score was parsed or unpacked, its parts don't overlap, each bar is a run of its events, and each event is of a known kind.
+- *Only tested:* each command gives the same bytes, or the same message, as the plain version of the program in src/plain, and the same on one core as on several. The list of who follows whom is right.
