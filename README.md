@@ -56,7 +56,7 @@ The numbers are those of the rules in [NOTES.md](NOTES.md). No proof says that a
 **1. Everything comes back exactly**
 - *Checked on every run:* `pack` unpacks its own result and compares the text with yours.
 - *Proved:* it saves no file that hasn't passed, and passing means that the texts differ only in a byte-order mark, blank lines, and the spacing around a line, after `part` or between notes. The text that the printer makes is exactly that of the unpacked music.
-- *Only tested:* a later `unpack` gets the same music as that check did, and a score in the standard layout comes back byte for byte.
+- *Only tested:* a later `unpack` gives the same text as that check saw, and a score in the standard layout comes back byte for byte.
 
 **2. An F-sharp stays an F-sharp**
 - *Proved,* a step at a time, along with the tables that these steps use:

@@ -74,12 +74,21 @@ pub proof fn stays_on_the_staff(note: Note, more_steps: Int, more_fifths: Int) {
   }
 }
 
+proof fn place_of(written: Pitch) {
+  spec key = pitch.natural_key(written.staff_step()) + written.accidental()
+  claim step(of(written)) == written.staff_step()
+  claim fifth(of(written)) == 15 + 7 * key - 12 * written.staff_step()
+}
+
 // Adding an interval's offset gives the very pitch that transposing does, and no other pitch has
 // that number. If the pitch can't be spelled, it gives no pitch at all.
 pub fn offset_transposes(leader: Pitch, by_interval: Interval, other: Pitch) -> Bool {
   claim result
 
   moved = transposed(of(leader), offset(by_interval))
+  proof stays_on_the_staff(of(leader), by_interval.steps, fifths(by_interval))
+  proof place_of(leader)
+  proof place_of(other)
   interval(of(other) -% of(leader)) == leader.interval_to(other)
     and is_valid(moved) == (leader.transposed(by_interval) is not none)
     and (moved == of(other)) == (leader.transposed(by_interval) == other)

@@ -152,12 +152,15 @@ pub spec fn Pages.given(self) -> [u8] {
 }
 
 pub fn Pages.new(printout: Printout, page_lines: LineCount = 1024) -> Pages {
+  claim never panics
   claim result.given().size == 0 and identical(result.printout, printout)
 
   Pages { printout, page_lines, at: printout.start() }
 }
 
 pub fn Pages.piece(self) -> [u8] {
+  claim never panics
+
   if @next_sheet == 0 { @printout.heading.bytes } else { @sheets[@next_sheet - 1].page.text() }
 }
 

@@ -153,6 +153,8 @@ pub fn Playable.into_spare(take self) -> Script { take @script }
 
 // Guesses how much room a part of this many packed bytes will need.
 pub fn Script.new(bytes: Size) -> Script {
+  claim never panics
+
   var empty = Script {}
   empty.steps.reserve(bytes / 6)
   empty.corrections.reserve(bytes / 4)
