@@ -35,6 +35,10 @@ expect_exit 2 sh -c '"$0" pack emptied.score duet.odp > emptied.score' "$PROGRAM
 expect_text err 'would overwrite the input'
 cmp duet.odp kept.odp
 
+# Nor does its refusal.
+expect_exit 2 sh -c '"$0" list duet.odp >> duet.odp 2>&1' "$PROGRAM"
+cmp duet.odp kept.odp
+
 # A device can be both, as a terminal is.
 "$PROGRAM" pack /dev/stdin empty.odp < /dev/null > /dev/null
 
