@@ -39,8 +39,25 @@ cmp duet.odp kept.odp
 expect_exit 2 sh -c '"$0" list duet.odp >> duet.odp 2>&1' "$PROGRAM"
 cmp duet.odp kept.odp
 
+# Wherever a command's streams go, and whether or not it has something to complain of, it leaves
+# its input as the shell left it, and saves nothing.
+for command in 'pack input duet.odp' 'unpack input' 'unpack input -o duet.odp' \
+    'unpack input -o input' 'extract input Flute' 'extract input Tuba' 'list input'; do
+  for streams in '> input' '>> input' '1<> input' '2> input' '2>> input' '2<> input' \
+      '> input 2>&1' '>> input 2>&1'; do
+    for original in duet.score duet.odp; do
+      cp $original input
+      sh -c ": $streams"
+      cp input expected
+      expect_exit 2 sh -c "\"\$0\" $command $streams" "$PROGRAM"
+      cmp input expected
+      cmp duet.odp kept.odp
+    done
+  done
+done
+
 # A device can be both, as a terminal is.
-"$PROGRAM" pack /dev/stdin empty.odp < /dev/null > /dev/null
+"$PROGRAM" pack /dev/stdin empty.odp < /dev/null > /dev/null 2>&1
 
 # The list goes to standard output, so the packed file can't.
 expect_exit 2 "$PROGRAM" pack duet.score /dev/stdout
