@@ -39,13 +39,14 @@ Options is cli.Cli { command as "COMMAND" }
 Listing is cli.Cli
 Output is cli.Cli { out as "-o --out FILE" }
 
-// The ways that a run can fail. Each one holds the message for the user.
-type Failure = bad_input(Text) | bad_argument(Text) | write_failed(Text)
+// The ways that a run can fail. All but the last hold the message for the user.
+type Failure = bad_input(Text) | bad_argument(Text) | write_failed(Text) | messages_go_to_input
 
-// Reads a command's input, unless that's also where its output would go.
+// Reads a command's input, unless that's also where its output or its messages would go.
 fn read(input: Path, output: Path?) -> List<u8> fails Failure {
   contents = io.read(input) catch e { fail :bad_argument("{e}") }
-  if (output is some(path) and would_overwrite(path, input)) or is_printed_to(input) {
+  if is_sent_to("/dev/stderr", input) { fail :messages_go_to_input }
+  if (output is some(path) and would_overwrite(path, input)) or is_sent_to("/dev/stdout", input) {
     fail :bad_argument("the output would overwrite the input")
   }
 
@@ -56,9 +57,9 @@ fn would_overwrite(output: Path, other: Path) -> Bool fails Failure {
   io.is_same_file(output, other) catch e { fail :write_failed("{e}") }
 }
 
-// Whether standard output has been sent to this file, as by `>> FILE`. A terminal doesn't count.
-fn is_printed_to(file: Path) -> Bool fails Failure {
-  if not would_overwrite("/dev/stdout", file) { return false }
+// Whether a standard stream has been sent to this file, as by `>> FILE`. A terminal doesn't count.
+fn is_sent_to(stream: Path, file: Path) -> Bool fails Failure {
+  if not would_overwrite(stream, file) { return false }
   details = io.stat(file) catch e { fail :bad_argument("{e}") }
   details?.kind is some(:file)
 }
@@ -134,6 +135,7 @@ fn main() -> u8 {
       :bad_input(message) => report_error(1, message)
       :bad_argument(message) => report_error(2, message)
       :write_failed(message) => report_error(3, message)
+      :messages_go_to_input => 2  // Saying so would spoil the input.
     }
   }
 
