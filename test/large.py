@@ -54,3 +54,29 @@ check([f"part P{n}\n" + "r:1\n" * 50_000 for n in range(10)])  # Every bar match
 check([f"part P{n}\n" + " ".join(["C4:4", "D4:8"] * 100_000) + "\n" for n in range(5)])  # one bar
 check(["part Voice\n" + "".join(f"C4:4[word {n}]\n" for n in range(200_000))])
 check(["part Organ\n" + "+".join(["C4", "E4"] * 200_000) + ":1\n"])
+
+
+def count(n):
+    return bytes([n]) if n < 128 else bytes([128 + n % 128]) + count(n // 128)
+
+
+def forge_rests(size, copies):
+    """Saves a part A that has one bar of `size` rests, and then that many copies of it."""
+    number = f"{size - 1 + 4:b}"
+    written = "0 1" + "0" * (len(number) - 3) + number + "111" * size + "00"
+    bits = (written + "1 1 100 1 111" + "1" * copies + "00").replace(" ", "")
+    part = (int(bits, 2) << -len(bits) % 8).to_bytes(-(-len(bits) // 8), "big")
+    frame = b"ODP\1" + b"\0" + b"\1\x014" + b"\1\0" + b"\1\0" + b"\1\1A"
+    body = frame + count(1 + copies) + count(len(part)) + part
+    with open("forged.odp", "wb") as file:
+        file.write(body + zlib.crc32(body).to_bytes(4, "little"))
+
+
+forge_rests(2, 1)
+assert run("unpack", "forged.odp") == "part A\nr:4 r:4\nr:4 r:4\n"
+
+# These 8 MB stand for more events than any score can have.
+forge_rests(1 << 24, 1 << 24)
+for arguments in [["unpack", "forged.odp"], ["extract", "forged.odp", "A"]]:
+    result = subprocess.run([os.environ["PROGRAM"], *arguments], capture_output=True, timeout=60)
+    assert (result.returncode, result.stderr) == (1, b"doubling: forged.odp: it's damaged\n"), result
