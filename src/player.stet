@@ -80,7 +80,7 @@ spec fn is_laid_out(ends: [Size], script: Script) -> Bool {
 simd fn lay_out(edit all_ends: [Size], script: Script, first: Size) -> Size {
   proved require script.is_playable() and script.next_bar() <= all_ends.size
   proved require first <= music.max_items and every end in all_ends { end <= first }
-  claim never panics except [too_large]
+  claim never panics
   claim is_laid_out(all_ends, script)
     and all_ends[script.head] == first
     and all_ends[script.next_bar() - 1] == result
@@ -96,7 +96,7 @@ simd fn lay_out(edit all_ends: [Size], script: Script, first: Size) -> Size {
 inline fn add_up_sizes(edit ends: [Size], script: Script, first: Size) -> Size {
   proved require script.has_sizes() and ends.size == script.bars.size and first <= music.max_items
   proved require every bar in script.bars { bar.size > 0 }
-  claim never panics except [too_large]
+  claim never panics
   claim every k, bar in script.bars {
     ends[k] == (if k == 0 { first } else { ends[k - 1] }) + bar.size
   }
