@@ -77,13 +77,16 @@ spec fn is_laid_out(ends: [Size], script: Script) -> Bool {
 }
 
 // Finds where a part's bars end, and returns the last of those.
-simd fn lay_out(edit all_ends: [Size], script: Script, first: Size) -> Size {
+simd fn lay_out(edit all_ends: [Size], script: Script, first: Size) -> Size fails Malformed {
   proved require script.is_playable() and script.next_bar() <= all_ends.size
   proved require first <= music.max_items and every end in all_ends { end <= first }
   claim never panics
-  claim is_laid_out(all_ends, script)
-    and all_ends[script.head] == first
-    and all_ends[script.next_bar() - 1] == result
+  claim if succeeds {
+    is_laid_out(all_ends, script)
+      and all_ends[script.head] == first
+      and all_ends[script.next_bar() - 1] == result
+  }
+
   claim every bar, end in all_ends {
     script.head <= bar < script.next_bar() or end == (old all_ends)[bar]
   }
@@ -93,15 +96,19 @@ simd fn lay_out(edit all_ends: [Size], script: Script, first: Size) -> Size {
   last
 }
 
-inline fn add_up_sizes(edit ends: [Size], script: Script, first: Size) -> Size {
+inline fn add_up_sizes(edit ends: [Size], script: Script, first: Size) -> Size fails Malformed {
   proved require script.has_sizes() and ends.size == script.bars.size and first <= music.max_items
   proved require every bar in script.bars { bar.size > 0 }
   claim never panics
-  claim every k, bar in script.bars {
-    ends[k] == (if k == 0 { first } else { ends[k - 1] }) + bar.size
+  claim if succeeds {
+    every k, bar in script.bars {
+      ends[k] == (if k == 0 { first } else { ends[k - 1] }) + bar.size
+    }
   }
 
-  claim result == if ends.size == 0 { first } else { ends[ends.size - 1] }
+  claim if succeeds {
+    result == if ends.size == 0 { first } else { ends[ends.size - 1] }
+  }
 
   var end = first, long_bars: Size = 0
   for bar, pattern in script.patterns {
@@ -112,7 +119,7 @@ inline fn add_up_sizes(edit ends: [Size], script: Script, first: Size) -> Size {
       end += event_count(pattern)
     } else {
       size = script.long_bar_sizes[long_bars]
-      if end + size > music.max_items { too_large() }
+      if end + size > music.max_items { fail Malformed {} }  // No real score is so long.
       (end, long_bars) = (end + size, long_bars + 1)
     }
 
