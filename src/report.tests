@@ -118,3 +118,29 @@ test "a long rest has one row" {
 
   expect write(parts, [plan], :passages) == "Tuba\n  1-3  resting\n    4  original\n"
 }
+
+fn listed(text: Str, detail: Detail) -> Text {
+  packer.list(packer.pack(text).file, detail).utf8_lossy()
+}
+
+test "nobody follows a part that never plays" {
+  rests = "r:1\n".repeat(8)
+  text = "part Flute\n{rests}r:1\n{rests}part Tuba\n{rests}C2:1\n{rests}"
+  expect listed(text, :totals)
+    == "Flute\n  17 bars  resting\nTuba\n  16 bars  resting\n   1 bar   original\n"
+}
+
+test "a rest in the middle of a doubling is listed as a rest" {
+  bars = "C5:4 D5:8 E5:8 G5:2\n" + "r:1\n".repeat(60) + "A5:4. F5:8 D5:2\n"
+  expect listed("part Flute\n{bars}part Oboe\n{bars}", :passages) == """
+    Flute
+         1  original
+      2-61  resting
+        62  original
+    Oboe
+         1  doubling Flute
+      2-61  resting
+        62  doubling Flute
+
+    """
+}
