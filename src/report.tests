@@ -1,6 +1,8 @@
 import ./archive
+import ./helpers
 import ./packer
 import ./passage { Borrowing }
+import ./tangles { Tangle }
 import ./unpacking
 
 fn name_between(first: Str, second: Str) -> Text? {
@@ -143,4 +145,59 @@ test "a rest in the middle of a doubling is listed as a rest" {
         62  doubling Flute
 
     """
+}
+
+// What a row of either list says: its numbers, and its words as far as any comma.
+data Said { numbers: List<Int>, role: Text, from_bar: Int? }
+
+fn rows_of_each_part(file: [u8], detail: Detail) -> List<List<Said>> {
+  var parts = List<List<Said>>()
+  list = packer.list(file, detail).utf8_lossy()
+  for line in list.lines() {
+    if line.trim().cut_text("  ") is (bars, some(description)) {
+      (role, from_bar) = description.trim().cut(',').0.cut_text(" from bar ")
+      numbers = bars.cut(' ').0.split('-').filter_map(number => number.to_int())
+      parts[parts.size - 1].push(Said { numbers, role, from_bar: from_bar?.to_int() })
+    } else {
+      parts.push([])
+    }
+  }
+
+  parts
+}
+
+fn is_silent(bar: Str) -> Bool { bar.words().all(event => event.starts_with("r")) }
+
+// Checks both lists against the text of the parts, where line n is bar n.
+fn expect_true_lists(parts: [Text], file: [u8]) {
+  totals = rows_of_each_part(file, :totals)
+  expect totals.size == parts.size
+  for part, rows in rows_of_each_part(file, :passages) {
+    bars = parts[part].lines()
+    var bar = 1, counts = Map<Text, Int>()
+    for row in rows {
+      expect row.numbers[0] == bar
+      leader = row.role.cut('P').1?.to_int() else part
+      shift = (row.from_bar else bar) - bar
+      while bar <= row.numbers[row.numbers.size - 1] {
+        expect (row.role == "resting") == is_silent(bars[bar])
+        if row.role is not "resting" | "original" {
+          model = parts[leader].lines()[bar + shift]
+          expect not is_silent(model) and model.count(":") == bars[bar].count(":")
+        }
+
+        counts.increment(row.role)
+        bar += 1
+      }
+    }
+
+    expect bar == bars.size and Map.of(totals[part], row => (row.role, row.numbers[0])) == counts
+  }
+}
+
+test "a bar is listed as resting if it's silent, and never as following silence" (seed: u32) {
+  parts = helpers.made_up_parts(seed, 4, 20)
+  expect_true_lists(parts, packer.pack(parts.join("\n")).file)
+  tangle = Tangle(seed)
+  expect_true_lists(tangle.parts, tangle.file)
 }
