@@ -20,7 +20,7 @@
 - Parts have different names, and `extract` needs the exact one. Its output is a score, with the heading and that one part.
 - A marking can't be empty or hold a bracket. Neither it nor a name can hold an ASCII control character.
 - A passage can follow any bars of a higher part, or earlier bars of its own. A borrowed bar has as many notes, chords and rests as the bar that it follows.
-- The list says how the score is stored, so a one-bar passage may be a coincidence that saved a few bits. Bars of rests are counted as resting, wherever they're borrowed from.
+- The list says how the score is stored, so a one-bar passage may be a coincidence that saved a few bits. But in both lists, bars of rests are resting wherever they're borrowed from, and notes that are stored as corrections to a bar of rests are original.
 - `pack` saves its file before it prints the list, and refuses to send both to standard output.
 - A command is refused if its standard output or standard error has been sent to its input file, as by `>>`. For standard error there's no message, only exit code 2.
 - If a file is wrong behind a good checksum, `extract` still gives a part, so long as that part and those that it follows are sound.

@@ -292,24 +292,6 @@ pub fn long_bar_sizes(patterns: [Pattern], long_bars: [LongBar]) -> List<Size> {
   sizes
 }
 
-pub inline fn Outline.playing_bars(self, start: Size, end: Size) -> Size {
-  proved require start <= end <= @patterns.size and @has_bars(start, end)
-  claim never panics
-
-  var count: Size = 0
-  for pattern in @patterns[start..end] {
-    count += Int(
-      if pattern < long {
-        has_notes(pattern)
-      } else {
-        @long_bars[pattern - long].patterns.any(has_notes)
-      }
-    )
-  }
-
-  count
-}
-
 // If the bars rest right up to the one that follows them, so will their copies. It counts no
 // further than a block.
 pub inline fn resting_bars(patterns: [Pattern], model: Size, distance: Int) -> Size {

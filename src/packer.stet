@@ -89,22 +89,17 @@ pub fn extract(file: [u8], name: Str) -> Printout fails Unreadable | NoSuchPart 
 
 // Returns the list of who follows whom.
 pub fn list(file: [u8], detail: Detail) -> List<u8> fails Unreadable {
-  opened = archive.open(file)
-  if detail is :totals { return unpack_with_totals(opened).1 }
-
-  report = Report(opened.sections.map(section => section.name))
-  (unpacked, plans) = unpacking.with_passages(opened, (_, entries) => copy entries)
-  parallel
-    .filled_by(plans.size, part => report.passages(unpacked.music, part, plans[part]))
-    .join("")
-    .into_bytes()
+  unpack_with_list(archive.open(file), detail).1
 }
 
-fn unpack_with_totals(opened: Archive) -> (Unpacked, List<u8>) fails Unreadable {
+fn unpack_with_list(opened: Archive, detail: Detail) -> (Unpacked, List<u8>) fails Unreadable {
   report = Report(opened.sections.map(section => section.name))
-  (unpacked, totals) =
-    unpacking.with_passages(opened, (part, entries) => report.totals(part, entries))
-  (unpacked, totals.join("").into_bytes())
+  (unpacked, plans) = unpacking.with_passages(opened)
+  lines = parallel.filled_by(
+    plans.size,
+    part => report.of_part(unpacked.music, part, plans[part], detail),
+  )
+  (unpacked, lines.join("").into_bytes())
 }
 
 // Returns the file's list, if it unpacks to the text.
@@ -112,14 +107,14 @@ fn checked_list(file: [u8], text: [u8]) -> List<u8>? {
   claim if result is not none { was_printed_back(file, text) }
 
   opened = archive.open(file) catch _ { return none }
-  (unpacked, list) = unpack_with_totals(opened) catch _ { return none }
+  (unpacked, list) = unpack_with_list(opened, :totals) catch _ { return none }
   if matches(Printout(opened, unpacked, first_part: 0), text) { list } else { none }
 }
 
 // The file has been opened and unpacked, and the text of what came out is the same score as `text`.
 spec fn was_printed_back(file: [u8], text: [u8]) -> Bool {
   any archive.open(bytes) returned opened {
-    bytes == file and any unpack_with_totals(unpacked) returned both {
+    bytes == file and any unpack_with_list(unpacked, _) returned both {
       unpacked == opened
         and any Printout.new(frame, music, first_part) returned printout {
           (frame, music, first_part) == (opened, both.0, 0) and is_same_score(printout.text(), text)

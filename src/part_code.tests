@@ -50,9 +50,8 @@ fn read_oboe(bits: [u8], bar_count: Size) -> (Text, List<Passage>) {
   file = file_by_plans(duet(), [[original(0, 3)], []])
   var opened = archive.open(file)
   opened.sections[1] = archive.Section { name: "Oboe", bar_count, bits }
-  (music, plans) = unpacking.with_passages(opened, (_, entries) => copy entries)
-  passages = plans[1].map(entry => entry.passage)
-  (helpers.text_of(printer.Printout(opened, music, 0)).utf8_lossy(), passages)
+  (music, plans) = unpacking.with_passages(opened)
+  (helpers.text_of(printer.Printout(opened, music, 0)).utf8_lossy(), plans[1])
 }
 
 test "each kind of passage is read back" {

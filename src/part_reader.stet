@@ -12,12 +12,12 @@ import ./outline {
 }
 import ./part_code { distance_order, leader_width, shift_order }
 import ./passage { Borrowing, Passage, Place, Reference }
-import ./script { Bar, Entry, Pattern, Script, Step, has_notes, long, steps_make, written_count }
+import ./script { Bar, Pattern, Script, Step, has_notes, long, steps_make, written_count }
 import ./stops { too_large }
 
 // A part that meets an unread leader within its first `restart_bits` begins again afterward, which
 // is quicker than holding on to a script's memory.
-pub data Settings { keeps_entries: Bool, restart_bits: u64 = 4096 }
+pub data Settings { keeps_passages: Bool, restart_bits: u64 = 4096 }
 
 // It can pause while a part that it follows is read.
 pub type PartReader {
@@ -158,10 +158,11 @@ inline fn PartReader.read_passages(edit self, bits: [u8], edit outline: Outline)
     reference = read_reference(edit reader, @part)
     if reference is some(to) and to.part < @part and not outline.is_read[to.part] { return to.part }
     @read_passage(reader, edit outline, reference)
-    if @settings.keeps_entries {
-      @script.entries.push(Entry {
-        passage: Passage { start: start - @first_bar, end: @bar - @first_bar, reference },
-        playing_bars: outline.playing_bars(start, @bar),
+    if @settings.keeps_passages {
+      @script.passages.push(Passage {
+        start: start - @first_bar,
+        end: @bar - @first_bar,
+        reference,
       })
     }
   }

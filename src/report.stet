@@ -1,10 +1,9 @@
 // The list of who follows whom, in a musician's words.
 import printf
 import ./bar_code
-import ./music { Music }
+import ./music { Music, Span, is_note }
 import ./passage { Passage, Place, Reference }
 import ./pitch { Interval }
-import ./script { Entry }
 
 pub type Detail = totals | passages
 
@@ -14,13 +13,52 @@ pub fn Report.new(names: [Text]) -> Report {
   Report { names: names.map(name => printf.replace_control_chars(name)) }
 }
 
-// Returns a part's lines in the list of totals.
-pub fn Report.totals(self, part: Size, entries: [Entry]) -> Text {
-  @lines(part, @total_rows(part, entries))
+// Returns a part's lines in the list. `plan` has its passages, as they're stored.
+pub fn Report.of_part(self, score: Music, part: Size, plan: [Passage], detail: Detail) -> Text {
+  runs = runs_of(score, part, plan)
+  rows = match detail {
+    :totals => @total_rows(part, runs)
+    :passages => runs.map(run => @passage_row(score, part, run))
+  }
+
+  @lines(part, rows)
 }
 
-pub fn Report.passages(self, music: Music, part: Size, entries: [Entry]) -> Text {
-  @lines(part, with_rests_joined(entries).map(entry => @passage_row(music, part, entry)))
+type Role = resting | original | following(Reference)
+
+// The bars from `start` up to `end` all have one role.
+data Run { start: Size, end: Size, role: Role }
+
+fn runs_of(score: Music, part: Size, plan: [Passage]) -> List<Run> {
+  var runs = List<Run>()
+  for passage in plan {
+    for bar in passage.start..passage.end {
+      role = role_at(score, Place { part, bar }, passage.reference)
+      if runs.last() is some(last) and last.role == role {
+        runs[runs.size - 1].end = bar + 1
+      } else {
+        runs.push(Run { start: bar, end: bar + 1, role })
+      }
+    }
+  }
+
+  runs
+}
+
+// Rests are borrowed like any other bars, and may be corrected into notes. But a player only
+// follows another while both are playing.
+inline fn role_at(score: Music, here: Place, reference: Reference?) -> Role {
+  if is_silent(score, score.span(score.position(here.part, here.bar))) { return :resting }
+  to = reference else return :original
+  if is_silent(score, model_of(score, here, to)) { :original } else { :following(to) }
+}
+
+inline fn is_silent(score: Music, bar: Span) -> Bool {
+  score.words(bar).all(word => word & is_note == 0)
+}
+
+inline fn model_of(score: Music, here: Place, to: Reference) -> Span {
+  to.model(score, here) else panic("the plan follows a missing bar")
 }
 
 fn Report.lines(self, part: Size, rows: [Row]) -> Text {
@@ -36,79 +74,56 @@ fn Report.lines(self, part: Size, rows: [Row]) -> Text {
 data Row { bars: Text, description: Text }
 
 // Has a row for each role that the part has, with the commonest first. Roles that tie are in the
-// order that they first came. Rests are borrowed like any other bars, but players who rest together
-// aren't following each other.
-fn Report.total_rows(self, part: Size, entries: [Entry]) -> List<Row> {
-  var roles = Map<Size, (Reference?, Int)>(), resting = 0, roles_before_resting: Size = 0
-  for entry in entries {
-    Entry { passage, playing_bars } = entry
-    if playing_bars > 0 {
-      roles.get_or_insert(role_number(passage.reference), (passage.reference, 0)).1 += playing_bars
-    }
-
-    if resting == 0 { roles_before_resting = roles.size }
-    resting += passage.end - passage.start - playing_bars
+// order that they first came.
+fn Report.total_rows(self, part: Size, runs: [Run]) -> List<Row> {
+  var roles = Map<Int, (Role, Int)>()
+  for run in runs {
+    roles.get_or_insert(role_number(run.role), (run.role, 0)).1 += run.end - run.start
   }
-
-  var counts = roles.map((_, (first, count)) => (@role(part, first), count))
-  if resting > 0 { counts.insert(roles_before_resting, ("resting", resting)) }
 
   // Two names may only differ by control characters, which aren't shown.
   var totals = Map<Text, Int>()
-  for (role, count) in counts { totals.get_or_insert(role, 0) += count }
+  for _, (role, count) in roles { totals.get_or_insert(@role(part, role), 0) += count }
   totals.entry_list().sorted_by(entry => -entry.value).map(entry => Row {
     bars: "{entry.value} {if entry.value == 1 { "bar " } else { "bars" }}",
     description: entry.key,
   })
 }
 
-fn role_number(reference: Reference?) -> Size {
-  to = reference else return 0
-  1 + 2 * to.part + Int(to.borrowing is :rhythm)
-}
-
-fn Report.role(self, part: Size, reference: Reference?) -> Text {
-  to = reference else return "original"
-  match (to.part == part, to.borrowing) {
-    (true, :notes(_)) => "repeating itself"
-    (true, :rhythm) => "repeating its rhythm"
-    (false, :notes(_)) => "doubling {@names[to.part]}"
-    (false, :rhythm) => "in rhythm with {@names[to.part]}"
+// Roles that only differ by their shift or their interval have the same number.
+fn role_number(role: Role) -> Int {
+  match role {
+    :resting => 0
+    :original => 1
+    :following(to) => 2 + 2 * to.part + Int(to.borrowing is :rhythm)
   }
 }
 
-// A long rest is often stored as one bar and then a repeat of it, but a player counts it as one.
-fn with_rests_joined(entries: [Entry]) -> List<Entry> {
-  var joined = List<Entry>(), was_resting = false
-  for entry in entries {
-    is_resting = entry.playing_bars == 0
-    if was_resting and is_resting {
-      joined[joined.size - 1].passage.end = entry.passage.end
-    } else {
-      joined.push(entry)
+fn Report.role(self, part: Size, role: Role) -> Text {
+  match role {
+    :resting => "resting"
+    :original => "original"
+    :following(to) => match (to.part == part, to.borrowing) {
+      (true, :notes(_)) => "repeating itself"
+      (true, :rhythm) => "repeating its rhythm"
+      (false, :notes(_)) => "doubling {@names[to.part]}"
+      (false, :rhythm) => "in rhythm with {@names[to.part]}"
     }
-
-    was_resting = is_resting
   }
-
-  joined
 }
 
 // Bars are numbered from 1 here.
-fn Report.passage_row(self, music: Music, part: Size, entry: Entry) -> Row {
-  Entry { passage, playing_bars } = entry
-  first = passage.start + 1
-  bars = if first == passage.end { "{first}" } else { "{first}-{passage.end}" }
-  if playing_bars == 0 { return Row { bars, description: "resting" } }
-
-  var description = @role(part, passage.reference)
-  if passage.reference is some(to) {
+fn Report.passage_row(self, score: Music, part: Size, run: Run) -> Row {
+  first = run.start + 1
+  bars = if first == run.end { "{first}" } else { "{first}-{run.end}" }
+  var description = @role(part, run.role)
+  if run.role is :following(to) {
     if to.shift != 0 { description.add(" from bar {first + to.shift}") }
     if to.borrowing is :notes(interval) and interval != pitch.unison {
       description.add(", {interval_name(interval)}")
     }
 
-    corrected = corrected_bars(music, part, passage, to)
+    corrected = corrected_bars(score, part, run, to)
     if corrected > 0 {
       description.add(", with {corrected.with_noun("bar", "bars")} corrected")
     }
@@ -117,10 +132,10 @@ fn Report.passage_row(self, music: Music, part: Size, entry: Entry) -> Row {
   Row { bars, description }
 }
 
-fn corrected_bars(score: Music, part: Size, passage: Passage, to: Reference) -> Int {
+fn corrected_bars(score: Music, part: Size, run: Run, to: Reference) -> Int {
   var count = 0
-  for bar in passage.start..passage.end {
-    model = to.model(score, Place { part, bar }) else panic("the plan follows a missing bar")
+  for bar in run.start..run.end {
+    model = model_of(score, Place { part, bar }, to)
     span = score.span(score.position(part, bar))
     count += Int(bar_code.needs_corrections(score, span, model.start, to.borrowing.offset()))
   }

@@ -33,20 +33,7 @@ fn write(text: Str, plans: [List<Passage>], detail: Detail) -> Text {
   score = unpacking.all_parts(opened).music
   report = Report(opened.sections.map(section => section.name))
   var out = ""
-  lines = text.lines()
-  for part, plan in plans {
-    bars = lines[score.layout.staves[part].head + 1..]
-    entries = plan.map(passage => Entry {
-      passage,
-      playing_bars: bars[passage.start..passage.end].count(bar => bar != "r:1"),
-    })
-
-    match detail {
-      :totals => out.add(report.totals(part, entries))
-      :passages => out.add(report.passages(score, part, entries))
-    }
-  }
-
+  for part, plan in plans { out.add(report.of_part(score, part, plan, detail)) }
   out
 }
 
@@ -98,10 +85,11 @@ test "the totals count rests apart" {
 test "each passage says where it comes from" {
   expect trio(:passages) == """
     Flute
-      1-3  original
+      1-2  original
+        3  resting
     Oboe
-      1-3  doubling Flute, down an octave, with 1 bar corrected
-        4  resting
+      1-2  doubling Flute, down an octave, with 1 bar corrected
+      3-4  resting
         5  in rhythm with Flute from bar 1
         6  repeating itself from bar 5
         7  repeating its rhythm from bar 6
@@ -166,7 +154,7 @@ fn rows_of_each_part(file: [u8], detail: Detail) -> List<List<Said>> {
   parts
 }
 
-fn is_silent(bar: Str) -> Bool { bar.words().all(event => event.starts_with("r")) }
+fn has_only_rests(bar: Str) -> Bool { bar.words().all(event => event.starts_with("r")) }
 
 // Checks both lists against the text of the parts, where line n is bar n.
 fn expect_true_lists(parts: [Text], file: [u8]) {
@@ -180,10 +168,10 @@ fn expect_true_lists(parts: [Text], file: [u8]) {
       leader = row.role.cut('P').1?.to_int() else part
       shift = (row.from_bar else bar) - bar
       while bar <= row.numbers[row.numbers.size - 1] {
-        expect (row.role == "resting") == is_silent(bars[bar])
+        expect (row.role == "resting") == has_only_rests(bars[bar])
         if row.role is not "resting" | "original" {
           model = parts[leader].lines()[bar + shift]
-          expect not is_silent(model) and model.count(":") == bars[bar].count(":")
+          expect not has_only_rests(model) and model.count(":") == bars[bar].count(":")
         }
 
         counts.increment(row.role)

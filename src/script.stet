@@ -45,9 +45,6 @@ pub spec fn is_allowed(change: Kind, counts: Counts) -> Bool {
 // previous pitch, which wrap. The low half is the reader's, for counting bits.
 pub type Leap = u32
 
-// A passage, and how many of its bars have a note.
-pub data Entry { passage: Passage, playing_bars: Size }
-
 // What the proofs know of one of a script's bars.
 pub spec data Bar { size: Int, is_written: Bool }
 
@@ -68,9 +65,9 @@ pub data Script {
   leaps: List<Leap> = [],  // followed by any number that aren't used
   leap_count: Size = 0,
   new_changes: List<Kind> = [],
-  change_count: Size = 0,      // with those of earlier scripts
-  counts: Counts = Counts {},  // of the vocabulary that it was read with
-  entries: List<Entry> = [],   // only if they were asked for
+  change_count: Size = 0,        // with those of earlier scripts
+  counts: Counts = Counts {},    // of the vocabulary that it was read with
+  passages: List<Passage> = [],  // only if they were asked for
   bars: ProofOnly<List<Bar>> = proof_only([]),
 }
 
@@ -169,7 +166,7 @@ pub fn Script.begin(edit self, part: Size, head: Size) {
   @steps.clear()
   @corrections.clear()
   @written.clear()
-  @entries.clear()
+  @passages.clear()
 }
 
 pub fn changed(kind: Kind, change: Kind) -> Kind {

@@ -8,37 +8,34 @@ import ./archive { Archive, Unreadable }
 import ./codes { Malformed }
 import ./music { Stave }
 import ./part_reader { Settings }
+import ./passage { Passage }
 import ./player { Player }
 import ./score { Unpacked }
 import ./score_reader { ScoreReader, bars_to_allow }
-import ./script { Entry, Playable, Script }
+import ./script { Playable, Script }
 
 pub fn all_parts(opened: Archive) -> Unpacked fails Unreadable {
-  unpack(opened, 0, opened.sections.size, keeps_entries: false, (_, _) => {}).0
+  unpack(opened, 0, opened.sections.size, keeps_passages: false).0
 }
 
-// The same, with what `summarize` makes of each part's passages.
-pub fn with_passages<T: Owned>(
-  opened: Archive,
-  summarize: pure fn(Size, [Entry]) -> T,
-) -> (Unpacked, List<T>) fails Unreadable {
-  unpack(opened, 0, opened.sections.size, keeps_entries: true, summarize)
+// The same, with each part's passages.
+pub fn with_passages(opened: Archive) -> (Unpacked, List<List<Passage>>) fails Unreadable {
+  unpack(opened, 0, opened.sections.size, keeps_passages: true)
 }
 
 pub fn one_part(opened: Archive, part: Size) -> Unpacked fails Unreadable {
   require part < opened.sections.size
 
-  unpack(opened, part, part + 1, keeps_entries: false, (_, _) => {}).0
+  unpack(opened, part, part + 1, keeps_passages: false).0
 }
 
 // Unpacks the parts from `start` up to `end`, and those that they follow.
-fn unpack<T: Owned>(
+fn unpack(
   opened: Archive,
   start: Size,
   end: Size,
-  keeps_entries: Bool,
-  summarize: pure fn(Size, [Entry]) -> T,
-) -> (Unpacked, List<T>) fails Unreadable {
+  keeps_passages: Bool,
+) -> (Unpacked, List<List<Passage>>) fails Unreadable {
   require end <= opened.sections.size
 
   sections = opened.sections[..end]
@@ -48,13 +45,13 @@ fn unpack<T: Owned>(
   // It takes time to start a thread, and to hand it each part.
   is_worth_sharing = sizes.sum(size => i128(size)) > 20_000 + 200 * i128(sections.size)
   agenda = parallel.work_through(
-    Agenda<T> {
-      reader: ScoreReader(opened.vocabulary, staves, start, Settings { keeps_entries }),
+    Agenda {
+      reader: ScoreReader(opened.vocabulary, staves, start, Settings { keeps_passages }),
       script_size: sizes.max() else 0,
     },
     at_once: if is_worth_sharing { 2 } else { 1 },
     next: (edit waiting) => waiting.next_job(),
-    run: (take job) => run(job, opened, staves, summarize) catch _ { none },
+    run: (take job) => run(job, opened, staves) catch _ { none },
     finish: (edit waiting, take job) => waiting.finish(job),
   )
 
@@ -64,12 +61,12 @@ fn unpack<T: Owned>(
 // A job takes the reader or the player, and gives it back unless it finds damage.
 type Job = prepare | read(ScoreReader, Script) | play(Player, Playable)
 
-type Done<T> = prepared(Player) | read(ScoreReader, Playable) | played(Player, Script, T)
+type Done = prepared(Player) | read(ScoreReader, Playable) | played(Player, Script, List<Passage>)
 
 // How many scripts may wait to be played.
 const max_ready = 3
 
-data Agenda<T> {
+data Agenda {
   reader: ScoreReader?,
   script_size: Size,
   player: Player? = none,
@@ -77,12 +74,12 @@ data Agenda<T> {
   was_playing: Bool = false,
   ready: Deque<Playable> = Deque(),
   spare: List<Script> = [],  // only kept so that their memory is reused
-  summaries: List<T> = [],
+  plans: List<List<Passage>> = [],
 }
 
-fn Agenda.into_results(take self) -> (Unpacked, List<T>) fails Unreadable {
-  Agenda { reader: some(_), player: some(player), summaries, .. } = take self else fail :damaged
-  (player.into_unpacked(), summaries)
+fn Agenda.into_results(take self) -> (Unpacked, List<List<Passage>>) fails Unreadable {
+  Agenda { reader: some(_), player: some(player), plans, .. } = take self else fail :damaged
+  (player.into_unpacked(), plans)
 }
 
 // A core goes on with the same kind of job if it can, since that's what it has in its cache.
@@ -101,12 +98,7 @@ fn Agenda.next_read(edit self) -> Job? {
   :read(try @reader.take(), @spare.pop() else Script(@script_size))
 }
 
-fn run<T: Owned>(
-  take job: Job,
-  opened: Archive,
-  staves: [Stave],
-  summarize: fn(Size, [Entry]) -> T,
-) -> Done<T>? fails Malformed {
+fn run(take job: Job, opened: Archive, staves: [Stave]) -> Done? fails Malformed {
   proved require music.are_in_order(staves)
 
   match take job {
@@ -117,13 +109,13 @@ fn run<T: Owned>(
     }
     :play(waiting, part) => {
       player = waiting.play(part)
-      summary = summarize(part.script.part, part.script.entries)
-      :played(player, part.into_spare(), summary)
+      plan = copy part.script.passages
+      :played(player, part.into_spare(), plan)
     }
   }
 }
 
-fn Agenda.finish(edit self, take job: Done<T>?) {
+fn Agenda.finish(edit self, take job: Done?) {
   @was_playing = job is not some(:read(_, _))
   match take job {
     some(:prepared(player)) => @player = player
@@ -131,9 +123,9 @@ fn Agenda.finish(edit self, take job: Done<T>?) {
       @reader = reader
       @ready.push_back(script)
     }
-    some(:played(player, script, summary)) => {
+    some(:played(player, script, plan)) => {
       @player = player
-      @summaries.push(summary)
+      @plans.push(plan)
       @spare.push(script)
     }
     none => {}

@@ -44,9 +44,9 @@ fn on_two_cores(file: [u8], name: Str?, restart_bits: u64, seed: u32) -> List<u8
   end = if name is none { opened.sections.size } else { start + 1 }
   staves = music.staves_for(opened.sections[..end].map(bars_to_allow))
   reader =
-    ScoreReader(opened.vocabulary, staves, start, Settings { keeps_entries: true, restart_bits })
-  var agenda = Agenda<Size> { reader, script_size: 0 }
-  var running = List<Job>()
+    ScoreReader(opened.vocabulary, staves, start, Settings { keeps_passages: true, restart_bits })
+  var agenda = Agenda { reader, script_size: 0 }
+  var running = List<Job>(), played = List<Size>()
   var rng = random.new(seed)
   loop {
     if (running.is_empty() or (running.size == 1 and rng.below(4) > 0))
@@ -56,11 +56,12 @@ fn on_two_cores(file: [u8], name: Str?, restart_bits: u64, seed: u32) -> List<u8
       break
     } else {
       finished = running.remove(rng.below(running.size))
-      agenda.finish(run(finished, opened, staves, (part, _) => part) catch _ { none })
+      if finished is :play(_, part) { played.push(part.script.part) }
+      agenda.finish(run(finished, opened, staves) catch _ { none })
     }
   }
 
-  (unpacked, played) = agenda.into_results() catch _ { return none }
+  (unpacked, _) = agenda.into_results() catch _ { return none }
   expect Set.of(played).size == played.size and (name is not none or played.is_sorted())
   text_of(Printout(opened, unpacked, start))
 }
@@ -106,7 +107,7 @@ test "a long part pauses for a leader that has to pause too" {
   for solo in solos {
     alone = packer.pack("part A\n{solo}").file
     expect 8 * archive.open(alone).sections[0].bits.size
-      > Int(Settings { keeps_entries: false }.restart_bits)
+      > Int(Settings { keeps_passages: false }.restart_bits)
   }
 
   for number, name in ["A", "B", "C"] { expect extracted(file, name) == parts[number].bytes }

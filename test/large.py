@@ -77,6 +77,6 @@ assert run("unpack", "forged.odp") == "part A\nr:4 r:4\nr:4 r:4\n"
 
 # These 8 MB stand for more events than any score can have.
 forge_rests(1 << 24, 1 << 24)
-for arguments in [["unpack", "forged.odp"], ["extract", "forged.odp", "A"]]:
+for arguments in [["unpack", "forged.odp"], ["extract", "forged.odp", "A"], ["list", "forged.odp"]]:
     result = subprocess.run([os.environ["PROGRAM"], *arguments], capture_output=True, timeout=60)
     assert (result.returncode, result.stderr) == (1, b"doubling: forged.odp: it's damaged\n"), result

@@ -12,10 +12,10 @@ pub fn write(parts: [Part], plans: [List<Passage>], detail: Detail) -> Text {
   var out = ""
   for part, plan in plans {
     out.add("{name(parts, part)}\n")
+    heard = as_heard(parts, part, plan)
     rows = match detail {
-      :totals => total_rows(parts, part, plan)
-      :passages =>
-        with_rests_joined(parts[part], plan).map(passage => passage_row(parts, part, passage))
+      :totals => total_rows(parts, part, heard)
+      :passages => heard.map(passage => passage_row(parts, part, passage))
     }
 
     width = rows.map(row => row.bars.size).max() else continue
@@ -35,13 +35,13 @@ fn name(parts: [Part], part: Size) -> Text { printf.replace_control_chars(parts[
 fn total_rows(parts: [Part], part: Size, plan: [Passage]) -> List<Row> {
   var totals = Map<Text, Int>()
   for passage in plan {
-    playing = playing_bars(parts[part], passage)
-    resting = passage.end - passage.start - playing
-    if playing > 0 {
-      totals.get_or_insert(role(parts, part, passage.reference), 0) += playing
+    name_of_role = if is_silent(parts[part], passage.start) {
+      "resting"
+    } else {
+      role(parts, part, passage.reference)
     }
 
-    if resting > 0 { totals.get_or_insert("resting", 0) += resting }
+    totals.get_or_insert(name_of_role, 0) += passage.end - passage.start
   }
 
   totals.entry_list().sorted_by(entry => -entry.value).map(entry => Row {
@@ -50,16 +50,7 @@ fn total_rows(parts: [Part], part: Size, plan: [Passage]) -> List<Row> {
   })
 }
 
-// Rests are borrowed like any other bars, but players who rest together aren't following each
-// other.
-fn playing_bars(part: Part, passage: Passage) -> Int {
-  var count = 0
-  for bar in passage.start..passage.end {
-    if part.bars.at(bar).any(event => event.pitch is not none) { count += 1 }
-  }
-
-  count
-}
+fn is_silent(part: Part, bar: Size) -> Bool { part.bars.at(bar).all(event => event.pitch is none) }
 
 fn role(parts: [Part], part: Size, reference: Reference?) -> Text {
   to = reference else return "original"
@@ -71,28 +62,35 @@ fn role(parts: [Part], part: Size, reference: Reference?) -> Text {
   }
 }
 
-// A long rest is often stored as one bar and then a repeat of it, but a player counts it as one.
-fn with_rests_joined(part: Part, plan: [Passage]) -> List<Passage> {
-  var joined = List<Passage>(), was_resting = false
+// Divides a part afresh, so that no passage mixes silent bars with others, or follows silent ones.
+fn as_heard(parts: [Part], part: Size, plan: [Passage]) -> List<Passage> {
+  var heard = List<Passage>()
   for passage in plan {
-    is_resting = playing_bars(part, passage) == 0
-    if was_resting and is_resting {
-      joined[joined.size - 1].end = passage.end
-    } else {
-      joined.push(passage)
-    }
+    for bar in passage.start..passage.end {
+      var reference = passage.reference
+      is_resting = is_silent(parts[part], bar)
+      if reference is some(to) and (is_resting or is_silent(parts[to.part], bar + to.shift)) {
+        reference = none
+      }
 
-    was_resting = is_resting
+      if bar > 0
+          and is_silent(parts[part], bar - 1) == is_resting
+          and heard[heard.size - 1].reference == reference {
+        heard[heard.size - 1].end += 1
+      } else {
+        heard.push(Passage { start: bar, end: bar + 1, reference })
+      }
+    }
   }
 
-  joined
+  heard
 }
 
 // Bars are numbered from 1 here.
 fn passage_row(parts: [Part], part: Size, passage: Passage) -> Row {
   first = passage.start + 1
   bars = if first == passage.end { "{first}" } else { "{first}-{passage.end}" }
-  if playing_bars(parts[part], passage) == 0 { return Row { bars, description: "resting" } }
+  if is_silent(parts[part], passage.start) { return Row { bars, description: "resting" } }
 
   var description = role(parts, part, passage.reference)
   if passage.reference is some(to) {
