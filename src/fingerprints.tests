@@ -1,3 +1,5 @@
+import random
+import ./bar_code
 import ./helpers
 import ./parsing
 import ./pitch { Interval }
@@ -40,4 +42,48 @@ test "a doubling is proposed from its first bar, though that has another rhythm"
   distance = u32(parts.position(1, 0) - parts.position(0, 0))
   expect proposals.all()
     == [leads.new(distance, notes.offset(Interval { steps: 7, semitones: 12 }))]
+}
+
+// Each of these bars is like a third of the others, apart from its pitch.
+fn plain_bars(edit rng: random.Rng, count: Size) -> List<Text> {
+  List.filled_by(count, _ => {
+    figure = ["X3:1\n", "X3:2 X4:2\n", "r:2 X3:2\n"][rng.below(3)]
+    figure.replace("X", ["C", "D", "E", "F#", "Gb", "A"][rng.below(6)])
+  })
+}
+
+test "any eight bars that have been played before are offered an exact model" (seed: u32) {
+  var rng = random.new(seed), text = ""
+  var tune = plain_bars(edit rng, 8)
+  for _ in 0..rng.below(4) { tune[1 + rng.below(7)] = "r:1\n" }
+
+  // The last part ends with the tune, which it or a higher part has played.
+  last = rng.below(30)
+  leader = rng.below(last + 1)
+  for part in 0..=last {
+    text.add("part P{part}\n" + plain_bars(edit rng, rng.below(20)).join(""))
+    if part == leader { text.add(tune.join("")) }
+    text.add(plain_bars(edit rng, rng.below(20)).join(""))
+  }
+
+  octave = rng.below(4)
+  text.add(tune.join("").replace("3:", "{octave}:").replace("4:", "{octave + 1}:"))
+  score = parsing.parse(text).music
+  stave = score.layout.staves[last]
+  var proposals = Shortlist()
+  Index(score, score.layout.parts()).propose(stave, stave.bar_count - 8, edit proposals)
+  expect proposals.all().any(lead => is_exact(score, stave.end() - 8, stave.end(), lead))
+}
+
+fn is_exact(score: Music, start: Size, end: Size, lead: leads.Lead) -> Bool {
+  offset = leads.offset(lead) else return false
+  if leads.distance(lead) >= start { return false }
+  for at in start..end {
+    (bar, model) = (score.span(at), score.span(at - leads.distance(lead)))
+    if bar.size != model.size or bar_code.needs_corrections(score, bar, model.start, offset) {
+      return false
+    }
+  }
+
+  true
 }
