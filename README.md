@@ -37,11 +37,11 @@ A score is UTF-8 text. Any `#` lines at the top are its heading. `part NAME` sta
 | Anything else | Words in brackets after the length, as in `[ff]`, `[3/4]`, `[slur start]` or a lyric |
 
 ## How it works
-Each bar gets a fingerprint of its rhythm and another of its intervals, which suggest bars that it might copy. Dynamic programming then picks the passages that take the fewest bits, among the dozen most promising references at each bar. [FORMAT.md](FORMAT.md) describes the file. `extract` unpacks just the part and those that it follows, directly or not.
+Each bar gets a fingerprint of its rhythm, another of its intervals, and a third of the eight-bar phrase that it begins. These suggest bars that it might copy. Dynamic programming then picks the passages that take the fewest bits, among the dozen most promising references at each bar. [FORMAT.md](FORMAT.md) describes the file. `extract` unpacks just the part and those that it follows, directly or not.
 
 Packing parses, plans and writes on all cores. Unpacking uses two, since each part's bits depend on the parts above it: one core reads the bits into a script, and the other plays that to make the notes.
 
-A made-up show of 30 parts and 5,000 bars (`python3 test/show.py 30 5000`) is 4.3 MB of text, and packs to 275 KB, where `xz -9` gives 632 KB. These are its times on four cores, from `slow/timing.py`, beside those of one that's 16 times as long.
+A made-up show of 30 parts and 5,000 bars (`python3 test/show.py 30 5000`) is 4.3 MB of text, and packs to 274 KB, where `xz -9` gives 632 KB. These are its times on four cores, from `slow/timing.py`, beside those of one that's 16 times as long.
 
 | | 5,000 bars | 80,000 bars (69 MB) |
 |-|-|-|

@@ -15,7 +15,11 @@ table Likeness        | depth: Int | has_same_melody: Bool {
   two_bar_melody      | 4          | true
   melody              | 2          | true
   rhythm              | 2          | false
+  phrase              | 1          | true
 }
+
+// Shorter phrases of long notes would often be alike by chance.
+const phrase_bars = 8
 
 // Stands in for the first note of a bar that has only rests.
 const no_note: Note = 0xffff
@@ -46,8 +50,16 @@ pub fn Index.new(score: Music, parts: [u32]) -> Index {
 
   // Each list of fingerprints is dropped as soon as it's been used, since memory peaks here.
   var links = List.filled(Likeness.all.size * bar_count, u32(0))
-  link_all(Bars { staves: score.layout.staves, parts, prints: take rhythms }, false, edit links)
-  link_all(Bars { staves: score.layout.staves, parts, prints: take melodies }, true, edit links)
+  link_all(
+    Bars { staves: score.layout.staves, parts, first_notes, prints: take rhythms },
+    false,
+    edit links,
+  )
+  link_all(
+    Bars { staves: score.layout.staves, parts, first_notes, prints: take melodies },
+    true,
+    edit links,
+  )
   Index { bar_count, first_notes, links }
 }
 
@@ -102,7 +114,7 @@ inline fn fingerprint(score: Music, bar: Int) -> (Fingerprint, Note) {
 // How many keys are worked out ahead, so that their cache misses overlap.
 const lookahead = 64
 
-data Bars { staves: [Stave], parts: [u32], prints: List<u64> }
+data Bars { staves: [Stave], parts: [u32], first_notes: [Note], prints: List<u64> }
 
 // Links each bar to the last one that has the same key. The table has the latest bar for each key,
 // and its spare bits have some of the key's, so that other keys seldom have to be worked out again.
@@ -114,7 +126,7 @@ simd fn link(likeness: Likeness, bars: Bars, edit links: [u32]) {
     for first in stave.head + 1..stave.end() by lookahead {
       count = min(stave.end() - first, lookahead)
       for k in 0..count {
-        keys[k] = likeness.key(bars.prints, bars.staves[part..], first + k)
+        keys[k] = likeness.key(bars, bars.staves[part..], first + k)
         table.prefetch(Int(keys[k].mul_high(slot_count)))
       }
 
@@ -124,7 +136,7 @@ simd fn link(likeness: Likeness, bars: Bars, edit links: [u32]) {
         while table[slot] != 0 {
           other = table[slot] ^ tag
           if other <= bar_bits
-              and likeness.key(bars.prints, bars.staves[bars.parts[other]..], other) == key {
+              and likeness.key(bars, bars.staves[bars.parts[other]..], other) == key {
             break
           }
 
@@ -139,7 +151,8 @@ simd fn link(likeness: Likeness, bars: Bars, edit links: [u32]) {
 }
 
 // `staves` starts with the bar's own. The last bar of a part is paired with the first of the next.
-inline fn Likeness.key(self, prints: [u64], staves: [Stave], bar: Int) -> u64 {
+inline fn Likeness.key(self, bars: Bars, staves: [Stave], bar: Int) -> u64 {
+  prints = bars.prints
   match self {
     :melody_at_same_time | :rhythm_at_same_time => mix(prints[bar], u64(bar - staves[0].head - 1))
     :two_bar_melody => if next_bar(staves, bar) is some(next) {
@@ -148,7 +161,22 @@ inline fn Likeness.key(self, prints: [u64], staves: [Stave], bar: Int) -> u64 {
       prints[bar]
     }
     :melody | :rhythm => prints[bar]
+    :phrase => {
+      end = min(bar + phrase_bars, staves[0].end())
+      phrase_print(prints[bar..end], bars.first_notes[bar..end])
+    }
   }
+}
+
+// This has the intervals from bar to bar too. They're all that tells apart two lines of long notes.
+inline fn phrase_print(melodies: [u64], first_notes: [Note]) -> u64 {
+  origin = first_notes.first_where(note => note != no_note) else no_note
+  var print: u64 = 1
+  for bar, note in first_notes {
+    print = mix(print, melodies[bar] ^ u64(if note == no_note { 0 } else { note -% origin }))
+  }
+
+  print
 }
 
 inline fn next_bar(staves: [Stave], bar: Int) -> Int? {
@@ -185,6 +213,7 @@ pub simd fn Index.propose(self, stave: Stave, bar: Size, edit shortlist: Shortli
   @propose_alike(here, :two_bar_melody, edit shortlist)
   @propose_alike(here, :melody, edit shortlist)
   @propose_alike(here, :rhythm, edit shortlist)
+  @propose_alike(here, :phrase, edit shortlist)
 
   // A passage whose first bar needs corrections is only recognized by its second.
   if bar + 1 < stave.bar_count {

@@ -35,7 +35,7 @@ assert 2 * packed_size < xz_size, f"{packed_size} bytes, where xz takes {xz_size
 # Only the built program has threads. These are the bytes that src/plain gives for this show.
 with open("out.odp", "rb") as file:
     body = file.read()[:-4]
-assert (len(body), zlib.crc32(body)) == (274_520, 0xD60C112A)
+assert (len(body), zlib.crc32(body)) == (274_432, 0xEAFEB50C)
 
 # If there's damage behind a good checksum, both cores stop, and no notes are printed.
 for at in range(5000, len(body), 20_000):

@@ -15,7 +15,11 @@ table Likeness        | depth: Int | has_same_melody: Bool {
   two_bar_melody      | 4          | true
   melody              | 2          | true
   rhythm              | 2          | false
+  phrase              | 1          | true
 }
+
+// Shorter phrases of long notes would often be alike by chance.
+const phrase_bars = 8
 
 // Transposing a bar changes neither of these.
 data Fingerprint { rhythm: u64, melody: u64 }
@@ -36,7 +40,7 @@ pub fn Index.new(parts: [Part]) -> Index {
   links = parallel.map(Likeness.all, likeness => {
     var latest = Map<u64, u32>()
     List.filled_by(places.size, number => {
-      key = likeness.key(prints[number..], places[number].bar)
+      key = likeness.key(prints[number..], parts[places[number].part], places[number].bar)
       previous = latest.get(key)
       latest[key] = u32(number)
       previous
@@ -62,7 +66,7 @@ fn fingerprint(bar: [Event]) -> Fingerprint {
 }
 
 // `prints` starts with the bar's own fingerprint, and `bar` is its position in its part.
-fn Likeness.key(self, prints: [Fingerprint], bar: Size) -> u64 {
+fn Likeness.key(self, prints: [Fingerprint], part: Part, bar: Size) -> u64 {
   match self {
     :melody_at_same_time => mix(prints[0].melody, u64(bar))
     :rhythm_at_same_time => mix(prints[0].rhythm, u64(bar))
@@ -73,6 +77,15 @@ fn Likeness.key(self, prints: [Fingerprint], bar: Size) -> u64 {
     }
     :melody => prints[0].melody
     :rhythm => prints[0].rhythm
+    :phrase => {
+      var events = List<Event>(), bar_lines: u64 = 1
+      for later in bar..min(bar + phrase_bars, part.bars.count()) {
+        events.extend(part.bars.at(later))
+        bar_lines = mix(bar_lines, u64(events.size))
+      }
+
+      mix(fingerprint(events).melody, bar_lines)
+    }
   }
 }
 
