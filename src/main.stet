@@ -66,6 +66,8 @@ fn is_sent_to(stream: Path, file: Path) -> Bool fails Failure {
 
 // Saves a file whole or not at all, or prints if there's no `output`.
 fn write(bytes: [u8], output: Path?) fails Failure {
+  claim if succeeds { io.save_or_print(output, _) returned _ }
+
   io.save_or_print(output, add => add(bytes)) catch e { fail :write_failed("{e}") }
 }
 
@@ -81,6 +83,13 @@ fn pack(score: cli.File, packed: cli.File) fails Failure {
     output is none or any packer.pack(given) returned checked {
       bytes == checked.file and any io.read(_, _) returned contents { contents == given }
     }
+  }
+
+  claim never uses io.save_or_print except [write]
+
+  // If it succeeds, that file has been saved, so the score can be thrown away.
+  claim if succeeds {
+    any write(_, output) returned _ { output is not none }
   }
 
   text = read(score.path(), packed.path())

@@ -148,6 +148,23 @@ test "writing any borrowed passage out never makes a part smaller" (seed: u32) {
   }
 }
 
+// The writer's claim takes each passage by itself. But bars that are written out beside others need
+// no start or end of their own.
+test "a borrowed passage is smaller even than joining the written bars beside it" (seed: u32) {
+  parts = parsing.parse(helpers.made_up_score(seed, 3, 20)).music
+  owners = parts.layout.parts()
+  prices = Prices(parts, owners)
+  meter = Meter(parts, prices, 2)
+  passages = planned(parts, 2)
+  for at, passage in passages {
+    if passage.reference is none { continue }
+    joins =
+      [at - 1, at + 1].count(next => passages.get(next) is some(Passage { reference: none, .. }))
+    expect metered_size(parts, 2, meter, passage)
+      < metered_size(parts, 2, meter, passage.written_out()) - joins * meter.written_overhead()
+  }
+}
+
 test "an extracted part is that part of the score" (
   seed: u32,
   part_count: PartCount,

@@ -45,6 +45,10 @@ fn Printout.end(self) -> Size { @score.music.layout.ends.size }
 pub fn Printout.new(opened: Archive, take score: Unpacked, first_part: Size) -> Printout {
   claim never panics except [out_of_step]
 
+  // It's of the music and the parts that were asked for, and each part has its own name.
+  claim identical(result.score, old score) and result.first_part == first_part
+  claim every part, section in opened.sections { result.names.get(part) == section.name }
+
   layout = score.music.layout
   if layout.staves.size > opened.sections.size { out_of_step() }
   for part in first_part..layout.staves.size {
