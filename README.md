@@ -17,7 +17,7 @@ The second list includes this:
       5-7  resting
         8  in rhythm with Flute
 
-The exit code is 1 for a mistake in a score or a damaged file, 2 for a wrong argument or an input that can't be read, and 3 if output couldn't be written.
+The exit code is 1 for a mistake in a score or a damaged file, 2 for a wrong argument or an input that can't be read, and 3 if output couldn't be written. It's 141 if the output's pipe was closed, as by `head`, and 102 if memory was refused.
 
 ## Writing a score
 A score is UTF-8 text. Any `#` lines at the top are its heading. `part NAME` starts a part, and each line after it is one bar.
@@ -45,9 +45,9 @@ A made-up show of 30 parts and 5,000 bars (`python3 test/show.py 30 5000`) is 4.
 
 | | 5,000 bars | 80,000 bars (69 MB) |
 |-|-|-|
-| `pack` | 85 ms, in 26 MB | 1.3 s, in 256 MB |
-| `list` | 11 ms | 0.11 s, in 112 MB |
-| `extract`, for an average part | 8 ms | 0.07 s, in at most 108 MB |
+| `pack` | 85 ms, in 26 MB | 1.3 s, in 273 MB |
+| `list` | 14 ms | 0.16 s, in 140 MB |
+| `extract`, for an average part | 8 ms | 0.07 s, in at most 110 MB |
 | `unpack` | 17 ms | 0.19 s, in 104 MB |
 
 ## How far it's checked
@@ -55,7 +55,7 @@ The numbers are those of the rules in [NOTES.md](NOTES.md). No proof says that a
 
 **1. Everything comes back exactly**
 - *Checked on every run:* `pack` unpacks its own result and compares the text with yours.
-- *Proved:* it saves no file that hasn't passed, and passing means that the texts differ only in a byte-order mark, blank lines, and the spacing around a line, after `part` or between notes. The text that the printer makes is exactly that of the unpacked music.
+- *Proved:* it saves no file that hasn't passed, and only succeeds once it has saved one. Passing means that the texts differ only in a byte-order mark, blank lines, and the spacing around a line, after `part` or between notes. The text that the printer makes is exactly that of the unpacked music.
 - *Only tested:* a later `unpack` gives the same text as that check saw, and a score in the standard layout comes back byte for byte.
 
 **2. An F-sharp stays an F-sharp**
@@ -71,8 +71,8 @@ The numbers are those of the rules in [NOTES.md](NOTES.md). No proof says that a
 - *Only tested:* those events are just the ones in the bars that the reference names.
 
 **4. Borrowing always saves space**
-- *Proved,* of the bits that the writer makes: a passage is either written out, or takes fewer bits than if it were, and that choice changes no other passage.
-- *Only tested:* a passage that would save bits does get borrowed, and the planner agrees with an exhaustive search when there are few enough references to follow them all.
+- *Proved,* of the bits that the writer makes: a passage is either written out, or takes fewer bits than if it were written out as a passage of its own, and that choice changes no other passage.
+- *Only tested:* it's also smaller than joining the written bars beside it. A passage that the planner proposes does get borrowed if that saves bits, and the planner agrees with an exhaustive search when there are few enough references to follow them all.
 
 **5. An extracted part is the same as in the whole score**
 - *Only tested,* including with pauses and restarts at any passage, and with the two cores' jobs overlapping in many orders.
@@ -80,13 +80,14 @@ The numbers are those of the rules in [NOTES.md](NOTES.md). No proof says that a
 
 **6. A damaged file is refused, and never crashes the program**
 - *Checked on every run:* the file's CRC-32. It's proved that no file is opened without that.
-- *Proved,* even of a forged file with a good checksum: every note that's unpacked has a name, and opening, reading, playing and printing can't crash, except by running out of memory or at one of the two stops in src/stops.stet. One is for a count that's in the billions. The other is for the reader and the player being out of step, about which parts are done or how many pitches a part has. That's checked on every run, and it's only tested that it never happens.
+- *Proved,* even of a forged file with a good checksum: every note that's unpacked has a name, and opening, reading, playing and printing can't crash, except by running out of memory or at one of the two stops in src/stops.stet. One is for a count of things in memory that's in the billions. The other is for the reader and the player being out of step, about which parts are done or how many pitches a part has. That's checked on every run, and it's only tested that it never happens.
 - *Only tested:* making the list of who follows whom doesn't crash, and nor does handing jobs between cores.
 
 **7. A file is saved whole, and never over the input**
 - *Proved:* every file is saved by the library's all-or-nothing call, and only after the system has said that it isn't the file that was read.
-- *Only tested:* a kill or a power cut leaves the old file or the new one, and a command refuses to print into its input.
+- *Only tested:* a kill or a power cut leaves the old file or the new one, and a command refuses to send its output or its messages into its input.
 
 **Besides those**
 - *Proved:* whether a score was parsed or unpacked, its parts don't overlap, each bar is a run of its events, and each event is of a known kind.
-- *Only tested:* each command gives the same bytes, or the same message, as the plain version of the program in src/plain, and the same on one core as on several. The list of who follows whom is right.
+- *Only tested:* each command gives the same bytes, or the same message, as the plain version of the program in src/plain, and the same on one core as on several.
+- *Only tested:* the lists agree with the score about who rests and who plays, and an exact copy of eight bars or more is found. A shorter one can be missed, if many nearer bars look like its own.
