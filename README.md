@@ -90,4 +90,4 @@ The numbers are those of the rules in [NOTES.md](NOTES.md). No proof says that a
 **Besides those**
 - *Proved:* whether a score was parsed or unpacked, its parts don't overlap, each bar is a run of its events, and each event is of a known kind.
 - *Only tested:* each command gives the same bytes, or the same message, as the plain version of the program in src/plain, and the same on one core as on several.
-- *Only tested:* the lists agree with the score about who rests and who plays, and an exact copy of eight bars or more is found. A shorter one can be missed, if many nearer bars look like its own.
+- *Only tested:* the lists agree with the score about who rests and who plays, and a tune of eight bars that has been played before is tried against its latest playing. A shorter one can be missed, if many nearer bars look like its own.
