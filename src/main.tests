@@ -88,6 +88,22 @@ test "no command writes over its input" with scenarios {
   })
 }
 
+const first_act = "# Act 1\n\npart Flute\nC5:4 D5:4 E5:4 F#5:4\n"
+const second_act = "# Act 2\n\npart Oboe\nGb4:1\n"
+
+fn not_replaced(name: Str) -> CommandResult {
+  failure(2, "{name}: it isn't a packed score, so pack won't replace it")
+}
+
+test "`pack *.score` leaves the second act alone" with scenarios {
+  with_tool(() => {
+    write_file("act1.score", first_act)
+    write_file("act2.score", second_act)
+    expect run_command("pack act1.score act2.score") == not_replaced("act2.score")
+    expect read_file("act1.score") == first_act and read_file("act2.score") == second_act
+  })
+}
+
 test "whatever fails, the packed file is the old one or the new one" with scenarios {
   with_tool(() => {
     write_file("solo.score", "part Tuba\nC2:1\n")
