@@ -77,6 +77,19 @@ fn print(printout: Printout, output: cli.File?) fails Failure {
   }
 }
 
+// When it was last looked at, there was no ordinary file at this path, or an empty one, or one that
+// began as FORMAT.md says that a packed file does.
+spec fn had_nothing_to_lose(path: Path) -> Bool {
+  last io.stat(path) returned found
+    and if found is some(details) and details.kind is :file {
+      details.size == 0
+        or (last io.File.read_exact(file, at) returned some(start)
+          and file.name == path.display()
+          and at == 0
+          and start == "ODP\u{1}".bytes)
+    }
+}
+
 fn pack(score: cli.File, packed: cli.File) fails Failure {
   // What it saves is the file that was checked against the score that it read.
   claim before write(bytes, output) {
@@ -84,6 +97,14 @@ fn pack(score: cli.File, packed: cli.File) fails Failure {
       bytes == checked.file and any io.read(_, _) returned contents { contents == given }
     }
   }
+
+  // It never replaces a file that holds anything but a packed score.
+  claim before io.save_or_print(output, _) {
+    if output is some(path) { had_nothing_to_lose(path) }
+  }
+
+  // If it refuses the score or the place to save it, it hasn't begun to save, or to print the list.
+  claim if fails :bad_input(_) | :bad_argument(_) { io.save_or_print never called }
 
   claim never uses io.save_or_print except [write]
 

@@ -1,6 +1,8 @@
 // These tests run the real main on a simulated machine.
+import sim
 import server/scenarios {
-  CommandResult, check_all_or_nothing, read_file, read_file_bytes, run_command, write_file,
+  CommandResult, check_all_or_nothing, check_concurrent, main_host, read_file, read_file_bytes,
+  run_command, write_file,
 }
 
 const duet = """
@@ -101,6 +103,114 @@ test "`pack *.score` leaves the second act alone" with scenarios {
     write_file("act2.score", second_act)
     expect run_command("pack act1.score act2.score") == not_replaced("act2.score")
     expect read_file("act1.score") == first_act and read_file("act2.score") == second_act
+  })
+}
+
+test "pack replaces a file just if it's empty or begins with the whole signature" (ending: List<u8>)
+    with scenarios {
+  with_tool(() => {
+    for size in 0..=4 {
+      for name in ["old.odp", "old.score"] {
+        contents = concat(["ODP\u{1}"[..size], ending])
+        write_file(name, contents)
+        result = run_command("pack duet.score {name}")
+        if contents is [] | ['O', 'D', 'P', 1, ..] {
+          expect result.exit_code == 0 and read_file_bytes(name) == read_file_bytes("duet.odp")
+        } else {
+          expect result == not_replaced(name) and read_file_bytes(name) == contents
+        }
+      }
+    }
+  })
+}
+
+test "an empty file and a damaged one are replaced, whatever their names" with scenarios {
+  with_tool(() => {
+    write_file("act1.score", first_act)
+    write_file("act2.score", second_act)
+    write_file("empty.txt", "")
+    expect run_command("pack act2.score empty.txt")
+      == CommandResult { stdout: "Oboe\n  1 bar   original\n" }
+
+    expect run_command("unpack empty.txt") == CommandResult { stdout: second_act }
+    write_file("old.score", "ODP\u{1}cut short")
+    expect run_command("pack act1.score old.score")
+      == CommandResult { stdout: "Flute\n  1 bar   original\n" }
+  })
+}
+
+test "the place to save is refused before the score is" with scenarios {
+  with_tool(() => {
+    write_file("bad.score", "part Flute\nH4:4\n")
+    write_file("notes.odp", "ODP files to make: both acts\n")
+    expect run_command("pack bad.score notes.odp") == not_replaced("notes.odp")
+    expect read_file("notes.odp") == "ODP files to make: both acts\n"
+  })
+}
+
+test "a file that pack may not look at is left alone" with scenarios {
+  with_tool(() => {
+    write_file("private", second_act)
+    main_host().edit_disk(disk => { disk.denied = ["private"] })
+    expect run_command("pack duet.score private") == failure(2, "\"private\": access is denied")
+    expect run_command("unpack duet.odp -o private") == failure(3, "\"private\": access is denied")
+    main_host().edit_disk(disk => { disk.denied = [] })
+    expect read_file("private") == second_act
+  })
+}
+
+test "so is a score, whichever call the disk fails" with scenarios {
+  with_tool(() => {
+    write_file("act2.score", second_act)
+    call = each(0..=20)
+    main_host().edit_disk(disk => { disk.failing_calls = [call] })
+    result = run_command("pack duet.score act2.score")
+    unused = main_host().edit_disk(disk => replace(edit disk.failing_calls, []))
+    if call == 20 { expect not unused.is_empty() }  // So no call was left out.
+
+    expect result.exit_code == 2 and result.stdout == "" and read_file("act2.score") == second_act
+  })
+}
+
+// Runs a command, and writes a file just before its nth file operation. Also returns whether it had
+// that many.
+fn interrupted(command: Str, n: Int, name: Str, contents: Str) -> (CommandResult, Bool) {
+  (result, written) =
+    sim.pause_at_file_operation(n, 1m, () => run_command(command), _ => write_file(name, contents))
+
+  (result, written is not none)
+}
+
+test "so is a score that appears before the packing, or during it" with scenarios {
+  with_tool(() => {
+    write_file("bad.score", "H4:4")
+    var n = 1
+    loop {
+      name = "new{n}"
+      expect interrupted("pack duet.score {name}", n, name, second_act).0 == not_replaced(name)
+      expect read_file(name) == second_act
+
+      // A bad score's run ends in the packing, so the first operation that it lacks comes after.
+      if not interrupted("pack bad.score bad.odp", n, "other", "").1 { break }
+      n += 1
+    }
+  })
+}
+
+test "-o replaces any file" with scenarios {
+  with_tool(() => {
+    write_file("act2.score", second_act)
+    command = each("unpack duet.odp", "extract duet.odp Flute")
+    expect run_command("{command} -o act2.score") == CommandResult {}
+    expect read_file("act2.score") == run_command(command).stdout
+  })
+}
+
+test "two runs may pack to the same file at once" with scenarios {
+  with_tool(() => {
+    write_file("act1.score", first_act)
+    name = each("duet.odp", "new.odp")
+    check_concurrent("pack duet.score {name}", "pack act1.score {name}")
   })
 }
 

@@ -67,6 +67,35 @@ cat duet.score | "$PROGRAM" pack /dev/stdin piped.odp > out
 cmp duet.odp piped.odp
 expect_exit 2 "$PROGRAM" pack /dev/stdin duet.score < duet.score
 
+# The refusal to use standard output comes before the one to replace another kind of file.
+echo 'my notes' > notes
+cp notes kept.notes
+expect_exit 2 sh -c '"$0" pack duet.score notes >> notes' "$PROGRAM"
+expect_text err "can't go to standard output"
+
+# A link is judged by the file that it leads to, whether that's notes, missing or a packed score.
+ln -s notes notes.odp
+expect_exit 2 "$PROGRAM" pack duet.score notes.odp
+expect_text err "notes.odp: it isn't a packed score"
+cmp notes kept.notes
+ln -s linked.odp link.odp
+expect_exit 0 "$PROGRAM" pack /dev/null link.odp
+expect_exit 0 "$PROGRAM" pack duet.score link.odp
+cmp duet.odp linked.odp
+
+# Nothing is read from a folder, a device or a pipe, or from an empty file that's only open to write.
+mkdir folder
+expect_exit 3 "$PROGRAM" pack duet.score folder
+expect_text err "it's a folder"
+expect_exit 0 "$PROGRAM" pack duet.score /dev/null
+mkfifo pipe
+timeout 60 cat pipe > from_pipe.odp &
+expect_exit 0 timeout 60 "$PROGRAM" pack duet.score pipe
+wait
+cmp duet.odp from_pipe.odp
+expect_exit 0 "$PROGRAM" pack duet.score /dev/fd/3 3> opened.odp
+cmp duet.odp opened.odp
+
 expect_exit 2 "$PROGRAM" unpack missing
 expect_text err 'no such file or folder'
 
