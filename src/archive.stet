@@ -8,8 +8,9 @@ import ./notation
 import ./pitch { Distance, Interval }
 import ./score { Score, Tone, Vocabulary }
 
-const signature = "ODP"
+const format_name = "ODP"
 const version: u8 = 1
+pub const signature: List<u8> = concat([format_name, [version]])
 const checksum_size = 4
 
 pub table Unreadable | message: Str {
@@ -31,7 +32,7 @@ pub data Archive { heading: List<Text>, vocabulary: Vocabulary, sections: List<S
 pub fn write(score: Score, packed_parts: [List<u8>]) -> List<u8> {
   require packed_parts.size == score.names.size
 
-  var out = concat([signature, [version]])
+  var out = copy signature
   leb128.put(edit out, u64(score.heading.size))
   for line in score.heading { cursor.put_length_prefixed(edit out, line) }
   put_words(edit out, score.vocabulary.lengths)
@@ -72,12 +73,12 @@ pub fn open(file: [u8]) -> Archive fails Unreadable {
     file.size > 4 and file.le32(file.size - 4) == crc.crc32(0, file[..file.size - 4])
   }
 
-  versioned = file.strip_prefix(signature) else fail :not_packed
+  versioned = file.strip_prefix(format_name) else fail :not_packed
   if versioned.size < 1 + checksum_size { fail :damaged }
   if versioned[0] != version { fail :unknown_version }
   end = file.size - checksum_size
   if file.le32(end) != crc.crc32(0, file[..end]) { fail :damaged }
-  read_frame(file[signature.size + 1..end]) catch _ { fail :damaged }
+  read_frame(file[signature.size..end]) catch _ { fail :damaged }
 }
 
 // Each list grows as its items are read, so a false count can't ask for a great deal of memory.

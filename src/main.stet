@@ -39,8 +39,8 @@ Options is cli.Cli { command as "COMMAND" }
 Listing is cli.Cli
 Output is cli.Cli { out as "-o --out FILE" }
 
-// The ways that a run can fail. All but the last hold the message for the user.
-type Failure = bad_input(Text) | bad_argument(Text) | write_failed(Text) | messages_go_to_input
+// The ways that a run can fail. All but the last hold what to tell the user.
+type Failure = bad_input(Text) | bad_argument(Text) | write_failed(io.Error) | messages_go_to_input
 
 // Reads a command's input, unless that's also where its output or its messages would go.
 fn read(input: Path, output: Path?) -> List<u8> fails Failure {
@@ -54,7 +54,7 @@ fn read(input: Path, output: Path?) -> List<u8> fails Failure {
 }
 
 fn would_overwrite(output: Path, other: Path) -> Bool fails Failure {
-  io.is_same_file(output, other) catch e { fail :write_failed("{e}") }
+  io.is_same_file(output, other) catch e { fail :write_failed(e) }
 }
 
 // Whether a standard stream has been sent to this file, as by `>> FILE`. A terminal doesn't count.
@@ -68,12 +68,34 @@ fn is_sent_to(stream: Path, file: Path) -> Bool fails Failure {
 fn write(bytes: [u8], output: Path?) fails Failure {
   claim if succeeds { io.save_or_print(output, _) returned _ }
 
-  io.save_or_print(output, add => add(bytes)) catch e { fail :write_failed("{e}") }
+  io.save_or_print(output, add => add(bytes)) catch e { fail :write_failed(e) }
 }
 
 fn print(printout: Printout, output: cli.File?) fails Failure {
-  io.save_or_print(output?.path(), add => printout.each_page(add)) catch e {
-    fail :write_failed("{e}")
+  io.save_or_print(output?.path(), add => printout.each_page(add)) catch e { fail :write_failed(e) }
+}
+
+fn read_score(score: cli.File, packed: cli.File) -> List<u8> fails Failure {
+  text = read(score.path(), packed.path())
+  if would_overwrite(packed.path(), "/dev/stdout") {
+    fail :bad_argument("the packed file can't go to standard output, since the list does")
+  }
+
+  text
+}
+
+// Fails if saving here would lose anything but a packed score, or if it can't find out. Reading a
+// device or a pipe could wait, or use up what it holds, so only an ordinary file is opened.
+fn check_replaceable(packed: cli.File) fails Failure {
+  found = io.stat(packed.path()) catch e { fail :bad_argument("{e}") }
+  details = found else return
+  if details.kind is not :file or details.size == 0 { return }
+  start = io.open(packed.path()).read_exact(0, archive.signature.size) catch e {
+    fail :bad_argument("{e}")
+  }
+
+  if start != archive.signature {
+    fail :bad_argument("{packed.text()}: it isn't a packed score, so pack won't replace it")
   }
 }
 
@@ -113,12 +135,14 @@ fn pack(score: cli.File, packed: cli.File) fails Failure {
     any write(_, output) returned _ { output is not none }
   }
 
-  text = read(score.path(), packed.path())
-  if would_overwrite(packed.path(), "/dev/stdout") {
-    fail :bad_argument("the packed file can't go to standard output, since the list does")
+  text = read_score(score, packed) catch :write_failed(e) {
+    // A place that can't be looked at may hold anything, unless no file could have that path.
+    fail if e.reason is :invalid { :write_failed(e) } else { :bad_argument("{e}") }
   }
 
+  check_replaceable(packed)
   result = packer.pack(text) catch e { fail :bad_input("{score.text()}: {e}") }
+  check_replaceable(packed)  // Packing takes a while, and something else may have saved there.
   write(result.file, packed.path())
   write(result.list, output: none)
 }
@@ -164,7 +188,7 @@ fn main() -> u8 {
     return match failure {
       :bad_input(message) => report_error(1, message)
       :bad_argument(message) => report_error(2, message)
-      :write_failed(message) => report_error(3, message)
+      :write_failed(e) => report_error(3, "{e}")
       :messages_go_to_input => 2  // Saying so would spoil the input.
     }
   }
