@@ -96,6 +96,10 @@ cmp duet.odp from_pipe.odp
 expect_exit 0 "$PROGRAM" pack duet.score /dev/fd/3 3> opened.odp
 cmp duet.odp opened.odp
 
+# A refusal isn't printed into the file that pack was to replace.
+expect_exit 2 sh -c '"$0" pack duet.score notes 2>> notes' "$PROGRAM"
+cmp notes kept.notes
+
 expect_exit 2 "$PROGRAM" unpack missing
 expect_text err 'no such file or folder'
 
