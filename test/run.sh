@@ -100,6 +100,22 @@ cmp duet.odp opened.odp
 expect_exit 2 sh -c '"$0" pack duet.score notes 2>> notes' "$PROGRAM"
 cmp notes kept.notes
 
+# That holds for every refusal, wherever the streams go, and the exit code is the usual one.
+echo 'H4:4' > bad.score
+expect_kept() {
+  for streams in '2> old' '2>> old' '2<> old' '>> old' '1<> old' '> old 2>&1' '>> old 2>&1'; do
+    cp "$3" old
+    sh -c ": $streams"
+    cp old expected
+    case $streams in 2*) usual_code=$1 ;; *) usual_code=2 ;; esac
+    expect_exit "$usual_code" sh -c "\"\$0\" pack $2 old $streams" "$PROGRAM"
+    cmp old expected
+  done
+}
+expect_kept 1 bad.score duet.odp
+expect_kept 2 missing.score duet.odp
+expect_kept 2 missing.score notes
+
 expect_exit 2 "$PROGRAM" unpack missing
 expect_text err 'no such file or folder'
 
