@@ -181,16 +181,25 @@ fn report_error(exit_code: u8, message: Str) -> u8 {
   io.report(exit_code, "doubling: {system.unquoted_line(message)}")
 }
 
+// Whether standard error is known to be the file that pack is to replace.
+fn would_messages_spoil_old_file(command: Command) -> Bool {
+  :pack(_, packed) = command else return false
+  is_sent_to("/dev/stderr", packed.path()) catch _ { false }
+}
+
 fn main() -> u8 {
   cores.use_huge_pages()
   options = cli.read<Options>("doubling") catch e { return cli.report(e) }
+  is_silent = would_messages_spoil_old_file(options.command)
   run(options.command) catch failure {
-    return match failure {
-      :bad_input(message) => report_error(1, message)
-      :bad_argument(message) => report_error(2, message)
-      :write_failed(e) => report_error(3, "{e}")
-      :messages_go_to_input => 2  // Saying so would spoil the input.
+    (exit_code, message): (u8, Text) = match failure {
+      :bad_input(reason) => (1, reason)
+      :bad_argument(reason) => (2, reason)
+      :write_failed(e) => (3, "{e}")
+      :messages_go_to_input => return 2  // Saying so would spoil the input.
     }
+
+    return if is_silent { exit_code } else { report_error(exit_code, message) }
   }
 
   0
