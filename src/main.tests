@@ -73,6 +73,24 @@ test "bad input is explained, and the output is left as it was" with scenarios {
   })
 }
 
+test "a heading with a CR inside it is a mistake" with scenarios {
+  with_tool(() => {
+    problem = "a heading can't hold a carriage return. End each line with LF or CR LF"
+    write_file("cr.score", "# T\rpart Flute\rC4:4\r")
+    expect run_command("pack cr.score cr.odp")
+      == failure(1, "cr.score: line 1, column 4: {problem}")
+
+    write_file("mixed.score", "# Show\n# Act 1\rpart Flute\rC4:4\npart Oboe\nD4:4\n")
+    expect run_command("pack mixed.score mixed.odp")
+      == failure(1, "mixed.score: line 2, column 8: {problem}")
+
+    expect read_file_bytes("cr.odp") is none and read_file_bytes("mixed.odp") is none
+    write_file("crlf.score", "# Act\t1\r\r\n\r\npart Flute\r\nC4:4\r\n")
+    expect run_command("pack crlf.score crlf.odp")
+      == CommandResult { stdout: "Flute\n  1 bar   original\n" }
+  })
+}
+
 test "a file that can't be read or written" with scenarios {
   with_tool(() => {
     expect run_command("unpack x") == failure(2, "\"x\": no such file or folder")
