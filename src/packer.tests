@@ -226,3 +226,13 @@ const example_in_version_1 = """
 test "a file in version 1 of the format can still be unpacked" {
   expect unpacked(try codec.from_hex(example_in_version_1.replace("\n", ""))) == example
 }
+
+test "so can one with a CR inside its heading" {
+  file = try codec.from_hex(
+    "4f44500101132320410d7061727420466c7574650d43343a34"
+      + "0101340100010100000001044f626f65010267c0339ebd1f"
+  )
+
+  text = "# A\rpart Flute\rC4:4\n\npart Oboe\nD4:4\n".bytes
+  expect unpacked(file) == text and extracted(file, "Oboe") == text
+}

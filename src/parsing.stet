@@ -10,6 +10,11 @@ import ./tally { Tally }
 const usual_piece_size = 1 << 19
 
 pub fn parse(text: [u8], piece_size: Size = usual_piece_size) -> Score fails Mistake {
+  // No CR takes what follows it into the heading.
+  claim if succeeds {
+    every line in result.heading { not line.has('\r') }
+  }
+
   body = text.strip_prefix(notation.byte_order_mark) else text
   cuts = cuts_between_lines(body, max(piece_size, body.size / 32))
   pieces = parallel.filled_by(cuts.size - 1, number => {

@@ -20,3 +20,22 @@ test "so is a mistake, or a heading, that depends on an earlier piece" {
     }
   }
 }
+
+test "however its lines end, a score keeps all its parts, or is refused where they run together" {
+  lines = ["\u{feff}\r # é\t1", "#", "part A", "C4:4", "part B"]
+  endings = ["\n", "\r\n", " \r\r\n\r", "\r", " \r\r"]
+  for choice in 0..endings.size.pow(lines.size) {
+    chosen = List.filled_by(lines.size, at => endings[choice / endings.size.pow(at) % endings.size])
+    text = List.filled_by(lines.size, at => lines[at] + chosen[at]).join("")
+    unended = chosen[..lines.size - 1].find_where(ending => not ending.has('\n'))
+    for piece_size in [0, usual_piece_size] {
+      match outcome(text, piece_size) {
+        :parsed(score) => {
+          expect score.names == ["A", "B"] and score.heading == ["# é\t1", "#"]
+          expect unended is none
+        }
+        :refused(mistake) => expect unended == mistake.line - 1
+      }
+    }
+  }
+}
