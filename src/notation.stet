@@ -17,6 +17,7 @@ pub table Problem | message: Str {
   not_utf8        | "the line isn't UTF-8"
   bar_before_part | "expected a line such as `part Flute` before the first bar"
   late_heading    | "a # line can only come before the first part. Use a [marking] here"
+  cr_in_heading   | "a heading can't hold a carriage return. End each line with LF or CR LF"
   bad_name        | "expected a part's name, with no control characters"
   repeated_name   | "an earlier part has this name"
   bad_pitch       | "expected a pitch such as F#4, or r for a rest"
@@ -54,9 +55,11 @@ pub data Piece {
   marks: Tally<u8> = Tally(),
 }
 
-// Each bar but a head has some of the events, in order.
+// Each bar but a head has some of the events, in order, and the heading has no CR.
 pub spec fn Piece.is_sound(self) -> Bool {
-  @events.are_all_of(@kinds.all.size) and are_bars(@ends, @heads, @events.words.size)
+  @events.are_all_of(@kinds.all.size)
+    and are_bars(@ends, @heads, @events.words.size)
+    and every line in @heading { not line.has('\r') }
 }
 
 pub spec fn are_bars(ends: [Size], heads: [Size], event_count: Int) -> Bool {
@@ -266,6 +269,7 @@ fn Parser.read_line(edit self, line: [u8]) fails Slip {
   if text.is_empty() { return }
   if text.starts_with("#") {
     if @is_in_part { fail slip(:late_heading, line) }
+    if text.find('\r') is some(at) { fail slip(:cr_in_heading, line[at..]) }
     @piece.heading.push(text)
   } else if text.starts_with("part") and (line.size == 4 or spaces.has(line[4])) {
     name = text[4..].trim_start()
@@ -363,6 +367,7 @@ fn Piece.count_kinds(edit self) {
 
 fn has_control_character(text: [u8]) -> Bool { text.any(byte => byte < ' ' or byte == 0x7f) }
 
+// Whether a packed file may have this in its heading. Older ones can have a CR there.
 pub fn is_heading_line(line: Str) -> Bool {
   line.starts_with("#") and line == line.trim() and not line.has('\n')
 }

@@ -67,6 +67,22 @@ test "a mistake is reported with its place" {
   expect parse(['#', 0xff]) fails Mistake { line: 1, column: 1, problem: :not_utf8 }
 }
 
+test "the first CR inside a heading line is reported, and not one in the spacing before it" {
+  expect parse("\u{feff}#\r\n\r # é \r\rb\rc\r\n#\rd") fails Mistake {
+    line: 2,
+    column: 7,
+    problem: :cr_in_heading,
+  }
+}
+
+test "a heading keeps any other control character" {
+  for byte in u8(0)..' ' {
+    if byte is '\r' | '\n' { continue }
+    text = "# a{Char(byte)}b\n"
+    expect rewritten(text) == text
+  }
+}
+
 test "made-up scores come back byte for byte" (seed: u32) {
   text = helpers.made_up_score(seed, 3, 10)
   expect rewritten(text) == text

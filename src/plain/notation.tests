@@ -13,6 +13,7 @@ pub table Problem | message: Str {
   not_utf8        | "the line isn't UTF-8"
   bar_before_part | "expected a line such as `part Flute` before the first bar"
   late_heading    | "a # line can only come before the first part. Use a [marking] here"
+  cr_in_heading   | "a heading can't hold a carriage return. End each line with LF or CR LF"
   bad_name        | "expected a part's name, with no control characters"
   repeated_name   | "an earlier part has this name"
   bad_pitch       | "expected a pitch such as F#4, or r for a rest"
@@ -69,6 +70,10 @@ fn Parser.read_line(edit self, line: [u8]) fails Slip {
   if text.is_empty() { return }
   if text.starts_with("#") {
     if not @parts.is_empty() { fail slip(:late_heading, line) }
+    for at, byte in line {
+      if byte == '\r' { fail slip(:cr_in_heading, line[at..]) }
+    }
+
     @heading.push(text)
   } else if text.starts_with("part") and (line.size == 4 or spaces.has(line[4])) {
     name = text[4..].trim_start()
