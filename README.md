@@ -17,10 +17,14 @@ The second list includes this:
       5-7  resting
         8  in rhythm with Flute
 
-The exit code is 1 for a mistake in a score or a damaged file, 2 for a wrong argument or an input that can't be read, and 3 if output couldn't be written. It's 141 if the output's pipe was closed, as by `head`, and 102 if memory was refused.
+`pack` replaces an ordinary file only if it's empty, or begins with a packed file's four-byte signature, even if the rest is damaged. Its name doesn't matter, and a link is judged by the file that it leads to. `-o` replaces any file but the input.
+
+A score is held in memory whole, so a small file from a stranger can ask for more memory than the machine has.
+
+The exit code is 1 for a mistake in a score or a damaged file, 2 for a wrong argument, an input that can't be read or a file that `pack` won't replace, and 3 if output couldn't be written. It's 141 if the output's pipe was closed, as by `head`, and 102 if memory was refused.
 
 ## Writing a score
-A score is UTF-8 text. Any `#` lines at the top are its heading. `part NAME` starts a part, and each line after it is one bar.
+A score is UTF-8 text. Any `#` lines at the top are its heading. `part NAME` starts a part, and each line after it is one bar. Lines end with LF or CR LF, and a CR inside a line is a mistake, even in the heading.
 
     # Curtain Up
 
@@ -86,6 +90,18 @@ The numbers are those of the rules in [NOTES.md](NOTES.md). No proof says that a
 **7. A file is saved whole, and never over the input**
 - *Proved:* every file is saved by the library's all-or-nothing call, and only after the system has said that it isn't the file that was read.
 - *Only tested:* a kill or a power cut leaves the old file or the new one, and a command refuses to send its output or its messages into its input.
+
+**8. `pack` replaces nothing but a packed score**
+- *Proved:* it only saves if its latest look at that place found no ordinary file, an empty one, or one that begins with the signature.
+- *Only tested:* it does replace those, it follows links, and it looks again once the packing is done. The look and the save are separate steps, so what another program puts there during the save itself can still be replaced.
+
+**9. A refusal leaves the old file as it was**
+- *Proved:* when `pack` refuses the score or the place, with exit code 1 or 2 and a reason, it hasn't begun to save or to print the list.
+- *Only tested:* its message doesn't go into that file either.
+
+**10. A CR never takes a part into the heading**
+- *Proved:* the parser accepts no score with a CR left in its heading.
+- *Only tested:* the message points to the first one, and with any mix of line endings, a score that's accepted has all its parts.
 
 **Besides those**
 - *Proved:* whether a score was parsed or unpacked, its parts don't overlap, each bar is a run of its events, and each event is of a known kind.
