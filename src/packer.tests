@@ -176,12 +176,16 @@ test "an extracted part is that part of the score" (
   expect extracted(file, "P{part_count}") fails NoSuchPart { .. }
 }
 
+// A packed file may have a CR inside its heading, though a score may not. The parser allows a form
+// feed there, and treats it as it does a CR everywhere else.
+fn with_form_feeds(text: [u8]) -> List<u8> { text.replace("\r", "\u{c}") }
+
 fn expect_refused_or_valid(file: [u8]) {
-  text = unpacked(file) catch _ { return }
+  text = with_form_feeds(unpacked(file)) catch _ { return }
   score = plain_notation.parse(text)
   expect plain_notation.write(score.heading, score.vocabulary, score.parts) == text
   for part in score.parts {
-    expect extracted(file, part.name)
+    expect with_form_feeds(extracted(file, part.name))
       == plain_notation.write(score.heading, score.vocabulary, [part])
   }
 
@@ -198,6 +202,12 @@ test "a forged file is refused, or else unpacks to a valid score" (
 test "so is one with any single bit forged" {
   file = packed("# A\n" + helpers.made_up_score(each(1, 2, 3), 4, 12))
   for bit in 0..8 * (file.size - 4) { expect_refused_or_valid(forged(file, [:flip(u16(bit))])) }
+}
+
+test "so is one with a CR forged into its heading" {
+  file = forged(packed("# A\n" + helpers.made_up_score(0, 3, 12)), [:set(7, '\r')])
+  expect unpacked(file).starts_with("#\rA\n")
+  expect_refused_or_valid(file)
 }
 
 // Pack's own check would panic if it and the parser disagreed about what counts as spacing.
