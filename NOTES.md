@@ -14,6 +14,9 @@ None.
 8. `pack` never replaces a file of mine that holds anything but a packed score.
 9. When `pack` refuses my score or the place to save it, the file that was there is exactly as it was.
 10. No part is ever silently taken into the heading because of a CR.
+11. What `partners` says depends only on the music, never on which bars were stored as references.
+12. If one part's report has a passage with another, the other's has the same passage, with any interval reversed.
+13. Every row that `partners` prints is true of every bar that it covers.
 
 ## Other rules
 - Scores are in the program's own text notation, and not MusicXML or MIDI.
@@ -21,7 +24,7 @@ None.
 - The standard layout has LF line endings, no byte-order mark, one space between notes, and a blank line before each part that isn't at the top. Spacing inside a marking, a name or a heading line is kept.
 - Bars aren't checked against a time signature, ties needn't lead anywhere, and parts may have different numbers of bars.
 - A score's size has no limit short of 2^48 events.
-- Parts have different names, and `extract` needs the exact one. Its output is a score, with the heading and that one part.
+- Parts have different names, and `extract` and `partners` need the exact one. `extract`'s output is a score, with the heading and that one part.
 - A marking can't be empty or hold a bracket. Neither it nor a name can hold an ASCII control character.
 - Of two parts that play the same line, the higher one leads. A passage can follow any bars of a higher part, or earlier bars of its own. A borrowed bar has as many notes, chords and rests as the bar that it follows.
 - The list says how the score is stored, so a one-bar passage may be a coincidence that saved a few bits. But in both lists, bars of rests are resting wherever they're borrowed from, and notes that are stored as corrections to a bar of rests are original.
@@ -33,3 +36,6 @@ None.
 - If a file is wrong behind a good checksum, `extract` still gives a part, so long as that part and those that it follows are sound.
 - A CR with no LF doesn't end a line. It's spacing at either end of a line, and a mistake inside one. A heading line may hold any other control character.
 - A packed file with a CR inside its heading opens and gives that text, which `pack` refuses until the CR is mended.
+- `partners` compares written pitches. It doesn't know which instruments transpose.
+- The numbers in `--least` and `--bars` are digits alone, with no sign or spaces. They may have leading zeros, and be of any size.
+- `partners` refuses a wrong `--least` or `--bars` before it reads the file, and keeps that message out of the file too. It needs the whole score to be sound, even to report on one part.
