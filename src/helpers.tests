@@ -1,9 +1,12 @@
 // Makes up scores whose parts copy each other, in the standard layout, and forges packed files.
 import crc
 import random
+import ./archive
 import ./packer
 import ./pitch { Interval, Pitch }
 import ./printer { Printout }
+import ./top_line { Bar }
+import ./unpacking
 
 // `rest` is whatever follows the pitches, as in ":4[f]".
 data Note { pitches: List<(Pitch, Bool)>, rest: Text }
@@ -110,6 +113,11 @@ pub fn text_of(printout: Printout) -> List<u8> {
 pub fn unpacked(file: [u8]) -> List<u8> { text_of(packer.unpack(file)) }
 
 pub fn extracted(file: [u8], name: Str) -> List<u8> { text_of(packer.extract(file, name)) }
+
+pub fn top_lines(text: Str) -> List<List<Bar>> {
+  file = packer.pack(text).file
+  top_line.of_each_part(unpacking.all_parts(archive.open(file)))
+}
 
 pub type Damage = flip(u16) | set(u16, u8) | remove(u16)
 
