@@ -1,0 +1,49 @@
+// Finds the passages that two parts play together.
+import ./pitch { Interval }
+import ./top_line { Bar }
+
+// The interval goes from the other part to this one.
+pub type Likeness = unrelated | in_rhythm | doubling(Interval)
+
+// The bars from `start` up to `end`, which count from 0, and what they have in common.
+pub data Run<T> { start: Size, end: Size, value: T }
+
+// Returns each longest run of bars that have the same value, in order.
+pub fn runs<T: Equal + Copy>(values: [T]) -> List<Run<T>> {
+  var found = List<Run<T>>(), start: Size = 0
+  for bar, value in values {
+    if bar + 1 == values.size or values[bar + 1] != value {
+      found.push(Run { start, end: bar + 1, value })
+      start = bar + 1
+    }
+  }
+
+  found
+}
+
+fn compare(mine: Bar, theirs: Bar) -> Likeness {
+  if mine.is_resting() or mine.rhythm != theirs.rhythm { return :unrelated }
+  interval = theirs.pitches[0].interval_to(mine.pitches[0])
+  for at in 1..mine.pitches.size {
+    if theirs.pitches[at].interval_to(mine.pitches[at]) != interval { return :in_rhythm }
+  }
+
+  :doubling(interval)
+}
+
+// Returns the doublings and the passages in rhythm, in order. A stretch of shared rhythm needs
+// `least` bars to count at all, and a doubling needs as many to be more than in rhythm.
+pub fn passages(mine: [Bar], theirs: [Bar], least: Size) -> List<Run<Likeness>> {
+  var bars = List.filled_by(min(mine.size, theirs.size), bar => compare(mine[bar], theirs[bar]))
+  for run in runs(bars) {
+    if run.value is :doubling(_) and run.end - run.start < least {
+      bars[run.start..run.end].fill(:in_rhythm)
+    }
+  }
+
+  for stretch in runs(bars.map(bar => bar is not :unrelated)) {
+    if stretch.end - stretch.start < least { bars[stretch.start..stretch.end].fill(:unrelated) }
+  }
+
+  runs(bars).filter(run => run.value is not :unrelated)
+}
