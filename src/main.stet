@@ -26,6 +26,7 @@ type Command =
   | unpack(packed: cli.File, Output)               // print the whole score
   | extract(packed: cli.File, part: Text, Output)  // print one part
   | list(packed: cli.File, Listing)                // list who follows whom
+  | partners(packed: cli.File, part: Text?)        // list who really plays with whom
 
 data Listing {
   passages: Bool,  // list each passage, with its bars and its interval
@@ -162,6 +163,11 @@ fn convert<T: Owned>(
   }
 }
 
+fn print_partners(packed: cli.File, part: Text?) fails Failure {
+  survey = convert(packed, out: none, file => packer.survey(file, part))
+  io.save_or_print(none, add => survey.each_part(add)) catch e { fail :write_failed(e) }
+}
+
 fn run(command: Command) fails Failure {
   match command {
     :pack(score, packed) => pack(score, packed)
@@ -173,6 +179,7 @@ fn run(command: Command) fails Failure {
       detail: report.Detail = if listing.passages { :passages } else { :totals }
       write(convert(packed, out: none, file => packer.list(file, detail)), output: none)
     }
+    :partners(packed, part) => print_partners(packed, part)
   }
 }
 

@@ -7,12 +7,14 @@ import ./music { Stave }
 import ./notation { Mistake }
 import ./parsing
 import ./part_code
+import ./partners { Ensemble }
 import ./passage { Passage }
 import ./planner
 import ./printer { Pages, Printout }
 import ./proofreader { Proofreader, is_same_score }
 import ./report { Detail, Report }
 import ./score { Unpacked }
+import ./top_line
 import ./unpacking
 
 // Has the names of the parts that there are.
@@ -81,10 +83,34 @@ pub fn unpack(file: [u8]) -> Printout fails Unreadable {
 // Returns a score that has just the named part, under the whole score's heading.
 pub fn extract(file: [u8], name: Str) -> Printout fails Unreadable | NoSuchPart {
   opened = archive.open(file)
-  part = opened.sections.find_where(section => section.name == name)
-    else fail NoSuchPart { names: opened.sections.map(section => section.name) }
-
+  part = find_part(opened, name)
   Printout(opened, unpacking.one_part(opened, part), first_part: part)
+}
+
+fn find_part(opened: Archive, name: Str) -> Size fails NoSuchPart {
+  opened.sections.find_where(section => section.name == name)
+    else fail NoSuchPart { names: opened.sections.map(section => section.name) }
+}
+
+// All that it takes to report on the parts from `start` up to `end`.
+pub type Survey { ensemble: Ensemble, report: Report, start: Size, end: Size }
+
+// Prepares to say who plays with the named part, or with each part.
+pub fn survey(file: [u8], name: Text?) -> Survey fails Unreadable | NoSuchPart {
+  opened = archive.open(file)
+  var start: Size = 0, end: Size = opened.sections.size
+  if name is some(wanted) {
+    start = find_part(opened, wanted)
+    end = start + 1
+  }
+
+  ensemble = Ensemble(top_line.of_each_part(unpacking.all_parts(opened)))
+  Survey { ensemble, report: Report(opened.sections.map(section => section.name)), start, end }
+}
+
+// Passes each part's lines to `add`. Together they can be far longer than the score.
+pub fn Survey.each_part<E>(self, add: fn([u8]) fails E) fails E {
+  for part in @start..@end { add(@report.of_partners(part, @ensemble.rows(part))) }
 }
 
 // Returns the list of who follows whom.

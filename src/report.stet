@@ -1,7 +1,9 @@
-// The list of who follows whom, in a musician's words.
+// The lists of who follows whom and who plays with whom, in a musician's words.
 import printf
 import ./bar_code
 import ./music { Music, Span, is_note }
+import ./pairing
+import ./partners
 import ./passage { Passage, Place, Reference }
 import ./pitch { Interval }
 
@@ -22,6 +24,24 @@ pub fn Report.of_part(self, score: Music, part: Size, plan: [Passage], detail: D
   }
 
   @lines(part, rows)
+}
+
+// Returns a part's lines in the report of who plays with whom.
+pub fn Report.of_partners(self, part: Size, rows: [pairing.Run<partners.Role>]) -> Text {
+  @lines(part, rows.map(row => Row {
+    bars: bar_numbers(row.start, row.end),
+    description: @partnership(row.value),
+  }))
+}
+
+fn Report.partnership(self, role: partners.Role) -> Text {
+  match role {
+    :resting => "resting"
+    :alone => "alone"
+    :in_rhythm(other) => "in rhythm with {@names[other]}"
+    :doubling(other, interval) if interval == pitch.unison => "doubling {@names[other]}"
+    :doubling(other, interval) => "doubling {@names[other]}, {interval_name(interval)}"
+  }
 }
 
 type Role = resting | original | following(Reference)
@@ -113,12 +133,14 @@ fn Report.role(self, part: Size, role: Role) -> Text {
 }
 
 // Bars are numbered from 1 here.
+fn bar_numbers(start: Size, end: Size) -> Text {
+  if start + 1 == end { "{end}" } else { "{start + 1}-{end}" }
+}
+
 fn Report.passage_row(self, score: Music, part: Size, run: Run) -> Row {
-  first = run.start + 1
-  bars = if first == run.end { "{first}" } else { "{first}-{run.end}" }
   var description = @role(part, run.role)
   if run.role is :following(to) {
-    if to.shift != 0 { description.add(" from bar {first + to.shift}") }
+    if to.shift != 0 { description.add(" from bar {run.start + 1 + to.shift}") }
     if to.borrowing is :notes(interval) and interval != pitch.unison {
       description.add(", {interval_name(interval)}")
     }
@@ -129,7 +151,7 @@ fn Report.passage_row(self, score: Music, part: Size, run: Run) -> Row {
     }
   }
 
-  Row { bars, description }
+  Row { bars: bar_numbers(run.start, run.end), description }
 }
 
 fn corrected_bars(score: Music, part: Size, run: Run, to: Reference) -> Int {
