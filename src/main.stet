@@ -6,6 +6,7 @@ import system
 import ./archive
 import ./packer
 import ./printer { Printout }
+import ./query
 import ./report
 
 // Every file is saved by the one call that does it whole or not at all.
@@ -22,14 +23,19 @@ claim before io.save_or_print(output, _) {
 data Options { command: Command }
 
 type Command =
-  | pack(score: cli.File, packed: cli.File)        // pack a score, and list who follows whom
-  | unpack(packed: cli.File, Output)               // print the whole score
-  | extract(packed: cli.File, part: Text, Output)  // print one part
-  | list(packed: cli.File, Listing)                // list who follows whom
-  | partners(packed: cli.File, part: Text?)        // list who really plays with whom
+  | pack(score: cli.File, packed: cli.File)             // pack a score, and list who follows whom
+  | unpack(packed: cli.File, Output)                    // print the whole score
+  | extract(packed: cli.File, part: Text, Output)       // print one part
+  | list(packed: cli.File, Listing)                     // list who follows whom
+  | partners(packed: cli.File, part: Text?, Selection)  // list who really plays with whom
 
 data Listing {
   passages: Bool,  // list each passage, with its bars and its interval
+}
+
+data Selection {
+  least: Text?,  // the fewest bars that make a shared rhythm or a doubling count (default: 1)
+  bars: Text?,   // show only these bars, as in 4-9 or 4
 }
 
 data Output {
@@ -38,6 +44,7 @@ data Output {
 
 Options is cli.Cli { command as "COMMAND" }
 Listing is cli.Cli
+Selection is cli.Cli { least as "--least N", bars as "--bars A-B" }
 Output is cli.Cli { out as "-o --out FILE" }
 
 // The ways that a run can fail. All but the last hold what to tell the user.
@@ -163,9 +170,10 @@ fn convert<T: Owned>(
   }
 }
 
-fn print_partners(packed: cli.File, part: Text?) fails Failure {
+fn print_partners(packed: cli.File, part: Text?, selection: Selection) fails Failure {
+  asked = query.parse(selection.least, selection.bars) catch e { fail :bad_argument(e.message) }
   survey = convert(packed, out: none, file => packer.survey(file, part))
-  io.save_or_print(none, add => survey.each_part(add)) catch e { fail :write_failed(e) }
+  io.save_or_print(none, add => survey.each_part(asked, add)) catch e { fail :write_failed(e) }
 }
 
 fn run(command: Command) fails Failure {
@@ -179,7 +187,7 @@ fn run(command: Command) fails Failure {
       detail: report.Detail = if listing.passages { :passages } else { :totals }
       write(convert(packed, out: none, file => packer.list(file, detail)), output: none)
     }
-    :partners(packed, part) => print_partners(packed, part)
+    :partners(packed, part, selection) => print_partners(packed, part, selection)
   }
 }
 
@@ -188,9 +196,14 @@ fn report_error(exit_code: u8, message: Str) -> u8 {
   io.report(exit_code, "doubling: {system.unquoted_line(message)}")
 }
 
-// Whether standard error is known to be the file that pack is to replace.
+// Whether standard error is known to be the file that pack is to replace, or the one that partners
+// hasn't yet read when it refuses an option.
 fn would_messages_spoil_old_file(command: Command) -> Bool {
-  :pack(_, packed) = command else return false
+  packed = match command {
+    :pack(_, file) | :partners(file, _, _) => file
+    else => return false
+  }
+
   is_sent_to("/dev/stderr", packed.path()) catch _ { false }
 }
 

@@ -380,3 +380,77 @@ test "partners fails as extract does for an unknown part, and as list does for a
     }
   })
 }
+
+test "--least leaves out short stretches, and short doublings are only in rhythm" with scenarios {
+  with_pit(() => {
+    expect_printed(
+      "partners pit.odp Flute --least 2",
+      """
+        Flute
+          1-2  doubling Clarinet, up a minor seventh
+          1-2  doubling Piano
+          3-4  in rhythm with Clarinet
+          3-4  doubling Piano, up an octave
+            5  resting
+            6  alone
+
+        """,
+    )
+
+    expect_printed(
+      "partners pit.odp Piano --least 3",
+      """
+        Piano
+          1-4  in rhythm with Flute
+          1-4  in rhythm with Clarinet
+            5  alone
+
+        """,
+    )
+  })
+}
+
+test "--bars cuts the passages that the whole score has" with scenarios {
+  with_pit(() => {
+    expect_printed(
+      "partners pit.odp Flute --least 2 --bars 4",
+      """
+        Flute
+          4  in rhythm with Clarinet
+          4  doubling Piano, up an octave
+
+        """,
+    )
+
+    expect_printed(
+      "partners pit.odp --bars 7-99",
+      """
+        Flute
+          7  in rhythm with Clarinet
+          8  doubling Bass, up 2 octaves
+        Clarinet
+          7  in rhythm with Flute
+          8  resting
+        Piano
+        Bass
+          7  resting
+          8  doubling Flute, down 2 octaves
+          9  alone
+
+        """,
+    )
+  })
+}
+
+test "a wrong option is named" with scenarios {
+  with_pit(() => {
+    expect run_command("partners pit.odp Flute --bars {each("5-4", "0-4", "-4")}") == failure(
+      2,
+      "--bars has to be a bar or a range, such as 4 or 4-9, that counts from 1 and runs forward",
+    )
+    for least in ["0", "-1", "two"] {
+      expect run_command("partners pit.odp --least {least}")
+        == failure(2, "--least has to be a whole number from 1 up")
+    }
+  })
+}

@@ -12,6 +12,7 @@ import ./passage { Passage }
 import ./planner
 import ./printer { Pages, Printout }
 import ./proofreader { Proofreader, is_same_score }
+import ./query { Query }
 import ./report { Detail, Report }
 import ./score { Unpacked }
 import ./top_line
@@ -109,8 +110,8 @@ pub fn survey(file: [u8], name: Text?) -> Survey fails Unreadable | NoSuchPart {
 }
 
 // Passes each part's lines to `add`. Together they can be far longer than the score.
-pub fn Survey.each_part<E>(self, add: fn([u8]) fails E) fails E {
-  for part in @start..@end { add(@report.of_partners(part, @ensemble.rows(part))) }
+pub fn Survey.each_part<E>(self, asked: Query, add: fn([u8]) fails E) fails E {
+  for part in @start..@end { add(@report.of_partners(part, @ensemble.rows(part, asked))) }
 }
 
 // Returns the list of who follows whom.

@@ -1,6 +1,7 @@
 // Who really plays with whom: the rows of each part's report.
 import ./pairing { Run, runs }
 import ./pitch { Interval }
+import ./query { Query }
 import ./top_line { Bar, Beat }
 
 // The numbers are the other part's place in the score.
@@ -21,8 +22,8 @@ pub fn Ensemble.new(take parts: List<List<Bar>>) -> Ensemble {
   Ensemble { parts, players }
 }
 
-// Returns a part's rows, by their first bar and then by the other part.
-pub fn Ensemble.rows(self, part: Size) -> List<Run<Role>> {
+// Returns a part's rows, by the first bar shown and then by the other part.
+pub fn Ensemble.rows(self, part: Size, asked: Query) -> List<Run<Role>> {
   var others = Set<Size>(), own_roles = List<Role?>()
   for at, bar in @parts[part] {
     if @players.get((at, bar.rhythm)) is some(players) {
@@ -36,11 +37,17 @@ pub fn Ensemble.rows(self, part: Size) -> List<Run<Role>> {
   var rows =
     runs(own_roles).filter_map(run => Run { start: run.start, end: run.end, value: try run.value })
   for other in others.keys().sorted() {
-    if other != part { rows.append(@passages(part, other, least: 1)) }
+    if other != part { rows.append(@passages(part, other, asked.least)) }
   }
 
-  rows.sort_by_int(row => row.start)
-  rows
+  var shown = rows.filter_map(row => cut(row, asked))
+  shown.sort_by_int(row => row.start)
+  shown
+}
+
+fn cut(row: Run<Role>, asked: Query) -> Run<Role>? {
+  (start, end) = (max(row.start, asked.start), min(row.end, asked.end))
+  if start < end { Run { ..row, start, end } } else { none }
 }
 
 fn Ensemble.passages(self, part: Size, other: Size, least: Size) -> List<Run<Role>> {

@@ -42,7 +42,8 @@ cmp duet.odp kept.odp
 # Wherever a command's streams go, and whether or not it has something to complain of, it leaves
 # its input as the shell left it, and saves nothing.
 for command in 'pack input duet.odp' 'unpack input' 'unpack input -o duet.odp' \
-    'unpack input -o input' 'extract input Flute' 'extract input Tuba' 'list input'; do
+    'unpack input -o input' 'extract input Flute' 'extract input Tuba' 'list input' \
+    'partners input' 'partners input Tuba' 'partners input --least 0' 'partners input --bars 0'; do
   for streams in '> input' '>> input' '1<> input' '2> input' '2>> input' '2<> input' \
       '> input 2>&1' '>> input 2>&1'; do
     for original in duet.score duet.odp; do
