@@ -130,7 +130,7 @@ table Degree | is_perfect: Bool {
 }
 
 // Names an interval other than a unison, as in "down an octave and a major second".
-fn interval_name(interval: Interval) -> Text {
+pub fn interval_name(interval: Interval) -> Text {
   is_up = (interval.steps, interval.semitones) > (0, 0)
   steps = interval.steps.abs()
   excess = (if is_up { interval.semitones } else { -interval.semitones }) - pitch.natural_key(steps)
