@@ -109,9 +109,18 @@ pub fn survey(file: [u8], name: Text?) -> Survey fails Unreadable | NoSuchPart {
   Survey { ensemble, report: Report(opened.sections.map(section => section.name)), start, end }
 }
 
-// Passes each part's lines to `add`. Together they can be far longer than the score.
+// A whole report can be far longer than the score, so only this many parts' lines are made at once.
+const batch_parts = 8
+
+// Passes each part's lines to `add`.
 pub fn Survey.each_part<E>(self, asked: Query, add: fn([u8]) fails E) fails E {
-  for part in @start..@end { add(@report.of_partners(part, @ensemble.rows(part, asked))) }
+  for first in @start..@end by batch_parts {
+    batch = parallel.filled_by(min(batch_parts, @end - first), n => {
+      @report.of_partners(first + n, @ensemble.rows(first + n, asked))
+    })
+
+    for lines in batch { add(lines) }
+  }
 }
 
 // Returns the list of who follows whom.

@@ -45,6 +45,7 @@ packed = read("out.odp")
 assert code == 0 and len(text) > 1 << 20 and len(packed) > 50_000
 assert run("unpack", "out.odp") == (0, text, b"")
 assert run("list", "out.odp") == (0, listing, b"")
+assert run("partners", "out.odp")[0] == 0
 for number, part in enumerate(parts):
     assert run("extract", "out.odp", f"Player {number + 1}") == (0, part, b"")
 
@@ -66,10 +67,12 @@ for _ in range(80):
     whole = run("unpack", "forged.odp")
     part = run("extract", "forged.odp", f"Player {number + 1}")
     lists = [run("list", "forged.odp"), run("list", "forged.odp", "--passages")]
+    partners = run("partners", "forged.odp", f"Player {number + 1}")
     if whole == refusal:
+        assert partners == refusal
         assert lists == [refusal, refusal] and (part == refusal or part[0] == 0)
     else:
-        assert [whole[0], lists[0][0], lists[1][0]] == [0, 0, 0]
+        assert [whole[0], lists[0][0], lists[1][0], partners[0]] == [0, 0, 0, 0]
         assert part == (0, whole[1].rstrip().split(b"\n\n")[number] + b"\n", b"")
     outcomes.add((whole[0], part[0]))
 assert outcomes == {(0, 0), (1, 0), (1, 1)}, outcomes

@@ -2,7 +2,10 @@
 # Runs a whole show, and scores of extreme shapes, through each command of the built program.
 import lzma
 import os
+import random
+import re
 import subprocess
+import time
 import zlib
 
 import show
@@ -22,15 +25,27 @@ def check(parts):
     assert run("unpack", "out.odp") == text
     assert run("list", "out.odp") == listing
     assert run("list", "out.odp", "--passages").count("\n") >= 2 * len(parts)
-    for part in [parts[0], parts[len(parts) // 2], parts[-1]]:
-        assert run("extract", "out.odp", part[len("part ") : part.index("\n")]) == part
+    reports = re.split(r"(?m)^(?=\S)", run("partners", "out.odp"))[1:]
+    assert len(reports) == len(parts)
+    for at in [0, len(parts) // 2, -1]:
+        name = parts[at][len("part ") : parts[at].index("\n")]
+        assert run("extract", "out.odp", name) == parts[at]
+        assert run("partners", "out.odp", name) == reports[at]
     return os.path.getsize("out.odp")
+
+
+def seconds(*arguments):
+    start = time.monotonic()
+    run(*arguments)
+    return time.monotonic() - start
 
 
 orchestra = show.make_parts(30, 5000)
 packed_size = check(orchestra)
 xz_size = len(lzma.compress("\n".join(orchestra).encode()))
 assert 2 * packed_size < xz_size, f"{packed_size} bytes, where xz takes {xz_size}"
+
+assert any(seconds("partners", "out.odp") < 1 for _ in range(5))  # The machine may be busy.
 
 # Only the built program has threads. These are the bytes that src/plain gives for this show.
 with open("out.odp", "rb") as file:
@@ -51,9 +66,15 @@ bar = lambda n: " ".join(f"{'CDEFGAB'[i]}4:{2 ** (n // 5**i % 5)}" for i in rang
 check([f"part P{n}\n{bar(n)}\n{bar(n + 1)}\n" for n in range(50_000)])
 
 check([f"part P{n}\n" + "r:1\n" * 50_000 for n in range(10)])  # Every bar matches every other.
+assert run("partners", "out.odp", "P9") == "P9\n  1-50000  resting\n"
 check([f"part P{n}\n" + " ".join(["C4:4", "D4:8"] * 100_000) + "\n" for n in range(5)])  # one bar
 check(["part Voice\n" + "".join(f"C4:4[word {n}]\n" for n in range(200_000))])
 check(["part Organ\n" + "+".join(["C4", "E4"] * 200_000) + ":1\n"])
+
+# Nearly every bar is a new doubling with every other part, which is as many rows as there can be.
+rng = random.Random(1)
+whole_notes = lambda: "".join(f"{rng.choice('CDEFGAB')}{rng.randrange(10)}:1\n" for _ in range(5000))
+check([f"part P{n}\n{whole_notes()}" for n in range(10)])
 
 
 def count(n):
