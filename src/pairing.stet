@@ -10,8 +10,17 @@ pub data Run<T> { start: Size, end: Size, value: T }
 
 // Returns each longest run of bars that have the same value, in order.
 pub fn runs<T: Equal + Copy>(values: [T]) -> List<Run<T>> {
+  claim every run in result {
+    run.start < run.end <= values.size
+      and every bar in run.start..run.end { values[bar] == run.value }
+  }
+
   var found = List<Run<T>>(), start: Size = 0
   for bar, value in values {
+    invariant start <= bar
+      and (start == bar
+        or (bar < values.size and every at in start..bar { values[at] == values[bar] }))
+
     if bar + 1 == values.size or values[bar + 1] != value {
       found.push(Run { start, end: bar + 1, value })
       start = bar + 1
@@ -21,7 +30,32 @@ pub fn runs<T: Equal + Copy>(values: [T]) -> List<Run<T>> {
   found
 }
 
+pub spec fn share_rhythm(mine: Bar, theirs: Bar) -> Bool {
+  not mine.is_resting() and not theirs.is_resting() and mine.rhythm == theirs.rhythm
+}
+
+// The interval takes each of their notes to mine, just as it's spelled.
+pub spec fn doubles(mine: Bar, theirs: Bar, interval: Interval) -> Bool {
+  share_rhythm(mine, theirs)
+    and mine.pitches.size == theirs.pitches.size
+    and every at, note in mine.pitches { theirs.pitches[at].transposed(interval) == note }
+}
+
+spec fn Likeness.is_true_of(self, mine: Bar, theirs: Bar) -> Bool {
+  match self {
+    :unrelated => true
+    :in_rhythm => share_rhythm(mine, theirs)
+    :doubling(interval) => doubles(mine, theirs, interval)
+  }
+}
+
 fn compare(mine: Bar, theirs: Bar) -> Likeness {
+  claim never panics
+  claim (result is not :unrelated) == share_rhythm(mine, theirs)
+  claim every interval: Interval {
+    (result == :doubling(interval)) == doubles(mine, theirs, interval)
+  }
+
   if mine.is_resting() or mine.rhythm != theirs.rhythm { return :unrelated }
   interval = theirs.pitches[0].interval_to(mine.pitches[0])
   for at in 1..mine.pitches.size {
@@ -34,14 +68,24 @@ fn compare(mine: Bar, theirs: Bar) -> Likeness {
 // Returns the doublings and the passages in rhythm, in order. A stretch of shared rhythm needs
 // `least` bars to count at all, and a doubling needs as many to be more than in rhythm.
 pub fn passages(mine: [Bar], theirs: [Bar], least: Size) -> List<Run<Likeness>> {
+  claim every run in result {
+    run.value is not :unrelated
+      and run.start < run.end <= min(mine.size, theirs.size)
+      and every bar in run.start..run.end { run.value.is_true_of(mine[bar], theirs[bar]) }
+  }
+
   var bars = List.filled_by(min(mine.size, theirs.size), bar => compare(mine[bar], theirs[bar]))
   for run in runs(bars) {
+    invariant every bar, likeness in bars { likeness.is_true_of(mine[bar], theirs[bar]) }
+
     if run.value is :doubling(_) and run.end - run.start < least {
       bars[run.start..run.end].fill(:in_rhythm)
     }
   }
 
   for stretch in runs(bars.map(bar => bar is not :unrelated)) {
+    invariant every bar, likeness in bars { likeness.is_true_of(mine[bar], theirs[bar]) }
+
     if stretch.end - stretch.start < least { bars[stretch.start..stretch.end].fill(:unrelated) }
   }
 

@@ -10,10 +10,15 @@ pub type Sound = rest | note | tied_note
 // Two lengths have the same number just if they're written the same way.
 pub data Beat { length: Id, sound: Sound }
 
-// `pitches` has one for each beat that isn't a rest.
 pub type Bar { pub readonly rhythm: List<Beat> = [], pub readonly pitches: List<Pitch> = [] }
+  // Each beat that isn't a rest has a pitch.
+  claim @pitches.size == @rhythm.count(beat => beat.sound is not :rest)
 
-pub fn Bar.is_resting(self) -> Bool { @pitches.is_empty() }
+pub fn Bar.is_resting(self) -> Bool {
+  claim result == @rhythm.all(beat => beat.sound is :rest)
+
+  @pitches.is_empty()
+}
 
 // Returns the bars of each part. All the parts have to have been unpacked.
 pub fn of_each_part(unpacked: Unpacked) -> List<List<Bar>> {
@@ -24,8 +29,19 @@ pub fn of_each_part(unpacked: Unpacked) -> List<List<Bar>> {
   }))
 }
 
-// A rest has none. Of two tones at the same pitch, a tied one wins.
 fn highest(tones: [Tone]) -> Tone? {
+  claim (result is none) == tones.is_empty()
+
+  // The place on the staff comes before the accidental, and a tie on either writing counts.
+  claim if result is some(top) {
+    tones.has(top) and every tone in tones {
+      tone.interval.steps <= top.interval.steps
+        and (tone.interval.steps < top.interval.steps
+          or tone.interval.semitones <= top.interval.semitones)
+        and if tone.interval == top.interval and tone.is_tied { top.is_tied }
+    }
+  }
+
   tones.max_by(tone => (tone.interval.steps, tone.interval.semitones, tone.is_tied))
 }
 
