@@ -1,5 +1,5 @@
 // Who really plays with whom: the rows of each part's report.
-import ./pairing { Run, doubles, runs, share_rhythm }
+import ./pairing { Likeness, Run, doubles, runs, share_rhythm }
 import ./pitch { Interval }
 import ./query { Query }
 import ./top_line { Bar, Beat }
@@ -101,11 +101,59 @@ pub fn Ensemble.rows(self, part: Size, asked: Query) -> List<Run<Role>> {
     @is_true(part, row) and asked.start <= row.start and row.end <= asked.end
   }
 
-  var rows = @own_rows(part)
-  for other in @partners(part) { rows.append(@passages(part, other, asked.least)) }
-  var shown = rows.filter_map(row => cut(row, asked))
+  // The rows with other parts are just the whole score's passages, cut to those bars.
+  claim every row in result {
+    if row.value.partner() is some(other) {
+      other != part
+        and other < @parts.size
+        and any passage in @passages(part, other, asked.least) { cut(passage, asked) == row }
+    }
+  }
+
+  claim every other in 0..@parts.size {
+    other == part or every passage in @passages(part, other, asked.least) {
+      if cut(passage, asked) is some(row) { result.has(row) }
+    }
+  }
+
+  var shown = @whole_rows(part, asked.least).filter_map(row => cut(row, asked))
   shown.sort_by_int(row => row.start)
   shown
+}
+
+// Returns a part's rows for the whole score, in the order of the other parts.
+fn Ensemble.whole_rows(self, part: Size, least: Size) -> List<Run<Role>> {
+  require part < @parts.size
+  claim every row in result { @is_true(part, row) and @is_found(part, least, row) }
+  claim every other in 0..@parts.size {
+    other == part or every row in @passages(part, other, least) { result.has(row) }
+  }
+
+  var rows = @own_rows(part)
+  others = @partners(part)
+  for done, other in others {
+    invariant every row in rows { @is_true(part, row) and @is_found(part, least, row) }
+    invariant every n in 0..done {
+      every row in @passages(part, others[n], least) { rows.has(row) }
+    }
+
+    rows.append(@passages(part, other, least))
+  }
+
+  prove every other in 0..@parts.size {
+    other == part or every row in @passages(part, other, least) {
+      @play_together(part, other, row.start) and others.has(other)
+    }
+  }
+
+  rows
+}
+
+// If the row names another part, it's one of the passages with that part.
+spec fn Ensemble.is_found(self, part: Size, least: Size, row: Run<Role>) -> Bool {
+  if row.value.partner() is some(other) {
+    other != part and max(part, other) < @parts.size and @passages(part, other, least).has(row)
+  }
 }
 
 // Returns the parts that play a bar's rhythm, with its own among them, or none if it's resting.
@@ -125,7 +173,7 @@ fn Ensemble.players_of(self, part: Size, at: Size) -> [Size] {
 // Returns the rows where a part is resting or alone.
 fn Ensemble.own_rows(self, part: Size) -> List<Run<Role>> {
   require part < @parts.size
-  claim every row in result { @is_true(part, row) }
+  claim every row in result { @is_true(part, row) and row.value.partner() is none }
 
   counts = List.filled_by(@parts[part].size, at => @players_of(part, at).size)
   runs(counts).filter(run => run.value <= 1).map(run => Run {
@@ -167,15 +215,63 @@ fn cut(row: Run<Role>, asked: Query) -> Run<Role>? {
 
 fn Ensemble.passages(self, part: Size, other: Size, least: Size) -> List<Run<Role>> {
   require part < @parts.size and other < @parts.size and part != other
-  claim every row in result { @is_true(part, row) }
+  claim every row in result { @is_true(part, row) and row.value.partner() == other }
 
-  pairing.passages(@parts[part], @parts[other], least).map(run => {
-    role: Role = if run.value is :doubling(interval) {
-      :doubling(other, interval)
-    } else {
-      :in_rhythm(other)
+  // Both parts of a pair make the very same comparison, so their reports can't disagree.
+  found = pairing.passages(@parts[min(part, other)], @parts[max(part, other)], least)
+  found.map(run => Run { start: run.start, end: run.end, value: role_of(part, other, run.value) })
+}
+
+// `likeness` is that of the higher part to the lower.
+fn role_of(part: Size, other: Size, likeness: Likeness) -> Role {
+  :doubling(interval) = likeness else return :in_rhythm(other)
+  :doubling(other, if part < other { interval } else { interval.reversed() })
+}
+
+spec fn Role.partner(self) -> Size? {
+  match self {
+    :resting | :alone => none
+    :in_rhythm(other) | :doubling(other, _) => other
+  }
+}
+
+// `theirs` is the same passage as the part's own row, seen from the other side.
+spec fn mirrors(theirs: Run<Role>, part: Size, own: Run<Role>) -> Bool {
+  theirs.start == own.start and theirs.end == own.end and match (own.value, theirs.value) {
+    (:in_rhythm(_), :in_rhythm(named)) => named == part
+    (:doubling(_, there), :doubling(named, back)) =>
+      named == part and back.steps == -there.steps and back.semitones == -there.semitones
+    else => false
+  }
+}
+
+// If one part's report has a passage with another, the other's has it too.
+pub proof fn reports_agree(
+  ensemble: Ensemble,
+  part: Size,
+  other: Size,
+  asked: Query,
+  row: Run<Role>,
+) {
+  require part < ensemble.parts.size and other < ensemble.parts.size
+
+  claim if ensemble.rows(part, asked) returns own and ensemble.rows(other, asked) returns theirs {
+    if own.has(row) and row.value.partner() == other {
+      any fellow in theirs { mirrors(fellow, part, row) }
     }
+  }
 
-    Run { start: run.start, end: run.end, value: role }
-  })
+  if ensemble.rows(part, asked) returns own
+      and ensemble.rows(other, asked) returns theirs
+      and own.has(row)
+      and row.value.partner() == other {
+    spec mine = ensemble.passages(part, other, asked.least)
+    spec back = ensemble.passages(other, part, asked.least)
+    prove mine.size == back.size and every n, passage in mine { mirrors(back[n], part, passage) }
+    prove every n, passage in mine {
+      if cut(passage, asked) == row {
+        cut(back[n], asked) is some(fellow) and mirrors(fellow, part, row) and theirs.has(fellow)
+      }
+    }
+  }
 }

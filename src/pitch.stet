@@ -22,6 +22,8 @@ pub data Interval { steps: Distance, semitones: Distance }
 
 pub const unison = Interval { steps: 0, semitones: 0 }
 
+pub fn Interval.reversed(self) -> Interval { Interval { steps: -@steps, semitones: -@semitones } }
+
 // Returns the semitones from a C to the white key that's this many steps above it, or below it.
 pub fn natural_key(steps: Distance) -> Int { (12 * steps + 5).floor_div(7) }
 
