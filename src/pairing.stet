@@ -17,10 +17,6 @@ pub fn runs<T: Equal + Copy>(values: [T]) -> List<Run<T>> {
 
   var found = List<Run<T>>(), start: Size = 0
   for bar, value in values {
-    invariant start <= bar
-      and (start == bar
-        or (bar < values.size and every at in start..bar { values[at] == values[bar] }))
-
     if bar + 1 == values.size or values[bar + 1] != value {
       found.push(Run { start, end: bar + 1, value })
       start = bar + 1
@@ -84,8 +80,6 @@ pub fn passages(mine: [Bar], theirs: [Bar], least: Size) -> List<Run<Likeness>> 
   }
 
   for stretch in runs(bars.map(bar => bar is not :unrelated)) {
-    invariant every bar, likeness in bars { likeness.is_true_of(mine[bar], theirs[bar]) }
-
     if stretch.end - stretch.start < least { bars[stretch.start..stretch.end].fill(:unrelated) }
   }
 

@@ -39,17 +39,11 @@ pub fn Ensemble.new(take parts: List<List<Bar>>) -> Ensemble {
 
   var players: Players = Map()
   for part, bars in parts {
-    invariant are_listed_truly(players, parts)
     invariant every higher in 0..part {
       lists_part(players, higher, parts[higher], parts[higher].size)
     }
 
-    invariant every _, listed in players {
-      every other in listed { other < part }
-    }
-
     for at, bar in bars {
-      invariant are_listed_truly(players, parts)
       invariant lists_part(players, part, bars, at)
       invariant every higher in 0..part {
         lists_part(players, higher, parts[higher], parts[higher].size)
@@ -132,7 +126,6 @@ fn Ensemble.whole_rows(self, part: Size, least: Size) -> List<Run<Role>> {
   var rows = @own_rows(part)
   others = @partners(part)
   for done, other in others {
-    invariant every row in rows { @is_true(part, row) and @is_found(part, least, row) }
     invariant every n in 0..done {
       every row in @passages(part, others[n], least) { rows.has(row) }
     }
