@@ -1,6 +1,8 @@
 import random
+import ./archive
 import ./helpers { Damage, forged, made_up_score, unpacked }
 import ./packer
+import ./parsing
 import ./plain/partners as plain
 import ./tangles { Tangle }
 
@@ -97,6 +99,15 @@ test "each passage is in the other part's report, with its interval reversed" (s
       expect texts[other].contains("  {before}P{part}{ending}\n")
     }
   }
+}
+
+test "a length is the same however many times the file lists it" {
+  text = "part P0\nC4:4\npart P1\nC4:8\n"
+  file = packer.pack(text).file
+  var score = parsing.parse(text)
+  score.vocabulary.lengths[1] = score.vocabulary.lengths[0]
+  changed = archive.write(score, archive.open(file).sections.map(section => copy section.bits))
+  expect reports(changed, none, Query {}) == ["P0\n  1  doubling P1\n", "P1\n  1  doubling P0\n"]
 }
 
 test "kinds of event that a word can't tell apart aren't confused" {
