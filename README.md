@@ -7,6 +7,7 @@ A lossless score compressor. It finds where one instrument copies another in pit
     tmp/doubling list tmp/curtain.odp --passages                # the same, passage by passage
     tmp/doubling extract tmp/curtain.odp "Clarinet in Bb"       # prints one part
     tmp/doubling unpack tmp/curtain.odp -o tmp/curtain.score    # gives the whole score back
+    tmp/doubling partners tmp/curtain.odp                       # who really plays with whom
 
 The second list includes this:
 
@@ -22,6 +23,26 @@ The second list includes this:
 A score is held in memory whole, so a small file from a stranger can ask for more memory than the machine has.
 
 The exit code is 1 for a mistake in a score or a damaged file, 2 for a wrong argument, an input that can't be read or a file that `pack` won't replace, and 3 if output couldn't be written. It's 141 if the output's pipe was closed, as by `head`, and 102 if memory was refused.
+
+## Who plays with whom
+The list only says how the score is stored. `partners PACKED [PART] [--least N] [--bars A-B]` compares each bar with the same bar of every other part, and reports on PART, or on each part in turn.
+
+    $ tmp/doubling partners tmp/curtain.odp Flute --least 2 --bars 1-4
+    Flute
+      1-3  doubling Clarinet in Bb, up a minor seventh
+      1-4  in rhythm with Trombone
+        4  in rhythm with Clarinet in Bb
+
+| A row says | If its bars have |
+|-|-|
+| `in rhythm with` | The same lengths as the other part's, as written, with rests and ties in the same places |
+| `doubling` | That too, and one interval, as spelled, from each of the other part's notes to this one's |
+| `resting` | Only rests. Such a bar matches nothing |
+| `alone` | A rhythm that no other part has there |
+
+Markings are ignored. A chord counts as its highest note, by its place on the staff and then its accidental, and is tied if that note is.
+
+`--least N` leaves out a stretch of shared rhythm that's shorter than N bars, and within the others counts a shorter doubling as in rhythm. It doesn't change what's resting or alone, so a bar may be in no row. `--bars 4-9`, or `--bars 4`, cuts the whole score's passages to those bars, and may pass the end. Rows go by the first bar shown, and then by the other part's place in the score.
 
 ## Writing a score
 A score is UTF-8 text. Any `#` lines at the top are its heading. `part NAME` starts a part, and each line after it is one bar. Lines end with LF or CR LF, and a CR inside a line is a mistake, even in the heading.
@@ -54,6 +75,8 @@ A made-up show of 30 parts and 5,000 bars (`python3 test/show.py 30 5000`) is 4.
 | `extract`, for an average part | 8 ms | 0.07 s, in at most 110 MB |
 | `unpack` | 17 ms | 0.19 s, in 104 MB |
 
+`partners` reports on all their parts in 0.1 s and 40 MB, and in 1.7 s and 410 MB. Its time grows with the number of pairs that share a rhythm. If 30 parts play 5,000 random whole notes each, there are four million rows, which take 0.7 s.
+
 ## How far it's checked
 The numbers are those of the rules in [NOTES.md](NOTES.md). No proof says that a command succeeds, or that it ends. That's only tested.
 
@@ -85,7 +108,7 @@ The numbers are those of the rules in [NOTES.md](NOTES.md). No proof says that a
 **6. A damaged file is refused, and never crashes the program**
 - *Checked on every run:* the file's CRC-32. It's proved that no file is opened without that.
 - *Proved,* even of a forged file with a good checksum: every note that's unpacked has a name, and opening, reading, playing and printing can't crash, except by running out of memory or at one of the two stops in src/stops.stet. One is for a count of things in memory that's in the billions. The other is for the reader and the player being out of step, about which parts are done or how many pitches a part has. That's checked on every run, and it's only tested that it never happens.
-- *Only tested:* making the list of who follows whom doesn't crash, and nor does handing jobs between cores.
+- *Only tested:* making the list of who follows whom, or the report of `partners`, doesn't crash, and nor does handing jobs between cores.
 
 **7. A file is saved whole, and never over the input**
 - *Proved:* every file is saved by the library's all-or-nothing call, and only after the system has said that it isn't the file that was read.
@@ -102,6 +125,17 @@ The numbers are those of the rules in [NOTES.md](NOTES.md). No proof says that a
 **10. A CR never takes a part into the heading**
 - *Proved:* the parser accepts no score with a CR left in its heading.
 - *Only tested:* the message points to the first one, and with any mix of line endings, a score that's accepted has all its parts.
+
+**11. `partners` depends only on the music**
+- *Only tested:* its report is the one that a slow version gives from the score's text alone, even for files with arbitrary references and for forged ones.
+
+**12. Two parts' reports agree**
+- *Proved,* of the rows before they're put into words: with the same options, if one part has a passage with another, the other has it too, over the same bars and with any interval reversed.
+- *Only tested:* the words, such as "up" for one and "down" for the other.
+
+**13. Every row of `partners` is true of all its bars**
+- *Proved,* once each bar has been reduced to its rhythm and its highest notes: every bar of a row is resting, alone, in rhythm or doubling at that interval, as the row says, and is in the range to be shown. The right note and tie are chosen from a chord's shape.
+- *Only tested:* the rest of that reduction, reading the options, and the rows' words, bar numbers and order. Also that no passage is missed, that each is as long as it can be, and what `--least` leaves out.
 
 **Besides those**
 - *Proved:* whether a score was parsed or unpacked, its parts don't overlap, each bar is a run of its events, and each event is of a known kind.
