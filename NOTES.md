@@ -1,14 +1,15 @@
 # Notes
 
 ## Open questions about the spec
-None.
+- What should `--up` or `--down` do with a note that would need three sharps or flats, as F##4 does when it goes up an A1? The notation has no such name, and the ticket lists no such failure. So that one note is written on the next letter, as G#4, which sounds the same. Only a double sharp or flat can come to that, and every name that the notation has is kept, so rule 2 still holds. The other choice is to refuse the part.
+- What should they do with an older packed file that has a CR inside its heading? The heading has to stay as it is, but `pack` would refuse it, against rule 15. So they refuse the file, with exit code 1, and say how to mend it. The other choice is to print a score that `pack` won't take.
 
 ## Rules that must always hold
 1. Every note, rest, tie and marking comes back exactly as I wrote it.
 2. My F-sharp never becomes a G-flat, however the passage was transposed.
 3. References never form a loop.
 4. A passage is borrowed only when the reference and its corrections are smaller than writing it out.
-5. A part that I extract is the same as that part in the whole score.
+5. A part that I extract is the same as that part in the whole score, unless I ask to transpose it.
 6. A damaged file is refused. It never crashes the program or gives me wrong notes.
 7. A file is saved whole or not at all, and no command writes over its own input.
 8. `pack` never replaces a file of mine that holds anything but a packed score.
@@ -17,6 +18,8 @@ None.
 11. What `partners` says depends only on the music, never on which bars were stored as references.
 12. If one part's report has a passage with another, the other's has the same passage, with any interval reversed.
 13. Every row that `partners` prints is true of every bar that it covers.
+14. In a transposed part, every note sounds exactly that far from where it did, and only pitches change.
+15. A transposed part is a score that `pack` accepts.
 
 ## Other rules
 - Scores are in the program's own text notation, and not MusicXML or MIDI.
@@ -35,7 +38,10 @@ None.
 - A command is refused if its standard output or standard error has been sent to its input file, as by `>>`. For standard error there's no message, only exit code 2. `--help`, and the message for a command line that makes no sense, are printed without either check.
 - If a file is wrong behind a good checksum, `extract` still gives a part, so long as that part and those that it follows are sound.
 - A CR with no LF doesn't end a line. It's spacing at either end of a line, and a mistake inside one. A heading line may hold any other control character.
-- A packed file with a CR inside its heading opens and gives that text, which `pack` refuses until the CR is mended.
+- A packed file with a CR inside its heading opens and gives that text, which `pack` refuses until the CR is mended. So do `--up` and `--down`, once the part has been found to be sound and in range.
 - `partners` compares written pitches. It doesn't know which instruments transpose.
 - The numbers in `--least` and `--bars` are digits alone, with no sign or spaces. They may have leading zeros, and be of any size.
 - `partners` refuses a wrong `--least` or `--bars` before it reads the file, and keeps that message out of the file too. It needs the whole score to be sound, even to report on one part.
+- A transposed note's octave is the one in the name that it would be written with. So B#9 is allowed, and Cb10 is refused, though it sounds lower.
+- If `--up` or `--down` is given twice, the last one counts, as with any other option.
+- If `extract` refuses an interval, or a note that's out of range, and its standard error has been sent to the packed file or the `-o` file, there's no message, only exit code 2.
