@@ -54,6 +54,15 @@ pub fn Pitch.transposed(self, interval: Interval) -> Pitch? {
   Pitch.new(step, accidental)
 }
 
+// Transposes a pitch for someone to play. If it would need three sharps or flats, it's written on
+// the next letter, where it sounds the same. Returns none if it's then off the staff.
+pub fn Pitch.transposed_or_respelled(self, interval: Interval) -> Pitch? {
+  (step, key) = (@step + interval.steps, @key + interval.semitones)
+  sharps = key - natural_key(try Distance.of(step))
+  written_step = try Step.of(if sharps.abs() > 2 { step + sharps.sign() } else { step })
+  Pitch.new(written_step, try Accidental.of(key - natural_key(written_step)))
+}
+
 // If a doubling takes a note to have been transposed by some interval, then transposing by that
 // interval gives back its letter, its octave and its accidental, and no other spelling matches.
 pub proof fn spelling_survives(leader: Pitch, written: Pitch, other: Pitch) {
