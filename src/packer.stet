@@ -9,6 +9,7 @@ import ./parsing
 import ./part_code
 import ./partners { Ensemble }
 import ./passage { Passage }
+import ./pitch { Interval }
 import ./planner
 import ./printer { Pages, Printout }
 import ./proofreader { Proofreader, is_same_score }
@@ -16,6 +17,7 @@ import ./query { Query }
 import ./report { Detail, Report }
 import ./score { Unpacked }
 import ./top_line
+import ./transposer { OutOfRange }
 import ./unpacking
 
 // Has the names of the parts that there are.
@@ -86,6 +88,16 @@ pub fn extract(file: [u8], name: Str) -> Printout fails Unreadable | NoSuchPart 
   opened = archive.open(file)
   part = find_part(opened, name)
   Printout(opened, unpacking.one_part(opened, part), first_part: part)
+}
+
+// The same, with each of its notes moved by the interval.
+pub fn transpose(file: [u8], name: Str, interval: Interval) -> Printout
+    fails Unreadable | NoSuchPart | OutOfRange {
+  opened = archive.open(file)
+  part = find_part(opened, name)
+  unpacked = unpacking.one_part(opened, part)
+  moved = transposer.transposed(unpacked, unpacked.music.layout.staves[part], interval)
+  Printout(Archive { ..opened, sections: [opened.sections[part]] }, moved, first_part: 0)
 }
 
 fn find_part(opened: Archive, name: Str) -> Size fails NoSuchPart {

@@ -2,13 +2,18 @@
 import ./kinds { Kind }
 import ./music { Music, Word }
 import ./notes { Note }
-import ./pitch { Interval }
+import ./pitch { Interval, Pitch }
 
 // A position in one of a Vocabulary's lists.
 pub type Id = u32
 
 // One note of an event, measured from the event's first note.
 pub data Tone { interval: Interval, is_tied: Bool }
+
+pub fn Tone.pitch(self, first: Note) -> Pitch {
+  note = notes.transposed(first, notes.offset(@interval))
+  Pitch(notes.step(note), Int(notes.fifth(note)) / 7 - 2)
+}
 
 // All that a score's events can refer to. Each list has its commonest item first, because small
 // ids have the shortest codes.

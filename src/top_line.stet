@@ -1,7 +1,6 @@
 // A part as `partners` compares it: with no markings, and only the highest note of each chord.
 // Nothing is left of how the score was stored.
 import ./music { Span }
-import ./notes { Note }
 import ./pitch { Pitch }
 import ./score { Id, Tone, Unpacked }
 
@@ -58,7 +57,7 @@ fn bar_at(unpacked: Unpacked, span: Span, tops: [Tone?], lengths: [Id]) -> Bar {
     length = lengths[kind.length]
     if tops[kind.shape] is some(top) {
       bar.rhythm.push(Beat { length, sound: if top.is_tied { :tied_note } else { :note } })
-      bar.pitches.push(pitch_of(notes.transposed(music.note(word), notes.offset(top.interval))))
+      bar.pitches.push(top.pitch(music.note(word)))
     } else {
       bar.rhythm.push(Beat { length, sound: :rest })
     }
@@ -66,5 +65,3 @@ fn bar_at(unpacked: Unpacked, span: Span, tops: [Tone?], lengths: [Id]) -> Bar {
 
   bar
 }
-
-fn pitch_of(note: Note) -> Pitch { Pitch(notes.step(note), Int(notes.fifth(note)) / 7 - 2) }
