@@ -4,10 +4,12 @@ import cores
 import io
 import system
 import ./archive
+import ./interval_option
 import ./packer
 import ./printer { Printout }
 import ./query
 import ./report
+import ./transposer
 
 // Every file is saved by the one call that does it whole or not at all.
 claim never uses files except [files.read, io.save_or_print]
@@ -25,7 +27,7 @@ data Options { command: Command }
 type Command =
   | pack(score: cli.File, packed: cli.File)             // pack a score, and list who follows whom
   | unpack(packed: cli.File, Output)                    // print the whole score
-  | extract(packed: cli.File, part: Text, Output)       // print one part
+  | extract(packed: cli.File, part: Text, Extraction)   // print one part
   | list(packed: cli.File, Listing)                     // list who follows whom
   | partners(packed: cli.File, part: Text?, Selection)  // list who really plays with whom
 
@@ -42,10 +44,20 @@ data Output {
   out: cli.File?,  // write to this file
 }
 
+data Extraction {
+  out: cli.File?,  // write to this file
+  up: Text?,       // transpose the part up, by an interval such as M2, P5 or m10
+  down: Text?,     // transpose it down
+}
+
 Options is cli.Cli { command as "COMMAND" }
 Listing is cli.Cli
 Selection is cli.Cli { least as "--least N", bars as "--bars A-B" }
 Output is cli.Cli { out as "-o --out FILE" }
+
+Extraction is cli.Cli {
+  out as "-o --out FILE", up as "--up INTERVAL", down as "--down INTERVAL"
+}
 
 // The ways that a run can fail. All but the last hold what to tell the user.
 type Failure = bad_input(Text) | bad_argument(Text) | write_failed(io.Error) | messages_go_to_input
@@ -159,15 +171,26 @@ fn pack(score: cli.File, packed: cli.File) fails Failure {
 fn convert<T: Owned>(
   packed: cli.File,
   out: cli.File?,
-  to_text: fn([u8]) -> T fails archive.Unreadable | packer.NoSuchPart,
+  to_text: fn([u8]) -> T fails archive.Unreadable | packer.NoSuchPart | transposer.OutOfRange,
 ) -> T fails Failure {
   file = read(packed.path(), out?.path())
   to_text(file) catch failure {
     match failure {
       archive.Unreadable(e) => fail :bad_input("{packed.text()}: {e}")
       packer.NoSuchPart(e) => fail :bad_argument("{packed.text()}: {e}")
+      transposer.OutOfRange(e) => fail :bad_argument("{packed.text()}: {e}")
     }
   }
+}
+
+fn extract(packed: cli.File, part: Str, options: Extraction) fails Failure {
+  asked = interval_option.parse(options.up, options.down) catch e { fail :bad_argument("{e}") }
+  printout = convert(packed, options.out, file => match asked {
+    none => packer.extract(file, part)
+    some(interval) => packer.transpose(file, part, interval)
+  })
+
+  print(printout, options.out)
 }
 
 fn print_partners(packed: cli.File, part: Text?, selection: Selection) fails Failure {
@@ -181,8 +204,7 @@ fn run(command: Command) fails Failure {
     :pack(score, packed) => pack(score, packed)
     :unpack(packed, output) =>
       print(convert(packed, output.out, file => packer.unpack(file)), output.out)
-    :extract(packed, part, output) =>
-      print(convert(packed, output.out, file => packer.extract(file, part)), output.out)
+    :extract(packed, part, options) => extract(packed, part, options)
     :list(packed, listing) => {
       detail: report.Detail = if listing.passages { :passages } else { :totals }
       write(convert(packed, out: none, file => packer.list(file, detail)), output: none)

@@ -242,7 +242,8 @@ test "whatever fails, the packed file is the old one or the new one" with scenar
 test "so is the output of unpack or extract" with scenarios {
   with_tool(() => {
     write_file("out.score", "part Tuba\nC2:1\n")
-    check_all_or_nothing("{each("unpack duet.odp", "extract duet.odp Flute")} -o out.score")
+    command = each("unpack duet.odp", "extract duet.odp Flute", "extract duet.odp Flute --up M2")
+    check_all_or_nothing("{command} -o out.score")
   })
 }
 
@@ -451,6 +452,162 @@ test "a wrong option is named" with scenarios {
     for least in ["0", "-1", "two"] {
       expect run_command("partners pit.odp --least {least}")
         == failure(2, "--least has to be a whole number from 1 up")
+    }
+  })
+}
+
+const act = """
+  # Act 1
+
+  part Oboe
+  C5:4[mf] E5:8 F#5:8 Bb4~:2
+  Bb4:4. r:8 B4:8/3 C#5:8/3 Eb5:8/3 G5:4[key G]
+  r:1
+
+  part Violin
+  C4:4[mf] E4:8 F#4:8 Bb3~:2
+  Bb3:4. r:8 B3:8/3 C#4:8/3 Eb4:8/3 G4:4[key G]
+  D4:1
+
+  part Piano
+  A4+D4+F#4~:2 F#4+B3:2
+  G1+G2:1[G7]
+  D3+A0:1
+
+  """
+
+fn with_act(scene: fn()) {
+  with_tool(() => {
+    write_file("act.score", act)
+    expect_printed(
+      "pack act.score act.odp",
+      """
+        Oboe
+          2 bars  original
+          1 bar   resting
+        Violin
+          2 bars  doubling Oboe
+          1 bar   original
+        Piano
+          3 bars  original
+
+        """,
+    )
+    scene()
+  })
+}
+
+test "extract transposes a part up or down" with scenarios {
+  with_act(() => {
+    expect_printed(
+      "extract act.odp Oboe --up M2",
+      """
+        # Act 1
+
+        part Oboe
+        D5:4[mf] F#5:8 G#5:8 C5~:2
+        C5:4. r:8 C#5:8/3 D#5:8/3 F5:8/3 A5:4[key G]
+        r:1
+
+        """,
+    )
+
+    expect_printed(
+      "extract act.odp Violin --up M13",
+      """
+        # Act 1
+
+        part Violin
+        A5:4[mf] C#6:8 D#6:8 G5~:2
+        G5:4. r:8 G#5:8/3 A#5:8/3 C6:8/3 E6:4[key G]
+        B5:1
+
+        """,
+    )
+
+    expect_printed(
+      "extract act.odp Piano --down A1",
+      """
+        # Act 1
+
+        part Piano
+        Ab4+Db4+F4~:2 F4+Bb3:2
+        Gb1+Gb2:1[G7]
+        Db3+Ab0:1
+
+        """,
+    )
+
+    expect_printed(
+      "extract act.odp Violin --down P11",
+      """
+        # Act 1
+
+        part Violin
+        G2:4[mf] B2:8 C#3:8 F2~:2
+        F2:4. r:8 F#2:8/3 G#2:8/3 Bb2:8/3 D3:4[key G]
+        A2:1
+
+        """,
+    )
+  })
+}
+
+test "a transposed part is saved by -o, and can be packed" with scenarios {
+  with_act(() => {
+    expect run_command("extract act.odp Piano --up m3 -o piano.score") == CommandResult {}
+    expect read_file("piano.score") == run_command("extract act.odp Piano --up m3").stdout
+    expect run_command("pack piano.score piano.odp").exit_code == 0
+    expect run_command("extract piano.odp Piano --down m3") == run_command("extract act.odp Piano")
+  })
+}
+
+// The command is refused in the same way with -o, and doesn't touch that file.
+fn expect_refused(command: Str, refusal: CommandResult) {
+  write_file("old.score", duet)
+  for output in ["", " -o old.score", " -o new.score"] {
+    expect run_command("{command}{output}") == refusal
+  }
+
+  expect read_file("old.score") == duet and read_file("new.score") is none
+}
+
+test "a note that would leave the range is refused, with its bar" with scenarios {
+  with_act(() => {
+    expect_refused(
+      "extract act.odp Piano --down P8",
+      failure(2, "act.odp: a note in bar 3 would go outside octaves 0 to 9"),
+    )
+  })
+}
+
+test "a wrong interval is refused before the file is read, and so are two" with scenarios {
+  with_act(() => {
+    rule = "has to be one of P1 A1 m2 M2 m3 M3 P4 A4 d5 P5 m6 M6 m7 M7, with 7 added to the number"
+      + " for each octave more, up to 29"
+
+    command = "extract {each("act.odp", "act.score", "missing")} Oboe"
+    expect_refused("{command} --up P3", failure(2, "--up {rule}"))
+    expect_refused("{command} --down M30", failure(2, "--down {rule}"))
+    expect_refused(
+      "{command} --up M2 --down P8",
+      failure(2, "--up and --down can't be used together"),
+    )
+  })
+}
+
+test "extract's other failures are the same with an interval" with scenarios {
+  with_act(() => {
+    write_file("short.odp", "ODP\u{1}cut short")
+    for arguments in [
+      "act.odp Tuba",
+      "short.odp Oboe",
+      "missing Oboe",
+      "act.odp Oboe -o act.odp",
+      "act.odp Oboe -o x/y",
+    ] {
+      usual = run_command("extract {arguments}")
+      expect usual.exit_code != 0 and run_command("extract {arguments} --up M2") == usual
     }
   })
 }
