@@ -60,12 +60,12 @@ Extraction is cli.Cli {
 }
 
 // The ways that a run can fail. All but the last hold what to tell the user.
-type Failure = bad_input(Text) | bad_argument(Text) | write_failed(io.Error) | messages_go_to_input
+type Failure = bad_input(Text) | bad_argument(Text) | write_failed(io.Error) | silent_refusal
 
 // Reads a command's input, unless that's also where its output or its messages would go.
 fn read(input: Path, output: Path?) -> List<u8> fails Failure {
   contents = io.read(input) catch e { fail :bad_argument("{e}") }
-  if is_sent_to("/dev/stderr", input) { fail :messages_go_to_input }
+  if is_sent_to("/dev/stderr", input) { fail :silent_refusal }
   if (output is some(path) and would_overwrite(path, input)) or is_sent_to("/dev/stdout", input) {
     fail :bad_argument("the output would overwrite the input")
   }
@@ -82,6 +82,11 @@ fn is_sent_to(stream: Path, file: Path) -> Bool fails Failure {
   if not would_overwrite(stream, file) { return false }
   details = io.stat(file) catch e { fail :bad_argument("{e}") }
   details?.kind is some(:file)
+}
+
+// Whether standard error is known to be this file.
+fn receives_messages(file: cli.File) -> Bool {
+  is_sent_to("/dev/stderr", file.path()) catch _ { false }
 }
 
 // Saves a file whole or not at all, or prints if there's no `output`.
@@ -178,13 +183,25 @@ fn convert<T: Owned>(
     match failure {
       archive.Unreadable(e) => fail :bad_input("{packed.text()}: {e}")
       packer.NoSuchPart(e) => fail :bad_argument("{packed.text()}: {e}")
-      transposer.OutOfRange(e) => fail :bad_argument("{packed.text()}: {e}")
+      transposer.OutOfRange(e) => fail refusal_to_transpose("{packed.text()}: {e}", packed, out)
     }
   }
 }
 
+// It has no message if that would go into the packed file, or the one that -o names.
+fn refusal_to_transpose(take reason: Text, packed: cli.File, out: cli.File?) -> Failure {
+  if receives_messages(packed) or (out is some(file) and receives_messages(file)) {
+    :silent_refusal
+  } else {
+    :bad_argument(reason)
+  }
+}
+
 fn extract(packed: cli.File, part: Str, options: Extraction) fails Failure {
-  asked = interval_option.parse(options.up, options.down) catch e { fail :bad_argument("{e}") }
+  asked = interval_option.parse(options.up, options.down) catch e {
+    fail refusal_to_transpose("{e}", packed, options.out)
+  }
+
   printout = convert(packed, options.out, file => match asked {
     none => packer.extract(file, part)
     some(interval) => packer.transpose(file, part, interval)
@@ -226,7 +243,7 @@ fn would_messages_spoil_old_file(command: Command) -> Bool {
     else => return false
   }
 
-  is_sent_to("/dev/stderr", packed.path()) catch _ { false }
+  receives_messages(packed)
 }
 
 fn main() -> u8 {
@@ -238,7 +255,7 @@ fn main() -> u8 {
       :bad_input(reason) => (1, reason)
       :bad_argument(reason) => (2, reason)
       :write_failed(e) => (3, "{e}")
-      :messages_go_to_input => return 2  // Saying so would spoil the input.
+      :silent_refusal => return 2  // A message would spoil one of the user's files.
     }
 
     return if is_silent { exit_code } else { report_error(exit_code, message) }

@@ -43,7 +43,9 @@ cmp duet.odp kept.odp
 # its input as the shell left it, and saves nothing.
 for command in 'pack input duet.odp' 'unpack input' 'unpack input -o duet.odp' \
     'unpack input -o input' 'extract input Flute' 'extract input Tuba' 'list input' \
-    'partners input' 'partners input Tuba' 'partners input --least 0' 'partners input --bars 0'; do
+    'partners input' 'partners input Tuba' 'partners input --least 0' 'partners input --bars 0' \
+    'extract input Flute --up M2' 'extract input Flute --up P3' 'extract input Flute --up P29' \
+    'extract input Flute --up M2 --down M2'; do
   for streams in '> input' '>> input' '1<> input' '2> input' '2>> input' '2<> input' \
       '> input 2>&1' '>> input 2>&1'; do
     for original in duet.score duet.odp; do
@@ -116,6 +118,14 @@ expect_kept() {
 expect_kept 1 bad.score duet.odp
 expect_kept 2 missing.score duet.odp
 expect_kept 2 missing.score notes
+
+# Nor is a refusal to transpose printed into the file that -o names.
+printf 'part Piccolo\nC8:1\n' > high.score
+expect_exit 0 "$PROGRAM" pack high.score high.odp
+for options in '--up P3' '--up M2 --down M2' '--up P15'; do
+  expect_exit 2 sh -c "\"\$0\" extract high.odp Piccolo $options -o notes 2>> notes" "$PROGRAM"
+  cmp notes kept.notes
+done
 
 expect_exit 2 "$PROGRAM" unpack missing
 expect_text err 'no such file or folder'
