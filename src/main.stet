@@ -3,13 +3,13 @@ import cli
 import cores
 import io
 import system
-import ./archive
+import ./archive { Unreadable }
 import ./interval_option
-import ./packer
+import ./packer { CrInHeading, NoSuchPart }
 import ./printer { Printout }
 import ./query
 import ./report
-import ./transposer
+import ./transposer { OutOfRange }
 
 // Every file is saved by the one call that does it whole or not at all.
 claim never uses files except [files.read, io.save_or_print]
@@ -176,14 +176,15 @@ fn pack(score: cli.File, packed: cli.File) fails Failure {
 fn convert<T: Owned>(
   packed: cli.File,
   out: cli.File?,
-  to_text: fn([u8]) -> T fails archive.Unreadable | packer.NoSuchPart | transposer.OutOfRange,
+  to_text: fn([u8]) -> T fails Unreadable | NoSuchPart | OutOfRange | CrInHeading,
 ) -> T fails Failure {
   file = read(packed.path(), out?.path())
   to_text(file) catch failure {
     match failure {
-      archive.Unreadable(e) => fail :bad_input("{packed.text()}: {e}")
-      packer.NoSuchPart(e) => fail :bad_argument("{packed.text()}: {e}")
-      transposer.OutOfRange(e) => fail refusal_to_transpose("{packed.text()}: {e}", packed, out)
+      Unreadable(e) => fail :bad_input("{packed.text()}: {e}")
+      CrInHeading(e) => fail :bad_input("{packed.text()}: {e}")
+      NoSuchPart(e) => fail :bad_argument("{packed.text()}: {e}")
+      OutOfRange(e) => fail refusal_to_transpose("{packed.text()}: {e}", packed, out)
     }
   }
 }

@@ -4,6 +4,7 @@ import server/scenarios {
   CommandResult, check_all_or_nothing, check_concurrent, main_host, read_file, read_file_bytes,
   run_command, write_file,
 }
+import ./helpers { forged }
 
 const duet = """
   # Duet
@@ -609,5 +610,21 @@ test "extract's other failures are the same with an interval" with scenarios {
       usual = run_command("extract {arguments}")
       expect usual.exit_code != 0 and run_command("extract {arguments} --up M2") == usual
     }
+  })
+}
+
+test "a heading that pack would refuse can be extracted, but not transposed" with scenarios {
+  with_act(() => {
+    file = read_file_bytes("act.odp") else panic("it wasn't packed")
+    write_file("cr.odp", forged(file, [:set(7, '\r')]))
+    expect run_command("extract cr.odp Oboe").stdout.starts_with("#\rAct 1\n")
+    expect_refused(
+      "extract cr.odp Oboe --up M2",
+      failure(
+        1,
+        "cr.odp: its heading holds a carriage return. Unpack it, mend that and pack it again to"
+          + " transpose it",
+      ),
+    )
   })
 }

@@ -33,6 +33,15 @@ NoSuchPart is Shown {
   }
 }
 
+// Only an older file can have one, and a score can't.
+pub data CrInHeading {}
+
+CrInHeading is Shown {
+  fn text(self) -> Text {
+    "its heading holds a carriage return. Unpack it, mend that and pack it again to transpose it"
+  }
+}
+
 // `list` says who follows whom.
 pub data Packed { file: List<u8>, list: List<u8> }
 
@@ -90,13 +99,14 @@ pub fn extract(file: [u8], name: Str) -> Printout fails Unreadable | NoSuchPart 
   Printout(opened, unpacking.one_part(opened, part), first_part: part)
 }
 
-// The same, with each of its notes moved by the interval.
+// The same, with each of its notes moved by the interval. It's always a score that `pack` accepts.
 pub fn transpose(file: [u8], name: Str, interval: Interval) -> Printout
-    fails Unreadable | NoSuchPart | OutOfRange {
+    fails Unreadable | NoSuchPart | OutOfRange | CrInHeading {
   opened = archive.open(file)
   part = find_part(opened, name)
   unpacked = unpacking.one_part(opened, part)
   moved = transposer.transposed(unpacked, unpacked.music.layout.staves[part], interval)
+  if opened.heading.any(line => line.has('\r')) { fail CrInHeading {} }
   Printout(Archive { ..opened, sections: [opened.sections[part]] }, moved, first_part: 0)
 }
 
