@@ -31,6 +31,7 @@ def check(parts):
         name = parts[at][len("part ") : parts[at].index("\n")]
         assert run("extract", "out.odp", name) == parts[at]
         assert run("partners", "out.odp", name) == reports[at]
+        assert run("extract", "out.odp", name, "--up", "P1") == parts[at]
     return os.path.getsize("out.odp")
 
 
@@ -46,6 +47,25 @@ xz_size = len(lzma.compress("\n".join(orchestra).encode()))
 assert 2 * packed_size < xz_size, f"{packed_size} bytes, where xz takes {xz_size}"
 
 assert any(seconds("partners", "out.odp") < 1 for _ in range(5))  # The machine may be busy.
+
+
+
+def keys(part):
+    """Returns the piano key of each note, and all the text between them."""
+    pieces = re.split(r"([A-G])([#b]*)([0-9])", part)
+    names = zip(pieces[1::4], pieces[2::4], pieces[3::4])
+    white = lambda letter, octave: show.white_key(7 * int(octave) + "CDEFGAB".index(letter))
+    return [white(l, o) + signs.count("#") - signs.count("b") for l, signs, o in names], pieces[::4]
+
+
+# Each part sounds just that far away, and can be packed. Going up an A1 respells its double sharps.
+for number, part in enumerate(orchestra):
+    before, between = keys(part)
+    for option, interval, semitones in [("--up", "A1", 1), ("--down", "m6", -8)]:
+        run("extract", "out.odp", f"Player {number + 1}", option, interval, "-o", "moved.score")
+        with open("moved.score") as file:
+            assert keys(file.read()) == ([key + semitones for key in before], between)
+        run("pack", "moved.score", "moved.odp")
 
 # Only the built program has threads. These are the bytes that src/plain gives for this show.
 with open("out.odp", "rb") as file:
