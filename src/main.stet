@@ -199,6 +199,11 @@ fn refusal_to_transpose(take reason: Text, packed: cli.File, out: cli.File?) -> 
 }
 
 fn extract(packed: cli.File, part: Str, options: Extraction) fails Failure {
+  // If it refuses, it hasn't begun to print or to save.
+  claim if fails :bad_input(_) | :bad_argument(_) | :silent_refusal {
+    io.save_or_print never called
+  }
+
   asked = interval_option.parse(options.up, options.down) catch e {
     fail refusal_to_transpose("{e}", packed, options.out)
   }

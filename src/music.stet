@@ -224,6 +224,7 @@ pub fn Events.push(edit self, kind: Id, flags: Word, first_note: Note) {
   claim @starts_like(old self, at) and @words.size == at + 1
   claim @kind_groups.size == 0 or @kind_groups.size == @words.size
   claim kind_number(@words[at], @group(at)) == kind and note(@words[at]) == first_note
+  claim @words[at] & 3 == flags
 
   if kind >= kinds_in_a_word or not @kind_groups.is_empty() {
     @kind_groups.grow_to(@words.size, 0)

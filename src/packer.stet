@@ -104,8 +104,7 @@ pub fn transpose(file: [u8], name: Str, interval: Interval) -> Printout
     fails Unreadable | NoSuchPart | OutOfRange | CrInHeading {
   opened = archive.open(file)
   part = find_part(opened, name)
-  unpacked = unpacking.one_part(opened, part)
-  moved = transposer.transposed(unpacked, unpacked.music.layout.staves[part], interval)
+  moved = transposer.transposed(unpacking.one_part(opened, part), part, interval)
   if opened.heading.any(line => line.has('\r')) { fail CrInHeading {} }
   Printout(Archive { ..opened, sections: [opened.sections[part]] }, moved, first_part: 0)
 }

@@ -54,9 +54,23 @@ pub fn Pitch.transposed(self, interval: Interval) -> Pitch? {
   Pitch.new(step, accidental)
 }
 
+// The other pitch sounds exactly that far away. It's spelled as the interval says, unless that
+// spelling has no name.
+pub spec fn Pitch.leads_to(self, other: Pitch, interval: Interval) -> Bool {
+  other.piano_key() == @piano_key() + interval.semitones
+    and if @transposed(interval) is some(spelled) { other == spelled }
+}
+
+// Counts semitones up from C0, going only by the pitch's name.
+spec fn Pitch.piano_key(self) -> Int {
+  12 * (@staff_step() / 7) + [0, 2, 4, 5, 7, 9, 11][@staff_step() % 7] + @accidental()
+}
+
 // Transposes a pitch for someone to play. If it would need three sharps or flats, it's written on
 // the next letter, where it sounds the same. Returns none if it's then off the staff.
 pub fn Pitch.transposed_or_respelled(self, interval: Interval) -> Pitch? {
+  claim if result is some(moved) { @leads_to(moved, interval) }
+
   (step, key) = (@step + interval.steps, @key + interval.semitones)
   sharps = key - natural_key(try Distance.of(step))
   written_step = try Step.of(if sharps.abs() > 2 { step + sharps.sign() } else { step })

@@ -1,6 +1,7 @@
 // A score in memory.
 import ./kinds { Kind }
 import ./music { Music, Word }
+import ./note_names
 import ./notes { Note }
 import ./pitch { Interval, Pitch }
 
@@ -11,6 +12,10 @@ pub type Id = u32
 pub data Tone { interval: Interval, is_tied: Bool }
 
 pub fn Tone.pitch(self, first: Note) -> Pitch {
+  // It's the pitch whose name is printed.
+  claim pitch.name(result.staff_step(), result.accidental())
+    == note_names.text(notes.transposed(first, notes.offset(@interval)))
+
   note = notes.transposed(first, notes.offset(@interval))
   Pitch(notes.step(note), Int(notes.fifth(note)) / 7 - 2)
 }
