@@ -38,7 +38,7 @@
 - A command is refused if its standard output or standard error has been sent to its input file, as by `>>`. For standard error there's no message, only exit code 2. `--help`, and the message for a command line that makes no sense, are printed without either check.
 - If a file is wrong behind a good checksum, `extract` still gives a part, so long as that part and those that it follows are sound.
 - A CR with no LF doesn't end a line. It's spacing at either end of a line, and a mistake inside one. A heading line may hold any other control character.
-- A packed file with a CR inside its heading opens and gives that text, which `pack` refuses until the CR is mended. So do `--up` and `--down`, once the part has been found to be sound and in range.
+- A packed file with a CR inside its heading opens and gives that text, which `pack` refuses until the CR is mended. `--up` and `--down` refuse the file, after checking for their other failures.
 - `partners` compares written pitches. It doesn't know which instruments transpose.
 - The numbers in `--least` and `--bars` are digits alone, with no sign or spaces. They may have leading zeros, and be of any size.
 - `partners` refuses a wrong `--least` or `--bars` before it reads the file, and keeps that message out of the file too. It needs the whole score to be sound, even to report on one part.

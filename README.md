@@ -6,6 +6,7 @@ A lossless score compressor. It finds where one instrument copies another in pit
     tmp/doubling pack examples/curtain.score tmp/curtain.odp    # also lists who follows whom
     tmp/doubling list tmp/curtain.odp --passages                # the same, passage by passage
     tmp/doubling extract tmp/curtain.odp "Clarinet in Bb"       # prints one part
+    tmp/doubling extract tmp/curtain.odp Flute --up M2          # the same, a tone higher
     tmp/doubling unpack tmp/curtain.odp -o tmp/curtain.score    # gives the whole score back
     tmp/doubling partners tmp/curtain.odp                       # who really plays with whom
 
@@ -22,7 +23,17 @@ The second list includes this:
 
 A score is held in memory whole, so a small file from a stranger can ask for more memory than the machine has.
 
-The exit code is 1 for a mistake in a score or a damaged file, 2 for a wrong argument, an input that can't be read or a file that `pack` won't replace, and 3 if output couldn't be written. It's 141 if the output's pipe was closed, as by `head`, and 102 if memory was refused.
+The exit code is 1 for a mistake in a score or a damaged file, 2 for a wrong argument, an input that can't be read, a file that `pack` won't replace or a note that's transposed out of range, and 3 if output couldn't be written. It's 141 if the output's pipe was closed, as by `head`, and 102 if memory was refused.
+
+## Transposing a part
+`extract PACKED PART --up INTERVAL`, or `--down INTERVAL`, moves every note, including each note of a chord. With `--up M2`, `C5:4 E5:4 Bb4~:2` becomes `D5:4 F#5:4 C5~:2`.
+
+An interval is one of `P1 A1 m2 M2 m3 M3 P4 A4 d5 P5 m6 M6 m7 M7`, for perfect, augmented, minor, major or diminished. Add 7 to the number for each octave more, as in `P8` or `M13`, up to 29. Case matters, and the number has no leading zero.
+
+- Only pitches change. **Markings stay as they are, even one that names a key or a chord,** such as `[key G]` or `[G7]`, so change those by hand. The heading and the part's name stay too.
+- A note is spelled as the interval says, unless that would take three sharps or flats. Then it's written on the next letter, where it sounds the same, so `--up A1` takes `F##4` to `G#4`.
+- If a note would go below octave 0 or above octave 9, the part is refused, and the message gives the first such bar.
+- An older packed file with a CR inside its heading is refused, since `pack` wouldn't take the result.
 
 ## Who plays with whom
 The list only says how the score is stored. `partners PACKED [PART] [--least N] [--bars A-B]` compares each bar with the same bar of every other part, and reports on PART, or on each part in turn.
@@ -73,6 +84,7 @@ A made-up show of 30 parts and 5,000 bars (`python3 test/show.py 30 5000`) is 4.
 | `pack` | 85 ms, in 26 MB | 1.3 s, in 273 MB |
 | `list` | 14 ms | 0.16 s, in 140 MB |
 | `extract`, for an average part | 8 ms | 0.07 s, in at most 110 MB |
+| `extract --up`, for the same | 10 ms | 0.09 s, in at most 112 MB |
 | `unpack` | 17 ms | 0.19 s, in 104 MB |
 
 `partners` reports on all their parts in 0.1 s and 40 MB, and in 1.7 s and 410 MB. Its time grows with the number of pairs that share a rhythm. If 30 parts play 5,000 random whole notes each, there are four million rows, which take 0.7 s.
@@ -107,7 +119,7 @@ The numbers are those of the rules in [NOTES.md](NOTES.md). No proof says that a
 
 **6. A damaged file is refused, and never crashes the program**
 - *Checked on every run:* the file's CRC-32. It's proved that no file is opened without that.
-- *Proved,* even of a forged file with a good checksum: every note that's unpacked has a name, and opening, reading, playing and printing can't crash, except by running out of memory or at one of the two stops in src/stops.stet. One is for a count of things in memory that's in the billions. The other is for the reader and the player being out of step, about which parts are done or how many pitches a part has. That's checked on every run, and it's only tested that it never happens.
+- *Proved,* even of a forged file with a good checksum: every note that's unpacked has a name, and opening, reading, playing, transposing and printing can't crash, except by running out of memory or at one of the two stops in src/stops.stet. One is for a count of things in memory that's in the billions. The other is for the reader and the player being out of step, about which parts are done or how many pitches a part has. That's checked on every run, and it's only tested that it never happens.
 - *Only tested:* making the list of who follows whom, or the report of `partners`, doesn't crash, and nor does handing jobs between cores.
 
 **7. A file is saved whole, and never over the input**
@@ -136,6 +148,15 @@ The numbers are those of the rules in [NOTES.md](NOTES.md). No proof says that a
 **13. Every row of `partners` is true of all its bars**
 - *Proved,* once each bar has been reduced to its rhythm and its highest notes: every bar of a row is resting, alone, in rhythm or doubling at that interval, as the row says, and is in the range to be shown. The right note and tie are chosen from a chord's shape.
 - *Only tested:* the rest of that reduction, reading the options, and the rows' words, bar numbers and order. Also that no passage is missed, that each is as long as it can be, and what `--least` leaves out.
+
+**14. Transposing moves every note by the interval, and changes nothing else**
+- *Proved,* of the unpacked part: it has the same bars, lengths, rests, ties and markings, and each note of each chord is in its place and sounds exactly that far away. It's spelled as the interval says whenever that spelling has a name.
+- *Proved:* a part is only refused as out of range for a note of its own that couldn't be moved, and the bar is the first that has one. When `extract` refuses, it hasn't begun to print or to save.
+- *Only tested:* reading the interval's name, keeping the heading and the part's name, and keeping a refusal's message out of your files. Also which notes are out of range, and which letter a respelled one gets. Those two are compared with a slow version for every pitch and every interval.
+
+**15. `pack` accepts a transposed part**
+- *Proved:* every note of it has a name.
+- *Only tested:* `pack` takes the whole text, even from a forged file.
 
 **Besides those**
 - *Proved:* whether a score was parsed or unpacked, its parts don't overlap, each bar is a run of its events, and each event is of a known kind.
