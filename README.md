@@ -90,75 +90,73 @@ A made-up show of 30 parts and 5,000 bars (`python3 test/show.py 30 5000`) is 4.
 `partners` reports on all their parts in 0.1 s and 40 MB, and in 1.7 s and 410 MB. Its time grows with the number of pairs that share a rhythm. If 30 parts play 5,000 random whole notes each, there are four million rows, which take 0.7 s.
 
 ## How far it's checked
-The numbers are those of the rules in [NOTES.md](NOTES.md). No proof says that a command succeeds, or that it ends. That's only tested.
+The numbers are those of the rules in [NOTES.md](NOTES.md). The proofs are about single steps, such as transposing an unpacked part. So for every rule, these things are only tested:
+- A command hands each step the file, the part and the options that you asked for, writes out just what the steps made, and gives the right exit code.
+- It succeeds when it should, and it ends.
+- A refusal's message doesn't go into one of your files.
 
 **1. Everything comes back exactly**
 - *Checked on every run:* `pack` unpacks its own result and compares the text with yours.
-- *Proved:* it saves no file that hasn't passed, and only succeeds once it has saved one. Passing means that the texts differ only in a byte-order mark, blank lines, and the spacing around a line, after `part` or between notes. The text that the printer makes is exactly that of the unpacked music.
+- *Proved:* it saves no file that hasn't passed that check, and only succeeds once it has saved one. To pass, the texts may differ only in a byte-order mark, blank lines, and the spacing around a line, after `part` or between notes. Unpacked bars and parts' names are turned into text exactly.
 - *Only tested:* a later `unpack` gives the same text as that check saw, and a score in the standard layout comes back byte for byte.
 
 **2. An F-sharp stays an F-sharp**
-- *Proved,* a step at a time, along with the tables that these steps use:
-  - A pitch's name is read as that pitch, and printed as that name.
-  - The bits of an interval, and of a bar's pitches, read back as what was written. After borrowed notes, the unpacker expects the same accidentals as the packer did.
-  - Transposing a note by the interval to another gives exactly that note, and no other spelling is at that interval.
-  - Each event that a doubling copies is its model, moved by the one interval.
-- *Only tested,* and covered by `pack`'s check: that these steps are joined up rightly, that the right corrections are written and applied, and the parser's shortcut for events that it has seen before.
+- *Proved:* a pitch keeps its spelling at each of these steps: reading its name, storing it, reading it back, copying it at an interval, and printing it. A stored interval keeps its spelling too.
+- *Only tested,* and covered by `pack`'s check: the steps fit together, the right corrections are made to a borrowed bar, and a shortcut for reading familiar notes gets them right.
 
 **3. References never form a loop**
-- *Proved,* whatever a file holds: no chain of references leads back to where it began. The reader only accepts a bar whose model is earlier in its part, or in a higher part that it has read to the end. The player only copies events that it has already made.
-- *Only tested:* those events are just the ones in the bars that the reference names.
+- *Proved,* whatever a file holds: a bar can only follow an earlier bar of its own part, or a bar of a higher part, so no chain of references leads back to where it began. Unpacking only copies notes that it has already unpacked.
+- *Only tested:* it copies just the bars that the reference names.
 
 **4. Borrowing always saves space**
-- *Proved,* of the bits that the writer makes: a passage is either written out, or takes fewer bits than if it were written out as a passage of its own, and that choice changes no other passage.
-- *Only tested:* it's also smaller than joining the written bars beside it. A passage that the planner proposes does get borrowed if that saves bits, and the planner agrees with an exhaustive search when there are few enough references to follow them all.
+- *Proved:* a borrowed passage takes fewer bits than if it were written out as a passage of its own, and borrowing it changes no other passage.
+- *Only tested:* it's also smaller than writing it out as part of the passages beside it. When there are only a few references to choose among, `pack` makes the best choice of them.
+- *Not promised:* that every copy is found. Even a long, exact repeat or doubling can be missed when several parts play long notes in one rhythm. [REVIEWS.md](REVIEWS.md) has examples.
 
 **5. An extracted part is the same as in the whole score**
-- *Only tested,* including with pauses and restarts at any passage, and with the two cores' jobs overlapping in many orders.
-- *Proved,* toward that: reading or playing one part changes no other, and the reader's tables and the player's cache are right whichever parts filled them.
+- *Only tested,* with the work shared between two cores in many different orders.
+- *Proved,* toward that: unpacking one part changes no other.
 
 **6. A damaged file is refused, and never crashes the program**
-- *Checked on every run:* the file's CRC-32. It's proved that no file is opened without that.
-- *Proved,* even of a forged file with a good checksum: every note that's unpacked has a name, and opening, reading, playing, transposing and printing can't crash, except by running out of memory or at one of the two stops in src/stops.stet. One is for a count of things in memory that's in the billions. The other is for the reader and the player being out of step, about which parts are done or how many pitches a part has. That's checked on every run, and it's only tested that it never happens.
-- *Only tested:* making the list of who follows whom, or the report of `partners`, doesn't crash, and nor does handing jobs between cores.
+- *Checked on every run:* the file's checksum, a CRC-32. It's proved that no file is opened unless that matches. But a *forged* file, which someone has changed and given a new checksum, can unpack to other notes.
+- *Proved,* even of a forged file: every unpacked note is one that the notation can write. Opening the file, and unpacking, transposing or printing a part, can't crash, except by running out of memory or failing one of two internal checks. One is for counts in the billions, and the other is for the stages of unpacking getting out of step. Both are in src/stops.stet.
+- *Only tested:* the stages never do get out of step, and the rest of the program doesn't crash. That includes the code that joins those steps, and the work of `list`, `partners` and `pack`.
 
 **7. A file is saved whole, and never over the input**
-- *Proved:* every file is saved by the library's all-or-nothing call, and only after the system has said that it isn't the file that was read.
-- *Only tested:* a kill or a power cut leaves the old file or the new one, and a command refuses to send its output or its messages into its input.
+- *Proved:* `pack` and `-o` only save by the library's all-or-nothing call, and only after the system has said that the file isn't the input. That call can't protect a pipe or a device, or a file that you fill with `>`.
+- *Only tested:* a kill or a power cut leaves the old file or the new one, and a command refuses to print into its input.
 
 **8. `pack` replaces nothing but a packed score**
-- *Proved:* it only saves if its latest look at that place found no ordinary file, an empty one, or one that begins with the signature.
-- *Only tested:* it does replace those, it follows links, and it looks again once the packing is done. The look and the save are separate steps, so what another program puts there during the save itself can still be replaced.
+- *Proved:* it only saves if its latest look at that place found no ordinary file, an empty one, or one that begins as a packed file does.
+- *Only tested:* it follows links, and it looks again once the packing is done. What another program puts there during the save itself can still be replaced.
 
 **9. A refusal leaves the old file as it was**
-- *Proved:* when `pack` refuses the score or the place, with exit code 1 or 2 and a reason, it hasn't begun to save or to print the list.
-- *Only tested:* its message doesn't go into that file either.
+- *Proved:* when `pack` gives a reason for refusing the score or the place to save it, it hasn't begun to save, or to print the list.
 
 **10. A CR never takes a part into the heading**
-- *Proved:* the parser accepts no score with a CR left in its heading.
-- *Only tested:* the message points to the first one, and with any mix of line endings, a score that's accepted has all its parts.
+- *Proved:* no score is accepted with a CR left in its heading.
+- *Only tested:* the message points to the first one, and with any mix of CRs and LFs, a score that's accepted has all its parts.
 
 **11. `partners` depends only on the music**
-- *Only tested:* its report is the one that a slow version gives from the score's text alone, even for files with arbitrary references and for forged ones.
+- *Only tested:* its report is the one that a slow version gives from the score's text alone, whichever bars were stored as references.
 
 **12. Two parts' reports agree**
-- *Proved,* of the rows before they're put into words: with the same options, if one part has a passage with another, the other has it too, over the same bars and with any interval reversed.
-- *Only tested:* the words, such as "up" for one and "down" for the other.
+- *Proved:* with the same options, if one part has a passage with another, the other has it too, over the same bars and with any interval reversed.
+- *Only tested:* putting that into words, such as "up" for one and "down" for the other.
 
 **13. Every row of `partners` is true of all its bars**
-- *Proved,* once each bar has been reduced to its rhythm and its highest notes: every bar of a row is resting, alone, in rhythm or doubling at that interval, as the row says, and is in the range to be shown. The right note and tie are chosen from a chord's shape.
-- *Only tested:* the rest of that reduction, reading the options, and the rows' words, bar numbers and order. Also that no passage is missed, that each is as long as it can be, and what `--least` leaves out.
+- *Proved,* given each bar's rhythm and its highest notes: every bar of a row is resting, alone, in rhythm or doubling at that interval, as the row says, and is in the range to be shown. Picking a chord's highest note, with its tie, is proved too.
+- *Only tested:* the rest of finding a bar's rhythm and notes, and the rows' words, bar numbers and order. Also that no passage is missed, that each is as long as it can be, and what `--least` leaves out.
 
 **14. Transposing moves every note by the interval, and changes nothing else**
-- *Proved,* of the unpacked part: it has the same bars, lengths, rests, ties and markings, and each note of each chord is in its place and sounds exactly that far away. It's spelled as the interval says whenever that spelling has a name.
-- *Proved:* a part is only refused as out of range for a note of its own that couldn't be moved, and the bar is the first that has one. When `extract` refuses, it hasn't begun to print or to save.
-- *Only tested:* reading the interval's name, keeping the heading and the part's name, and keeping a refusal's message out of your files. Also which notes are out of range, and which letter a respelled one gets. Those two are compared with a slow version for every pitch and every interval.
+- *Proved,* given the interval's size and direction: every note sounds exactly that far away, and is spelled as the interval says whenever the notation can write that. The bars, lengths, rests, ties, markings and the order of a chord's notes stay as they are.
+- *Proved:* when a part is refused as out of range, the bar that's given is its first with a refused note. When `extract` refuses, it hasn't begun to print or to save.
+- *Only tested:* turning `--up M2` or `--down M2` into a size and a direction, and keeping the heading and the part's name. Also that just the notes outside octaves 0 to 9 are refused, and which letter a respelled note gets. Those two are compared with a slow version for every pitch and every interval.
 
 **15. `pack` accepts a transposed part**
-- *Proved:* every note of it has a name.
+- *Proved:* every note of it is one that the notation can write.
 - *Only tested:* `pack` takes the whole text, even from a forged file.
 
 **Besides those**
-- *Proved:* whether a score was parsed or unpacked, its parts don't overlap, each bar is a run of its events, and each event is of a known kind.
-- *Only tested:* each command gives the same bytes, or the same message, as the plain version of the program in src/plain, and the same on one core as on several.
-- *Only tested:* the lists agree with the score about who rests and who plays, and a tune of eight bars that has been played before is tried against its latest playing. A shorter one can be missed, if many nearer bars look like its own.
+- *Only tested:* `pack`, `unpack`, `list` and `extract` without an interval give the same answers as the simple, slow version in src/plain, and the same on one core as on several.
+- *Only tested:* the lists agree with the score about who rests and who plays.
