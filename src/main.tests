@@ -92,6 +92,24 @@ test "a heading with a CR inside it is a mistake" with scenarios {
   })
 }
 
+test "a score with no parts is a mistake, and the old file stays" with scenarios {
+  with_tool(() => {
+    write_file("title.score", each("", "# Act 2\n\n"))
+    refusal = failure(1, "title.score: it has no parts")
+    expect run_command("pack title.score duet.odp") == refusal
+    expect run_command("unpack duet.odp").stdout == duet
+    expect run_command("pack title.score new.odp") == refusal and read_file("new.odp") is none
+    expect run_command("pack title.score duet.score") == not_replaced("duet.score")
+  })
+}
+
+test "a part with no bars isn't a mistake" with scenarios {
+  with_tool(() => {
+    write_file("tacet.score", "# Act 2\n\npart Flute\n")
+    expect run_command("pack tacet.score tacet.odp") == CommandResult { stdout: "Flute\n" }
+  })
+}
+
 test "a file that can't be read or written" with scenarios {
   with_tool(() => {
     expect run_command("unpack x") == failure(2, "\"x\": no such file or folder")
