@@ -49,6 +49,11 @@ pub fn pack(text: [u8]) -> Packed fails Mistake {
   // No file is returned unless it unpacks to the score that was given.
   claim if succeeds { was_printed_back(result.file, text) }
 
+  // Nor unless that score has a part.
+  claim if succeeds {
+    any parsing.parse(given) returned score { given == text and score.names.size > 0 }
+  }
+
   file = unchecked_file(text)
   list = checked_list(file, text) else panic("the packed score doesn't unpack to the original")
   Packed { file, list }
