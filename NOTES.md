@@ -20,6 +20,7 @@
 13. Every row that `partners` prints is true of every bar that it covers.
 14. In a transposed part, every note sounds exactly that far from where it did, and only pitches change.
 15. A transposed part is a score that `pack` accepts.
+16. `pack` never saves a score that has no parts.
 
 ## Other rules
 - Scores are in the program's own text notation, and not MusicXML or MIDI.
@@ -32,7 +33,8 @@
 - Of two parts that play the same line, the higher one leads. A passage can follow any bars of a higher part, or earlier bars of its own. A borrowed bar has as many notes, chords and rests as the bar that it follows.
 - The list says how the score is stored, so a one-bar passage may be a coincidence that saved a few bits. But in both lists, bars of rests are resting wherever they're borrowed from, and notes that are stored as corrections to a bar of rests are original.
 - `pack` saves its file before it prints the list, and refuses to send both to standard output.
-- `pack` refuses to write over its input or to standard output first, then to replace another kind of file, and only then reports a mistake in the score.
+- `pack` refuses to write over its input or to standard output first, then to replace another kind of file, and only then reports a mistake in the score. Having no parts comes after any other mistake.
+- A file that was packed with no parts still opens, though `pack` refuses its text.
 - If `pack` can't look at the place to save, as in a folder that it may not enter, it exits with 2 and the reason. It reads nothing from a folder, a device, a pipe or a file of size 0.
 - If `pack`'s standard error has been sent to the file that it's to replace, it gives the usual exit code and no message.
 - A command is refused if its standard output or standard error has been sent to its input file, as by `>>`. For standard error there's no message, only exit code 2. `--help`, and the message for a command line that makes no sense, are printed without either check.

@@ -21,6 +21,8 @@ The second list includes this:
 
 `pack` replaces an ordinary file only if it's empty, or begins with a packed file's four-byte signature, even if the rest is damaged. Its name doesn't matter, and a link is judged by the file that it leads to. `-o` replaces any file but the input.
 
+**`pack` replaces the whole packed show, even when it's given one part.** So `extract show.odp Flute --up M2 | pack /dev/stdin show.odp` leaves only the flute. To change one part, unpack the show, edit it and pack it again.
+
 A score is held in memory whole, so a small file from a stranger can ask for more memory than the machine has.
 
 The exit code is 1 for a mistake in a score or a damaged file, 2 for a wrong argument, an input that can't be read, a file that `pack` won't replace or a note that's transposed out of range, and 3 if output couldn't be written. It's 141 if the output's pipe was closed, as by `head`, and 102 if memory was refused.
@@ -56,7 +58,7 @@ Markings are ignored. A chord counts as its highest note, by its place on the st
 `--least N` leaves out a stretch of shared rhythm that's shorter than N bars, and within the others counts a shorter doubling as in rhythm. It doesn't change what's resting or alone, so a bar may be in no row. `--bars 4-9`, or `--bars 4`, cuts the whole score's passages to those bars, and may pass the end. Rows go by the first bar shown, and then by the other part's place in the score.
 
 ## Writing a score
-A score is UTF-8 text. Any `#` lines at the top are its heading. `part NAME` starts a part, and each line after it is one bar. Lines end with LF or CR LF, and a CR inside a line is a mistake, even in the heading.
+A score is UTF-8 text. Any `#` lines at the top are its heading. `part NAME` starts a part, and each line after it is one bar. A part may have no bars, but a score with no parts is a mistake. Lines end with LF or CR LF, and a CR inside a line is a mistake, even in the heading.
 
     # Curtain Up
 
@@ -156,6 +158,9 @@ The numbers are those of the rules in [NOTES.md](NOTES.md). The proofs are about
 **15. `pack` accepts a transposed part**
 - *Proved:* every note of it is one that the notation can write.
 - *Only tested:* `pack` takes the whole text, even from a forged file.
+
+**16. `pack` never saves a score with no parts**
+- *Proved:* it only saves the file of a score in which it has read at least one part.
 
 **Besides those**
 - *Only tested:* `pack`, `unpack`, `list` and `extract` without an interval give the same answers as the simple, slow version in src/plain, and the same on one core as on several.

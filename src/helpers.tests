@@ -2,7 +2,8 @@
 import crc
 import random
 import ./archive
-import ./packer
+import ./packer { NoParts }
+import ./parsing
 import ./pitch { Interval, Pitch }
 import ./printer { Printout }
 import ./top_line { Bar }
@@ -108,6 +109,11 @@ pub fn text_of(printout: Printout) -> List<u8> {
   var text = List<u8>()
   printout.each_page(page => { text.extend(page) }, page_lines: 5)
   text
+}
+
+// Packs a score. For one with no parts, it returns the file that `pack` used to save.
+pub fn file_of(text: [u8]) -> List<u8> {
+  packer.pack(text).file catch NoParts(_) { archive.write(parsing.parse(text), []) }
 }
 
 pub fn unpacked(file: [u8]) -> List<u8> { text_of(packer.unpack(file)) }

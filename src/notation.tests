@@ -1,8 +1,7 @@
 import ./helpers
-import ./packer
 import ./parsing { parse }
 
-fn rewritten(text: Str) -> Text { helpers.unpacked(packer.pack(text).file).utf8_lossy() }
+fn rewritten(text: Str) -> Text { helpers.unpacked(helpers.file_of(text)).utf8_lossy() }
 
 const everything = """
   # Ouverture – 2nd draft

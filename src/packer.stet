@@ -42,10 +42,17 @@ CrInHeading is Shown {
   }
 }
 
+// An empty score is what a pipe delivers when the command before it has failed.
+pub data NoParts {}
+
+NoParts is Shown {
+  fn text(self) -> Text { "it has no parts" }
+}
+
 // `list` says who follows whom.
 pub data Packed { file: List<u8>, list: List<u8> }
 
-pub fn pack(text: [u8]) -> Packed fails Mistake {
+pub fn pack(text: [u8]) -> Packed fails Mistake | NoParts {
   // No file is returned unless it unpacks to the score that was given.
   claim if succeeds { was_printed_back(result.file, text) }
 
@@ -59,8 +66,9 @@ pub fn pack(text: [u8]) -> Packed fails Mistake {
   Packed { file, list }
 }
 
-fn unchecked_file(text: [u8]) -> List<u8> fails Mistake {
+fn unchecked_file(text: [u8]) -> List<u8> fails Mistake | NoParts {
   score = parsing.parse(text)
+  if score.names.is_empty() { fail NoParts {} }
   parts = score.music.layout.parts()
   index = Index(score.music, parts)
   prices = Prices(score.music, parts)

@@ -16,7 +16,12 @@ type BarCount = Int where 0 <= it <= 30
 
 test "a packed score comes back byte for byte" (seed: u32, parts: PartCount, bars: BarCount) {
   text = helpers.made_up_score(seed, parts, bars)
-  expect unpacked(packed(text)) == text.bytes
+  expect unpacked(helpers.file_of(text)) == text.bytes
+}
+
+test "a score with no parts is refused, unless it has another mistake" {
+  expect packed(each("", "\u{feff} \r\n", "# part A\n", "# A\u{2028}part B")) fails NoParts {}
+  expect packed(each("C4:4\n", "# A\rpart B\n", "part\n")) fails Mistake { .. }
 }
 
 test "only the layout may change" {
@@ -171,7 +176,7 @@ test "an extracted part is that part of the score" (
   bars: BarCount,
 ) {
   parts = helpers.made_up_parts(seed, part_count, bars)
-  file = packed(parts.join("\n"))
+  file = helpers.file_of(parts.join("\n"))
   for number, part in parts { expect extracted(file, "P{number}") == part.bytes }
   expect extracted(file, "P{part_count}") fails NoSuchPart { .. }
 }
@@ -235,6 +240,12 @@ const example_in_version_1 = """
 
 test "a file in version 1 of the format can still be unpacked" {
   expect unpacked(try codec.from_hex(example_in_version_1.replace("\n", ""))) == example
+}
+
+test "so can one with no parts" {
+  file = try codec.from_hex("4f445001010723204163742032000000005d683811")
+  expect unpacked(file) == "# Act 2\n".bytes and list(file, each(Detail.all)).is_empty()
+  expect file == helpers.file_of("# Act 2\n")
 }
 
 test "so can one with a CR inside its heading" {

@@ -47,7 +47,7 @@ fn crowded_score(seed: u32) -> Text {
 
 test "the report is the one that the score's text gives" (seed: u32) {
   for text in [made_up_score(seed, 5, 24), crowded_score(seed)] {
-    expect_plain_answers(text, packer.pack(text).file, seed)
+    expect_plain_answers(text, helpers.file_of(text), seed)
   }
 }
 
@@ -84,7 +84,7 @@ test "so does one with any single bit forged" {
 }
 
 test "each passage is in the other part's report, with its interval reversed" (seed: u32) {
-  texts = reports(packer.pack(crowded_score(seed)).file, none, any_query(seed))
+  texts = reports(helpers.file_of(crowded_score(seed)), none, any_query(seed))
   for part, text in texts {
     for row in text.lines()[1..] {
       (before, some(rest)) = row.trim().cut('P') else continue

@@ -60,7 +60,12 @@ for command in 'pack input duet.odp' 'unpack input' 'unpack input -o duet.odp' \
 done
 
 # A device can be both, as a terminal is.
-"$PROGRAM" pack /dev/stdin empty.odp < /dev/null > /dev/null 2>&1
+expect_exit 1 sh -c '"$0" pack /dev/stdin empty.odp < /dev/null > /dev/null 2>&1' "$PROGRAM"
+
+# If the command before it in a pipe fails, pack keeps the old file.
+expect_exit 1 sh -c '"$0" extract duet.odp Flute --up P36 | "$0" pack /dev/stdin duet.odp' "$PROGRAM"
+expect_text err 'no parts'
+cmp duet.odp kept.odp
 
 # The list goes to standard output, so the packed file can't.
 expect_exit 2 "$PROGRAM" pack duet.score /dev/stdout
@@ -82,7 +87,8 @@ expect_exit 2 "$PROGRAM" pack duet.score notes.odp
 expect_text err "notes.odp: it isn't a packed score"
 cmp notes kept.notes
 ln -s linked.odp link.odp
-expect_exit 0 "$PROGRAM" pack /dev/null link.odp
+echo 'part Tacet' > tacet.score
+expect_exit 0 "$PROGRAM" pack tacet.score link.odp
 expect_exit 0 "$PROGRAM" pack duet.score link.odp
 cmp duet.odp linked.odp
 
@@ -116,6 +122,7 @@ expect_kept() {
   done
 }
 expect_kept 1 bad.score duet.odp
+expect_kept 1 /dev/null duet.odp
 expect_kept 2 missing.score duet.odp
 expect_kept 2 missing.score notes
 

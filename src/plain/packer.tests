@@ -29,8 +29,15 @@ NoSuchPart is Shown {
   }
 }
 
-pub fn pack(text: [u8]) -> List<u8> fails Mistake {
+pub data NoParts {}
+
+NoParts is Shown {
+  fn text(self) -> Text { "it has no parts" }
+}
+
+pub fn pack(text: [u8]) -> List<u8> fails Mistake | NoParts {
   score = notation.parse(text)
+  if score.parts.is_empty() { fail NoParts {} }
   index = Index(score.parts)
   packed_parts = parallel.filled_by(score.parts.size, part => {
     part_code.write(score.parts, part, plan(score.parts, part, index))
