@@ -600,6 +600,31 @@ test "a note that would leave the range is refused, with its bar" with scenarios
   })
 }
 
+test "so is one that would need three sharps or flats" with scenarios {
+  with_tool(() => {
+    write_file(
+      "harp.score",
+      """
+        part Harp
+        C5:2 Bb4:4. F#4:8
+        D#4:8 E#4:8 G#4:4 D#4+F##4+A#4:4 r:8 E4:8
+        C9:1
+        Bbb3:1
+        """,
+    )
+
+    expect run_command("pack harp.score harp.odp").exit_code == 0
+    for (option, bar) in [("--up A1", 2), ("--up A8", 2), ("--down A1", 4)] {
+      expect_refused(
+        "extract harp.odp Harp {option}",
+        failure(2, "harp.odp: a note in bar {bar} would need three sharps or flats"),
+      )
+    }
+
+    expect run_command("extract harp.odp Harp --up m2").exit_code == 0
+  })
+}
+
 test "a wrong interval is refused before the file is read, and so are two" with scenarios {
   with_act(() => {
     rule = "has to be one of P1 A1 m2 M2 m3 M3 P4 A4 d5 P5 m6 M6 m7 M7, with 7 added to the number"
