@@ -54,11 +54,10 @@ pub fn Pitch.transposed(self, interval: Interval) -> Pitch? {
   Pitch.new(step, accidental)
 }
 
-// The other pitch sounds exactly that far away. It's spelled as the interval says, unless that
-// spelling has no name.
+// The other pitch sounds exactly that far away, and is on the line or space that the interval says.
 pub spec fn Pitch.leads_to(self, other: Pitch, interval: Interval) -> Bool {
   other.piano_key() == @piano_key() + interval.semitones
-    and if @transposed(interval) is some(spelled) { other == spelled }
+    and other.staff_step() == @staff_step() + interval.steps
 }
 
 // Counts semitones up from C0, going only by the pitch's name.
