@@ -1,8 +1,7 @@
 # Notes
 
 ## Open questions about the spec
-- What should `--up` or `--down` do with a note that would need three sharps or flats, as F##4 does when it goes up an A1? The notation has no such name, and the ticket lists no such failure. So that one note is written on the next letter, as G#4, which sounds the same. Only a double sharp or flat can come to that, and every name that the notation has is kept, so rule 2 still holds. The other choice is to refuse the part.
-- What should they do with an older packed file that has a CR inside its heading? The heading has to stay as it is, but `pack` would refuse it, against rule 15. So they refuse the file, with exit code 1, and say how to mend it. The other choice is to print a score that `pack` won't take.
+None.
 
 ## Rules that must always hold
 1. Every note, rest, tie and marking comes back exactly as I wrote it.
@@ -18,7 +17,7 @@
 11. What `partners` says depends only on the music, never on which bars were stored as references.
 12. If one part's report has a passage with another, the other's has the same passage, with any interval reversed.
 13. Every row that `partners` prints is true of every bar that it covers.
-14. In a transposed part, every note sounds exactly that far from where it did, and only pitches change.
+14. Every transposed note sounds exactly that far from where it did, and is spelled as the interval says, or the part is refused. Only pitches change.
 15. A transposed part is a score that `pack` accepts.
 16. `pack` never saves a score that has no parts.
 
@@ -45,5 +44,6 @@
 - The numbers in `--least` and `--bars` are digits alone, with no sign or spaces. They may have leading zeros, and be of any size.
 - `partners` refuses a wrong `--least` or `--bars` before it reads the file, and keeps that message out of the file too. It needs the whole score to be sound, even to report on one part.
 - A transposed note's octave is the one in the name that it would be written with. So B#9 is allowed, and Cb10 is refused, though it sounds lower.
+- If a bar has both troubles, the message names that of its first refused note or chord. If that has both, it names the range.
 - If `--up` or `--down` is given twice, the last one counts, as with any other option.
-- If `extract` refuses an interval, or a note that's out of range, and its standard error has been sent to the packed file or the `-o` file, there's no message, only exit code 2.
+- If `extract` refuses an interval, or a note that it can't transpose, and its standard error has been sent to the packed file or the `-o` file, there's no message, only exit code 2.

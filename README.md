@@ -25,7 +25,7 @@ The second list includes this:
 
 A score is held in memory whole, so a small file from a stranger can ask for more memory than the machine has.
 
-The exit code is 1 for a mistake in a score or a damaged file, 2 for a wrong argument, an input that can't be read, a file that `pack` won't replace or a note that's transposed out of range, and 3 if output couldn't be written. It's 141 if the output's pipe was closed, as by `head`, and 102 if memory was refused.
+The exit code is 1 for a mistake in a score or a damaged file, 2 for a wrong argument, an input that can't be read, a file that `pack` won't replace or a note that can't be transposed, and 3 if output couldn't be written. It's 141 if the output's pipe was closed, as by `head`, and 102 if memory was refused.
 
 ## Transposing a part
 `extract PACKED PART --up INTERVAL`, or `--down INTERVAL`, moves every note, including each note of a chord. With `--up M2`, `C5:4 E5:4 Bb4~:2` becomes `D5:4 F#5:4 C5~:2`.
@@ -33,8 +33,8 @@ The exit code is 1 for a mistake in a score or a damaged file, 2 for a wrong arg
 An interval is one of `P1 A1 m2 M2 m3 M3 P4 A4 d5 P5 m6 M6 m7 M7`, for perfect, augmented, minor, major or diminished. Add 7 to the number for each octave more, as in `P8` or `M13`, up to 29. Case matters, and the number has no leading zero.
 
 - Only pitches change. **Markings stay as they are, even one that names a key or a chord,** such as `[key G]` or `[G7]`, so change those by hand. The heading and the part's name stay too.
-- A note is spelled as the interval says, unless that would take three sharps or flats. Then it's written on the next letter, where it sounds the same, so `--up A1` takes `F##4` to `G#4`.
-- If a note would go below octave 0 or above octave 9, the part is refused, and the message gives the first such bar.
+- Every note is spelled as the interval says. If one would need three sharps or flats, as `F##4` does with `--up A1`, the part is refused. Try the other name for that distance, such as `m2` for `A1`, or `d5` for `A4`.
+- It's also refused if a note would go below octave 0 or above octave 9. The message gives the first bar with either trouble, and says which it is.
 - An older packed file with a CR inside its heading is refused, since `pack` wouldn't take the result.
 
 ## Who plays with whom
@@ -151,9 +151,9 @@ The numbers are those of the rules in [NOTES.md](NOTES.md). The proofs are about
 - *Only tested:* the rest of finding a bar's rhythm and notes, and the rows' words, bar numbers and order. Also that no passage is missed, that each is as long as it can be, and what `--least` leaves out.
 
 **14. Transposing moves every note by the interval, and changes nothing else**
-- *Proved,* given the interval's size and direction: every note sounds exactly that far away, and is spelled as the interval says whenever the notation can write that. The bars, lengths, rests, ties, markings and the order of a chord's notes stay as they are.
-- *Proved:* when a part is refused as out of range, the bar that's given is its first with a refused note. When `extract` refuses, it hasn't begun to print or to save.
-- *Only tested:* turning `--up M2` or `--down M2` into a size and a direction, and keeping the heading and the part's name. Also that just the notes outside octaves 0 to 9 are refused, and which letter a respelled note gets. Those two are compared with a slow version for every pitch and every interval.
+- *Proved,* given the interval's size and direction: every note sounds exactly that far away, and is spelled as the interval says. The bars, lengths, rests, ties, markings and the order of a chord's notes stay as they are.
+- *Proved:* a note is only refused if the notation has no name for where it would go, and the bar that's given is the part's first with such a note. When `extract` refuses, it hasn't begun to print or to save.
+- *Only tested:* turning `--up M2` or `--down M2` into a size and a direction, and keeping the heading and the part's name. Also which of the two troubles the message names, which is compared with a slow version for every pitch and every interval.
 
 **15. `pack` accepts a transposed part**
 - *Proved:* every note of it is one that the notation can write.

@@ -9,7 +9,7 @@ import ./packer { CrInHeading, NoSuchPart }
 import ./printer { Printout }
 import ./query
 import ./report
-import ./transposer { OutOfRange }
+import ./transposer { Unwritable }
 
 // Every file is saved by the one call that does it whole or not at all.
 claim never uses files except [files.read, io.save_or_print]
@@ -176,7 +176,7 @@ fn pack(score: cli.File, packed: cli.File) fails Failure {
 fn convert<T: Owned>(
   packed: cli.File,
   out: cli.File?,
-  to_text: fn([u8]) -> T fails Unreadable | NoSuchPart | OutOfRange | CrInHeading,
+  to_text: fn([u8]) -> T fails Unreadable | NoSuchPart | Unwritable | CrInHeading,
 ) -> T fails Failure {
   file = read(packed.path(), out?.path())
   to_text(file) catch failure {
@@ -184,7 +184,7 @@ fn convert<T: Owned>(
       Unreadable(e) => fail :bad_input("{packed.text()}: {e}")
       CrInHeading(e) => fail :bad_input("{packed.text()}: {e}")
       NoSuchPart(e) => fail :bad_argument("{packed.text()}: {e}")
-      OutOfRange(e) => fail refusal_to_transpose("{packed.text()}: {e}", packed, out)
+      Unwritable(e) => fail refusal_to_transpose("{packed.text()}: {e}", packed, out)
     }
   }
 }

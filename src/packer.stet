@@ -17,7 +17,7 @@ import ./query { Query }
 import ./report { Detail, Report }
 import ./score { Unpacked }
 import ./top_line
-import ./transposer { OutOfRange }
+import ./transposer { Unwritable }
 import ./unpacking
 
 // Has the names of the parts that there are.
@@ -114,7 +114,7 @@ pub fn extract(file: [u8], name: Str) -> Printout fails Unreadable | NoSuchPart 
 
 // The same, with each of its notes moved by the interval. It's always a score that `pack` accepts.
 pub fn transpose(file: [u8], name: Str, interval: Interval) -> Printout
-    fails Unreadable | NoSuchPart | OutOfRange | CrInHeading {
+    fails Unreadable | NoSuchPart | Unwritable | CrInHeading {
   opened = archive.open(file)
   part = find_part(opened, name)
   moved = transposer.transposed(unpacking.one_part(opened, part), part, interval)

@@ -47,7 +47,10 @@ pub fn Pitch.interval_to(self, other: Pitch) -> Interval {
 // Returns none if the result is off the staff, or would need three sharps or flats. It's never
 // respelled to fit.
 pub fn Pitch.transposed(self, interval: Interval) -> Pitch? {
-  claim if result is some(moved) { moved.staff_step() == @staff_step() + interval.steps }
+  claim if result is some(moved) { @leads_to(moved, interval) }
+  claim every other: Pitch {
+    if @leads_to(other, interval) { result == other }
+  }
 
   step = try Step.of(@step + interval.steps)
   accidental = try Accidental.of(@key + interval.semitones - natural_key(step))
@@ -63,17 +66,6 @@ pub spec fn Pitch.leads_to(self, other: Pitch, interval: Interval) -> Bool {
 // Counts semitones up from C0, going only by the pitch's name.
 spec fn Pitch.piano_key(self) -> Int {
   12 * (@staff_step() / 7) + [0, 2, 4, 5, 7, 9, 11][@staff_step() % 7] + @accidental()
-}
-
-// Transposes a pitch for someone to play. If it would need three sharps or flats, it's written on
-// the next letter, where it sounds the same. Returns none if it's then off the staff.
-pub fn Pitch.transposed_or_respelled(self, interval: Interval) -> Pitch? {
-  claim if result is some(moved) { @leads_to(moved, interval) }
-
-  (step, key) = (@step + interval.steps, @key + interval.semitones)
-  sharps = key - natural_key(try Distance.of(step))
-  written_step = try Step.of(if sharps.abs() > 2 { step + sharps.sign() } else { step })
-  Pitch.new(written_step, try Accidental.of(key - natural_key(written_step)))
 }
 
 // If a doubling takes a note to have been transposed by some interval, then transposing by that

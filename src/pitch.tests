@@ -41,29 +41,18 @@ test "transposing keeps an F-sharp apart from a G-flat" {
 
 test "a pitch that can't be spelled isn't respelled" {
   expect moved("F##4", 0, 1) is none and moved("Bbb4", 0, -1) is none
+  expect moved("B##3", 0, 1) is none and moved("Cbb4", 0, -1) is none
+  expect moved("B##3", 3, 6) is none and moved("Fbb4", -1, -2) is none
   expect moved("B9", 1, 1) is none and moved("C0", -1, -1) is none
 }
 
-fn for_playing(name: Str, steps: Distance, semitones: Distance) -> Text? {
-  var out = List<u8>()
-  (try named(name).transposed_or_respelled(Interval { steps, semitones })).write(edit out)
-  out.into_text()
-}
-
-test "a pitch to be played keeps any spelling that has a name" {
-  expect for_playing("E4", 1, 2) == "F#4" and for_playing("Fb4", 1, 2) == "Gb4"
-  expect for_playing("F#4", 0, 1) == "F##4" and for_playing("Cb4", 0, -1) == "Cbb4"
-}
-
-test "with three sharps or flats, it goes to the next letter" {
-  expect for_playing("F##4", 0, 1) == "G#4" and for_playing("Bbb4", 0, -1) == "Ab4"
-  expect for_playing("B##3", 0, 1) == "C##4" and for_playing("Cbb4", 0, -1) == "Bbb3"
-  expect for_playing("B##3", 3, 6) == "F##4" and for_playing("Fbb4", -1, -2) == "Db4"
+test "a pitch keeps any spelling that has a name" {
+  expect moved("F#4", 0, 1) == "F##4" and moved("Cb4", 0, -1) == "Cbb4"
 }
 
 test "its octave is the one that it's written in" {
-  expect for_playing("B9", 0, 1) == "B#9" and for_playing("C0", 0, -1) == "Cb0"
-  expect for_playing("Bb9", 1, 1) is none and for_playing("C#0", -1, -1) is none
-  expect for_playing("B##9", 0, 1) is none and for_playing("Cbb0", 0, -1) is none
-  expect for_playing("Fbb9", 4, 6) == "Bbb9" and for_playing("F##0", -4, -6) is none
+  expect moved("B9", 0, 1) == "B#9" and moved("C0", 0, -1) == "Cb0"
+  expect moved("Bb9", 1, 1) is none and moved("C#0", -1, -1) is none
+  expect moved("B##9", 0, 1) is none and moved("Cbb0", 0, -1) is none
+  expect moved("Fbb9", 4, 6) is none and moved("F##0", -4, -6) is none
 }

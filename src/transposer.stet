@@ -2,19 +2,24 @@
 import ./kinds { Kind, Kinds }
 import ./music { Events, Layout, Music, Stave, Word }
 import ./notes { Note }
-import ./pitch { Interval, Pitch }
+import ./pitch { Interval, Pitch, Step }
 import ./score { Id, Tone, Unpacked, Vocabulary, is_spelled }
 import ./stops { out_of_step, too_large }
 
-// `bar` counts from 1.
-pub data OutOfRange { bar: Int }
+pub table Trouble   | message: Str {
+  out_of_range      | "go outside octaves 0 to 9"
+  triple_accidental | "need three sharps or flats"
+}
 
-OutOfRange is Shown {
-  fn text(self) -> Text { "a note in bar {@bar} would go outside octaves 0 to 9" }
+// The notation has no name for a transposed note. `bar` counts from 1.
+pub data Unwritable { bar: Int, trouble: Trouble }
+
+Unwritable is Shown {
+  fn text(self) -> Text { "a note in bar {@bar} would {@trouble.message}" }
 }
 
 // Returns a score that has just this part.
-pub fn transposed(score: Unpacked, part: Size, interval: Interval) -> Unpacked fails OutOfRange {
+pub fn transposed(score: Unpacked, part: Size, interval: Interval) -> Unpacked fails Unwritable {
   require part < score.music.layout.staves.size
   spec source = score.music.layout.staves[part]
   spec first = score.music.layout.ends[source.head]
@@ -39,7 +44,7 @@ pub fn transposed(score: Unpacked, part: Size, interval: Interval) -> Unpacked f
   }
 
   // It's only refused for a note of its own, and the bar is the first that has one.
-  claim if fails OutOfRange { bar } {
+  claim if fails Unwritable { bar, .. } {
     1 <= bar <= source.bar_count
       and all_fit(score, first, score.music.layout.ends[source.head + bar - 1], interval)
       and not all_fit(score, first, score.music.layout.ends[source.head + bar], interval)
@@ -60,7 +65,10 @@ pub fn transposed(score: Unpacked, part: Size, interval: Interval) -> Unpacked f
       invariant draft.added.size == at - first and draft.follows(score, first, interval)
       invariant all_fit(score, first, at, interval)
 
-      draft.add(event_at(score, at).transposed(interval) else fail OutOfRange { bar })
+      moved = event_at(score, at).transposed(interval)
+        else fail Unwritable { bar, trouble: event_at(score, at).trouble(interval) }
+
+      draft.add(moved)
     }
 
     ends.push(old_ends[bar] - old_ends[0])
@@ -93,9 +101,8 @@ spec fn is_moved(before: Event, after: Event, interval: Interval) -> Bool {
 }
 
 spec fn Event.fits(self, interval: Interval) -> Bool {
-  is_spelled(@first, @tones) and every tone in @tones {
-    tone.pitch(@first).transposed_or_respelled(interval) is not none
-  }
+  is_spelled(@first, @tones)
+    and every tone in @tones { tone.pitch(@first).transposed(interval) is not none }
 }
 
 spec fn all_fit(score: Unpacked, start: Int, end: Int, interval: Interval) -> Bool {
@@ -110,25 +117,35 @@ fn Event.transposed(take self, interval: Interval) -> Event? {
   claim if result is some(moved) { is_moved(old self, moved, interval) }
 
   if @tones.is_empty() { return self }
-  first = try @tones[0].pitch(@first).transposed_or_respelled(interval)
+  first = try @tones[0].pitch(@first).transposed(interval)
   var tones = List<Tone>()
   for k, tone in @tones {
     invariant tones.size == k and is_spelled(notes.of(first), tones)
-    invariant every done in 0..k {
-      @tones[done].pitch(@first).transposed_or_respelled(interval) is not none
-    }
+    invariant every done in 0..k { @tones[done].pitch(@first).transposed(interval) is not none }
 
     invariant every done in 0..k {
       tones[done].is_tied == @tones[done].is_tied
         and @tones[done].pitch(@first).leads_to(tones[done].pitch(notes.of(first)), interval)
     }
 
-    moved = try tone.pitch(@first).transposed_or_respelled(interval)
+    moved = try tone.pitch(@first).transposed(interval)
     proof tone_leads_to(first, moved, tone.is_tied)
     tones.push(Tone { ..tone, interval: first.interval_to(moved) })
   }
 
   Event { ..self, first: notes.of(first), tones }
+}
+
+// Says why an event can't be transposed. The range comes first, since another name for the interval
+// would seldom help with that.
+fn Event.trouble(self, interval: Interval) -> Trouble {
+  proved require is_spelled(@first, @tones)
+
+  if @tones.any(tone => Step.of(tone.pitch(@first).staff_step() + interval.steps) is none) {
+    :out_of_range
+  } else {
+    :triple_accidental
+  }
 }
 
 proof fn tone_leads_to(first: Pitch, other: Pitch, is_tied: Bool) {
@@ -139,8 +156,7 @@ proof fn tone_leads_to(first: Pitch, other: Pitch, is_tied: Bool) {
   prove notes.offset_transposes(first, tone.interval, other)
 }
 
-// The new part's events so far. Respelling one note of a chord changes the chord's shape, so the
-// shapes and the kinds are numbered afresh.
+// The new part's events so far, with their shapes and kinds numbered afresh.
 type Draft {
   vocabulary: Vocabulary,
   shape_ids: Map<List<Tone>, Id> = Map(),

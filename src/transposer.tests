@@ -37,16 +37,40 @@ test "only pitches change" {
   expect transposed_bars("", sharper) == ""
 }
 
-test "a note that has no name is respelled by itself, wherever it is in a chord" {
-  expect transposed_bars("F##4~+A4:2 F##4:2\nD4+F##4+A4:2 E4+G##4+B4:2 C4+E#4+G4:2", sharper)
-    == "G#4~+A#4:2 G#4:2\nD#4+G#4+A#4:2 E#4+A#4+B#4:2 C#4+E##4+G#4:2\n"
+test "a note that has no name is refused, wherever it is in a chord" {
+  chord = each("F##4", "F##4~+A4", "D4+F##4+A4", "E4+B4+G##4")
+  expect transposed_bars("C4+E#4+G4:1\nr:2 {chord}:2", sharper) fails Unwritable {
+    bar: 2,
+    trouble: :triple_accidental,
+  }
 }
 
+const octave = Interval { steps: 7, semitones: 12 }
+
 test "the first bar that leaves the range is given, whichever note of a chord it is" {
-  octave = Interval { steps: 7, semitones: 12 }
   chord = each("C9", "C9+C4", "C4+C9+E4")
-  expect transposed_bars("B8:1\nr:1\nC4:2 {chord}:2\nD9:1", octave) fails OutOfRange { bar: 3 }
-  expect transposed_bars("C4+B0:1", octave.reversed()) fails OutOfRange { bar: 1 }
+  expect transposed_bars("B8:1\nr:1\nC4:2 {chord}:2\nD9:1", octave) fails Unwritable {
+    bar: 3,
+    trouble: :out_of_range,
+  }
+
+  expect transposed_bars("C4+B0:1", octave.reversed()) fails Unwritable {
+    bar: 1,
+    trouble: :out_of_range,
+  }
+}
+
+test "of two troubles the first is given, or the range if one note or chord has both" {
+  wide = Interval { ..octave, semitones: 13 }
+  expect transposed_bars(each("F##4:1\nC9:1", "F##4:2 C9:2"), wide) fails Unwritable {
+    bar: 1,
+    trouble: :triple_accidental,
+  }
+
+  expect transposed_bars(each("C9:1\nF##4:1", "F##9:1", "F##4+C9:1"), wide) fails Unwritable {
+    bar: 1,
+    trouble: :out_of_range,
+  }
 }
 
 test "the range of a part that it follows doesn't matter, and a rest has none" {
@@ -70,7 +94,9 @@ fn expect_plain_answer(file: [u8], name: Str, interval: Interval) {
   }
 
   expected = plain.transposed(original.utf8_lossy(), interval.steps, interval.semitones) catch e {
-    expect transposed_part(file, name, interval) fails OutOfRange { bar } and bar == e.bar
+    expect transposed_part(file, name, interval) fails Unwritable { bar, trouble }
+      and (bar, trouble is :out_of_range) == (e.bar, e.is_out_of_range)
+
     return
   }
 
@@ -93,9 +119,12 @@ test "every pitch goes where the slow version puts it, by every interval" {
 // A made-up score soon has a note at one end of the range, which this moves inward.
 fn in_range(text: Str) -> Text { text.replace("0", "4").replace("9", "5").replace("P4", "P0") }
 
+// It soon has a double sharp or flat too. Without those, no interval is refused.
+fn movable(text: Str) -> Text { in_range(text).replace("##", "#").replace("bb", "b") }
+
 test "so does each part of a made-up score" (seed: u32, choice: u8) {
   text = made_up_score(seed, 3, 12)
-  for score in [text, in_range(text)] {
+  for score in [text, in_range(text), movable(text)] {
     file = packer.pack("# A4:4\n{score}").file
     for part in 0..3 {
       expect_plain_answer(file, "P{part}", intervals[choice % intervals.size])
@@ -115,7 +144,8 @@ test "so it does whichever bars are references, forged or not" (
 }
 
 test "so it does with any single bit forged" {
-  file = packer.pack(in_range(made_up_score(each(4, 5), 3, 8))).file
+  text = made_up_score(each(4, 5), 3, 8)
+  file = packer.pack(each(in_range(text), movable(text))).file
   for bit in 0..8 * (file.size - 4) {
     expect_plain_answer(forged(file, [:flip(u16(bit))]), "P2", sharper)
   }

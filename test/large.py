@@ -49,22 +49,32 @@ assert 2 * packed_size < xz_size, f"{packed_size} bytes, where xz takes {xz_size
 assert any(seconds("partners", "out.odp") < 1 for _ in range(5))  # The machine may be busy.
 
 
-
-def keys(part):
-    """Returns the piano key of each note, and all the text between them."""
+def pitches(part):
+    """Returns the step and the piano key of each note, and all the text between them."""
     pieces = re.split(r"([A-G])([#b]*)([0-9])", part)
-    names = zip(pieces[1::4], pieces[2::4], pieces[3::4])
-    white = lambda letter, octave: show.white_key(7 * int(octave) + "CDEFGAB".index(letter))
-    return [white(l, o) + signs.count("#") - signs.count("b") for l, signs, o in names], pieces[::4]
+    steps = [7 * int(o) + "CDEFGAB".index(l) for l, o in zip(pieces[1::4], pieces[3::4])]
+    sharps = [signs.count("#") - signs.count("b") for signs in pieces[2::4]]
+    return [(step, show.white_key(step) + n) for step, n in zip(steps, sharps)], pieces[::4]
 
 
-# Each part sounds just that far away, and can be packed. Going up an A1 respells its double sharps.
+# Each part moves just that far, and can be packed. But a double sharp can't go up an A1.
 for number, part in enumerate(orchestra):
-    before, between = keys(part)
-    for option, interval, semitones in [("--up", "A1", 1), ("--down", "m6", -8)]:
-        run("extract", "out.odp", f"Player {number + 1}", option, interval, "-o", "moved.score")
+    before, between = pitches(part)
+    for option, interval, steps, semitones in [("--up", "A1", 0, 1), ("--down", "m6", -5, -8)]:
+        arguments = ["extract", "out.odp", f"Player {number + 1}", option, interval]
+        has_no_name = lambda step, key: abs(key + semitones - show.white_key(step + steps)) > 2
+        if any(has_no_name(*note) for note in set(before)):
+            bars = enumerate(part.splitlines()[1:], 1)
+            bar = next(n for n, line in bars if any(has_no_name(*note) for note in pitches(line)[0]))
+            command = [os.environ["PROGRAM"], *arguments]
+            result = subprocess.run(command, capture_output=True, text=True, timeout=60)
+            assert (result.returncode, result.stdout) == (2, "")
+            assert f"bar {bar} would need three sharps" in result.stderr
+            continue
+        run(*arguments, "-o", "moved.score")
         with open("moved.score") as file:
-            assert keys(file.read()) == ([key + semitones for key in before], between)
+            after = [(step + steps, key + semitones) for step, key in before]
+            assert pitches(file.read()) == (after, between)
         run("pack", "moved.score", "moved.odp")
 
 # Only the built program has threads. These are the bytes that src/plain gives for this show.
