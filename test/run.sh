@@ -105,6 +105,12 @@ cmp duet.odp from_pipe.odp
 expect_exit 0 "$PROGRAM" pack duet.score /dev/fd/3 3> opened.odp
 cmp duet.odp opened.odp
 
+# Saving through standard error would add to the old file, so that's refused.
+for name in /dev/stderr /dev/fd/2; do
+  expect_exit 2 sh -c '"$0" pack tacet.score "$1" 2>> duet.odp' "$PROGRAM" $name
+  cmp duet.odp kept.odp
+done
+
 # A refusal isn't printed into the file that pack was to replace.
 expect_exit 2 sh -c '"$0" pack duet.score notes 2>> notes' "$PROGRAM"
 cmp notes kept.notes
