@@ -111,6 +111,36 @@ for name in /dev/stderr /dev/fd/2; do
   cmp duet.odp kept.odp
 done
 
+# However the place to save is named, and whichever streams are open on it, pack either succeeds and
+# leaves just the new file, or fails and leaves the old one.
+expect_exit 0 "$PROGRAM" pack tacet.score tacet.odp
+: > nothing
+ln -s old to_old
+ln -s /dev/stderr to_stderr
+ln -s to_stderr to_link
+ln -s /dev/fd descriptors
+expect_old_or_new() {
+  for streams in "$2> old" "$2>> old" "$2<> old" "$2>> old 2>&$2" "$2<> old 2>&$2"; do
+    for original in duet.odp nothing; do
+      cp $original old
+      sh -c ": $streams"
+      cp old expected
+      if sh -c "\"\$0\" pack tacet.score $1 $streams" "$PROGRAM" > out 2> err; then
+        cp tacet.odp expected
+      fi
+      cmp -s old expected || { echo "pack tacet.score $1 $streams spoiled $original"; exit 1; }
+    done
+  done
+}
+for descriptor in 0 1 2 3; do
+  for name in old to_old /dev/fd/$descriptor descriptors/$descriptor; do
+    expect_old_or_new $name $descriptor
+  done
+done
+expect_old_or_new /dev/stdin 0
+expect_old_or_new /dev/stdout 1
+for name in /dev/stderr /dev/./stderr to_stderr to_link; do expect_old_or_new $name 2; done
+
 # A refusal isn't printed into the file that pack was to replace.
 expect_exit 2 sh -c '"$0" pack duet.score notes 2>> notes' "$PROGRAM"
 cmp notes kept.notes
