@@ -20,6 +20,7 @@ None.
 14. Every transposed note sounds exactly that far from where it did, and is spelled as the interval says, or the part is refused. Only pitches change.
 15. A transposed part is a score that `pack` accepts.
 16. `pack` never saves a score that has no parts.
+17. `pack` never leaves a damaged file when it reports success.
 
 ## Other rules
 - Scores are in the program's own text notation, and not MusicXML or MIDI.
@@ -35,7 +36,7 @@ None.
 - `pack` refuses to write over its input or to standard output first, then to replace another kind of file, and only then reports a mistake in the score. Having no parts comes after any other mistake.
 - A file that was packed with no parts still opens, though `pack` refuses its text.
 - If `pack` can't look at the place to save, as in a folder that it may not enter, it exits with 2 and the reason. It reads nothing from a folder, a device, a pipe or a file of size 0.
-- If `pack`'s standard error has been sent to the file that it's to replace, it gives the usual exit code and no message.
+- If `pack`'s standard error has been sent to the file that it's to replace, it gives the usual exit code and no message. If that file isn't empty, and is named by a link, whether /dev/stderr or one of my own, `pack` refuses it with exit code 2.
 - A command is refused if its standard output or standard error has been sent to its input file, as by `>>`. For standard error there's no message, only exit code 2. `--help`, and the message for a command line that makes no sense, are printed without either check.
 - If a file is wrong behind a good checksum, `extract` still gives a part, so long as that part and those that it follows are sound.
 - A CR with no LF doesn't end a line. It's spacing at either end of a line, and a mistake inside one. A heading line may hold any other control character.

@@ -133,7 +133,7 @@ The numbers are those of the rules in [NOTES.md](NOTES.md). The proofs are about
 - *Only tested:* it follows links, and it looks again once the packing is done. What another program puts there during the save itself can still be replaced.
 
 **9. A refusal leaves the old file as it was**
-- *Proved:* when `pack` gives a reason for refusing the score or the place to save it, it hasn't begun to save, or to print the list.
+- *Proved:* when `pack` refuses the score or the place to save it, it hasn't begun to save, or to print the list.
 
 **10. A CR never takes a part into the heading**
 - *Proved:* no score is accepted with a CR left in its heading.
@@ -161,6 +161,9 @@ The numbers are those of the rules in [NOTES.md](NOTES.md). The proofs are about
 
 **16. `pack` never saves a score with no parts**
 - *Proved:* it only saves the file of a score in which it has read at least one part.
+
+**17. `pack` never leaves a damaged file when it reports success**
+- *Only tested,* beyond rules 1 and 7: it refuses to add to a file through standard error, as in `pack new.score /dev/stderr 2>> show.odp`. That's tried with each descriptor, and with links.
 
 **Besides those**
 - *Only tested:* `pack`, `unpack`, `list` and `extract` without an interval give the same answers as the simple, slow version in src/plain, and the same on one core as on several.

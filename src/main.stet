@@ -109,9 +109,21 @@ fn read_score(score: cli.File, packed: cli.File) -> List<u8> fails Failure {
   text
 }
 
+// Whether saving here would add to what a file holds. A link to the file that standard error has
+// been sent to, such as /dev/stderr, isn't replaced but written through that stream.
+fn would_add_to_file(path: Path) -> Bool fails io.Error {
+  io.is_same_file(path, "/dev/stderr")
+    and io.stat_no_follow(path)?.kind is not some(:file)
+    and io.stat(path) is some(details)
+    and details.kind is :file
+    and details.size > 0
+}
+
 // Fails if saving here would lose anything but a packed score, or if it can't find out. Reading a
 // device or a pipe could wait, or use up what it holds, so only an ordinary file is opened.
 fn check_replaceable(packed: cli.File) fails Failure {
+  would_spoil = would_add_to_file(packed.path()) catch e { fail :bad_argument("{e}") }
+  if would_spoil { fail :silent_refusal }
   found = io.stat(packed.path()) catch e { fail :bad_argument("{e}") }
   details = found else return
   if details.kind is not :file or details.size == 0 { return }
@@ -151,7 +163,9 @@ fn pack(score: cli.File, packed: cli.File) fails Failure {
   }
 
   // If it refuses the score or the place to save it, it hasn't begun to save, or to print the list.
-  claim if fails :bad_input(_) | :bad_argument(_) { io.save_or_print never called }
+  claim if fails :bad_input(_) | :bad_argument(_) | :silent_refusal {
+    io.save_or_print never called
+  }
 
   claim never uses io.save_or_print except [write]
 

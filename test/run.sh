@@ -111,6 +111,13 @@ for name in /dev/stderr /dev/fd/2; do
   cmp duet.odp kept.odp
 done
 
+# It can still save that way to a pipe or an empty file, and to a file that it's given by name.
+"$PROGRAM" pack duet.score /dev/stderr 2>&1 > out | cmp - duet.odp
+"$PROGRAM" pack duet.score /dev/stderr > out 2> old
+cmp old duet.odp
+"$PROGRAM" pack tacet.score old > out 2>> old
+"$PROGRAM" unpack old | cmp - tacet.score
+
 # However the place to save is named, and whichever streams are open on it, pack either succeeds and
 # leaves just the new file, or fails and leaves the old one.
 expect_exit 0 "$PROGRAM" pack tacet.score tacet.odp
