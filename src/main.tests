@@ -49,6 +49,50 @@ test "packing lists who follows whom, and the list can be had again" with scenar
   })
 }
 
+fn chord_chart(chords: Str) -> Text {
+  chords.words().map(chord => "B4:4[{chord}] B4:4 B4:4 B4:4\n").join("")
+}
+
+test "a chord chart's repeat is listed with nothing corrected" with scenarios {
+  with_tool(() => {
+    write_file("song.score", "part Guitar\n" + chord_chart("C Am Dm G7 Em A7 F G").repeat(4))
+    expect_printed(
+      "pack song.score song.odp",
+      "Guitar\n  31 bars  repeating itself\n   1 bar   original\n",
+    )
+
+    expect_printed(
+      "list song.odp --passages",
+      """
+        Guitar
+             1  original
+           2-8  repeating itself from bar 1, with 7 bars corrected
+          9-32  repeating itself from bar 1
+
+        """,
+    )
+  })
+}
+
+test "a chord chart's doubling is found though it comes in late" with scenarios {
+  with_tool(() => {
+    blues = chord_chart("C F C C7 F Fm C A7 Dm G7 Em G")
+    write_file("blues.score", "part Guitar\n{blues}\npart Banjo\nr:1\nr:1\nr:1\n{blues}")
+    expect_printed(
+      "pack blues.score blues.odp",
+      """
+        Guitar
+          11 bars  repeating itself
+           1 bar   original
+        Banjo
+          12 bars  doubling Guitar
+           3 bars  resting
+
+        """,
+    )
+  })
+}
+
 test "one part is extracted by its name" with scenarios {
   with_tool(() => {
     expect run_command("extract duet.odp 'Violin 1'").stdout
