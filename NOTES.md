@@ -1,7 +1,7 @@
 # Notes
 
 ## Open questions about the spec
-None.
+- If an exact copy has several sources, does rule 18 ask for the one that takes the fewest bits to name? `pack` finds that one unless the copy's first eight bars have already been played more than 32 times. Past that, the whole copy is still found, but its reference may be a few bytes longer than it could be. The other choice is to try every source, whose time grows with the square of the number of playings, as of eight bars' rest.
 
 ## Rules that must always hold
 1. Every note, rest, tie and marking comes back exactly as I wrote it.
@@ -21,6 +21,7 @@ None.
 15. A transposed part is a score that `pack` accepts.
 16. `pack` never saves a score that has no parts.
 17. `pack` never leaves a damaged file when it reports success.
+18. An exact copy of eight bars or more is never missed, though something at least as small may be stored instead.
 
 ## Other rules
 - Scores are in the program's own text notation, and not MusicXML or MIDI.

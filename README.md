@@ -75,19 +75,23 @@ A score is UTF-8 text. Any `#` lines at the top are its heading. `part NAME` sta
 | Anything else | Words in brackets after the length, as in `[ff]`, `[3/4]`, `[slur start]` or a lyric |
 
 ## How it works
-Each bar gets a fingerprint of its rhythm, another of its intervals, and a third of the eight-bar phrase that it begins. These suggest bars that it might copy. Dynamic programming then picks the passages that take the fewest bits, among the dozen most promising references at each bar. [FORMAT.md](FORMAT.md) describes the file. `extract` unpacks just the part and those that it follows, directly or not.
+Each bar gets a fingerprint of its rhythm, another of its intervals, and a third of the eight-bar phrase that it begins. These suggest bars that it might copy. Dynamic programming then picks the passages that take the fewest bits, among the dozen most promising references at each bar.
+
+An *exact copy* has the same lengths, rests, ties, chords and markings as earlier bars of its own part, or any bars of a higher part, with every note at the same pitch or moved by one interval. Those of eight bars or more are found by a suffix tree, however far away the source is and whatever lies between, and each is followed to its end. So one is never missed, though something at least as small may be stored instead. **A copy of under eight bars, or an inexact one, may be missed.** If a copy's first eight bars have already been played more than 32 times, and it has several sources, the one that's taken may not be the cheapest to name.
+
+[FORMAT.md](FORMAT.md) describes the file. `extract` unpacks just the part and those that it follows, directly or not.
 
 Packing parses, plans and writes on all cores. Unpacking uses two, since each part's bits depend on the parts above it: one core reads the bits into a script, and the other plays that to make the notes.
 
-A made-up show of 30 parts and 5,000 bars (`python3 test/show.py 30 5000`) is 4.3 MB of text, and packs to 274 KB, where `xz -9` gives 632 KB. These are its times on four cores, from `slow/timing.py`, beside those of one that's 16 times as long.
+A made-up show of 30 parts and 5,000 bars (`python3 test/show.py 30 5000`) is 4.3 MB of text, and packs to 273 KB, where `xz -9` gives 632 KB. These are its times on four cores, from `slow/timing.py`, beside those of one that's 16 times as long.
 
 | | 5,000 bars | 80,000 bars (69 MB) |
 |-|-|-|
-| `pack` | 85 ms, in 26 MB | 1.3 s, in 273 MB |
-| `list` | 14 ms | 0.16 s, in 140 MB |
-| `extract`, for an average part | 8 ms | 0.07 s, in at most 110 MB |
-| `extract --up`, for the same | 10 ms | 0.09 s, in at most 112 MB |
-| `unpack` | 17 ms | 0.19 s, in 104 MB |
+| `pack` | 73 ms, in 34 MB | 1.3 s, in 341 MB |
+| `list` | 10 ms | 0.10 s, in 140 MB |
+| `extract`, for an average part | 6 ms | 0.06 s, in at most 111 MB |
+| `extract --up`, for the same | 8 ms | 0.07 s, in at most 112 MB |
+| `unpack` | 11 ms | 0.13 s, in 105 MB |
 
 `partners` reports on all their parts in 0.1 s and 40 MB, and in 1.7 s and 410 MB. Its time grows with the number of pairs that share a rhythm. If 30 parts play 5,000 random whole notes each, there are four million rows, which take 0.7 s.
 
@@ -113,7 +117,6 @@ The numbers are those of the rules in [NOTES.md](NOTES.md). The proofs are about
 **4. Borrowing always saves space**
 - *Proved:* a borrowed passage takes fewer bits than if it were written out as a passage of its own, and borrowing it changes no other passage.
 - *Only tested:* it's also smaller than writing it out as part of the passages beside it. When there are only a few references to choose among, `pack` makes the best choice of them.
-- *Not promised:* that every copy is found. Even a long, exact repeat or doubling can be missed when several parts play long notes in one rhythm. [REVIEWS.md](REVIEWS.md) has examples.
 
 **5. An extracted part is the same as in the whole score**
 - *Only tested,* with the work shared between two cores in many different orders.
@@ -164,6 +167,9 @@ The numbers are those of the rules in [NOTES.md](NOTES.md). The proofs are about
 
 **17. `pack` never leaves a damaged file when it reports success**
 - *Only tested,* beyond rules 1 and 7: it refuses to add to a file through standard error, as in `pack new.score /dev/stderr 2>> show.odp`. That's tried with each descriptor, and with links.
+
+**18. An exact copy of eight bars or more is never missed**
+- *Only tested:* on scores whose bars look alike, no part is larger than the best plan that a search of every source can make from such copies. Past the limit of 32 playings, that search takes a copy's dearest source.
 
 **Besides those**
 - *Only tested:* `pack`, `unpack`, `list` and `extract` without an interval give the same answers as the simple, slow version in src/plain, and the same on one core as on several.

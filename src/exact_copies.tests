@@ -64,6 +64,21 @@ pub fn score_of_look_alikes(seed: u32) -> Text {
   text
 }
 
+// Many parts rest, or play a two-bar figure in one of three octaves, for a long time.
+pub fn score_of_common_phrases(seed: u32) -> Text {
+  var rng = random.new(seed), text = ""
+  for part in 0..rng.below(40) {
+    text.add("part P{part}\n")
+    for _ in 0..1 + rng.below(2) {
+      octave = 3 + rng.below(3)
+      bars = ["r:1\nr:1\n", "C{octave}:1\nr:1\n", "C{octave}:1[f]\nD{octave}:1\n"][rng.below(3)]
+      text.add(bars.repeat(rng.below(9)))
+    }
+  }
+
+  text + "part Last\n"
+}
+
 // Has a reference for each bar that `here` goes on copying `there`, that would do for all so far.
 fn copy_from(parts: [Part], here: Place, there: Place) -> List<Reference> {
   (bars, models) = (parts[here.part].bars, parts[there.part].bars)
@@ -142,6 +157,18 @@ fn expect_no_copy_missed(text: Str) {
 
 test "no part could be made smaller with exact copies" (seed: u32) {
   expect_no_copy_missed(score_of_look_alikes(seed))
+}
+
+test "nor could it when its phrases are very common" (seed: u32) {
+  expect_no_copy_missed(score_of_common_phrases(seed))
+}
+
+test "nor could it when kinds of event differ only in the bits that a word leaves out" {
+  set_time_limit(120s)
+  events = List.filled_by(1 + (1 << 14), n => "C4:4/{2 + n}")
+  (first, last) = ("{events[0]}\n", "{events[1 << 14]}\n")
+  tune = first.repeat(4) + last.repeat(5)
+  expect_no_copy_missed("part A\n{events.join(" ")}\n{tune}{first.repeat(12)}part B\n{tune}")
 }
 
 test "nor could it when many other places begin or end as the copy does" (seed: u32) {

@@ -70,7 +70,7 @@ fn link_all(take bars: Bars, by_melody: Bool, edit links: [u32]) {
   })
 }
 
-inline fn mix(hash: u64, n: u64) -> u64 { (hash.rotate_left(23) ^ n) *% 0x9e37_79b9_7f4a_7c15 }
+pub inline fn mix(hash: u64, n: u64) -> u64 { (hash.rotate_left(23) ^ n) *% 0x9e37_79b9_7f4a_7c15 }
 
 simd fn fingerprint_all(
   score: Music,

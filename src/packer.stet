@@ -1,6 +1,7 @@
 // What each command does, from bytes to bytes.
 import parallel
 import ./archive { Archive, Unreadable }
+import ./copies { Copies, PartCopies }
 import ./fingerprints { Index, Scouts }
 import ./meter { Meter, Prices }
 import ./music { Stave }
@@ -70,7 +71,8 @@ fn unchecked_file(text: [u8]) -> List<u8> fails Mistake | NoParts {
   score = parsing.parse(text)
   if score.names.is_empty() { fail NoParts {} }
   parts = score.music.layout.parts()
-  index = Index(score.music, parts)
+  (index, copied) =
+    parallel.both_complete(() => Index(score.music, parts), () => Copies(score.music))
   prices = Prices(score.music, parts)
 
   // Lower parts take longer, so they're started first.
@@ -78,18 +80,21 @@ fn unchecked_file(text: [u8]) -> List<u8> fails Mistake | NoParts {
   packed_parts.threaded_each((number, edit bits) => {
     part = score.names.size - 1 - number
     meter = Meter(score.music, prices, part)
-    bits = part_code.write(score.music, part, plan(score.music.layout.staves[part], meter, index))
+    sources = PartCopies(copied, score.music.layout.staves, part)
+    passages = plan(score.music.layout.staves[part], meter, sources, index)
+    bits = part_code.write(score.music, part, passages)
   })
 
   packed_parts.reverse()
   archive.write(score, packed_parts)
 }
 
-simd fn plan(stave: Stave, meter: Meter, index: Index) -> List<Passage> {
+simd fn plan(stave: Stave, meter: Meter, sources: PartCopies, index: Index) -> List<Passage> {
   var scouts = Scouts()
   stretches = planner.divide(
     u32(stave.bar_count),
     meter,
+    sources,
     planner.most_routes,
     (bar, edit shortlist) => {
       scouts.advance(index, stave.head + bar, (soon, later) => meter.prefetch(soon, later))

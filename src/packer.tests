@@ -51,7 +51,9 @@ test "pack's own check notices a change of spacing in a heading, a name or a mar
 fn planned(score: Music, part: Size) -> List<Passage> {
   owners = score.layout.parts()
   prices = Prices(score, owners)
-  plan(score.layout.staves[part], Meter(score, prices, part), Index(score, owners))
+  copied = Copies(score)
+  sources = PartCopies(copied, score.layout.staves, part)
+  plan(score.layout.staves[part], Meter(score, prices, part), sources, Index(score, owners))
 }
 
 fn plan_of(text: Str, part: Size) -> List<Passage> { planned(parsing.parse(text).music, part) }

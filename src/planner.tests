@@ -15,12 +15,20 @@ MadeUpSizes is Sizes {
   fn borrowed_size(self, bar: Size, lead: Lead) -> Int? { try @bars[bar].borrowed[part_of(lead)] }
 }
 
+// exact_copies.tests tries the planner with some.
+data NoCopies {}
+
+NoCopies is Sources {
+  fn longest(self, _bar: Size) -> Size { 0 }
+  fn find(self, _bar: Size, edit _found: List<ExactCopy>) {}
+}
+
 fn follow(part: Size) -> Lead { u64(part + 1) }
 
 fn part_of(lead: Lead) -> u32 { u32(lead - 1) }
 
 fn plan_for(sizes: MadeUpSizes, max_routes: RouteCount) -> List<Stretch> {
-  divide(u32(sizes.bars.size), sizes, max_routes, (_, edit proposals) => {
+  divide(u32(sizes.bars.size), sizes, NoCopies {}, max_routes, (_, edit proposals) => {
     for part in [2, 1, 0] { proposals.add(follow(part)) }
   })
 }

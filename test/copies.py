@@ -49,3 +49,12 @@ pit = [whole_notes(rng, 64) for _ in range(13)]
 twelfth_lower = dict(zip("CDEFGAB", "F2 G2 A2 Bb2 C3 D3 E3".split()))
 _, rows = pack([*pit, "".join(twelfth_lower[bar[0]] + ":1\n" for bar in pit[0].split())])
 assert rows[13] == ["1-64  doubling P1, down an octave and a perfect fifth"], rows[13]
+
+# A reprise comes 200,000 bars later, and every eight bars of it have been played hundreds of times.
+rng = random.Random(1)
+drums = [rng.choice(["C5:2 C5:2\n", "C5:2[accent] C5:2\n"]) for _ in range(200_000)]
+_, rows = pack(["".join(drums), "r:1\n" + "".join(drums[100:164])])
+assert rows[1] == ["1  resting", "2-65  doubling P1 from bar 101"], rows[1]
+
+# Each rest is a bar longer than the last, which makes the tree of passages as deep as it gets.
+pack(["".join("r:1\n" * n + "C4:1\n" for n in range(2000))])

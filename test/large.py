@@ -80,7 +80,7 @@ for number, part in enumerate(orchestra):
 # Only the built program has threads. These are the bytes that src/plain gives for this show.
 with open("out.odp", "rb") as file:
     body = file.read()[:-4]
-assert (len(body), zlib.crc32(body)) == (274_432, 0xEAFEB50C)
+assert (len(body), zlib.crc32(body)) == (273_328, 0x4FB119D1)
 
 # If there's damage behind a good checksum, both cores stop, and no notes are printed.
 for at in range(5000, len(body), 20_000):

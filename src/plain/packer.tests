@@ -4,6 +4,7 @@
 // and comparison.tests checks that the two give the same answers.
 import parallel
 import ./archive { Unreadable }
+import ./copies { Phrases }
 import ./fingerprints { Index }
 import ./notation { Mistake }
 import ./part_code { Meter }
@@ -38,9 +39,9 @@ NoParts is Shown {
 pub fn pack(text: [u8]) -> List<u8> fails Mistake | NoParts {
   score = notation.parse(text)
   if score.parts.is_empty() { fail NoParts {} }
-  index = Index(score.parts)
+  (index, phrases) = (Index(score.parts), Phrases(score.parts))
   packed_parts = parallel.filled_by(score.parts.size, part => {
-    part_code.write(score.parts, part, plan(score.parts, part, index))
+    part_code.write(score.parts, part, plan(score.parts, part, index, phrases))
   })
 
   file = archive.write(score, packed_parts)
@@ -48,11 +49,12 @@ pub fn pack(text: [u8]) -> List<u8> fails Mistake | NoParts {
   file
 }
 
-fn plan(parts: [Part], part: Size, index: Index) -> List<Passage> {
+fn plan(parts: [Part], part: Size, index: Index, phrases: Phrases) -> List<Passage> {
   planner.divide(
     parts[part].bars.count(),
     Meter(parts, part),
     max_routes,
+    bar => phrases.copies(parts, Place { part, bar }),
     (bar, edit proposals) => { index.propose(parts, Place { part, bar }, edit proposals) },
   )
 }

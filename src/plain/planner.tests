@@ -3,6 +3,7 @@
 // A passage's size is its overhead plus the sizes of its bars. So the best plan for the first n
 // bars that ends with a given reference either extends the best such plan for n - 1 bars, or starts
 // a new passage after the best plan of all for them.
+import ./copies { ExactCopy }
 import ./passage { Passage, Reference }
 
 // Sizes in bits, where a reference of none means writing the bars out.
@@ -19,14 +20,17 @@ data Route { reference: Reference?, overhead: Int, start: Size, total: Int }
 // `propose` adds references that are worth trying from a bar onward. Each is followed until it runs
 // out, or until `max_routes` others are doing better. If there are never that many, no other plan
 // that's made from the proposals is smaller than the result.
+//
+// Each exact copy is followed to its end, however the others are doing.
 pub fn divide<S: Sizes>(
   bar_count: Size,
   sizes: S,
   max_routes: Size,
+  copies_at: fn(Size) -> List<ExactCopy>,
   propose: fn(Size, edit List<Reference>),
 ) -> List<Passage> {
   var original = Route.new(sizes, none, 0, 0), borrowing = List<Route>()
-  var proposals = List<Reference>(), best_total = 0
+  var proposals = List<Reference>(), best_total = 0, exact = List<(Route, Size)>()
 
   // Item n is the last passage in the best plan for the bars up to and including bar n.
   var endings = List<Passage>()
@@ -48,6 +52,20 @@ pub fn divide<S: Sizes>(
 
     borrowing.truncate(kept)
     borrowing.sort_by(route => route.rank())
+    for found in copies_at(bar) {
+      exact.push((Route.new(sizes, found.reference, bar, best_total), found.end))
+    }
+
+    exact.retain(((_, end)) => end > bar)
+    for edit each in exact {
+      each.0.total += sizes.bar_size(bar, each.0.reference) else panic("a copy isn't one")
+    }
+
+    if exact.min_by(((route, _)) => route.rank()) is some((copied, _))
+        and borrowing.all(route => copied.rank() < route.rank()) {
+      borrowing = [copied] + borrowing.filter(route => route.reference != copied.reference)
+    }
+
     borrowing.truncate(max_routes)
 
     best = if borrowing is [first, ..] and first.rank() < original.rank() {
