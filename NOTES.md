@@ -37,7 +37,7 @@
 - `pack` refuses to write over its input or to standard output first, then to replace another kind of file, and only then reports a mistake in the score. Having no parts comes after any other mistake.
 - A file that was packed with no parts still opens, though `pack` refuses its text.
 - If `pack` can't look at the place to save, as in a folder that it may not enter, it exits with 2 and the reason. It reads nothing from a folder, a device, a pipe or a file of size 0.
-- If `pack`'s standard error has been sent to the file that it's to replace, it gives the usual exit code and no message. If that file isn't empty, and is named by a link, whether /dev/stderr or one of my own, `pack` refuses it with exit code 2.
+- If `pack`'s standard error has been sent to the file that it's to replace, it gives the usual exit code and no message. If that file isn't empty, and is named by a link, whether /dev/stderr or one of my own, `pack` refuses it with exit code 2, before it reports any mistake in the score.
 - A command is refused if its standard output or standard error has been sent to its input file, as by `>>`. For standard error there's no message, only exit code 2. `--help`, and the message for a command line that makes no sense, are printed without either check.
 - If a file is wrong behind a good checksum, `extract` still gives a part, so long as that part and those that it follows are sound.
 - A CR with no LF doesn't end a line. It's spacing at either end of a line, and a mistake inside one. A heading line may hold any other control character.
@@ -46,6 +46,6 @@
 - The numbers in `--least` and `--bars` are digits alone, with no sign or spaces. They may have leading zeros, and be of any size.
 - `partners` refuses a wrong `--least` or `--bars` before it reads the file, and keeps that message out of the file too. It needs the whole score to be sound, even to report on one part.
 - A transposed note's octave is the one in the name that it would be written with. So B#9 is allowed, and Cb10 is refused, though it sounds lower.
-- If a bar has both troubles, the message names that of its first refused note or chord. If that has both, it names the range.
+- If transposing would take a bar both out of range and to three sharps or flats, the message gives the trouble of its first refused note or chord. If that has both, it gives the range.
 - If `--up` or `--down` is given twice, the last one counts, as with any other option.
 - If `extract` refuses an interval, or a note that it can't transpose, and its standard error has been sent to the packed file or the `-o` file, there's no message, only exit code 2.
