@@ -28,7 +28,7 @@ A score is held in memory whole, so a small file from a stranger can ask for mor
 The exit code is 1 for a mistake in a score or a damaged file, 2 for a wrong argument, an input that can't be read, a file that `pack` won't replace or a note that can't be transposed, and 3 if output couldn't be written. It's 141 if the output's pipe was closed, as by `head`, and 102 if memory was refused.
 
 ## Transposing a part
-`extract PACKED PART --up INTERVAL`, or `--down INTERVAL`, moves every note, including each note of a chord. With `--up M2`, `C5:4 E5:4 Bb4~:2` becomes `D5:4 F#5:4 C5~:2`.
+`extract` prints a score that has the heading and one part. With `--up INTERVAL` or `--down INTERVAL`, it moves every note, including each note of a chord. With `--up M2`, `C5:4 E5:4 Bb4~:2` becomes `D5:4 F#5:4 C5~:2`.
 
 An interval is one of `P1 A1 m2 M2 m3 M3 P4 A4 d5 P5 m6 M6 m7 M7`, for perfect, augmented, minor, major or diminished. Add 7 to the number for each octave more, as in `P8` or `M13`, up to 29. Case matters, and the number has no leading zero.
 
@@ -58,7 +58,7 @@ Markings are ignored. A chord counts as its highest note, by its place on the st
 `--least N` leaves out a stretch of shared rhythm that's shorter than N bars, and within the others counts a shorter doubling as in rhythm. It doesn't change what's resting or alone, so a bar may be in no row. `--bars 4-9`, or `--bars 4`, cuts the whole score's passages to those bars, and may pass the end. Rows go by the first bar shown, and then by the other part's place in the score.
 
 ## Writing a score
-A score is UTF-8 text. Any `#` lines at the top are its heading. `part NAME` starts a part, and each line after it is one bar. A part may have no bars, but a score with no parts is a mistake. Lines end with LF or CR LF, and a CR inside a line is a mistake, even in the heading.
+A score is UTF-8 text in the program's own notation, and not MusicXML or MIDI. Any `#` lines at the top are its heading. `part NAME` starts a part, and each line after it is one bar. A part may have no bars, but a score with no parts is a mistake. Lines end with LF or CR LF, and a CR inside a line is a mistake, even in the heading.
 
     # Curtain Up
 
@@ -95,82 +95,43 @@ A made-up show of 30 parts and 5,000 bars (`python3 test/show.py 30 5000`) is 4.
 
 `partners` reports on all their parts in 0.1 s and 40 MB, and in 1.7 s and 410 MB. Its time grows with the number of pairs that share a rhythm. If 30 parts play 5,000 random whole notes each, there are four million rows, which take 0.7 s.
 
-## How far it's checked
-The numbers are those of the rules in [NOTES.md](NOTES.md). The proofs are about single steps, such as transposing an unpacked part. So for every rule, these things are only tested:
-- A command hands each step the file, the part and the options that you asked for, writes out just what the steps made, and gives the right exit code.
-- It succeeds when it should, and it ends.
-- A refusal's message doesn't go into one of your files.
+## What's proved, and what's only tested
+Something that's *proved* has been shown by the compiler to hold for every input. Something that's *only tested* has been tried on examples and on generated scores. The rules' numbers are those in [NOTES.md](NOTES.md).
 
-**1. Everything comes back exactly**
-- *Checked on every run:* `pack` unpacks its own result and compares the text with yours.
-- *Proved:* it saves no file that hasn't passed that check, and only succeeds once it has saved one. To pass, the texts may differ only in a byte-order mark, blank lines, and the spacing around a line, after `part` or between notes. Unpacked bars and parts' names are turned into text exactly.
-- *Only tested:* a later `unpack` gives the same text as that check saw, and a score in the standard layout comes back byte for byte.
+The proofs are about single steps, such as transposing an unpacked part. So for every command, it's only tested that it hands each step the file, the part and the options that you asked for, writes out what the steps made, succeeds when it should, ends, and gives the right exit code. The tests also compare the commands' answers with those of a simple, slow version in src/plain, and the answers on one core with those on several.
 
-**2. An F-sharp stays an F-sharp**
-- *Proved:* a pitch keeps its spelling at each of these steps: reading its name, storing it, reading it back, copying it at an interval, and printing it. A stored interval keeps its spelling too.
-- *Only tested,* and covered by `pack`'s check: the steps fit together, the right corrections are made to a borrowed bar, and a shortcut for reading familiar notes gets them right.
+### Your score comes back exactly (rule 1)
+On every run, `pack` unpacks its own result and compares the text with yours.
 
-**3. References never form a loop**
-- *Proved,* whatever a file holds: a bar can only follow an earlier bar of its own part, or a bar of a higher part, so no chain of references leads back to where it began. Unpacking only copies notes that it has already unpacked.
-- *Only tested:* it copies just the bars that the reference names.
+**It's proved** that `pack` saves no file that hasn't passed that check, and only succeeds once it has saved one. To pass, the texts may differ only in a byte-order mark, blank lines, and the spacing around a line, after `part` or between notes. It's also proved that a pitch keeps its spelling as it's read, stored, read back, copied at an interval and printed, that unpacked bars and names are turned into text exactly, and that no score is accepted with a CR left in its heading.
 
-**4. Borrowing always saves space**
-- *Proved:* a borrowed passage takes fewer bits than if it were written out as a passage of its own, and borrowing it changes no other passage.
-- *Only tested:* it's also smaller than writing it out as part of the passages beside it. When there are only a few references to choose among, `pack` makes the best choice of them.
+**It's only tested** that a later `unpack` gives the same text as that check saw, and that a score in the standard layout comes back byte for byte. That those steps fit together, with their corrections and shortcuts, and that no mix of CRs and LFs loses a part, is left to the tests and to `pack`'s check.
 
-**5. An extracted part is the same as in the whole score**
-- *Only tested,* with the work shared between two cores in many different orders.
-- *Proved,* toward that: unpacking one part changes no other.
+### References are sound, and save space (rules 2 to 4)
+**It's proved** that, whatever a file holds, a bar can only follow an earlier bar of its own part or a bar of a higher part, so no chain of references leads back to where it began. Unpacking only copies notes that it has already unpacked. A borrowed passage takes fewer bits than if it were written out as a passage of its own, and borrowing it changes no other passage.
 
-**6. A damaged file is refused, and never crashes the program**
-- *Checked on every run:* the file's checksum, a CRC-32. It's proved that no file is opened unless that matches. But a *forged* file, which someone has changed and given a new checksum, can unpack to other notes.
-- *Proved,* even of a forged file: every unpacked note is one that the notation can write. Opening the file, and unpacking, transposing or printing a part, can't crash, except by running out of memory or failing one of two internal checks. One is for counts in the billions, and the other is for the stages of unpacking getting out of step. Both are in src/stops.stet.
-- *Only tested:* the stages never do get out of step, and the rest of the program doesn't crash. That includes the code that joins those steps, and the work of `list`, `partners` and `pack`.
+**It's only tested** that unpacking copies just the bars that a reference names, that borrowing also beats writing the bars out as part of the passages beside them, and that `pack` makes the best choice when there are only a few references. The same goes for finding every exact copy of eight bars or more, which is compared with a search of every source, and for the lists' agreeing with the score about who rests and who plays.
 
-**7. A file is saved whole, and never over the input**
-- *Proved:* `pack` and `-o` only save by the library's all-or-nothing call, and only after the system has said that the file isn't the input. That call can't protect a pipe or a device, or a file that you fill with `>`.
-- *Only tested:* a kill or a power cut leaves the old file or the new one, and a command refuses to print into its input.
+### An extracted part is right (rule 5)
+**It's proved** that unpacking one part changes no other. Given an interval's size and direction, it's proved that every transposed note sounds exactly that far away, is spelled as the interval says and can be written, and that the bars, lengths, rests, ties, markings and the order of a chord's notes stay as they are. A note is only reported as having no name if that's so, and the bar that's given is the part's first with such a note. When `extract` refuses, it hasn't begun to print or to save.
 
-**8. `pack` replaces nothing but a packed score**
-- *Proved:* it only saves if its latest look at that place found no ordinary file, an empty one, or one that begins as a packed file does.
-- *Only tested:* it follows links, and it looks again once the packing is done. What another program puts there during the save itself can still be replaced.
+**It's only tested** that an extracted part is the same as in the whole score. So are the reading of `--up` and `--down`, the keeping of the heading and the part's name, which of the two troubles a message names, and that `pack` accepts a transposed part.
 
-**9. A refusal leaves the old file as it was**
-- *Proved:* when `pack` refuses the score or the place to save it, it hasn't begun to save, or to print the list.
+### A damaged file is refused (rule 6)
+Every run checks the file's checksum, a CRC-32. But a *forged* file, which someone has changed and given a new checksum, can unpack to other notes.
 
-**10. A CR never takes a part into the heading**
-- *Proved:* no score is accepted with a CR left in its heading.
-- *Only tested:* the message points to the first one, and with any mix of CRs and LFs, a score that's accepted has all its parts.
+**It's proved** that no file is opened unless its checksum matches, and that even from a forged file, every unpacked note is one that the notation can write. Opening a file, and unpacking, transposing or printing a part, can't crash, except by running out of memory or failing one of the two internal checks in src/stops.stet. One is for counts in the billions, and the other is for the stages of unpacking getting out of step.
 
-**11. `partners` depends only on the music**
-- *Only tested:* its report is the one that a slow version gives from the score's text alone, whichever bars were stored as references.
+**It's only tested** that the stages never do get out of step, and that the rest of the program doesn't crash. That includes the code that joins those steps, and the work of `list`, `partners` and `pack`.
 
-**12. Two parts' reports agree**
-- *Proved:* with the same options, if one part has a passage with another, the other has it too, over the same bars and with any interval reversed.
-- *Only tested:* putting that into words, such as "up" for one and "down" for the other.
+### Your files are safe (rule 7)
+**It's proved** that `pack` and `-o` only save by the library's all-or-nothing call, and only after the system has said that the file isn't the input. `pack` only saves a score in which it has read a part, and only if its latest look at that place found no ordinary file, an empty one, or one that begins as a packed file does. When it refuses the score or the place, it hasn't begun to save or to print the list.
 
-**13. Every row of `partners` is true of all its bars**
-- *Proved,* given each bar's rhythm and its highest notes: every bar of a row is resting, alone, in rhythm or doubling at that interval, as the row says, and is in the range to be shown. Picking a chord's highest note, with its tie, is proved too.
-- *Only tested:* the rest of finding a bar's rhythm and notes, and the rows' words, bar numbers and order. Also that no passage is missed, that each is as long as it can be, and what `--least` leaves out.
+**It's only tested** that a kill or a power cut leaves the old file or the new one, that a command refuses to print into its input, and that the messages which NOTES.md lists are kept out of your files. It's also only tested that `pack` follows links, looks at the place again once the packing is done, and won't add to a file through standard error.
 
-**14. Transposing moves every note by the interval, and changes nothing else**
-- *Proved,* given the interval's size and direction: every note sounds exactly that far away, and is spelled as the interval says. The bars, lengths, rests, ties, markings and the order of a chord's notes stay as they are.
-- *Proved:* a note is only refused if the notation has no name for where it would go, and the bar that's given is the part's first with such a note. When `extract` refuses, it hasn't begun to print or to save.
-- *Only tested:* turning `--up M2` or `--down M2` into a size and a direction, and keeping the heading and the part's name. Also which of the two troubles the message names, which is compared with a slow version for every pitch and every interval.
+The all-or-nothing call can't protect a pipe, a device or a file that you fill with `>`. What another program puts in the place during the save itself can still be replaced.
 
-**15. `pack` accepts a transposed part**
-- *Proved:* every note of it is one that the notation can write.
-- *Only tested:* `pack` takes the whole text, even from a forged file.
+### `partners` tells the truth (rule 8)
+**It's proved** that, given each bar's rhythm and its highest notes, every bar of a row is resting, alone, in rhythm or doubling at that interval, as the row says, and is in the range to be shown. With the same options, if one part has a passage with another, the other has it too, over the same bars and with any interval reversed. Picking a chord's highest note, with its tie, is proved too.
 
-**16. `pack` never saves a score with no parts**
-- *Proved:* it only saves the file of a score in which it has read at least one part.
-
-**17. `pack` never leaves a damaged file when it reports success**
-- *Only tested,* beyond rules 1 and 7: it refuses to add to a file through standard error, as in `pack new.score /dev/stderr 2>> show.odp`. That's tried with each descriptor, and with links.
-
-**18. An exact copy of eight bars or more is never missed**
-- *Only tested:* on scores whose bars look alike, no part is larger than the best plan that a search of every source can make from such copies. Past the limit of 32 playings, that search takes a copy's dearest source.
-
-**Besides those**
-- *Only tested:* `pack`, `unpack`, `list` and `extract` without an interval give the same answers as the simple, slow version in src/plain, and the same on one core as on several.
-- *Only tested:* the lists agree with the score about who rests and who plays.
+**It's only tested** that the whole report is the one that a slow version gives from the score's text alone, whichever bars were stored as references. That covers the rest of finding a bar's rhythm and notes, the rows' words, numbers and order, what `--least` leaves out, and that no passage is missed or cut short.
