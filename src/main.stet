@@ -6,6 +6,7 @@ import system
 import ./archive { Unreadable }
 import ./interval_option
 import ./packer { CrInHeading, NoSuchPart }
+import ./pitch { Interval }
 import ./printer { Printout }
 import ./query
 import ./report
@@ -59,13 +60,52 @@ Extraction is cli.Cli {
   out as "-o --out FILE", up as "--up INTERVAL", down as "--down INTERVAL"
 }
 
-// The ways that a run can fail. All but the last hold what to tell the user.
-type Failure = bad_input(Text) | bad_argument(Text) | write_failed(io.Error) | silent_refusal
+type Failure =
+  | bad_input(Text)
+  | bad_argument(Text)
+  | write_failed(io.Error)
+  | cannot_transpose(Text)  // The interval is wrong, or a note has no name where it would go.
+  | stderr_in_the_way       // It has been sent to the input, or pack would save through it.
+
+fn Failure.exit_code(self) -> u8 {
+  match self {
+    :bad_input(_) => 1
+    :bad_argument(_) | :cannot_transpose(_) | :stderr_in_the_way => 2
+    :write_failed(_) => 3
+  }
+}
+
+fn Failure.message(self) -> Text? {
+  match self {
+    :bad_input(reason) | :bad_argument(reason) | :cannot_transpose(reason) => reason
+    :write_failed(e) => "{e}"
+    :stderr_in_the_way => none  // It could only go into the file that the refusal is protecting.
+  }
+}
+
+// A message mustn't spoil one of the user's files. So main keeps one back if standard error has
+// been sent to a file that's guarded from it.
+data Guarded { from_any_message: List<cli.File> = [], from_cannot_transpose: List<cli.File> = [] }
+
+fn guarded_files(command: Command) -> Guarded {
+  match command {
+    :pack(_, packed) | :partners(packed, _, _) => Guarded { from_any_message: [packed] }
+    :extract(packed, _, options) => Guarded {
+      from_cannot_transpose: if options.out is some(out) { [packed, out] } else { [packed] },
+    }
+    :unpack(_, _) | :list(_, _) => Guarded {}
+  }
+}
+
+// Whether standard error is known to be one of these files.
+fn receive_messages(files: [cli.File]) -> Bool {
+  files.any(file => is_sent_to("/dev/stderr", file.path()) catch _ { false })
+}
 
 // Reads a command's input, unless that's also where its output or its messages would go.
 fn read(input: Path, output: Path?) -> List<u8> fails Failure {
   contents = io.read(input) catch e { fail :bad_argument("{e}") }
-  if is_sent_to("/dev/stderr", input) { fail :silent_refusal }
+  if is_sent_to("/dev/stderr", input) { fail :stderr_in_the_way }
   if (output is some(path) and would_overwrite(path, input)) or is_sent_to("/dev/stdout", input) {
     fail :bad_argument("the output would overwrite the input")
   }
@@ -82,11 +122,6 @@ fn is_sent_to(stream: Path, file: Path) -> Bool fails Failure {
   if not would_overwrite(stream, file) { return false }
   details = io.stat(file) catch e { fail :bad_argument("{e}") }
   details?.kind is some(:file)
-}
-
-// Whether standard error is known to be this file.
-fn receives_messages(file: cli.File) -> Bool {
-  is_sent_to("/dev/stderr", file.path()) catch _ { false }
 }
 
 // Saves a file whole or not at all, or prints if there's no `output`.
@@ -123,7 +158,7 @@ fn would_add_to_file(path: Path) -> Bool fails io.Error {
 // device or a pipe could wait, or use up what it holds, so only an ordinary file is opened.
 fn check_replaceable(packed: cli.File) fails Failure {
   would_spoil = would_add_to_file(packed.path()) catch e { fail :bad_argument("{e}") }
-  if would_spoil { fail :silent_refusal }
+  if would_spoil { fail :stderr_in_the_way }
   found = io.stat(packed.path()) catch e { fail :bad_argument("{e}") }
   details = found else return
   if details.kind is not :file or details.size == 0 { return }
@@ -163,7 +198,7 @@ fn pack(score: cli.File, packed: cli.File) fails Failure {
   }
 
   // If it refuses the score or the place to save it, it hasn't begun to save, or to print the list.
-  claim if fails :bad_input(_) | :bad_argument(_) | :silent_refusal {
+  claim if fails :bad_input(_) | :bad_argument(_) | :cannot_transpose(_) | :stderr_in_the_way {
     io.save_or_print never called
   }
 
@@ -186,45 +221,43 @@ fn pack(score: cli.File, packed: cli.File) fails Failure {
   write(result.list, output: none)
 }
 
-// Runs a command that makes some text from a packed file.
+// Makes some text from a packed file. `to_text` words any failure that's the command's own.
 fn convert<T: Owned>(
   packed: cli.File,
   out: cli.File?,
-  to_text: fn([u8]) -> T fails Unreadable | NoSuchPart | Unwritable | CrInHeading,
+  to_text: fn([u8]) -> T fails Unreadable | NoSuchPart | Failure,
 ) -> T fails Failure {
   file = read(packed.path(), out?.path())
   to_text(file) catch failure {
     match failure {
       Unreadable(e) => fail :bad_input("{packed.text()}: {e}")
-      CrInHeading(e) => fail :bad_input("{packed.text()}: {e}")
       NoSuchPart(e) => fail :bad_argument("{packed.text()}: {e}")
-      Unwritable(e) => fail refusal_to_transpose("{packed.text()}: {e}", packed, out)
+      Failure(own) => fail own
     }
   }
 }
 
-// It has no message if that would go into the packed file, or the one that -o names.
-fn refusal_to_transpose(take reason: Text, packed: cli.File, out: cli.File?) -> Failure {
-  if receives_messages(packed) or (out is some(file) and receives_messages(file)) {
-    :silent_refusal
-  } else {
-    :bad_argument(reason)
+fn transpose(packed: cli.File, file: [u8], part: Str, interval: Interval) -> Printout
+    fails Unreadable | NoSuchPart | Failure {
+  packer.transpose(file, part, interval) catch failure {
+    match failure {
+      Unwritable(e) => fail Failure.cannot_transpose("{packed.text()}: {e}")
+      CrInHeading(e) => fail Failure.bad_input("{packed.text()}: {e}")
+      else => fail failure
+    }
   }
 }
 
 fn extract(packed: cli.File, part: Str, options: Extraction) fails Failure {
   // If it refuses, it hasn't begun to print or to save.
-  claim if fails :bad_input(_) | :bad_argument(_) | :silent_refusal {
+  claim if fails :bad_input(_) | :bad_argument(_) | :cannot_transpose(_) | :stderr_in_the_way {
     io.save_or_print never called
   }
 
-  asked = interval_option.parse(options.up, options.down) catch e {
-    fail refusal_to_transpose("{e}", packed, options.out)
-  }
-
+  asked = interval_option.parse(options.up, options.down) catch e { fail :cannot_transpose("{e}") }
   printout = convert(packed, options.out, file => match asked {
     none => packer.extract(file, part)
-    some(interval) => packer.transpose(file, part, interval)
+    some(interval) => transpose(packed, file, part, interval)
   })
 
   print(printout, options.out)
@@ -250,35 +283,22 @@ fn run(command: Command) fails Failure {
   }
 }
 
-// Prints the message on standard error, with any control characters escaped, and returns the code.
-fn report_error(exit_code: u8, message: Str) -> u8 {
-  io.report(exit_code, "doubling: {system.unquoted_line(message)}")
-}
-
-// Whether standard error is known to be the file that pack is to replace, or the one that partners
-// hasn't yet read when it refuses an option.
-fn would_messages_spoil_old_file(command: Command) -> Bool {
-  packed = match command {
-    :pack(_, file) | :partners(file, _, _) => file
-    else => return false
-  }
-
-  receives_messages(packed)
-}
-
 fn main() -> u8 {
   cores.use_huge_pages()
   options = cli.read<Options>("doubling") catch e { return cli.report(e) }
-  is_silent = would_messages_spoil_old_file(options.command)
+  guarded = guarded_files(options.command)
+
+  // This can't wait for a failure, since once pack has saved, the old file no longer has that name.
+  would_any_message_spoil = receive_messages(guarded.from_any_message)
   run(options.command) catch failure {
-    (exit_code, message): (u8, Text) = match failure {
-      :bad_input(reason) => (1, reason)
-      :bad_argument(reason) => (2, reason)
-      :write_failed(e) => (3, "{e}")
-      :silent_refusal => return 2  // A message would spoil one of the user's files.
+    would_spoil = would_any_message_spoil
+      or (failure is :cannot_transpose(_) and receive_messages(guarded.from_cannot_transpose))
+
+    if not would_spoil and failure.message() is some(message) {
+      return io.report(failure.exit_code(), "doubling: {system.unquoted_line(message)}")
     }
 
-    return if is_silent { exit_code } else { report_error(exit_code, message) }
+    return failure.exit_code()
   }
 
   0

@@ -169,7 +169,14 @@ expect_kept 1 /dev/null duet.odp
 expect_kept 2 missing.score duet.odp
 expect_kept 2 missing.score notes
 
-# Nor is a refusal to transpose printed into the file that -o names.
+# If the list can't be printed after the save, that message is kept out of the old file too.
+cp duet.odp old
+ln old other_name
+expect_exit 3 sh -c '"$0" pack tacet.score old > /dev/full 2>> old' "$PROGRAM"
+cmp old tacet.odp
+cmp other_name duet.odp
+
+# A refusal to transpose isn't printed into the file that -o names.
 printf 'part Piccolo\nC8:1\n' > high.score
 expect_exit 0 "$PROGRAM" pack high.score high.odp
 for options in '--up P3' '--up M2 --down M2' '--up P15'; do
