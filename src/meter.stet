@@ -7,7 +7,7 @@ import ./music { Music, Span, is_note, kinds_in_a_word }
 import ./notes { Offset }
 import ./part_code
 import ./passage { Passage, Reference }
-import ./planner { Sizes, Stretch }
+import ./planner { Sizes, Stretch, copied_size }
 
 // A bar's marker takes 1 bit, or 2 if it has corrections, and the end of a passage takes 2.
 const end_size = 2
@@ -149,7 +149,7 @@ pub Meter is Sizes {
       @all_corrections_size(bar.span, model, lead)
     }
 
-    (if corrections == 0 { 1 } else { 2 + bar.span.size + corrections })
+    (if corrections == 0 { copied_size } else { 2 + bar.span.size + corrections })
       + if leads.offset(lead) is none { bar.pitch_size } else { 0 }
   }
 }

@@ -18,7 +18,7 @@ pub trait Sizes {
   leader(self, bar: Self.Bar, lead: Lead) -> u32
   overhead(self, leader: u32, lead: Lead) -> Int
 
-  // It's at least 1, or none if the lead can't supply this bar.
+  // It's at least `copied_size`, or none if the lead can't supply this bar.
   borrowed_size(self, bar: Self.Bar, lead: Lead) -> Int?
 }
 
@@ -32,17 +32,17 @@ pub trait Sources {
   find(self, bar: Size, edit found: List<ExactCopy>)
 }
 
-// The size of a bar that's borrowed exactly.
-const copied_size = 1
+// The size of a bar whose notes are borrowed exactly, which is just its marker.
+pub const copied_size = 1
 
 // The bars from `start` up to `end`. With no lead, they're written out.
 pub data Stretch { start: Size, end: Size, lead: Lead? }
 
-// The best plan so far whose last passage has this lead. That passage begins at `start`.
-data Route { total: Int = 0, lead: Lead = 0, overhead: Int = 0, start: u32 = 0, leader: u32 = 0 }
-
-// The last passage of a plan. No real lead is 0, so that stands for writing it out.
+// The last passage of a plan.
 data Ending { start: u32, lead: Lead }
+
+// No real lead is 0, so that stands for writing a passage out.
+const written_out: Lead = 0
 
 // More routes would take longer, for very little gain.
 pub const most_routes = 12
@@ -62,107 +62,155 @@ pub inline fn divide<S: Sizes, C: Sources>(
   max_routes: RouteCount,
   propose: fn(Size, edit Shortlist),
 ) -> List<Stretch> {
-  var routes = [Route {}; most_routes + 1], count: RouteCount = 0, shortlist = Shortlist()
-  var best_total = 0, written_total = sizes.written_overhead(), written_start: u32 = 0
-  var exact = ExactRoutes {}, found = List<ExactCopy>()
+  var routes = Routes { limit: max_routes }, exact = ExactRoutes {}, shortlist = Shortlist()
+  var written = Route { total: sizes.written_overhead(), overhead: sizes.written_overhead() }
+  var best_total = 0
 
   // Item n ends the best plan for the bars up to and including bar n.
   var endings = List<Ending>()
   endings.reserve_exact(bar_count)
   for bar in 0..bar_count {
-    focus = sizes.focus(bar)
+    here = Here { bar, focus: sizes.focus(bar), best_total }
     shortlist.clear()
-    for at in 0..replace(edit count, 0) {
-      route = routes[at]
-      shortlist.add(route.lead)
-      size = sizes.borrowed_size(focus, route.lead) else continue
-      afresh = best_total + route.overhead
-      start = if afresh < route.total { bar } else { route.start }
-      insert(edit routes, count, Route { ..route, start, total: min(afresh, route.total) + size })
-      count += 1
-    }
-
+    routes.extend(sizes, here, edit shortlist)
     followed = shortlist.all().size
     propose(bar, edit shortlist)
-    for lead in shortlist.all()[followed..] {
-      leader = sizes.leader(focus, lead)
-      overhead = sizes.overhead(leader, lead)
-      if count == max_routes and (count == 0 or best_total + overhead >= routes[count - 1].total) {
-        continue
-      }
-
-      size = sizes.borrowed_size(focus, lead) else continue
-      insert(edit routes, count, Route {
-        total: best_total + overhead + size,
-        lead,
-        overhead,
-        start: bar,
-        leader,
-      })
-
-      count = min(count + 1, max_routes)
-    }
-
-    // It's no use starting a copy while the best plan is following one that goes as far.
-    longest = sources.longest(bar)
-    if longest > 0 and not exact.reaches(bar + longest, best_total) {
-      found.clear()
-      sources.find(bar, edit found)
-      for ExactCopy { lead, length } in found {
-        leader = sizes.leader(focus, lead)
-        overhead = sizes.overhead(leader, lead)
-        route = Route { total: best_total + overhead, lead, overhead, start: bar, leader }
-        exact.add(route, end: bar + length)
-      }
-    }
+    for lead in shortlist.all()[followed..] { routes.consider(sizes, here, lead) }
 
     // Once a copy is ahead, it joins the other routes, so that it can go on with corrections.
-    if exact.extend(bar) is some(route) and (count == 0 or route.rank() < routes[0].rank()) {
-      replaced = routes[..count].find_where(other => other.lead == route.lead) else count
-      insert(edit routes, replaced, route)
-      if replaced == count { count = min(count + 1, max_routes) }
-    }
-
-    if best_total + sizes.written_overhead() < written_total {
-      (written_total, written_start) = (best_total + sizes.written_overhead(), bar)
-    }
-
-    written_total += sizes.written_size(bar)
+    exact.start_copies(sizes, sources, here)
+    if exact.extend(bar) is some(route) { routes.add_if_ahead(route) }
 
     // Writing out wins a tie, so every borrowed passage saves something.
-    if count > 0 and routes[0].total < written_total {
-      best_total = routes[0].total
-      endings.push(Ending { start: routes[0].start, lead: routes[0].lead })
+    written = written.extended(here, sizes.written_size(bar))
+    best = if routes.best() is some(route) and route.total < written.total {
+      route
     } else {
-      best_total = written_total
-      endings.push(Ending { start: written_start, lead: 0 })
+      written
     }
+
+    best_total = best.total
+    endings.push(Ending { start: best.start, lead: best.lead })
   }
 
   trace_back(endings)
 }
 
-// Keeps the first `count` routes and this one in order, with the smallest first. In a tie the
-// highest part wins, so that the players of one line all follow the same leader.
-inline fn insert(edit routes: [Route; most_routes + 1], count: RouteCount, route: Route) {
-  var at = count
-  while at > 0 and routes[at - 1].total + Int(routes[at - 1].leader > route.leader) > route.total {
-    routes[at] = routes[at - 1]
+// The bar that's being planned. `best_total` is the size of the best plan for those before it.
+data Here<Focus> { bar: u32, focus: Focus, best_total: Int }
+
+// The best plan so far whose last passage has this lead. That passage begins at `start`.
+data Route {
+  total: Int = 0,
+  lead: Lead = written_out,
+  overhead: Int = 0,
+  start: u32 = 0,
+  leader: u32 = 0,
+}
+
+// Starts a passage after the best plan. It has no bars yet.
+inline fn start_route<S: Sizes>(sizes: S, here: Here<S.Bar>, lead: Lead) -> Route {
+  leader = sizes.leader(here.focus, lead)
+  overhead = sizes.overhead(leader, lead)
+  Route { total: here.best_total + overhead, lead, overhead, start: here.bar, leader }
+}
+
+// Adds a bar of this size to its passage, or starts that again here if the plan is smaller for it.
+inline fn Route.extended<Focus>(self, here: Here<Focus>, size: Int) -> Route {
+  afresh = here.best_total + @overhead
+  start = if afresh < @total { here.bar } else { @start }
+  Route { ..self, start, total: min(afresh, @total) + size }
+}
+
+// The smaller route is better. In a tie the higher part's is, so that the players of one line all
+// follow the same leader. Totals are whole numbers, so a head start of 1 only decides a tie, and it
+// does that without a branch.
+inline fn Route.beats(self, other: Route) -> Bool {
+  @total < other.total + Int(@leader < other.leader)
+}
+
+// The best `limit` routes that borrow, with the best first. `slots` has a spare one at its end, for
+// the route that an insertion pushes out.
+type Routes {
+  limit: RouteCount,
+  count: RouteCount = 0,
+  slots: [Route; most_routes + 1] = [Route {}; most_routes + 1],
+}
+
+inline fn Routes.best(self) -> Route? {
+  if @count > 0 { @slots[0] } else { none }
+}
+
+// Adds the bar to each route, and drops those that can't supply it. Their leads are all listed in
+// `tried`, so that they aren't proposed again.
+inline fn Routes.extend<S: Sizes>(edit self, sizes: S, here: Here<S.Bar>, edit tried: Shortlist) {
+  for at in 0..replace(edit @count, 0) {
+    route = @slots[at]
+    tried.add(route.lead)
+    size = sizes.borrowed_size(here.focus, route.lead) else continue
+    @insert(route.extended(here, size), vacant: @count)
+    @count += 1
+  }
+}
+
+// Starts a route with this lead, if it can supply the bar and is good enough to keep.
+inline fn Routes.consider<S: Sizes>(edit self, sizes: S, here: Here<S.Bar>, lead: Lead) {
+  route = start_route(sizes, here, lead)
+
+  // Measuring the bar is the slow part, and it can only add to the total.
+  if @count == @limit and (@count == 0 or route.total >= @slots[@count - 1].total) { return }
+  size = sizes.borrowed_size(here.focus, lead) else return
+  @add(Route { ..route, total: route.total + size })
+}
+
+// If the route beats them all, it's added, in place of any that has its lead.
+inline fn Routes.add_if_ahead(edit self, route: Route) {
+  if @count > 0 and not route.beats(@slots[0]) { return }
+  match @slots[..@count].find_where(other => other.lead == route.lead) {
+    some(at) => @insert(route, vacant: at)
+    none => @add(route)
+  }
+}
+
+inline fn Routes.add(edit self, route: Route) {
+  @insert(route, vacant: @count)
+  @count = min(@count + 1, @limit)
+}
+
+// Puts the route in order among those before the slot `vacant`, which is overwritten.
+inline fn Routes.insert(edit self, route: Route, vacant: RouteCount) {
+  var at = vacant
+  while at > 0 and route.beats(@slots[at - 1]) {
+    @slots[at] = @slots[at - 1]
     at -= 1
   }
 
-  routes[at] = route
+  @slots[at] = route
 }
-
-// Lower is better, as in `insert`.
-inline fn Route.rank(self) -> (Int, u32) { (@total, @leader) }
 
 // A route that needs no corrections before `end`.
 data ExactRoute { route: Route, end: Size }
 
 // The copies that are under way. They all grow at one rate, so one that's behind another is only
-// kept if it outlasts it.
-type ExactRoutes { kept: List<ExactRoute> = [] }
+// kept if it outlasts it. `found` is only kept so that its memory is reused.
+type ExactRoutes { kept: List<ExactRoute> = [], found: List<ExactCopy> = [] }
+
+inline fn ExactRoutes.start_copies<S: Sizes, C: Sources>(
+  edit self,
+  sizes: S,
+  sources: C,
+  here: Here<S.Bar>,
+) {
+  // It's no use starting a copy while the best plan is following one that goes as far.
+  longest = sources.longest(here.bar)
+  if longest == 0 or @reaches(here.bar + longest, here.best_total) { return }
+  @found.clear()
+  sources.find(here.bar, edit @found)
+  for at in 0..@found.size {
+    ExactCopy { lead, length } = @found[at]
+    @add(start_route(sizes, here, lead), end: here.bar + length)
+  }
+}
 
 // Whether one of them goes as far as `end`, and has taken no more than `total` so far.
 inline fn ExactRoutes.reaches(self, end: Int, total: Int) -> Bool {
@@ -170,8 +218,8 @@ inline fn ExactRoutes.reaches(self, end: Int, total: Int) -> Bool {
 }
 
 inline fn ExactRoutes.add(edit self, route: Route, end: Size) {
-  if @kept.any(other => other.end >= end and other.route.rank() <= route.rank()) { return }
-  @kept.retain(other => other.end > end or other.route.rank() <= route.rank())
+  if @kept.any(other => other.end >= end and not route.beats(other.route)) { return }
+  @kept.retain(other => other.end > end or not route.beats(other.route))
   @kept.push(ExactRoute { route, end })
 }
 
@@ -179,7 +227,11 @@ inline fn ExactRoutes.add(edit self, route: Route, end: Size) {
 inline fn ExactRoutes.extend(edit self, bar: Size) -> Route? {
   if @kept.is_empty() { return none }
   for edit each in @kept { each.route.total += copied_size }
-  best = @kept.min_by(each => each.route.rank())?.route
+  var best = @kept[0].route
+  for each in @kept[1..] {
+    if each.route.beats(best) { best = each.route }
+  }
+
   @kept.retain(each => each.end > bar + 1)
   best
 }
@@ -188,7 +240,7 @@ fn trace_back(endings: [Ending]) -> List<Stretch> {
   var plan = List<Stretch>(), end = endings.size
   while end > 0 {
     Ending { start, lead } = endings[end - 1]
-    plan.push(Stretch { start, end, lead: if lead == 0 { none } else { lead } })
+    plan.push(Stretch { start, end, lead: if lead == written_out { none } else { lead } })
     end = start
   }
 
