@@ -5,7 +5,7 @@
 // begins.
 import parallel
 import ./bar_code
-import ./fingerprints { mix }
+import ./hashing { BarTable, mix }
 import ./leads
 import ./music { Music, Span, Stave, is_note }
 import ./notes { Note, Offset }
@@ -82,11 +82,14 @@ const lookahead = 16
 // This is how a suffix tree is built. Each bar's copy has at least the rest of the one before's, so
 // the bars of a long copy aren't compared over and over.
 simd fn matches_of(bars: Bars) -> List<Match> {
-  var matches = List.filled(bars.openings.size, no_match), branches = Branches(matches.size)
+  var matches = List.filled(bars.openings.size, no_match)
+
+  // It has bars by their match, and the way that they branch off from it.
+  var branches = BarTable(matches.size, spare_slots: matches.size / 2)
   for stave in bars.score.layout.staves {
     for here in stave.head + 1..stave.end() {
       if here + lookahead + least_bars <= stave.end() {
-        branches.slots.prefetch(branches.first_slot(bars.hash(here + lookahead, no_match)))
+        branches.prefetch(bars.hash(here + lookahead, no_match))
       }
 
       var found = without_first_bar(matches, matches[here - 1])
@@ -152,33 +155,6 @@ inline fn Bars.hash(self, here: Size, so_far: Match) -> u64 {
   }
 
   hash
-}
-
-// A hash table of bars, by their match and the way that they branch off from it. A slot's spare
-// bits have some of the hash's, so that other bars seldom have to be looked at.
-type Branches { slots: List<u32>, bar_bits: u32 }
-
-fn Branches.new(bar_count: Size) -> Branches {
-  Branches {
-    slots: List.filled(bar_count + bar_count / 2, u32(0)),
-    bar_bits: u32((1 << u64(bar_count).bit_width()) - 1),
-  }
-}
-
-inline fn Branches.first_slot(self, hash: u64) -> Int { Int(hash.mul_high(u64(@slots.size))) }
-
-// Returns the bar that `is_wanted` accepts. If there's none, it adds this one.
-inline fn Branches.find_or_add(edit self, hash: u64, bar: u32, is_wanted: fn(u32) -> Bool) -> u32? {
-  tag = u32.wrap(hash >> 8) & ~@bar_bits
-  var slot = @first_slot(hash)
-  while @slots[slot] != 0 {
-    other = @slots[slot] ^ tag
-    if other <= @bar_bits and is_wanted(other) { return other }
-    slot = if slot + 1 < @slots.size { slot + 1 } else { 0 }
-  }
-
-  @slots[slot] = tag | bar
-  none
 }
 
 fn playings_of(matches: [Match]) -> List<Playings> {

@@ -3,6 +3,7 @@
 // These are only suggestions. The planner measures each one against the real notes, so two bars
 // that share a fingerprint by chance cost a little time and nothing else.
 import parallel
+import ./hashing { BarTable, mix }
 import ./leads { Shortlist }
 import ./music { Music, Stave, is_note }
 import ./notes { Note }
@@ -70,8 +71,6 @@ fn link_all(take bars: Bars, by_melody: Bool, edit links: [u32]) {
   })
 }
 
-pub inline fn mix(hash: u64, n: u64) -> u64 { (hash.rotate_left(23) ^ n) *% 0x9e37_79b9_7f4a_7c15 }
-
 simd fn fingerprint_all(
   score: Music,
   first_bar: Size,
@@ -116,35 +115,23 @@ const lookahead = 64
 
 data Bars { staves: [Stave], parts: [u32], first_notes: [Note], prints: List<u64> }
 
-// Links each bar to the last one that has the same key. The table has the latest bar for each key,
-// and its spare bits have some of the key's, so that other keys seldom have to be worked out again.
+// Links each bar to the last one that has the same key.
 simd fn link(likeness: Likeness, bars: Bars, edit links: [u32]) {
-  bar_bits = u32((1 << u64(links.size).bit_width()) - 1)
-  var table = List.filled(links.size + links.size / 4, u32(0)), keys = [u64(0); lookahead]
-  slot_count = u64(table.size)
+  var latest = BarTable(links.size, spare_slots: links.size / 4), keys = [u64(0); lookahead]
   for part, stave in bars.staves {
     for first in stave.head + 1..stave.end() by lookahead {
       count = min(stave.end() - first, lookahead)
       for k in 0..count {
         keys[k] = likeness.key(bars, bars.staves[part..], first + k)
-        table.prefetch(Int(keys[k].mul_high(slot_count)))
+        latest.prefetch(keys[k])
       }
 
       for k, key in keys[..count] {
-        tag = u32.wrap(key >> 8) & ~bar_bits
-        var slot = Int(key.mul_high(slot_count))
-        while table[slot] != 0 {
-          other = table[slot] ^ tag
-          if other <= bar_bits
-              and likeness.key(bars, bars.staves[bars.parts[other]..], other) == key {
-            break
-          }
-
-          slot = if slot + 1 < table.size { slot + 1 } else { 0 }
-        }
-
-        links[first + k] = table[slot] & bar_bits
-        table[slot] = tag | u32(first + k)
+        links[first + k] = latest.exchange(
+          key,
+          u32(first + k),
+          other => likeness.key(bars, bars.staves[bars.parts[other]..], other) == key,
+        )
       }
     }
   }
