@@ -39,7 +39,7 @@ pub type Copies { matches: List<Match>, openings: List<Opening>, playings: List<
 
 pub fn Copies.new(score: Music) -> Copies {
   openings = openings_of(score)
-  matches = matches_of(Bars { score, openings })
+  matches = matches_of(Comparer { score, openings })
   Copies { playings: playings_of(matches), matches, openings }
 }
 
@@ -74,32 +74,33 @@ inline fn offset_between(openings: [Opening], here: Size, there: Size) -> Offset
   openings[here].note -% openings[there].note
 }
 
-data Bars { score: read Music, openings: [Opening] }
+// It compares passages, and hashes them to match.
+data Comparer { score: read Music, openings: [Opening] }
 
 // A phrase's slot is fetched this many bars before it's needed.
-const lookahead = 16
+const prefetch_distance = 16
 
 // This is how a suffix tree is built. Each bar's copy has at least the rest of the one before's, so
 // the bars of a long copy aren't compared over and over.
-simd fn matches_of(bars: Bars) -> List<Match> {
-  var matches = List.filled(bars.openings.size, no_match)
+simd fn matches_of(comparer: Comparer) -> List<Match> {
+  var matches = List.filled(comparer.openings.size, no_match)
 
   // It has bars by their match, and the way that they branch off from it.
   var branches = BarTable(matches.size, spare_slots: matches.size / 2)
-  for stave in bars.score.layout.staves {
+  for stave in comparer.score.layout.staves {
     for here in stave.head + 1..stave.end() {
-      if here + lookahead + least_bars <= stave.end() {
-        branches.prefetch(bars.hash(here + lookahead, no_match))
+      if here + prefetch_distance + least_bars <= stave.end() {
+        branches.prefetch(comparer.hash(here + prefetch_distance, no_match))
       }
 
       var found = without_first_bar(matches, matches[here - 1])
       while here + found.next_length() <= stave.end() {
         // Where its source goes another way, an earlier bar may have branched off as this one does.
-        if found == no_match or not bars.go_on_alike(here, found.source, found) {
+        if found == no_match or not comparer.go_on_alike(here, found.source, found) {
           found.source = branches.find_or_add(
-            bars.hash(here, found),
+            comparer.hash(here, found),
             u32(here),
-            other => matches[other] == found and bars.go_on_alike(here, other, found),
+            other => matches[other] == found and comparer.go_on_alike(here, other, found),
           ) else break
         }
 
@@ -128,7 +129,7 @@ inline fn without_first_bar(matches: [Match], whole: Match) -> Match {
 
 // Whether two passages that have this match are still the same at its next length. If the one at
 // `there` has run off its part, it meets the empty bar at a stave's head.
-inline fn Bars.go_on_alike(self, here: Size, there: Size, so_far: Match) -> Bool {
+inline fn Comparer.go_on_alike(self, here: Size, there: Size, so_far: Match) -> Bool {
   offset = offset_between(@openings, here, there)
   for n in so_far.length..so_far.next_length() {
     // One long bar may end many copies, so it's only read if it seems to be the same.
@@ -147,7 +148,7 @@ inline fn Bars.go_on_alike(self, here: Size, there: Size, so_far: Match) -> Bool
 }
 
 // It's the same for any two passages that have this match and go on alike.
-inline fn Bars.hash(self, here: Size, so_far: Match) -> u64 {
+inline fn Comparer.hash(self, here: Size, so_far: Match) -> u64 {
   var hash = mix(u64(so_far.source) << 32, so_far.length)
   for bar in @openings[here + so_far.length..here + so_far.next_length()] {
     leap = if bar.rests > 0 { 0 } else { bar.note -% @openings[here].note }

@@ -10,17 +10,22 @@ import ./notes { Note }
 
 // The ways that two bars can be alike. Of the bars that are like one, the nearest `depth` are
 // tried.
+//
+// copies.stet finds the long copies that are exact. `long_melody` finds those that differ in what a
+// fingerprint leaves out: markings, ties, and a chord's other notes. The likenesses above it often
+// can't, since single bars of long or repeated notes are all alike.
 table Likeness        | depth: Int | has_same_melody: Bool {
   melody_at_same_time | 12         | true
   rhythm_at_same_time | 6          | false
   two_bar_melody      | 4          | true
   melody              | 2          | true
   rhythm              | 2          | false
-  phrase              | 1          | true
+  long_melody         | 1          | true
 }
 
-// Shorter phrases of long notes would often be alike by chance.
-const phrase_bars = 8
+// Shorter lines of long notes would often be alike by chance. One is cut short where its part ends,
+// so it also finds a part's last few bars at the end of another.
+const long_melody_bars = 8
 
 // Stands in for the first note of a bar that has only rests.
 const no_note: Note = 0xffff
@@ -52,22 +57,22 @@ pub fn Index.new(score: Music, parts: [u32]) -> Index {
   // Each list of fingerprints is dropped as soon as it's been used, since memory peaks here.
   var links = List.filled(Likeness.all.size * bar_count, u32(0))
   link_all(
-    Bars { staves: score.layout.staves, parts, first_notes, prints: take rhythms },
+    Fingerprinted { staves: score.layout.staves, parts, first_notes, prints: take rhythms },
     false,
     edit links,
   )
   link_all(
-    Bars { staves: score.layout.staves, parts, first_notes, prints: take melodies },
+    Fingerprinted { staves: score.layout.staves, parts, first_notes, prints: take melodies },
     true,
     edit links,
   )
   Index { bar_count, first_notes, links }
 }
 
-fn link_all(take bars: Bars, by_melody: Bool, edit links: [u32]) {
-  links.parallel_chunks(max(bars.prints.size, 1), (start, edit chain) => {
+fn link_all(take score: Fingerprinted, by_melody: Bool, edit links: [u32]) {
+  links.parallel_chunks(max(score.prints.size, 1), (start, edit chain) => {
     likeness = Likeness.all[start / chain.size]
-    if likeness.has_same_melody == by_melody { link(likeness, bars, edit chain) }
+    if likeness.has_same_melody == by_melody { link(likeness, score, edit chain) }
   })
 }
 
@@ -110,19 +115,20 @@ inline fn fingerprint(score: Music, bar: Int) -> (Fingerprint, Note) {
   (Fingerprint { rhythm, melody: mix(rhythm, intervals) }, first)
 }
 
-// How many keys are worked out ahead, so that their cache misses overlap.
-const lookahead = 64
+// Keys are worked out in batches, so that their cache misses overlap.
+const keys_at_once = 64
 
-data Bars { staves: [Stave], parts: [u32], first_notes: [Note], prints: List<u64> }
+// All that a bar's key is made from. `prints` has each bar's rhythm, or each bar's melody.
+data Fingerprinted { staves: [Stave], parts: [u32], first_notes: [Note], prints: List<u64> }
 
 // Links each bar to the last one that has the same key.
-simd fn link(likeness: Likeness, bars: Bars, edit links: [u32]) {
-  var latest = BarTable(links.size, spare_slots: links.size / 4), keys = [u64(0); lookahead]
-  for part, stave in bars.staves {
-    for first in stave.head + 1..stave.end() by lookahead {
-      count = min(stave.end() - first, lookahead)
+simd fn link(likeness: Likeness, score: Fingerprinted, edit links: [u32]) {
+  var latest = BarTable(links.size, spare_slots: links.size / 4), keys = [u64(0); keys_at_once]
+  for part, stave in score.staves {
+    for first in stave.head + 1..stave.end() by keys_at_once {
+      count = min(stave.end() - first, keys_at_once)
       for k in 0..count {
-        keys[k] = likeness.key(bars, bars.staves[part..], first + k)
+        keys[k] = likeness.key(score, score.staves[part..], first + k)
         latest.prefetch(keys[k])
       }
 
@@ -130,7 +136,7 @@ simd fn link(likeness: Likeness, bars: Bars, edit links: [u32]) {
         links[first + k] = latest.exchange(
           key,
           u32(first + k),
-          other => likeness.key(bars, bars.staves[bars.parts[other]..], other) == key,
+          other => likeness.key(score, score.staves[score.parts[other]..], other) == key,
         )
       }
     }
@@ -138,8 +144,8 @@ simd fn link(likeness: Likeness, bars: Bars, edit links: [u32]) {
 }
 
 // `staves` starts with the bar's own. The last bar of a part is paired with the first of the next.
-inline fn Likeness.key(self, bars: Bars, staves: [Stave], bar: Int) -> u64 {
-  prints = bars.prints
+inline fn Likeness.key(self, score: Fingerprinted, staves: [Stave], bar: Int) -> u64 {
+  prints = score.prints
   match self {
     :melody_at_same_time | :rhythm_at_same_time => mix(prints[bar], u64(bar - staves[0].head - 1))
     :two_bar_melody => if next_bar(staves, bar) is some(next) {
@@ -148,15 +154,15 @@ inline fn Likeness.key(self, bars: Bars, staves: [Stave], bar: Int) -> u64 {
       prints[bar]
     }
     :melody | :rhythm => prints[bar]
-    :phrase => {
-      end = min(bar + phrase_bars, staves[0].end())
-      phrase_print(prints[bar..end], bars.first_notes[bar..end])
+    :long_melody => {
+      end = min(bar + long_melody_bars, staves[0].end())
+      long_melody_print(prints[bar..end], score.first_notes[bar..end])
     }
   }
 }
 
 // This has the intervals from bar to bar too. They're all that tells apart two lines of long notes.
-inline fn phrase_print(melodies: [u64], first_notes: [Note]) -> u64 {
+inline fn long_melody_print(melodies: [u64], first_notes: [Note]) -> u64 {
   origin = first_notes.first_where(note => note != no_note) else no_note
   var print: u64 = 1
   for bar, note in first_notes {
@@ -200,7 +206,7 @@ pub simd fn Index.propose(self, stave: Stave, bar: Size, edit shortlist: Shortli
   @propose_alike(here, :two_bar_melody, edit shortlist)
   @propose_alike(here, :melody, edit shortlist)
   @propose_alike(here, :rhythm, edit shortlist)
-  @propose_alike(here, :phrase, edit shortlist)
+  @propose_alike(here, :long_melody, edit shortlist)
 
   // A passage whose first bar needs corrections is only recognized by its second.
   if bar + 1 < stave.bar_count {

@@ -87,3 +87,16 @@ fn is_exact(score: Music, start: Size, end: Size, lead: leads.Lead) -> Bool {
 
   true
 }
+
+test "a long melody is offered its model, though their markings, ties and chords differ" {
+  line = "C4 A3 F3 G3 E4 A3 D4 G3".words().list()
+  changed = each("X:1[p]", "X~:1", "X+C6:1")
+  text = "part A\n{line.map(note => "{note}:1\n").join("")}"
+    + "E4:1\n".repeat(20)
+    + line.map(note => changed.replace("X", note) + "\n").join("")
+
+  score = parsing.parse(text).music
+  var proposals = Shortlist()
+  Index(score, score.layout.parts()).propose(score.layout.staves[0], 28, edit proposals)
+  expect proposals.all().has(leads.new(28, 0))
+}

@@ -15,11 +15,11 @@ table Likeness        | depth: Int | has_same_melody: Bool {
   two_bar_melody      | 4          | true
   melody              | 2          | true
   rhythm              | 2          | false
-  phrase              | 1          | true
+  long_melody         | 1          | true
 }
 
-// Shorter phrases of long notes would often be alike by chance.
-const phrase_bars = 8
+// Shorter lines of long notes would often be alike by chance.
+const long_melody_bars = 8
 
 // Transposing a bar changes neither of these.
 data Fingerprint { rhythm: u64, melody: u64 }
@@ -77,9 +77,9 @@ fn Likeness.key(self, prints: [Fingerprint], part: Part, bar: Size) -> u64 {
     }
     :melody => prints[0].melody
     :rhythm => prints[0].rhythm
-    :phrase => {
+    :long_melody => {
       var events = List<Event>(), bar_lines: u64 = 1
-      for later in bar..min(bar + phrase_bars, part.bars.count()) {
+      for later in bar..min(bar + long_melody_bars, part.bars.count()) {
         events.extend(part.bars.at(later))
         bar_lines = mix(bar_lines, u64(events.size))
       }
