@@ -1,6 +1,8 @@
+import ./archive
 import ./helpers { Damage, extracted, forged, made_up_score, text_of }
 import ./interval_option
 import ./packer
+import ./parsing
 import ./pitch { Pitch }
 import ./plain/transposer as plain
 import ./tangles { Tangle }
@@ -149,6 +151,23 @@ test "so it does with any single bit forged" {
   for bit in 0..8 * (file.size - 4) {
     expect_plain_answer(forged(file, [:flip(u16(bit))]), "P2", sharper)
   }
+}
+
+test "a forged chord is moved by its own notes, though it's measured from one that it lacks" {
+  text = "part A\nC4:4 F##4+A#4:4 r:4\nC8~:1\n"
+  var score = parsing.parse(text)
+  shift = each(octave, octave.reversed(), sharper.reversed(), Interval { steps: 1, semitones: 0 })
+  for edit tones in score.vocabulary.shapes {
+    for edit tone in tones {
+      tone.interval.steps += shift.steps
+      tone.interval.semitones += shift.semitones
+    }
+  }
+
+  bits = archive.open(packer.pack(text).file).sections.map(section => copy section.bits)
+  file = archive.write(score, bits)
+  expect not extracted(file, "A").contains("C4:4")
+  for interval in intervals { expect_plain_answer(file, "A", interval) }
 }
 
 test "kinds of event that a word can't tell apart aren't confused" {
