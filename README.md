@@ -113,7 +113,7 @@ On every run, `pack` unpacks its own result and compares the text with yours.
 **It's only tested** that unpacking copies just the bars that a reference names, that borrowing also beats writing the bars out as part of the passages beside them, and that `pack` makes the best choice when there are only a few references. The same goes for finding every exact copy of eight bars or more, which is compared with a search of every source, and for the lists' agreeing with the score about who rests and who plays.
 
 ### An extracted part is right (rule 5)
-**It's proved** that unpacking one part changes no other. Given an interval's size and direction, it's proved that every transposed note sounds exactly that far away, is spelled as the interval says and can be written, and that the bars, lengths, rests, ties, markings and the order of a chord's notes stay as they are. A note is only reported as having no name if that's so, and the bar that's given is the part's first with such a note. When `extract` refuses, it hasn't begun to print or to save.
+**It's proved** that unpacking one part changes no other. Given an interval's size and direction, it's proved that every transposed note sounds exactly that far away, is spelled as the interval says and can be written, and that the bars, lengths, rests, ties, markings and the order of a chord's notes stay as they are. A note is only reported as having no name if that's so, and the bar that's given is the part's first with such a note. When `extract` refuses, it hasn't begun to print or to save. These proofs need each unpacked note to be well formed, which is checked on every run.
 
 **It's only tested** that an extracted part is the same as in the whole score. So are the reading of `--up` and `--down`, the keeping of the heading and the part's name, which of the two troubles a message names, and that `pack` accepts a transposed part.
 

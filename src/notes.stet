@@ -25,7 +25,7 @@ pub const naturals: [u8; 7] = [14, 15, 16, 17, 18, 19, 20]
 pub const middle_c = of(pitch.middle_c)
 
 // Its step and its fifth are of the same letter.
-pub spec fn is_real(note: Note) -> Bool {
+pub inline fn is_real(note: Note) -> Bool {
   is_valid(note) and fifth(note) % 7 == letters[step(note)]
 }
 
@@ -72,6 +72,25 @@ pub proof fn stays_on_the_staff(note: Note, more_steps: Int, more_fifths: Int) {
       == (0 <= step(note) + more_steps < step_count
         and 0 <= fifth(note) + more_fifths < fifth_count)
   }
+}
+
+pub proof fn stays_real(note: Note, by_interval: Interval) {
+  spec moved = transposed(note, offset(by_interval))
+
+  require is_real(note), is_valid(moved)
+
+  claim is_real(moved)
+
+  stays_on_the_staff(note, by_interval.steps, fifths(by_interval))
+  prove step(moved) == step(note) + by_interval.steps
+  prove fifth(moved) == fifth(note) + fifths(by_interval)
+  prove fifth(note) % 7 == (2 * Int(step(note)) + 1) % 7
+  prove fifth(moved) % 7 == (2 * Int(step(moved)) + 1) % 7
+}
+
+pub proof fn is_a_pitch(note: Note) {
+  require is_real(note)
+  claim of(Pitch(step(note), Int(fifth(note)) / 7 - 2)) == note
 }
 
 proof fn place_of(written: Pitch) {

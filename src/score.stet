@@ -76,3 +76,5 @@ pub fn Unpacked.new(take vocabulary: Vocabulary, take bars: Music) -> Unpacked {
 
   Unpacked { vocabulary, music: bars }
 }
+
+pub fn Unpacked.into_vocabulary(take self) -> Vocabulary { take @vocabulary }

@@ -1,10 +1,12 @@
-// Transposes one part of an unpacked score.
-import ./kinds { Kind, Kinds }
-import ./music { Events, Layout, Music, Stave, Word }
+// Transposes one part of an unpacked score. One interval moves the whole of a chord, so each event
+// keeps its kind, and only its first note changes.
+import ./anchoring { anchored_flags, anchored_shape, anchored_tone, anchored_vocabulary }
+import ./archive { Unreadable }
+import ./music { Events, Layout, Music, Stave }
 import ./notes { Note }
-import ./pitch { Interval, Pitch, Step }
-import ./score { Id, Tone, Unpacked, Vocabulary, is_spelled }
-import ./stops { out_of_step, too_large }
+import ./pitch { Interval, Step }
+import ./score { Id, Tone, Unpacked, is_spelled }
+import ./stops { out_of_step }
 
 pub table Trouble   | message: Str {
   out_of_range      | "go outside octaves 0 to 9"
@@ -19,65 +21,122 @@ Unwritable is Shown {
 }
 
 // Returns a score that has just this part.
-pub fn transposed(score: Unpacked, part: Size, interval: Interval) -> Unpacked fails Unwritable {
+pub fn transposed(take score: Unpacked, part: Size, interval: Interval) -> Unpacked
+    fails Unwritable | Unreadable {
   require part < score.music.layout.staves.size
-  spec source = score.music.layout.staves[part]
-  spec first = score.music.layout.ends[source.head]
-  claim never panics except [too_large, out_of_step]
+  spec before = old score
+  spec source = before.music.layout.staves[part]
+  spec first = before.music.layout.ends[source.head]
+  claim never panics except [out_of_step]
 
   // It has the same bars, with as many events in each.
   claim if succeeds {
     result.music.layout.staves == [Stave { ..source, head: 0 }]
-      and result.music.event_count == score.music.layout.ends[source.end() - 1] - first
+      and result.music.event_count == before.music.layout.ends[source.end() - 1] - first
       and every bar, end in result.music.layout.ends {
-        end == score.music.layout.ends[source.head + bar] - first
+        end == before.music.layout.ends[source.head + bar] - first
       }
   }
 
   // Every note sounds that far from where it did, and only pitches change.
   claim if succeeds {
-    result.vocabulary.lengths == score.vocabulary.lengths
-      and result.vocabulary.marks == score.vocabulary.marks
+    result.vocabulary.lengths == before.vocabulary.lengths
+      and result.vocabulary.marks == before.vocabulary.marks
       and every at in 0..result.music.event_count {
-        is_moved(event_at(score, first + at), event_at(result, at), interval)
+        is_moved(event_at(before, first + at), event_at(result, at), interval)
       }
   }
 
   // It's only refused for a note of its own, and the bar is the first that has one.
   claim if fails Unwritable { bar, .. } {
     1 <= bar <= source.bar_count
-      and all_fit(score, first, score.music.layout.ends[source.head + bar - 1], interval)
-      and not all_fit(score, first, score.music.layout.ends[source.head + bar], interval)
+      and all_fit(before, first, before.music.layout.ends[source.head + bar - 1], interval)
+      and not all_fit(before, first, before.music.layout.ends[source.head + bar], interval)
+  }
+
+  // It's only called damaged for a number that's no note at all.
+  claim if fails Unreadable(_) {
+    any at in 0..before.music.event_count { not event_at(before, at).is_real() }
   }
 
   stave = score.music.layout.staves[part]
   old_ends = score.music.layout.ends[stave.head..stave.end()]
   if stave.bar_count > 0 and old_ends[1] == 0 { out_of_step() }  // It wasn't unpacked.
-  var draft = Draft { vocabulary: Vocabulary { ..score.vocabulary, shapes: [] } }
-  var ends: List<Size> = [0]
+  var events = Events { words: [] }
   for bar in 1..old_ends.size {
-    invariant ends.size == bar and every k in 0..bar { ends[k] == old_ends[k] - first }
-    invariant draft.added.size == old_ends[bar - 1] - first
-    invariant draft.follows(score, first, interval)
+    invariant events.words.size == old_ends[bar - 1] - first
+    invariant are_moved(score, first, events, interval)
       and all_fit(score, first, old_ends[bar - 1], interval)
 
     for at in old_ends[bar - 1]..old_ends[bar] {
-      invariant draft.added.size == at - first and draft.follows(score, first, interval)
+      invariant events.words.size == at - first and are_moved(score, first, events, interval)
       invariant all_fit(score, first, at, interval)
 
-      moved = event_at(score, at).transposed(interval)
-        else fail Unwritable { bar, trouble: event_at(score, at).trouble(interval) }
+      note = music.note(score.music.events.words[at])
+      tones = score.vocabulary.shapes[score.music.kind(at).shape]
 
-      draft.add(moved)
+      // A chord only keeps its shape if its note's step and fifth are of one letter. Unpacking
+      // makes no other note, but that isn't proved, so it's checked here.
+      if not tones.is_empty() and not notes.is_real(note) { fail Unreadable.damaged }
+      moved = first_note(note, tones, interval)
+        else fail Unwritable { bar, trouble: trouble(note, tones, interval) }
+
+      events.push(score.music.events.kind(at), anchored_flags(tones), moved)
     }
-
-    ends.push(old_ends[bar] - old_ends[0])
   }
 
-  draft.into_unpacked(Layout { staves: [Stave { ..stave, head: 0 }], ends })
+  start = old_ends[0]
+  ends = old_ends.map(end => Size(end - start))
+  layout = Layout { staves: [Stave { ..stave, head: 0 }], ends }
+  event_count = events.words.size
+  events.words.grow_by(music.block_size, 0)
+  bars = Music(layout, events, score.music.kinds, event_count)
+  Unpacked(anchored_vocabulary(score.into_vocabulary()), bars)
 }
 
-// A note, a chord or a rest, which has no tones.
+// Returns where an event's first tone goes, or none if any of its tones would have no name.
+fn first_note(note: Note, tones: [Tone], interval: Interval) -> Note? {
+  proved require is_spelled(note, tones) and (tones.size == 0 or notes.is_real(note))
+  claim never panics
+  claim (result is not none)
+    == every tone in tones { tone.pitch(note).transposed(interval) is not none }
+  claim if result is some(moved) {
+    every tone in tones {
+      is_spelled(moved, [anchored_tone(tone, tones[0])])
+        and tone.pitch(note).leads_to(anchored_tone(tone, tones[0]).pitch(moved), interval)
+    }
+  }
+
+  if tones.is_empty() { return note }
+  first = try tones[0].pitch(note).transposed(interval)
+  for k, tone in tones {
+    invariant every done in tones[..k] {
+      done.pitch(note).transposed(interval) is not none
+        and is_spelled(notes.of(first), [anchored_tone(done, tones[0])])
+        and done.pitch(note)
+          .leads_to(anchored_tone(done, tones[0]).pitch(notes.of(first)), interval)
+    }
+
+    moved = try tone.pitch(note).transposed(interval)
+    proof anchoring.chord_keeps_its_shape(note, tones[0], tone, interval, first, moved)
+  }
+
+  notes.of(first)
+}
+
+// Says why an event can't be transposed. The range comes first, since another name for the interval
+// would seldom help with that.
+fn trouble(note: Note, tones: [Tone], interval: Interval) -> Trouble {
+  proved require is_spelled(note, tones)
+
+  if tones.any(tone => Step.of(tone.pitch(note).staff_step() + interval.steps) is none) {
+    :out_of_range
+  } else {
+    :triple_accidental
+  }
+}
+
+// The rest is for the claims. An event is a note, a chord or a rest, which has no tones.
 data Event { first: Note, tones: List<Tone>, length: Id, marks: Id }
 
 fn event_at(score: Unpacked, at: Int) -> Event {
@@ -111,121 +170,19 @@ spec fn all_fit(score: Unpacked, start: Int, end: Int, interval: Interval) -> Bo
     and every at in start..end { event_at(score, at).fits(interval) }
 }
 
-fn Event.transposed(take self, interval: Interval) -> Event? {
-  proved require is_spelled(@first, @tones)
-  claim (result is not none) == (old self).fits(interval)
-  claim if result is some(moved) { is_moved(old self, moved, interval) }
+spec fn Event.is_real(self) -> Bool { @tones.size == 0 or notes.is_real(@first) }
 
-  if @tones.is_empty() { return self }
-  first = try @tones[0].pitch(@first).transposed(interval)
-  var tones = List<Tone>()
-  for k, tone in @tones {
-    invariant tones.size == k and is_spelled(notes.of(first), tones)
-    invariant every done in 0..k { @tones[done].pitch(@first).transposed(interval) is not none }
-
-    invariant every done in 0..k {
-      tones[done].is_tied == @tones[done].is_tied
-        and @tones[done].pitch(@first).leads_to(tones[done].pitch(notes.of(first)), interval)
-    }
-
-    moved = try tone.pitch(@first).transposed(interval)
-    proof tone_leads_to(first, moved, tone.is_tied)
-    tones.push(Tone { ..tone, interval: first.interval_to(moved) })
-  }
-
-  Event { ..self, first: notes.of(first), tones }
-}
-
-// Says why an event can't be transposed. The range comes first, since another name for the interval
-// would seldom help with that.
-fn Event.trouble(self, interval: Interval) -> Trouble {
-  proved require is_spelled(@first, @tones)
-
-  if @tones.any(tone => Step.of(tone.pitch(@first).staff_step() + interval.steps) is none) {
-    :out_of_range
-  } else {
-    :triple_accidental
-  }
-}
-
-proof fn tone_leads_to(first: Pitch, other: Pitch, is_tied: Bool) {
-  spec tone = Tone { interval: first.interval_to(other), is_tied }
-  claim notes.transposed(notes.of(first), notes.offset(tone.interval)) == notes.of(other)
-  claim tone.pitch(notes.of(first)) == other
-
-  prove notes.offset_transposes(first, tone.interval, other)
-}
-
-// The new part's events so far, with their shapes and kinds numbered afresh.
-type Draft {
-  vocabulary: Vocabulary,
-  shape_ids: Map<List<Tone>, Id> = Map(),
-  kinds: Kinds = Kinds(),
-  events: Events = Events { words: [] },
-  added: ProofOnly<List<Event>> = proof_only([]),
-}
-  claim every tones, id in @shape_ids { @vocabulary.shapes.get(id) == tones }
-  claim every id in 1..@kinds.all.size { @vocabulary.has(@kinds.all[id]) }
-  claim @events.are_all_of(@kinds.all.size) and @added.size == @events.words.size
-  claim every at, event in @added {
-    stands_for(@events.words[at], @events.group(at), @kinds.all, @vocabulary.shapes, event)
-  }
-
-spec fn stands_for(
-  word: Word,
-  group: Int,
-  kinds: [Kind],
-  shapes: [List<Tone>],
-  event: Event,
-) -> Bool {
-  kind = kinds.get(music.kind_number(word, group)) else return false
-  (music.note(word), kind.length, kind.marks) == (event.first, event.length, event.marks)
-    and shapes.get(kind.shape) == event.tones
-    and is_spelled(event.first, event.tones)
-    and word & 3 == music.flags_for(event.tones)
-}
-
-// It has the score's events from `first` on, transposed.
-spec fn Draft.follows(self, score: Unpacked, first: Int, interval: Interval) -> Bool {
-  @vocabulary.lengths == score.vocabulary.lengths
-    and @vocabulary.marks == score.vocabulary.marks
+// They're the score's events from `first` on, each with its kind and a new first note.
+spec fn are_moved(score: Unpacked, first: Int, events: Events, interval: Interval) -> Bool {
+  events.are_all_of(score.music.kinds.size)
     and 0 <= first
-    and first + @added.size <= score.music.event_count
-    and every at, event in @added { is_moved(event_at(score, first + at), event, interval) }
-}
+    and first + events.words.size <= score.music.event_count
+    and every at, word in events.words {
+      before = event_at(score, first + at)
+      after = Event { ..before, first: music.note(word), tones: anchored_shape(before.tones) }
 
-fn Draft.add(edit self, event: Event) {
-  proved require is_spelled(event.first, event.tones)
-  proved require event.length < @vocabulary.lengths.size and event.marks < @vocabulary.marks.size
-  claim @added == old @added + [event]
-  claim @vocabulary.lengths == old @vocabulary.lengths
-    and @vocabulary.marks == old @vocabulary.marks
-
-  shape = @shape_id(event.tones)
-  kind = @kinds.id(Kind { shape, length: event.length, marks: event.marks })
-  @events.push(kind, music.flags_for(event.tones), event.first)
-  @added = proof_only(@added + [event])
-}
-
-fn Draft.shape_id(edit self, tones: [Tone]) -> Id {
-  claim @vocabulary.shapes.get(result) == tones
-
-  if @shape_ids.get(tones) is some(id) { return id }
-  id = Id.of(@vocabulary.shapes.size) else too_large()
-  @vocabulary.shapes.push(copy tones)
-  @shape_ids[copy tones] = id
-  id
-}
-
-fn Draft.into_unpacked(take self, take layout: Layout) -> Unpacked {
-  proved require layout.fits(@added.size)
-  claim result.vocabulary == old @vocabulary and result.music.layout == old layout
-  claim result.music.event_count == (old @added).size
-  claim every at, event in old @added { event_at(result, at) == event }
-
-  Draft { vocabulary, kinds, events: made, .. } = take self
-  var events = made
-  event_count = events.words.size
-  events.words.grow_by(music.block_size, 0)
-  Unpacked(vocabulary, Music(layout, events, kinds.all, event_count))
+      music.kind_number(word, events.group(at)) == score.music.events.kind(first + at)
+        and word & 3 == music.flags_for(after.tones)
+        and is_moved(before, after, interval)
+    }
 }
