@@ -73,7 +73,6 @@ proof fn tone_is_its_pitch(note: Note, tone: Tone) {
   claim notes.of(tone.pitch(note)) == notes.transposed(note, notes.offset(tone.interval))
 
   notes.stays_real(note, tone.interval)
-  notes.is_a_pitch(notes.transposed(note, notes.offset(tone.interval)))
 }
 
 proof fn tone_leads_to(first: Pitch, other: Pitch, is_tied: Bool) {

@@ -81,16 +81,9 @@ pub proof fn stays_real(note: Note, by_interval: Interval) {
 
   claim is_real(moved)
 
-  stays_on_the_staff(note, by_interval.steps, fifths(by_interval))
   prove step(moved) == step(note) + by_interval.steps
   prove fifth(moved) == fifth(note) + fifths(by_interval)
-  prove fifth(note) % 7 == (2 * Int(step(note)) + 1) % 7
   prove fifth(moved) % 7 == (2 * Int(step(moved)) + 1) % 7
-}
-
-pub proof fn is_a_pitch(note: Note) {
-  require is_real(note)
-  claim of(Pitch(step(note), Int(fifth(note)) / 7 - 2)) == note
 }
 
 proof fn place_of(written: Pitch) {
