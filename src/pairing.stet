@@ -1,30 +1,10 @@
 // Finds the passages that two parts play together.
+import ./bar_runs { Run, runs }
 import ./pitch { Interval }
 import ./top_line { Bar }
 
 // The interval goes from the other part to this one.
-pub type Likeness = unrelated | in_rhythm | doubling(Interval)
-
-// The bars from `start` up to `end`, which count from 0, and what they have in common.
-pub data Run<T> { start: Size, end: Size, value: T }
-
-// Returns each longest run of bars that have the same value, in order.
-pub fn runs<T: Equal + Copy>(values: [T]) -> List<Run<T>> {
-  claim every run in result {
-    run.start < run.end <= values.size
-      and every bar in run.start..run.end { values[bar] == run.value }
-  }
-
-  var found = List<Run<T>>(), start: Size = 0
-  for bar, value in values {
-    if bar + 1 == values.size or values[bar + 1] != value {
-      found.push(Run { start, end: bar + 1, value })
-      start = bar + 1
-    }
-  }
-
-  found
-}
+pub type Relation = unrelated | in_rhythm | doubling(Interval)
 
 pub spec fn share_rhythm(mine: Bar, theirs: Bar) -> Bool {
   not mine.is_resting() and not theirs.is_resting() and mine.rhythm == theirs.rhythm
@@ -37,7 +17,7 @@ pub spec fn doubles(mine: Bar, theirs: Bar, interval: Interval) -> Bool {
     and every at, note in mine.pitches { theirs.pitches[at].transposed(interval) == note }
 }
 
-spec fn Likeness.is_true_of(self, mine: Bar, theirs: Bar) -> Bool {
+spec fn Relation.is_true_of(self, mine: Bar, theirs: Bar) -> Bool {
   match self {
     :unrelated => true
     :in_rhythm => share_rhythm(mine, theirs)
@@ -45,7 +25,7 @@ spec fn Likeness.is_true_of(self, mine: Bar, theirs: Bar) -> Bool {
   }
 }
 
-fn compare(mine: Bar, theirs: Bar) -> Likeness {
+fn compare(mine: Bar, theirs: Bar) -> Relation {
   claim never panics
   claim (result is not :unrelated) == share_rhythm(mine, theirs)
   claim every interval: Interval {
@@ -63,7 +43,7 @@ fn compare(mine: Bar, theirs: Bar) -> Likeness {
 
 // Returns the doublings and the passages in rhythm, in order. A stretch of shared rhythm needs
 // `least` bars to count at all, and a doubling needs as many to be more than in rhythm.
-pub fn passages(mine: [Bar], theirs: [Bar], least: Size) -> List<Run<Likeness>> {
+pub fn passages(mine: [Bar], theirs: [Bar], least: Size) -> List<Run<Relation>> {
   claim every run in result {
     run.value is not :unrelated
       and run.start < run.end <= min(mine.size, theirs.size)
@@ -72,7 +52,7 @@ pub fn passages(mine: [Bar], theirs: [Bar], least: Size) -> List<Run<Likeness>> 
 
   var bars = List.filled_by(min(mine.size, theirs.size), bar => compare(mine[bar], theirs[bar]))
   for run in runs(bars) {
-    invariant every bar, likeness in bars { likeness.is_true_of(mine[bar], theirs[bar]) }
+    invariant every bar, relation in bars { relation.is_true_of(mine[bar], theirs[bar]) }
 
     if run.value is :doubling(_) and run.end - run.start < least {
       bars[run.start..run.end].fill(:in_rhythm)

@@ -1,13 +1,13 @@
 import ./helpers { top_lines }
 
 // Bars are separated by `|` here.
-fn between(mine: Str, theirs: Str, least: Size = 1) -> List<(Size, Size, Likeness)> {
+fn between(mine: Str, theirs: Str, least: Size = 1) -> List<(Size, Size, Relation)> {
   parts = top_lines("part A|{mine}|part B|{theirs}".replace("|", "\n"))
   passages(parts[0], parts[1], least).map(run => (run.start, run.end, run.value))
 }
 
-const in_unison = Likeness.doubling(pitch.unison)
-const octave_up = Likeness.doubling(Interval { steps: 7, semitones: 12 })
+const in_unison = Relation.doubling(pitch.unison)
+const octave_up = Relation.doubling(Interval { steps: 7, semitones: 12 })
 
 test "a rhythm has its lengths, its rests and its ties" {
   expect between("C4:4 r:4 D4:2", "E4:4 r:4 E4:2") == [(0, 1, :in_rhythm)]

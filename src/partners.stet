@@ -1,5 +1,6 @@
 // Who really plays with whom: the rows of each part's report.
-import ./pairing { Likeness, Run, doubles, runs, share_rhythm }
+import ./bar_runs { Run, runs }
+import ./pairing { Relation, doubles, share_rhythm }
 import ./pitch { Interval }
 import ./query { Query }
 import ./top_line { Bar, Beat }
@@ -215,9 +216,9 @@ fn Ensemble.passages(self, part: Size, other: Size, least: Size) -> List<Run<Rol
   found.map(run => Run { start: run.start, end: run.end, value: role_of(part, other, run.value) })
 }
 
-// `likeness` is that of the higher part to the lower.
-fn role_of(part: Size, other: Size, likeness: Likeness) -> Role {
-  :doubling(interval) = likeness else return :in_rhythm(other)
+// `relation` is that of the higher part to the lower.
+fn role_of(part: Size, other: Size, relation: Relation) -> Role {
+  :doubling(interval) = relation else return :in_rhythm(other)
   :doubling(other, if part < other { interval } else { interval.reversed() })
 }
 

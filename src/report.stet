@@ -1,9 +1,9 @@
 // The lists of who follows whom and who plays with whom, in a musician's words.
 import printf
 import ./bar_code
+import ./bar_runs { Run }
 import ./music { Music, Span, is_note }
-import ./pairing
-import ./partners
+import ./partners { Role }
 import ./passage { Passage, Place, Reference }
 import ./pitch { Interval }
 
@@ -27,37 +27,40 @@ pub fn Report.of_part(self, score: Music, part: Size, plan: [Passage], detail: D
 }
 
 // Returns a part's lines in the report of who plays with whom.
-pub fn Report.of_partners(self, part: Size, rows: [pairing.Run<partners.Role>]) -> Text {
-  @lines(part, rows.map(row => Row {
-    bars: bar_numbers(row.start, row.end),
-    description: @partnership(row.value),
+pub fn Report.of_partners(self, part: Size, rows: [Run<Role>]) -> Text {
+  @lines(part, rows.map(row => {
+    var description = @role_name(row.value)
+    if row.value is :doubling(_, interval) { add_interval(edit description, interval) }
+    Row { bars: bar_numbers(row.start, row.end), description }
   }))
 }
 
-fn Report.partnership(self, role: partners.Role) -> Text {
+// It leaves out a doubling's interval.
+fn Report.role_name(self, role: Role) -> Text {
   match role {
     :resting => "resting"
     :alone => "alone"
     :in_rhythm(other) => "in rhythm with {@names[other]}"
-    :doubling(other, interval) if interval == pitch.unison => "doubling {@names[other]}"
-    :doubling(other, interval) => "doubling {@names[other]}, {interval_name(interval)}"
+    :doubling(other, _) => "doubling {@names[other]}"
   }
 }
 
-type Role = resting | original | following(Reference)
+fn add_interval(edit description: Text, interval: Interval) {
+  if interval != pitch.unison { description.add(", {interval_name(interval)}") }
+}
 
-// The bars from `start` up to `end` all have one role.
-data Run { start: Size, end: Size, role: Role }
+// How a bar is stored. Unlike a Role, it may depend on which reference took the fewest bits.
+type Storage = resting | original | following(Reference)
 
-fn runs_of(score: Music, part: Size, plan: [Passage]) -> List<Run> {
-  var runs = List<Run>()
+fn runs_of(score: Music, part: Size, plan: [Passage]) -> List<Run<Storage>> {
+  var runs = List<Run<Storage>>()
   for passage in plan {
     for bar in passage.start..passage.end {
-      role = role_at(score, Place { part, bar }, passage.reference)
-      if runs.last() is some(last) and last.role == role {
+      storage = storage_at(score, Place { part, bar }, passage.reference)
+      if runs.last() is some(last) and last.value == storage {
         runs[runs.size - 1].end = bar + 1
       } else {
-        runs.push(Run { start: bar, end: bar + 1, role })
+        runs.push(Run { start: bar, end: bar + 1, value: storage })
       }
     }
   }
@@ -67,7 +70,7 @@ fn runs_of(score: Music, part: Size, plan: [Passage]) -> List<Run> {
 
 // Rests are borrowed like any other bars, and may be corrected into notes. But a player only
 // follows another while both are playing.
-inline fn role_at(score: Music, here: Place, reference: Reference?) -> Role {
+inline fn storage_at(score: Music, here: Place, reference: Reference?) -> Storage {
   if is_silent(score, score.span(score.position(here.part, here.bar))) { return :resting }
   to = reference else return :original
   if is_silent(score, model_of(score, here, to)) { :original } else { :following(to) }
@@ -93,41 +96,44 @@ fn Report.lines(self, part: Size, rows: [Row]) -> Text {
 
 data Row { bars: Text, description: Text }
 
-// Has a row for each role that the part has, with the commonest first. Roles that tie are in the
-// order that they first came.
-fn Report.total_rows(self, part: Size, runs: [Run]) -> List<Row> {
-  var roles = Map<Int, (Role, Int)>()
+// Has a row for each way that the part's bars are stored, with the commonest first. Those that tie
+// are in the order that they first came.
+fn Report.total_rows(self, part: Size, runs: [Run<Storage>]) -> List<Row> {
+  var counts = Map<Int, (Storage, Int)>()
   for run in runs {
-    roles.get_or_insert(role_number(run.role), (run.role, 0)).1 += run.end - run.start
+    counts.get_or_insert(row_number(run.value), (run.value, 0)).1 += run.end - run.start
   }
 
   // Two names may only differ by control characters, which aren't shown.
   var totals = Map<Text, Int>()
-  for _, (role, count) in roles { totals.get_or_insert(@role(part, role), 0) += count }
+  for _, (storage, count) in counts {
+    totals.get_or_insert(@storage_name(part, storage), 0) += count
+  }
+
   totals.entry_list().sorted_by(entry => -entry.value).map(entry => Row {
     bars: "{entry.value} {if entry.value == 1 { "bar " } else { "bars" }}",
     description: entry.key,
   })
 }
 
-// Roles that only differ by their shift or their interval have the same number.
-fn role_number(role: Role) -> Int {
-  match role {
+// References that only differ by their shift or their interval share a row.
+fn row_number(storage: Storage) -> Int {
+  match storage {
     :resting => 0
     :original => 1
     :following(to) => 2 + 2 * to.part + Int(to.borrowing is :rhythm)
   }
 }
 
-fn Report.role(self, part: Size, role: Role) -> Text {
-  match role {
-    :resting => "resting"
+fn Report.storage_name(self, part: Size, storage: Storage) -> Text {
+  match storage {
+    :resting => @role_name(:resting)
     :original => "original"
     :following(to) => match (to.part == part, to.borrowing) {
       (true, :notes(_)) => "repeating itself"
       (true, :rhythm) => "repeating its rhythm"
-      (false, :notes(_)) => "doubling {@names[to.part]}"
-      (false, :rhythm) => "in rhythm with {@names[to.part]}"
+      (false, :notes(interval)) => @role_name(:doubling(to.part, interval))
+      (false, :rhythm) => @role_name(:in_rhythm(to.part))
     }
   }
 }
@@ -137,14 +143,11 @@ fn bar_numbers(start: Size, end: Size) -> Text {
   if start + 1 == end { "{end}" } else { "{start + 1}-{end}" }
 }
 
-fn Report.passage_row(self, score: Music, part: Size, run: Run) -> Row {
-  var description = @role(part, run.role)
-  if run.role is :following(to) {
+fn Report.passage_row(self, score: Music, part: Size, run: Run<Storage>) -> Row {
+  var description = @storage_name(part, run.value)
+  if run.value is :following(to) {
     if to.shift != 0 { description.add(" from bar {run.start + 1 + to.shift}") }
-    if to.borrowing is :notes(interval) and interval != pitch.unison {
-      description.add(", {interval_name(interval)}")
-    }
-
+    if to.borrowing is :notes(interval) { add_interval(edit description, interval) }
     corrected = corrected_bars(score, part, run, to)
     if corrected > 0 {
       description.add(", with {corrected.with_noun("bar", "bars")} corrected")
@@ -154,7 +157,7 @@ fn Report.passage_row(self, score: Music, part: Size, run: Run) -> Row {
   Row { bars: bar_numbers(run.start, run.end), description }
 }
 
-fn corrected_bars(score: Music, part: Size, run: Run, to: Reference) -> Int {
+fn corrected_bars(score: Music, part: Size, run: Run<Storage>, to: Reference) -> Int {
   var count = 0
   for bar in run.start..run.end {
     model = model_of(score, Place { part, bar }, to)
