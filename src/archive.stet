@@ -28,6 +28,25 @@ pub data Section { name: Text, bar_count: Size, bits: [u8] }
 
 pub data Archive { heading: List<Text>, vocabulary: Vocabulary, sections: List<Section> }
 
+pub fn Archive.names(self) -> List<Text> { @sections.map(section => section.name) }
+
+// Has the names of the parts that there are.
+pub data NoSuchPart { names: List<Text> }
+
+NoSuchPart is Shown {
+  fn text(self) -> Text {
+    if @names.is_empty() {
+      "it has no parts"
+    } else {
+      "it has no such part, only {@names.join(", ")}"
+    }
+  }
+}
+
+pub fn Archive.find_part(self, name: Str) -> Size fails NoSuchPart {
+  @sections.find_where(section => section.name == name) else fail NoSuchPart { names: @names() }
+}
+
 // `packed_parts` has the bits of each of the score's parts.
 pub fn write(score: Score, packed_parts: [List<u8>]) -> List<u8> {
   require packed_parts.size == score.names.size

@@ -3,13 +3,14 @@ import cli
 import cores
 import io
 import system
-import ./archive { Unreadable }
+import ./archive { NoSuchPart, Unreadable }
 import ./interval_option
-import ./packer { CrInHeading, NoSuchPart }
+import ./packer { CrInHeading }
 import ./pitch { Interval }
 import ./printer { Printout }
 import ./query
 import ./report
+import ./survey { Survey }
 import ./transposer { Unwritable }
 
 // Every file is saved by the one call that does it whole or not at all.
@@ -265,7 +266,7 @@ fn extract(packed: cli.File, part: Str, options: Extraction) fails Failure {
 
 fn print_partners(packed: cli.File, part: Text?, selection: Selection) fails Failure {
   asked = query.parse(selection.least, selection.bars) catch e { fail :bad_argument(e.message) }
-  survey = convert(packed, out: none, file => packer.survey(file, part))
+  survey = convert(packed, out: none, file => Survey(file, part))
   io.save_or_print(none, add => survey.each_part(asked, add)) catch e { fail :write_failed(e) }
 }
 

@@ -1,6 +1,6 @@
-// What each command does, from bytes to bytes.
+// What each command does, from bytes to bytes. survey.stet does the same for `partners`.
 import parallel
-import ./archive { Archive, Unreadable }
+import ./archive { Archive, NoSuchPart, Unreadable }
 import ./copies { Copies, PartCopies }
 import ./fingerprints { Index, Scouts }
 import ./meter { Meter, Prices }
@@ -8,31 +8,15 @@ import ./music { Stave }
 import ./notation { Mistake }
 import ./parsing
 import ./part_code
-import ./partners { Ensemble }
 import ./passage { Passage }
 import ./pitch { Interval }
 import ./planner
 import ./printer { Pages, Printout }
 import ./proofreader { Proofreader, is_same_score }
-import ./query { Query }
 import ./report { Detail, Report }
 import ./score { Unpacked }
-import ./top_line
 import ./transposer { Unwritable }
 import ./unpacking
-
-// Has the names of the parts that there are.
-pub data NoSuchPart { names: List<Text> }
-
-NoSuchPart is Shown {
-  fn text(self) -> Text {
-    if @names.is_empty() {
-      "it has no parts"
-    } else {
-      "it has no such part, only {@names.join(", ")}"
-    }
-  }
-}
 
 // Only an older file can have one, and a score can't.
 pub data CrInHeading {}
@@ -113,7 +97,7 @@ pub fn unpack(file: [u8]) -> Printout fails Unreadable {
 // Returns a score that has just the named part, under the whole score's heading.
 pub fn extract(file: [u8], name: Str) -> Printout fails Unreadable | NoSuchPart {
   opened = archive.open(file)
-  part = find_part(opened, name)
+  part = opened.find_part(name)
   Printout(opened, unpacking.one_part(opened, part), first_part: part)
 }
 
@@ -121,45 +105,10 @@ pub fn extract(file: [u8], name: Str) -> Printout fails Unreadable | NoSuchPart 
 pub fn transpose(file: [u8], name: Str, interval: Interval) -> Printout
     fails Unreadable | NoSuchPart | Unwritable | CrInHeading {
   opened = archive.open(file)
-  part = find_part(opened, name)
+  part = opened.find_part(name)
   moved = transposer.transposed(unpacking.one_part(opened, part), part, interval)
   if opened.heading.any(line => line.has('\r')) { fail CrInHeading {} }
   Printout(Archive { ..opened, sections: [opened.sections[part]] }, moved, first_part: 0)
-}
-
-fn find_part(opened: Archive, name: Str) -> Size fails NoSuchPart {
-  opened.sections.find_where(section => section.name == name)
-    else fail NoSuchPart { names: opened.sections.map(section => section.name) }
-}
-
-// All that it takes to report on the parts from `start` up to `end`.
-pub type Survey { ensemble: Ensemble, report: Report, start: Size, end: Size }
-
-// Prepares to say who plays with the named part, or with each part.
-pub fn survey(file: [u8], name: Text?) -> Survey fails Unreadable | NoSuchPart {
-  opened = archive.open(file)
-  var start: Size = 0, end: Size = opened.sections.size
-  if name is some(wanted) {
-    start = find_part(opened, wanted)
-    end = start + 1
-  }
-
-  ensemble = Ensemble(top_line.of_each_part(unpacking.all_parts(opened)))
-  Survey { ensemble, report: Report(opened.sections.map(section => section.name)), start, end }
-}
-
-// A whole report can be far longer than the score, so only this many parts' lines are made at once.
-const batch_parts = 8
-
-// Passes each part's lines to `add`.
-pub fn Survey.each_part<E>(self, asked: Query, add: fn([u8]) fails E) fails E {
-  for first in @start..@end by batch_parts {
-    batch = parallel.filled_by(min(batch_parts, @end - first), n => {
-      @report.of_partners(first + n, @ensemble.rows(first + n, asked))
-    })
-
-    for lines in batch { add(lines) }
-  }
 }
 
 // Returns the list of who follows whom.
@@ -168,7 +117,7 @@ pub fn list(file: [u8], detail: Detail) -> List<u8> fails Unreadable {
 }
 
 fn unpack_with_list(opened: Archive, detail: Detail) -> (Unpacked, List<u8>) fails Unreadable {
-  report = Report(opened.sections.map(section => section.name))
+  report = Report(opened.names())
   (unpacked, plans) = unpacking.with_passages(opened)
   lines = parallel.filled_by(
     plans.size,

@@ -4,11 +4,12 @@ import ./helpers { Damage, forged, made_up_score, unpacked }
 import ./packer
 import ./parsing
 import ./plain/partners as plain
+import ./survey { Survey }
 import ./tangles { Tangle }
 
 fn reports(file: [u8], name: Text?, asked: Query) -> List<Text> {
   var texts = List<Text>()
-  packer.survey(file, name).each_part(asked, lines => { texts.push(lines.utf8_lossy()) })
+  Survey(file, name).each_part(asked, lines => { texts.push(lines.utf8_lossy()) })
   texts
 }
 
@@ -59,7 +60,7 @@ test "so it is whichever bars are stored as references" (seed: u32) {
 fn expect_same_as_unpack(file: [u8]) {
   text = unpacked(file) catch reason {
     expect ({
-      _ = packer.survey(file, none)
+      _ = Survey(file, none)
       ""
     } catch e {
       "{e}"

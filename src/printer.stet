@@ -58,7 +58,7 @@ pub fn Printout.new(opened: Archive, take score: Unpacked, first_part: Size) -> 
 
   Printout {
     heading: opened.heading.map(line => "{line}\n").join(""),
-    names: opened.sections.map(section => section.name),
+    names: opened.names(),
     first_part,
     endings: all_endings(score),
     score,

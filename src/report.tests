@@ -31,7 +31,7 @@ fn write(text: Str, plans: [List<Passage>], detail: Detail) -> Text {
   file = packer.pack(text).file
   opened = archive.open(file)
   score = unpacking.all_parts(opened).music
-  report = Report(opened.sections.map(section => section.name))
+  report = Report(opened.names())
   var out = ""
   for part, plan in plans { out.add(report.of_part(score, part, plan, detail)) }
   out
