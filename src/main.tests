@@ -27,6 +27,19 @@ fn with_tool(scene: fn()) {
   })
 }
 
+// The same, once another score has been packed too, as NAME.odp, with this list.
+fn with_packed(name: Str, score: Str, list: Str, scene: fn()) {
+  with_tool(() => {
+    write_file("{name}.score", score)
+    expect_printed("pack {name}.score {name}.odp", list)
+    scene()
+  })
+}
+
+fn expect_printed(command: Str, stdout: Str) {
+  expect run_command(command) == CommandResult { stdout }
+}
+
 fn failure(exit_code: Int, message: Str) -> CommandResult {
   CommandResult { exit_code, stderr: "doubling: {message}\n" }
 }
@@ -353,41 +366,28 @@ const pit = """
 
   """
 
-fn with_pit(scene: fn()) {
-  with_tool(() => {
-    write_file("pit.score", pit)
-    expect_printed(
-      "pack pit.score pit.odp",
-      """
-        Flute
-          4 bars  original
-          3 bars  repeating its rhythm
-          1 bar   resting
-        Clarinet
-          2 bars  doubling Flute
-          2 bars  in rhythm with Flute
-          2 bars  resting
-          2 bars  repeating its rhythm
-        Piano
-          3 bars  original
-          2 bars  doubling Flute
-        Bass
-          5 bars  resting
-          3 bars  original
-          1 bar   repeating its rhythm
+const pit_list = """
+  Flute
+    4 bars  original
+    3 bars  repeating its rhythm
+    1 bar   resting
+  Clarinet
+    2 bars  doubling Flute
+    2 bars  in rhythm with Flute
+    2 bars  resting
+    2 bars  repeating its rhythm
+  Piano
+    3 bars  original
+    2 bars  doubling Flute
+  Bass
+    5 bars  resting
+    3 bars  original
+    1 bar   repeating its rhythm
 
-        """,
-    )
-    scene()
-  })
-}
-
-fn expect_printed(command: Str, stdout: Str) {
-  expect run_command(command) == CommandResult { stdout }
-}
+  """
 
 test "partners reports on every part, in score order" with scenarios {
-  with_pit(() => {
+  with_packed("pit", pit, pit_list, () => {
     expect_printed(
       "partners pit.odp",
       """
@@ -433,7 +433,7 @@ test "partners reports on every part, in score order" with scenarios {
 
 test "partners fails as extract does for an unknown part, and as list does for a bad file"
     with scenarios {
-  with_pit(() => {
+  with_packed("pit", pit, pit_list, () => {
     expect run_command("partners pit.odp Oboe")
       == failure(2, "pit.odp: it has no such part, only Flute, Clarinet, Piano, Bass")
 
@@ -446,7 +446,7 @@ test "partners fails as extract does for an unknown part, and as list does for a
 }
 
 test "--least leaves out short stretches, and short doublings are only in rhythm" with scenarios {
-  with_pit(() => {
+  with_packed("pit", pit, pit_list, () => {
     expect_printed(
       "partners pit.odp Flute --least 2",
       """
@@ -475,7 +475,7 @@ test "--least leaves out short stretches, and short doublings are only in rhythm
 }
 
 test "--bars cuts the passages that the whole score has" with scenarios {
-  with_pit(() => {
+  with_packed("pit", pit, pit_list, () => {
     expect_printed(
       "partners pit.odp Flute --least 2 --bars 4",
       """
@@ -507,7 +507,7 @@ test "--bars cuts the passages that the whole score has" with scenarios {
 }
 
 test "a wrong option is named" with scenarios {
-  with_pit(() => {
+  with_packed("pit", pit, pit_list, () => {
     expect run_command("partners pit.odp Flute --bars {each("5-4", "0-4", "-4")}") == failure(
       2,
       "--bars has to be a bar or a range, such as 4 or 4-9, that counts from 1 and runs forward",
@@ -539,29 +539,20 @@ const act = """
 
   """
 
-fn with_act(scene: fn()) {
-  with_tool(() => {
-    write_file("act.score", act)
-    expect_printed(
-      "pack act.score act.odp",
-      """
-        Oboe
-          2 bars  original
-          1 bar   resting
-        Violin
-          2 bars  doubling Oboe
-          1 bar   original
-        Piano
-          3 bars  original
+const act_list = """
+  Oboe
+    2 bars  original
+    1 bar   resting
+  Violin
+    2 bars  doubling Oboe
+    1 bar   original
+  Piano
+    3 bars  original
 
-        """,
-    )
-    scene()
-  })
-}
+  """
 
 test "extract transposes a part up or down" with scenarios {
-  with_act(() => {
+  with_packed("act", act, act_list, () => {
     expect_printed(
       "extract act.odp Oboe --up M2",
       """
@@ -617,7 +608,7 @@ test "extract transposes a part up or down" with scenarios {
 }
 
 test "a transposed part is saved by -o, and can be packed" with scenarios {
-  with_act(() => {
+  with_packed("act", act, act_list, () => {
     expect run_command("extract act.odp Piano --up m3 -o piano.score") == CommandResult {}
     expect read_file("piano.score") == run_command("extract act.odp Piano --up m3").stdout
     expect run_command("pack piano.score piano.odp").exit_code == 0
@@ -636,7 +627,7 @@ fn expect_refused(command: Str, refusal: CommandResult) {
 }
 
 test "a note that would leave the range is refused, with its bar" with scenarios {
-  with_act(() => {
+  with_packed("act", act, act_list, () => {
     expect_refused(
       "extract act.odp Piano --down P8",
       failure(2, "act.odp: a note in bar 3 would go outside octaves 0 to 9"),
@@ -670,7 +661,7 @@ test "so is one that would need three sharps or flats" with scenarios {
 }
 
 test "a wrong interval is refused before the file is read, and so are two" with scenarios {
-  with_act(() => {
+  with_packed("act", act, act_list, () => {
     rule = "has to be one of P1 A1 m2 M2 m3 M3 P4 A4 d5 P5 m6 M6 m7 M7, with 7 added to the number"
       + " for each octave more, up to 29"
 
@@ -685,7 +676,7 @@ test "a wrong interval is refused before the file is read, and so are two" with 
 }
 
 test "extract's other failures are the same with an interval" with scenarios {
-  with_act(() => {
+  with_packed("act", act, act_list, () => {
     write_file("short.odp", "ODP\u{1}cut short")
     for arguments in [
       "act.odp Tuba",
@@ -701,7 +692,7 @@ test "extract's other failures are the same with an interval" with scenarios {
 }
 
 test "a heading that pack would refuse can be extracted, but not transposed" with scenarios {
-  with_act(() => {
+  with_packed("act", act, act_list, () => {
     file = read_file_bytes("act.odp") else panic("it wasn't packed")
     write_file("cr.odp", forged(file, [:set(7, '\r')]))
     expect run_command("extract cr.odp Oboe").stdout.starts_with("#\rAct 1\n")
