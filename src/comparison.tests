@@ -1,7 +1,7 @@
 // The tuned program has to give the very bytes, or the very message, that the plain one does.
 import random
-import ./exact_copies
 import ./helpers { Damage, extracted, forged, made_up_score, unpacked }
+import ./look_alikes { score_of_common_phrases, score_of_look_alikes }
 import ./packer
 import ./plain/packer as plain
 import ./tangles { Tangle }
@@ -56,12 +56,10 @@ test "scores of a few short bars, where many references tie" (seed: u32) {
   expect_same(text)
 }
 
-test "scores with many exact copies" (seed: u32) {
-  expect_same(exact_copies.score_of_look_alikes(seed))
-}
+test "scores with many exact copies" (seed: u32) { expect_same(score_of_look_alikes(seed)) }
 
 test "scores whose phrases are played too often to try every source" (seed: u32) {
-  expect_same(exact_copies.score_of_common_phrases(seed))
+  expect_same(score_of_common_phrases(seed))
 }
 
 // Rewrites each bar of a score.

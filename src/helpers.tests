@@ -4,6 +4,7 @@ import random
 import ./archive
 import ./packer { NoParts }
 import ./parsing
+import ./passage { Borrowing, Passage, Reference }
 import ./pitch { Interval, Pitch }
 import ./printer { Printout }
 import ./top_line { Bar }
@@ -102,6 +103,10 @@ pub fn made_up_parts(seed: u32, part_count: Size, max_bars: Size) -> List<Text> 
 
 pub fn made_up_score(seed: u32, part_count: Size, max_bars: Size) -> Text {
   made_up_parts(seed, part_count, max_bars).join("\n")
+}
+
+pub fn follow(start: Size, end: Size, part: Size, shift: Int, borrowing: Borrowing) -> Passage {
+  Passage { start, end, reference: Reference { part, shift, borrowing } }
 }
 
 // The pages are short, so that a small score has several batches of them.

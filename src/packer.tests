@@ -1,8 +1,7 @@
 import codec
-import ./helpers { Damage, extracted, forged, unpacked }
+import ./helpers { Damage, extracted, follow, forged, unpacked }
 import ./leads
 import ./music { Music }
-import ./passage { Borrowing, Reference }
 import ./pitch { Interval }
 import ./plain/notation as plain_notation
 import ./parsing
@@ -57,10 +56,6 @@ fn planned(score: Music, part: Size) -> List<Passage> {
 }
 
 fn plan_of(text: Str, part: Size) -> List<Passage> { planned(parsing.parse(text).music, part) }
-
-fn follow(start: Size, end: Size, part: Size, shift: Int, borrowing: Borrowing) -> Passage {
-  Passage { start, end, reference: Reference { part, shift, borrowing } }
-}
 
 test "a part is divided into a doubling, a shared rhythm, an original passage and a repeat" {
   text = """

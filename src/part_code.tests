@@ -1,5 +1,5 @@
 import ./archive
-import ./helpers
+import ./helpers { follow }
 import ./parsing
 import ./pitch { Interval }
 import ./printer
@@ -26,10 +26,6 @@ const duet_text = """
     """
 
 fn duet() -> Score { parsing.parse(duet_text) }
-
-fn follow(start: Size, end: Size, part: Size, shift: Int, borrowing: Borrowing) -> Passage {
-  Passage { start, end, reference: Reference { part, shift, borrowing } }
-}
 
 fn original(start: Size, end: Size) -> Passage { Passage { start, end, reference: none } }
 

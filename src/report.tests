@@ -1,7 +1,6 @@
 import ./archive
-import ./helpers
+import ./helpers { follow }
 import ./packer
-import ./passage { Borrowing }
 import ./tangles { Tangle }
 import ./unpacking
 
@@ -21,10 +20,6 @@ test "intervals have their usual names" {
   expect name_between("C4", "Cb4") == "down an augmented unison"
   expect name_between("Cb4", "F#4") == "up a 2-times augmented fourth"
   expect name_between("C#4", "Ebb4") == "up a 2-times diminished third"
-}
-
-fn follow(start: Size, end: Size, part: Size, shift: Int, borrowing: Borrowing) -> Passage {
-  Passage { start, end, reference: Reference { part, shift, borrowing } }
 }
 
 fn write(text: Str, plans: [List<Passage>], detail: Detail) -> Text {

@@ -1,7 +1,8 @@
 // What each command does, from bytes to bytes.
 //
-// This folder is the program as it was before it was tuned. It shares no code with the real one,
-// and comparison.tests checks that the two give the same answers.
+// This folder is a simple, slow version of the program, so a change to the real one's answers has
+// to be made here too. It shares no code with the real one, and comparison.tests, partners.tests
+// and transposer.tests check that the two agree.
 import parallel
 import ./archive { Unreadable }
 import ./copies { Phrases }
