@@ -32,18 +32,18 @@ fn expect_same(text: [u8]) {
 
 const example: [u8] = embed "../examples/curtain.score"
 
-test "the example" {
+test "both versions agree on the example, and on an empty score" {
   expect_same(example)
   expect_same("")
 }
 
-test "made-up scores" (seed: u32) { expect_same(made_up_score(seed, 4, 30)) }
+test "both versions agree on made-up scores" (seed: u32) { expect_same(made_up_score(seed, 4, 30)) }
 
-test "tall scores, with more references than the planner can follow" (seed: u32) {
+test "both versions agree when there are more references than the planner can follow" (seed: u32) {
   expect_same(made_up_score(seed, 30, 5))
 }
 
-test "scores of a few short bars, where many references tie" (seed: u32) {
+test "both versions agree on scores of a few short bars, where many references tie" (seed: u32) {
   bars = ["r:1", "r:1", "C4:1", "D5:1", "C4:1[f]", "C4:2 r:2", "r:2 E4:2", "C4:2 D4:2", "E4:2 F4:2"]
   var rng = random.new(seed), text = ""
   for part in 0..18 {
@@ -56,9 +56,11 @@ test "scores of a few short bars, where many references tie" (seed: u32) {
   expect_same(text)
 }
 
-test "scores with many exact copies" (seed: u32) { expect_same(score_of_look_alikes(seed)) }
+test "both versions agree on scores with many exact copies" (seed: u32) {
+  expect_same(score_of_look_alikes(seed))
+}
 
-test "scores whose phrases are played too often to try every source" (seed: u32) {
+test "both versions agree when phrases are played too often to try every source" (seed: u32) {
   expect_same(score_of_common_phrases(seed))
 }
 
@@ -69,15 +71,15 @@ fn with_bars(text: Str, rewrite: fn(Str) -> Text) -> Text {
 
 type Repeats = Int where 2 <= it <= 20
 
-test "long bars" (seed: u32, repeats: Repeats) {
+test "both versions agree on long bars" (seed: u32, repeats: Repeats) {
   expect_same(with_bars(made_up_score(seed, 3, 6), bar => "{bar} ".repeat(repeats)))
 }
 
-test "long passages" (seed: u32, repeats: Repeats) {
+test "both versions agree on long passages" (seed: u32, repeats: Repeats) {
   expect_same(with_bars(made_up_score(seed, 3, 2), bar => "{bar}\n".repeat(4 * repeats)))
 }
 
-test "hundreds of markings, lengths and chords" {
+test "both versions agree on hundreds of markings, lengths and chords" {
   var text = "part Everything\n"
   for n in 0..600 {
     text.add(
@@ -88,7 +90,7 @@ test "hundreds of markings, lengths and chords" {
   expect_same(text + made_up_score(each(1, 2, 3), 4, 30))
 }
 
-test "more kinds of event than a word can number" {
+test "both versions agree on more kinds of event than a word can number" {
   set_time_limit(120s)
   var text = "part Everything\n"
   for marks in 0..128 {
@@ -100,7 +102,7 @@ test "more kinds of event than a word can number" {
   expect_same(text + made_up_score(each(1, 2), 4, 30))
 }
 
-test "a score with a byte changed, added or removed" {
+test "both versions agree on a score with a byte changed, added or removed" {
   text = "# a\npart A\nC#4~:4[f] r:8\nBb3+D4:2.\npart B\nC#4~:4[f] r:8\nBb3+D4:2.\n".bytes
 
   // The parser only takes its shortcuts well before the end.
@@ -114,22 +116,28 @@ test "a score with a byte changed, added or removed" {
   }
 }
 
-test "forged files" (seed: u32, damages: List<Damage>) {
+test "both versions agree on forged files" (seed: u32, damages: List<Damage>) {
   expect_same_unpacking(forged(plain.pack(made_up_score(seed, 4, 12)), damages), ["P1", "P3"])
 }
 
-test "forged files with long bars and long passages" (seed: u32, damages: List<Damage>) {
+test "both versions agree on forged files with long bars and long passages" (
+  seed: u32,
+  damages: List<Damage>,
+) {
   text = with_bars(made_up_score(seed, 3, 2), bar => "{bar}\n".repeat(20) + "{bar} ".repeat(12))
   expect_same_unpacking(forged(plain.pack(text), damages), ["P2"])
 }
 
-test "files that no planner would write, forged or not" (seed: u32, damages: List<Damage>) {
+test "both versions agree on files that no planner would write, forged or not" (
+  seed: u32,
+  damages: List<Damage>,
+) {
   file = Tangle(seed).file
   expect_same_unpacking(file, ["P4"])
   expect_same_unpacking(forged(file, damages), ["P4"])
 }
 
-test "files with any single bit forged" {
+test "both versions agree on files with any single bit forged" {
   file = plain.pack(made_up_score(each(4, 5, 6), 4, 12))
   for bit in 0..8 * (file.size - 4) {
     expect_same_unpacking(forged(file, [:flip(u16(bit))]), ["P1", "P3"])

@@ -95,11 +95,11 @@ test "no part could be made smaller with exact copies" (seed: u32) {
   expect_no_copy_missed(score_of_look_alikes(seed))
 }
 
-test "nor could it when its phrases are very common" (seed: u32) {
+test "no exact copy is missed when its phrases are very common" (seed: u32) {
   expect_no_copy_missed(score_of_common_phrases(seed))
 }
 
-test "nor could it when kinds of event differ only in the bits that a word leaves out" {
+test "no exact copy is missed when kinds of event differ only in the bits that a word leaves out" {
   set_time_limit(120s)
   events = List.filled_by(1 + (1 << 14), n => "C4:4/{2 + n}")
   (first, last) = ("{events[0]}\n", "{events[1 << 14]}\n")
@@ -107,7 +107,7 @@ test "nor could it when kinds of event differ only in the bits that a word leave
   expect_no_copy_missed("part A\n{events.join(" ")}\n{tune}{first.repeat(12)}part B\n{tune}")
 }
 
-test "nor could it when many other places begin or end as the copy does" (seed: u32) {
+test "no exact copy is missed when many other places begin or end as it does" (seed: u32) {
   var rng = random.new(seed)
   tune = List.filled_by(16, _ => ["C4:1\n", "D4:1\n", "E4:1[f]\n", "r:1\n"][rng.below(4)])
   var text = "part Flute\n{tune.join("")}"

@@ -68,7 +68,7 @@ test "bad input is explained, and the output is left as it was" with scenarios {
   })
 }
 
-test "a file that can't be read or written" with scenarios {
+test "a file that can't be read exits with 2, and one that can't be written with 3" with scenarios {
   with_tool(() => {
     expect run_command("unpack x") == failure(2, "\"x\": no such file or folder")
     expect run_command("pack duet.score x/y") == failure(3, "\"x/y\": no such file or folder")
@@ -94,7 +94,7 @@ test "-o replaces any file" with scenarios {
   })
 }
 
-test "so is the output of unpack or extract" with scenarios {
+test "whatever fails, the file that -o names is the old one or the new one" with scenarios {
   with_tool(() => {
     write_file("out.score", "part Tuba\nC2:1\n")
     command = each("unpack duet.odp", "extract duet.odp Flute", "extract duet.odp Flute --up M2")

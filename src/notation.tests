@@ -21,7 +21,7 @@ test "a score in the standard layout comes back byte for byte" {
   expect rewritten("") == ""
 }
 
-test "other layouts become the standard one" {
+test "a score in any other layout comes back in the standard one" {
   expect rewritten(
     "\u{feff}  # a  b \r\npart\t Horn  1\r\n\r\n C4:4 \t D4:4[a  b]  \r\npart B\nr:1"
   ) == "# a  b\n\npart Horn  1\nC4:4 D4:4[a  b]\n\npart B\nr:1\n"
@@ -87,7 +87,7 @@ test "made-up scores come back byte for byte" (seed: u32) {
   expect rewritten(text) == text
 }
 
-test "events that only look like one that was read before" {
+test "an event isn't mistaken for a similar one that was read before" {
   long = "a".repeat(each(23..28))
   bars = "A4~+C5:4 G4~+C5:4 Gbb4~+C5:4\nC4:4[{long}] Dbb4:4[{long}] C4:4[{long}][f]\nC4:4[+] D4:4[+] r:4 C4:4\n"
   text = "part A\n" + bars.repeat(3)

@@ -23,12 +23,12 @@ test "a score with no parts is refused, unless it has another mistake" {
   expect packed(each("C4:4\n", "# A\rpart B\n", "part\n")) fails Mistake { .. }
 }
 
-test "only the layout may change" {
+test "packing changes only a score's layout" {
   expect unpacked(packed("\u{feff}\r\npart  A\r\n C4:4[a  b]\t r:4"))
     == "part A\nC4:4[a  b] r:4\n".bytes
 }
 
-test "pack's own check notices any other change" {
+test "pack's own check notices any change but one of layout" {
   file = packed("part A\nF#4~:4[f] r:4\n")
   expect restores(file, "part A\n\nF#4~:4[f]   r:4")
   for bar in ["Gb4~:4[f] r:4", "F#4:4[f] r:4", "F#4~:4 r:4", "F#4~:4[f]", "F#4~:4[f]\nr:4"] {
@@ -201,12 +201,12 @@ test "a forged file is refused, or else unpacks to a valid score" (
   expect_refused_or_valid(forged(packed("# A\n" + helpers.made_up_score(seed, 3, 12)), damages))
 }
 
-test "so is one with any single bit forged" {
+test "a file with any single bit forged is refused, or else unpacks to a valid score" {
   file = packed("# A\n" + helpers.made_up_score(each(1, 2, 3), 4, 12))
   for bit in 0..8 * (file.size - 4) { expect_refused_or_valid(forged(file, [:flip(u16(bit))])) }
 }
 
-test "so is one with a CR forged into its heading" {
+test "a file with a CR forged into its heading unpacks to a score that's otherwise valid" {
   file = forged(packed("# A\n" + helpers.made_up_score(0, 3, 12)), [:set(7, '\r')])
   expect unpacked(file).starts_with("#\rA\n")
   expect_refused_or_valid(file)
@@ -239,13 +239,13 @@ test "a file in version 1 of the format can still be unpacked" {
   expect unpacked(try codec.from_hex(example_in_version_1.replace("\n", ""))) == example
 }
 
-test "so can one with no parts" {
+test "an old file with no parts can still be unpacked" {
   file = try codec.from_hex("4f445001010723204163742032000000005d683811")
   expect unpacked(file) == "# Act 2\n".bytes and list(file, each(Detail.all)).is_empty()
   expect file == helpers.file_of("# Act 2\n")
 }
 
-test "so can one with a CR inside its heading" {
+test "an old file with a CR inside its heading can still be unpacked" {
   file = try codec.from_hex(
     "4f44500101132320410d7061727420466c7574650d43343a34"
       + "0101340100010100000001044f626f65010267c0339ebd1f"

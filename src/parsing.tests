@@ -11,7 +11,7 @@ test "a score is the same however it's cut into pieces" (seed: u32, piece_size: 
   expect parse(text, piece_size) == parse(text)
 }
 
-test "so is a mistake, or a heading, that depends on an earlier piece" {
+test "a mistake or a heading is the same when it depends on an earlier piece" {
   lines = ["# a", "part A", "part B", "C4:4 r:4", "C4:3", ""]
   for choice in 0..lines.size.pow(4) {
     text = List.filled_by(4, line => lines[choice / lines.size.pow(line) % lines.size]).join("\n")

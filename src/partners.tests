@@ -52,7 +52,7 @@ test "the report is the one that the score's text gives" (seed: u32) {
   }
 }
 
-test "so it is whichever bars are stored as references" (seed: u32) {
+test "the report is the same whichever bars are stored as references" (seed: u32) {
   tangle = Tangle(seed)
   expect_plain_answers(tangle.parts.join("\n"), tangle.file, seed)
 }
@@ -79,7 +79,7 @@ test "a forged file is refused, or else gets the report of the text that it unpa
   expect_same_as_unpack(forged(packer.pack(made_up_score(seed, 4, 12)).file, damages))
 }
 
-test "so does one with any single bit forged" {
+test "a file with any single bit forged is refused, or else gets its text's report" {
   file = packer.pack(made_up_score(each(4, 5, 6), 4, 12)).file
   for bit in 0..8 * (file.size - 4) { expect_same_as_unpack(forged(file, [:flip(u16(bit))])) }
 }

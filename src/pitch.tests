@@ -50,7 +50,7 @@ test "a pitch keeps any spelling that has a name" {
   expect moved("F#4", 0, 1) == "F##4" and moved("Cb4", 0, -1) == "Cbb4"
 }
 
-test "its octave is the one that it's written in" {
+test "a transposed pitch's octave is the one that it's written in" {
   expect moved("B9", 0, 1) == "B#9" and moved("C0", 0, -1) == "Cb0"
   expect moved("Bb9", 1, 1) is none and moved("C#0", -1, -1) is none
   expect moved("B##9", 0, 1) is none and moved("Cbb0", 0, -1) is none

@@ -60,7 +60,7 @@ fn smallest_possible(sizes: MadeUpSizes) -> Int {
   smallest[sizes.bars.size]
 }
 
-test "no other plan is smaller" (sizes: MadeUpSizes) {
+test "with room for every route, no plan is smaller than the planner's" (sizes: MadeUpSizes) {
   expect plan_for(sizes, 3)
       .sum(passage => size_of(sizes, passage) else panic("it can't be followed"))
     == smallest_possible(sizes)

@@ -12,7 +12,7 @@ test "a number may be of any size" {
   expect parse(none, "1{huge}-{huge}") fails :bars
 }
 
-test "anything else is refused" {
+test "a --least or --bars that isn't a count or a forward range is refused" {
   for text in ["", "0", "00", "-1", "+1", " 1", "1.5", "1e3", "x"] {
     expect parse(text, none) fails :least
     expect parse(none, text) fails :bars

@@ -124,7 +124,10 @@ fn in_range(text: Str) -> Text { text.replace("0", "4").replace("9", "5").replac
 // It soon has a double sharp or flat too. Without those, no interval is refused.
 fn movable(text: Str) -> Text { in_range(text).replace("##", "#").replace("bb", "b") }
 
-test "so does each part of a made-up score" (seed: u32, choice: u8) {
+test "each part of a made-up score is transposed as the slow version does it" (
+  seed: u32,
+  choice: u8,
+) {
   text = made_up_score(seed, 3, 12)
   for score in [text, in_range(text), movable(text)] {
     file = packer.pack("# A4:4\n{score}").file
@@ -134,7 +137,7 @@ test "so does each part of a made-up score" (seed: u32, choice: u8) {
   }
 }
 
-test "so it does whichever bars are references, forged or not" (
+test "transposing agrees with the slow version whichever bars are references, forged or not" (
   seed: u32,
   damages: List<Damage>,
   choice: u8,
@@ -145,7 +148,7 @@ test "so it does whichever bars are references, forged or not" (
   }
 }
 
-test "so it does with any single bit forged" {
+test "transposing agrees with the slow version with any single bit forged" {
   text = made_up_score(each(4, 5), 3, 8)
   file = packer.pack(each(in_range(text), movable(text))).file
   for bit in 0..8 * (file.size - 4) {

@@ -80,7 +80,10 @@ test "each part is the same, however its reading is paused and its jobs overlap"
   }
 }
 
-test "so is the answer for a forged file" (seed: u32, damages: List<Damage>) {
+test "a forged file gets the same answer, however its jobs overlap" (
+  seed: u32,
+  damages: List<Damage>,
+) {
   file = forged(Tangle(seed).file, damages)
   restart_bits = restart_choices[seed % 3]
   expect on_two_cores(file, none, restart_bits, seed) == (some(plain.unpack(file)) catch _ { none })

@@ -129,7 +129,7 @@ test "a note that would leave the range is refused, with its bar" with scenarios
   })
 }
 
-test "so is one that would need three sharps or flats" with scenarios {
+test "a note that would need three sharps or flats is refused, with its bar" with scenarios {
   with_tool(() => {
     write_file(
       "harp.score",

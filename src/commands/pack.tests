@@ -171,7 +171,7 @@ test "a file that pack may not look at is left alone" with scenarios {
   })
 }
 
-test "so is a score, whichever call the disk fails" with scenarios {
+test "pack doesn't replace a score, whichever call the disk fails" with scenarios {
   with_tool(() => {
     write_file("act2.score", second_act)
     call = each(0..=20)
@@ -184,7 +184,7 @@ test "so is a score, whichever call the disk fails" with scenarios {
   })
 }
 
-test "so is a score that appears before the packing, or during it" with scenarios {
+test "pack doesn't replace a score that appears before the packing, or during it" with scenarios {
   with_tool(() => {
     write_file("bad.score", "H4:4")
     var n = 1

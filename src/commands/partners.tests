@@ -185,7 +185,7 @@ test "--bars cuts the passages that the whole score has" with scenarios {
   })
 }
 
-test "a wrong option is named" with scenarios {
+test "a wrong --bars or --least is named in the message" with scenarios {
   with_packed("pit", pit, pit_list, () => {
     expect run_command("partners pit.odp Flute --bars {each("5-4", "0-4", "-4")}") == failure(
       2,
