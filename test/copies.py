@@ -2,19 +2,14 @@
 # Packs scores whose exact copies are hidden among many similar bars.
 import os
 import random
-import subprocess
 
-
-def run(*arguments):
-    command = [os.environ["PROGRAM"], *arguments]
-    return subprocess.run(command, check=True, stdout=subprocess.PIPE, timeout=60).stdout.decode()
+from program import run, write
 
 
 def pack(parts):
     """Returns the packed size, and the rows that `list --passages` has for each part."""
     text = "\n".join(f"part P{n + 1}\n{bars}" for n, bars in enumerate(parts))
-    with open("in.score", "w") as file:
-        file.write(text)
+    write("in.score", text.encode())
     run("pack", "in.score", "out.odp")
     assert run("unpack", "out.odp") == text
     lists = ("\n" + run("list", "out.odp", "--passages")).split("\nP")[1:]

@@ -1,40 +1,25 @@
 #!/usr/bin/env python3
 # Only the built program has threads. Each command has to give the same answer on one core as on
 # several, for a good score, a mistaken one and forged files.
-import os
 import random
-import subprocess
-import zlib
 
 import show
+from program import attempt, read, write, write_forged
 
 
-def run(*arguments):
-    """Returns the exit code, the output and the message."""
+def agreed(*arguments):
+    """Returns the exit code, the output and the message, which mustn't depend on the cores."""
     answers = set()
-    for cores in ["1", "2", "4"]:
-        command = [os.environ["PROGRAM"], *arguments]
-        settings = {**os.environ, "STET_CORES": cores}
-        result = subprocess.run(command, capture_output=True, timeout=60, env=settings)
-        saved = read(arguments[2]) if arguments[0] == "pack" else None
-        answers.add((result.returncode, result.stdout, result.stderr, saved))
+    for cores in [1, 2, 4]:
+        answer = attempt(*arguments, cores=cores)
+        answers.add((*answer, read(arguments[2]) if arguments[0] == "pack" else None))
     assert len(answers) == 1, f"{arguments} depends on the number of cores"
     return answers.pop()[:3]
 
 
-def read(name):
-    with open(name, "rb") as file:
-        return file.read()
-
-
-def write(name, contents):
-    with open(name, "wb") as file:
-        file.write(contents)
-
-
 def pack(text):
     write("in.score", text)
-    return run("pack", "in.score", "out.odp")
+    return agreed("pack", "in.score", "out.odp")
 
 
 # It's large enough to be parsed in pieces, unpacked on two cores and printed in batches.
@@ -43,11 +28,11 @@ text = b"\n".join(parts)
 code, listing, _ = pack(text)
 packed = read("out.odp")
 assert code == 0 and len(text) > 1 << 20 and len(packed) > 50_000
-assert run("unpack", "out.odp") == (0, text, b"")
-assert run("list", "out.odp") == (0, listing, b"")
-assert run("partners", "out.odp")[0] == 0
+assert agreed("unpack", "out.odp") == (0, text, b"")
+assert agreed("list", "out.odp") == (0, listing, b"")
+assert agreed("partners", "out.odp")[0] == 0
 for number, part in enumerate(parts):
-    assert run("extract", "out.odp", f"Player {number + 1}") == (0, part, b"")
+    assert agreed("extract", "out.odp", f"Player {number + 1}") == (0, part, b"")
 
 assert pack(text.replace(b"\n", b"\r\n").replace(b" r:", b" \t r:")) == (0, listing, b"")
 last_line = b"line %d," % (text.count(b"\n") + 1)
@@ -62,12 +47,12 @@ rng, outcomes = random.Random(1), set()
 for _ in range(80):
     body = bytearray(packed[:-4])
     body[rng.randrange(1000, len(body))] ^= 1 << rng.randrange(8)
-    write("forged.odp", body + zlib.crc32(body).to_bytes(4, "little"))
+    write_forged("forged.odp", body)
     number = rng.randrange(len(parts))
-    whole = run("unpack", "forged.odp")
-    part = run("extract", "forged.odp", f"Player {number + 1}")
-    lists = [run("list", "forged.odp"), run("list", "forged.odp", "--passages")]
-    partners = run("partners", "forged.odp", f"Player {number + 1}")
+    whole = agreed("unpack", "forged.odp")
+    part = agreed("extract", "forged.odp", f"Player {number + 1}")
+    lists = [agreed("list", "forged.odp"), agreed("list", "forged.odp", "--passages")]
+    partners = agreed("partners", "forged.odp", f"Player {number + 1}")
     if whole == refusal:
         assert partners == refusal
         assert lists == [refusal, refusal] and (part == refusal or part[0] == 0)

@@ -4,23 +4,17 @@ import lzma
 import os
 import random
 import re
-import subprocess
 import time
 import zlib
 
 import show
-
-
-def run(*arguments):
-    command = [os.environ["PROGRAM"], *arguments]
-    return subprocess.run(command, check=True, stdout=subprocess.PIPE, timeout=60).stdout.decode()
+from program import attempt, read, run, write, write_forged
 
 
 def check(parts):
     """Returns the size of the packed file."""
     text = "\n".join(parts)
-    with open("in.score", "w") as file:
-        file.write(text)
+    write("in.score", text.encode())
     listing = run("pack", "in.score", "out.odp")
     assert run("unpack", "out.odp") == text
     assert run("list", "out.odp") == listing
@@ -66,10 +60,9 @@ for number, part in enumerate(orchestra):
         if any(has_no_name(*note) for note in set(before)):
             bars = enumerate(part.splitlines()[1:], 1)
             bar = next(n for n, line in bars if any(has_no_name(*note) for note in pitches(line)[0]))
-            command = [os.environ["PROGRAM"], *arguments]
-            result = subprocess.run(command, capture_output=True, text=True, timeout=60)
-            assert (result.returncode, result.stdout) == (2, "")
-            assert f"bar {bar} would need three sharps" in result.stderr
+            code, output, message = attempt(*arguments)
+            assert (code, output) == (2, b"")
+            assert f"bar {bar} would need three sharps" in message.decode()
             continue
         run(*arguments, "-o", "moved.score")
         with open("moved.score") as file:
@@ -78,18 +71,13 @@ for number, part in enumerate(orchestra):
         run("pack", "moved.score", "moved.odp")
 
 # Only the built program has threads. These are the bytes that src/plain gives for this show.
-with open("out.odp", "rb") as file:
-    body = file.read()[:-4]
+body = read("out.odp")[:-4]
 assert (len(body), zlib.crc32(body)) == (273_328, 0x4FB119D1)
 
 # If there's damage behind a good checksum, both cores stop, and no notes are printed.
 for at in range(5000, len(body), 20_000):
-    forged = body[:at] + bytes(20) + body[at + 20 :]
-    with open("forged.odp", "wb") as file:
-        file.write(forged + zlib.crc32(forged).to_bytes(4, "little"))
-    command = [os.environ["PROGRAM"], "unpack", "forged.odp"]
-    result = subprocess.run(command, capture_output=True, timeout=60)
-    assert (result.returncode, result.stdout) == (1, b"")
+    write_forged("forged.odp", body[:at] + bytes(20) + body[at + 20 :])
+    assert attempt("unpack", "forged.odp")[:2] == (1, b"")
 
 # Each part shares a bar only with the one above, so the last leads through all the others.
 bar = lambda n: " ".join(f"{'CDEFGAB'[i]}4:{2 ** (n // 5**i % 5)}" for i in range(7))
@@ -118,9 +106,7 @@ def forge_rests(size, copies):
     bits = (written + "1 1 100 1 111" + "1" * copies + "00").replace(" ", "")
     part = (int(bits, 2) << -len(bits) % 8).to_bytes(-(-len(bits) // 8), "big")
     frame = b"ODP\1" + b"\0" + b"\1\x014" + b"\1\0" + b"\1\0" + b"\1\1A"
-    body = frame + count(1 + copies) + count(len(part)) + part
-    with open("forged.odp", "wb") as file:
-        file.write(body + zlib.crc32(body).to_bytes(4, "little"))
+    write_forged("forged.odp", frame + count(1 + copies) + count(len(part)) + part)
 
 
 forge_rests(2, 1)
@@ -129,5 +115,5 @@ assert run("unpack", "forged.odp") == "part A\nr:4 r:4\nr:4 r:4\n"
 # These 8 MB stand for more events than any score can have.
 forge_rests(1 << 24, 1 << 24)
 for arguments in [["unpack", "forged.odp"], ["extract", "forged.odp", "A"], ["list", "forged.odp"]]:
-    result = subprocess.run([os.environ["PROGRAM"], *arguments], capture_output=True, timeout=60)
-    assert (result.returncode, result.stderr) == (1, b"doubling: forged.odp: it's damaged\n"), result
+    code, _, message = attempt(*arguments)
+    assert (code, message) == (1, b"doubling: forged.odp: it's damaged\n"), (arguments, code, message)
