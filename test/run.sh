@@ -171,10 +171,11 @@ expect_kept 2 missing.score notes
 
 # If the list can't be printed after the save, that message is kept out of the old file too.
 cp duet.odp old
-ln old other_name
+exec 4< old
 expect_exit 3 sh -c '"$0" pack tacet.score old > /dev/full 2>> old' "$PROGRAM"
 cmp old tacet.odp
-cmp other_name duet.odp
+cmp - duet.odp <&4
+exec 4<&-
 
 # A refusal to transpose isn't printed into the file that -o names.
 printf 'part Piccolo\nC8:1\n' > high.score
