@@ -36,8 +36,8 @@
 - `pack` saves its file before it prints the list, and refuses to send both to standard output.
 - `pack` refuses to write over its input or to standard output first, then any other place that it won't save to, and only then reports a mistake in the score. Having no parts comes after any other mistake.
 - If `pack` can't look at the place to save, as in a folder that it may not enter, it exits with 2 and the reason. It reads nothing from a folder, a device, a pipe or a file of size 0.
-- `pack` refuses to save through a link, whether /dev/stderr or one of my own, to the file that its standard error has been sent to, unless that's empty.
-- A command is refused if its standard output or standard error has been sent to its input file, as by `>>`.
+- `pack` exits with 2 rather than save through a link, whether /dev/stderr or one of my own, to the file that its standard error has been sent to, unless that's empty.
+- A command is refused, with exit code 2, if its standard output or standard error has been sent to its input file, as by `>>`.
 - A wrong interval, `--least` or `--bars` is refused before the file is read. `--up` and `--down` refuse a CR in the heading after checking for their other failures.
 - If transposing would take a bar both out of range and to three sharps or flats, the message gives the trouble of its first refused note or chord. If that has both, it gives the range.
 - These failures give their usual exit code and no message. Any other message is printed wherever standard error goes, and `--help` and the message for a command line that makes no sense come before any check.
